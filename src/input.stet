@@ -1,0 +1,94 @@
+// What a caller passes in, and the checks that it has to pass before anything is drawn.
+import parallel
+
+// The width or height of a frame. Positions are F32s, which can't place a sample between two pixels
+// beyond this limit.
+pub type Side = Int where 0 <= it <= 1 << 22
+
+// A disc of snow that faces the camera. It's thickest at its center, and thins to nothing at its
+// rim.
+pub data Puff {
+  // The center, in pixels from the frame's top left corner. It may be outside the frame.
+  x: F32,
+  y: F32,
+  radius: F32,             // in pixels
+  depth: F32,              // the distance from the camera, in the unit of the scene's depths
+  opacity: F32,            // at the center, from 0 to 1
+  color: u32 = 0xff_ffff,  // The low three bytes are channels, in the same order as the frame's.
+}
+
+// Both distances are in the unit of the scene's depths. The defaults suit meters.
+pub data Options {
+  // A puff fades out over this distance as it nears the surface behind it. 0 gives a hard edge.
+  fade_distance: F32 = 1.0,
+  // A tile is drawn at full resolution if its depths span more than this. It may be infinite.
+  edge_threshold: F32 = 4.0,
+}
+
+pub type Problem =
+  | wrong_frame_size
+  | wrong_depths_size
+  | bad_fade_distance
+  | bad_edge_threshold
+  | bad_puff(index: Int)
+  | bad_depth(index: Int)
+
+Problem is Shown {
+  fn text(self) -> Text {
+    match self {
+      :wrong_frame_size => "the frame doesn't have width * height pixels"
+      :wrong_depths_size => "there aren't width * height depths"
+      :bad_fade_distance => "fade_distance has to be finite, and 0 or more"
+      :bad_edge_threshold => "edge_threshold has to be 0 or more"
+      :bad_puff(index) => "puff {index} needs finite numbers, a radius and a depth of 0 or more, "
+        + "and an opacity from 0 to 1"
+      :bad_depth(index) => "depth {index} is negative or NaN"
+    }
+  }
+}
+
+// Negative depths are refused because they usually mean that the camera looks down -z, and then all
+// the snow that should be hidden would show.
+pub fn check(
+  pixel_count: Size,
+  depths: [F32],
+  width: Side,
+  height: Side,
+  puffs: [Puff],
+  options: Options,
+) fails Problem {
+  if pixel_count != width * height { fail :wrong_frame_size }
+  if depths.size != width * height { fail :wrong_depths_size }
+  if not is_distance(options.fade_distance) { fail :bad_fade_distance }
+  if not is_depth(options.edge_threshold) { fail :bad_edge_threshold }
+  if puffs.find_where(puff => not puff.is_valid()) is some(index) { fail :bad_puff(index) }
+  if find_bad_depth(depths) is some(index) { fail :bad_depth(index) }
+}
+
+fn Puff.is_valid(self) -> Bool {
+  @x.is_finite()
+    and @y.is_finite()
+    and is_distance(@radius)
+    and is_distance(@depth)
+    and 0.0 <= @opacity <= 1.0
+}
+
+// The sky's depth may be infinite.
+fn is_depth(value: F32) -> Bool { value >= 0.0 }
+
+fn is_distance(value: F32) -> Bool { value >= 0.0 and value.is_finite() }
+
+// A frame has millions of depths, so they're first screened in large pieces, on all cores.
+fn find_bad_depth(depths: [F32]) -> Int? {
+  if parallel.map(depths.chunks(1 << 16).list(), are_depths).all(is_good => is_good) { return none }
+  depths.find_where(depth => not is_depth(depth))
+}
+
+simd fn are_depths(values: [F32]) -> Bool {
+  var bad: u32 = 0
+  for value in values {
+    bad |= if is_depth(value) { 0 } else { 1 }
+  }
+
+  bad == 0
+}
