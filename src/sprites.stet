@@ -1,0 +1,105 @@
+// Puffs in the form that the inner loops use, and the search for those that touch an area.
+import ./input { Puff }
+
+pub data Sprite { x: F32, y: F32, per_radius: F32, depth: F32, opacity: F32, color: [F32; 3] }
+
+fn Sprite.of(puff: Puff) -> Sprite {
+  Sprite {
+    x: puff.x,
+    y: puff.y,
+    per_radius: 1.0 / puff.radius,
+    depth: puff.depth,
+    opacity: puff.opacity,
+    color: [F32(puff.color & 255), F32((puff.color >> 8) & 255), F32((puff.color >> 16) & 255)],
+  }
+}
+
+// Returns 1 - (distance / radius)^2 for a point at (dx, dy) from a disc's center, which is positive
+// only inside the disc. Searching and blending both use it, so that they round alike.
+pub inline fn inside(dx: F32, dy: F32, per_radius: F32) -> F32 {
+  across = dx * per_radius
+  down = dy * per_radius
+  (-down).mul_add(down, (-across).mul_add(across, 1.0))
+}
+
+// A rectangle whose corners are the centers of its outermost pixels.
+pub data Area { left: F32, top: F32, right: F32, bottom: F32 }
+
+// The discs of 64 sprites, laid out so that one vector tests many of them.
+type Discs { x: [F32; 64], y: [F32; 64], per_radius: [F32; 64] }
+
+// Sprites in order from the nearest to the farthest.
+pub type Cloud { sprites: List<Sprite>, discs: List<Discs> }
+
+// Leaves out the puffs that can't be seen. Puffs at the same depth keep their order.
+pub fn Cloud.of(puffs: [Puff]) -> Cloud {
+  var sprites = List<Sprite>()
+  for puff in puffs {
+    if puff.radius > 0.0 and puff.opacity > 0.0 { sprites.push(Sprite.of(puff)) }
+  }
+
+  // The bits of a float that isn't negative sort as its value does. abs turns -0 into 0.
+  sprites.sort_by_int(sprite => Int(sprite.depth.abs().bits()))
+  Cloud.of_sorted(sprites)
+}
+
+fn Cloud.of_sorted(take sprites: List<Sprite>) -> Cloud {
+  zeros = [F32(0); 64]
+  var discs =
+    List.filled(sprites.size.ceil_div(64), Discs { x: zeros, y: zeros, per_radius: zeros })
+  for i, sprite in sprites {
+    edit block = discs[i / 64]
+    block.x[i % 64] = sprite.x
+    block.y[i % 64] = sprite.y
+    block.per_radius[i % 64] = sprite.per_radius
+  }
+
+  Cloud { sprites, discs }
+}
+
+// Returns the part of the cloud that touches an area, which is quicker to search again.
+pub fn Cloud.within(self, area: Area) -> Cloud {
+  var found = List<Sprite>()
+  @find(area, F32.infinity(), edit found)
+  Cloud.of_sorted(found)
+}
+
+// Replaces `found` with the sprites that touch an area and are nearer than `depth`, nearest first.
+pub simd fn Cloud.find(self, area: Area, depth: F32, edit found: List<Sprite>) {
+  found.clear()
+  count = @sprites.partition_point(sprite => sprite.depth < depth)
+  for first in 0..count by 64 {
+    var hits = @discs[first / 64].touching(area)
+    if count - first < 64 { hits &= (u64(1) << (count - first)) - 1 }
+    while hits != 0 {
+      found.push(@sprites[first + hits.trailing_zeros()])
+      hits &= hits - 1
+    }
+  }
+}
+
+// Returns a bit for each disc, which is set if the area's closest point is inside it.
+inline fn Discs.touching(self, area: Area) -> u64 {
+  var hits: u64 = 0
+  for k in 0..64 {
+    dx = limited(@x[k], area.left, area.right) - @x[k]
+    dy = limited(@y[k], area.top, area.bottom) - @y[k]
+    hits |= if inside(dx, dy, @per_radius[k]) > 0.0 { u64(1) << k } else { 0 }
+  }
+
+  hits
+}
+
+// These three turn a NaN into the limit, unlike min, max and clamp. That's what a vector does in
+// one instruction, and it gives 0 * infinity the value that blending needs.
+pub inline fn at_least(value: F32, low: F32) -> F32 {
+  if value > low { value } else { low }
+}
+
+pub inline fn at_most(value: F32, high: F32) -> F32 {
+  if value < high { value } else { high }
+}
+
+pub inline fn limited(value: F32, low: F32, high: F32) -> F32 {
+  at_most(at_least(value, low), high)
+}
