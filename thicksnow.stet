@@ -2,9 +2,26 @@
 
 pub module
 
+import ./src/frames
 import ./src/input
 
 pub type Side = input.Side
 pub type Puff = input.Puff
 pub type Options = input.Options
 pub type Problem = input.Problem
+
+// Blends the puffs into the frame, at full resolution everywhere.
+//
+// `frame` and `depths` have width * height items, row by row from the top left. A pixel's low three
+// bytes are its channels, and its top byte is kept. The puffs may be in any order.
+pub fn draw_full(
+  edit frame: [u32],
+  depths: [F32],
+  width: Side,
+  height: Side,
+  puffs: [Puff],
+  options: Options = Options {},
+) fails Problem {
+  input.check(frame.size, depths, width, height, puffs, options)
+  frames.draw(edit frame, depths, width, puffs, options)
+}

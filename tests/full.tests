@@ -1,0 +1,34 @@
+import thicksnow { Puff }
+import ./model
+import ./scenes { any_scene, wall }
+
+// Rounding costs half a level, and stopping at a whiteout a quarter.
+const tolerance = 0.76
+
+test "the full-resolution frame matches the plain version" (seed: u32) {
+  scene = any_scene(seed)
+  frame = scene.drawn_full()
+  expect model.worst_error(scene, frame) <= tolerance
+  for at, pixel in frame { expect pixel >> 24 == scene.pixels[at] >> 24 }
+}
+
+test "hundreds of faint puffs add up as they do in the plain version" {
+  count = each(300, 1500)
+  puffs = List.filled_by(count, i => Puff {
+    x: F32(i % 7),
+    y: F32(i % 5),
+    radius: 40.0,
+    depth: F32(i % 97),
+    opacity: 0.006,
+    color: u32.wrap(i * 0x9e_37_79),
+  })
+
+  scene = wall(5, 3, 100.0, puffs)
+  expect model.worst_error(scene, scene.drawn_full()) <= tolerance
+}
+
+test "a frame with no pixels is accepted" {
+  (width, height) = each((0, 0), (0, 5), (5, 0))
+  puff = Puff { x: 0.0, y: 0.0, radius: 9.0, depth: 1.0, opacity: 1.0 }
+  expect wall(width, height, 5.0, [puff]).drawn_full().is_empty()
+}
