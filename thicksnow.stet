@@ -4,16 +4,38 @@ pub module
 
 import ./src/frames
 import ./src/input
+import ./src/layers { Fade }
 
 pub type Side = input.Side
 pub type Puff = input.Puff
 pub type Options = input.Options
 pub type Problem = input.Problem
 
-// Blends the puffs into the frame, at full resolution everywhere.
+// Blends the puffs into the frame at reduced resolution, apart from the tiles that have a sharp
+// edge.
 //
 // `frame` and `depths` have width * height items, row by row from the top left. A pixel's low three
 // bytes are its channels, and its top byte is kept. The puffs may be in any order.
+pub fn draw(
+  edit frame: [u32],
+  depths: [F32],
+  width: Side,
+  height: Side,
+  puffs: [Puff],
+  options: Options = Options {},
+) fails Problem {
+  input.check(frame.size, depths, width, height, puffs, options)
+  frames.draw(
+    edit frame,
+    depths,
+    width,
+    puffs,
+    Fade.over(options.fade_distance),
+    options.edge_threshold,
+  )
+}
+
+// Does the same at full resolution everywhere, whatever `options.edge_threshold` is.
 pub fn draw_full(
   edit frame: [u32],
   depths: [F32],
@@ -23,5 +45,5 @@ pub fn draw_full(
   options: Options = Options {},
 ) fails Problem {
   input.check(frame.size, depths, width, height, puffs, options)
-  frames.draw(edit frame, depths, width, puffs, options)
+  frames.draw(edit frame, depths, width, puffs, Fade.over(options.fade_distance), none)
 }

@@ -24,9 +24,9 @@ pub data Points { xs: Row, ys: [Row; 4], depths: [Row; 4] }
 pub type Layer = [Snow; 4]
 
 // Weakens snow as it nears the surface behind it.
-pub type Fade { per_distance: F32 }
+pub type Fade { pub readonly distance: F32, per_distance: F32 }
 
-pub fn Fade.over(distance: F32) -> Fade { Fade { per_distance: 1.0 / distance.abs() } }
+pub fn Fade.over(distance: F32) -> Fade { Fade { distance, per_distance: 1.0 / distance.abs() } }
 
 // Returns how much of a sprite shows against a surface, which is 0 unless the sprite is nearer.
 pub inline fn Fade.strength(self, sprite: Sprite, surface: F32) -> F32 {

@@ -45,3 +45,24 @@ pub fn worst_error(scene: Scene, frame: [u32]) -> F64 {
 
   worst
 }
+
+// Returns the pixels of each 16 x 16 tile, row by row.
+pub fn tiles(scene: Scene) -> List<List<Int>> {
+  across = scene.width.ceil_div(16)
+  var found = List.filled(across * scene.height.ceil_div(16), List<Int>())
+  for at in 0..scene.pixels.size {
+    found[at / scene.width / 16 * across + at % scene.width / 16].push(at)
+  }
+
+  found
+}
+
+pub fn exceeds_threshold(scene: Scene, tile: [Int]) -> Bool {
+  var near = F64.infinity(), far = 0.0
+  for at in tile {
+    near = min(near, F64(scene.depths[at]))
+    far = max(far, F64(scene.depths[at]))
+  }
+
+  far != near and far - near > F64(scene.options.edge_threshold)
+}

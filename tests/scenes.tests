@@ -11,6 +11,12 @@ pub data Scene {
   options: Options = Options {},
 }
 
+pub fn Scene.drawn(self) -> List<u32> {
+  var frame = copy @pixels
+  thicksnow.draw(edit frame, @depths, @width, @height, @puffs, @options)
+  frame
+}
+
 pub fn Scene.drawn_full(self) -> List<u32> {
   var frame = copy @pixels
   thicksnow.draw_full(edit frame, @depths, @width, @height, @puffs, @options)

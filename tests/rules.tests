@@ -1,0 +1,80 @@
+// The three promises in SPEC.md, and that a refusal changes nothing.
+import thicksnow { Options, Puff }
+import ./model
+import ./scenes { Scene, any_scene, wall }
+
+const fog = Puff { x: 8.0, y: 8.0, radius: 500.0, depth: 10.0, opacity: 0.9 }
+
+test "taking away the snow behind a pixel doesn't change it" (seed: u32, chosen: u16) {
+  scene = any_scene(seed)
+  limit = scene.depths[chosen % scene.depths.size]
+  frame = scene.drawn()
+  without = Scene { ..scene, puffs: scene.puffs.filter(puff => puff.depth < limit) }.drawn()
+  for at, depth in scene.depths {
+    if depth <= limit { expect frame[at] == without[at] }
+  }
+}
+
+test "a cable stays black against the snow behind it, even in a reduced tile" {
+  var scene = wall(16, 16, F32.infinity(), [fog])
+  scene.options.edge_threshold = F32.infinity()
+  offset = each(0..16)
+  is_upright = each(true, false)
+  for i in 0..16 {
+    scene.depths[if is_upright { i * 16 + offset } else { offset * 16 + i }] = 5.0
+  }
+
+  for at, pixel in scene.drawn() {
+    line = if is_upright { at % 16 } else { at / 16 }
+    if line == offset {
+      expect pixel == 0
+    } else if (offset, line) != (1, 0) and (offset, line) != (14, 15) {
+      // The sky beside it has no dark halo, unless it's a sliver between the cable and the tile's
+      // border, where there's no sample of sky to use.
+      expect pixel & 255 >= 228
+    }
+  }
+}
+
+test "a tile over the threshold matches the full-resolution frame exactly" (seed: u32) {
+  scene = any_scene(seed)
+  frame = scene.drawn()
+  full = scene.drawn_full()
+  for tile in model.tiles(scene) {
+    if model.exceeds_threshold(scene, tile) { expect tile.all(at => frame[at] == full[at]) }
+  }
+}
+
+test "one pixel anywhere in a tile is enough to put it over the threshold" {
+  var scene = wall(16, 16, 20.0, [Puff { ..fog, radius: 6.0 }])
+  expect scene.drawn() != scene.drawn_full()
+  scene.depths[each(0..16) * 17] = each(15.9, 24.1)
+  expect scene.drawn() == scene.drawn_full()
+}
+
+test "a pixel that no snow reaches is unchanged" (seed: u32) {
+  scene = any_scene(seed)
+  for frame in [scene.drawn(), scene.drawn_full()] {
+    for at, pixel in frame {
+      if not scene.puffs.any(puff => model.reaches(scene, puff, at)) {
+        expect pixel == scene.pixels[at]
+      }
+    }
+  }
+}
+
+test "a pixel right on a puff's rim is unchanged" {
+  radius: F32 = each(5.0, 10.0, 13.0)
+  scene = wall(32, 32, 20.0, [Puff { ..fog, x: 15.5, y: 15.5, radius }])
+  for at, pixel in scene.drawn() {
+    if not model.reaches(scene, scene.puffs[0], at) { expect pixel == 0 }
+  }
+}
+
+test "a refused call changes nothing" {
+  var frame = List.filled(40 * 40, u32(7)), depths = List.filled(40 * 40, F32(20))
+  depths[40 * 40 - 1] = F32.nan()
+  expect thicksnow.draw(edit frame, depths, 40, 40, [fog]) fails :bad_depth(1599)
+  expect thicksnow.draw_full(edit frame, depths, 40, 40, [fog]) fails :bad_depth(1599)
+  expect frame.all(pixel => pixel == 7)
+}
