@@ -5,11 +5,19 @@ pub module
 import ./src/frames
 import ./src/input
 import ./src/layers { Fade }
+import ./src/tiles
+import ./src/work
 
 pub type Side = input.Side
 pub type Puff = input.Puff
 pub type Options = input.Options
 pub type Problem = input.Problem
+pub type Resolution = work.Resolution
+pub type TileWork = work.TileWork
+pub type Work = work.Work
+
+// The side of a tile, in pixels.
+pub const tile_size = tiles.size
 
 // Blends the puffs into the frame at reduced resolution, apart from the tiles that have a sharp
 // edge.
@@ -23,12 +31,13 @@ pub fn draw(
   height: Side,
   puffs: [Puff],
   options: Options = Options {},
-) fails Problem {
+) -> Work fails Problem {
   input.check(frame.size, depths, width, height, puffs, options)
   frames.draw(
     edit frame,
     depths,
     width,
+    height,
     puffs,
     Fade.over(options.fade_distance),
     options.edge_threshold,
@@ -43,7 +52,7 @@ pub fn draw_full(
   height: Side,
   puffs: [Puff],
   options: Options = Options {},
-) fails Problem {
+) -> Work fails Problem {
   input.check(frame.size, depths, width, height, puffs, options)
-  frames.draw(edit frame, depths, width, puffs, Fade.over(options.fade_distance), none)
+  frames.draw(edit frame, depths, width, height, puffs, Fade.over(options.fade_distance), none)
 }

@@ -1,12 +1,12 @@
 // Draws a whole frame, with its bands shared among the cores.
+import parallel
 import ./full
 import ./input { Puff, Side }
 import ./layers { Fade }
 import ./reduced
 import ./sprites { Cloud, Sprite }
 import ./tiles { Band, Tile }
-
-pub type Resolution = reduced | full
+import ./work { Resolution, TileWork, Work }
 
 // Returns the resolution that a tile needs. With no threshold, every tile gets the full one.
 fn resolution_for(tile: Tile, edge_threshold: F32?) -> Resolution {
@@ -22,30 +22,54 @@ pub fn draw(
   edit frame: [u32],
   depths: [F32],
   width: Side,
+  height: Side,
   puffs: [Puff],
   fade: Fade,
   edge_threshold: F32?,
-) {
-  if frame.is_empty() { return }
+) -> Work {
+  if frame.is_empty() { return Work { tiles_across: 0, tiles: [] } }
   cloud = Cloud.of(puffs)
-  frame.parallel_chunks(tiles.size * width, (start, edit pixels) => {
-    band = Band { top: start / width, width, depths: depths[start..start + pixels.size] }
-    draw_band(edit pixels, band, cloud.within(band.area()), fade, edge_threshold)
+  tiles_across = width.ceil_div(tiles.size)
+  band_count = height.ceil_div(tiles.size)
+  band_size = tiles.size * width
+  var done = List.filled(band_count * tiles_across, TileWork { resolution: :full, puffs: 0 })
+  parallel.each_index(band_count, i => {
+    edit pixels = frame.chunk_up_to(i, band_size)
+    band = Band { top: i * tiles.size, width, depths: depths[i * band_size..][..pixels.size] }
+    draw_band(
+      edit pixels,
+      edit done.chunk(i, tiles_across),
+      band,
+      cloud.within(band.area()),
+      fade,
+      edge_threshold,
+    )
   })
+
+  Work { tiles_across, tiles: done }
 }
 
-simd fn draw_band(edit pixels: [u32], band: Band, cloud: Cloud, fade: Fade, edge_threshold: F32?) {
+simd fn draw_band(
+  edit pixels: [u32],
+  edit done: [TileWork],
+  band: Band,
+  cloud: Cloud,
+  fade: Fade,
+  edge_threshold: F32?,
+) {
   var sprites = List<Sprite>()
-  for left in 0..band.width by tiles.size {
-    tile = band.tile(left)
+  for column in 0..done.size {
+    tile = band.tile(column * tiles.size)
+    resolution = resolution_for(tile, edge_threshold)
     cloud.find(tile.area, tile.far, edit sprites)
+    done[column] = TileWork { resolution, puffs: sprites.size }
     if sprites.is_empty() { continue }
-    var rows = tiles.load(pixels, band.width, left)
-    match resolution_for(tile, edge_threshold) {
+    var rows = tiles.load(pixels, band.width, tile.left)
+    match resolution {
       :full => full.draw(edit rows, tile, sprites, fade)
       :reduced => reduced.draw(edit rows, tile, sprites, fade)
     }
 
-    tiles.store(edit pixels, band.width, left, rows)
+    tiles.store(edit pixels, band.width, tile.left, rows)
   }
 }

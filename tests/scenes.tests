@@ -13,13 +13,13 @@ pub data Scene {
 
 pub fn Scene.drawn(self) -> List<u32> {
   var frame = copy @pixels
-  thicksnow.draw(edit frame, @depths, @width, @height, @puffs, @options)
+  _ = thicksnow.draw(edit frame, @depths, @width, @height, @puffs, @options)
   frame
 }
 
 pub fn Scene.drawn_full(self) -> List<u32> {
   var frame = copy @pixels
-  thicksnow.draw_full(edit frame, @depths, @width, @height, @puffs, @options)
+  _ = thicksnow.draw_full(edit frame, @depths, @width, @height, @puffs, @options)
   frame
 }
 

@@ -1,0 +1,35 @@
+// What a call did, and what it saved.
+
+// A reduced tile blends each of its puffs at 8 x 8 samples, and a full one at 16 x 16 pixels.
+pub table Resolution | blends_per_puff: Int {
+  reduced            | 64
+  full               | 256
+}
+
+// `puffs` counts those that touch the tile and are nearer than its farthest pixel.
+pub data TileWork { resolution: Resolution, puffs: Size }
+
+// The tiles are listed row by row from the top left.
+pub data Work { tiles_across: Size, tiles: List<TileWork> }
+
+// Counts the tiles that were given a resolution, whether or not they had any snow.
+pub fn Work.tiles_at(self, resolution: Resolution) -> Int {
+  @tiles.count(tile => tile.resolution == resolution)
+}
+
+// A blend is one puff at one sample or pixel. This count and the next both include the blends that
+// were skipped behind a whiteout.
+pub fn Work.blends(self) -> Int {
+  @tiles.sum(tile => tile.puffs * tile.resolution.blends_per_puff)
+}
+
+// The blends that the same frame takes at full resolution everywhere.
+pub fn Work.full_blends(self) -> Int {
+  @tiles.sum(tile => tile.puffs * Resolution.full.blends_per_puff)
+}
+
+// The share of the blends that were saved, from 0 to 0.75.
+pub fn Work.saved(self) -> F64 {
+  full = @full_blends()
+  if full == 0 { 0.0 } else { F64(full - @blends()) / F64(full) }
+}
