@@ -162,3 +162,17 @@ pub fn mix(from: u32, to: u32, share: F64) -> u32 {
 
   mixed
 }
+
+// Returns the largest and the mean difference between two frames' channels, in levels out of 255.
+pub fn difference(a: [u32], b: [u32]) -> (Int, F64) {
+  var worst = 0, total = 0
+  for at in 0..a.size {
+    for shift in [0, 8, 16] {
+      gap = (Int((a[at] >> shift) & 255) - Int((b[at] >> shift) & 255)).abs()
+      worst = max(worst, gap)
+      total += gap
+    }
+  }
+
+  (worst, F64(total) / F64(3 * a.size))
+}
