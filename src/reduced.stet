@@ -119,18 +119,6 @@ inline fn stretch(samples: fn(Int) -> Row, put: fn(Int, Row)) {
   }
 }
 
-// One of the four samples around each pixel in a row. `cover` is the light that the snow stops,
-// which unlike the light that it lets through stays exact when there's no snow to interpolate.
-data Taps { depth: Row, color: [Row; 3], cover: Row }
-
-inline fn taps(layer: Layer, points: Points, row: Int, columns: fn(Row, Int) -> Row) -> Taps {
-  snow = layer[row / 2]
-  var cover = columns(snow.light, row)
-  for k in 0..16 { cover[k] = 1.0 - cover[k] }
-  color = [columns(snow.color[0], row), columns(snow.color[1], row), columns(snow.color[2], row)]
-  Taps { depth: columns(points.depths[row / 2], row), color, cover }
-}
-
 // Adds a layer behind `snow`, interpolating between just the samples that match each pixel's depth.
 simd fn enlarge_by_depth(
   layer: Layer,
@@ -139,62 +127,81 @@ simd fn enlarge_by_depth(
   tolerance: F32,
   edit snow: [Snow; 16],
 ) {
+  // The light that the snow stops. Unlike the light that it lets through, a weighted sum of it is
+  // exact where there's no snow.
+  var covers = [[F32(0); 16]; 4]
+  for r in 0..4 {
+    for k in 0..16 { covers[r][k] = 1.0 - layer[r].light[k] }
+  }
+
   for y in 0..16 {
-    a = taps(layer, points, own_sample(y), own_columns)
-    b = taps(layer, points, own_sample(y), other_columns)
-    c = taps(layer, points, other_sample(y), own_columns)
-    d = taps(layer, points, other_sample(y), other_columns)
-    for k in 0..16 {
-      depths = [a.depth[k], b.depth[k], c.depth[k], d.depth[k]]
-      weights = match_depths(tile.depths[y][k], depths, other_shares[k], other_shares[y], tolerance)
-      light = snow[y].light[k]
-      for i in 0..3 {
-        color = weigh(weights, a.color[i][k], b.color[i][k], c.color[i][k], d.color[i][k])
-        snow[y].color[i][k] = light.mul_add(color, snow[y].color[i][k])
+    weights = match_depths(y, tile.depths[y], around(y, r => points.depths[r]), tolerance)
+    for c in 0..3 {
+      color = weigh(weights, around(y, r => layer[r].color[c]))
+      for k in 0..16 {
+        snow[y].color[c][k] = snow[y].light[k].mul_add(color[k], snow[y].color[c][k])
       }
-
-      snow[y].light[k] =
-        light * (1.0 - weigh(weights, a.cover[k], b.cover[k], c.cover[k], d.cover[k]))
     }
+
+    cover = weigh(weights, around(y, r => covers[r]))
+    for k in 0..16 { snow[y].light[k] *= 1.0 - cover[k] }
   }
 }
 
-// Returns the weights of a pixel's four samples: its own, the one across, the one above or below,
-// and the diagonal one. A sample that's farther than the pixel may hold snow that the pixel hides,
-// so it gets no weight. Nor does one that's well in front of the best match, since it lacks snow
-// that the pixel shows.
-inline fn match_depths(
-  pixel: F32,
-  samples: [F32; 4],
-  across: F32,
-  down: F32,
-  tolerance: F32,
-) -> [F32; 4] {
-  var best = samples[0]
-  for i in 1..4 {
-    best = if samples[i] <= pixel { at_least(best, samples[i]) } else { best }
-  }
+// A value for each of the four samples around each pixel in a row: its own, the one across, the one
+// above or below, and the diagonal one.
+type Around = [Row; 4]
 
-  var weights = [
-    (1.0 - across) * (1.0 - down),
-    across * (1.0 - down),
-    (1.0 - across) * down,
-    across * down,
+inline fn around(y: Int, samples: fn(Int) -> Row) -> Around {
+  own = samples(own_sample(y) / 2)
+  other = samples(other_sample(y) / 2)
+  [
+    own_columns(own, own_sample(y)),
+    other_columns(own, own_sample(y)),
+    own_columns(other, other_sample(y)),
+    other_columns(other, other_sample(y)),
   ]
-  for i in 0..4 {
-    weights[i] = if (samples[i] <= pixel) & (samples[i] >= best - tolerance) {
-      weights[i]
-    } else {
-      0.0
+}
+
+// Returns the samples' weights, which add up to 1 for each pixel. A sample that's farther than the
+// pixel may hold snow that the pixel hides, so it gets none. Nor does one that's well in front of
+// the best match, since it lacks snow that the pixel shows.
+inline fn match_depths(y: Int, pixels: Row, samples: Around, tolerance: F32) -> Around {
+  var best = copy samples[0]
+  for i in 1..4 {
+    for k in 0..16 {
+      best[k] = if samples[i][k] <= pixels[k] { at_least(best[k], samples[i][k]) } else { best[k] }
     }
   }
 
-  scale = 1.0 / (weights[0] + weights[1] + weights[2] + weights[3])
-  [weights[0] * scale, weights[1] * scale, weights[2] * scale, weights[3] * scale]
+  var weights = [[F32(0); 16]; 4], scales = [F32(0); 16]
+  for i in 0..4 {
+    down = if i < 2 { 1.0 - other_shares[y] } else { other_shares[y] }
+    for k in 0..16 {
+      across = if i % 2 == 0 { 1.0 - other_shares[k] } else { other_shares[k] }
+      is_match = (samples[i][k] <= pixels[k]) & (samples[i][k] >= best[k] - tolerance)
+      weights[i][k] = if is_match { across * down } else { 0.0 }
+    }
+  }
+
+  for k in 0..16 {
+    scales[k] = 1.0 / (weights[0][k] + weights[1][k] + weights[2][k] + weights[3][k])
+  }
+
+  for i in 0..4 {
+    for k in 0..16 { weights[i][k] *= scales[k] }
+  }
+
+  weights
 }
 
-inline fn weigh(weights: [F32; 4], a: F32, b: F32, c: F32, d: F32) -> F32 {
-  weights[3].mul_add(d, weights[2].mul_add(c, weights[1].mul_add(b, weights[0] * a)))
+inline fn weigh(weights: Around, values: Around) -> Row {
+  var sum = [F32(0); 16]
+  for i in 0..4 {
+    for k in 0..16 { sum[k] = weights[i][k].mul_add(values[i][k], sum[k]) }
+  }
+
+  sum
 }
 
 // A pixel counts as reached only if it's further inside a disc than rounding could have put it.

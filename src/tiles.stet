@@ -1,4 +1,5 @@
 // The frame is drawn in square tiles, each of which is worked on in a small buffer of its own.
+import hint
 import ./input { Side }
 import ./layers { Row }
 import ./sprites { Area, at_least, at_most }
@@ -48,19 +49,25 @@ fn area_of(left: Int, top: Int, width: Int, height: Int) -> Area {
 
 // Copies a tile out of a band, and repeats the band's edge to fill it.
 pub inline fn load<T: Plain>(band: [T], width: Side, left: Side) -> [[T; 16]; 16] {
+  if band.size < size * width or left + size > width { return load_partial(band, width, left) }
   var rows = [[band[0]; 16]; 16]
-  if band.size == size * width and left + size <= width {
-    for y in 0..16 {
-      row = band[y * width + left..][..16]
-      for k in 0..16 { rows[y][k] = row[k] }
-    }
-  } else {
-    last_row = band.size / width - 1
-    for y in 0..16 {
-      for k in 0..16 {
-        rows[y][k] = band[min(y, last_row) * width + min(left + k, width - 1)]
-      }
-    }
+  for y in 0..16 {
+    row = band[y * width + left..][..16]
+    for k in 0..16 { rows[y][k] = row[k] }
+  }
+
+  rows
+}
+
+fn load_partial<T: Plain>(band: [T], width: Side, left: Side) -> [[T; 16]; 16] {
+  hint.no_inline()
+  var rows = [[band[0]; 16]; 16]
+  last_row = band.size / width - 1
+  count = min(size, width - left)
+  for y in 0..16 {
+    row = band[min(y, last_row) * width + left..][..count]
+    rows[y][..count].copy_from(row)
+    rows[y][count..].fill(row[count - 1])
   }
 
   rows
