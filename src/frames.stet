@@ -8,6 +8,8 @@ import ./sprites { Cloud, Sprite }
 import ./tiles { Band, Tile }
 import ./work { Resolution, TileWork, Work }
 
+const section_width = 12 * tiles.size
+
 // Returns the resolution that a tile needs. With no threshold, every tile gets the full one.
 fn resolution_for(tile: Tile, edge_threshold: F32?) -> Resolution {
   threshold = edge_threshold else return :full
@@ -36,14 +38,7 @@ pub fn draw(
   parallel.each_index(band_count, i => {
     edit pixels = frame.chunk_up_to(i, band_size)
     band = Band { top: i * tiles.size, width, depths: depths[i * band_size..][..pixels.size] }
-    draw_band(
-      edit pixels,
-      edit done.chunk(i, tiles_across),
-      band,
-      cloud.within(band.area()),
-      fade,
-      edge_threshold,
-    )
+    draw_band(edit pixels, edit done.chunk(i, tiles_across), band, cloud, fade, edge_threshold)
   })
 
   Work { tiles_across, tiles: done }
@@ -57,19 +52,25 @@ simd fn draw_band(
   fade: Fade,
   edge_threshold: F32?,
 ) {
-  var sprites = List<Sprite>()
+  // The search narrows from the frame to the band, then to a section, and then to a tile.
+  var in_band = Cloud.empty(), in_section = Cloud.empty(), sprites = List<Sprite>()
+  in_band.select(cloud, band.area(0, band.width))
   for column in 0..done.size {
-    tile = band.tile(column * tiles.size)
+    left = column * tiles.size
+    if left % section_width == 0 { in_section.select(in_band, band.area(left, section_width)) }
+    tiles.prefetch(band.depths, band.width, left + 2 * tiles.size)
+    tiles.prefetch(pixels, band.width, left + 2 * tiles.size)
+    tile = band.tile(left)
     resolution = resolution_for(tile, edge_threshold)
-    cloud.find(tile.area, tile.far, edit sprites)
+    in_section.find(tile.area, tile.far, edit sprites)
     done[column] = TileWork { resolution, puffs: sprites.size }
     if sprites.is_empty() { continue }
-    var rows = tiles.load(pixels, band.width, tile.left)
+    var rows = tiles.load(pixels, band.width, left)
     match resolution {
       :full => full.draw(edit rows, tile, sprites, fade)
       :reduced => reduced.draw(edit rows, tile, sprites, fade)
     }
 
-    tiles.store(edit pixels, band.width, tile.left, rows)
+    tiles.store(edit pixels, band.width, left, rows)
   }
 }

@@ -40,28 +40,31 @@ pub fn Cloud.of(puffs: [Puff]) -> Cloud {
 
   // The bits of a float that isn't negative sort as its value does. abs turns -0 into 0.
   sprites.sort_by_int(sprite => Int(sprite.depth.abs().bits()))
-  Cloud.of_sorted(sprites)
+  var cloud = Cloud { sprites, discs: [] }
+  cloud.lay_out_discs()
+  cloud
 }
 
-fn Cloud.of_sorted(take sprites: List<Sprite>) -> Cloud {
+pub fn Cloud.empty() -> Cloud { Cloud { sprites: [], discs: [] } }
+
+// Becomes the part of another cloud that touches an area, which is quicker to search again.
+pub fn Cloud.select(edit self, from: Cloud, area: Area) {
+  from.find(area, F32.infinity(), edit @sprites)
+  @lay_out_discs()
+}
+
+// Any discs past the last sprite's are left as they were, since a search ignores them.
+fn Cloud.lay_out_discs(edit self) {
   zeros = [F32(0); 64]
-  var discs =
-    List.filled(sprites.size.ceil_div(64), Discs { x: zeros, y: zeros, per_radius: zeros })
-  for i, sprite in sprites {
-    edit block = discs[i / 64]
-    block.x[i % 64] = sprite.x
-    block.y[i % 64] = sprite.y
-    block.per_radius[i % 64] = sprite.per_radius
+  @discs.grow_to(@sprites.size.ceil_div(64), Discs { x: zeros, y: zeros, per_radius: zeros })
+  for first in 0..@sprites.size by 64 {
+    edit block = @discs[first / 64]
+    for k, sprite in @sprites[first..].first_items(64) {
+      block.x[k] = sprite.x
+      block.y[k] = sprite.y
+      block.per_radius[k] = sprite.per_radius
+    }
   }
-
-  Cloud { sprites, discs }
-}
-
-// Returns the part of the cloud that touches an area, which is quicker to search again.
-pub fn Cloud.within(self, area: Area) -> Cloud {
-  var found = List<Sprite>()
-  @find(area, F32.infinity(), edit found)
-  Cloud.of_sorted(found)
 }
 
 // Replaces `found` with the sprites that touch an area and are nearer than `depth`, nearest first.

@@ -41,6 +41,10 @@ test "a search finds just the discs that overlap the area" (seed: u32, count: u8
   rng.shuffle(edit puffs)
   cloud = Cloud.of(puffs)
   expect found_in(cloud, F32(limit)).map(sprite => sprite.depth) == expected
-  band = cloud.within(Area { ..area, left: 0.0, right: 40.0 })
-  expect found_in(band, F32(limit)).map(sprite => sprite.depth) == expected
+
+  // The part is used twice, so that it has discs left over from a larger area.
+  var part = Cloud.empty()
+  part.select(cloud, Area { ..area, top: 0.0, bottom: 50.0 })
+  part.select(cloud, Area { ..area, left: 0.0, right: 30.0 })
+  expect found_in(part, F32(limit)).map(sprite => sprite.depth) == expected
 }

@@ -12,12 +12,18 @@ pub type Pixels = [[u32; 16]; 16]
 // One row of tiles. The frame's last band may be short.
 pub data Band { top: Side, width: Side, depths: [F32] } where width > 0
 
-pub fn Band.height(self) -> Int { @depths.size / @width }
-
-pub fn Band.area(self) -> Area { area_of(0, @top, @width, @height()) }
+// The part of the band that's up to `width` pixels wide, starting at `left`.
+pub fn Band.area(self, left: Side, width: Side) -> Area {
+  Area {
+    left: F32(left) + 0.5,
+    top: F32(@top) + 0.5,
+    right: F32(min(left + width, @width)) - 0.5,
+    bottom: F32(@top + @depths.size / @width) - 0.5,
+  }
+}
 
 // Where a tile hangs over the frame's edge, its depths repeat the last row or column.
-pub data Tile { left: Side, area: Area, depths: [Row; 16], near: F32, far: F32 }
+pub data Tile { area: Area, depths: [Row; 16], near: F32, far: F32 }
 
 pub simd fn Band.tile(self, left: Side) -> Tile {
   depths = load(@depths, @width, left)
@@ -35,16 +41,12 @@ pub simd fn Band.tile(self, left: Side) -> Tile {
     far = at_least(far, fars[k])
   }
 
-  Tile { left, area: area_of(left, @top, min(size, @width - left), @height()), depths, near, far }
+  Tile { area: @area(left, size), depths, near, far }
 }
 
-fn area_of(left: Int, top: Int, width: Int, height: Int) -> Area {
-  Area {
-    left: F32(left) + 0.5,
-    top: F32(top) + 0.5,
-    right: F32(left + width) - 0.5,
-    bottom: F32(top + height) - 0.5,
-  }
+// Starts fetching a tile from memory. Its 16 rows are too far apart for the processor to foresee.
+pub inline fn prefetch<T: Plain>(band: [T], width: Side, left: Int) {
+  for y in 0..16 { band.prefetch(y * width + left) }
 }
 
 // Copies a tile out of a band, and repeats the band's edge to fill it.

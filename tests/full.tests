@@ -32,3 +32,10 @@ test "a frame with no pixels is accepted" {
   puff = Puff { x: 0.0, y: 0.0, radius: 9.0, depth: 1.0, opacity: 1.0 }
   expect wall(width, height, 5.0, [puff]).drawn_full().is_empty()
 }
+
+test "no puff is missed where a wide frame's sections meet" {
+  puffs =
+    List.filled_by(80, i => Puff { x: 5.0 * F32(i), y: 0.0, radius: 9.0, depth: 1.0, opacity: 0.3 })
+  scene = wall(400, 2, 100.0, puffs)
+  expect model.worst_error(scene, scene.drawn_full()) <= tolerance
+}
