@@ -1,0 +1,76 @@
+// Checks the rules on the demo's scene at its real size, on real threads.
+import thicksnow { Options, Puff }
+import ../demo/lift { Scene }
+
+data Broken { rule: Text }
+
+fn main() {
+  // The second size leaves partial tiles on two sides.
+  for (width, height) in [(1920, 1080), (1001, 563)] {
+    scene = lift.scene(width, height)
+    puffs = lift.blizzard(scene, 6000)
+    check_against_full(scene, puffs)
+    for edge_threshold in [F32(4), F32.infinity()] {
+      check_hidden_snow(scene, puffs, Options { edge_threshold })
+    }
+
+    check_unreached(scene, puffs[..200])
+  }
+}
+
+fn check(holds: Bool, rule: Str) {
+  if not holds { fail Broken { rule } }
+}
+
+fn drawn(scene: Scene, puffs: [Puff], options: Options = Options {}) -> List<u32> {
+  var frame = copy scene.pixels
+  _ = thicksnow.draw(edit frame, scene.depths, scene.width, scene.height, puffs, options)
+  frame
+}
+
+fn check_against_full(scene: Scene, puffs: [Puff]) {
+  var frame = copy scene.pixels, full = copy scene.pixels
+  work = thicksnow.draw(edit frame, scene.depths, scene.width, scene.height, puffs)
+  _ = thicksnow.draw_full(edit full, scene.depths, scene.width, scene.height, puffs)
+
+  var nears = List.filled(work.tiles.size, F32.infinity())
+  var fars = List.filled(work.tiles.size, F32(0))
+  var differs = List.filled(work.tiles.size, false)
+  for at, depth in scene.depths {
+    tile = at / scene.width / 16 * work.tiles_across + at % scene.width / 16
+    nears[tile] = min(nears[tile], depth)
+    fars[tile] = max(fars[tile], depth)
+    if frame[at] != full[at] { differs[tile] = true }
+  }
+
+  for tile in 0..work.tiles.size {
+    if fars[tile] - nears[tile] > 4.0 { check(not differs[tile], "edge tiles match exactly") }
+  }
+
+  (_, mean) = lift.difference(frame, full)
+  check(frame != scene.pixels and mean < 0.1, "the frame looks like the full one")
+  check(work.saved() > 0.4, "much of the work is saved")
+}
+
+fn check_hidden_snow(scene: Scene, puffs: [Puff], options: Options) {
+  frame = drawn(scene, puffs, options)
+  for limit in [F32(10), 15.0, 24.0, 40.0] {
+    without = drawn(scene, puffs.filter(puff => puff.depth < limit), options)
+    for at, depth in scene.depths {
+      check(depth > limit or frame[at] == without[at], "hidden snow tints nothing")
+    }
+  }
+}
+
+fn check_unreached(scene: Scene, puffs: [Puff]) {
+  for at, pixel in drawn(scene, puffs) {
+    if pixel == scene.pixels[at] { continue }
+    (x, y) = (F64(at % scene.width) + 0.5, F64(at / scene.width) + 0.5)
+    is_reached = puffs.any(puff => {
+      squared = (x - F64(puff.x)).powi(2) + (y - F64(puff.y)).powi(2)
+      puff.depth < scene.depths[at] and squared < F64(puff.radius).powi(2)
+    })
+
+    check(is_reached, "pixels that no snow reaches are unchanged")
+  }
+}

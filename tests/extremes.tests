@@ -1,0 +1,48 @@
+// Numbers at the ends of what an F32 can hold, which a projection gives for a puff at the camera.
+import sim
+import thicksnow { Options, Puff }
+import ./model
+import ./scenes { Scene, wall }
+
+fn any_size() -> F32 {
+  sim.one_of<F32>([0.0, -0.0, 1e-45, 1e-38, 1e-9, 0.5, 3.0, 20.0, 1e9, 1e20, F32.max_value()])
+}
+
+fn any_place() -> F32 {
+  if Sim.below(3) == 0 { -any_size() } else { any_size() }
+}
+
+fn any_depth() -> F32 {
+  if Sim.below(4) == 0 { F32.infinity() } else { any_size() }
+}
+
+test "the rules hold for any numbers that are accepted" (count: u8) {
+  puffs = List.filled_by(1 + count % 6, _ => Puff {
+    x: any_place(),
+    y: any_place(),
+    radius: any_size(),
+    depth: any_size(),
+    opacity: sim.one_of<F32>([1e-45, 0.5, 1.0]),
+  })
+
+  var scene = wall(18, 5, any_depth(), puffs)
+  scene.pixels.fill(0x80_4020)
+  scene.depths[Sim.below(90)] = any_depth()
+  scene.options = Options { fade_distance: any_size(), edge_threshold: any_depth() }
+  trace((scene.puffs, scene.options))
+  frame = scene.drawn()
+  full = scene.drawn_full()
+  expect model.worst_error(scene, full) <= 0.76
+  for tile in model.tiles(scene) {
+    is_edge = model.exceeds_threshold(scene, tile)
+    for at in tile {
+      if is_edge { expect frame[at] == full[at] }
+      if not puffs.any(puff => model.reaches(scene, puff, at)) {
+        expect frame[at] == scene.pixels[at]
+      }
+
+      // White snow can't darken a pixel, as a NaN would.
+      expect model.channel(frame[at], 2) >= 128.0
+    }
+  }
+}
