@@ -32,6 +32,8 @@ pub fn draw(
   puffs: [Puff],
   options: Options = Options {},
 ) -> Work fails Problem {
+  claim if fails { frame == old frame }
+
   input.check(frame.size, depths, width, height, puffs, options)
   frames.draw(
     edit frame,
@@ -53,6 +55,8 @@ pub fn draw_full(
   puffs: [Puff],
   options: Options = Options {},
 ) -> Work fails Problem {
+  claim if fails { frame == old frame }
+
   input.check(frame.size, depths, width, height, puffs, options)
   frames.draw(edit frame, depths, width, height, puffs, Fade.over(options.fade_distance), none)
 }

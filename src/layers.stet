@@ -25,11 +25,15 @@ pub type Layer = [Snow; 4]
 
 // Weakens snow as it nears the surface behind it.
 pub type Fade { pub readonly distance: F32, per_distance: F32 }
+  claim not (@per_distance < 0.0)
 
 pub fn Fade.over(distance: F32) -> Fade { Fade { distance, per_distance: 1.0 / distance.abs() } }
 
 // Returns how much of a sprite shows against a surface, which is 0 unless the sprite is nearer.
 pub inline fn Fade.strength(self, sprite: Sprite, surface: F32) -> F32 {
+  claim 0.0 <= result <= 1.0
+  claim if sprite.depth >= surface { result == 0.0 }
+
   limited((surface - sprite.depth) * @per_distance, 0.0, 1.0)
 }
 

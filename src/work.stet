@@ -20,6 +20,8 @@ pub fn Work.tiles_at(self, resolution: Resolution) -> Int {
 // A blend is one puff at one sample or pixel. This count and the next both include the blends that
 // were skipped behind a whiteout.
 pub fn Work.blends(self) -> Int {
+  claim result <= @full_blends() <= 4 * result
+
   @tiles.sum(tile => tile.puffs * tile.resolution.blends_per_puff)
 }
 
