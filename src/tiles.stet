@@ -1,5 +1,4 @@
 // The frame is drawn in square tiles, each of which is worked on in a small buffer of its own.
-import hint
 import ./input { Side }
 import ./layers { Row }
 import ./sprites { Area, at_least, at_most }
@@ -62,7 +61,6 @@ pub inline fn load<T: Plain>(band: [T], width: Side, left: Side) -> [[T; 16]; 16
 }
 
 fn load_partial<T: Plain>(band: [T], width: Side, left: Side) -> [[T; 16]; 16] {
-  hint.no_inline()
   var rows = [[band[0]; 16]; 16]
   last_row = band.size / width - 1
   count = min(size, width - left)
