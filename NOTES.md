@@ -16,3 +16,17 @@
 4. Snow that's in view isn't lost: away from sharp edges, the cheap frame looks like the full one.
 5. The work that's reported as saved was saved.
 6. A call that's refused leaves the frame as it was.
+
+## Other rules
+- A pixel's center is at (x + 0.5, y + 0.5). At a distance d from its center, a puff's opacity is
+  scaled by (1 - (d / radius)²)², and its fade near a surface is linear in depth.
+- A puff at exactly a surface's depth is hidden. Of two puffs at one depth, the earlier is in front.
+- Channels are blended as they're stored, with no gamma, and rounded once.
+- Snow that lets through less than 1/1024 of the light counts as opaque. The blends that are skipped
+  behind it still count in both of `Work`'s totals.
+- A tile that hangs over the frame's edge counts as a whole tile's work.
+- A tile's resolution depends on its depths alone, and is reported even if it has no snow.
+- In a reduced tile, a sliver of background one pixel wide may have no sample at its own depth. It
+  then lacks the snow between it and the object beside it, which is at most `edge_threshold` deep.
+- One bad puff refuses the whole call, so leave out those that are behind the camera. A puff with no
+  radius or no opacity is accepted, and draws nothing.
