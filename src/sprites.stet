@@ -7,7 +7,8 @@ fn Sprite.of(puff: Puff) -> Sprite {
   Sprite {
     x: puff.x,
     y: puff.y,
-    per_radius: 1.0 / puff.radius,
+    // An infinite one would make a NaN at the center of the very smallest puffs.
+    per_radius: at_most(1.0 / puff.radius, F32.max_value()),
     depth: puff.depth,
     opacity: puff.opacity,
     color: [F32(puff.color & 255), F32((puff.color >> 8) & 255), F32((puff.color >> 16) & 255)],

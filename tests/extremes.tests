@@ -46,3 +46,8 @@ test "the rules hold for any numbers that are accepted" (count: u8) {
     }
   }
 }
+
+test "the smallest puff shows on the pixel that it's centered on" {
+  puff = Puff { x: 0.5, y: 0.5, radius: 1e-45, depth: 0.0, opacity: 0.5 }
+  expect wall(2, 1, 5.0, [puff]).drawn_full() == [0x80_8080, 0]
+}
