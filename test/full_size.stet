@@ -1,6 +1,7 @@
 // Checks the rules on the demo's scene at its real size, on real threads.
 import thicksnow { Options, Puff }
 import ../demo/lift { Scene }
+import ../tests/plain
 
 data Broken { rule: Text }
 
@@ -9,6 +10,7 @@ fn main() {
   for (width, height) in [(1920, 1080), (1001, 563)] {
     scene = lift.scene(width, height)
     puffs = lift.blizzard(scene, 6000)
+    check_against_plain(scene, lift.blizzard(scene, 30_000))
     check_against_full(scene, puffs)
     for edge_threshold in [F32(4), F32.infinity()] {
       check_hidden_snow(scene, puffs, Options { edge_threshold })
@@ -26,6 +28,14 @@ fn drawn(scene: Scene, puffs: [Puff], options: Options = Options {}) -> List<u32
   var frame = copy scene.pixels
   _ = thicksnow.draw(edit frame, scene.depths, scene.width, scene.height, puffs, options)
   frame
+}
+
+fn check_against_plain(scene: Scene, puffs: [Puff]) {
+  Scene { width, height, depths, .. } = scene
+  var frame = copy scene.pixels, expected = copy scene.pixels
+  work = thicksnow.draw(edit frame, depths, width, height, puffs)
+  expected_work = plain.draw(edit expected, depths, width, height, puffs, Options {})
+  check(frame == expected and work == expected_work, "the answers are the plain version's")
 }
 
 fn check_against_full(scene: Scene, puffs: [Puff]) {

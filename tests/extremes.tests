@@ -1,6 +1,7 @@
 // Numbers at the ends of what an F32 can hold, which a projection gives for a puff at the camera.
 import sim
 import thicksnow { Options, Puff }
+import ./exact { expect_plain_answers }
 import ./model
 import ./scenes { Scene, wall }
 
@@ -30,6 +31,7 @@ test "the rules hold for any numbers that are accepted" (count: u8) {
   scene.depths[Sim.below(90)] = any_depth()
   scene.options = Options { fade_distance: any_size(), edge_threshold: any_depth() }
   trace((scene.puffs, scene.options))
+  expect_plain_answers(scene)
   frame = scene.drawn()
   full = scene.drawn_full()
   expect model.worst_error(scene, full) <= 0.76

@@ -1,0 +1,57 @@
+// The package gives the same frames and reports as plain.stet, bit for bit.
+import random
+import thicksnow { Options, Puff }
+import ../demo/lift
+import ./plain
+import ./scenes { Scene, any_scene, wall }
+
+pub fn expect_plain_answers(scene: Scene) {
+  Scene { width, height, depths, puffs, options, .. } = scene
+  var frame = copy scene.pixels, expected = copy scene.pixels
+  expect thicksnow.draw(edit frame, depths, width, height, puffs, options)
+    == plain.draw(edit expected, depths, width, height, puffs, options)
+  expect frame == expected
+
+  everywhere = Options { ..options, edge_threshold: -1.0 }
+  expect thicksnow.draw_full(edit frame, depths, width, height, puffs, options)
+    == plain.draw(edit expected, depths, width, height, puffs, everywhere)
+  expect frame == expected
+}
+
+test "generated scenes" (seed: u32) { expect_plain_answers(any_scene(seed)) }
+
+test "hundreds of puffs, from too faint to see to a whiteout" (seed: u32) {
+  var scene = any_scene(seed), rng = random.new(seed)
+  most_opacity = [0.01, 0.1, 0.2, 0.4, 1.0][rng.below(5)]
+  scene.puffs = List.filled_by(rng.between(60, 300), _ => Puff {
+    x: F32(100.0 * rng.float() - 30.0),
+    y: F32(100.0 * rng.float() - 30.0),
+    radius: F32(2.0 + 150.0 * rng.float().powi(2)),
+    depth: F32(rng.below(1000)) / 64.0,
+    opacity: F32(most_opacity * rng.float()),
+    color: u32.wrap(rng.next()),
+  })
+
+  expect_plain_answers(scene)
+}
+
+test "a frame that's thousands of pixels wide" {
+  width = each(2031, 2033, 4100)
+  var rng = random.new(width)
+  puffs = List.filled_by(150, _ => Puff {
+    x: F32(rng.between(-50, width + 50)),
+    y: F32(rng.between(-20, 20)),
+    radius: F32(1.0 + 3000.0 * rng.float().powi(6)),
+    depth: F32(rng.below(20)),
+    opacity: 0.3,
+    color: u32.wrap(rng.next()),
+  })
+
+  expect_plain_answers(wall(width, 2, 18.5, puffs))
+}
+
+test "the demo's scene, made small" {
+  view = lift.scene(120, 68)
+  lift.Scene { width, height, pixels, depths } = view
+  expect_plain_answers(Scene { width, height, pixels, depths, puffs: lift.blizzard(view, 1500) })
+}

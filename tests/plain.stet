@@ -1,0 +1,189 @@
+// The plain version of the package: one point at a time, with no searching and no shortcuts. It
+// rounds just as the package does, so the two have to agree on every bit. It calls nothing of the
+// package's, and takes only input that the package accepts.
+import thicksnow { Options, Puff, TileWork, Work }
+
+// A point's color is `color` plus `light` times the color behind the snow.
+data Snow { color: [F32; 3] = [0.0; 3], light: F32 = 1.0 }
+
+// A tile's first pixel, and how many of its columns and rows are in the frame.
+data Tile { left: Int, top: Int, width: Int, height: Int, depths: List<F32> }
+
+// A sample of a reduced tile, which has one layer for the puffs that are clear of the whole tile
+// and another for the rest.
+data Sample { depth: F32, front: Snow, back: Snow }
+
+// With an `edge_threshold` under 0, this is draw_full.
+pub fn draw(
+  edit frame: [u32],
+  depths: [F32],
+  width: Int,
+  height: Int,
+  puffs: [Puff],
+  options: Options,
+) -> Work {
+  if frame.is_empty() { return Work { tiles_across: 0, tiles: [] } }
+  in_order = puffs
+    .filter(puff => puff.radius > 0.0 and puff.opacity > 0.0)
+    .sorted_by(puff => F64(puff.depth) + 0.0)
+  var work = Work { tiles_across: width.ceil_div(16), tiles: [] }
+  for top in 0..height by 16 {
+    for left in 0..width by 16 {
+      tile = Tile {
+        left,
+        top,
+        width: min(16, width - left),
+        height: min(16, height - top),
+        depths: List.filled_by(
+          256,
+          i => depths[min(top + i / 16, height - 1) * width + min(left + i % 16, width - 1)],
+        ),
+      }
+
+      work.tiles.push(draw_tile(edit frame, width, tile, in_order, options))
+    }
+  }
+
+  work
+}
+
+fn draw_tile(edit frame: [u32], width: Int, tile: Tile, all: [Puff], options: Options) -> TileWork {
+  near = tile.depths.min() else panic("a tile has depths")
+  far = tile.depths.max() else panic("a tile has depths")
+  range = if far == near { 0.0 } else { F64(far) - F64(near) }
+  is_full = range > F64(options.edge_threshold)
+  puffs = all.filter(puff => puff.depth < far and touches(puff, tile))
+  samples = if is_full { List<Sample>() } else { sample(tile, near, puffs, options) }
+  for row in 0..tile.height {
+    for column in 0..tile.width {
+      (x, y) = (center(tile.left + column), center(tile.top + row))
+      depth = tile.depths[16 * row + column]
+      edit pixel = frame[(tile.top + row) * width + tile.left + column]
+      if is_full {
+        pixel = painted(pixel, blend(puffs, x, y, depth, options))
+      } else if puffs.any(puff => puff.depth < depth and inside(puff, x, y) > 1.0 / 65_536.0) {
+        pixel = painted(pixel, enlarge(samples, column, row, depth, options))
+      }
+    }
+  }
+
+  TileWork { resolution: if is_full { :full } else { :reduced }, puffs: puffs.size }
+}
+
+fn center(pixel: Int) -> F32 { F32(pixel) + 0.5 }
+
+fn inside(puff: Puff, x: F32, y: F32) -> F32 {
+  per_radius = min(1.0 / puff.radius, F32.max_value())
+  (across, down) = ((x - puff.x) * per_radius, (y - puff.y) * per_radius)
+  (-down).mul_add(down, (-across).mul_add(across, 1.0))
+}
+
+fn touches(puff: Puff, tile: Tile) -> Bool {
+  x = puff.x.clamp(center(tile.left), center(tile.left + tile.width - 1))
+  y = puff.y.clamp(center(tile.top), center(tile.top + tile.height - 1))
+  inside(puff, x, y) > 0.0
+}
+
+fn strength(puff: Puff, surface: F32, options: Options) -> F32 {
+  if puff.depth >= surface { return 0.0 }
+  min((surface - puff.depth) * (1.0 / options.fade_distance.abs()), 1.0)
+}
+
+fn blend(puffs: [Puff], x: F32, y: F32, depth: F32, options: Options) -> Snow {
+  var snow = Snow {}
+  for puff in puffs {
+    shape = max(inside(puff, x, y), 0.0)
+    caught = shape * shape * (puff.opacity * strength(puff, depth, options)) * snow.light
+    for c in 0..3 {
+      snow.color[c] = caught.mul_add(channel(puff.color, c), snow.color[c])
+    }
+
+    snow.light -= caught
+    if snow.light <= 1.0 / 1024.0 { snow.light = 0.0 }
+  }
+
+  snow
+}
+
+fn sample(tile: Tile, near: F32, puffs: [Puff], options: Options) -> List<Sample> {
+  clear = puffs.filter(puff => strength(puff, near, options) == 1.0)
+  fading = puffs.filter(puff => strength(puff, near, options) < 1.0)
+  List.filled_by(64, i => {
+    (column, row) = (i % 8, i / 8)
+    x = center(tile.left) + F32(15 * column) / 7.0
+    y = center(tile.top) + F32(15 * row) / 7.0
+    four = tile.depths[32 * row + 2 * column..]
+    depth = min(min(four[0], four[1]), min(four[16], four[17]))
+    Sample {
+      depth,
+      front: blend(clear, x, y, depth, options),
+      back: blend(fading, x, y, depth, options),
+    }
+  })
+}
+
+// Returns a pixel's own sample along one side, its other sample, and the other one's share.
+fn neighbors(pixel: Int) -> (Int, Int, F32) {
+  own = pixel / 2
+  if pixel % 2 == 0 {
+    (own, max(own - 1, 0), F32(own) / 15.0)
+  } else {
+    (own, min(own + 1, 7), F32(7 - own) / 15.0)
+  }
+}
+
+fn enlarge(samples: [Sample], column: Int, row: Int, depth: F32, options: Options) -> Snow {
+  (x0, x1, across) = neighbors(column)
+  (y0, y1, down) = neighbors(row)
+  four = [samples[8 * y0 + x0], samples[8 * y0 + x1], samples[8 * y1 + x0], samples[8 * y1 + x1]]
+  shares = [
+    (1.0 - across) * (1.0 - down),
+    across * (1.0 - down),
+    (1.0 - across) * down,
+    across * down,
+  ]
+  var best = four[0].depth, weights = [F32(0); 4]
+  for it in four {
+    if best < it.depth <= depth { best = it.depth }
+  }
+
+  for i, it in four {
+    if best - options.fade_distance <= it.depth <= depth { weights[i] = shares[i] }
+  }
+
+  scale = 1.0 / (weights[0] + weights[1] + weights[2] + weights[3])
+  for edit weight in weights { weight *= scale }
+
+  var snow = Snow { light: bilinear(four, across, down, it => it.front.light) }
+  for c in 0..3 {
+    front = bilinear(four, across, down, it => it.front.color[c])
+    snow.color[c] = snow.light.mul_add(weigh(four, weights, it => it.back.color[c]), front)
+  }
+
+  snow.light *= 1.0 - weigh(four, weights, it => 1.0 - it.back.light)
+  snow
+}
+
+fn bilinear(four: [Sample], across: F32, down: F32, value: fn(Sample) -> F32) -> F32 {
+  own = across.mul_add(value(four[1]) - value(four[0]), value(four[0]))
+  other = across.mul_add(value(four[3]) - value(four[2]), value(four[2]))
+  down.mul_add(other - own, own)
+}
+
+fn weigh(four: [Sample], weights: [F32], value: fn(Sample) -> F32) -> F32 {
+  var sum = F32(0)
+  for i, it in four { sum = weights[i].mul_add(value(it), sum) }
+  sum
+}
+
+fn channel(pixel: u32, which: Int) -> F32 { F32((pixel >> (8 * which)) & 255) }
+
+fn painted(pixel: u32, snow: Snow) -> u32 {
+  var result = pixel & 0xff00_0000
+  for c in 0..3 {
+    level = channel(pixel, c).mul_add(snow.light, snow.color[c]) + 0.5
+    result |= u32(level.to_int_clamped(0, 255)) << (8 * c)
+  }
+
+  result
+}
