@@ -1,14 +1,14 @@
 // Draws a whole frame, with its bands shared among the cores.
 import parallel
 import ./full
+import ./hits { Hits }
 import ./input { Puff, Side }
 import ./layers { Fade }
 import ./reduced
-import ./sprites { Cloud, Sprite }
+import ./sections { Section }
+import ./sprites { Cloud }
 import ./tiles { Band, Tile }
 import ./work { Resolution, TileWork, Work }
-
-const section_width = 12 * tiles.size
 
 // Returns the resolution that a tile needs. With no threshold, every tile gets the full one.
 fn resolution_for(tile: Tile, edge_threshold: F32?) -> Resolution {
@@ -52,25 +52,26 @@ simd fn draw_band(
   fade: Fade,
   edge_threshold: F32?,
 ) {
-  // The search narrows from the frame to the band, then to a section, and then to a tile.
-  var in_band = Cloud.empty(), in_section = Cloud.empty(), sprites = List<Sprite>()
-  in_band.select(cloud, band.area(0, band.width))
-  for column in 0..done.size {
-    left = column * tiles.size
-    if left % section_width == 0 { in_section.select(in_band, band.area(left, section_width)) }
-    tiles.prefetch(band.depths, band.width, left + 2 * tiles.size)
-    tiles.prefetch(pixels, band.width, left + 2 * tiles.size)
-    tile = band.tile(left)
-    resolution = resolution_for(tile, edge_threshold)
-    in_section.find(tile.area, tile.far, edit sprites)
-    done[column] = TileWork { resolution, puffs: sprites.size }
-    if sprites.is_empty() { continue }
-    var rows = tiles.load(pixels, band.width, left)
-    match resolution {
-      :full => full.draw(edit rows, tile, sprites, fade)
-      :reduced => reduced.draw(edit rows, tile, sprites, fade)
-    }
+  for first in 0..done.size by sections.most_tiles {
+    section = Section.of(cloud, band.area(first * tiles.size, sections.most_tiles * tiles.size))
+    var groups = section.new_groups()
+    for column in first..min(first + sections.most_tiles, done.size) {
+      left = column * tiles.size
+      tiles.prefetch(band.depths, band.width, left + 2 * tiles.size)
+      tiles.prefetch(pixels, band.width, left + 2 * tiles.size)
+      tile = band.tile(left)
+      resolution = resolution_for(tile, edge_threshold)
+      count = section.find(u8(column - first), tile.far, edit groups)
+      done[column] = TileWork { resolution, puffs: count }
+      if count == 0 { continue }
+      found = Hits.of(section.sprites, groups)
+      var rows = tiles.load(pixels, band.width, left)
+      match resolution {
+        :full => full.draw(edit rows, tile, found, fade)
+        :reduced => reduced.draw(edit rows, tile, found, fade)
+      }
 
-    tiles.store(edit pixels, band.width, left, rows)
+      tiles.store(edit pixels, band.width, left, rows)
+    }
   }
 }

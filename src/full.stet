@@ -1,10 +1,10 @@
 // The full-resolution path, which blends every sprite at every pixel of a tile.
 import ./layers { Fade, Points, Row, blend_clear, blend_fading, no_snow, paint }
-import ./sprites { Sprite }
+import ./hits { Hits }
 import ./tiles { Pixels, Tile }
 
-pub simd fn draw(edit pixels: Pixels, tile: Tile, sprites: [Sprite], fade: Fade) {
-  clear = fade.count_clear(sprites, tile.near)
+pub simd fn draw(edit pixels: Pixels, tile: Tile, hits: Hits, fade: Fade) {
+  (clear, fading) = fade.split_clear(hits, tile.near)
   var xs: Row = [0.0; 16]
   for k in 0..16 { xs[k] = tile.area.left + F32(k) }
   for strip in 0..4 {
@@ -15,8 +15,8 @@ pub simd fn draw(edit pixels: Pixels, tile: Tile, sprites: [Sprite], fade: Fade)
     }
 
     var layer = [no_snow; 4]
-    blend_clear(edit layer, points, sprites[..clear])
-    blend_fading(edit layer, points, sprites[clear..], fade)
+    blend_clear(edit layer, points, clear)
+    blend_fading(edit layer, points, fading, fade)
     for r in 0..4 { paint(edit pixels[4 * strip + r], layer[r]) }
   }
 }

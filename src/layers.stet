@@ -1,5 +1,6 @@
 // Blends sprites at 64 points at once. Both resolutions use this code, and differ in where they
 // put the points.
+import ./hits { Hits }
 import ./sprites { Sprite, inside, limited, at_least }
 
 // One vector.
@@ -37,53 +38,109 @@ pub inline fn Fade.strength(self, sprite: Sprite, surface: F32) -> F32 {
   limited((surface - sprite.depth) * @per_distance, 0.0, 1.0)
 }
 
-// Counts the leading sprites that show in full against any surface at `near` or beyond.
-pub fn Fade.count_clear(self, sprites: [Sprite], near: F32) -> Int {
-  sprites.partition_point(sprite => @strength(sprite, near) == 1.0)
+// Splits off the leading hits that show in full against any surface at `near` or beyond.
+pub inline fn Fade.split_clear(self, hits: Hits, near: F32) -> (Hits, Hits) {
+  hits.split(sprite => @strength(sprite, near) == 1.0)
 }
 
 // Adds sprites that are clear of every surface, behind the snow that the layer already has.
-pub simd fn blend_clear(edit layer: Layer, points: Points, sprites: [Sprite]) {
-  blend(edit layer, points, sprites, (sprite, _) => sprite.opacity)
+pub simd fn blend_clear(edit layer: Layer, points: Points, hits: Hits) {
+  blend(edit layer, points, hits, (sprite, _) => sprite.opacity)
 }
 
 // Does the same for sprites that may be close to a surface, or behind one.
-pub simd fn blend_fading(edit layer: Layer, points: Points, sprites: [Sprite], fade: Fade) {
-  blend(
-    edit layer,
-    points,
-    sprites,
-    (sprite, depth) => sprite.opacity * fade.strength(sprite, depth),
-  )
+pub simd fn blend_fading(edit layer: Layer, points: Points, hits: Hits, fade: Fade) {
+  blend(edit layer, points, hits, (sprite, depth) => sprite.opacity * fade.strength(sprite, depth))
 }
 
+// Nearly all of a frame's time is spent here, and the limit is the processor's multipliers. One
+// sprite is a long chain of steps, which would leave them waiting. So each pass finds one sprite's
+// shape while it blends the sprite before.
 inline fn blend(
-  edit layer: Layer,
+  edit target: Layer,
   points: Points,
-  sprites: [Sprite],
+  hits: Hits,
   opacity_against: fn(Sprite, F32) -> F32,
 ) {
-  for batch in sprites.chunks(batch_size) {
-    if is_whited_out(layer) { return }
-    for sprite in batch {
+  if hits.is_empty() { return }
+
+  // With no shape, the first pass adds nothing.
+  var layer = [no_snow; 4], rest = hits, last = hits.index, shapes = [[F32(0); 16]; 4]
+  copy_layer(target, edit layer)
+  while not rest.is_empty() and not is_whited_out(layer) {
+    for _ in 0..batch_size {
+      if rest.is_empty() { break }
+      sprite = rest.sprites[last]
+      alphas = alphas_of(sprite, shapes, points, opacity_against)
+      next = rest.sprites[rest.index]
       for r in 0..4 {
         for k in 0..16 {
-          shape = at_least(
-            inside(points.xs[k] - sprite.x, points.ys[r][k] - sprite.y, sprite.per_radius),
-            0.0,
-          )
-          caught = shape * shape * opacity_against(sprite, points.depths[r][k]) * layer[r].light[k]
-          layer[r].color[0][k] = caught.mul_add(sprite.color[0], layer[r].color[0][k])
-          layer[r].color[1][k] = caught.mul_add(sprite.color[1], layer[r].color[1][k])
-          layer[r].color[2][k] = caught.mul_add(sprite.color[2], layer[r].color[2][k])
-
-          // Each point is cut off by itself, so that its color can't depend on when the others
-          // stop.
-          light = layer[r].light[k] - caught
-          layer[r].light[k] = if light > least_light { light } else { 0.0 }
+          shapes[r][k] = inside(next.x - points.xs[k], next.y - points.ys[r][k], next.per_radius)
         }
       }
+
+      absorb(edit layer, sprite, alphas)
+      last = rest.index
+      rest.advance()
     }
+  }
+
+  sprite = rest.sprites[last]
+  absorb(edit layer, sprite, alphas_of(sprite, shapes, points, opacity_against))
+  copy_layer(layer, edit target)
+}
+
+inline fn alphas_of(
+  sprite: Sprite,
+  shapes: [Row; 4],
+  points: Points,
+  opacity_against: fn(Sprite, F32) -> F32,
+) -> [Row; 4] {
+  var alphas = [[F32(0); 16]; 4]
+  for r in 0..4 {
+    for k in 0..16 {
+      shape = at_least(shapes[r][k], 0.0)
+      alphas[r][k] = shape * shape * opacity_against(sprite, points.depths[r][k])
+    }
+  }
+
+  alphas
+}
+
+inline fn absorb(edit layer: Layer, sprite: Sprite, alphas: [Row; 4]) {
+  var caught = [[F32(0); 16]; 4]
+  for r in 0..4 {
+    for k in 0..16 { caught[r][k] = alphas[r][k] * layer[r].light[k] }
+  }
+
+  for r in 0..4 {
+    for k in 0..16 {
+      layer[r].light[k] = cut_off(layer[r].light[k] - caught[r][k])
+    }
+  }
+
+  for c in 0..3 {
+    for r in 0..4 {
+      for k in 0..16 {
+        layer[r].color[c][k] = caught[r][k].mul_add(sprite.color[c], layer[r].color[c][k])
+      }
+    }
+  }
+}
+
+// Each point is cut off by itself, so that its color can't depend on when the others stop.
+inline fn cut_off(light: F32) -> F32 {
+  if light > least_light { light } else { 0.0 }
+}
+
+// A local layer stays in registers only if it's filled a row at a time.
+inline fn copy_layer(from: Layer, edit to: Layer) {
+  for r in 0..4 {
+    for c in 0..3 {
+      for k in 0..16 { to[r].color[c][k] = from[r].color[c][k] }
+    }
+
+    for k in 0..16 { to[r].light[k] = from[r].light[k] }
   }
 }
 

@@ -1,3 +1,5 @@
+import ./hits { Group, last_group }
+
 // Point k of row r is at (k, r), in front of a wall at a depth of 10.
 fn wall() -> Points {
   var points = Points { xs: [0.0; 16], ys: [[0.0; 16]; 4], depths: [[10.0; 16]; 4] }
@@ -15,9 +17,18 @@ const white = Sprite {
   color: [255.0; 3],
 }
 
+// Takes up to 128 sprites.
+fn all_of(sprites: [Sprite]) -> Hits { Hits.of(sprites, every_bit) }
+
+const every_bit = [
+  Group { first: 0, bits: u64.max_value() },
+  Group { first: 64, bits: u64.max_value() },
+  last_group,
+]
+
 fn blended(sprites: [Sprite], fade_distance: F32 = 2.0) -> Layer {
   var layer = [no_snow; 4]
-  blend_fading(edit layer, wall(), sprites, Fade.over(fade_distance))
+  blend_fading(edit layer, wall(), all_of(sprites), Fade.over(fade_distance))
   layer
 }
 
@@ -44,9 +55,10 @@ test "with no fade distance, the wall cuts a puff off" {
 test "the clear sprites blend alike with and without fading" {
   sprites =
     List.filled_by(40, i => Sprite { ..white, x: F32(i % 16), depth: F32(i) / 4.0, opacity: 0.1 })
-  expect Fade.over(2.0).count_clear(sprites, 10.0) == 33
+  (clear, fading) = Fade.over(2.0).split_clear(all_of(sprites), 10.0)
+  expect fading.index == 33
   var layer = [no_snow; 4]
-  blend_clear(edit layer, wall(), sprites[..33])
+  blend_clear(edit layer, wall(), clear)
   expect layer == blended(sprites[..33])
 }
 

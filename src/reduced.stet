@@ -6,6 +6,7 @@
 import ./layers {
   Fade, Layer, Points, Row, Snow, blend_clear, blend_fading, is_whited_out, no_snow, paint,
 }
+import ./hits { Hits }
 import ./sprites { Sprite, at_least, at_most, inside }
 import ./tiles { Pixels, Tile }
 
@@ -35,21 +36,19 @@ inline fn other_sample(pixel: Int) -> Int { (pixel / 2 + 2 * (pixel % 2) - 1).cl
 
 // Snow that's clear of the whole tile looks the same against each of its pixels, so it's enlarged
 // smoothly. The rest goes in a second layer, which is enlarged by matching depths.
-pub simd fn draw(edit pixels: Pixels, tile: Tile, sprites: [Sprite], fade: Fade) {
+pub simd fn draw(edit pixels: Pixels, tile: Tile, hits: Hits, fade: Fade) {
   points = sample_points(tile)
-  clear = fade.count_clear(sprites, tile.near)
+  (clear, fading) = fade.split_clear(hits, tile.near)
   var front = [no_snow; 4], snow = [no_snow; 16]
-  blend_clear(edit front, points, sprites[..clear])
+  blend_clear(edit front, points, clear)
   enlarge_smoothly(front, edit snow)
-  if clear < sprites.size and not is_whited_out(front) {
+  if not fading.is_empty() and not is_whited_out(front) {
     var back = [no_snow; 4]
-    blend_fading(edit back, points, sprites[clear..], fade)
+    blend_fading(edit back, points, fading, fade)
     enlarge_by_depth(back, points, tile, fade.distance, edit snow)
   }
 
-  if not sprites[..clear].any(sprite => covers(sprite, tile)) {
-    clear_unreached(edit snow, tile, sprites)
-  }
+  if not clear.any(sprite => covers(sprite, tile)) { clear_unreached(edit snow, tile, hits) }
 
   for y in 0..16 { paint(edit pixels[y], snow[y]) }
 }
@@ -216,12 +215,12 @@ inline fn covers(sprite: Sprite, tile: Tile) -> Bool {
 
 // Enlarging smears a puff up to two pixels past its rim. This takes the snow off each pixel that no
 // sprite really reaches.
-simd fn clear_unreached(edit snow: [Snow; 16], tile: Tile, sprites: [Sprite]) {
+simd fn clear_unreached(edit snow: [Snow; 16], tile: Tile, hits: Hits) {
   var xs = [F32(0); 16]
   for k in 0..16 { xs[k] = tile.area.left + F32(k) }
   for y in 0..16 {
     var unreached: u32 = 0xffff
-    for sprite in sprites {
+    is_covered = hits.any(sprite => {
       var reached: u32 = 0
       for k in 0..16 {
         is_inside =
@@ -230,9 +229,10 @@ simd fn clear_unreached(edit snow: [Snow; 16], tile: Tile, sprites: [Sprite]) {
       }
 
       unreached &= ~reached
-      if unreached == 0 { break }
-    }
+      unreached == 0
+    })
 
+    if is_covered { continue }
     for k in 0..16 {
       is_bare = unreached & (u32(1) << k) != 0
       for i in 0..3 {

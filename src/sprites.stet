@@ -27,7 +27,20 @@ pub inline fn inside(dx: F32, dy: F32, per_radius: F32) -> F32 {
 pub data Area { left: F32, top: F32, right: F32, bottom: F32 }
 
 // The discs of 64 sprites, laid out so that one vector tests many of them.
-type Discs { x: [F32; 64], y: [F32; 64], per_radius: [F32; 64] }
+pub data Discs { x: [F32; 64], y: [F32; 64], per_radius: [F32; 64] }
+
+// Any discs past the last sprite's mean nothing.
+pub inline fn Discs.of(sprites: [Sprite]) -> Discs {
+  zeros = [F32(0); 64]
+  var discs = Discs { x: zeros, y: zeros, per_radius: zeros }
+  for k, sprite in sprites.first_items(64) {
+    discs.x[k] = sprite.x
+    discs.y[k] = sprite.y
+    discs.per_radius[k] = sprite.per_radius
+  }
+
+  discs
+}
 
 // Sprites in order from the nearest to the farthest.
 pub type Cloud { sprites: List<Sprite>, discs: List<Discs> }
@@ -41,45 +54,30 @@ pub fn Cloud.of(puffs: [Puff]) -> Cloud {
 
   // The bits of a float that isn't negative sort as its value does. abs turns -0 into 0.
   sprites.sort_by_int(sprite => Int(sprite.depth.abs().bits()))
-  var cloud = Cloud { sprites, discs: [] }
-  cloud.lay_out_discs()
-  cloud
+  discs = sprites.chunks(64).map(block => Discs.of(block))
+  Cloud { sprites, discs }
 }
 
-pub fn Cloud.empty() -> Cloud { Cloud { sprites: [], discs: [] } }
+// Returns the sprites that touch an area, nearest first.
+pub simd fn Cloud.touching(self, area: Area) -> List<Sprite> {
+  var words = List.filled(@discs.size, u64(0)), count = 0
+  for i, discs in @discs {
+    words[i] = discs.touching(area)
+    if @sprites.size - 64 * i < 64 { words[i] &= (u64(1) << (@sprites.size - 64 * i)) - 1 }
+    count += words[i].count_ones()
+  }
 
-// Becomes the part of another cloud that touches an area, which is quicker to search again.
-pub fn Cloud.select(edit self, from: Cloud, area: Area) {
-  from.find(area, F32.infinity(), edit @sprites)
-  @lay_out_discs()
-}
-
-// Any discs past the last sprite's are left as they were, since a search ignores them.
-fn Cloud.lay_out_discs(edit self) {
-  zeros = [F32(0); 64]
-  @discs.grow_to(@sprites.size.ceil_div(64), Discs { x: zeros, y: zeros, per_radius: zeros })
-  for first in 0..@sprites.size by 64 {
-    edit block = @discs[first / 64]
-    for k, sprite in @sprites[first..].first_items(64) {
-      block.x[k] = sprite.x
-      block.y[k] = sprite.y
-      block.per_radius[k] = sprite.per_radius
+  var found = List<Sprite>()
+  found.reserve(count)
+  for i in 0..words.size {
+    var word = words[i]
+    while word != 0 {
+      found.push(@sprites[64 * i + word.trailing_zeros()])
+      word &= word - 1
     }
   }
-}
 
-// Replaces `found` with the sprites that touch an area and are nearer than `depth`, nearest first.
-pub simd fn Cloud.find(self, area: Area, depth: F32, edit found: List<Sprite>) {
-  found.clear()
-  count = @sprites.partition_point(sprite => sprite.depth < depth)
-  for first in 0..count by 64 {
-    var hits = @discs[first / 64].touching(area)
-    if count - first < 64 { hits &= (u64(1) << (count - first)) - 1 }
-    while hits != 0 {
-      found.push(@sprites[first + hits.trailing_zeros()])
-      hits &= hits - 1
-    }
-  }
+  found
 }
 
 // Returns a bit for each disc, which is set if the area's closest point is inside it.

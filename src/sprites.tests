@@ -2,11 +2,7 @@ import random
 
 const area = Area { left: 10.0, top: 20.0, right: 25.0, bottom: 35.0 }
 
-fn found_in(cloud: Cloud, depth: F32 = F32.infinity()) -> List<Sprite> {
-  var found = List<Sprite>()
-  cloud.find(area, depth, edit found)
-  found
-}
+fn found_in(cloud: Cloud) -> List<Sprite> { cloud.touching(area) }
 
 fn puff_at(x: F32, depth: F32) -> Puff { Puff { x, y: 25.0, radius: 4.0, depth, opacity: 0.5 } }
 
@@ -21,11 +17,7 @@ test "a puff with no size or no opacity is left out" {
     .is_empty()
 }
 
-test "a puff at the limit's own depth is left out" {
-  expect found_in(Cloud.of([puff_at(11.0, 6.0), puff_at(12.0, 7.0)]), 7.0).size == 1
-}
-
-test "a search finds just the discs that overlap the area" (seed: u32, count: u8, limit: u8) {
+test "a search finds just the discs that overlap the area" (seed: u32, count: u8) {
   var rng = random.new(seed), puffs = List<Puff>(), expected = List<F32>()
   for depth in 0..Int(count) {
     x = rng.between(-20, 60)
@@ -35,16 +27,9 @@ test "a search finds just the discs that overlap the area" (seed: u32, count: u8
     radius = F32(rng.below(30)) + 0.5
     puffs.push(Puff { x: F32(x), y: F32(y), radius, depth: F32(depth), opacity: 1.0 })
     squared = (x.clamp(10, 25) - x).pow(2) + (y.clamp(20, 35) - y).pow(2)
-    if F32(squared) < radius * radius and depth < limit { expected.push(F32(depth)) }
+    if F32(squared) < radius * radius { expected.push(F32(depth)) }
   }
 
   rng.shuffle(edit puffs)
-  cloud = Cloud.of(puffs)
-  expect found_in(cloud, F32(limit)).map(sprite => sprite.depth) == expected
-
-  // The part is used twice, so that it has discs left over from a larger area.
-  var part = Cloud.empty()
-  part.select(cloud, Area { ..area, top: 0.0, bottom: 50.0 })
-  part.select(cloud, Area { ..area, left: 0.0, right: 30.0 })
-  expect found_in(part, F32(limit)).map(sprite => sprite.depth) == expected
+  expect found_in(Cloud.of(puffs)).map(sprite => sprite.depth) == expected
 }

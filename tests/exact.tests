@@ -36,7 +36,7 @@ test "hundreds of puffs, from too faint to see to a whiteout" (seed: u32) {
 }
 
 test "a frame that's thousands of pixels wide" {
-  width = each(2031, 2033, 4100)
+  width = each(2031, 2033, 4080, 4100)
   var rng = random.new(width)
   puffs = List.filled_by(150, _ => Puff {
     x: F32(rng.between(-50, width + 50)),

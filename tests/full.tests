@@ -34,8 +34,15 @@ test "a frame with no pixels is accepted" {
 }
 
 test "no puff is missed where a wide frame's sections meet" {
-  puffs =
-    List.filled_by(80, i => Puff { x: 5.0 * F32(i), y: 0.0, radius: 9.0, depth: 1.0, opacity: 0.3 })
-  scene = wall(400, 2, 100.0, puffs)
+  start: F32 = each(0.0, 3780.0)
+  puffs = List.filled_by(80, i => Puff {
+    x: start + 5.0 * F32(i),
+    y: 0.0,
+    radius: 9.0,
+    depth: 1.0,
+    opacity: 0.3,
+  })
+
+  scene = wall(4200, 2, 100.0, puffs)
   expect model.worst_error(scene, scene.drawn_full()) <= tolerance
 }

@@ -1,0 +1,79 @@
+// Finds the sprites that touch each tile. A band is searched once, for the span of tiles that each
+// sprite touches. After that, one vector tests 64 sprites against a tile, and none is copied again.
+import ./hits { Group }
+import ./sprites { Area, Cloud, Discs, Sprite, at_least, at_most, inside, limited }
+import ./tiles
+
+// A tile's number in its section has to fit in a byte, so a wider band has several sections.
+pub const most_tiles = 255
+
+// Each of 64 sprites touches the tiles from its `first` up to, but not including, its `end`.
+type Spans { first: [u8; 64], end: [u8; 64] }
+
+// The sprites that touch a row of tiles, nearest first.
+pub type Section { pub readonly sprites: List<Sprite>, spans: List<Spans> }
+
+// The area is one tile high, and up to `most_tiles` wide.
+pub fn Section.of(cloud: Cloud, area: Area) -> Section {
+  sprites = cloud.touching(area)
+  spans = sprites.chunks(64).map(block => Spans.of(Discs.of(block), area))
+  Section { sprites, spans }
+}
+
+// Finds both ends of each span by a binary search. That uses the very test that blending does,
+// which can only go from true to false as a point moves away from the center. A square root would
+// round differently.
+simd fn Spans.of(discs: Discs, area: Area) -> Spans {
+  side = F32(tiles.size)
+  var nearest = [F32(0); 64], dy = [F32(0); 64]
+  for k in 0..64 {
+    nearest[k] = limited(discs.x[k], area.left, area.right)
+    dy[k] = limited(discs.y[k], area.top, area.bottom) - discs.y[k]
+  }
+
+  // The right edge of the last tile that's known to be left of the disc, and the left edge of the
+  // last one that's known not to be right of it.
+  var missed = [area.left - 1.0; 64], reached = [area.left - side; 64]
+  tile_count = ((area.right - area.left) / side).to_int_clamped(0, most_tiles - 1) + 1
+  for bit in reverse 0..tile_count.bit_width() {
+    step = F32(tiles.size << bit)
+    for k in 0..64 {
+      (right, left) = (missed[k] + step, reached[k] + step)
+      before = inside(at_most(right, nearest[k]) - discs.x[k], dy[k], discs.per_radius[k])
+      after = inside(at_least(left, nearest[k]) - discs.x[k], dy[k], discs.per_radius[k])
+      missed[k] = if before > 0.0 { missed[k] } else { right }
+      reached[k] = if after > 0.0 { left } else { reached[k] }
+    }
+  }
+
+  var spans = Spans { first: [0; 64], end: [0; 64] }
+  for k in 0..64 {
+    spans.first[k] = u8(((missed[k] + 1.0 - area.left) / side).to_int_clamped(0, most_tiles))
+    spans.end[k] = u8(((reached[k] + side - area.left) / side).to_int_clamped(0, most_tiles))
+  }
+
+  spans
+}
+
+// Returns room for `find` to keep its answer in.
+pub fn Section.new_groups(self) -> List<Group> { List.filled(@spans.size + 1, hits.last_group) }
+
+// Lists the sprites that touch a tile and are nearer than `depth`, and returns how many there are.
+pub simd fn Section.find(self, tile: u8, depth: F32, edit groups: [Group]) -> Size {
+  end = @sprites.partition_point(sprite => sprite.depth < depth)
+  var count = 0, used = 0
+  for i, spans in @spans[..end.ceil_div(64)] {
+    var bits: u64 = 0
+    for k in 0..64 {
+      bits |= if (spans.first[k] <= tile) & (tile < spans.end[k]) { u64(1) << k } else { 0 }
+    }
+
+    if i == end / 64 { bits &= (u64(1) << (end % 64)) - 1 }
+    groups[used] = Group { first: 64 * i, bits }
+    used += Int(bits != 0)
+    count += bits.count_ones()
+  }
+
+  groups[used] = hits.last_group
+  count
+}
