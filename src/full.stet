@@ -1,10 +1,15 @@
 // The full-resolution path, which blends every sprite at every pixel of a tile.
-import ./layers { Fade, Points, Row, blend_clear, blend_fading, no_snow, paint }
 import ./hits { Hits }
+import ./layers {
+  Fade, Layer, Points, Row, blend_clear, blend_fading, is_whited_out, no_snow, paint,
+}
+import ./sprites { at_most }
 import ./tiles { Pixels, Tile }
 
+// How many sprites are faded before a strip looks again for a run that needn't be.
+const fading_run = 32
+
 pub simd fn draw(edit pixels: Pixels, tile: Tile, hits: Hits, fade: Fade) {
-  (clear, fading) = fade.split_clear(hits, tile.near)
   var xs: Row = [0.0; 16]
   for k in 0..16 { xs[k] = tile.area.left + F32(k) }
   for strip in 0..4 {
@@ -15,8 +20,43 @@ pub simd fn draw(edit pixels: Pixels, tile: Tile, hits: Hits, fade: Fade) {
     }
 
     var layer = [no_snow; 4]
-    blend_clear(edit layer, points, clear)
-    blend_fading(edit layer, points, fading, fade)
+    blend_strip(edit layer, points, hits, fade)
     for r in 0..4 { paint(edit pixels[4 * strip + r], layer[r]) }
   }
+}
+
+// Once the sprites have passed a pixel's surface, its light is set aside, so that it catches no
+// more of them. The sprites between a cable and the sky then need no fading, and the strip is
+// finished as soon as all of its pixels are passed or whited out.
+inline fn blend_strip(edit layer: Layer, points: Points, hits: Hits, fade: Fade) {
+  var rest = hits, set_aside = [[F32(0); 16]; 4]
+  while not rest.is_empty() {
+    depth = rest.first().depth
+    var nears = [F32.infinity(); 16]
+    for r in 0..4 {
+      for k in 0..16 {
+        (surface, light) = (points.depths[r][k], layer[r].light[k])
+        set_aside[r][k] += if surface > depth { 0.0 } else { light }
+        layer[r].light[k] = if surface > depth { light } else { 0.0 }
+        nears[k] = if surface > depth { at_most(nears[k], surface) } else { nears[k] }
+      }
+    }
+
+    if is_whited_out(layer) { break }
+    clear_end = fade.clear_end(rest, least(nears))
+    blend_clear(edit layer, points, edit rest, clear_end)
+    blend_fading(edit layer, points, edit rest, fading_run, fade)
+  }
+
+  for r in 0..4 {
+    for k in 0..16 { layer[r].light[k] += set_aside[r][k] }
+  }
+}
+
+inline fn least(row: Row) -> F32 {
+  var a = [F32(0); 16], b = [F32(0); 16]
+  for k in 0..16 { a[k] = at_most(row[k], row[k ^ 8]) }
+  for k in 0..16 { b[k] = at_most(a[k], a[k ^ 4]) }
+  for k in 0..16 { a[k] = at_most(b[k], b[k ^ 2]) }
+  at_most(a[0], a[1])
 }

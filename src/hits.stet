@@ -8,23 +8,24 @@ pub data Group { first: Size, bits: u64 }
 pub const last_group = Group { first: 1 << 56, bits: 1 }
 
 // A queue of sprites, nearest first. `bits` is what's left of `groups[at]`, and `index` is the
-// sprite that its lowest bit stands for. The queue stops short of sprite `end`.
+// sprite that its lowest bit stands for.
 pub type Hits {
   pub readonly sprites: [Sprite],
   groups: [Group],
   at: Size,
   bits: u64,
   pub readonly index: Int,
-  end: Size,
 }
 
 // The groups are in order, and anything after a `last_group` is ignored.
 pub inline fn Hits.of(sprites: [Sprite], groups: [Group]) -> Hits {
   Group { first, bits } = groups[0]
-  Hits { sprites, groups, at: 0, bits, index: first + bits.trailing_zeros(), end: sprites.size }
+  Hits { sprites, groups, at: 0, bits, index: first + bits.trailing_zeros() }
 }
 
-pub inline fn Hits.is_empty(self) -> Bool { @index >= @end }
+pub inline fn Hits.is_empty(self) -> Bool { @index >= @sprites.size }
+
+pub inline fn Hits.first(self) -> read Sprite { @sprites[@index] }
 
 // Drops the first sprite. Where a group runs out is too random to predict, so this has no branch.
 pub inline fn Hits.advance(edit self) {
@@ -36,25 +37,18 @@ pub inline fn Hits.advance(edit self) {
   @index = group.first + @bits.trailing_zeros()
 }
 
-// Splits the queue where `is_nearer` stops being true.
-pub inline fn Hits.split(self, is_nearer: fn(Sprite) -> Bool) -> (Hits, Hits) {
-  var rest = self
-  if @is_empty() { return (self, rest) }
-  middle = @index + @sprites[@index..@end].partition_point(is_nearer)
-  while rest.groups[rest.at].first + 64 <= middle {
-    rest.bits = 0
-    rest.advance()
-  }
-
-  while rest.index < middle { rest.advance() }
-  (Hits { ..self, end: middle }, rest)
+// Returns the index at which `is_nearer` stops being true.
+pub inline fn Hits.end_of(self, is_nearer: fn(Sprite) -> Bool) -> Int {
+  if @is_empty() or not is_nearer(@first()) { return 0 }
+  @index + @sprites[@index..].partition_point(is_nearer)
 }
 
-// Tests the sprites in order, and stops at the first that passes.
-pub inline fn Hits.any(self, test: fn(Sprite) -> Bool) -> Bool {
+// Tests the sprites before index `end` in order, and stops at the first that passes.
+pub inline fn Hits.any(self, end: Int, test: fn(Sprite) -> Bool) -> Bool {
+  sprites = @sprites[..end]
   var rest = self
-  while not rest.is_empty() {
-    if test(@sprites[rest.index]) { return true }
+  while rest.index < sprites.size {
+    if test(sprites[rest.index]) { return true }
     rest.advance()
   }
 

@@ -1,6 +1,6 @@
-fn depths_of(hits: Hits) -> List<F32> {
+fn depths_of(hits: Hits, end: Int) -> List<F32> {
   var depths = List<F32>()
-  _ = hits.any(sprite => {
+  _ = hits.any(end, sprite => {
     depths.push(sprite.depth)
     false
   })
@@ -8,7 +8,10 @@ fn depths_of(hits: Hits) -> List<F32> {
   depths
 }
 
-test "a split keeps every sprite, in order, on its own side" (chosen: List<u8>, limit: u8) {
+test "the queue gives every sprite in order, up to the end that's asked for" (
+  chosen: List<u8>,
+  limit: u8,
+) {
   sprite = Sprite { x: 0.0, y: 0.0, per_radius: 1.0, depth: 0.0, opacity: 1.0, color: [0.0; 3] }
   sprites = List.filled_by(256, i => Sprite { ..sprite, depth: F32(i) })
   var groups = List.filled_by(4, i => Group { first: 64 * i, bits: 0 })
@@ -17,7 +20,8 @@ test "a split keeps every sprite, in order, on its own side" (chosen: List<u8>, 
   groups.push(last_group)
 
   depths = Set.of(chosen).keys().sorted().map(i => F32(i))
-  (near, far) = Hits.of(sprites, groups).split(it => it.depth < F32(limit))
-  expect depths_of(near) == depths.filter(depth => depth < F32(limit))
-  expect depths_of(far) == depths.filter(depth => depth >= F32(limit))
+  hits = Hits.of(sprites, groups)
+  expect depths_of(hits, sprites.size) == depths
+  expect depths_of(hits, hits.end_of(it => it.depth < F32(limit)))
+    == depths.filter(depth => depth < F32(limit))
 }

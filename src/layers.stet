@@ -38,19 +38,33 @@ pub inline fn Fade.strength(self, sprite: Sprite, surface: F32) -> F32 {
   limited((surface - sprite.depth) * @per_distance, 0.0, 1.0)
 }
 
-// Splits off the leading hits that show in full against any surface at `near` or beyond.
-pub inline fn Fade.split_clear(self, hits: Hits, near: F32) -> (Hits, Hits) {
-  hits.split(sprite => @strength(sprite, near) == 1.0)
+// Returns the end of the leading hits that show in full against any surface at `near` or beyond.
+pub inline fn Fade.clear_end(self, hits: Hits, near: F32) -> Int {
+  hits.end_of(sprite => @strength(sprite, near) == 1.0)
 }
 
-// Adds sprites that are clear of every surface, behind the snow that the layer already has.
-pub simd fn blend_clear(edit layer: Layer, points: Points, hits: Hits) {
-  blend(edit layer, points, hits, (sprite, _) => sprite.opacity)
+// Takes the hits before index `end`, which have to be clear of every surface, and adds them behind
+// the snow that the layer already has. A whiteout may leave some in the queue.
+pub simd fn blend_clear(edit layer: Layer, points: Points, edit hits: Hits, end: Int) {
+  blend(edit layer, points, edit hits, end, Int.max_value(), (sprite, _) => sprite.opacity)
 }
 
-// Does the same for sprites that may be close to a surface, or behind one.
-pub simd fn blend_fading(edit layer: Layer, points: Points, hits: Hits, fade: Fade) {
-  blend(edit layer, points, hits, (sprite, depth) => sprite.opacity * fade.strength(sprite, depth))
+// Does the same for up to `count` hits that may be close to a surface, or behind one.
+pub simd fn blend_fading(
+  edit layer: Layer,
+  points: Points,
+  edit hits: Hits,
+  count: Int,
+  fade: Fade,
+) {
+  blend(
+    edit layer,
+    points,
+    edit hits,
+    hits.sprites.size,
+    count,
+    (sprite, depth) => sprite.opacity * fade.strength(sprite, depth),
+  )
 }
 
 // Nearly all of a frame's time is spent here, and the limit is the processor's multipliers. One
@@ -59,20 +73,24 @@ pub simd fn blend_fading(edit layer: Layer, points: Points, hits: Hits, fade: Fa
 inline fn blend(
   edit target: Layer,
   points: Points,
-  hits: Hits,
+  edit hits: Hits,
+  end: Int,
+  count: Int,
   opacity_against: fn(Sprite, F32) -> F32,
 ) {
-  if hits.is_empty() { return }
+  if hits.index >= end { return }
+  sprites = hits.sprites[..end]
 
   // With no shape, the first pass adds nothing.
   var layer = [no_snow; 4], rest = hits, last = hits.index, shapes = [[F32(0); 16]; 4]
   copy_layer(target, edit layer)
-  while not rest.is_empty() and not is_whited_out(layer) {
+  for _ in 0..count by batch_size {
+    if rest.index >= sprites.size or is_whited_out(layer) { break }
     for _ in 0..batch_size {
-      if rest.is_empty() { break }
-      sprite = rest.sprites[last]
+      if rest.index >= sprites.size { break }
+      sprite = sprites[last]
       alphas = alphas_of(sprite, shapes, points, opacity_against)
-      next = rest.sprites[rest.index]
+      next = sprites[rest.index]
       for r in 0..4 {
         for k in 0..16 {
           shapes[r][k] = inside(next.x - points.xs[k], next.y - points.ys[r][k], next.per_radius)
@@ -85,9 +103,10 @@ inline fn blend(
     }
   }
 
-  sprite = rest.sprites[last]
+  sprite = sprites[last]
   absorb(edit layer, sprite, alphas_of(sprite, shapes, points, opacity_against))
   copy_layer(layer, edit target)
+  hits = rest
 }
 
 inline fn alphas_of(

@@ -27,8 +27,8 @@ const every_bit = [
 ]
 
 fn blended(sprites: [Sprite], fade_distance: F32 = 2.0) -> Layer {
-  var layer = [no_snow; 4]
-  blend_fading(edit layer, wall(), all_of(sprites), Fade.over(fade_distance))
+  var layer = [no_snow; 4], hits = all_of(sprites)
+  blend_fading(edit layer, wall(), edit hits, sprites.size, Fade.over(fade_distance))
   layer
 }
 
@@ -55,10 +55,10 @@ test "with no fade distance, the wall cuts a puff off" {
 test "the clear sprites blend alike with and without fading" {
   sprites =
     List.filled_by(40, i => Sprite { ..white, x: F32(i % 16), depth: F32(i) / 4.0, opacity: 0.1 })
-  (clear, fading) = Fade.over(2.0).split_clear(all_of(sprites), 10.0)
-  expect fading.index == 33
-  var layer = [no_snow; 4]
-  blend_clear(edit layer, wall(), clear)
+  var layer = [no_snow; 4], hits = all_of(sprites)
+  expect Fade.over(2.0).clear_end(hits, 10.0) == 33
+  blend_clear(edit layer, wall(), edit hits, 33)
+  expect hits.index == 33
   expect layer == blended(sprites[..33])
 }
 

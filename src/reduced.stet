@@ -38,17 +38,19 @@ inline fn other_sample(pixel: Int) -> Int { (pixel / 2 + 2 * (pixel % 2) - 1).cl
 // smoothly. The rest goes in a second layer, which is enlarged by matching depths.
 pub simd fn draw(edit pixels: Pixels, tile: Tile, hits: Hits, fade: Fade) {
   points = sample_points(tile)
-  (clear, fading) = fade.split_clear(hits, tile.near)
-  var front = [no_snow; 4], snow = [no_snow; 16]
-  blend_clear(edit front, points, clear)
+  clear_end = fade.clear_end(hits, tile.near)
+  var front = [no_snow; 4], snow = [no_snow; 16], rest = hits
+  blend_clear(edit front, points, edit rest, clear_end)
   enlarge_smoothly(front, edit snow)
-  if not fading.is_empty() and not is_whited_out(front) {
+  if not rest.is_empty() and not is_whited_out(front) {
     var back = [no_snow; 4]
-    blend_fading(edit back, points, fading, fade)
+    blend_fading(edit back, points, edit rest, hits.sprites.size, fade)
     enlarge_by_depth(back, points, tile, fade.distance, edit snow)
   }
 
-  if not clear.any(sprite => covers(sprite, tile)) { clear_unreached(edit snow, tile, hits) }
+  if not hits.any(clear_end, sprite => covers(sprite, tile)) {
+    clear_unreached(edit snow, tile, hits)
+  }
 
   for y in 0..16 { paint(edit pixels[y], snow[y]) }
 }
@@ -220,7 +222,7 @@ simd fn clear_unreached(edit snow: [Snow; 16], tile: Tile, hits: Hits) {
   for k in 0..16 { xs[k] = tile.area.left + F32(k) }
   for y in 0..16 {
     var unreached: u32 = 0xffff
-    is_covered = hits.any(sprite => {
+    is_covered = hits.any(hits.sprites.size, sprite => {
       var reached: u32 = 0
       for k in 0..16 {
         is_inside =

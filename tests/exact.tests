@@ -35,6 +35,22 @@ test "hundreds of puffs, from too faint to see to a whiteout" (seed: u32) {
   expect_plain_answers(scene)
 }
 
+test "snow among leaves, where every pixel has its own depth" (seed: u32) {
+  var rng = random.new(seed)
+  puffs = List.filled_by(rng.between(30, 400), _ => Puff {
+    x: F32(rng.below(16)),
+    y: F32(rng.below(8)),
+    radius: 30.0,
+    depth: F32(rng.below(400)) / 4.0,
+    opacity: F32(0.1 * rng.float()),
+    color: u32.wrap(rng.next()),
+  })
+
+  var scene = wall(16, 8, F32.infinity(), puffs)
+  for _ in 0..1 << rng.below(9) { scene.depths[rng.below(128)] = F32(rng.below(400)) / 4.0 }
+  expect_plain_answers(scene)
+}
+
 test "a frame that's thousands of pixels wide" {
   width = each(2031, 2033, 4080, 4100)
   var rng = random.new(width)
