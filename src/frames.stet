@@ -1,7 +1,6 @@
 // Draws a whole frame, with its bands shared among the cores.
 import parallel
 import ./full
-import ./hits { Hits }
 import ./input { Puff, Side }
 import ./layers { Fade }
 import ./reduced
@@ -64,7 +63,7 @@ simd fn draw_band(
       count = section.find(u8(column - first), tile.far, edit groups)
       done[column] = TileWork { resolution, puffs: count }
       if count == 0 { continue }
-      found = Hits.of(section.sprites, groups)
+      found = section.hits(groups)
       var rows = tiles.load(pixels, band.width, left)
       match resolution {
         :full => full.draw(edit rows, tile, found, fade)

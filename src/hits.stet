@@ -11,6 +11,7 @@ pub const last_group = Group { first: 1 << 56, bits: 1 }
 // sprite that its lowest bit stands for.
 pub type Hits {
   pub readonly sprites: [Sprite],
+  pub readonly most_opacity: F32,  // No sprite has more.
   groups: [Group],
   at: Size,
   bits: u64,
@@ -18,9 +19,9 @@ pub type Hits {
 }
 
 // The groups are in order, and anything after a `last_group` is ignored.
-pub inline fn Hits.of(sprites: [Sprite], groups: [Group]) -> Hits {
+pub inline fn Hits.of(sprites: [Sprite], most_opacity: F32, groups: [Group]) -> Hits {
   Group { first, bits } = groups[0]
-  Hits { sprites, groups, at: 0, bits, index: first + bits.trailing_zeros() }
+  Hits { sprites, most_opacity, groups, at: 0, bits, index: first + bits.trailing_zeros() }
 }
 
 pub inline fn Hits.is_empty(self) -> Bool { @index >= @sprites.size }

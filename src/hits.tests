@@ -20,7 +20,7 @@ test "the queue gives every sprite in order, up to the end that's asked for" (
   groups.push(last_group)
 
   depths = Set.of(chosen).keys().sorted().map(i => F32(i))
-  hits = Hits.of(sprites, groups)
+  hits = Hits.of(sprites, 1.0, groups)
   expect depths_of(hits, sprites.size) == depths
   expect depths_of(hits, hits.end_of(it => it.depth < F32(limit)))
     == depths.filter(depth => depth < F32(limit))

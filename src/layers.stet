@@ -11,7 +11,8 @@ pub type Row = [F32; 16]
 const least_light: F32 = 1.0 / 1024.0
 
 // How many sprites are blended between two tests for a whiteout.
-const batch_size = 16
+const batch_doublings = 4
+const batch_size = 1 << batch_doublings
 
 // The snow at 16 points. A point's color is `color` plus `light` times the color behind the snow.
 pub data Snow { color: [Row; 3], light: Row }
@@ -46,7 +47,37 @@ pub inline fn Fade.clear_end(self, hits: Hits, near: F32) -> Int {
 // Takes the hits before index `end`, which have to be clear of every surface, and adds them behind
 // the snow that the layer already has. A whiteout may leave some in the queue.
 pub simd fn blend_clear(edit layer: Layer, points: Points, edit hits: Hits, end: Int) {
-  blend(edit layer, points, edit hits, end, Int.max_value(), (sprite, _) => sprite.opacity)
+  if is_whited_out(layer) { return }
+
+  // Cutting off light takes time, so it's left out for as long as no point could need it.
+  limit = safe_light(hits.most_opacity)
+  blend(
+    edit layer,
+    points,
+    edit hits,
+    end,
+    (so_far, _) => is_dim(so_far, limit),
+    (sprite, _) => sprite.opacity,
+    light => light,
+  )
+  blend(
+    edit layer,
+    points,
+    edit hits,
+    end,
+    (so_far, _) => is_whited_out(so_far),
+    (sprite, _) => sprite.opacity,
+    cut_off,
+  )
+}
+
+// Returns a level of light that's too high to fall to `least_light` between two tests. A batch may
+// be followed by one more sprite, and the margin is far more than rounding can take away.
+inline fn safe_light(most_opacity: F32) -> F32 {
+  kept = at_least(0.999 - most_opacity, 0.0)
+  var kept_by_batch = kept
+  for _ in 0..batch_doublings { kept_by_batch *= kept_by_batch }
+  least_light / (kept_by_batch * kept)
 }
 
 // Does the same for up to `count` hits that may be close to a surface, or behind one.
@@ -62,21 +93,26 @@ pub simd fn blend_fading(
     points,
     edit hits,
     hits.sprites.size,
-    count,
+    (so_far, done) => done >= count or is_whited_out(so_far),
     (sprite, depth) => sprite.opacity * fade.strength(sprite, depth),
+    cut_off,
   )
 }
 
 // Nearly all of a frame's time is spent here, and the limit is the processor's multipliers. One
 // sprite is a long chain of steps, which would leave them waiting. So each pass finds one sprite's
 // shape while it blends the sprite before.
+//
+// Before each batch, `should_stop` is given the layer and how many hits have been taken. `settle`
+// is applied to each new level of light.
 inline fn blend(
   edit target: Layer,
   points: Points,
   edit hits: Hits,
   end: Int,
-  count: Int,
+  should_stop: fn(Layer, Int) -> Bool,
   opacity_against: fn(Sprite, F32) -> F32,
+  settle: fn(F32) -> F32,
 ) {
   if hits.index >= end { return }
   sprites = hits.sprites[..end]
@@ -84,8 +120,8 @@ inline fn blend(
   // With no shape, the first pass adds nothing.
   var layer = [no_snow; 4], rest = hits, last = hits.index, shapes = [[F32(0); 16]; 4]
   copy_layer(target, edit layer)
-  for _ in 0..count by batch_size {
-    if rest.index >= sprites.size or is_whited_out(layer) { break }
+  for done in 0..sprites.size by batch_size {
+    if rest.index >= sprites.size or should_stop(layer, done) { break }
     for _ in 0..batch_size {
       if rest.index >= sprites.size { break }
       sprite = sprites[last]
@@ -97,14 +133,14 @@ inline fn blend(
         }
       }
 
-      absorb(edit layer, sprite, alphas)
+      absorb(edit layer, sprite, alphas, settle)
       last = rest.index
       rest.advance()
     }
   }
 
   sprite = sprites[last]
-  absorb(edit layer, sprite, alphas_of(sprite, shapes, points, opacity_against))
+  absorb(edit layer, sprite, alphas_of(sprite, shapes, points, opacity_against), settle)
   copy_layer(layer, edit target)
   hits = rest
 }
@@ -126,16 +162,14 @@ inline fn alphas_of(
   alphas
 }
 
-inline fn absorb(edit layer: Layer, sprite: Sprite, alphas: [Row; 4]) {
+inline fn absorb(edit layer: Layer, sprite: Sprite, alphas: [Row; 4], settle: fn(F32) -> F32) {
   var caught = [[F32(0); 16]; 4]
   for r in 0..4 {
     for k in 0..16 { caught[r][k] = alphas[r][k] * layer[r].light[k] }
   }
 
   for r in 0..4 {
-    for k in 0..16 {
-      layer[r].light[k] = cut_off(layer[r].light[k] - caught[r][k])
-    }
+    for k in 0..16 { layer[r].light[k] = settle(layer[r].light[k] - caught[r][k]) }
   }
 
   for c in 0..3 {
@@ -161,6 +195,19 @@ inline fn copy_layer(from: Layer, edit to: Layer) {
 
     for k in 0..16 { to[r].light[k] = from[r].light[k] }
   }
+}
+
+// Whether any point has some light left, but less than `limit`.
+inline fn is_dim(layer: Layer, limit: F32) -> Bool {
+  var dim: u32 = 0
+  for r in 0..4 {
+    for k in 0..16 {
+      light = layer[r].light[k]
+      dim |= if (light > 0.0) & (light < limit) { u32(1) << k } else { 0 }
+    }
+  }
+
+  dim != 0
 }
 
 pub inline fn is_whited_out(layer: Layer) -> Bool {

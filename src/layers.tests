@@ -18,7 +18,9 @@ const white = Sprite {
 }
 
 // Takes up to 128 sprites.
-fn all_of(sprites: [Sprite]) -> Hits { Hits.of(sprites, every_bit) }
+fn all_of(sprites: [Sprite]) -> Hits {
+  Hits.of(sprites, sprites.map(sprite => sprite.opacity).max() else 0.0, every_bit)
+}
 
 const every_bit = [
   Group { first: 0, bits: u64.max_value() },
@@ -60,6 +62,15 @@ test "the clear sprites blend alike with and without fading" {
   blend_clear(edit layer, wall(), edit hits, 33)
   expect hits.index == 33
   expect layer == blended(sprites[..33])
+}
+
+test "light is cut off at the same sprite, however fast it falls" {
+  // Every sprite takes the most that it can at the first point, and a little less at the next.
+  sprite = Sprite { ..white, per_radius: 0.02, opacity: F32(each(5..=100)) / 100.0 }
+  sprites = List.filled(each(16, 17, 32, 48, 128), sprite)
+  var layer = [no_snow; 4], hits = all_of(sprites)
+  blend_clear(edit layer, wall(), edit hits, sprites.size)
+  expect layer == blended(sprites)
 }
 
 test "a nearer puff covers a farther one, and the pixel's top byte is kept" {

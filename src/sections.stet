@@ -1,6 +1,6 @@
 // Finds the sprites that touch each tile. A band is searched once, for the span of tiles that each
 // sprite touches. After that, one vector tests 64 sprites against a tile, and none is copied again.
-import ./hits { Group }
+import ./hits { Group, Hits }
 import ./sprites { Area, Cloud, Discs, Sprite, at_least, at_most, inside, limited }
 import ./tiles
 
@@ -11,13 +11,13 @@ pub const most_tiles = 255
 type Spans { first: [u8; 64], end: [u8; 64] }
 
 // The sprites that touch a row of tiles, nearest first.
-pub type Section { pub readonly sprites: List<Sprite>, spans: List<Spans> }
+pub type Section { sprites: List<Sprite>, most_opacity: F32, spans: List<Spans> }
 
 // The area is one tile high, and up to `most_tiles` wide.
 pub fn Section.of(cloud: Cloud, area: Area) -> Section {
   sprites = cloud.touching(area)
   spans = sprites.chunks(64).map(block => Spans.of(Discs.of(block), area))
-  Section { sprites, spans }
+  Section { sprites, most_opacity: cloud.most_opacity, spans }
 }
 
 // Finds both ends of each span by a binary search. That uses the very test that blending does,
@@ -76,4 +76,9 @@ pub simd fn Section.find(self, tile: u8, depth: F32, edit groups: [Group]) -> Si
 
   groups[used] = hits.last_group
   count
+}
+
+// Returns the sprites that `find` listed.
+pub inline fn Section.hits(self, groups: [Group]) -> Hits {
+  Hits.of(@sprites, @most_opacity, groups)
 }

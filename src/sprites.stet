@@ -43,19 +43,20 @@ pub inline fn Discs.of(sprites: [Sprite]) -> Discs {
 }
 
 // Sprites in order from the nearest to the farthest.
-pub type Cloud { sprites: List<Sprite>, discs: List<Discs> }
+pub type Cloud { sprites: List<Sprite>, discs: List<Discs>, pub readonly most_opacity: F32 }
 
 // Leaves out the puffs that can't be seen. Puffs at the same depth keep their order.
 pub fn Cloud.of(puffs: [Puff]) -> Cloud {
-  var sprites = List<Sprite>()
+  var sprites = List<Sprite>(), most_opacity = F32(0)
   for puff in puffs {
+    most_opacity = at_least(most_opacity, puff.opacity)
     if puff.radius > 0.0 and puff.opacity > 0.0 { sprites.push(Sprite.of(puff)) }
   }
 
   // The bits of a float that isn't negative sort as its value does. abs turns -0 into 0.
   sprites.sort_by_int(sprite => Int(sprite.depth.abs().bits()))
   discs = sprites.chunks(64).map(block => Discs.of(block))
-  Cloud { sprites, discs }
+  Cloud { sprites, discs, most_opacity }
 }
 
 // Returns the sprites that touch an area, nearest first.
