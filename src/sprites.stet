@@ -1,5 +1,7 @@
 // Puffs in the form that the inner loops use, and the search for those that touch an area.
+import parallel
 import ./input { Puff }
+import ./order
 
 pub data Sprite { x: F32, y: F32, per_radius: F32, depth: F32, opacity: F32, color: [F32; 3] }
 
@@ -47,15 +49,11 @@ pub type Cloud { sprites: List<Sprite>, discs: List<Discs>, pub readonly most_op
 
 // Leaves out the puffs that can't be seen. Puffs at the same depth keep their order.
 pub fn Cloud.of(puffs: [Puff]) -> Cloud {
-  var sprites = List<Sprite>(), most_opacity = F32(0)
-  for puff in puffs {
-    most_opacity = at_least(most_opacity, puff.opacity)
-    if puff.radius > 0.0 and puff.opacity > 0.0 { sprites.push(Sprite.of(puff)) }
-  }
-
-  // The bits of a float that isn't negative sort as its value does. abs turns -0 into 0.
-  sprites.sort_by_int(sprite => Int(sprite.depth.abs().bits()))
-  discs = sprites.chunks(64).map(block => Discs.of(block))
+  indexes = order.nearest_first(puffs)
+  sprites = parallel.map(indexes, i => Sprite.of(puffs[i]))
+  discs = parallel.filled_by(sprites.size.ceil_div(64), i => Discs.of(sprites[64 * i..]))
+  var most_opacity = F32(0)
+  for puff in puffs { most_opacity = at_least(most_opacity, puff.opacity) }
   Cloud { sprites, discs, most_opacity }
 }
 
