@@ -4,6 +4,7 @@ import ./full
 import ./input { Puff, Side }
 import ./layers { Fade }
 import ./reduced
+import ./hits { Group }
 import ./sections { Section }
 import ./sprites { Cloud }
 import ./tiles { Band, Tile }
@@ -56,21 +57,43 @@ simd fn draw_band(
     var groups = section.new_groups()
     for column in first..min(first + sections.most_tiles, done.size) {
       left = column * tiles.size
-      tiles.prefetch(band.depths, band.width, left + 2 * tiles.size)
-      tiles.prefetch(pixels, band.width, left + 2 * tiles.size)
-      tile = band.tile(left)
-      resolution = resolution_for(tile, edge_threshold)
-      count = section.find(u8(column - first), tile.far, edit groups)
-      done[column] = TileWork { resolution, puffs: count }
-      if count == 0 { continue }
-      found = section.hits(groups)
-      var rows = tiles.load(pixels, band.width, left)
-      match resolution {
-        :full => full.draw(edit rows, tile, found, fade)
-        :reduced => reduced.draw(edit rows, tile, found, fade)
+      area = band.area(left, tiles.size)
+      number = u8(column - first)
+      if band.has_whole_tile(left) {
+        tiles.prefetch(band.depths, band.width, left + 2 * tiles.size)
+        tiles.prefetch(pixels, band.width, left + 2 * tiles.size)
+        tile = Tile.of(area, band.depths[left..], band.width)
+        done[column] =
+          draw_tile(edit pixels[left..], tile, section, number, edit groups, fade, edge_threshold)
+      } else {
+        depths = tiles.load(band.depths, band.width, left)
+        var padded = tiles.load(pixels, band.width, left)
+        tile = Tile.of(area, depths, tiles.size)
+        done[column] =
+          draw_tile(edit padded, tile, section, number, edit groups, fade, edge_threshold)
+        tiles.store(edit pixels, band.width, left, padded)
       }
-
-      tiles.store(edit pixels, band.width, left, rows)
     }
   }
+}
+
+simd fn draw_tile(
+  edit pixels: [u32],
+  tile: Tile,
+  section: Section,
+  number: u8,
+  edit groups: [Group],
+  fade: Fade,
+  edge_threshold: F32?,
+) -> TileWork {
+  resolution = resolution_for(tile, edge_threshold)
+  count = section.find(number, tile.far, edit groups)
+  if count > 0 {
+    match resolution {
+      :full => full.draw(edit pixels, tile, section.hits(groups), fade)
+      :reduced => reduced.draw(edit pixels, tile, section.hits(groups), fade)
+    }
+  }
+
+  TileWork { resolution, puffs: count }
 }

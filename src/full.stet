@@ -1,27 +1,29 @@
 // The full-resolution path, which blends every sprite at every pixel of a tile.
 import ./hits { Hits }
 import ./layers {
-  Fade, Layer, Points, Row, blend_clear, blend_fading, is_whited_out, no_snow, paint,
+  Fade, Layer, Points, Row, blend_clear, blend_fading, is_whited_out, least, no_snow, paint,
 }
 import ./sprites { at_most }
-import ./tiles { Pixels, Tile }
+import ./tiles { Tile }
 
 // How many sprites are faded before a strip looks again for a run that needn't be.
 const fading_run = 32
 
-pub simd fn draw(edit pixels: Pixels, tile: Tile, hits: Hits, fade: Fade) {
+pub simd fn draw(edit pixels: [u32], tile: Tile, hits: Hits, fade: Fade) {
   var xs: Row = [0.0; 16]
   for k in 0..16 { xs[k] = tile.area.left + F32(k) }
   for strip in 0..4 {
     var points = Points { xs, ys: [xs; 4], depths: [xs; 4] }
     for r in 0..4 {
       points.ys[r] = [tile.area.top + F32(4 * strip + r); 16]
-      points.depths[r] = tile.depths[4 * strip + r]
+      points.depths[r] = tile.row(4 * strip + r)
     }
 
     var layer = [no_snow; 4]
     blend_strip(edit layer, points, hits, fade)
-    for r in 0..4 { paint(edit pixels[4 * strip + r], layer[r]) }
+    for r in 0..4 {
+      paint(edit pixels[(4 * strip + r) * tile.stride..][..16], layer[r])
+    }
   }
 }
 
@@ -51,12 +53,4 @@ inline fn blend_strip(edit layer: Layer, points: Points, hits: Hits, fade: Fade)
   for r in 0..4 {
     for k in 0..16 { layer[r].light[k] += set_aside[r][k] }
   }
-}
-
-inline fn least(row: Row) -> F32 {
-  var a = [F32(0); 16], b = [F32(0); 16]
-  for k in 0..16 { a[k] = at_most(row[k], row[k ^ 8]) }
-  for k in 0..16 { b[k] = at_most(a[k], a[k ^ 4]) }
-  for k in 0..16 { a[k] = at_most(b[k], b[k ^ 2]) }
-  at_most(a[0], a[1])
 }

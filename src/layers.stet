@@ -1,10 +1,18 @@
 // Blends sprites at 64 points at once. Both resolutions use this code, and differ in where they
 // put the points.
 import ./hits { Hits }
-import ./sprites { Sprite, inside, limited, at_least }
+import ./sprites { Sprite, inside, limited, at_least, at_most }
 
 // One vector.
 pub type Row = [F32; 16]
+
+pub inline fn least(row: Row) -> F32 {
+  var a = [F32(0); 16], b = [F32(0); 16]
+  for k in 0..16 { a[k] = at_most(row[k], row[k ^ 8]) }
+  for k in 0..16 { b[k] = at_most(a[k], a[k ^ 4]) }
+  for k in 0..16 { a[k] = at_most(b[k], b[k ^ 2]) }
+  at_most(a[0], a[1])
+}
 
 // A point that lets through less light than this counts as whited out, which changes its color by
 // under a quarter of a level. Blending stops once every point is.
@@ -187,7 +195,7 @@ inline fn cut_off(light: F32) -> F32 {
 }
 
 // A local layer stays in registers only if it's filled a row at a time.
-inline fn copy_layer(from: Layer, edit to: Layer) {
+pub inline fn copy_layer(from: Layer, edit to: Layer) {
   for r in 0..4 {
     for c in 0..3 {
       for k in 0..16 { to[r].color[c][k] = from[r].color[c][k] }
@@ -220,14 +228,17 @@ pub inline fn is_whited_out(layer: Layer) -> Bool {
   lit == 0
 }
 
-// Lays snow over 16 pixels, and keeps their top bytes.
-pub inline fn paint(edit pixels: [u32; 16], snow: Snow) {
+// Lays snow over those of 16 pixels whose bits are set in `chosen`, and keeps their top bytes.
+pub inline fn paint(edit pixels: [u32], snow: Snow, chosen: u16 = 0xffff) {
+  require pixels.size == 16
+
   for k in 0..16 {
     pixel = pixels[k]
     low = mix(pixel, snow.light[k], snow.color[0][k])
     middle = mix(pixel >> 8, snow.light[k], snow.color[1][k])
     high = mix(pixel >> 16, snow.light[k], snow.color[2][k])
-    pixels[k] = (pixel & 0xff00_0000) | (high << 16) | (middle << 8) | low
+    painted = (pixel & 0xff00_0000) | (high << 16) | (middle << 8) | low
+    pixels[k] = if chosen & (u16(1) << k) != 0 { painted } else { pixel }
   }
 }
 

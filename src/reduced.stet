@@ -4,11 +4,13 @@
 // That puts the outer samples right on the tile's border, so a tile needs nothing from its
 // neighbors.
 import ./layers {
-  Fade, Layer, Points, Row, Snow, blend_clear, blend_fading, is_whited_out, no_snow, paint,
+  Fade, Layer, Points, Row, Snow, blend_clear, blend_fading, copy_layer, is_whited_out, no_snow,
+  paint,
 }
+import masks
 import ./hits { Hits }
-import ./sprites { Sprite, at_least, at_most, inside }
-import ./tiles { Pixels, Tile }
+import ./sprites { Area, Sprite, at_least, at_most, inside }
+import ./tiles { Tile }
 
 const sample_offsets: [F32; 8] = sample_offset_table()
 
@@ -36,47 +38,54 @@ inline fn other_sample(pixel: Int) -> Int { (pixel / 2 + 2 * (pixel % 2) - 1).cl
 
 // Snow that's clear of the whole tile looks the same against each of its pixels, so it's enlarged
 // smoothly. The rest goes in a second layer, which is enlarged by matching depths.
-pub simd fn draw(edit pixels: Pixels, tile: Tile, hits: Hits, fade: Fade) {
-  points = sample_points(tile)
+pub simd fn draw(edit pixels: [u32], tile: Tile, hits: Hits, fade: Fade) {
+  var points = sample_points(tile.area), front = [no_snow; 4], rest = hits
   clear_end = fade.clear_end(hits, tile.near)
-  var front = [no_snow; 4], snow = [no_snow; 16], rest = hits
+  is_covered = hits.any(clear_end, sprite => covers(sprite, tile))
+  reached = if is_covered { [u16.max_value(); 16] } else { reached_pixels(tile, hits) }
   blend_clear(edit front, points, edit rest, clear_end)
-  enlarge_smoothly(front, edit snow)
-  if not rest.is_empty() and not is_whited_out(front) {
+  if rest.is_empty() or is_whited_out(front) {
+    paint_smoothly(edit pixels, tile, front, reached)
+  } else {
     var back = [no_snow; 4]
+    points.depths = sample_depths(tile)
     blend_fading(edit back, points, edit rest, hits.sprites.size, fade)
-    enlarge_by_depth(back, points, tile, fade.distance, edit snow)
+    paint_by_depth(edit pixels, tile, front, back, points, fade.distance, reached)
   }
-
-  if not hits.any(clear_end, sprite => covers(sprite, tile)) {
-    clear_unreached(edit snow, tile, hits)
-  }
-
-  for y in 0..16 { paint(edit pixels[y], snow[y]) }
 }
 
-// A vector holds two rows of samples. A sample's depth is the nearest of its four pixels', so that
-// all of its snow is in front of each of them.
-inline fn sample_points(tile: Tile) -> Points {
+// A vector holds two rows of samples. The depths are left for the tiles that need them.
+inline fn sample_points(area: Area) -> Points {
   zeros = [F32(0); 16]
   var points = Points { xs: zeros, ys: [zeros; 4], depths: [zeros; 4] }
-  for k in 0..16 { points.xs[k] = tile.area.left + sample_offsets[k % 8] }
+  for k in 0..16 { points.xs[k] = area.left + sample_offsets[k % 8] }
   for r in 0..4 {
+    for k in 0..16 { points.ys[r][k] = area.top + sample_offsets[2 * r + k / 8] }
+  }
+
+  points
+}
+
+// A sample's depth is the nearest of its four pixels', so that all of its snow is in front of each
+// of them.
+inline fn sample_depths(tile: Tile) -> [Row; 4] {
+  var depths = [[F32(0); 16]; 4]
+  for r in 0..4 {
+    rows = [tile.row(4 * r), tile.row(4 * r + 1), tile.row(4 * r + 2), tile.row(4 * r + 3)]
     var upper = [F32(0); 16], lower = [F32(0); 16]
     for k in 0..16 {
-      points.ys[r][k] = tile.area.top + sample_offsets[2 * r + k / 8]
-      upper[k] = at_most(tile.depths[4 * r][k], tile.depths[4 * r + 1][k])
-      lower[k] = at_most(tile.depths[4 * r + 2][k], tile.depths[4 * r + 3][k])
+      upper[k] = at_most(rows[0][k], rows[1][k])
+      lower[k] = at_most(rows[2][k], rows[3][k])
     }
 
     for k in 0..16 {
       even = if k < 8 { upper[2 * k % 16] } else { lower[2 * k % 16] }
       odd = if k < 8 { upper[2 * k % 16 + 1] } else { lower[2 * k % 16 + 1] }
-      points.depths[r][k] = at_most(even, odd)
+      depths[r][k] = at_most(even, odd)
     }
   }
 
-  points
+  depths
 }
 
 // These two take one row of samples out of a vector, and give each pixel's column its own sample,
@@ -99,53 +108,66 @@ inline fn between(own: Row, other: Row, shares: Row) -> Row {
   mixed
 }
 
-// Interpolates bilinearly.
-simd fn enlarge_smoothly(layer: Layer, edit snow: [Snow; 16]) {
-  for c in 0..3 {
-    stretch(r => layer[r].color[c], (y, row) => { snow[y].color[c] = row })
+// Returns the snow on one row of pixels, interpolated bilinearly.
+inline fn enlarged(layer: Layer, y: Int) -> Snow {
+  Snow {
+    color: [
+      bilinear(y, r => layer[r].color[0]),
+      bilinear(y, r => layer[r].color[1]),
+      bilinear(y, r => layer[r].color[2]),
+    ],
+    light: bilinear(y, r => layer[r].light),
   }
-
-  stretch(r => layer[r].light, (y, row) => { snow[y].light = row })
 }
 
-inline fn stretch(samples: fn(Int) -> Row, put: fn(Int, Row)) {
-  var wide = [[F32(0); 16]; 8]
-  for row in 0..8 {
-    pair = samples(row / 2)
-    wide[row] = between(own_columns(pair, row), other_columns(pair, row), other_shares)
-  }
+inline fn bilinear(y: Int, samples: fn(Int) -> Row) -> Row {
+  four = around(y, samples)
+  between(
+    between(four[0], four[1], other_shares),
+    between(four[2], four[3], other_shares),
+    [other_shares[y]; 16],
+  )
+}
 
+simd fn paint_smoothly(edit pixels: [u32], tile: Tile, front: Layer, reached: Reached) {
+  var layer = [no_snow; 4]
+  copy_layer(front, edit layer)
   for y in 0..16 {
-    put(y, between(wide[own_sample(y)], wide[other_sample(y)], [other_shares[y]; 16]))
+    paint(edit pixels[y * tile.stride..][..16], enlarged(layer, y), reached[y])
   }
 }
 
-// Adds a layer behind `snow`, interpolating between just the samples that match each pixel's depth.
-simd fn enlarge_by_depth(
-  layer: Layer,
-  points: Points,
+// Adds a layer behind the front one, interpolating between just the samples that match each pixel's
+// depth.
+simd fn paint_by_depth(
+  edit pixels: [u32],
   tile: Tile,
+  front: Layer,
+  back: Layer,
+  points: Points,
   tolerance: F32,
-  edit snow: [Snow; 16],
+  reached: Reached,
 ) {
   // The light that the snow stops. Unlike the light that it lets through, a weighted sum of it is
   // exact where there's no snow.
   var covers = [[F32(0); 16]; 4]
   for r in 0..4 {
-    for k in 0..16 { covers[r][k] = 1.0 - layer[r].light[k] }
+    for k in 0..16 { covers[r][k] = 1.0 - back[r].light[k] }
   }
 
   for y in 0..16 {
-    weights = match_depths(y, tile.depths[y], around(y, r => points.depths[r]), tolerance)
+    var snow = enlarged(front, y)
+    weights = match_depths(y, tile.row(y), around(y, r => points.depths[r]), tolerance)
     for c in 0..3 {
-      color = weigh(weights, around(y, r => layer[r].color[c]))
+      color = weigh(weights, around(y, r => back[r].color[c]))
       for k in 0..16 {
-        snow[y].color[c][k] = snow[y].light[k].mul_add(color[k], snow[y].color[c][k])
+        snow.color[c][k] = snow.light[k].mul_add(color[k], snow.color[c][k])
       }
     }
 
     cover = weigh(weights, around(y, r => covers[r]))
-    for k in 0..16 { snow[y].light[k] *= 1.0 - cover[k] }
+    for k in 0..16 { snow.light[k] *= 1.0 - cover[k] }
+    paint(edit pixels[y * tile.stride..][..16], snow, reached[y])
   }
 }
 
@@ -215,33 +237,33 @@ inline fn covers(sprite: Sprite, tile: Tile) -> Bool {
   inside(dx, dy, sprite.per_radius) > rim
 }
 
-// Enlarging smears a puff up to two pixels past its rim. This takes the snow off each pixel that no
-// sprite really reaches.
-simd fn clear_unreached(edit snow: [Snow; 16], tile: Tile, hits: Hits) {
-  var xs = [F32(0); 16]
+// A bit for each pixel of a tile.
+type Reached = [u16; 16]
+
+// Enlarging smears a puff up to two pixels past its rim, so only the pixels that some sprite really
+// reaches are painted.
+simd fn reached_pixels(tile: Tile, hits: Hits) -> Reached {
+  var xs = [F32(0); 16], reached = [u16(0); 16]
   for k in 0..16 { xs[k] = tile.area.left + F32(k) }
-  for y in 0..16 {
-    var unreached: u32 = 0xffff
-    is_covered = hits.any(hits.sprites.size, sprite => {
-      var reached: u32 = 0
-      for k in 0..16 {
-        is_inside =
-          inside(xs[k] - sprite.x, tile.area.top + F32(y) - sprite.y, sprite.per_radius) > rim
-        reached |= if is_inside & (sprite.depth < tile.depths[y][k]) { u32(1) << k } else { 0 }
+  for top in 0..16 by 4 {
+    var ys = [xs; 4], depths = [xs; 4], strip = [u16(0); 4]
+    for r in 0..4 {
+      (ys[r], depths[r]) = ([tile.area.top + F32(top + r); 16], tile.row(top + r))
+    }
+
+    _ = hits.any(hits.sprites.size, sprite => {
+      for r in 0..4 {
+        strip[r] |= masks.bitmask_x16(
+          k => (inside(xs[k] - sprite.x, ys[r][k] - sprite.y, sprite.per_radius) > rim)
+            & (sprite.depth < depths[r][k])
+        )
       }
 
-      unreached &= ~reached
-      unreached == 0
+      strip[0] & strip[1] & strip[2] & strip[3] == u16.max_value()
     })
 
-    if is_covered { continue }
-    for k in 0..16 {
-      is_bare = unreached & (u32(1) << k) != 0
-      for i in 0..3 {
-        snow[y].color[i][k] = if is_bare { 0.0 } else { snow[y].color[i][k] }
-      }
-
-      snow[y].light[k] = if is_bare { 1.0 } else { snow[y].light[k] }
-    }
+    for r in 0..4 { reached[top + r] = strip[r] }
   }
+
+  reached
 }

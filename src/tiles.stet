@@ -1,12 +1,11 @@
-// The frame is drawn in square tiles, each of which is worked on in a small buffer of its own.
+// The frame is drawn in square tiles. A whole tile is worked on where it lies, and one that hangs
+// over the frame's edge in a small buffer of its own.
 import ./input { Side }
-import ./layers { Row }
+import ./layers { Row, least }
 import ./sprites { Area, at_least, at_most }
 
 // The side of a tile, in pixels. A row of a tile is one vector.
 pub const size = 16
-
-pub type Pixels = [[u32; 16]; 16]
 
 // One row of tiles. The frame's last band may be short.
 pub data Band { top: Side, width: Side, depths: [F32] } where width > 0
@@ -21,26 +20,32 @@ pub fn Band.area(self, left: Side, width: Side) -> Area {
   }
 }
 
-// Where a tile hangs over the frame's edge, its depths repeat the last row or column.
-pub data Tile { area: Area, depths: [Row; 16], near: F32, far: F32 }
+pub fn Band.has_whole_tile(self, left: Side) -> Bool {
+  @depths.size == size * @width and left + size <= @width
+}
 
-pub simd fn Band.tile(self, left: Side) -> Tile {
-  depths = load(@depths, @width, left)
-  var nears = copy depths[0], fars = copy depths[0]
-  for y in 1..16 {
+// Row y of the tile starts at `y * stride`, both in `depths` and in the pixels that go with it.
+pub data Tile { area: Area, depths: [F32], stride: Side, near: F32, far: F32 }
+
+pub inline fn Tile.of(area: Area, depths: [F32], stride: Side) -> Tile {
+  var nears = [F32.infinity(); 16], fars = [F32(0); 16]
+  for y in 0..16 {
+    row = depths[y * stride..][..16]
     for k in 0..16 {
-      nears[k] = at_most(nears[k], depths[y][k])
-      fars[k] = at_least(fars[k], depths[y][k])
+      nears[k] = at_most(nears[k], row[k])
+      fars[k] = at_least(fars[k], row[k])
     }
   }
 
-  var near = nears[0], far = fars[0]
-  for k in 1..16 {
-    near = at_most(near, nears[k])
-    far = at_least(far, fars[k])
-  }
+  for k in 0..16 { fars[k] = -fars[k] }
+  Tile { area, depths, stride, near: least(nears), far: -least(fars) }
+}
 
-  Tile { area: @area(left, size), depths, near, far }
+pub inline fn Tile.row(self, y: Int) -> Row {
+  items = @depths[y * @stride..][..16]
+  var row = [F32(0); 16]
+  for k in 0..16 { row[k] = items[k] }
+  row
 }
 
 // Starts fetching a tile from memory. Its 16 rows are too far apart for the processor to foresee.
@@ -48,41 +53,24 @@ pub inline fn prefetch<T: Plain>(band: [T], width: Side, left: Int) {
   for y in 0..16 { band.prefetch(y * width + left) }
 }
 
-// Copies a tile out of a band, and repeats the band's edge to fill it.
-pub inline fn load<T: Plain>(band: [T], width: Side, left: Side) -> [[T; 16]; 16] {
-  if band.size < size * width or left + size > width { return load_partial(band, width, left) }
-  var rows = [[band[0]; 16]; 16]
-  for y in 0..16 {
-    row = band[y * width + left..][..16]
-    for k in 0..16 { rows[y][k] = row[k] }
-  }
-
-  rows
-}
-
-fn load_partial<T: Plain>(band: [T], width: Side, left: Side) -> [[T; 16]; 16] {
-  var rows = [[band[0]; 16]; 16]
+// Copies a partial tile out of a band, and repeats the band's edge to fill it.
+pub fn load<T: Plain>(band: [T], width: Side, left: Side) -> [T; 256] {
+  var items = [band[0]; 256]
   last_row = band.size / width - 1
   count = min(size, width - left)
   for y in 0..16 {
     row = band[min(y, last_row) * width + left..][..count]
-    rows[y][..count].copy_from(row)
-    rows[y][count..].fill(row[count - 1])
+    items[16 * y..][..count].copy_from(row)
+    items[16 * y..][count..16].fill(row[count - 1])
   }
 
-  rows
+  items
 }
 
 // Copies the part of a tile that's inside the frame back into its band.
-pub inline fn store(edit band: [u32], width: Side, left: Side, rows: Pixels) {
-  if band.size == size * width and left + size <= width {
-    for y in 0..16 {
-      edit row = band[y * width + left..][..16]
-      for k in 0..16 { row[k] = rows[y][k] }
-    }
-  } else {
-    for y in 0..band.size / width {
-      for k in 0..min(size, width - left) { band[y * width + left + k] = rows[y][k] }
-    }
+pub fn store(edit band: [u32], width: Side, left: Side, items: [u32; 256]) {
+  count = min(size, width - left)
+  for y in 0..band.size / width {
+    band[y * width + left..][..count].copy_from(items[16 * y..][..count])
   }
 }
