@@ -1,4 +1,5 @@
 // Draws a whole frame, with its bands shared among the cores.
+import hint
 import parallel
 import ./full
 import ./input { Puff, Side }
@@ -86,6 +87,7 @@ simd fn draw_tile(
   fade: Fade,
   edge_threshold: F32?,
 ) -> TileWork {
+  hint.no_inline()
   resolution = resolution_for(tile, edge_threshold)
   count = section.find(number, tile.far, edit groups)
   if count > 0 {

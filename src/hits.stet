@@ -1,4 +1,5 @@
 // The sprites that touch a tile, as bits that pick them out of a longer list.
+import ./lineups { Lineup }
 import ./sprites { Sprite }
 
 // Bit k stands for sprite `first + k`. At least one is set.
@@ -10,8 +11,7 @@ pub const last_group = Group { first: 1 << 56, bits: 1 }
 // A queue of sprites, nearest first. `bits` is what's left of `groups[at]`, and `index` is the
 // sprite that its lowest bit stands for.
 pub type Hits {
-  pub readonly sprites: [Sprite],
-  pub readonly most_opacity: F32,  // No sprite has more.
+  pub readonly lineup: read Lineup,
   groups: [Group],
   at: Size,
   bits: u64,
@@ -19,14 +19,14 @@ pub type Hits {
 }
 
 // The groups are in order, and anything after a `last_group` is ignored.
-pub inline fn Hits.of(sprites: [Sprite], most_opacity: F32, groups: [Group]) -> Hits {
+pub inline fn Hits.of(lineup: Lineup, groups: [Group]) -> Hits {
   Group { first, bits } = groups[0]
-  Hits { sprites, most_opacity, groups, at: 0, bits, index: first + bits.trailing_zeros() }
+  Hits { lineup, groups, at: 0, bits, index: first + bits.trailing_zeros() }
 }
 
-pub inline fn Hits.is_empty(self) -> Bool { @index >= @sprites.size }
+pub inline fn Hits.is_empty(self) -> Bool { @index >= @lineup.sprites.size }
 
-pub inline fn Hits.first(self) -> read Sprite { @sprites[@index] }
+pub inline fn Hits.first(self) -> read Sprite { @lineup.sprites[@index] }
 
 // Drops the first sprite. Where a group runs out is too random to predict, so this has no branch.
 pub inline fn Hits.advance(edit self) {
@@ -38,15 +38,9 @@ pub inline fn Hits.advance(edit self) {
   @index = group.first + @bits.trailing_zeros()
 }
 
-// Returns the index at which `is_nearer` stops being true.
-pub inline fn Hits.end_of(self, is_nearer: fn(Sprite) -> Bool) -> Int {
-  if @is_empty() or not is_nearer(@first()) { return 0 }
-  @index + @sprites[@index..].partition_point(is_nearer)
-}
-
 // Tests the sprites before index `end` in order, and stops at the first that passes.
 pub inline fn Hits.any(self, end: Int, test: fn(Sprite) -> Bool) -> Bool {
-  sprites = @sprites[..end]
+  sprites = @lineup.sprites[..end]
   var rest = self
   while rest.index < sprites.size {
     if test(sprites[rest.index]) { return true }

@@ -20,8 +20,8 @@ test "the queue gives every sprite in order, up to the end that's asked for" (
   groups.push(last_group)
 
   depths = Set.of(chosen).keys().sorted().map(i => F32(i))
-  hits = Hits.of(sprites, 1.0, groups)
+  lineup = Lineup.of(sprites)
+  hits = Hits.of(lineup, groups)
   expect depths_of(hits, sprites.size) == depths
-  expect depths_of(hits, hits.end_of(it => it.depth < F32(limit)))
-    == depths.filter(depth => depth < F32(limit))
+  expect depths_of(hits, limit) == depths.filter(depth => depth < F32(limit))
 }

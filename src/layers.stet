@@ -39,17 +39,17 @@ pub type Fade { pub readonly distance: F32, per_distance: F32 }
 
 pub fn Fade.over(distance: F32) -> Fade { Fade { distance, per_distance: 1.0 / distance.abs() } }
 
-// Returns how much of a sprite shows against a surface, which is 0 unless the sprite is nearer.
-pub inline fn Fade.strength(self, sprite: Sprite, surface: F32) -> F32 {
+// Returns how much of a sprite at `depth` shows against a surface, which is 0 unless it's nearer.
+pub inline fn Fade.strength(self, depth: F32, surface: F32) -> F32 {
   claim 0.0 <= result <= 1.0
-  claim if sprite.depth >= surface { result == 0.0 }
+  claim if depth >= surface { result == 0.0 }
 
-  limited((surface - sprite.depth) * @per_distance, 0.0, 1.0)
+  limited((surface - depth) * @per_distance, 0.0, 1.0)
 }
 
-// Returns the end of the leading hits that show in full against any surface at `near` or beyond.
+// Returns the end of the hits that show in full against any surface at `near` or beyond.
 pub inline fn Fade.clear_end(self, hits: Hits, near: F32) -> Int {
-  hits.end_of(sprite => @strength(sprite, near) == 1.0)
+  hits.lineup.count(depth => @strength(depth, near) == 1.0)
 }
 
 // Takes the hits before index `end`, which have to be clear of every surface, and adds them behind
@@ -58,7 +58,7 @@ pub simd fn blend_clear(edit layer: Layer, points: Points, edit hits: Hits, end:
   if is_whited_out(layer) { return }
 
   // Cutting off light takes time, so it's left out for as long as no point could need it.
-  limit = safe_light(hits.most_opacity)
+  limit = safe_light(hits.lineup.most_opacity)
   blend(
     edit layer,
     points,
@@ -100,9 +100,9 @@ pub simd fn blend_fading(
     edit layer,
     points,
     edit hits,
-    hits.sprites.size,
+    hits.lineup.sprites.size,
     (so_far, done) => done >= count or is_whited_out(so_far),
-    (sprite, depth) => sprite.opacity * fade.strength(sprite, depth),
+    (sprite, surface) => sprite.opacity * fade.strength(sprite.depth, surface),
     cut_off,
   )
 }
@@ -123,7 +123,7 @@ inline fn blend(
   settle: fn(F32) -> F32,
 ) {
   if hits.index >= end { return }
-  sprites = hits.sprites[..end]
+  sprites = hits.lineup.sprites[..end]
 
   // With no shape, the first pass adds nothing.
   var layer = [no_snow; 4], rest = hits, last = hits.index, shapes = [[F32(0); 16]; 4]

@@ -1,4 +1,5 @@
 import ./hits { Group, last_group }
+import ./lineups { Lineup }
 
 // Point k of row r is at (k, r), in front of a wall at a depth of 10.
 fn wall() -> Points {
@@ -18,9 +19,7 @@ const white = Sprite {
 }
 
 // Takes up to 128 sprites.
-fn all_of(sprites: [Sprite]) -> Hits {
-  Hits.of(sprites, sprites.map(sprite => sprite.opacity).max() else 0.0, every_bit)
-}
+fn all_of(lineup: Lineup) -> Hits { Hits.of(lineup, every_bit) }
 
 const every_bit = [
   Group { first: 0, bits: u64.max_value() },
@@ -29,7 +28,8 @@ const every_bit = [
 ]
 
 fn blended(sprites: [Sprite], fade_distance: F32 = 2.0) -> Layer {
-  var layer = [no_snow; 4], hits = all_of(sprites)
+  lineup = Lineup.of(sprites)
+  var layer = [no_snow; 4], hits = all_of(lineup)
   blend_fading(edit layer, wall(), edit hits, sprites.size, Fade.over(fade_distance))
   layer
 }
@@ -57,7 +57,8 @@ test "with no fade distance, the wall cuts a puff off" {
 test "the clear sprites blend alike with and without fading" {
   sprites =
     List.filled_by(40, i => Sprite { ..white, x: F32(i % 16), depth: F32(i) / 4.0, opacity: 0.1 })
-  var layer = [no_snow; 4], hits = all_of(sprites)
+  lineup = Lineup.of(sprites)
+  var layer = [no_snow; 4], hits = all_of(lineup)
   expect Fade.over(2.0).clear_end(hits, 10.0) == 33
   blend_clear(edit layer, wall(), edit hits, 33)
   expect hits.index == 33
@@ -68,7 +69,8 @@ test "light is cut off at the same sprite, however fast it falls" {
   // Every sprite takes the most that it can at the first point, and a little less at the next.
   sprite = Sprite { ..white, per_radius: 0.02, opacity: F32(each(5..=100)) / 100.0 }
   sprites = List.filled(each(16, 17, 32, 48, 128), sprite)
-  var layer = [no_snow; 4], hits = all_of(sprites)
+  lineup = Lineup.of(sprites)
+  var layer = [no_snow; 4], hits = all_of(lineup)
   blend_clear(edit layer, wall(), edit hits, sprites.size)
   expect layer == blended(sprites)
 }

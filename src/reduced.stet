@@ -49,7 +49,7 @@ pub simd fn draw(edit pixels: [u32], tile: Tile, hits: Hits, fade: Fade) {
   } else {
     var back = [no_snow; 4]
     points.depths = sample_depths(tile)
-    blend_fading(edit back, points, edit rest, hits.sprites.size, fade)
+    blend_fading(edit back, points, edit rest, hits.lineup.sprites.size, fade)
     paint_by_depth(edit pixels, tile, front, back, points, fade.distance, reached)
   }
 }
@@ -251,7 +251,7 @@ simd fn reached_pixels(tile: Tile, hits: Hits) -> Reached {
       (ys[r], depths[r]) = ([tile.area.top + F32(top + r); 16], tile.row(top + r))
     }
 
-    _ = hits.any(hits.sprites.size, sprite => {
+    _ = hits.any(hits.lineup.sprites.size, sprite => {
       for r in 0..4 {
         strip[r] |= masks.bitmask_x16(
           k => (inside(xs[k] - sprite.x, ys[r][k] - sprite.y, sprite.per_radius) > rim)

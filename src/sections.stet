@@ -1,7 +1,8 @@
 // Finds the sprites that touch each tile. A band is searched once, for the span of tiles that each
 // sprite touches. After that, one vector tests 64 sprites against a tile, and none is copied again.
 import ./hits { Group, Hits }
-import ./sprites { Area, Cloud, Discs, Sprite, at_least, at_most, inside, limited }
+import ./lineups { Lineup }
+import ./sprites { Area, Cloud, Discs, at_least, at_most, inside, limited }
 import ./tiles
 
 // A tile's number in its section has to fit in a byte, so a wider band has several sections.
@@ -11,13 +12,13 @@ pub const most_tiles = 255
 type Spans { first: [u8; 64], end: [u8; 64] }
 
 // The sprites that touch a row of tiles, nearest first.
-pub type Section { sprites: List<Sprite>, most_opacity: F32, spans: List<Spans> }
+pub type Section { lineup: Lineup, spans: List<Spans> }
 
 // The area is one tile high, and up to `most_tiles` wide.
 pub fn Section.of(cloud: Cloud, area: Area) -> Section {
   sprites = cloud.touching(area)
   spans = sprites.chunks(64).map(block => Spans.of(Discs.of(block), area))
-  Section { sprites, most_opacity: cloud.most_opacity, spans }
+  Section { lineup: Lineup.of(sprites), spans }
 }
 
 // Finds both ends of each span by a binary search. That uses the very test that blending does,
@@ -60,7 +61,7 @@ pub fn Section.new_groups(self) -> List<Group> { List.filled(@spans.size + 1, hi
 
 // Lists the sprites that touch a tile and are nearer than `depth`, and returns how many there are.
 pub simd fn Section.find(self, tile: u8, depth: F32, edit groups: [Group]) -> Size {
-  end = @sprites.partition_point(sprite => sprite.depth < depth)
+  end = @lineup.count(it => it < depth)
   var count = 0, used = 0
   for i, spans in @spans[..end.ceil_div(64)] {
     var bits: u64 = 0
@@ -79,6 +80,4 @@ pub simd fn Section.find(self, tile: u8, depth: F32, edit groups: [Group]) -> Si
 }
 
 // Returns the sprites that `find` listed.
-pub inline fn Section.hits(self, groups: [Group]) -> Hits {
-  Hits.of(@sprites, @most_opacity, groups)
-}
+pub inline fn Section.hits(self, groups: [Group]) -> Hits { Hits.of(@lineup, groups) }

@@ -7,7 +7,7 @@ fn depths_found(puffs: [Puff], width: Int, tile: u8, limit: F32) -> List<F32> {
   section = Section.of(Cloud.of(puffs), area)
   var groups = section.new_groups(), depths = List<F32>()
   count = section.find(tile, limit, edit groups)
-  _ = section.hits(groups).any(section.sprites.size, sprite => {
+  _ = section.hits(groups).any(section.lineup.sprites.size, sprite => {
     depths.push(sprite.depth)
     false
   })

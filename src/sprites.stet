@@ -45,16 +45,14 @@ pub inline fn Discs.of(sprites: [Sprite]) -> Discs {
 }
 
 // Sprites in order from the nearest to the farthest.
-pub type Cloud { sprites: List<Sprite>, discs: List<Discs>, pub readonly most_opacity: F32 }
+pub type Cloud { sprites: List<Sprite>, discs: List<Discs> }
 
 // Leaves out the puffs that can't be seen. Puffs at the same depth keep their order.
 pub fn Cloud.of(puffs: [Puff]) -> Cloud {
   indexes = order.nearest_first(puffs)
   sprites = parallel.map(indexes, i => Sprite.of(puffs[i]))
   discs = parallel.filled_by(sprites.size.ceil_div(64), i => Discs.of(sprites[64 * i..]))
-  var most_opacity = F32(0)
-  for puff in puffs { most_opacity = at_least(most_opacity, puff.opacity) }
-  Cloud { sprites, discs, most_opacity }
+  Cloud { sprites, discs }
 }
 
 // Returns the sprites that touch an area, nearest first.
