@@ -13,7 +13,7 @@ pub const last_group = Group { first: 1 << 56, bits: 1 }
 pub type Hits {
   pub readonly lineup: read Lineup,
   groups: [Group],
-  at: Size,
+  at: Int,
   bits: u64,
   pub readonly index: Int,
 }

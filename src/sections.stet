@@ -1,5 +1,6 @@
 // Finds the sprites that touch each tile. A band is searched once, for the span of tiles that each
 // sprite touches. After that, one vector tests 64 sprites against a tile, and none is copied again.
+import masks
 import ./hits { Group, Hits }
 import ./lineups { Lineup }
 import ./sprites { Area, Cloud, Discs, at_least, at_most, inside, limited }
@@ -56,6 +57,11 @@ simd fn Spans.of(discs: Discs, area: Area) -> Spans {
   spans
 }
 
+// Returns a bit for each span, which is set if the tile is in it.
+inline fn Spans.holding(self, tile: u8) -> u64 {
+  masks.bitmask_x64(k => (@first[k] <= tile) & (tile < @end[k]))
+}
+
 // Returns room for `find` to keep its answer in.
 pub fn Section.new_groups(self) -> List<Group> { List.filled(@spans.size + 1, hits.last_group) }
 
@@ -63,14 +69,16 @@ pub fn Section.new_groups(self) -> List<Group> { List.filled(@spans.size + 1, hi
 pub simd fn Section.find(self, tile: u8, depth: F32, edit groups: [Group]) -> Size {
   end = @lineup.count(it => it < depth)
   var count = 0, used = 0
-  for i, spans in @spans[..end.ceil_div(64)] {
-    var bits: u64 = 0
-    for k in 0..64 {
-      bits |= if (spans.first[k] <= tile) & (tile < spans.end[k]) { u64(1) << k } else { 0 }
-    }
-
-    if i == end / 64 { bits &= (u64(1) << (end % 64)) - 1 }
+  for i, spans in @spans[..end / 64] {
+    bits = spans.holding(tile)
     groups[used] = Group { first: 64 * i, bits }
+    used += Int(bits != 0)
+    count += bits.count_ones()
+  }
+
+  if end % 64 != 0 {
+    bits = @spans[end / 64].holding(tile) & ((u64(1) << (end % 64)) - 1)
+    groups[used] = Group { first: end - end % 64, bits }
     used += Int(bits != 0)
     count += bits.count_ones()
   }
