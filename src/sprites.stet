@@ -1,21 +1,8 @@
 // Puffs in the form that the inner loops use, and the search for those that touch an area.
-import parallel
 import ./input { Puff }
 import ./order
 
 pub data Sprite { x: F32, y: F32, per_radius: F32, depth: F32, opacity: F32, color: [F32; 3] }
-
-fn Sprite.of(puff: Puff) -> Sprite {
-  Sprite {
-    x: puff.x,
-    y: puff.y,
-    // An infinite one would make a NaN at the center of the very smallest puffs.
-    per_radius: at_most(1.0 / puff.radius, F32.max_value()),
-    depth: puff.depth,
-    opacity: puff.opacity,
-    color: [F32(puff.color & 255), F32((puff.color >> 8) & 255), F32((puff.color >> 16) & 255)],
-  }
-}
 
 // Returns 1 - (distance / radius)^2 for a point at (dx, dy) from a disc's center, which is positive
 // only inside the disc. Searching and blending both use it, so that they round alike.
@@ -44,32 +31,71 @@ pub inline fn Discs.of(sprites: [Sprite]) -> Discs {
   discs
 }
 
-// Sprites in order from the nearest to the farthest.
-pub type Cloud { sprites: List<Sprite>, discs: List<Discs> }
+// 64 puffs, which take no more room here than the caller gave them.
+type Block { discs: Discs, looks: [Look; 64] }
+
+data Look { depth: F32, opacity: F32, color: u32 }
+
+// Holds the puffs at the first 64 of the indexes.
+simd fn Block.of(puffs: [Puff], indexes: [Size]) -> Block {
+  zeros = [F32(0); 64]
+  var block = Block {
+    discs: Discs { x: zeros, y: zeros, per_radius: zeros },
+    looks: [Look { depth: 0.0, opacity: 0.0, color: 0 }; 64],
+  }
+
+  var radii = [F32(1); 64]
+  for k, i in indexes.first_items(64) {
+    Puff { x, y, radius, depth, opacity, color } = puffs[i]
+    (block.discs.x[k], block.discs.y[k], radii[k]) = (x, y, radius)
+    block.looks[k] = Look { depth, opacity, color }
+  }
+
+  // An infinite one would make a NaN at the center of the very smallest puffs.
+  for k in 0..64 {
+    block.discs.per_radius[k] = at_most(1.0 / radii[k], F32.max_value())
+  }
+
+  block
+}
+
+inline fn Block.sprite(self, k: Int) -> Sprite {
+  Look { depth, opacity, color } = @looks[k]
+  Sprite {
+    x: @discs.x[k],
+    y: @discs.y[k],
+    per_radius: @discs.per_radius[k],
+    depth,
+    opacity,
+    color: [F32(color & 255), F32((color >> 8) & 255), F32((color >> 16) & 255)],
+  }
+}
+
+// Puffs in order from the nearest to the farthest.
+pub type Cloud { size: Size, blocks: List<Block> }
 
 // Leaves out the puffs that can't be seen. Puffs at the same depth keep their order.
 pub fn Cloud.of(puffs: [Puff]) -> Cloud {
   indexes = order.nearest_first(puffs)
-  sprites = parallel.map(indexes, i => Sprite.of(puffs[i]))
-  discs = parallel.filled_by(sprites.size.ceil_div(64), i => Discs.of(sprites[64 * i..]))
-  Cloud { sprites, discs }
+  blocks = List.filled_by(indexes.size.ceil_div(64), i => Block.of(puffs, indexes[64 * i..]))
+  Cloud { size: indexes.size, blocks }
 }
 
 // Returns the sprites that touch an area, nearest first.
 pub simd fn Cloud.touching(self, area: Area) -> List<Sprite> {
-  var words = List.filled(@discs.size, u64(0)), count = 0
-  for i, discs in @discs {
-    words[i] = discs.touching(area)
-    if @sprites.size - 64 * i < 64 { words[i] &= (u64(1) << (@sprites.size - 64 * i)) - 1 }
+  var words = List.filled(@blocks.size, u64(0)), count = 0
+  for i, block in @blocks {
+    words[i] = block.discs.touching(area)
+    if @size - 64 * i < 64 { words[i] &= (u64(1) << (@size - 64 * i)) - 1 }
     count += words[i].count_ones()
   }
 
   var found = List<Sprite>()
   found.reserve(count)
-  for i in 0..words.size {
+  for i, block in @blocks {
     var word = words[i]
     while word != 0 {
-      found.push(@sprites[64 * i + word.trailing_zeros()])
+      found.push(block.sprite(word.trailing_zeros()))
       word &= word - 1
     }
   }
