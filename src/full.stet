@@ -6,8 +6,9 @@ import ./layers {
 import ./sprites { at_most }
 import ./tiles { Tile }
 
-// How many sprites are faded before a strip looks again for a run that needn't be.
-const fading_run = 32
+// How many sprites are faded before a strip first looks again for a run that needn't be. It doubles
+// each time, so that a strip with many surfaces doesn't spend its time looking.
+const first_fading_run = 32
 
 pub simd fn draw(edit pixels: [u32], tile: Tile, hits: Hits, fade: Fade) {
   var xs: Row = [0.0; 16]
@@ -31,7 +32,7 @@ pub simd fn draw(edit pixels: [u32], tile: Tile, hits: Hits, fade: Fade) {
 // more of them. The sprites between a cable and the sky then need no fading, and the strip is
 // finished as soon as all of its pixels are passed or whited out.
 inline fn blend_strip(edit layer: Layer, points: Points, hits: Hits, fade: Fade) {
-  var rest = hits, set_aside = [[F32(0); 16]; 4]
+  var rest = hits, fading_run = first_fading_run, set_aside = [[F32(0); 16]; 4]
   while not rest.is_empty() {
     depth = rest.first().depth
     var nears = [F32.infinity(); 16]
@@ -48,6 +49,7 @@ inline fn blend_strip(edit layer: Layer, points: Points, hits: Hits, fade: Fade)
     clear_end = fade.clear_end(rest, least(nears))
     blend_clear(edit layer, points, edit rest, clear_end)
     blend_fading(edit layer, points, edit rest, fading_run, fade)
+    fading_run *= 2
   }
 
   for r in 0..4 {

@@ -1,4 +1,5 @@
 // Puffs in the form that the inner loops use, and the search for those that touch an area.
+import masks
 import ./input { Puff }
 import ./order
 
@@ -37,7 +38,7 @@ type Block { discs: Discs, looks: [Look; 64] }
 data Look { depth: F32, opacity: F32, color: u32 }
 
 // Holds the puffs at the first 64 of the indexes.
-simd fn Block.of(puffs: [Puff], indexes: [Size]) -> Block {
+fn Block.of(puffs: [Puff], indexes: [Size]) -> Block {
   zeros = [F32(0); 64]
   var block = Block {
     discs: Discs { x: zeros, y: zeros, per_radius: zeros },
@@ -106,10 +107,15 @@ pub simd fn Cloud.touching(self, area: Area) -> List<Sprite> {
 // Returns a bit for each disc, which is set if the area's closest point is inside it.
 inline fn Discs.touching(self, area: Area) -> u64 {
   var hits: u64 = 0
-  for k in 0..64 {
-    dx = limited(@x[k], area.left, area.right) - @x[k]
-    dy = limited(@y[k], area.top, area.bottom) - @y[k]
-    hits |= if inside(dx, dy, @per_radius[k]) > 0.0 { u64(1) << k } else { 0 }
+  for first in 0..64 by 16 {
+    row = masks.bitmask_x16(lane => {
+      k = first + lane
+      dx = limited(@x[k], area.left, area.right) - @x[k]
+      dy = limited(@y[k], area.top, area.bottom) - @y[k]
+      inside(dx, dy, @per_radius[k]) > 0.0
+    })
+
+    hits |= u64(row) << first
   }
 
   hits
