@@ -23,7 +23,7 @@
 - A puff at exactly a surface's depth is hidden. Of two puffs at one depth, the earlier is in front.
 - Channels are blended as they're stored, with no gamma, and rounded once.
 - Snow that lets through less than 1/1024 of the light counts as opaque. The blends that are skipped
-  behind it still count in both of `Work`'s totals.
+  behind it, or behind a surface in part of a tile, still count in both of `Work`'s totals.
 - A tile that hangs over the frame's edge counts as a whole tile's work.
 - A tile's resolution depends on its depths alone, and is reported even if it has no snow.
 - In a reduced tile, a sliver of background one pixel wide may have no sample at its own depth. It

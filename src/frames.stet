@@ -1,11 +1,10 @@
 // Draws a whole frame, with its bands shared among the cores.
-import hint
 import parallel
 import ./full
+import ./hits { Group }
 import ./input { Puff, Side }
 import ./layers { Fade }
 import ./reduced
-import ./hits { Group }
 import ./sections { Section }
 import ./sprites { Cloud }
 import ./tiles { Band, Tile }
@@ -78,6 +77,7 @@ simd fn draw_band(
   }
 }
 
+// `number` is the tile's place in its section, and `groups` is scratch space.
 simd fn draw_tile(
   edit pixels: [u32],
   tile: Tile,
@@ -87,7 +87,6 @@ simd fn draw_tile(
   fade: Fade,
   edge_threshold: F32?,
 ) -> TileWork {
-  hint.no_inline()
   resolution = resolution_for(tile, edge_threshold)
   count = section.find(number, tile.far, edit groups)
   if count > 0 {

@@ -6,6 +6,7 @@ import ./sprites { Sprite, inside, limited, at_least, at_most }
 // One vector.
 pub type Row = [F32; 16]
 
+// Returns the smallest lane, by folding the row in half four times.
 pub inline fn least(row: Row) -> F32 {
   var a = [F32(0); 16], b = [F32(0); 16]
   for k in 0..16 { a[k] = at_most(row[k], row[k ^ 8]) }
@@ -18,8 +19,9 @@ pub inline fn least(row: Row) -> F32 {
 // under a quarter of a level. Blending stops once every point is.
 const least_light: F32 = 1.0 / 1024.0
 
-// How many sprites are blended between two tests for a whiteout.
 const batch_doublings = 4
+
+// How many sprites are blended between two tests of the light.
 const batch_size = 1 << batch_doublings
 
 // The snow at 16 points. A point's color is `color` plus `light` times the color behind the snow.
@@ -79,16 +81,8 @@ pub simd fn blend_clear(edit layer: Layer, points: Points, edit hits: Hits, end:
   )
 }
 
-// Returns a level of light that's too high to fall to `least_light` between two tests. A batch may
-// be followed by one more sprite, and the margin is far more than rounding can take away.
-inline fn safe_light(most_opacity: F32) -> F32 {
-  kept = at_least(0.999 - most_opacity, 0.0)
-  var kept_by_batch = kept
-  for _ in 0..batch_doublings { kept_by_batch *= kept_by_batch }
-  least_light / (kept_by_batch * kept)
-}
-
-// Does the same for up to `count` hits that may be close to a surface, or behind one.
+// Does the same for hits that may be close to a surface, or behind one. It stops at the end of a
+// batch once it has taken `count`.
 pub simd fn blend_fading(
   edit layer: Layer,
   points: Points,
@@ -105,6 +99,15 @@ pub simd fn blend_fading(
     (sprite, surface) => sprite.opacity * fade.strength(sprite.depth, surface),
     cut_off,
   )
+}
+
+// Returns a level of light that's too high to fall to `least_light` between two tests. A batch may
+// be followed by one more sprite, and the margin is far more than rounding can take away.
+inline fn safe_light(most_opacity: F32) -> F32 {
+  kept = at_least(0.999 - most_opacity, 0.0)
+  var kept_by_batch = kept
+  for _ in 0..batch_doublings { kept_by_batch *= kept_by_batch }
+  least_light / (kept_by_batch * kept)
 }
 
 // Nearly all of a frame's time is spent here, and the limit is the processor's multipliers. One

@@ -3,12 +3,12 @@
 // Along each side, sample i stands for pixels 2i and 2i + 1, and sits i/7 of the way between them.
 // That puts the outer samples right on the tile's border, so a tile needs nothing from its
 // neighbors.
+import masks
+import ./hits { Hits }
 import ./layers {
   Fade, Layer, Points, Row, Snow, blend_clear, blend_fading, copy_layer, is_whited_out, no_snow,
   paint,
 }
-import masks
-import ./hits { Hits }
 import ./sprites { Area, Sprite, at_least, at_most, inside }
 import ./tiles { Tile }
 

@@ -18,7 +18,7 @@ pub fn Work.tiles_at(self, resolution: Resolution) -> Int {
 }
 
 // A blend is one puff at one sample or pixel. This count and the next both include the blends that
-// were skipped behind a whiteout.
+// were skipped behind a whiteout or a surface.
 pub fn Work.blends(self) -> Int {
   claim result <= @full_blends() <= 4 * result
 
