@@ -40,3 +40,11 @@ test "a search finds just the discs that overlap the tile" (seed: u32, count: u8
   rng.shuffle(edit puffs)
   expect depths_found(puffs, width, u8(tile), F32(limit)) == expected
 }
+
+test "a disc whose rim is right on a tile's outermost pixel doesn't touch it" {
+  // Tile 1 has the pixels from 26 to 41.
+  (x, inward): (F32, F32) = each((22.0, 0.25), (45.0, -0.25))
+  puff = Puff { x, y: 25.0, radius: 4.0, depth: 6.0, opacity: 0.5 }
+  expect depths_found([puff], 64, 1, 7.0).is_empty()
+  expect depths_found([Puff { ..puff, x: x + inward }], 64, 1, 7.0) == [6.0]
+}

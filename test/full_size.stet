@@ -18,6 +18,8 @@ fn main() {
 
     check_unreached(scene, puffs[..200])
   }
+
+  check_widest()
 }
 
 fn check(holds: Bool, rule: Str) {
@@ -36,6 +38,21 @@ fn check_against_plain(scene: Scene, puffs: [Puff]) {
   work = thicksnow.draw(edit frame, depths, width, height, puffs)
   expected_work = plain.draw(edit expected, depths, width, height, puffs, Options {})
   check(frame == expected and work == expected_work, "the answers are the plain version's")
+}
+
+// At the far end of the widest frame, positions have no bits to spare.
+fn check_widest() {
+  width = 1 << 22
+  puffs = List.filled_by(40, i => Puff {
+    x: F32(width - 130 * i) + 0.5,
+    y: F32(i % 3),
+    radius: F32(1 + 5 * i),
+    depth: F32(i % 11),
+    opacity: 0.3,
+  })
+
+  (pixels, depths) = (List.filled(width, u32(0)), List.filled(width, F32(9.5)))
+  check_against_plain(Scene { width, height: 1, pixels, depths }, puffs)
 }
 
 fn check_against_full(scene: Scene, puffs: [Puff]) {
