@@ -50,12 +50,17 @@ the cores that it's given.
 
 | Puffs | Blends saved | `draw` | `draw_full` | Mean difference, in levels of 255 |
 |-|-|-|-|-|
-| 6,000 | 55% | 12 ms | 19 ms | 0.03 |
-| 30,000 | 58% | 44 ms | 86 ms | 0.01 |
-| 30,000, an eighth as wide | 57% | 9 ms | 9 ms | 0.11 |
+| 6,000 | 55% | 6.5 ms | 12 ms | 0.03 |
+| 30,000 | 58% | 22 ms | 48 ms | 0.01 |
+| 30,000, an eighth as wide | 57% | 5 ms | 6 ms | 0.11 |
 
 `saved()` counts blends, and not time. Finding a tile's puffs and enlarging it aren't free, so thin
 snow gains little.
+
+bench/load.stet draws 300 frames of that scene under 30,000 faint, drifting puffs of up to 250 pixels
+in radius. A frame takes 40 ms on one core and 11 ms on four. About 85% of that is blending, which
+keeps the processor's multipliers busy, so only fewer or smaller puffs will make it much faster.
+bench/unusual.stet times tiny and odd input.
 
 ## What's proved and what's tested
 Proved:
@@ -69,8 +74,9 @@ Tested, on generated scenes and on the demo's at full size:
 - A pixel that no snow reaches is unchanged.
 - `draw` stays close to the full-resolution frame.
 
-On small scenes, `draw_full` is also tested to be within one level of a plain version
-(tests/model.tests), and the report of work is tested against that version.
+The frame and the report are tested to match a plain version (tests/plain.stet) bit for bit: both
+calls on generated scenes, and `draw` at full size too. On small scenes, `draw_full` is also tested to
+be within one level of a model in F64 (tests/model.tests), and the report is tested against that.
 
 Indexes and sums that the compiler can't show to be safe are checked at run time. A width or height
 outside 0 to 4,194,304 panics.

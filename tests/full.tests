@@ -5,14 +5,14 @@ import ./scenes { any_scene, wall }
 // Rounding costs half a level, and stopping at a whiteout a quarter.
 const tolerance = 0.76
 
-test "the full-resolution frame matches the plain version" (seed: u32) {
+test "the full-resolution frame matches the model" (seed: u32) {
   scene = any_scene(seed)
   frame = scene.drawn_full()
   expect model.worst_error(scene, frame) <= tolerance
   for at, pixel in frame { expect pixel >> 24 == scene.pixels[at] >> 24 }
 }
 
-test "hundreds of faint puffs add up as they do in the plain version" {
+test "hundreds of faint puffs add up as they do in the model" {
   count = each(300, 1500)
   puffs = List.filled_by(count, i => Puff {
     x: F32(i % 7),

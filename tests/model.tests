@@ -1,4 +1,4 @@
-// The plain version: one pixel at a time, in F64, with each puff laid over those behind it. It
+// The model: one pixel at a time, in F64, with each puff laid over those behind it. It
 // calls nothing of the package's.
 import thicksnow { Puff }
 import ./scenes { Scene }

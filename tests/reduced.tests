@@ -1,4 +1,4 @@
-// How close the reduced path comes to the plain version.
+// How close the reduced path comes to the model.
 import thicksnow { Options, Puff }
 import ./model
 import ./scenes { Scene, any_scene, wall }
@@ -24,7 +24,7 @@ test "snow that fades into a flat wall is enlarged as smoothly as snow that's cl
   }
 }
 
-test "snow fades into sloping ground as it does in the plain version" {
+test "snow fades into sloping ground as it does in the model" {
   puffs = List.filled_by(12, i => Puff {
     x: F32(i * 7 % 32),
     y: F32(i * 13 % 32),
@@ -43,7 +43,7 @@ test "snow fades into sloping ground as it does in the plain version" {
   expect model.worst_error(scene, scene.drawn()) <= 3.0
 }
 
-test "even fog in front of everything matches the plain version, whatever the depths" (seed: u32) {
+test "even fog in front of everything matches the model, whatever the depths" (seed: u32) {
   var scene = any_scene(seed)
   for edit depth in scene.depths { depth += 30.0 }
   for edit puff in scene.puffs { puff.radius = 1e5 }

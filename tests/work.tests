@@ -40,7 +40,7 @@ test "a range has to exceed the threshold, by however little" {
   expect work_for(scene).tiles[0].resolution == :full
 }
 
-test "the report agrees with the plain version and with a full-resolution call" (seed: u32) {
+test "the report agrees with the model and with a full-resolution call" (seed: u32) {
   scene = any_scene(seed)
   work = work_for(scene)
   tiles = model.tiles(scene)
