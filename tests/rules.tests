@@ -1,18 +1,49 @@
 // The three promises in SPEC.md, and that a refusal changes nothing.
 import thicksnow { Options, Puff }
 import ./model
-import ./scenes { Scene, any_scene, wall }
+import ./scenes { Scene, any_scene, crowded_scene, wall }
 
 const fog = Puff { x: 8.0, y: 8.0, radius: 500.0, depth: 10.0, opacity: 0.9 }
 
+fn expect_no_tint(scene: Scene, limit: F32) {
+  without = Scene { ..scene, puffs: scene.puffs.filter(puff => puff.depth < limit) }
+  expect_same_up_to(limit, scene.depths, scene.drawn(), without.drawn())
+  expect_same_up_to(limit, scene.depths, scene.drawn_full(), without.drawn_full())
+}
+
+fn expect_same_up_to(limit: F32, depths: [F32], frame: [u32], other: [u32]) {
+  for at, depth in depths {
+    if depth <= limit { expect frame[at] == other[at] }
+  }
+}
+
 test "taking away the snow behind a pixel doesn't change it" (seed: u32, chosen: u16) {
   scene = any_scene(seed)
+  expect_no_tint(scene, scene.depths[chosen % scene.depths.size])
+}
+
+test "nor does it among hundreds of puffs, if the hidden ones are the most opaque" (
+  seed: u32,
+  chosen: u16,
+) {
+  var scene = crowded_scene(seed)
   limit = scene.depths[chosen % scene.depths.size]
-  frame = scene.drawn()
-  without = Scene { ..scene, puffs: scene.puffs.filter(puff => puff.depth < limit) }.drawn()
-  for at, depth in scene.depths {
-    if depth <= limit { expect frame[at] == without[at] }
+  for edit puff in scene.puffs {
+    if puff.depth >= limit { puff.opacity = 1.0 }
   }
+
+  expect_no_tint(scene, limit)
+}
+
+// The most opaque puff, hidden or not, decides how long the whiteout cutoff is left out. A mistake
+// there is worth under a quarter of a level, so it takes many different pixels to show one.
+test "an opaque puff behind a wall doesn't move the point where it's whited out" {
+  opacity: F32 = each(0.03, 0.06, 0.12, 0.2, 0.3, 0.45)
+  count = Int(9.0 / opacity)
+  puffs = List.filled_by(count, i => Puff { ..fog, radius: 40.0, opacity, color: u32(i * 997) })
+  var scene = wall(16, 16, 20.0, puffs + [Puff { ..fog, depth: 20.0, opacity: 1.0 }])
+  scene.pixels.fill(0xff_ffff)
+  expect_no_tint(scene, 20.0)
 }
 
 test "a cable stays black against the snow behind it, even in a reduced tile" {
@@ -36,13 +67,20 @@ test "a cable stays black against the snow behind it, even in a reduced tile" {
   }
 }
 
-test "a tile over the threshold matches the full-resolution frame exactly" (seed: u32) {
-  scene = any_scene(seed)
+fn expect_exact_edges(scene: Scene) {
   frame = scene.drawn()
   full = scene.drawn_full()
   for tile in model.tiles(scene) {
     if model.exceeds_threshold(scene, tile) { expect tile.all(at => frame[at] == full[at]) }
   }
+}
+
+test "a tile over the threshold matches the full-resolution frame exactly" (seed: u32) {
+  expect_exact_edges(any_scene(seed))
+}
+
+test "it does so among hundreds of puffs too" (seed: u32) {
+  expect_exact_edges(crowded_scene(seed))
 }
 
 test "one pixel anywhere in a tile is enough to put it over the threshold" {
@@ -52,8 +90,7 @@ test "one pixel anywhere in a tile is enough to put it over the threshold" {
   expect scene.drawn() == scene.drawn_full()
 }
 
-test "a pixel that no snow reaches is unchanged" (seed: u32) {
-  scene = any_scene(seed)
+fn expect_unreached_unchanged(scene: Scene) {
   for frame in [scene.drawn(), scene.drawn_full()] {
     for at, pixel in frame {
       if not scene.puffs.any(puff => model.reaches(scene, puff, at)) {
@@ -61,6 +98,23 @@ test "a pixel that no snow reaches is unchanged" (seed: u32) {
       }
     }
   }
+}
+
+test "a pixel that no snow reaches is unchanged" (seed: u32) {
+  expect_unreached_unchanged(any_scene(seed))
+}
+
+test "so is a pixel that hundreds of puffs just miss" (seed: u32, chosen: u16) {
+  var scene = crowded_scene(seed)
+  at = chosen % scene.depths.size
+  (x, y) = (F32(at % scene.width) + 0.5, F32(at / scene.width) + 0.5)
+  for edit puff in scene.puffs {
+    distance = ((puff.x - x).powi(2) + (puff.y - y).powi(2)).sqrt()
+    if puff.depth < scene.depths[at] { puff.radius = min(puff.radius, 0.999 * distance) }
+  }
+
+  expect not scene.puffs.any(puff => model.reaches(scene, puff, at))
+  expect_unreached_unchanged(scene)
 }
 
 test "a pixel right on a puff's rim is unchanged" {

@@ -47,10 +47,34 @@ pub fn any_scene(seed: u32) -> Scene {
     pixels: List.filled_by(width * height, _ => u32.wrap(rng.next())),
     depths: any_depths(edit rng, width, height),
     puffs: List.filled_by(pick(edit rng, [1, 3, 8, 24]), _ => any_puff(edit rng, width, height)),
-    options: Options {
-      fade_distance: pick<F32>(edit rng, [0.0, 0.25, 1.0, 5.0]),
-      edge_threshold: pick<F32>(edit rng, [0.0, 1.0, 4.0, 8.0, F32.infinity()]),
-    },
+    options: any_options(edit rng),
+  }
+}
+
+// A few tiles of the same scenery under hundreds of puffs, which is enough to reach the radix sort,
+// several groups of hits and many batches. The snow is anywhere from a haze to a whiteout.
+pub fn crowded_scene(seed: u32) -> Scene {
+  var rng = random.new(seed)
+  (width, height) = pick(edit rng, [(16, 16), (32, 8), (19, 18)])
+  most_opacity = pick(edit rng, [0.02, 0.06, 0.12, 0.25, 0.5])
+  Scene {
+    width,
+    height,
+    pixels: List.filled_by(width * height, _ => u32.wrap(rng.next())),
+    depths: any_depths(edit rng, width, height),
+    puffs: List.filled_by(pick(edit rng, [70, 200, 500]), _ => Puff {
+      ..any_puff(edit rng, width, height),
+      radius: pick<F32>(edit rng, [3.0, 13.0, 40.0, 300.0, 300.0]),
+      opacity: F32(most_opacity * (0.5 + rng.float() / 2.0)),
+    }),
+    options: any_options(edit rng),
+  }
+}
+
+fn any_options(edit rng: random.Rng) -> Options {
+  Options {
+    fade_distance: pick<F32>(edit rng, [0.0, 0.25, 1.0, 5.0]),
+    edge_threshold: pick<F32>(edit rng, [0.0, 1.0, 4.0, 8.0, F32.infinity()]),
   }
 }
 
