@@ -14,6 +14,7 @@
    full-resolution frame exactly.
 3. A pixel that no snow reaches is unchanged.
 4. Snow that's in view isn't lost: away from sharp edges, the cheap frame looks like the full one.
+   The exception is a flake under about 4 pixels in radius, which may look rough or be missed.
 5. The work that's reported as saved was saved.
 6. A call that's refused leaves the frame as it was.
 
@@ -26,7 +27,8 @@
   behind it, or behind a surface in part of a tile, still count in both of `Work`'s totals.
 - A tile that hangs over the frame's edge counts as a whole tile's work.
 - A tile's resolution depends on its depths alone, and is reported even if it has no snow.
-- In a reduced tile, a sliver of background one pixel wide may have no sample at its own depth. It
-  then lacks the snow between it and the object beside it, which is at most `edge_threshold` deep.
+- In a reduced tile, a pixel of background right beside an object may have no sample at its own
+  depth. That happens in a thin sliver, or where the background slopes away from the object. The pixel
+  then lacks the snow between it and the object, which is at most `edge_threshold` deep.
 - One bad puff refuses the whole call, so leave out those that are behind the camera. A puff with no
   radius or no opacity is accepted, and draws nothing.

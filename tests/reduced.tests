@@ -1,4 +1,5 @@
 // How close the reduced path comes to the model.
+import random
 import thicksnow { Options, Puff }
 import ./model
 import ./scenes { Scene, any_scene, wall }
@@ -48,4 +49,89 @@ test "even fog in front of everything matches the model, whatever the depths" (s
   for edit depth in scene.depths { depth += 30.0 }
   for edit puff in scene.puffs { puff.radius = 1e5 }
   expect model.worst_error(scene, scene.drawn()) <= 0.76
+}
+
+// White fog on black, in sheets among the scene's surfaces. A pixel's level then says how deep into
+// the fog it sees.
+fn foggy_scene(seed: u32) -> Scene {
+  var scene = any_scene(seed)
+  scene.pixels.fill(0)
+  for edit puff in scene.puffs {
+    puff = Puff { ..puff, radius: 1e5, opacity: puff.opacity / 3.0, color: 0xff_ffff }
+  }
+
+  scene
+}
+
+// The depths of the 3 x 3 pixels around (x, y), or of as many as are in the frame.
+fn depths_around(scene: Scene, x: Int, y: Int) -> List<F32> {
+  var depths = List<F32>()
+  for row in max(y - 1, 0)..min(y + 2, scene.height) {
+    for column in max(x - 1, 0)..min(x + 2, scene.width) {
+      depths.push(scene.depths[row * scene.width + column])
+    }
+  }
+
+  depths
+}
+
+// The pixel shows all the fog that's well in front of `depth`, and none that's behind the pixel.
+fn expect_fog_up_to(depth: F32, scene: Scene, frame: [u32], at: Int) {
+  least = model.color_against(scene, at, F64(depth) - F64(scene.options.fade_distance))[0]
+  expect least - 0.76 <= model.channel(frame[at], 0) <= model.color_at(scene, at)[0] + 0.76
+}
+
+test "a pixel shows at least the fog that's in front of its nearest neighbor" (seed: u32) {
+  scene = foggy_scene(seed)
+  frame = scene.drawn()
+  for at in 0..frame.size {
+    nearest = depths_around(scene, at % scene.width, at / scene.width).min() else never
+    expect_fog_up_to(nearest, scene, frame, at)
+  }
+}
+
+test "a flat patch of 3 x 3 pixels in a tile keeps its own fog, whatever is beside it" (seed: u32) {
+  var scene = foggy_scene(seed), rng = random.new(seed)
+  scene.options.edge_threshold = F32.infinity()
+  if scene.width < 16 or scene.height < 16 { return }
+  for _ in 0..rng.below(200) {
+    scene.depths[rng.below(scene.depths.size)] = F32(rng.below(20))
+  }
+
+  (left, top, depth) = (rng.below(14), rng.below(14), F32(rng.below(20)))
+  patch = List.filled_by(9, i => (top + i / 3) * scene.width + left + i % 3)
+  for at in patch { scene.depths[at] = depth }
+  frame = scene.drawn()
+  for at in patch { expect_fog_up_to(depth, scene, frame, at) }
+}
+
+test "puffs among rolling ground look as they do in the model" (seed: u32) {
+  var rng = random.new(seed)
+  puffs = List.filled_by(rng.between(10, 80), _ => Puff {
+    x: F32(50.0 * rng.float() - 10.0),
+    y: F32(40.0 * rng.float() - 10.0),
+    radius: F32(16.0 + 40.0 * rng.float()),
+    depth: F32(17.0 + 5.0 * rng.float()),
+    opacity: F32(0.2 * rng.float()),
+    color: u32.wrap(rng.next()),
+  })
+
+  // No slope is over 0.04 for each pixel, which is a 25th of the fade distance.
+  var scene = wall(32, 20, 20.0, puffs)
+  (across, down, phase) = (0.08 * rng.float() - 0.04, 0.08 * rng.float() - 0.04, 6.3 * rng.float())
+  for at in 0..scene.depths.size {
+    scene.depths[at] += F32((across * F64(at % 32) + down * F64(at / 32) + phase).sin())
+    scene.pixels[at] = u32.wrap(rng.next())
+  }
+
+  frame = scene.drawn()
+  var total = 0.0
+  for at, pixel in frame {
+    for which, level in model.color_at(scene, at) {
+      total += (model.channel(pixel, which) - level).abs()
+    }
+  }
+
+  expect model.worst_error(scene, frame) <= 6.0
+  expect total / F64(3 * frame.size) <= 1.0
 }
