@@ -32,6 +32,7 @@ pub fn draw(
   puffs: [Puff],
   options: Options = Options {},
 ) -> Work fails Problem {
+  claim succeeds == input.is_acceptable(frame.size, depths, width, height, puffs, options)
   claim if fails { frame == old frame }
 
   input.check(frame.size, depths, width, height, puffs, options)
@@ -55,6 +56,7 @@ pub fn draw_full(
   puffs: [Puff],
   options: Options = Options {},
 ) -> Work fails Problem {
+  claim succeeds == input.is_acceptable(frame.size, depths, width, height, puffs, options)
   claim if fails { frame == old frame }
 
   input.check(frame.size, depths, width, height, puffs, options)

@@ -47,6 +47,30 @@ Problem is Shown {
   }
 }
 
+// The input that a call accepts, stated apart from the code that checks it.
+pub spec fn is_acceptable(
+  pixel_count: Int,
+  depths: [F32],
+  width: Int,
+  height: Int,
+  puffs: [Puff],
+  options: Options,
+) -> Bool {
+  pixel_count == depths.size == width * height
+    and 0.0 <= options.fade_distance < F32.infinity()
+    and 0.0 <= options.edge_threshold
+    and (every puff in puffs { puff.is_acceptable() })
+    and (every depth in depths { 0.0 <= depth })
+}
+
+pub spec fn Puff.is_acceptable(self) -> Bool {
+  -F32.infinity() < @x < F32.infinity()
+    and -F32.infinity() < @y < F32.infinity()
+    and 0.0 <= @radius < F32.infinity()
+    and 0.0 <= @depth < F32.infinity()
+    and 0.0 <= @opacity <= 1.0
+}
+
 // Negative depths are refused because they usually mean that the camera looks down -z, and then all
 // the snow that should be hidden would show.
 pub fn check(
@@ -57,6 +81,10 @@ pub fn check(
   puffs: [Puff],
   options: Options,
 ) fails Problem {
+  claim succeeds == is_acceptable(pixel_count, depths, width, height, puffs, options)
+  claim if fails :bad_puff(index) { 0 <= index < puffs.size and not puffs[index].is_acceptable() }
+  claim if fails :bad_depth(index) { 0 <= index < depths.size and not (0.0 <= depths[index]) }
+
   if pixel_count != width * height { fail :wrong_frame_size }
   if depths.size != width * height { fail :wrong_depths_size }
   if not is_distance(options.fade_distance) { fail :bad_fade_distance }
@@ -80,11 +108,16 @@ fn is_distance(value: F32) -> Bool { value >= 0.0 and value.is_finite() }
 
 // A frame has millions of depths, so they're first screened in large pieces, on all cores.
 fn find_bad_depth(depths: [F32]) -> Int? {
+  claim (result is none) == every depth in depths { 0.0 <= depth }
+  claim if result is some(index) { 0 <= index < depths.size and not (0.0 <= depths[index]) }
+
   if parallel.map(depths.chunks(1 << 16).list(), are_depths).all(is_good => is_good) { return none }
   depths.find_where(depth => not is_depth(depth))
 }
 
 simd fn are_depths(values: [F32]) -> Bool {
+  claim result == every value in values { 0.0 <= value }
+
   var bad: u32 = 0
   for value in values {
     bad |= if is_depth(value) { 0 } else { 1 }
