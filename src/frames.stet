@@ -19,7 +19,6 @@ fn resolution_for(tile: Tile, edge_threshold: F32?) -> Resolution {
   if F64(tile.far) - F64(tile.near) > F64(threshold) { :full } else { :reduced }
 }
 
-// The input has to have passed input.check.
 pub fn draw(
   edit frame: [u32],
   depths: [F32],
@@ -29,6 +28,8 @@ pub fn draw(
   fade: Fade,
   edge_threshold: F32?,
 ) -> Work {
+  proved require every puff in puffs { puff.is_acceptable() }
+
   if frame.is_empty() { return Work { tiles_across: 0, tiles: [] } }
   cloud = Cloud.of(puffs)
   tiles_across = width.ceil_div(tiles.size)

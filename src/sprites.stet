@@ -77,6 +77,8 @@ pub type Cloud { size: Size, blocks: List<Block> }
 
 // Leaves out the puffs that can't be seen. Puffs at the same depth keep their order.
 pub fn Cloud.of(puffs: [Puff]) -> Cloud {
+  proved require every puff in puffs { puff.is_acceptable() }
+
   indexes = order.nearest_first(puffs)
   blocks = List.filled_by(indexes.size.ceil_div(64), i => Block.of(puffs, indexes[64 * i..]))
   Cloud { size: indexes.size, blocks }
