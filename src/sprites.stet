@@ -1,9 +1,20 @@
 // Puffs in the form that the inner loops use, and the search for those that touch an area.
-import masks
+
+must not panic
+
+import masks { Lane64 }
 import ./input { Puff }
 import ./order
 
 pub data Sprite { x: F32, y: F32, per_radius: F32, depth: F32, opacity: F32, color: [F32; 3] }
+
+// What the rest of the drawing relies on, of the sprites that it's given.
+pub spec fn are_in_order(sprites: [Sprite]) -> Bool {
+  (every sprite in sprites { 0.0 <= sprite.depth < F32.infinity() })
+    and every b in 0..sprites.size {
+      every a in 0..b { sprites[a].depth <= sprites[b].depth }
+    }
+}
 
 // Returns 1 - (distance / radius)^2 for a point at (dx, dy) from a disc's center, which is positive
 // only inside the disc. Searching and blending both use it, so that they round alike.
@@ -39,6 +50,11 @@ data Look { depth: F32, opacity: F32, color: u32 }
 
 // Holds the puffs at the first 64 of the indexes.
 fn Block.of(puffs: [Puff], indexes: [Size]) -> Block {
+  proved require every i in indexes { i < puffs.size }
+  claim every k in 0..min(64, indexes.size) {
+    identical(result.sprite(k), sprite_of(puffs[indexes[k]]))
+  }
+
   zeros = [F32(0); 64]
   var block = Block {
     discs: Discs { x: zeros, y: zeros, per_radius: zeros },
@@ -60,7 +76,7 @@ fn Block.of(puffs: [Puff], indexes: [Size]) -> Block {
   block
 }
 
-inline fn Block.sprite(self, k: Int) -> Sprite {
+inline fn Block.sprite(self, k: Lane64) -> Sprite {
   Look { depth, opacity, color } = @looks[k]
   Sprite {
     x: @discs.x[k],
@@ -72,22 +88,60 @@ inline fn Block.sprite(self, k: Int) -> Sprite {
   }
 }
 
-// Puffs in order from the nearest to the farthest.
-pub type Cloud { size: Size, blocks: List<Block> }
+pub spec fn sprite_of(puff: Puff) -> Sprite {
+  Sprite {
+    x: puff.x,
+    y: puff.y,
+    per_radius: at_most(1.0 / puff.radius, F32.max_value()),
+    depth: puff.depth,
+    opacity: puff.opacity,
+    color: [F32(puff.color & 255), F32((puff.color >> 8) & 255), F32((puff.color >> 16) & 255)],
+  }
+}
+
+// Whether a sprite stands for one of the puffs that can be seen.
+pub spec fn Sprite.is_among(self, puffs: [Puff]) -> Bool {
+  any puff in puffs {
+    puff.radius > 0.0 and puff.opacity > 0.0 and identical(self, sprite_of(puff))
+  }
+}
+
+// Puffs in order from the nearest to the farthest. `sprites` is what the blocks hold.
+pub type Cloud {
+  size: Size,
+  blocks: List<Block>,
+  sprites: ProofOnly<List<Sprite>>,
+  pub readonly puffs: ProofOnly<List<Puff>>,
+} where blocks.size == (size + 63) / 64
+  claim @sprites.size == @size and are_in_order(@sprites)
+  claim every i in 0..@size { identical(@blocks[i / 64].sprite(i % 64), @sprites[i]) }
+  claim every sprite in @sprites { sprite.is_among(@puffs) }
 
 // Leaves out the puffs that can't be seen. Puffs at the same depth keep their order.
 pub fn Cloud.of(puffs: [Puff]) -> Cloud {
   proved require every puff in puffs { puff.is_acceptable() }
+  claim identical(result.puffs, puffs)
 
   indexes = order.nearest_first(puffs)
   blocks = List.filled_by(indexes.size.ceil_div(64), i => Block.of(puffs, indexes[64 * i..]))
-  Cloud { size: indexes.size, blocks }
+  spec sprites = indexes.map(i => sprite_of(puffs[i]))
+  Cloud { size: indexes.size, blocks, sprites: proof_only(sprites), puffs: proof_only(puffs) }
 }
 
 // Returns the sprites that touch an area, nearest first.
 pub simd fn Cloud.touching(self, area: Area) -> List<Sprite> {
+  claim are_in_order(result)
+  claim every sprite in result { sprite.is_among(@puffs) }
+
   var words = List.filled(@blocks.size, u64(0)), count = 0
   for i, block in @blocks {
+    invariant 0 <= count <= min(64 * i, @size)
+    invariant every j in 0..i {
+      every k in 0..64 {
+        if has_bit(words[j], k) { 64 * j + k < @size }
+      }
+    }
+
     words[i] = block.discs.touching(area)
     if @size - 64 * i < 64 { words[i] &= (u64(1) << (@size - 64 * i)) - 1 }
     count += words[i].count_ones()
@@ -95,15 +149,33 @@ pub simd fn Cloud.touching(self, area: Area) -> List<Sprite> {
 
   var found = List<Sprite>()
   found.reserve(count)
+  spec var next = 0
   for i, block in @blocks {
+    invariant 0 <= next <= 64 * i and @are_before(found, next)
+
     var word = words[i]
     while word != 0 {
-      found.push(block.sprite(word.trailing_zeros()))
-      word &= word - 1
+      invariant 0 <= next <= 64 * i + 64 and @are_before(found, next)
+      invariant every k in 0..64 {
+        if has_bit(word, k) { next <= 64 * i + k < @size }
+      }
+
+      k = masks.first_set_bit(word)
+      prove identical(block.sprite(k), @sprites[64 * i + k])
+      found.push(block.sprite(k))
+      spec next = 64 * i + k + 1
+      word = masks.clear_first_set_bit(word)
     }
   }
 
   found
+}
+
+// Whether these are some of the cloud's sprites, in order, and none is beyond those from `next` on.
+spec fn Cloud.are_before(self, found: [Sprite], next: Int) -> Bool {
+  found.size <= next and are_in_order(found) and every sprite in found {
+    sprite.is_among(@puffs) and every i in max(next, 0)..@size { sprite.depth <= @sprites[i].depth }
+  }
 }
 
 // Returns a bit for each disc, which is set if the area's closest point is inside it.
