@@ -49,8 +49,50 @@ pub inline fn Fade.strength(self, depth: F32, surface: F32) -> F32 {
   limited((surface - depth) * @per_distance, 0.0, 1.0)
 }
 
+// Whether snow at `depth` is in front of a surface, and too far from it to fade at all.
+pub spec fn Fade.is_clear(self, depth: F32, surface: F32) -> Bool {
+  depth < surface and @strength(depth, surface) == 1.0
+}
+
+// Rounding can't make snow fade as it moves away from a surface, or as the surface moves back.
+proof fn moving_apart(fade: Fade, depth: F32, surface: F32, nearer: F32, farther: F32) {
+  require 0.0 <= nearer <= depth, surface <= farther, fade.strength(depth, surface) == 1.0
+  claim fade.is_clear(nearer, farther)
+
+  prove surface - depth > 0.0
+  prove surface - nearer >= surface - depth
+  prove farther - nearer >= surface - nearer
+  prove (surface - depth) * fade.per_distance >= 1.0
+
+  wider_gap(surface - depth, farther - nearer, fade.per_distance)
+}
+
+proof fn wider_gap(gap: F32, wider: F32, scale: F32) {
+  require gap <= wider, scale >= 0.0, gap * scale >= 1.0
+  claim wider * scale >= 1.0
+}
+
 // Returns the end of the hits that show in full against any surface at `near` or beyond.
 pub inline fn Fade.clear_end(self, hits: Hits, near: F32) -> Int {
+  claim 0 <= result <= hits.lineup.sprites.size
+  claim every sprite in hits.lineup.sprites[..result] {
+    every surface: F32 {
+      if surface >= near { @is_clear(sprite.depth, surface) }
+    }
+  }
+
+  prove every depth: F32 {
+    every nearer: F32 {
+      every surface: F32 {
+        if 0.0 <= nearer <= depth and near <= surface and @strength(depth, near) == 1.0 {
+          @is_clear(nearer, surface)
+        }
+      }
+    }
+  } by {
+    moving_apart(self, depth, near, nearer, surface)
+  }
+
   hits.lineup.count(depth => @strength(depth, near) == 1.0)
 }
 
