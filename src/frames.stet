@@ -1,7 +1,7 @@
 // Draws a whole frame, with its bands shared among the cores.
 import parallel
 import ./full
-import ./hits { Group }
+import ./hits { Group, Hits }
 import ./input { Puff, Side }
 import ./layers { Fade }
 import ./reduced
@@ -88,14 +88,17 @@ simd fn draw_tile(
   fade: Fade,
   edge_threshold: F32?,
 ) -> TileWork {
+  require groups.size == section.room()
+
   resolution = resolution_for(tile, edge_threshold)
-  count = section.find(number, tile.far, edit groups)
-  if count > 0 {
+  found = section.find(number, tile.far, edit groups)
+  if found.sprites > 0 {
+    hits = Hits.of(section.lineup, groups[..found.groups])
     match resolution {
-      :full => full.draw(edit pixels, tile, section.hits(groups), fade)
-      :reduced => reduced.draw(edit pixels, tile, section.hits(groups), fade)
+      :full => full.draw(edit pixels, tile, hits, fade)
+      :reduced => reduced.draw(edit pixels, tile, hits, fade)
     }
   }
 
-  TileWork { resolution, puffs: count }
+  TileWork { resolution, puffs: found.sprites }
 }

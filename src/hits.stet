@@ -1,4 +1,8 @@
 // The sprites that touch a tile, as bits that pick them out of a longer list.
+
+must not panic
+
+import masks
 import ./lineups { Lineup }
 import ./sprites { Sprite }
 
@@ -8,41 +12,64 @@ pub data Group { first: Size, bits: u64 }
 // Ends a list of groups. Its one bit is past the end of any list of sprites.
 pub const last_group = Group { first: 1 << 56, bits: 1 }
 
+// The groups are in order, and end with `last_group`.
+pub spec fn are_groups(groups: [Group]) -> Bool {
+  groups.last() == last_group
+    and (every group in groups { group.bits != 0 })
+    and (every i in 1..groups.size { groups[i - 1].first + 64 <= groups[i].first })
+}
+
 // A queue of sprites, nearest first. `bits` is what's left of `groups[at]`, and `index` is the
 // sprite that its lowest bit stands for.
 pub type Hits {
   pub readonly lineup: read Lineup,
   groups: [Group],
-  at: Int,
+  at: Size,
   bits: u64,
-  pub readonly index: Int,
-}
+  pub readonly index: Int where it >= 0,
+} where at < groups.size
+  claim are_groups(@groups) and @bits != 0
+  claim @index == @groups[@at].first + masks.first_set_bit(@bits)
 
-// The groups are in order, and anything after a `last_group` is ignored.
 pub inline fn Hits.of(lineup: Lineup, groups: [Group]) -> Hits {
+  proved require are_groups(groups)
+  claim identical(result.lineup, lineup)
+
   Group { first, bits } = groups[0]
-  Hits { lineup, groups, at: 0, bits, index: first + bits.trailing_zeros() }
+  Hits { lineup, groups, at: 0, bits, index: first + masks.first_set_bit(bits) }
 }
 
 pub inline fn Hits.is_empty(self) -> Bool { @index >= @lineup.sprites.size }
 
-pub inline fn Hits.first(self) -> read Sprite { @lineup.sprites[@index] }
+pub inline fn Hits.first(self) -> read Sprite {
+  require not @is_empty()
+
+  @lineup.sprites[@index]
+}
 
 // Drops the first sprite. Where a group runs out is too random to predict, so this has no branch.
 pub inline fn Hits.advance(edit self) {
-  @bits &= @bits -% 1
+  proved require not @is_empty()
+  claim @index > old @index and identical(@lineup, old @lineup)
+
+  @bits = masks.clear_first_set_bit(@bits)
   is_spent = @bits == 0
   @at += Int(is_spent)
   group = @groups[@at]
   @bits = if is_spent { group.bits } else { @bits }
-  @index = group.first + @bits.trailing_zeros()
+  @index = group.first + masks.first_set_bit(@bits)
 }
 
 // Tests the sprites before index `end` in order, and stops at the first that passes.
 pub inline fn Hits.any(self, end: Int, test: fn(Sprite) -> Bool) -> Bool {
+  require 0 <= end <= @lineup.sprites.size
+
   sprites = @lineup.sprites[..end]
   var rest = self
   while rest.index < sprites.size {
+    invariant identical(rest.lineup, @lineup)
+    decreases sprites.size - rest.index
+
     if test(sprites[rest.index]) { return true }
     rest.advance()
   }

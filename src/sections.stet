@@ -1,7 +1,8 @@
 // Finds the sprites that touch each tile. A band is searched once, for the span of tiles that each
 // sprite touches. After that, one vector tests 64 sprites against a tile, and none is copied again.
+
 import masks
-import ./hits { Group, Hits }
+import ./hits { Group, are_groups }
 import ./lineups { Lineup }
 import ./sprites { Area, Cloud, Discs, at_least, at_most, inside, limited }
 import ./tiles
@@ -13,10 +14,13 @@ pub const most_tiles = 255
 type Spans { first: [u8; 64], end: [u8; 64] }
 
 // The sprites that touch a row of tiles, nearest first.
-pub type Section { lineup: Lineup, spans: List<Spans> }
+pub type Section { pub readonly lineup: Lineup, spans: List<Spans> }
+  where spans.size == (lineup.sprites.size + 63) / 64
 
 // The area is one tile high, and up to `most_tiles` wide.
 pub fn Section.of(cloud: Cloud, area: Area) -> Section {
+  claim every sprite in result.lineup.sprites { sprite.is_among(cloud.puffs) }
+
   sprites = cloud.touching(area)
   spans = sprites.chunks(64).map(block => Spans.of(Discs.of(block), area))
   Section { lineup: Lineup.of(sprites), spans }
@@ -63,13 +67,29 @@ inline fn Spans.holding(self, tile: u8) -> u64 {
 }
 
 // Returns room for `find` to keep its answer in.
-pub fn Section.new_groups(self) -> List<Group> { List.filled(@spans.size + 1, hits.last_group) }
+pub fn Section.new_groups(self) -> List<Group> {
+  claim result.size == @room()
 
-// Lists the sprites that touch a tile and are nearer than `depth`, and returns how many there are.
-pub simd fn Section.find(self, tile: u8, depth: F32, edit groups: [Group]) -> Size {
+  List.filled(@room(), hits.last_group)
+}
+
+pub fn Section.room(self) -> Int { @spans.size + 1 }
+
+// How many sprites were found, and how many groups they take up, counting `last_group`.
+pub data Found { sprites: Size, groups: Size }
+
+// Lists the sprites that touch a tile and are nearer than `depth`, at the start of `groups`.
+pub simd fn Section.find(self, tile: u8, depth: F32, edit groups: [Group]) -> Found {
+  require groups.size == @room()
+  claim result.groups <= groups.size
+  claim are_groups(groups[..result.groups])
+
   end = @lineup.count(it => it < depth)
   var count = 0, used = 0
   for i, spans in @spans[..end / 64] {
+    invariant 0 <= used <= i and 0 <= count <= 64 * i
+    invariant are_below(groups[..used], 64 * i)
+
     bits = spans.holding(tile)
     groups[used] = Group { first: 64 * i, bits }
     used += Int(bits != 0)
@@ -83,9 +103,12 @@ pub simd fn Section.find(self, tile: u8, depth: F32, edit groups: [Group]) -> Si
     count += bits.count_ones()
   }
 
+  prove are_below(groups[..used], end + 63)
   groups[used] = hits.last_group
-  count
+  Found { sprites: count, groups: used + 1 }
 }
 
-// Returns the sprites that `find` listed.
-pub inline fn Section.hits(self, groups: [Group]) -> Hits { Hits.of(@lineup, groups) }
+spec fn are_below(groups: [Group], end: Int) -> Bool {
+  (every group in groups { group.bits != 0 and group.first + 64 <= end })
+    and (every i in 1..groups.size { groups[i - 1].first + 64 <= groups[i].first })
+}

@@ -1,4 +1,5 @@
 import random
+import ./hits { Hits }
 import ./input { Puff }
 
 // Returns the depths of the sprites that touch a tile, in a section that's `width` pixels wide.
@@ -6,13 +7,13 @@ fn depths_found(puffs: [Puff], width: Int, tile: u8, limit: F32) -> List<F32> {
   area = Area { left: 10.0, top: 20.0, right: F32(9 + width), bottom: 35.0 }
   section = Section.of(Cloud.of(puffs), area)
   var groups = section.new_groups(), depths = List<F32>()
-  count = section.find(tile, limit, edit groups)
-  _ = section.hits(groups).any(section.lineup.sprites.size, sprite => {
+  found = section.find(tile, limit, edit groups)
+  _ = Hits.of(section.lineup, groups[..found.groups]).any(section.lineup.sprites.size, sprite => {
     depths.push(sprite.depth)
     false
   })
 
-  expect count == depths.size
+  expect found.sprites == depths.size
   depths
 }
 
