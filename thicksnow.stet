@@ -2,6 +2,9 @@
 
 pub module
 
+must only panic explicitly
+must terminate
+
 import ./src/frames
 import ./src/input
 import ./src/layers { Fade }
@@ -32,6 +35,7 @@ pub fn draw(
   puffs: [Puff],
   options: Options = Options {},
 ) -> Work fails Problem {
+  claim never panics
   claim succeeds == input.is_acceptable(frame.size, depths, width, height, puffs, options)
   claim if fails { frame == old frame }
 
@@ -56,6 +60,7 @@ pub fn draw_full(
   puffs: [Puff],
   options: Options = Options {},
 ) -> Work fails Problem {
+  claim never panics
   claim succeeds == input.is_acceptable(frame.size, depths, width, height, puffs, options)
   claim if fails { frame == old frame }
 

@@ -28,6 +28,7 @@ pub fn draw(
   fade: Fade,
   edge_threshold: F32?,
 ) -> Work {
+  require frame.size == depths.size == width * height
   proved require every puff in puffs { puff.is_acceptable() }
 
   if frame.is_empty() { return Work { tiles_across: 0, tiles: [] } }
@@ -37,8 +38,8 @@ pub fn draw(
   band_size = tiles.size * width
   var done = List.filled(band_count * tiles_across, TileWork { resolution: :full, puffs: 0 })
   parallel.each_index(band_count, i => {
+    band = Band.of(depths, width, height, i * tiles.size)
     edit pixels = frame.chunk_up_to(i, band_size)
-    band = Band { top: i * tiles.size, width, depths: depths[i * band_size..][..pixels.size] }
     draw_band(edit pixels, edit done.chunk(i, tiles_across), band, cloud, fade, edge_threshold)
   })
 
@@ -53,6 +54,8 @@ simd fn draw_band(
   fade: Fade,
   edge_threshold: F32?,
 ) {
+  require pixels.size == band.depths.size and done.size == (band.width + 15) / 16
+
   for first in 0..done.size by sections.most_tiles {
     section = Section.of(cloud, band.area(first * tiles.size, sections.most_tiles * tiles.size))
     var groups = section.new_groups()
@@ -63,16 +66,16 @@ simd fn draw_band(
       if band.has_whole_tile(left) {
         tiles.prefetch(band.depths, band.width, left + 2 * tiles.size)
         tiles.prefetch(pixels, band.width, left + 2 * tiles.size)
-        tile = Tile.of(area, band.depths[left..], band.width)
+        tile = Tile.of(area, band.depths, band.width, left)
         done[column] =
-          draw_tile(edit pixels[left..], tile, section, number, edit groups, fade, edge_threshold)
+          draw_tile(edit pixels, tile, section, number, edit groups, fade, edge_threshold)
       } else {
-        depths = tiles.load(band.depths, band.width, left)
-        var padded = tiles.load(pixels, band.width, left)
-        tile = Tile.of(area, depths, tiles.size)
+        depths = band.load(band.depths, left)
+        var padded = band.load(pixels, left)
+        tile = Tile.of(area, depths, tiles.size, 0)
         done[column] =
           draw_tile(edit padded, tile, section, number, edit groups, fade, edge_threshold)
-        tiles.store(edit pixels, band.width, left, padded)
+        band.store(edit pixels, left, padded)
       }
     }
   }
@@ -88,7 +91,7 @@ simd fn draw_tile(
   fade: Fade,
   edge_threshold: F32?,
 ) -> TileWork {
-  require groups.size == section.room()
+  require pixels.size == tile.depths.size and groups.size == section.room()
 
   resolution = resolution_for(tile, edge_threshold)
   found = section.find(number, tile.far, edit groups)

@@ -11,6 +11,8 @@ import ./tiles { Tile }
 const first_fading_run = 32
 
 pub simd fn draw(edit pixels: [u32], tile: Tile, hits: Hits, fade: Fade) {
+  require pixels.size == tile.depths.size
+
   var xs: Row = [0.0; 16]
   for k in 0..16 { xs[k] = tile.area.left + F32(k) }
   for strip in 0..4 {
@@ -23,7 +25,7 @@ pub simd fn draw(edit pixels: [u32], tile: Tile, hits: Hits, fade: Fade) {
     var layer = [no_snow; 4]
     blend_strip(edit layer, points, hits, fade)
     for r in 0..4 {
-      paint(edit pixels[(4 * strip + r) * tile.stride..][..16], layer[r])
+      paint(edit pixels[tile.row_start(4 * strip + r)..][..16], layer[r])
     }
   }
 }
@@ -34,6 +36,9 @@ pub simd fn draw(edit pixels: [u32], tile: Tile, hits: Hits, fade: Fade) {
 inline fn blend_strip(edit layer: Layer, points: Points, hits: Hits, fade: Fade) {
   var rest = hits, fading_run = first_fading_run, set_aside = [[F32(0); 16]; 4]
   while not rest.is_empty() {
+    invariant identical(rest.lineup, hits.lineup) and 0 < fading_run <= 1 << 57
+    decreases hits.lineup.sprites.size - rest.index
+
     depth = rest.first().depth
     var nears = [F32.infinity(); 16]
     for r in 0..4 {
@@ -48,8 +53,9 @@ inline fn blend_strip(edit layer: Layer, points: Points, hits: Hits, fade: Fade)
     if is_whited_out(layer) { break }
     clear_end = fade.clear_end(rest, least(nears))
     blend_clear(edit layer, points, edit rest, clear_end)
+    if is_whited_out(layer) { break }
     blend_fading(edit layer, points, edit rest, fading_run, fade)
-    fading_run *= 2
+    fading_run = 2 * min(fading_run, hits.lineup.sprites.size)
   }
 
   for r in 0..4 {

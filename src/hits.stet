@@ -1,7 +1,4 @@
 // The sprites that touch a tile, as bits that pick them out of a longer list.
-
-must not panic
-
 import masks
 import ./lineups { Lineup }
 import ./sprites { Sprite }

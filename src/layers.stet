@@ -99,6 +99,9 @@ pub inline fn Fade.clear_end(self, hits: Hits, near: F32) -> Int {
 // Takes the hits before index `end`, which have to be clear of every surface, and adds them behind
 // the snow that the layer already has. A whiteout may leave some in the queue.
 pub simd fn blend_clear(edit layer: Layer, points: Points, edit hits: Hits, end: Int) {
+  require end <= hits.lineup.sprites.size
+  claim identical(hits.lineup, (old hits).lineup) and hits.index >= (old hits).index
+
   if is_whited_out(layer) { return }
 
   // Cutting off light takes time, so it's left out for as long as no point could need it.
@@ -132,6 +135,11 @@ pub simd fn blend_fading(
   count: Int,
   fade: Fade,
 ) {
+  claim identical(hits.lineup, (old hits).lineup) and hits.index >= (old hits).index
+  claim if count > 0 and not (old hits).is_empty() and not is_whited_out(old layer) {
+    hits.index > (old hits).index
+  }
+
   blend(
     edit layer,
     points,
@@ -167,6 +175,12 @@ inline fn blend(
   opacity_against: fn(Sprite, F32) -> F32,
   settle: fn(F32) -> F32,
 ) {
+  require end <= hits.lineup.sprites.size
+  claim identical(hits.lineup, (old hits).lineup) and hits.index >= (old hits).index
+  claim if (old hits).index < end and not should_stop(old target, 0) {
+    hits.index > (old hits).index
+  }
+
   if hits.index >= end { return }
   sprites = hits.lineup.sprites[..end]
 
@@ -174,8 +188,18 @@ inline fn blend(
   var layer = [no_snow; 4], rest = hits, last = hits.index, shapes = [[F32(0); 16]; 4]
   copy_layer(target, edit layer)
   for done in 0..sprites.size by batch_size {
+    invariant identical(rest.lineup, hits.lineup) and hits.index <= last < end
+    invariant if done == 0 {
+      identical(layer, target) and rest.index == hits.index
+    } else {
+      rest.index > hits.index
+    }
+
     if rest.index >= sprites.size or should_stop(layer, done) { break }
-    for _ in 0..batch_size {
+    for taken in 0..batch_size {
+      invariant identical(rest.lineup, hits.lineup) and hits.index <= last < end
+      invariant if done + taken == 0 { rest.index == hits.index } else { rest.index > hits.index }
+
       if rest.index >= sprites.size { break }
       sprite = sprites[last]
       alphas = alphas_of(sprite, shapes, points, opacity_against)
@@ -241,6 +265,8 @@ inline fn cut_off(light: F32) -> F32 {
 
 // A local layer stays in registers only if it's filled a row at a time.
 pub inline fn copy_layer(from: Layer, edit to: Layer) {
+  claim identical(to, from)
+
   for r in 0..4 {
     for c in 0..3 {
       for k in 0..16 { to[r].color[c][k] = from[r].color[c][k] }

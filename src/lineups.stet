@@ -1,7 +1,4 @@
 // Sprites in order of depth, with an index that finds a depth among them.
-
-must not panic
-
 import masks
 import ./sprites { Sprite, are_in_order, at_least }
 

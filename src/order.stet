@@ -1,8 +1,6 @@
 // Puts puffs in order of depth without moving them.
 part proofs/order
 
-must not panic
-
 import ./input { Puff }
 
 // A depth has 31 bits, which are sorted in three passes.

@@ -39,6 +39,8 @@ inline fn other_sample(pixel: Int) -> Int { (pixel / 2 + 2 * (pixel % 2) - 1).cl
 // Snow that's clear of the whole tile looks the same against each of its pixels, so it's enlarged
 // smoothly. The rest goes in a second layer, which is enlarged by matching depths.
 pub simd fn draw(edit pixels: [u32], tile: Tile, hits: Hits, fade: Fade) {
+  require pixels.size == tile.depths.size
+
   var points = sample_points(tile.area), front = [no_snow; 4], rest = hits
   clear_end = fade.clear_end(hits, tile.near)
   is_covered = hits.any(clear_end, sprite => covers(sprite, tile))
@@ -130,10 +132,12 @@ inline fn bilinear(y: Int, samples: fn(Int) -> Row) -> Row {
 }
 
 simd fn paint_smoothly(edit pixels: [u32], tile: Tile, front: Layer, reached: Reached) {
+  require pixels.size == tile.depths.size
+
   var layer = [no_snow; 4]
   copy_layer(front, edit layer)
   for y in 0..16 {
-    paint(edit pixels[y * tile.stride..][..16], enlarged(layer, y), reached[y])
+    paint(edit pixels[tile.row_start(y)..][..16], enlarged(layer, y), reached[y])
   }
 }
 
@@ -148,6 +152,8 @@ simd fn paint_by_depth(
   tolerance: F32,
   reached: Reached,
 ) {
+  require pixels.size == tile.depths.size
+
   // The light that the snow stops. Unlike the light that it lets through, a weighted sum of it is
   // exact where there's no snow.
   var covers = [[F32(0); 16]; 4]
@@ -167,7 +173,7 @@ simd fn paint_by_depth(
 
     cover = weigh(weights, around(y, r => covers[r]))
     for k in 0..16 { snow.light[k] *= 1.0 - cover[k] }
-    paint(edit pixels[y * tile.stride..][..16], snow, reached[y])
+    paint(edit pixels[tile.row_start(y)..][..16], snow, reached[y])
   }
 }
 

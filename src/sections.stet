@@ -1,6 +1,5 @@
 // Finds the sprites that touch each tile. A band is searched once, for the span of tiles that each
 // sprite touches. After that, one vector tests 64 sprites against a tile, and none is copied again.
-
 import masks
 import ./hits { Group, are_groups }
 import ./lineups { Lineup }

@@ -1,7 +1,4 @@
 // Puffs in the form that the inner loops use, and the search for those that touch an area.
-
-must not panic
-
 import masks { Lane64 }
 import ./input { Puff }
 import ./order

@@ -20,14 +20,19 @@ pub fn Work.tiles_at(self, resolution: Resolution) -> Int {
 // A blend is one puff at one sample or pixel. This count and the next both include the blends that
 // were skipped behind a whiteout or a surface.
 pub fn Work.blends(self) -> Int {
-  claim result <= @full_blends() <= 4 * result
+  claim if @full_blends() returns full { result <= full <= 4 * result }
 
-  @tiles.sum(tile => tile.puffs * tile.resolution.blends_per_puff)
+  as_count(@tiles.sum(tile => i128(tile.puffs) * tile.resolution.blends_per_puff))
 }
 
 // The blends that the same frame takes at full resolution everywhere.
 pub fn Work.full_blends(self) -> Int {
-  @tiles.sum(tile => tile.puffs * Resolution.full.blends_per_puff)
+  as_count(@tiles.sum(tile => i128(tile.puffs) * Resolution.full.blends_per_puff))
+}
+
+// A call would take years to do this many, but a caller can make up a Work.
+fn as_count(blends: i128) -> Int {
+  Int.of(blends) else panic("more blends than an Int can hold")
 }
 
 // The share of the blends that were saved, from 0 to 0.75.
