@@ -35,10 +35,12 @@ pub simd fn draw(edit pixels: [u32], tile: Tile, hits: Hits, fade: Fade) {
 // finished as soon as all of its pixels are passed or whited out.
 inline fn blend_strip(edit layer: Layer, points: Points, hits: Hits, fade: Fade) {
   var rest = hits, fading_run = first_fading_run, set_aside = [[F32(0); 16]; 4]
-  while not rest.is_empty() {
+  for pass in 0..hits.lineup.sprites.size {
+    // So the passes can't run out before the sprites do.
+    invariant rest.index >= pass
     invariant identical(rest.lineup, hits.lineup) and 0 < fading_run <= 1 << 57
-    decreases hits.lineup.sprites.size - rest.index
 
+    if rest.is_empty() { break }
     depth = rest.first().depth
     var nears = [F32.infinity(); 16]
     for r in 0..4 {

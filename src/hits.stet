@@ -63,10 +63,12 @@ pub inline fn Hits.any(self, end: Int, test: fn(Sprite) -> Bool) -> Bool {
 
   sprites = @lineup.sprites[..end]
   var rest = self
-  while rest.index < sprites.size {
+  for taken in 0..sprites.size {
+    // So the passes can't run out before the sprites do.
+    invariant rest.index >= taken
     invariant identical(rest.lineup, @lineup)
-    decreases sprites.size - rest.index
 
+    if rest.index >= sprites.size { break }
     if test(sprites[rest.index]) { return true }
     rest.advance()
   }
