@@ -8,6 +8,7 @@ must terminate
 import ./src/frames
 import ./src/input
 import ./src/layers { Fade }
+import ./src/rules
 import ./src/tiles
 import ./src/work
 
@@ -38,6 +39,9 @@ pub fn draw(
   claim never panics
   claim succeeds == input.is_acceptable(frame.size, depths, width, height, puffs, options)
   claim if fails { frame == old frame }
+  claim if succeeds {
+    rules.reports_edges(result, depths, width, height, options.edge_threshold)
+  }
 
   input.check(frame.size, depths, width, height, puffs, options)
   frames.draw(
@@ -63,6 +67,7 @@ pub fn draw_full(
   claim never panics
   claim succeeds == input.is_acceptable(frame.size, depths, width, height, puffs, options)
   claim if fails { frame == old frame }
+  claim if succeeds { rules.reports_edges(result, depths, width, height, none) }
 
   input.check(frame.size, depths, width, height, puffs, options)
   frames.draw(edit frame, depths, width, height, puffs, Fade.over(options.fade_distance), none)

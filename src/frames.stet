@@ -1,24 +1,19 @@
 // Draws a whole frame, with its bands shared among the cores.
+part proofs/frames
+
 import parallel
 import ./full
 import ./hits { Group, Hits }
 import ./input { Puff, Side }
 import ./layers { Fade }
 import ./reduced
+import ./rules { depth_at, is_edge_tile, resolution_at, resolution_due }
 import ./sections { Section }
 import ./sprites { Cloud }
 import ./tiles { Band, Tile }
 import ./work { Resolution, TileWork, Work }
 
-// Returns the resolution that a tile needs. With no threshold, every tile gets the full one.
-fn resolution_for(tile: Tile, edge_threshold: F32?) -> Resolution {
-  threshold = edge_threshold else return :full
-
-  // In F32, a range just over the threshold could round down to it. A tile of sky has no range,
-  // although infinity minus infinity is NaN.
-  if F64(tile.far) - F64(tile.near) > F64(threshold) { :full } else { :reduced }
-}
-
+// With no threshold, every tile gets the full resolution.
 pub fn draw(
   edit frame: [u32],
   depths: [F32],
@@ -29,7 +24,9 @@ pub fn draw(
   edge_threshold: F32?,
 ) -> Work {
   require frame.size == depths.size == width * height
-  proved require every puff in puffs { puff.is_acceptable() }
+  proved require (every puff in puffs { puff.is_acceptable() }) and is_threshold(edge_threshold)
+  proved require every depth in depths { 0.0 <= depth }
+  claim rules.reports_edges(result, depths, width, height, edge_threshold)
 
   if frame.is_empty() { return Work { tiles_across: 0, tiles: [] } }
   cloud = Cloud.of(puffs)
@@ -38,9 +35,30 @@ pub fn draw(
   band_size = tiles.size * width
   var done = List.filled(band_count * tiles_across, TileWork { resolution: :full, puffs: 0 })
   parallel.each_index(band_count, i => {
+    invariant every row in 0..i {
+      every column in 0..tiles_across {
+        resolution_at(done, tiles_across, column, row)
+          == resolution_due(depths, width, height, 16 * column, 16 * row, edge_threshold)
+      }
+    }
+
+    spec done_before = done
     band = Band.of(depths, width, height, i * tiles.size)
     edit pixels = frame.chunk_up_to(i, band_size)
     draw_band(edit pixels, edit done.chunk(i, tiles_across), band, cloud, fade, edge_threshold)
+    prove every column in 0..tiles_across {
+      resolution_at(done, tiles_across, column, i)
+        == resolution_due(depths, width, height, 16 * column, 16 * i, edge_threshold)
+    } by {
+      band_has_same_edges(depths, height, band, 16 * column, edge_threshold else 0.0)
+    }
+
+    prove every row in 0..i {
+      every column in 0..tiles_across {
+        resolution_at(done, tiles_across, column, row)
+          == resolution_at(done_before, tiles_across, column, row)
+      }
+    }
   })
 
   Work { tiles_across, tiles: done }
@@ -55,33 +73,59 @@ simd fn draw_band(
   edge_threshold: F32?,
 ) {
   require pixels.size == band.depths.size and done.size == (band.width + 15) / 16
+  proved require is_threshold(edge_threshold)
+  claim reports_up_to(done.size, done, band, edge_threshold)
 
   for first in 0..done.size by sections.most_tiles {
+    invariant reports_up_to(min(first, done.size), done, band, edge_threshold)
+
     section = Section.of(cloud, band.area(first * tiles.size, sections.most_tiles * tiles.size))
     var groups = section.new_groups()
     for column in first..min(first + sections.most_tiles, done.size) {
-      left = column * tiles.size
-      area = band.area(left, tiles.size)
-      number = u8(column - first)
-      if band.has_whole_tile(left) {
-        tiles.prefetch(band.depths, band.width, left + 2 * tiles.size)
-        tiles.prefetch(pixels, band.width, left + 2 * tiles.size)
-        tile = Tile.of(area, band.depths, band.width, left)
-        done[column] =
-          draw_tile(edit pixels, tile, section, number, edit groups, fade, edge_threshold)
-      } else {
-        depths = band.load(band.depths, left)
-        var padded = band.load(pixels, left)
-        tile = Tile.of(area, depths, tiles.size, 0)
-        done[column] =
-          draw_tile(edit padded, tile, section, number, edit groups, fade, edge_threshold)
-        band.store(edit pixels, left, padded)
-      }
+      invariant reports_up_to(column, done, band, edge_threshold)
+
+      done[column] =
+        draw_column(edit pixels, band, column, section, edit groups, fade, edge_threshold)
     }
   }
 }
 
-// `number` is the tile's place in its section, and `groups` is scratch space.
+// Draws one of a band's tiles. `groups` is scratch space.
+inline fn draw_column(
+  edit pixels: [u32],
+  band: Band,
+  column: Size,
+  section: Section,
+  edit groups: [Group],
+  fade: Fade,
+  edge_threshold: F32?,
+) -> TileWork {
+  require pixels.size == band.depths.size and column * tiles.size < band.width
+  require groups.size == section.room()
+  proved require is_threshold(edge_threshold)
+  claim result.resolution
+    == resolution_due(band.depths, band.width, band.height, 16 * column, 0, edge_threshold)
+
+  left = column * tiles.size
+  area = band.area(left, tiles.size)
+  number = u8(column % sections.most_tiles)
+  if band.has_whole_tile(left) {
+    tiles.prefetch(band.depths, band.width, left + 2 * tiles.size)
+    tiles.prefetch(pixels, band.width, left + 2 * tiles.size)
+    tile = Tile.of(area, band.depths, band.width, left)
+    return draw_tile(edit pixels, tile, section, number, edit groups, fade, edge_threshold)
+  }
+
+  depths = band.load(band.depths, left)
+  proof padding_adds_no_edge(band, left, depths, edge_threshold else 0.0)
+  var padded = band.load(pixels, left)
+  tile = Tile.of(area, depths, tiles.size, 0)
+  work = draw_tile(edit padded, tile, section, number, edit groups, fade, edge_threshold)
+  band.store(edit pixels, left, padded)
+  work
+}
+
+// `number` is the tile's place in its section.
 simd fn draw_tile(
   edit pixels: [u32],
   tile: Tile,
@@ -92,6 +136,9 @@ simd fn draw_tile(
   edge_threshold: F32?,
 ) -> TileWork {
   require pixels.size == tile.depths.size and groups.size == section.room()
+  proved require is_threshold(edge_threshold)
+  claim result.resolution
+    == resolution_due(tile.depths, tile.stride, 16, tile.start, 0, edge_threshold)
 
   resolution = resolution_for(tile, edge_threshold)
   found = section.find(number, tile.far, edit groups)
@@ -104,4 +151,11 @@ simd fn draw_tile(
   }
 
   TileWork { resolution, puffs: found.sprites }
+}
+
+fn resolution_for(tile: Tile, edge_threshold: F32?) -> Resolution {
+  proved require is_threshold(edge_threshold)
+
+  threshold = edge_threshold else return :full
+  if tile.is_edge(threshold) { :full } else { :reduced }
 }

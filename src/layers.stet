@@ -8,6 +8,10 @@ pub type Row = [F32; 16]
 
 // Returns the smallest lane, by folding the row in half four times.
 pub inline fn least(row: Row) -> F32 {
+  proved require every value in row { not value.is_nan() }
+  claim every value in row { result <= value }
+  claim any value in row { result == value }
+
   var a = [F32(0); 16], b = [F32(0); 16]
   for k in 0..16 { a[k] = at_most(row[k], row[k ^ 8]) }
   for k in 0..16 { b[k] = at_most(a[k], a[k ^ 4]) }

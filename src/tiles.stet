@@ -3,17 +3,32 @@
 import masks { Lane16 }
 import ./input { Side }
 import ./layers { Row, least }
+import ./rules { depth_at, is_edge_tile }
 import ./sprites { Area, at_least, at_most }
 
 // The side of a tile, in pixels. A row of a tile is one vector.
 pub const size = 16
 
 // One row of tiles. The frame's last band may be short.
-pub data Band { top: Side, width: Side, height: Int, depths: [F32] }
-  where width > 0 and 1 <= height <= size and depths.size == height * width
+pub type Band {
+  pub readonly top: Side,
+  pub readonly width: Side,
+  pub readonly height: Int,
+  pub readonly depths: [F32],
+} where width > 0 and 1 <= height <= size and depths.size == height * width
+  claim every depth in @depths { 0.0 <= depth }
 
 pub fn Band.of(depths: [F32], width: Side, frame_height: Side, top: Side) -> Band {
   require width > 0 and top < frame_height and depths.size == width * frame_height
+  proved require every depth in depths { 0.0 <= depth }
+  claim result.top == top
+    and result.width == width
+    and result.height == min(size, frame_height - top)
+  claim every y in 0..result.height {
+    every x in 0..width {
+      identical(depth_at(result.depths, width, x, y), depth_at(depths, width, x, top + y))
+    }
+  }
 
   height = min(size, frame_height - top)
   Band { top, width, height, depths: depths[top * width..(top + height) * width] }
@@ -41,13 +56,50 @@ pub type Tile {
   pub readonly near: F32,
   pub readonly far: F32,
 } where start + size <= stride and depths.size == size * stride
+  claim 0.0 <= @near
+  claim every y in 0..16 {
+    every x in @start..@start + 16 { @near <= depth_at(@depths, @stride, x, y) <= @far }
+  }
+  claim any y in 0..16 {
+    any x in @start..@start + 16 { @near == depth_at(@depths, @stride, x, y) }
+  }
+  claim any y in 0..16 {
+    any x in @start..@start + 16 { @far == depth_at(@depths, @stride, x, y) }
+  }
 
 pub inline fn Tile.of(area: Area, depths: [F32], stride: Side, start: Side) -> Tile {
   require start + size <= stride and depths.size == size * stride
+  proved require every depth in depths { 0.0 <= depth }
+  claim identical(result.area, area) and identical(result.depths, depths)
+  claim result.stride == stride and result.start == start
 
   var nears = [F32.infinity(); 16], fars = [F32(0); 16]
   for y in 0..16 {
+    invariant every k in 0..16 { 0.0 <= nears[k] and 0.0 <= fars[k] }
+    invariant every k in 0..16 {
+      every v in 0..y {
+        nears[k] <= depth_at(depths, stride, start + k, v) <= fars[k]
+      }
+    }
+
+    invariant every k in 0..16 {
+      if y == 0 {
+        nears[k] == F32.infinity()
+      } else {
+        any v in 0..y { nears[k] == depth_at(depths, stride, start + k, v) }
+      }
+    }
+
+    invariant every k in 0..16 {
+      if y == 0 {
+        fars[k] == 0.0
+      } else {
+        any v in 0..y { fars[k] == depth_at(depths, stride, start + k, v) }
+      }
+    }
+
     row = depths[y * stride + start..][..16]
+    prove every k in 0..16 { identical(row[k], depth_at(depths, stride, start + k, y)) }
     for k in 0..16 {
       nears[k] = at_most(nears[k], row[k])
       fars[k] = at_least(fars[k], row[k])
@@ -56,6 +108,58 @@ pub inline fn Tile.of(area: Area, depths: [F32], stride: Side, start: Side) -> T
 
   for k in 0..16 { fars[k] = -fars[k] }
   Tile { area, depths, stride, start, near: least(nears), far: -least(fars) }
+}
+
+pub fn Tile.is_edge(self, threshold: F32) -> Bool {
+  proved require 0.0 <= threshold
+  claim result == is_edge_tile(@depths, @stride, 16, @start, 0, threshold)
+
+  prove every y in 0..16 {
+    every x in @start..@start + 16 {
+      every v in 0..16 {
+        every u in @start..@start + 16 {
+          if F64(depth_at(@depths, @stride, x, y)) - F64(depth_at(@depths, @stride, u, v))
+              > F64(threshold) {
+            F64(@far) - F64(@near) > F64(threshold)
+          }
+        }
+      }
+    }
+  } by {
+    range_is_widest(
+      @near,
+      @far,
+      depth_at(@depths, @stride, u, v),
+      depth_at(@depths, @stride, x, y),
+      threshold,
+    )
+  }
+
+  // In F32, a range just over the threshold could round down to it. A tile of sky has no range,
+  // although infinity minus infinity is NaN.
+  F64(@far) - F64(@near) > F64(threshold)
+}
+
+proof fn widening_keeps_order(a: F32, b: F32) {
+  require 0.0 <= a <= b
+  claim 0.0 <= F64(a) <= F64(b)
+
+  prove if b.is_finite() { F64(a) <= F64(b) }
+  prove if b == F32.infinity() { F64(b) == F64.infinity() }
+  prove not F64(a).is_nan()
+}
+
+proof fn range_is_widest(near: F32, far: F32, a: F32, b: F32, threshold: F32) {
+  require 0.0 <= near <= a <= far,
+    near <= b <= far,
+    0.0 <= threshold,
+    F64(b) - F64(a) > F64(threshold)
+  claim F64(far) - F64(near) > F64(threshold)
+
+  widening_keeps_order(near, a)
+  widening_keeps_order(b, far)
+  widening_keeps_order(threshold, threshold)
+  prove F64(far) - F64(a) > F64(threshold)
 }
 
 pub inline fn Tile.row_start(self, y: Lane16) -> Size {
@@ -79,10 +183,17 @@ pub inline fn prefetch<T: Plain>(band: [T], width: Side, left: Size) {
 // Copies a partial tile out of a band's pixels or depths, and repeats the band's edge to fill it.
 pub fn Band.load<T: Plain>(self, from: [T], left: Side) -> [T; 256] {
   require from.size == @depths.size and left < @width
+  claim every i in 0..256 {
+    identical(result[i], from[min(i / 16, @height - 1) * @width + min(left + i % 16, @width - 1)])
+  }
 
   var items = [from[0]; 256]
   count = min(size, @width - left)
   for y in 0..16 {
+    invariant every i in 0..16 * y {
+      identical(items[i], from[min(i / 16, @height - 1) * @width + min(left + i % 16, @width - 1)])
+    }
+
     row = from[min(y, @height - 1) * @width + left..][..count]
     items[16 * y..][..count].copy_from(row)
     items[16 * y..][count..16].fill(row[count - 1])

@@ -1,0 +1,70 @@
+// The terms that the package's promises are made in. Nothing here is ever run, and it calls none of
+// the code that it judges.
+import ./work { Resolution, TileWork, Work }
+
+// Frames and parts of frames are stored row by row.
+pub spec fn depth_at(depths: [F32], width: Int, x: Int, y: Int) -> F32 {
+  opaque
+
+  depths.get(y * width + x) else 0.0
+}
+
+// Whether two depths differ by more than the threshold, in the tile whose first pixel is at
+// (left, top). The tile may hang over the frame's edge.
+pub spec fn is_edge_tile(
+  depths: [F32],
+  width: Int,
+  height: Int,
+  left: Int,
+  top: Int,
+  threshold: F32,
+) -> Bool {
+  opaque
+
+  (right, bottom) = (min(left + 16, width), min(top + 16, height))
+  any y in top..bottom {
+    any x in left..right {
+      any v in top..bottom {
+        any u in left..right {
+          F64(depth_at(depths, width, x, y)) - F64(depth_at(depths, width, u, v)) > F64(threshold)
+        }
+      }
+    }
+  }
+}
+
+// With no threshold, every tile is due the full resolution.
+pub spec fn resolution_due(
+  depths: [F32],
+  width: Int,
+  height: Int,
+  left: Int,
+  top: Int,
+  threshold: F32?,
+) -> Resolution {
+  limit = threshold else return :full
+  if is_edge_tile(depths, width, height, left, top, limit) { :full } else { :reduced }
+}
+
+pub spec fn resolution_at(tiles: [TileWork], across: Int, column: Int, row: Int) -> Resolution? {
+  opaque
+
+  tiles.get(row * across + column)?.resolution
+}
+
+// The report lists every tile, with the resolution that it's due.
+pub spec fn reports_edges(
+  work: Work,
+  depths: [F32],
+  width: Int,
+  height: Int,
+  threshold: F32?,
+) -> Bool {
+  (across, down) = if height == 0 { (0, 0) } else { (width.ceil_div(16), height.ceil_div(16)) }
+  work.tiles_across == across and work.tiles.size == across * down and every row in 0..down {
+    every column in 0..across {
+      resolution_at(work.tiles, across, column, row)
+        == resolution_due(depths, width, height, 16 * column, 16 * row, threshold)
+    }
+  }
+}
