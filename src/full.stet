@@ -1,7 +1,8 @@
 // The full-resolution path, which blends every sprite at every pixel of a tile.
+import masks { Lane16 }
 import ./hits { Hits }
 import ./layers {
-  Fade, Layer, Points, Row, blend_clear, blend_fading, is_whited_out, least, no_snow, paint,
+  Fade, Layer, Points, Row, blend_clear, blend_fading, is_whited_out, least, no_snow, painted,
 }
 import ./sprites { at_most }
 import ./tiles { Tile }
@@ -12,22 +13,62 @@ const first_fading_run = 32
 
 pub simd fn draw(edit pixels: [u32], tile: Tile, hits: Hits, fade: Fade) {
   require pixels.size == tile.depths.size
+  claim has_drawn(old pixels, pixels, tile, hits, fade, 16)
+
+  for strip in 0..4 {
+    invariant has_drawn(old pixels, pixels, tile, hits, fade, 4 * strip)
+
+    layer = snow_on_strip(tile, strip, hits, fade)
+    for r in 0..4 {
+      invariant has_drawn(old pixels, pixels, tile, hits, fade, 4 * strip + r)
+
+      tile.paint_row(edit pixels, 4 * strip + r, layer[r])
+    }
+  }
+}
+
+// What this path makes of a pixel, which doesn't depend on any other pixel's color.
+pub spec fn drawn(pixel: u32, tile: Tile, hits: Hits, fade: Fade, k: Lane16, y: Lane16) -> u32 {
+  opaque
+
+  painted(pixel, snow_on_strip(tile, y / 4, hits, fade)[y % 4], k)
+}
+
+pub spec fn has_drawn(
+  before: [u32],
+  after: [u32],
+  tile: Tile,
+  hits: Hits,
+  fade: Fade,
+  rows: Int,
+) -> Bool {
+  tile.keeps_the_rest(before, after) and every y in 0..16 {
+    every k in 0..16 {
+      tile.pixel(after, k, y)
+        == if y < rows {
+          drawn(tile.pixel(before, k, y), tile, hits, fade, k, y)
+        } else {
+          tile.pixel(before, k, y)
+        }
+    }
+  }
+}
+
+// A strip is four rows of a tile.
+inline fn snow_on_strip(tile: Tile, strip: Int, hits: Hits, fade: Fade) -> Layer {
+  require 0 <= strip < 4
 
   var xs: Row = [0.0; 16]
   for k in 0..16 { xs[k] = tile.area.left + F32(k) }
-  for strip in 0..4 {
-    var points = Points { xs, ys: [xs; 4], depths: [xs; 4] }
-    for r in 0..4 {
-      points.ys[r] = [tile.area.top + F32(4 * strip + r); 16]
-      points.depths[r] = tile.row(4 * strip + r)
-    }
-
-    var layer = [no_snow; 4]
-    blend_strip(edit layer, points, hits, fade)
-    for r in 0..4 {
-      paint(edit pixels[tile.row_start(4 * strip + r)..][..16], layer[r])
-    }
+  var points = Points { xs, ys: [xs; 4], depths: [xs; 4] }
+  for r in 0..4 {
+    points.ys[r] = [tile.area.top + F32(4 * strip + r); 16]
+    points.depths[r] = tile.row(4 * strip + r)
   }
+
+  var layer = [no_snow; 4]
+  blend_strip(edit layer, points, hits, fade)
+  layer
 }
 
 // Once the sprites have passed a pixel's surface, its light is set aside, so that it catches no

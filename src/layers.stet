@@ -1,5 +1,6 @@
 // Blends sprites at 64 points at once. Both resolutions use this code, and differ in where they
 // put the points.
+import masks { Lane16 }
 import ./hits { Hits }
 import ./sprites { Sprite, inside, limited, at_least, at_most }
 
@@ -303,18 +304,26 @@ pub inline fn is_whited_out(layer: Layer) -> Bool {
   lit == 0
 }
 
-// Lays snow over those of 16 pixels whose bits are set in `chosen`, and keeps their top bytes.
+// Lays snow over those of 16 pixels whose bits are set in `chosen`.
 pub inline fn paint(edit pixels: [u32], snow: Snow, chosen: u16 = 0xffff) {
   require pixels.size == 16
+  claim every k in 0..16 {
+    pixels[k]
+      == if has_bit(chosen, k) { painted((old pixels)[k], snow, k) } else { (old pixels)[k] }
+  }
 
   for k in 0..16 {
-    pixel = pixels[k]
-    low = mix(pixel, snow.light[k], snow.color[0][k])
-    middle = mix(pixel >> 8, snow.light[k], snow.color[1][k])
-    high = mix(pixel >> 16, snow.light[k], snow.color[2][k])
-    painted = (pixel & 0xff00_0000) | (high << 16) | (middle << 8) | low
-    pixels[k] = if chosen & (u16(1) << k) != 0 { painted } else { pixel }
+    (pixel, covered) = (pixels[k], painted(pixels[k], snow, k))
+    pixels[k] = if chosen & (u16(1) << k) != 0 { covered } else { pixel }
   }
+}
+
+// Returns a pixel under the snow at point k, with its top byte kept.
+pub inline fn painted(pixel: u32, snow: Snow, k: Lane16) -> u32 {
+  low = mix(pixel, snow.light[k], snow.color[0][k])
+  middle = mix(pixel >> 8, snow.light[k], snow.color[1][k])
+  high = mix(pixel >> 16, snow.light[k], snow.color[2][k])
+  (pixel & 0xff00_0000) | (high << 16) | (middle << 8) | low
 }
 
 inline fn mix(behind: u32, light: F32, color: F32) -> u32 {

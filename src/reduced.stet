@@ -7,7 +7,6 @@ import masks
 import ./hits { Hits }
 import ./layers {
   Fade, Layer, Points, Row, Snow, blend_clear, blend_fading, copy_layer, is_whited_out, no_snow,
-  paint,
 }
 import ./sprites { Area, Sprite, at_least, at_most, inside }
 import ./tiles { Tile }
@@ -40,6 +39,7 @@ inline fn other_sample(pixel: Int) -> Int { (pixel / 2 + 2 * (pixel % 2) - 1).cl
 // smoothly. The rest goes in a second layer, which is enlarged by matching depths.
 pub simd fn draw(edit pixels: [u32], tile: Tile, hits: Hits, fade: Fade) {
   require pixels.size == tile.depths.size
+  claim tile.keeps_the_rest(old pixels, pixels)
 
   var points = sample_points(tile.area), front = [no_snow; 4], rest = hits
   clear_end = fade.clear_end(hits, tile.near)
@@ -133,11 +133,14 @@ inline fn bilinear(y: Int, samples: fn(Int) -> Row) -> Row {
 
 simd fn paint_smoothly(edit pixels: [u32], tile: Tile, front: Layer, reached: Reached) {
   require pixels.size == tile.depths.size
+  claim tile.keeps_the_rest(old pixels, pixels)
 
   var layer = [no_snow; 4]
   copy_layer(front, edit layer)
   for y in 0..16 {
-    paint(edit pixels[tile.row_start(y)..][..16], enlarged(layer, y), reached[y])
+    invariant tile.keeps_the_rest(old pixels, pixels)
+
+    tile.paint_row(edit pixels, y, enlarged(layer, y), reached[y])
   }
 }
 
@@ -153,6 +156,7 @@ simd fn paint_by_depth(
   reached: Reached,
 ) {
   require pixels.size == tile.depths.size
+  claim tile.keeps_the_rest(old pixels, pixels)
 
   // The light that the snow stops. Unlike the light that it lets through, a weighted sum of it is
   // exact where there's no snow.
@@ -162,6 +166,8 @@ simd fn paint_by_depth(
   }
 
   for y in 0..16 {
+    invariant tile.keeps_the_rest(old pixels, pixels)
+
     var snow = enlarged(front, y)
     weights = match_depths(y, tile.row(y), around(y, r => points.depths[r]), tolerance)
     for c in 0..3 {
@@ -173,7 +179,7 @@ simd fn paint_by_depth(
 
     cover = weigh(weights, around(y, r => covers[r]))
     for k in 0..16 { snow.light[k] *= 1.0 - cover[k] }
-    paint(edit pixels[tile.row_start(y)..][..16], snow, reached[y])
+    tile.paint_row(edit pixels, y, snow, reached[y])
   }
 }
 

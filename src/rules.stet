@@ -9,6 +9,12 @@ pub spec fn depth_at(depths: [F32], width: Int, x: Int, y: Int) -> F32 {
   depths.get(y * width + x) else 0.0
 }
 
+pub spec fn pixel_at(pixels: [u32], width: Int, x: Int, y: Int) -> u32 {
+  opaque
+
+  pixels.get(y * width + x) else 0
+}
+
 // Whether two depths differ by more than the threshold, in the tile whose first pixel is at
 // (left, top). The tile may hang over the frame's edge.
 pub spec fn is_edge_tile(

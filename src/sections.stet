@@ -82,12 +82,14 @@ pub simd fn Section.find(self, tile: u8, depth: F32, edit groups: [Group]) -> Fo
   require groups.size == @room()
   claim result.groups <= groups.size
   claim are_groups(groups[..result.groups])
+  claim groups[..result.groups] == @groups_for(tile, depth)
 
   end = @lineup.count(it => it < depth)
   var count = 0, used = 0
   for i, spans in @spans[..end / 64] {
     invariant 0 <= used <= i and 0 <= count <= 64 * i
     invariant are_below(groups[..used], 64 * i)
+    invariant groups[..used] == @whole_groups(tile, i)
 
     bits = spans.holding(tile)
     groups[used] = Group { first: 64 * i, bits }
@@ -105,6 +107,31 @@ pub simd fn Section.find(self, tile: u8, depth: F32, edit groups: [Group]) -> Fo
   prove are_below(groups[..used], end + 63)
   groups[used] = hits.last_group
   Found { sprites: count, groups: used + 1 }
+}
+
+// What `find` lists, whatever was in the scratch space.
+pub spec fn Section.groups_for(self, tile: u8, depth: F32) -> [Group] {
+  opaque
+
+  end = @lineup.count(it => it < depth)
+  bits = if end % 64 == 0 {
+    0
+  } else {
+    @spans[end / 64].holding(tile) & ((u64(1) << (end % 64)) - 1)
+  }
+
+  @whole_groups(tile, end / 64) + group_if_any(end - end % 64, bits) + [hits.last_group]
+}
+
+spec fn Section.whole_groups(self, tile: u8, count: Int) -> [Group] {
+  require 0 <= count <= @spans.size
+
+  if count == 0 { return [] }
+  @whole_groups(tile, count - 1) + group_if_any(64 * (count - 1), @spans[count - 1].holding(tile))
+}
+
+spec fn group_if_any(first: Size, bits: u64) -> [Group] {
+  if bits == 0 { [] } else { [Group { first, bits }] }
 }
 
 spec fn are_below(groups: [Group], end: Int) -> Bool {

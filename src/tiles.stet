@@ -2,8 +2,8 @@
 // over the frame's edge in a small buffer of its own.
 import masks { Lane16 }
 import ./input { Side }
-import ./layers { Row, least }
-import ./rules { depth_at, is_edge_tile }
+import ./layers { Row, Snow, least, paint, painted }
+import ./rules { depth_at, is_edge_tile, pixel_at }
 import ./sprites { Area, at_least, at_most }
 
 // The side of a tile, in pixels. A row of a tile is one vector.
@@ -175,6 +175,46 @@ pub inline fn Tile.row(self, y: Lane16) -> Row {
   row
 }
 
+// Lays snow over those pixels of row y whose bits are set in `chosen`.
+pub inline fn Tile.paint_row(
+  self,
+  edit pixels: [u32],
+  y: Lane16,
+  snow: Snow,
+  chosen: u16 = 0xffff,
+) {
+  require pixels.size == @depths.size
+  claim every k in 0..16 {
+    @pixel(pixels, k, y)
+      == if has_bit(chosen, k) {
+        painted(@pixel(old pixels, k, y), snow, k)
+      } else {
+        @pixel(old pixels, k, y)
+      }
+  }
+
+  claim every v in 0..16 {
+    every k in 0..16 { v == y or @pixel(pixels, k, v) == @pixel(old pixels, k, v) }
+  }
+
+  claim @keeps_the_rest(old pixels, pixels)
+
+  paint(edit pixels[@row_start(y)..][..16], snow, chosen)
+}
+
+pub spec fn Tile.pixel(self, pixels: [u32], k: Int, y: Int) -> u32 {
+  pixel_at(pixels, @stride, @start + k, y)
+}
+
+// The pixels on either side of the tile are as they were.
+pub spec fn Tile.keeps_the_rest(self, before: [u32], after: [u32]) -> Bool {
+  every y in 0..16 {
+    every x in 0..@stride {
+      @start <= x < @start + 16 or pixel_at(after, @stride, x, y) == pixel_at(before, @stride, x, y)
+    }
+  }
+}
+
 // Starts fetching a tile from memory. Its 16 rows are too far apart for the processor to foresee.
 pub inline fn prefetch<T: Plain>(band: [T], width: Side, left: Size) {
   for y in 0..16 { band.prefetch(y * width + left) }
@@ -205,9 +245,32 @@ pub fn Band.load<T: Plain>(self, from: [T], left: Side) -> [T; 256] {
 // Copies the part of a tile that's inside the frame back into the band's pixels.
 pub fn Band.store(self, edit pixels: [u32], left: Side, items: [u32; 256]) {
   require pixels.size == @depths.size and left < @width
+  claim @has_stored(old pixels, pixels, left, items, @height)
 
   count = min(size, @width - left)
   for y in 0..@height {
+    invariant @has_stored(old pixels, pixels, left, items, y)
+
     pixels[y * @width + left..][..count].copy_from(items[16 * y..][..count])
+  }
+}
+
+pub spec fn Band.has_stored(
+  self,
+  before: [u32],
+  after: [u32],
+  left: Int,
+  items: [u32],
+  rows: Int,
+) -> Bool {
+  every y in 0..@height {
+    every x in 0..@width {
+      pixel_at(after, @width, x, y)
+        == if y < rows and left <= x < left + 16 {
+          pixel_at(items, 16, x - left, y)
+        } else {
+          pixel_at(before, @width, x, y)
+        }
+    }
   }
 }
