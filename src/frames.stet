@@ -1,15 +1,16 @@
 // Draws a whole frame, with its bands shared among the cores.
 part proofs/frames
 
+import masks { Lane16 }
 import parallel
 import ./full
 import ./hits { Group, Hits }
 import ./input { Puff, Side }
 import ./layers { Fade }
 import ./reduced
-import ./rules { depth_at, is_edge_tile, resolution_at, resolution_due }
+import ./rules { Scene, depth_at, is_edge_tile, pixel_at, resolution_at, resolution_due }
 import ./sections { Section }
-import ./sprites { Cloud }
+import ./sprites { Area, Cloud }
 import ./tiles { Band, Tile }
 import ./work { Resolution, TileWork, Work }
 
@@ -24,9 +25,14 @@ pub fn draw(
   edge_threshold: F32?,
 ) -> Work {
   require frame.size == depths.size == width * height
-  proved require (every puff in puffs { puff.is_acceptable() }) and is_threshold(edge_threshold)
-  proved require every depth in depths { 0.0 <= depth }
+  spec scene = Scene { depths, width, height, puffs }
+  proved require scene.is_acceptable() and is_threshold(edge_threshold)
   claim rules.reports_edges(result, depths, width, height, edge_threshold)
+  claim every y in 0..height {
+    every x in 0..width {
+      is_drawn(old frame, frame, scene, fade, edge_threshold, x, y)
+    }
+  }
 
   if frame.is_empty() { return Work { tiles_across: 0, tiles: [] } }
   cloud = Cloud.of(puffs)
@@ -42,10 +48,51 @@ pub fn draw(
       }
     }
 
+    invariant every y in 0..min(16 * i, height) {
+      every x in 0..width {
+        is_drawn(old frame, frame, scene, fade, edge_threshold, x, y)
+      }
+    }
+
+    invariant every y in 16 * i..height {
+      every x in 0..width {
+        pixel_at(frame, width, x, y) == pixel_at(old frame, width, x, y)
+      }
+    }
+
     spec done_before = done
+    spec before = frame
     band = Band.of(depths, width, height, i * tiles.size)
     edit pixels = frame.chunk_up_to(i, band_size)
+    spec band_before = pixels
     draw_band(edit pixels, edit done.chunk(i, tiles_across), band, cloud, fade, edge_threshold)
+    spec band_after = pixels
+    proof band_is_replaced(
+      before,
+      frame,
+      band_before,
+      band_after,
+      width,
+      height,
+      16 * i,
+      band.height,
+    )
+    prove every y in 16 * i..16 * i + band.height {
+      every x in 0..width { is_drawn(before, frame, scene, fade, edge_threshold, x, y) }
+    } by {
+      band_has_same_edges(depths, height, band, x - x % 16, edge_threshold else 0.0)
+      prove is_drawn_in_band(
+        pixel_at(band_before, width, x, y - 16 * i),
+        pixel_at(band_after, width, x, y - 16 * i),
+        band,
+        cloud,
+        fade,
+        edge_threshold,
+        x,
+        y - 16 * i,
+      )
+    }
+
     prove every column in 0..tiles_across {
       resolution_at(done, tiles_across, column, i)
         == resolution_due(depths, width, height, 16 * column, 16 * i, edge_threshold)
@@ -75,14 +122,19 @@ simd fn draw_band(
   require pixels.size == band.depths.size and done.size == (band.width + 15) / 16
   proved require is_threshold(edge_threshold)
   claim reports_up_to(done.size, done, band, edge_threshold)
+  claim has_drawn_up_to(done.size, old pixels, pixels, band, cloud, fade, edge_threshold)
 
   for first in 0..done.size by sections.most_tiles {
     invariant reports_up_to(min(first, done.size), done, band, edge_threshold)
+    invariant has_drawn_up_to(first, old pixels, pixels, band, cloud, fade, edge_threshold)
 
     section = Section.of(cloud, band.area(first * tiles.size, sections.most_tiles * tiles.size))
     var groups = section.new_groups()
     for column in first..min(first + sections.most_tiles, done.size) {
       invariant reports_up_to(column, done, band, edge_threshold)
+      invariant has_drawn_up_to(column, old pixels, pixels, band, cloud, fade, edge_threshold)
+
+      prove column - column % sections.most_tiles == first
 
       done[column] =
         draw_column(edit pixels, band, column, section, edit groups, fade, edge_threshold)
@@ -105,6 +157,18 @@ inline fn draw_column(
   proved require is_threshold(edge_threshold)
   claim result.resolution
     == resolution_due(band.depths, band.width, band.height, 16 * column, 0, edge_threshold)
+  claim every y in 0..band.height {
+    every x in 0..band.width {
+      before = pixel_at(old pixels, band.width, x, y)
+      after = pixel_at(pixels, band.width, x, y)
+      if x / 16 != column {
+        after == before
+      } else {
+        result.resolution == :reduced
+          or after == full_in_column(before, band, section, fade, column, x % 16, y)
+      }
+    }
+  }
 
   left = column * tiles.size
   area = band.area(left, tiles.size)
@@ -119,6 +183,12 @@ inline fn draw_column(
   depths = band.load(band.depths, left)
   proof padding_adds_no_edge(band, left, depths, edge_threshold else 0.0)
   var padded = band.load(pixels, left)
+  prove every y in 0..band.height {
+    every x in left..min(left + 16, band.width) {
+      pixel_at(padded, 16, x - left, y) == pixel_at(pixels, band.width, x, y)
+    }
+  }
+
   tile = Tile.of(area, depths, tiles.size, 0)
   work = draw_tile(edit padded, tile, section, number, edit groups, fade, edge_threshold)
   band.store(edit pixels, left, padded)
@@ -139,11 +209,27 @@ simd fn draw_tile(
   proved require is_threshold(edge_threshold)
   claim result.resolution
     == resolution_due(tile.depths, tile.stride, 16, tile.start, 0, edge_threshold)
+  claim tile.keeps_the_rest(old pixels, pixels)
+  claim if result.resolution == :full {
+    every y in 0..16 {
+      every x in tile.start..tile.start + 16 {
+        pixel_at(pixels, tile.stride, x, y) == full_in_tile(
+          pixel_at(old pixels, tile.stride, x, y),
+          tile,
+          section,
+          number,
+          fade,
+          x - tile.start,
+          y,
+        )
+      }
+    }
+  }
 
   resolution = resolution_for(tile, edge_threshold)
   found = section.find(number, tile.far, edit groups)
-  if found.sprites > 0 {
-    hits = Hits.of(section.lineup, groups[..found.groups])
+  hits = Hits.of(section.lineup, groups[..found.groups])
+  if not hits.is_empty() {
     match resolution {
       :full => full.draw(edit pixels, tile, hits, fade)
       :reduced => reduced.draw(edit pixels, tile, hits, fade)

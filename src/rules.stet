@@ -1,6 +1,21 @@
 // The terms that the package's promises are made in. Nothing here is ever run, and it calls none of
 // the code that it judges.
+import ./input { Puff, Side }
 import ./work { Resolution, TileWork, Work }
+
+// What a call is given, apart from the frame and the options.
+pub data Scene { depths: [F32], width: Side, height: Side, puffs: [Puff] }
+
+pub spec fn Scene.is_acceptable(self) -> Bool {
+  @depths.size == @width * @height
+    and (every puff in @puffs { puff.is_acceptable() })
+    and (every depth in @depths { 0.0 <= depth })
+}
+
+// The resolution that's due to the tile that has pixel (x, y).
+pub spec fn Scene.resolution(self, x: Int, y: Int, threshold: F32?) -> Resolution {
+  resolution_due(@depths, @width, @height, x - x % 16, y - y % 16, threshold)
+}
 
 // Frames and parts of frames are stored row by row.
 pub spec fn depth_at(depths: [F32], width: Int, x: Int, y: Int) -> F32 {

@@ -88,7 +88,6 @@ pub simd fn Section.find(self, tile: u8, depth: F32, edit groups: [Group]) -> Fo
   var count = 0, used = 0
   for i, spans in @spans[..end / 64] {
     invariant 0 <= used <= i and 0 <= count <= 64 * i
-    invariant are_below(groups[..used], 64 * i)
     invariant groups[..used] == @whole_groups(tile, i)
 
     bits = spans.holding(tile)
@@ -104,7 +103,6 @@ pub simd fn Section.find(self, tile: u8, depth: F32, edit groups: [Group]) -> Fo
     count += bits.count_ones()
   }
 
-  prove are_below(groups[..used], end + 63)
   groups[used] = hits.last_group
   Found { sprites: count, groups: used + 1 }
 }
@@ -112,6 +110,8 @@ pub simd fn Section.find(self, tile: u8, depth: F32, edit groups: [Group]) -> Fo
 // What `find` lists, whatever was in the scratch space.
 pub spec fn Section.groups_for(self, tile: u8, depth: F32) -> [Group] {
   opaque
+
+  claim result.size <= @room() and are_groups(result)
 
   end = @lineup.count(it => it < depth)
   bits = if end % 64 == 0 {
@@ -125,6 +125,7 @@ pub spec fn Section.groups_for(self, tile: u8, depth: F32) -> [Group] {
 
 spec fn Section.whole_groups(self, tile: u8, count: Int) -> [Group] {
   require 0 <= count <= @spans.size
+  claim result.size <= count and are_below(result, 64 * count)
 
   if count == 0 { return [] }
   @whole_groups(tile, count - 1) + group_if_any(64 * (count - 1), @spans[count - 1].holding(tile))

@@ -62,3 +62,181 @@ proof fn band_has_same_edges(depths: [F32], height: Int, band: Band, left: Int, 
     }
   }
 }
+
+// These say what the full path makes of a pixel. They only follow the code's steps. What matters is
+// that none of them is given the threshold, or any other pixel's color.
+spec fn full_in_tile(
+  pixel: u32,
+  tile: Tile,
+  section: Section,
+  number: u8,
+  fade: Fade,
+  k: Lane16,
+  y: Lane16,
+) -> u32 {
+  opaque
+
+  hits = Hits.of(section.lineup, section.groups_for(number, tile.far))
+  if hits.is_empty() { pixel } else { full.drawn(pixel, tile, hits, fade, k, y) }
+}
+
+spec fn full_in_column(
+  pixel: u32,
+  band: Band,
+  section: Section,
+  fade: Fade,
+  column: Int,
+  k: Lane16,
+  y: Lane16,
+) -> u32 {
+  opaque
+
+  require 0 <= 16 * column < band.width
+
+  left = 16 * column
+  (area, number) = (band.area(left, 16), u8(column % sections.most_tiles))
+  if band.has_whole_tile(left) {
+    full_in_tile(pixel, Tile.of(area, band.depths, band.width, left), section, number, fade, k, y)
+  } else {
+    depths = band.load(band.depths, left)
+    full_in_tile(pixel, Tile.of(area, depths, 16, 0), section, number, fade, k, y)
+  }
+}
+
+spec fn full_in_band(pixel: u32, band: Band, cloud: Cloud, fade: Fade, x: Int, y: Lane16) -> u32? {
+  opaque
+
+  require 0 <= x < band.width
+
+  column = x / 16
+  first = column - column % sections.most_tiles
+  section = try section_of(cloud, band.area(first * 16, sections.most_tiles * 16))
+  full_in_column(pixel, band, section, fade, column, x % 16, y)
+}
+
+pub spec fn full_in_frame(pixel: u32, scene: Scene, fade: Fade, x: Int, y: Int) -> u32? {
+  opaque
+
+  require 0 <= x < scene.width, 0 <= y < scene.height, scene.is_acceptable()
+
+  band = Band.of(scene.depths, scene.width, scene.height, y - y % 16)
+  full_in_band(pixel, band, try cloud_of(scene.puffs), fade, x, y % 16)
+}
+
+// To a proof, these are none if memory runs out.
+fn section_of(cloud: Cloud, area: Area) -> Section? { Section.of(cloud, area) }
+
+fn cloud_of(puffs: [Puff]) -> Cloud? {
+  proved require every puff in puffs { puff.is_acceptable() }
+
+  Cloud.of(puffs)
+}
+
+spec fn is_drawn_in_band(
+  before: u32,
+  after: u32,
+  band: Band,
+  cloud: Cloud,
+  fade: Fade,
+  edge_threshold: F32?,
+  x: Int,
+  y: Lane16,
+) -> Bool {
+  opaque
+
+  require 0 <= x < band.width
+
+  resolution_due(band.depths, band.width, band.height, x - x % 16, 0, edge_threshold) == :reduced
+    or after == full_in_band(before, band, cloud, fade, x, y)
+}
+
+pub spec fn is_drawn(
+  before: [u32],
+  after: [u32],
+  scene: Scene,
+  fade: Fade,
+  edge_threshold: F32?,
+  x: Int,
+  y: Int,
+) -> Bool {
+  require 0 <= x < scene.width, 0 <= y < scene.height, scene.is_acceptable()
+
+  is_drawn_in_frame(
+    pixel_at(before, scene.width, x, y),
+    pixel_at(after, scene.width, x, y),
+    scene,
+    fade,
+    edge_threshold,
+    x,
+    y,
+  )
+}
+
+spec fn is_drawn_in_frame(
+  before: u32,
+  after: u32,
+  scene: Scene,
+  fade: Fade,
+  edge_threshold: F32?,
+  x: Int,
+  y: Int,
+) -> Bool {
+  opaque
+
+  require 0 <= x < scene.width, 0 <= y < scene.height, scene.is_acceptable()
+
+  scene.resolution(x, y, edge_threshold) == :reduced
+    or full_in_frame(before, scene, fade, x, y) == after
+}
+
+spec fn has_drawn_up_to(
+  end: Int,
+  before: [u32],
+  after: [u32],
+  band: Band,
+  cloud: Cloud,
+  fade: Fade,
+  edge_threshold: F32?,
+) -> Bool {
+  every y in 0..band.height {
+    every x in 0..band.width {
+      (was, now) = (pixel_at(before, band.width, x, y), pixel_at(after, band.width, x, y))
+      if x < 16 * end {
+        is_drawn_in_band(was, now, band, cloud, fade, edge_threshold, x, y)
+      } else {
+        now == was
+      }
+    }
+  }
+}
+
+proof fn band_is_replaced(
+  before: [u32],
+  after: [u32],
+  band_before: [u32],
+  band_after: [u32],
+  width: Size,
+  height: Size,
+  top: Size,
+  rows: Size,
+) {
+  require top + rows <= height, before.size == after.size == width * height
+  require band_before == before[top * width..(top + rows) * width],
+    band_after == after[top * width..(top + rows) * width]
+  require every at in 0..before.size {
+    top * width <= at < (top + rows) * width or after[at] == before[at]
+  }
+
+  claim every y in top..top + rows {
+    every x in 0..width {
+      pixel_at(before, width, x, y) == pixel_at(band_before, width, x, y - top)
+        and pixel_at(after, width, x, y) == pixel_at(band_after, width, x, y - top)
+    }
+  }
+
+  claim every y in 0..height {
+    every x in 0..width {
+      top <= y < top + rows or pixel_at(after, width, x, y) == pixel_at(before, width, x, y)
+    }
+  }
+}
