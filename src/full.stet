@@ -1,10 +1,13 @@
 // The full-resolution path, which blends every sprite at every pixel of a tile.
+part proofs/full
+
 import masks { Lane16 }
 import ./hits { Hits }
 import ./layers {
-  Fade, Layer, Points, Row, blend_clear, blend_fading, is_whited_out, least, no_snow, painted,
+  Fade, Layer, Points, Row, blend_clear, blend_fading, blends_fairly, can_follow, starts_fairly,
+  is_fair, is_whited_out, least, no_snow, painted,
 }
-import ./sprites { at_most }
+import ./sprites { Sprite, at_most }
 import ./tiles { Tile }
 
 // How many sprites are faded before a strip first looks again for a run that needn't be. It doubles
@@ -58,6 +61,14 @@ pub spec fn has_drawn(
 inline fn snow_on_strip(tile: Tile, strip: Int, hits: Hits, fade: Fade) -> Layer {
   require 0 <= strip < 4
 
+  var layer = [no_snow; 4]
+  blend_strip(edit layer, strip_points(tile, strip), hits, fade)
+  layer
+}
+
+inline fn strip_points(tile: Tile, strip: Int) -> Points {
+  require 0 <= strip < 4
+
   var xs: Row = [0.0; 16]
   for k in 0..16 { xs[k] = tile.area.left + F32(k) }
   var points = Points { xs, ys: [xs; 4], depths: [xs; 4] }
@@ -66,42 +77,87 @@ inline fn snow_on_strip(tile: Tile, strip: Int, hits: Hits, fade: Fade) -> Layer
     points.depths[r] = tile.row(4 * strip + r)
   }
 
-  var layer = [no_snow; 4]
-  blend_strip(edit layer, points, hits, fade)
-  layer
+  points
 }
 
 // Once the sprites have passed a pixel's surface, its light is set aside, so that it catches no
 // more of them. The sprites between a cable and the sky then need no fading, and the strip is
 // finished as soon as all of its pixels are passed or whited out.
 inline fn blend_strip(edit layer: Layer, points: Points, hits: Hits, fade: Fade) {
+  spec all = hits.lineup.sprites
+  proved require starts_fairly(layer, points, all)
+  claim blends_fairly(old layer, layer, points, all)
+
   var rest = hits, fading_run = first_fading_run, set_aside = [[F32(0); 16]; 4]
   for pass in 0..hits.lineup.sprites.size {
     // So the passes can't run out before the sprites do.
     invariant rest.index >= pass
     invariant identical(rest.lineup, hits.lineup) and 0 < fading_run <= 1 << 57
+    invariant is_split_fairly(old layer, layer, set_aside, points, all)
 
     if rest.is_empty() { break }
-    depth = rest.first().depth
-    var nears = [F32.infinity(); 16]
-    for r in 0..4 {
-      for k in 0..16 {
-        (surface, light) = (points.depths[r][k], layer[r].light[k])
-        set_aside[r][k] += if surface > depth { 0.0 } else { light }
-        layer[r].light[k] = if surface > depth { light } else { 0.0 }
-        nears[k] = if surface > depth { at_most(nears[k], surface) } else { nears[k] }
-      }
-    }
-
+    spec (lit, aside) = (layer, set_aside)
+    near = set_light_aside(edit layer, edit set_aside, points, rest.first().depth)
+    proof setting_aside_is_fair(
+      old layer,
+      lit,
+      aside,
+      layer,
+      set_aside,
+      points,
+      all,
+      rest.first().depth,
+    )
     if is_whited_out(layer) { break }
-    clear_end = fade.clear_end(rest, least(nears))
-    blend_clear(edit layer, points, edit rest, clear_end)
+    blend_clear(edit layer, points, edit rest, fade.clear_end(rest, near), proof_only(fade))
+    prove is_split_fairly(old layer, layer, set_aside, points, all)
     if is_whited_out(layer) { break }
     blend_fading(edit layer, points, edit rest, fading_run, fade)
     fading_run = 2 * min(fading_run, hits.lineup.sprites.size)
   }
 
+  spec dimmed = layer
   for r in 0..4 {
     for k in 0..16 { layer[r].light[k] += set_aside[r][k] }
   }
+
+  proof giving_back_is_fair(old layer, dimmed, set_aside, layer, points, all)
+}
+
+// Takes the light from each point whose surface isn't beyond `depth`. Returns the nearest of the
+// other points' surfaces.
+inline fn set_light_aside(
+  edit layer: Layer,
+  edit set_aside: [Row; 4],
+  points: Points,
+  depth: F32,
+) -> F32 {
+  claim has_set_aside(old layer, old set_aside, layer, set_aside, points, depth)
+  claim every r in 0..4 {
+    every k in 0..16 { layer[r].light[k] == 0.0 or result <= points.depths[r][k] }
+  }
+
+  var nears = [F32.infinity(); 16]
+  for r in 0..4 {
+    for k in 0..16 {
+      (surface, light) = (points.depths[r][k], layer[r].light[k])
+      set_aside[r][k] += if surface > depth { 0.0 } else { light }
+      layer[r].light[k] = if surface > depth { light } else { 0.0 }
+    }
+  }
+
+  for r in 0..4 {
+    invariant every k in 0..16 {
+      not nears[k].is_nan() and every q in 0..r {
+        if points.depths[q][k] > depth { nears[k] <= points.depths[q][k] }
+      }
+    }
+
+    for k in 0..16 {
+      surface = points.depths[r][k]
+      nears[k] = if surface > depth { at_most(nears[k], surface) } else { nears[k] }
+    }
+  }
+
+  least(nears)
 }

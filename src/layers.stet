@@ -1,8 +1,12 @@
 // Blends sprites at 64 points at once. Both resolutions use this code, and differ in where they
 // put the points.
+part proofs/layers
+
 import masks { Lane16 }
 import ./hits { Hits }
-import ./sprites { Sprite, inside, limited, at_least, at_most }
+import ./sprites {
+  Sprite, any_reaches, any_tints, are_ordinary, inside, limited, at_least, at_most,
+}
 
 // One vector.
 pub type Row = [F32; 16]
@@ -101,10 +105,28 @@ pub inline fn Fade.clear_end(self, hits: Hits, near: F32) -> Int {
   hits.lineup.count(depth => @strength(depth, near) == 1.0)
 }
 
-// Takes the hits before index `end`, which have to be clear of every surface, and adds them behind
-// the snow that the layer already has. A whiteout may leave some in the queue.
-pub simd fn blend_clear(edit layer: Layer, points: Points, edit hits: Hits, end: Int) {
+// Takes the hits before index `end`, and adds them behind the snow that the layer already has. A
+// whiteout may leave some in the queue.
+pub simd fn blend_clear(
+  edit layer: Layer,
+  points: Points,
+  edit hits: Hits,
+  end: Int,
+  fade: ProofOnly<Fade>,
+) {
   require end <= hits.lineup.sprites.size
+
+  // They skip the fade, so they have to be clear of the surface at each point that has light left.
+  proved require every i in hits.index..end {
+    every r in 0..4 {
+      every k in 0..16 {
+        layer[r].light[k] == 0.0 or fade.is_clear(hits.lineup.sprites[i].depth, points.depths[r][k])
+      }
+    }
+  }
+
+  proved require starts_fairly(layer, points, hits.lineup.sprites)
+  claim blends_fairly(old layer, layer, points, hits.lineup.sprites)
   claim identical(hits.lineup, (old hits).lineup) and hits.index >= (old hits).index
 
   if is_whited_out(layer) { return }
@@ -120,6 +142,14 @@ pub simd fn blend_clear(edit layer: Layer, points: Points, edit hits: Hits, end:
     (sprite, _) => sprite.opacity,
     light => light,
   )
+  prove if can_follow(points, hits.lineup.sprites) {
+    every r in 0..4 {
+      every k in 0..16 {
+        if (old layer)[r].light[k] == 0.0 { layer[r].light[k] == 0.0 }
+      }
+    }
+  }
+
   blend(
     edit layer,
     points,
@@ -140,6 +170,8 @@ pub simd fn blend_fading(
   count: Int,
   fade: Fade,
 ) {
+  proved require starts_fairly(layer, points, hits.lineup.sprites)
+  claim blends_fairly(old layer, layer, points, hits.lineup.sprites)
   claim identical(hits.lineup, (old hits).lineup) and hits.index >= (old hits).index
   claim if count > 0 and not (old hits).is_empty() and not is_whited_out(old layer) {
     hits.index > (old hits).index
@@ -181,6 +213,22 @@ inline fn blend(
   settle: fn(F32) -> F32,
 ) {
   require end <= hits.lineup.sprites.size
+  spec all = (old hits).lineup.sprites
+  spec is_covered = can_follow(points, all)
+  proved require starts_fairly(target, points, all)
+  proved require if is_covered {
+    every i in hits.index..end {
+      every r in 0..4 {
+        every k in 0..16 {
+          opacity = opacity_against(all[i], points.depths[r][k])
+          0.0 <= opacity <= 1.0
+            and (opacity == 0.0 or target[r].light[k] == 0.0 or all[i].depth < points.depths[r][k])
+        }
+      }
+    }
+  }
+
+  claim blends_fairly(old target, target, points, all)
   claim identical(hits.lineup, (old hits).lineup) and hits.index >= (old hits).index
   claim if (old hits).index < end and not should_stop(old target, 0) {
     hits.index > (old hits).index
@@ -194,6 +242,8 @@ inline fn blend(
   copy_layer(target, edit layer)
   for done in 0..sprites.size by batch_size {
     invariant identical(rest.lineup, hits.lineup) and hits.index <= last < end
+    invariant blends_fairly(target, layer, points, all)
+    invariant if is_covered { are_shapes_of(sprites[last], shapes, points) }
     invariant if done == 0 {
       identical(layer, target) and rest.index == hits.index
     } else {
@@ -203,6 +253,8 @@ inline fn blend(
     if rest.index >= sprites.size or should_stop(layer, done) { break }
     for taken in 0..batch_size {
       invariant identical(rest.lineup, hits.lineup) and hits.index <= last < end
+      invariant blends_fairly(target, layer, points, all)
+      invariant if is_covered { are_shapes_of(sprites[last], shapes, points) }
       invariant if done + taken == 0 { rest.index == hits.index } else { rest.index > hits.index }
 
       if rest.index >= sprites.size { break }
@@ -215,14 +267,31 @@ inline fn blend(
         }
       }
 
+      prove if is_covered { are_shapes_of(next, shapes, points) } by {
+        shapes_are_bounded(next, shapes, points)
+      }
+
+      prove if is_covered { are_alphas_for(layer, sprite, alphas, points) }
+      spec before = layer
       absorb(edit layer, sprite, alphas, settle)
+      prove if is_covered { blends_fairly(before, layer, points, all) } by {
+        absorbing_is_fair(before, layer, all, last, alphas, points)
+      }
+
       last = rest.index
       rest.advance()
     }
   }
 
   sprite = sprites[last]
-  absorb(edit layer, sprite, alphas_of(sprite, shapes, points, opacity_against), settle)
+  alphas = alphas_of(sprite, shapes, points, opacity_against)
+  prove if is_covered { are_alphas_for(layer, sprite, alphas, points) }
+  spec before = layer
+  absorb(edit layer, sprite, alphas, settle)
+  prove if is_covered { blends_fairly(before, layer, points, all) } by {
+    absorbing_is_fair(before, layer, all, last, alphas, points)
+  }
+
   copy_layer(layer, edit target)
   hits = rest
 }
@@ -233,32 +302,97 @@ inline fn alphas_of(
   points: Points,
   opacity_against: fn(Sprite, F32) -> F32,
 ) -> [Row; 4] {
+  claim every r in 0..4 {
+    every k in 0..16 {
+      opacity = opacity_against(sprite, points.depths[r][k])
+      if shapes[r][k] <= 1.0 and 0.0 <= opacity <= 1.0 {
+        0.0 <= result[r][k] <= 1.0
+          and (result[r][k] == 0.0 or (shapes[r][k] > 0.0 and opacity > 0.0))
+      }
+    }
+  }
+
   var alphas = [[F32(0); 16]; 4]
   for r in 0..4 {
     for k in 0..16 {
-      shape = at_least(shapes[r][k], 0.0)
-      alphas[r][k] = shape * shape * opacity_against(sprite, points.depths[r][k])
+      alphas[r][k] = alpha_of(shapes[r][k], opacity_against(sprite, points.depths[r][k]))
     }
   }
 
   alphas
 }
 
+inline fn alpha_of(shape: F32, opacity: F32) -> F32 {
+  claim if shape <= 1.0 and 0.0 <= opacity <= 1.0 {
+    0.0 <= result <= 1.0 and (result == 0.0 or (shape > 0.0 and opacity > 0.0))
+  }
+
+  thickness = at_least(shape, 0.0)
+  prove if shape <= 1.0 { 0.0 <= thickness * thickness <= 1.0 }
+  prove if shape <= 0.0 { thickness * thickness == 0.0 }
+  thickness * thickness * opacity
+}
+
 inline fn absorb(edit layer: Layer, sprite: Sprite, alphas: [Row; 4], settle: fn(F32) -> F32) {
+  claim has_absorbed(old layer, layer, sprite, alphas)
+
   var caught = [[F32(0); 16]; 4]
   for r in 0..4 {
     for k in 0..16 { caught[r][k] = alphas[r][k] * layer[r].light[k] }
   }
 
+  take_light(edit layer, caught, settle)
+  spec dimmed = layer
+  for c in 0..3 {
+    invariant every r in 0..4 {
+      identical(layer[r].light, dimmed[r].light) and every d in 0..3 {
+        every k in 0..16 {
+          color = (old layer)[r].color[d][k]
+          identical(
+            layer[r].color[d][k],
+            if d < c { caught[r][k].mul_add(sprite.color[d], color) } else { color },
+          )
+        }
+      }
+    }
+
+    add_color(edit layer, caught, c, sprite.color[c])
+  }
+
+  prove every r in 0..4 {
+    every k in 0..16 {
+      identical(caught[r][k], alphas[r][k] * (old layer)[r].light[k])
+    }
+  }
+}
+
+inline fn take_light(edit layer: Layer, caught: [Row; 4], settle: fn(F32) -> F32) {
+  claim every r in 0..4 {
+    identical(layer[r].color, (old layer)[r].color) and every k in 0..16 {
+      identical(layer[r].light[k], settle((old layer)[r].light[k] - caught[r][k]))
+    }
+  }
+
   for r in 0..4 {
     for k in 0..16 { layer[r].light[k] = settle(layer[r].light[k] - caught[r][k]) }
   }
+}
 
-  for c in 0..3 {
-    for r in 0..4 {
-      for k in 0..16 {
-        layer[r].color[c][k] = caught[r][k].mul_add(sprite.color[c], layer[r].color[c][k])
+inline fn add_color(edit layer: Layer, caught: [Row; 4], c: Int, tint: F32) {
+  require 0 <= c < 3
+  claim every r in 0..4 {
+    identical(layer[r].light, (old layer)[r].light)
+      and (every other in 0..3 {
+        other == c or identical(layer[r].color[other], (old layer)[r].color[other])
+      })
+      and every k in 0..16 {
+        identical(layer[r].color[c][k], caught[r][k].mul_add(tint, (old layer)[r].color[c][k]))
       }
+  }
+
+  for r in 0..4 {
+    for k in 0..16 {
+      layer[r].color[c][k] = caught[r][k].mul_add(tint, layer[r].color[c][k])
     }
   }
 }

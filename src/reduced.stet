@@ -8,7 +8,7 @@ import ./hits { Hits }
 import ./layers {
   Fade, Layer, Points, Row, Snow, blend_clear, blend_fading, copy_layer, is_whited_out, no_snow,
 }
-import ./sprites { Area, Sprite, at_least, at_most, inside }
+import ./sprites { Sprite, at_least, at_most, inside }
 import ./tiles { Tile }
 
 const sample_offsets: [F32; 8] = sample_offset_table()
@@ -41,11 +41,11 @@ pub simd fn draw(edit pixels: [u32], tile: Tile, hits: Hits, fade: Fade) {
   require pixels.size == tile.depths.size
   claim tile.keeps_the_rest(old pixels, pixels)
 
-  var points = sample_points(tile.area), front = [no_snow; 4], rest = hits
+  var points = sample_points(tile), front = [no_snow; 4], rest = hits
   clear_end = fade.clear_end(hits, tile.near)
   is_covered = hits.any(clear_end, sprite => covers(sprite, tile))
   reached = if is_covered { [u16.max_value(); 16] } else { reached_pixels(tile, hits) }
-  blend_clear(edit front, points, edit rest, clear_end)
+  blend_clear(edit front, points, edit rest, clear_end, proof_only(fade))
   if rest.is_empty() or is_whited_out(front) {
     paint_smoothly(edit pixels, tile, front, reached)
   } else {
@@ -56,10 +56,11 @@ pub simd fn draw(edit pixels: [u32], tile: Tile, hits: Hits, fade: Fade) {
   }
 }
 
-// A vector holds two rows of samples. The depths are left for the tiles that need them.
-inline fn sample_points(area: Area) -> Points {
-  zeros = [F32(0); 16]
-  var points = Points { xs: zeros, ys: [zeros; 4], depths: [zeros; 4] }
+// A vector holds two rows of samples. Each has the tile's nearest depth, which is all that the
+// front layer needs.
+inline fn sample_points(tile: Tile) -> Points {
+  (area, zeros) = (tile.area, [F32(0); 16])
+  var points = Points { xs: zeros, ys: [zeros; 4], depths: [[tile.near; 16]; 4] }
   for k in 0..16 { points.xs[k] = area.left + sample_offsets[k % 8] }
   for r in 0..4 {
     for k in 0..16 { points.ys[r][k] = area.top + sample_offsets[2 * r + k / 8] }

@@ -13,6 +13,36 @@ pub spec fn are_in_order(sprites: [Sprite]) -> Bool {
     }
 }
 
+// With these limits, no step of blending can overflow. The prover can't follow an infinity through
+// mul_add, so what's proved about colors is only for such sprites.
+pub spec fn are_ordinary(sprites: [Sprite]) -> Bool {
+  every sprite in sprites { sprite.is_ordinary() }
+}
+
+pub spec fn Sprite.is_ordinary(self) -> Bool {
+  -1e9 <= @x <= 1e9
+    and -1e9 <= @y <= 1e9
+    and 0.0 <= @per_radius <= 2e9
+    and 0.0 <= @opacity <= 1.0
+    and every c in 0..3 { 0.0 <= @color[c] <= 255.0 }
+}
+
+pub spec fn Sprite.shape_at(self, x: F32, y: F32) -> F32 { inside(@x - x, @y - y, @per_radius) }
+
+// Whether some sprite is over a point, and in front of the surface there.
+pub spec fn any_reaches(sprites: [Sprite], x: F32, y: F32, surface: F32) -> Bool {
+  opaque
+
+  any sprite in sprites { sprite.depth < surface and sprite.shape_at(x, y) > 0.0 }
+}
+
+// Whether some sprite in front of a surface has any of channel c.
+pub spec fn any_tints(sprites: [Sprite], surface: F32, c: Int) -> Bool {
+  opaque
+
+  0 <= c < 3 and any sprite in sprites { sprite.depth < surface and sprite.color[c] > 0.0 }
+}
+
 // Returns 1 - (distance / radius)^2 for a point at (dx, dy) from a disc's center, which is positive
 // only inside the disc. Searching and blending both use it, so that they round alike.
 pub inline fn inside(dx: F32, dy: F32, per_radius: F32) -> F32 {
