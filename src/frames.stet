@@ -171,12 +171,11 @@ inline fn draw_column(
   }
 
   left = column * tiles.size
-  area = band.area(left, tiles.size)
   number = u8(column % sections.most_tiles)
   if band.has_whole_tile(left) {
     tiles.prefetch(band.depths, band.width, left + 2 * tiles.size)
     tiles.prefetch(pixels, band.width, left + 2 * tiles.size)
-    tile = Tile.of(area, band.depths, band.width, left)
+    tile = Tile.of(band, left, band.depths, band.width, left)
     return draw_tile(edit pixels, tile, section, number, edit groups, fade, edge_threshold)
   }
 
@@ -189,7 +188,7 @@ inline fn draw_column(
     }
   }
 
-  tile = Tile.of(area, depths, tiles.size, 0)
+  tile = Tile.of(band, left, depths, tiles.size, 0)
   work = draw_tile(edit padded, tile, section, number, edit groups, fade, edge_threshold)
   band.store(edit pixels, left, padded)
   work
@@ -209,7 +208,7 @@ simd fn draw_tile(
   proved require is_threshold(edge_threshold)
   claim result.resolution
     == resolution_due(tile.depths, tile.stride, 16, tile.start, 0, edge_threshold)
-  claim tile.keeps_the_rest(old pixels, pixels)
+  claim tile.is_painted(old pixels, pixels, section.lineup.sprites, 16)
   claim if result.resolution == :full {
     every y in 0..16 {
       every x in tile.start..tile.start + 16 {

@@ -4,11 +4,11 @@ part proofs/full
 import masks { Lane16 }
 import ./hits { Hits }
 import ./layers {
-  Fade, Layer, Points, Row, blend_clear, blend_fading, blends_fairly, can_follow, starts_fairly,
-  is_fair, is_whited_out, least, no_snow, painted,
+  Fade, Layer, Points, Row, Snow, blend_clear, blend_fading, blends_fairly, can_follow,
+  starts_fairly, is_fair, is_whited_out, least, no_snow, painted,
 }
-import ./sprites { Sprite, at_most }
-import ./tiles { Tile }
+import ./sprites { Sprite, any_reaches, are_ordinary, at_most }
+import ./tiles { Tile, center }
 
 // How many sprites are faded before a strip first looks again for a run that needn't be. It doubles
 // each time, so that a strip with many surfaces doesn't spend its time looking.
@@ -17,6 +17,7 @@ const first_fading_run = 32
 pub simd fn draw(edit pixels: [u32], tile: Tile, hits: Hits, fade: Fade) {
   require pixels.size == tile.depths.size
   claim has_drawn(old pixels, pixels, tile, hits, fade, 16)
+  claim tile.is_painted(old pixels, pixels, hits.lineup.sprites, 16)
 
   for strip in 0..4 {
     invariant has_drawn(old pixels, pixels, tile, hits, fade, 4 * strip)
@@ -33,6 +34,10 @@ pub simd fn draw(edit pixels: [u32], tile: Tile, hits: Hits, fade: Fade) {
 // What this path makes of a pixel, which doesn't depend on any other pixel's color.
 pub spec fn drawn(pixel: u32, tile: Tile, hits: Hits, fade: Fade, k: Lane16, y: Lane16) -> u32 {
   opaque
+
+  claim if are_ordinary(hits.lineup.sprites) {
+    tile.may_become(pixel, result, hits.lineup.sprites, k, y)
+  }
 
   painted(pixel, snow_on_strip(tile, y / 4, hits, fade)[y % 4], k)
 }
@@ -60,6 +65,20 @@ pub spec fn has_drawn(
 // A strip is four rows of a tile.
 inline fn snow_on_strip(tile: Tile, strip: Int, hits: Hits, fade: Fade) -> Layer {
   require 0 <= strip < 4
+  claim every r in 0..4 {
+    every k in 0..16 {
+      if are_ordinary(hits.lineup.sprites) {
+        is_snow_for(
+          result[r],
+          k,
+          hits.lineup.sprites,
+          center(tile.left + k),
+          center(tile.top + 4 * strip + r),
+          tile.depth(k, 4 * strip + r),
+        )
+      }
+    }
+  }
 
   var layer = [no_snow; 4]
   blend_strip(edit layer, strip_points(tile, strip), hits, fade)
@@ -68,12 +87,23 @@ inline fn snow_on_strip(tile: Tile, strip: Int, hits: Hits, fade: Fade) -> Layer
 
 inline fn strip_points(tile: Tile, strip: Int) -> Points {
   require 0 <= strip < 4
+  claim result.are_in_frame()
+  claim every r in 0..4 {
+    every k in 0..16 {
+      identical(result.xs[k], center(tile.left + k))
+        and identical(result.ys[r][k], center(tile.top + 4 * strip + r))
+        and identical(result.depths[r][k], tile.depth(k, 4 * strip + r))
+    }
+  }
 
-  var xs: Row = [0.0; 16]
-  for k in 0..16 { xs[k] = tile.area.left + F32(k) }
+  prove every k in 0..16 {
+    0.0 <= center(tile.left + k) <= 5e6 and 0.0 <= center(tile.top + k) <= 5e6
+  }
+
+  xs = tile.xs()
   var points = Points { xs, ys: [xs; 4], depths: [xs; 4] }
   for r in 0..4 {
-    points.ys[r] = [tile.area.top + F32(4 * strip + r); 16]
+    points.ys[r] = [center(tile.top + 4 * strip + r); 16]
     points.depths[r] = tile.row(4 * strip + r)
   }
 

@@ -454,6 +454,10 @@ pub inline fn paint(edit pixels: [u32], snow: Snow, chosen: u16 = 0xffff) {
 
 // Returns a pixel under the snow at point k, with its top byte kept.
 pub inline fn painted(pixel: u32, snow: Snow, k: Lane16) -> u32 {
+  claim if snow.light[k] == 1.0 and (every c in 0..3 { snow.color[c][k] == 0.0 }) {
+    result == pixel
+  }
+
   low = mix(pixel, snow.light[k], snow.color[0][k])
   middle = mix(pixel >> 8, snow.light[k], snow.color[1][k])
   high = mix(pixel >> 16, snow.light[k], snow.color[2][k])
@@ -461,5 +465,8 @@ pub inline fn painted(pixel: u32, snow: Snow, k: Lane16) -> u32 {
 }
 
 inline fn mix(behind: u32, light: F32, color: F32) -> u32 {
+  claim result <= 255
+  claim if light == 1.0 and color == 0.0 { result == behind & 255 }
+
   u32((F32(behind & 255).mul_add(light, color) + 0.5).to_int_clamped(0, 255))
 }

@@ -3,13 +3,15 @@
 // Along each side, sample i stands for pixels 2i and 2i + 1, and sits i/7 of the way between them.
 // That puts the outer samples right on the tile's border, so a tile needs nothing from its
 // neighbors.
-import masks
+part proofs/reduced
+
+import masks { Lane16 }
 import ./hits { Hits }
 import ./layers {
   Fade, Layer, Points, Row, Snow, blend_clear, blend_fading, copy_layer, is_whited_out, no_snow,
 }
-import ./sprites { Sprite, at_least, at_most, inside }
-import ./tiles { Tile }
+import ./sprites { Sprite, any_reaches, are_ordinary, at_least, at_most, inside }
+import ./tiles { Tile, center, centers_are_in_order }
 
 const sample_offsets: [F32; 8] = sample_offset_table()
 
@@ -39,20 +41,25 @@ inline fn other_sample(pixel: Int) -> Int { (pixel / 2 + 2 * (pixel % 2) - 1).cl
 // smoothly. The rest goes in a second layer, which is enlarged by matching depths.
 pub simd fn draw(edit pixels: [u32], tile: Tile, hits: Hits, fade: Fade) {
   require pixels.size == tile.depths.size
-  claim tile.keeps_the_rest(old pixels, pixels)
+  claim tile.is_painted(old pixels, pixels, hits.lineup.sprites, 16)
 
+  spec all = hits.lineup.sprites
   var points = sample_points(tile), front = [no_snow; 4], rest = hits
   clear_end = fade.clear_end(hits, tile.near)
   is_covered = hits.any(clear_end, sprite => covers(sprite, tile))
+  prove if is_covered { are_reached([u16.max_value(); 16], tile, all) } by {
+    one_clear_cover_is_enough(tile, all[..clear_end], all)
+  }
+
   reached = if is_covered { [u16.max_value(); 16] } else { reached_pixels(tile, hits) }
   blend_clear(edit front, points, edit rest, clear_end, proof_only(fade))
   if rest.is_empty() or is_whited_out(front) {
-    paint_smoothly(edit pixels, tile, front, reached)
+    paint_smoothly(edit pixels, tile, front, reached, proof_only(all))
   } else {
     var back = [no_snow; 4]
     points.depths = sample_depths(tile)
     blend_fading(edit back, points, edit rest, hits.lineup.sprites.size, fade)
-    paint_by_depth(edit pixels, tile, front, back, points, fade.distance, reached)
+    paint_by_depth(edit pixels, tile, front, back, points, fade.distance, reached, proof_only(all))
   }
 }
 
@@ -132,14 +139,21 @@ inline fn bilinear(y: Int, samples: fn(Int) -> Row) -> Row {
   )
 }
 
-simd fn paint_smoothly(edit pixels: [u32], tile: Tile, front: Layer, reached: Reached) {
+simd fn paint_smoothly(
+  edit pixels: [u32],
+  tile: Tile,
+  front: Layer,
+  reached: Reached,
+  sprites: ProofOnly<List<Sprite>>,
+) {
   require pixels.size == tile.depths.size
-  claim tile.keeps_the_rest(old pixels, pixels)
+  proved require are_reached(reached, tile, sprites)
+  claim tile.is_painted(old pixels, pixels, sprites, 16)
 
   var layer = [no_snow; 4]
   copy_layer(front, edit layer)
   for y in 0..16 {
-    invariant tile.keeps_the_rest(old pixels, pixels)
+    invariant tile.is_painted(old pixels, pixels, sprites, y)
 
     tile.paint_row(edit pixels, y, enlarged(layer, y), reached[y])
   }
@@ -155,9 +169,11 @@ simd fn paint_by_depth(
   points: Points,
   tolerance: F32,
   reached: Reached,
+  sprites: ProofOnly<List<Sprite>>,
 ) {
   require pixels.size == tile.depths.size
-  claim tile.keeps_the_rest(old pixels, pixels)
+  proved require are_reached(reached, tile, sprites)
+  claim tile.is_painted(old pixels, pixels, sprites, 16)
 
   // The light that the snow stops. Unlike the light that it lets through, a weighted sum of it is
   // exact where there's no snow.
@@ -167,7 +183,7 @@ simd fn paint_by_depth(
   }
 
   for y in 0..16 {
-    invariant tile.keeps_the_rest(old pixels, pixels)
+    invariant tile.is_painted(old pixels, pixels, sprites, y)
 
     var snow = enlarged(front, y)
     weights = match_depths(y, tile.row(y), around(y, r => points.depths[r]), tolerance)
@@ -245,8 +261,8 @@ const rim: F32 = 1.0 / 65_536.0
 
 // Whether every pixel of the tile is inside the sprite's disc.
 inline fn covers(sprite: Sprite, tile: Tile) -> Bool {
-  dx = at_least(sprite.x - tile.area.left, tile.area.right - sprite.x)
-  dy = at_least(sprite.y - tile.area.top, tile.area.bottom - sprite.y)
+  dx = at_least(sprite.x - tile.area.left, -(sprite.x - tile.area.right))
+  dy = at_least(sprite.y - tile.area.top, -(sprite.y - tile.area.bottom))
   inside(dx, dy, sprite.per_radius) > rim
 }
 
@@ -256,20 +272,38 @@ type Reached = [u16; 16]
 // Enlarging smears a puff up to two pixels past its rim, so only the pixels that some sprite really
 // reaches are painted.
 simd fn reached_pixels(tile: Tile, hits: Hits) -> Reached {
-  var xs = [F32(0); 16], reached = [u16(0); 16]
-  for k in 0..16 { xs[k] = tile.area.left + F32(k) }
+  spec all = hits.lineup.sprites
+  claim are_reached(result, tile, all)
+
+  xs = tile.xs()
+  var reached = [u16(0); 16]
   for top in 0..16 by 4 {
+    invariant every y in 0..16 { is_row_reached(reached[y], tile, all, y) }
+
     var ys = [xs; 4], depths = [xs; 4], strip = [u16(0); 4]
     for r in 0..4 {
-      (ys[r], depths[r]) = ([tile.area.top + F32(top + r); 16], tile.row(top + r))
+      (ys[r], depths[r]) = ([center(tile.top + top + r); 16], tile.row(top + r))
+    }
+
+    prove every r in 0..4 {
+      every k in 0..16 {
+        identical(ys[r][k], center(tile.top + top + r))
+          and identical(depths[r][k], tile.depth(k, top + r))
+      }
     }
 
     _ = hits.any(hits.lineup.sprites.size, sprite => {
+      invariant every r in 0..4 { is_row_reached(strip[r], tile, all, top + r) }
+
       for r in 0..4 {
-        strip[r] |= masks.bitmask_x16(
-          k => (inside(xs[k] - sprite.x, ys[r][k] - sprite.y, sprite.per_radius) > rim)
+        invariant every q in 0..4 { is_row_reached(strip[q], tile, all, top + q) }
+
+        row = masks.bitmask_x16(
+          k => (inside(sprite.x - xs[k], sprite.y - ys[r][k], sprite.per_radius) > rim)
             & (sprite.depth < depths[r][k])
         )
+        prove is_row_reached(row, tile, all, top + r)
+        strip[r] |= row
       }
 
       strip[0] & strip[1] & strip[2] & strip[3] == u16.max_value()

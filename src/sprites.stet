@@ -43,6 +43,20 @@ pub spec fn any_tints(sprites: [Sprite], surface: F32, c: Int) -> Bool {
   0 <= c < 3 and any sprite in sprites { sprite.depth < surface and sprite.color[c] > 0.0 }
 }
 
+// What the sprites may make of a pixel at (x, y).
+pub spec fn may_become(
+  before: u32,
+  after: u32,
+  sprites: [Sprite],
+  x: F32,
+  y: F32,
+  surface: F32,
+) -> Bool {
+  opaque
+
+  after == before or any_reaches(sprites, x, y, surface)
+}
+
 // Returns 1 - (distance / radius)^2 for a point at (dx, dy) from a disc's center, which is positive
 // only inside the disc. Searching and blending both use it, so that they round alike.
 pub inline fn inside(dx: F32, dy: F32, per_radius: F32) -> F32 {

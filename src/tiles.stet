@@ -4,7 +4,7 @@ import masks { Lane16 }
 import ./input { Side }
 import ./layers { Row, Snow, least, paint, painted }
 import ./rules { depth_at, is_edge_tile, pixel_at }
-import ./sprites { Area, at_least, at_most }
+import ./sprites { Area, Sprite, are_ordinary, at_least, at_most, may_become }
 
 // The side of a tile, in pixels. A row of a tile is one vector.
 pub const size = 16
@@ -37,18 +37,29 @@ pub fn Band.of(depths: [F32], width: Side, frame_height: Side, top: Side) -> Ban
 // The part of the band that's up to `width` pixels wide, starting at `left`.
 pub fn Band.area(self, left: Side, width: Side) -> Area {
   Area {
-    left: F32(left) + 0.5,
-    top: F32(@top) + 0.5,
-    right: F32(min(left + width, @width)) - 0.5,
-    bottom: F32(@top + @height) - 0.5,
+    left: center(left),
+    top: center(@top),
+    right: center(min(left + width, @width) - 1),
+    bottom: center(@top + @height - 1),
   }
+}
+
+// The center of a column or a row of pixels.
+pub inline fn center(pixel: Int) -> F32 { F32(pixel) + 0.5 }
+
+pub proof fn centers_are_in_order(a: Int, b: Int) {
+  require 0 <= a <= b <= (1 << 22) + 16
+  claim 0.0 <= center(a) <= center(b) <= 4.5e6
 }
 
 pub fn Band.has_whole_tile(self, left: Side) -> Bool { @height == size and left + size <= @width }
 
-// A tile lies in 16 rows of `stride` items, from column `start`. That goes both for `depths` and
-// for the pixels that go with it.
+// A tile's first pixel is at (left, top) in the frame, and `area` is its part that's in the frame.
+// It lies in 16 rows of `stride` items, from column `start`. That goes both for `depths` and for
+// the pixels that go with it.
 pub type Tile {
+  pub readonly left: Side,
+  pub readonly top: Side,
   pub readonly area: Area,
   pub readonly depths: [F32],
   pub readonly stride: Side,
@@ -56,6 +67,8 @@ pub type Tile {
   pub readonly near: F32,
   pub readonly far: F32,
 } where start + size <= stride and depths.size == size * stride
+  claim identical(@area.left, center(@left)) and identical(@area.top, center(@top))
+  claim 0.0 <= @area.right <= 4.5e6 and 0.0 <= @area.bottom <= 4.5e6
   claim 0.0 <= @near
   claim every y in 0..16 {
     every x in @start..@start + 16 { @near <= depth_at(@depths, @stride, x, y) <= @far }
@@ -67,10 +80,11 @@ pub type Tile {
     any x in @start..@start + 16 { @far == depth_at(@depths, @stride, x, y) }
   }
 
-pub inline fn Tile.of(area: Area, depths: [F32], stride: Side, start: Side) -> Tile {
-  require start + size <= stride and depths.size == size * stride
+pub inline fn Tile.of(band: Band, left: Side, depths: [F32], stride: Side, start: Side) -> Tile {
+  require left < band.width and start + size <= stride and depths.size == size * stride
   proved require every depth in depths { 0.0 <= depth }
-  claim identical(result.area, area) and identical(result.depths, depths)
+  claim result.left == left and result.top == band.top
+  claim identical(result.area, band.area(left, size)) and identical(result.depths, depths)
   claim result.stride == stride and result.start == start
 
   var nears = [F32.infinity(); 16], fars = [F32(0); 16]
@@ -107,7 +121,18 @@ pub inline fn Tile.of(area: Area, depths: [F32], stride: Side, start: Side) -> T
   }
 
   for k in 0..16 { fars[k] = -fars[k] }
-  Tile { area, depths, stride, start, near: least(nears), far: -least(fars) }
+  proof centers_are_in_order(0, min(left + size, band.width) - 1)
+  proof centers_are_in_order(0, band.top + band.height - 1)
+  Tile {
+    left,
+    top: band.top,
+    area: band.area(left, size),
+    depths,
+    stride,
+    start,
+    near: least(nears),
+    far: -least(fars),
+  }
 }
 
 pub fn Tile.is_edge(self, threshold: F32) -> Bool {
@@ -169,10 +194,21 @@ pub inline fn Tile.row_start(self, y: Lane16) -> Size {
 }
 
 pub inline fn Tile.row(self, y: Lane16) -> Row {
+  claim every k in 0..16 { identical(result[k], @depth(k, y)) }
+
   items = @depths[@row_start(y)..][..16]
   var row = [F32(0); 16]
   for k in 0..16 { row[k] = items[k] }
   row
+}
+
+// The center of each column.
+pub inline fn Tile.xs(self) -> Row {
+  claim every k in 0..16 { identical(result[k], center(@left + k)) }
+
+  var xs = [F32(0); 16]
+  for k in 0..16 { xs[k] = center(@left + k) }
+  xs
 }
 
 // Lays snow over those pixels of row y whose bits are set in `chosen`.
@@ -204,6 +240,43 @@ pub inline fn Tile.paint_row(
 
 pub spec fn Tile.pixel(self, pixels: [u32], k: Int, y: Int) -> u32 {
   pixel_at(pixels, @stride, @start + k, y)
+}
+
+pub spec fn Tile.depth(self, k: Int, y: Int) -> F32 { depth_at(@depths, @stride, @start + k, y) }
+
+pub spec fn Tile.is_in_frame(self, k: Lane16, y: Lane16) -> Bool {
+  center(@left + k) <= @area.right and center(@top + y) <= @area.bottom
+}
+
+pub spec fn Tile.may_become(
+  self,
+  before: u32,
+  after: u32,
+  sprites: [Sprite],
+  k: Lane16,
+  y: Lane16,
+) -> Bool {
+  may_become(before, after, sprites, center(@left + k), center(@top + y), @depth(k, y))
+}
+
+// The first `rows` rows have been painted as the sprites allow, and nothing else has changed.
+pub spec fn Tile.is_painted(
+  self,
+  before: [u32],
+  after: [u32],
+  sprites: [Sprite],
+  rows: Int,
+) -> Bool {
+  @keeps_the_rest(before, after) and every y in 0..16 {
+    every k in 0..16 {
+      (was, now) = (@pixel(before, k, y), @pixel(after, k, y))
+      if y >= rows {
+        now == was
+      } else {
+        if are_ordinary(sprites) and @is_in_frame(k, y) { @may_become(was, now, sprites, k, y) }
+      }
+    }
+  }
 }
 
 // The pixels on either side of the tile are as they were.

@@ -94,12 +94,20 @@ spec fn full_in_column(
   require 0 <= 16 * column < band.width
 
   left = 16 * column
-  (area, number) = (band.area(left, 16), u8(column % sections.most_tiles))
+  number = u8(column % sections.most_tiles)
   if band.has_whole_tile(left) {
-    full_in_tile(pixel, Tile.of(area, band.depths, band.width, left), section, number, fade, k, y)
+    full_in_tile(
+      pixel,
+      Tile.of(band, left, band.depths, band.width, left),
+      section,
+      number,
+      fade,
+      k,
+      y,
+    )
   } else {
     depths = band.load(band.depths, left)
-    full_in_tile(pixel, Tile.of(area, depths, 16, 0), section, number, fade, k, y)
+    full_in_tile(pixel, Tile.of(band, left, depths, 16, 0), section, number, fade, k, y)
   }
 }
 

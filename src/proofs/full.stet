@@ -85,3 +85,15 @@ proof fn giving_back_is_fair(
 
   claim blends_fairly(start, after, points, sprites)
 }
+
+spec fn is_snow_for(
+  snow: Snow,
+  k: Lane16,
+  sprites: [Sprite],
+  x: F32,
+  y: F32,
+  surface: F32,
+) -> Bool {
+  any_reaches(sprites, x, y, surface)
+    or (snow.light[k] == 1.0 and every c in 0..3 { snow.color[c][k] == 0.0 })
+}

@@ -1,0 +1,84 @@
+// Why enlarging doesn't spread snow to a pixel that it doesn't reach.
+part of reduced
+
+spec fn is_reached(tile: Tile, sprites: [Sprite], k: Lane16, y: Lane16) -> Bool {
+  any_reaches(sprites, center(tile.left + k), center(tile.top + y), tile.depth(k, y))
+}
+
+spec fn is_row_reached(bits: u16, tile: Tile, sprites: [Sprite], y: Lane16) -> Bool {
+  every k in 0..16 {
+    if has_bit(bits, k) { is_reached(tile, sprites, k, y) }
+  }
+}
+
+spec fn are_reached(reached: Reached, tile: Tile, sprites: [Sprite]) -> Bool {
+  every y in 0..16 {
+    every k in 0..16 {
+      if are_ordinary(sprites) and tile.is_in_frame(k, y) and has_bit(reached[y], k) {
+        is_reached(tile, sprites, k, y)
+      }
+    }
+  }
+}
+
+proof fn one_clear_cover_is_enough(tile: Tile, clear: [Sprite], sprites: [Sprite]) {
+  require clear.size <= sprites.size, identical(clear, sprites[..clear.size])
+  require any sprite in clear { sprite.depth < tile.near and covers(sprite, tile) }
+  claim are_reached([u16.max_value(); 16], tile, sprites)
+
+  if clear.first_where(sprite => sprite.depth < tile.near and covers(sprite, tile))
+      is some(sprite) {
+    prove every y in 0..16 {
+      every k in 0..16 {
+        if are_ordinary(sprites) and tile.is_in_frame(k, y) {
+          sprite.shape_at(center(tile.left + k), center(tile.top + y)) > 0.0
+        }
+      }
+    } by {
+      covering(sprite, tile, k, y)
+    }
+  }
+}
+
+proof fn covering(sprite: Sprite, tile: Tile, k: Lane16, y: Lane16) {
+  require sprite.is_ordinary(), covers(sprite, tile), tile.is_in_frame(k, y)
+  claim sprite.shape_at(center(tile.left + k), center(tile.top + y)) > 0.0
+
+  centers_are_in_order(tile.left, tile.left + k)
+  centers_are_in_order(tile.top, tile.top + y)
+  (area, scale) = (tile.area, sprite.per_radius)
+  between_the_ends(sprite.x, area.left, center(tile.left + k), area.right, scale)
+  between_the_ends(sprite.y, area.top, center(tile.top + y), area.bottom, scale)
+  nearer_is_inside(
+    (sprite.x - center(tile.left + k)) * scale,
+    (sprite.y - center(tile.top + y)) * scale,
+    at_least(sprite.x - area.left, -(sprite.x - area.right)) * scale,
+    at_least(sprite.y - area.top, -(sprite.y - area.bottom)) * scale,
+  )
+}
+
+// A point is no farther from a center than the farther of two that it's between.
+proof fn between_the_ends(middle: F32, low: F32, point: F32, high: F32, scale: F32) {
+  require -1e9 <= middle <= 1e9, 0.0 <= low <= point <= high <= 5e6, 0.0 <= scale <= 2e9
+
+  spec most = at_least(middle - low, -(middle - high))
+  claim -(most * scale) <= (middle - point) * scale <= most * scale <= 3e18
+
+  prove middle - high <= middle - point <= middle - low
+  prove -most <= middle - point <= most <= 1.1e9
+  prove (-most) * scale <= (middle - point) * scale <= most * scale
+  prove (-most) * scale == -(most * scale)
+}
+
+proof fn nearer_is_inside(across: F32, down: F32, most_across: F32, most_down: F32) {
+  require -most_across <= across <= most_across <= 3e18, -most_down <= down <= most_down <= 3e18
+  require (-most_down).mul_add(most_down, (-most_across).mul_add(most_across, 1.0)) > rim
+  claim (-down).mul_add(down, (-across).mul_add(across, 1.0)) > 0.0
+
+  first = (-most_across).mul_add(most_across, 1.0)
+  prove -1e37 <= first <= 1.0
+  prove first > 0.0
+  prove 0.0 <= most_across <= 1.001
+  prove 0.0 <= most_down <= 1.001
+  prove (-across).mul_add(across, 1.0) >= first - 1e-6
+}
