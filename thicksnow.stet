@@ -8,7 +8,7 @@ must terminate
 import ./src/frames
 import ./src/input
 import ./src/layers { Fade }
-import ./src/rules
+import ./src/rules { Scene }
 import ./src/tiles
 import ./src/work
 
@@ -43,6 +43,10 @@ pub fn draw(
     rules.reports_edges(result, depths, width, height, options.edge_threshold)
   }
 
+  claim if succeeds and rules.are_ordinary(puffs) {
+    Scene { depths, width, height, puffs }.is_drawn_fairly(old frame, frame)
+  }
+
   input.check(frame.size, depths, width, height, puffs, options)
   frames.draw(
     edit frame,
@@ -68,6 +72,9 @@ pub fn draw_full(
   claim succeeds == input.is_acceptable(frame.size, depths, width, height, puffs, options)
   claim if fails { frame == old frame }
   claim if succeeds { rules.reports_edges(result, depths, width, height, none) }
+  claim if succeeds and rules.are_ordinary(puffs) {
+    Scene { depths, width, height, puffs }.is_drawn_fairly(old frame, frame)
+  }
 
   input.check(frame.size, depths, width, height, puffs, options)
   frames.draw(edit frame, depths, width, height, puffs, Fade.over(options.fade_distance), none)

@@ -1,5 +1,5 @@
 // Draws a whole frame, with its bands shared among the cores.
-part proofs/frames
+part proofs/frames, proofs/reach
 
 import masks { Lane16 }
 import parallel
@@ -10,8 +10,8 @@ import ./layers { Fade }
 import ./reduced
 import ./rules { Scene, depth_at, is_edge_tile, pixel_at, resolution_at, resolution_due }
 import ./sections { Section }
-import ./sprites { Area, Cloud }
-import ./tiles { Band, Tile }
+import ./sprites { Area, Cloud, Sprite, sprite_of }
+import ./tiles { Band, Tile, center }
 import ./work { Resolution, TileWork, Work }
 
 // With no threshold, every tile gets the full resolution.
@@ -41,71 +41,15 @@ pub fn draw(
   band_size = tiles.size * width
   var done = List.filled(band_count * tiles_across, TileWork { resolution: :full, puffs: 0 })
   parallel.each_index(band_count, i => {
-    invariant every row in 0..i {
-      every column in 0..tiles_across {
-        resolution_at(done, tiles_across, column, row)
-          == resolution_due(depths, width, height, 16 * column, 16 * row, edge_threshold)
-      }
-    }
+    invariant has_drawn_bands(i, old frame, frame, scene, fade, edge_threshold)
+    invariant has_reported_bands(i, done, scene, edge_threshold)
 
-    invariant every y in 0..min(16 * i, height) {
-      every x in 0..width {
-        is_drawn(old frame, frame, scene, fade, edge_threshold, x, y)
-      }
-    }
-
-    invariant every y in 16 * i..height {
-      every x in 0..width {
-        pixel_at(frame, width, x, y) == pixel_at(old frame, width, x, y)
-      }
-    }
-
-    spec done_before = done
-    spec before = frame
+    spec (before, done_before) = (frame, done)
     band = Band.of(depths, width, height, i * tiles.size)
     edit pixels = frame.chunk_up_to(i, band_size)
-    spec band_before = pixels
     draw_band(edit pixels, edit done.chunk(i, tiles_across), band, cloud, fade, edge_threshold)
-    spec band_after = pixels
-    proof band_is_replaced(
-      before,
-      frame,
-      band_before,
-      band_after,
-      width,
-      height,
-      16 * i,
-      band.height,
-    )
-    prove every y in 16 * i..16 * i + band.height {
-      every x in 0..width { is_drawn(before, frame, scene, fade, edge_threshold, x, y) }
-    } by {
-      band_has_same_edges(depths, height, band, x - x % 16, edge_threshold else 0.0)
-      prove is_drawn_in_band(
-        pixel_at(band_before, width, x, y - 16 * i),
-        pixel_at(band_after, width, x, y - 16 * i),
-        band,
-        cloud,
-        fade,
-        edge_threshold,
-        x,
-        y - 16 * i,
-      )
-    }
-
-    prove every column in 0..tiles_across {
-      resolution_at(done, tiles_across, column, i)
-        == resolution_due(depths, width, height, 16 * column, 16 * i, edge_threshold)
-    } by {
-      band_has_same_edges(depths, height, band, 16 * column, edge_threshold else 0.0)
-    }
-
-    prove every row in 0..i {
-      every column in 0..tiles_across {
-        resolution_at(done, tiles_across, column, row)
-          == resolution_at(done_before, tiles_across, column, row)
-      }
-    }
+    proof one_more_band(i, old frame, before, frame, scene, cloud, fade, edge_threshold)
+    proof one_more_report(i, done_before, done, scene, edge_threshold)
   })
 
   Work { tiles_across, tiles: done }
@@ -136,8 +80,31 @@ simd fn draw_band(
 
       prove column - column % sections.most_tiles == first
 
+      spec before = pixels
       done[column] =
         draw_column(edit pixels, band, column, section, edit groups, fade, edge_threshold)
+      prove every y in 0..band.height {
+        every x in 16 * column..min(16 * column + 16, band.width) {
+          is_fair_in_band(
+            pixel_at(before, band.width, x, y),
+            pixel_at(pixels, band.width, x, y),
+            band,
+            cloud.puffs,
+            x,
+            y,
+          )
+        }
+      } by {
+        fair_to_the_puffs(
+          pixel_at(before, band.width, x, y),
+          pixel_at(pixels, band.width, x, y),
+          section.lineup.sprites,
+          band,
+          cloud.puffs,
+          x,
+          y,
+        )
+      }
     }
   }
 }
@@ -164,14 +131,16 @@ inline fn draw_column(
       if x / 16 != column {
         after == before
       } else {
-        result.resolution == :reduced
-          or after == full_in_column(before, band, section, fade, column, x % 16, y)
+        (result.resolution == :reduced
+            or after == full_in_column(before, band, section, fade, column, x % 16, y))
+          and may_become_in_band(before, after, section.lineup.sprites, band, x, y)
       }
     }
   }
 
   left = column * tiles.size
   number = u8(column % sections.most_tiles)
+  proof band.has_in_area(left)
   if band.has_whole_tile(left) {
     tiles.prefetch(band.depths, band.width, left + 2 * tiles.size)
     tiles.prefetch(pixels, band.width, left + 2 * tiles.size)
@@ -191,6 +160,22 @@ inline fn draw_column(
   tile = Tile.of(band, left, depths, tiles.size, 0)
   work = draw_tile(edit padded, tile, section, number, edit groups, fade, edge_threshold)
   band.store(edit pixels, left, padded)
+  prove every y in 0..band.height {
+    every x in left..min(left + 16, band.width) {
+      may_become_in_band(
+        pixel_at(old pixels, band.width, x, y),
+        pixel_at(pixels, band.width, x, y),
+        section.lineup.sprites,
+        band,
+        x,
+        y,
+      )
+    }
+  } by {
+    prove tile.is_in_frame(x - left, y)
+      and tile.pixel(padded, x - left, y) == pixel_at(pixels, band.width, x, y)
+  }
+
   work
 }
 

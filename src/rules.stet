@@ -12,6 +12,47 @@ pub spec fn Scene.is_acceptable(self) -> Bool {
     and (every depth in @depths { 0.0 <= depth })
 }
 
+// No puff is more than a billion pixels away, or has a radius under a billionth of one, apart
+// from 0.
+pub spec fn are_ordinary(puffs: [Puff]) -> Bool {
+  every puff in puffs {
+    -1e9 <= puff.x <= 1e9 and -1e9 <= puff.y <= 1e9 and (puff.radius == 0.0 or puff.radius >= 1e-9)
+  }
+}
+
+// Whether a puff is in front of a surface, and its disc has the center of pixel (x, y). Rounding
+// may move its rim out by a hundred-thousandth of the radius.
+pub spec fn reaches(puff: Puff, x: Int, y: Int, surface: F32) -> Bool {
+  across = (F64(puff.x) - F64(F32(x) + 0.5)) / F64(puff.radius)
+  down = (F64(puff.y) - F64(F32(y) + 0.5)) / F64(puff.radius)
+  puff.radius > 0.0
+    and puff.opacity > 0.0
+    and puff.depth < surface
+    and across * across + down * down < 1.00002
+}
+
+// A pixel that no snow reaches is unchanged.
+pub spec fn is_fair(before: u32, after: u32, puffs: [Puff], x: Int, y: Int, surface: F32) -> Bool {
+  opaque
+
+  after == before or any puff in puffs { reaches(puff, x, y, surface) }
+}
+
+pub spec fn Scene.is_drawn_fairly(self, before: [u32], after: [u32]) -> Bool {
+  every y in 0..@height {
+    every x in 0..@width {
+      is_fair(
+        pixel_at(before, @width, x, y),
+        pixel_at(after, @width, x, y),
+        @puffs,
+        x,
+        y,
+        depth_at(@depths, @width, x, y),
+      )
+    }
+  }
+}
+
 // The resolution that's due to the tile that has pixel (x, y).
 pub spec fn Scene.resolution(self, x: Int, y: Int, threshold: F32?) -> Resolution {
   resolution_due(@depths, @width, @height, x - x % 16, y - y % 16, threshold)

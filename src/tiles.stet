@@ -52,6 +52,11 @@ pub proof fn centers_are_in_order(a: Int, b: Int) {
   claim 0.0 <= center(a) <= center(b) <= 4.5e6
 }
 
+pub proof fn Band.has_in_area(self, left: Side) {
+  claim every x in left..min(left + size, @width) { center(x) <= @area(left, size).right }
+  claim every y in 0..@height { center(@top + y) <= @area(left, size).bottom }
+}
+
 pub fn Band.has_whole_tile(self, left: Side) -> Bool { @height == size and left + size <= @width }
 
 // A tile's first pixel is at (left, top) in the frame, and `area` is its part that's in the frame.

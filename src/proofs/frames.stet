@@ -20,6 +20,12 @@ proof fn padding_adds_no_edge(band: Band, left: Side, padded: [F32], threshold: 
   }
 
   claim every depth in padded { 0.0 <= depth }
+  claim every y in 0..band.height {
+    every x in left..min(left + 16, band.width) {
+      identical(depth_at(band.depths, band.width, x, y), depth_at(padded, 16, x - left, y))
+    }
+  }
+
   claim is_edge_tile(padded, 16, 16, 0, 0, threshold)
     == is_edge_tile(band.depths, band.width, band.height, left, 0, threshold)
 
@@ -29,12 +35,6 @@ proof fn padding_adds_no_edge(band: Band, left: Side, padded: [F32], threshold: 
         depth_at(padded, 16, x, y),
         depth_at(band.depths, band.width, min(left + x, band.width - 1), min(y, band.height - 1)),
       )
-    }
-  }
-
-  prove every y in 0..band.height {
-    every x in left..min(left + 16, band.width) {
-      identical(depth_at(band.depths, band.width, x, y), depth_at(padded, 16, x - left, y))
     }
   }
 }
@@ -154,8 +154,9 @@ spec fn is_drawn_in_band(
 
   require 0 <= x < band.width
 
-  resolution_due(band.depths, band.width, band.height, x - x % 16, 0, edge_threshold) == :reduced
-    or after == full_in_band(before, band, cloud, fade, x, y)
+  resolution = resolution_due(band.depths, band.width, band.height, x - x % 16, 0, edge_threshold)
+  (resolution == :reduced or after == full_in_band(before, band, cloud, fade, x, y))
+    and is_fair_in_band(before, after, band, cloud.puffs, x, y)
 }
 
 pub spec fn is_drawn(
@@ -193,8 +194,24 @@ spec fn is_drawn_in_frame(
 
   require 0 <= x < scene.width, 0 <= y < scene.height, scene.is_acceptable()
 
-  scene.resolution(x, y, edge_threshold) == :reduced
-    or full_in_frame(before, scene, fade, x, y) == after
+  surface = depth_at(scene.depths, scene.width, x, y)
+  (scene.resolution(x, y, edge_threshold) == :reduced
+      or full_in_frame(before, scene, fade, x, y) == after)
+    and if are_covered(scene.puffs) { rules.is_fair(before, after, scene.puffs, x, y, surface) }
+}
+
+spec fn is_fair_in_band(
+  before: u32,
+  after: u32,
+  band: Band,
+  puffs: [Puff],
+  x: Int,
+  y: Int,
+) -> Bool {
+  surface = depth_at(band.depths, band.width, x, y)
+  if are_covered(puffs) {
+    rules.is_fair(before, after, puffs, x, band.top + y, surface)
+  }
 }
 
 spec fn has_drawn_up_to(
@@ -245,6 +262,143 @@ proof fn band_is_replaced(
   claim every y in 0..height {
     every x in 0..width {
       top <= y < top + rows or pixel_at(after, width, x, y) == pixel_at(before, width, x, y)
+    }
+  }
+}
+
+spec fn has_drawn_bands(
+  count: Int,
+  before: [u32],
+  after: [u32],
+  scene: Scene,
+  fade: Fade,
+  edge_threshold: F32?,
+) -> Bool {
+  require scene.is_acceptable()
+
+  every y in 0..scene.height {
+    every x in 0..scene.width {
+      if y < 16 * count {
+        is_drawn(before, after, scene, fade, edge_threshold, x, y)
+      } else {
+        pixel_at(after, scene.width, x, y) == pixel_at(before, scene.width, x, y)
+      }
+    }
+  }
+}
+
+proof fn one_more_band(
+  i: Size,
+  start: [u32],
+  before: [u32],
+  after: [u32],
+  scene: Scene,
+  cloud: Cloud,
+  fade: Fade,
+  edge_threshold: F32?,
+) {
+  spec (width, top) = (scene.width, 16 * i)
+
+  require scene.is_acceptable(), width > 0, top < scene.height
+  require identical(cloud_of(scene.puffs), some(cloud)), identical(cloud.puffs, scene.puffs)
+  require before.size == after.size == scene.depths.size
+
+  spec band = Band.of(scene.depths, width, scene.height, top)
+  spec (first, end) = (top * width, (top + band.height) * width)
+
+  require has_drawn_bands(i, start, before, scene, fade, edge_threshold)
+  require has_drawn_up_to(
+    (width + 15) / 16,
+    before[first..end],
+    after[first..end],
+    band,
+    cloud,
+    fade,
+    edge_threshold,
+  )
+  require every at in 0..before.size { first <= at < end or after[at] == before[at] }
+
+  claim has_drawn_bands(i + 1, start, after, scene, fade, edge_threshold)
+
+  band_is_replaced(
+    before,
+    after,
+    before[first..end],
+    after[first..end],
+    width,
+    scene.height,
+    top,
+    band.height,
+  )
+  prove every y in top..top + band.height {
+    every x in 0..width { is_drawn(before, after, scene, fade, edge_threshold, x, y) }
+  } by {
+    (was, now) = (pixel_at(before, width, x, y), pixel_at(after, width, x, y))
+    band_has_same_edges(scene.depths, scene.height, band, x - x % 16, edge_threshold else 0.0)
+    prove y - y % 16 == top and y % 16 == y - top
+    prove identical(depth_at(band.depths, width, x, y - top), depth_at(scene.depths, width, x, y))
+    prove is_drawn_in_band(was, now, band, cloud, fade, edge_threshold, x, y - top)
+    prove full_in_frame(was, scene, fade, x, y) == full_in_band(was, band, cloud, fade, x, y - top)
+  }
+}
+
+spec fn has_reported_bands(
+  count: Int,
+  done: [TileWork],
+  scene: Scene,
+  edge_threshold: F32?,
+) -> Bool {
+  across = scene.width.ceil_div(16)
+  every row in 0..count {
+    every column in 0..across {
+      resolution_at(done, across, column, row) == resolution_due(
+        scene.depths,
+        scene.width,
+        scene.height,
+        16 * column,
+        16 * row,
+        edge_threshold,
+      )
+    }
+  }
+}
+
+proof fn one_more_report(
+  i: Size,
+  before: [TileWork],
+  after: [TileWork],
+  scene: Scene,
+  edge_threshold: F32?,
+) {
+  spec across = scene.width.ceil_div(16)
+
+  require scene.is_acceptable(), scene.width > 0, 16 * i < scene.height
+  require (i + 1) * across <= before.size == after.size
+
+  spec band = Band.of(scene.depths, scene.width, scene.height, 16 * i)
+
+  require has_reported_bands(i, before, scene, edge_threshold)
+  require reports_up_to(across, after[i * across..(i + 1) * across], band, edge_threshold)
+  require every at in 0..i * across { after[at] == before[at] }
+
+  claim has_reported_bands(i + 1, after, scene, edge_threshold)
+
+  prove every column in 0..across {
+    resolution_at(after, across, column, i) == resolution_due(
+      scene.depths,
+      scene.width,
+      scene.height,
+      16 * column,
+      16 * i,
+      edge_threshold,
+    )
+  } by {
+    band_has_same_edges(scene.depths, scene.height, band, 16 * column, edge_threshold else 0.0)
+  }
+
+  prove every row in 0..i {
+    every column in 0..across {
+      resolution_at(after, across, column, row) == resolution_at(before, across, column, row)
     }
   }
 }
