@@ -46,9 +46,13 @@ pub type Layer = [Snow; 4]
 
 // Weakens snow as it nears the surface behind it.
 pub type Fade { pub readonly distance: F32, per_distance: F32 }
-  claim not (@per_distance < 0.0)
+  claim 0.0 <= @distance < F32.infinity() and not (@per_distance < 0.0)
 
-pub fn Fade.over(distance: F32) -> Fade { Fade { distance, per_distance: 1.0 / distance.abs() } }
+pub fn Fade.over(distance: F32) -> Fade {
+  proved require 0.0 <= distance < F32.infinity()
+
+  Fade { distance, per_distance: 1.0 / distance.abs() }
+}
 
 // Returns how much of a sprite at `depth` shows against a surface, which is 0 unless it's nearer.
 pub inline fn Fade.strength(self, depth: F32, surface: F32) -> F32 {

@@ -3,7 +3,7 @@
 // Along each side, sample i stands for pixels 2i and 2i + 1, and sits i/7 of the way between them.
 // That puts the outer samples right on the tile's border, so a tile needs nothing from its
 // neighbors.
-part proofs/reduced
+part proofs/reduced, proofs/samples
 
 import masks { Lane16 }
 import ./hits { Hits }
@@ -79,8 +79,12 @@ inline fn sample_points(tile: Tile) -> Points {
 // A sample's depth is the nearest of its four pixels', so that all of its snow is in front of each
 // of them.
 inline fn sample_depths(tile: Tile) -> [Row; 4] {
+  claim are_sample_depths(result, tile, 16)
+
   var depths = [[F32(0); 16]; 4]
   for r in 0..4 {
+    invariant are_sample_depths(depths, tile, 4 * r)
+
     rows = [tile.row(4 * r), tile.row(4 * r + 1), tile.row(4 * r + 2), tile.row(4 * r + 3)]
     var upper = [F32(0); 16], lower = [F32(0); 16]
     for k in 0..16 {
@@ -88,25 +92,48 @@ inline fn sample_depths(tile: Tile) -> [Row; 4] {
       lower[k] = at_most(rows[2][k], rows[3][k])
     }
 
-    for k in 0..16 {
-      even = if k < 8 { upper[2 * k % 16] } else { lower[2 * k % 16] }
-      odd = if k < 8 { upper[2 * k % 16 + 1] } else { lower[2 * k % 16 + 1] }
-      depths[r][k] = at_most(even, odd)
+    prove every y in 4 * r..4 * r + 4 {
+      every k in 0..16 {
+        0.0 <= (if y % 4 < 2 { upper[k] } else { lower[k] }) <= tile.depth(k, y)
+      }
     }
+
+    depths[r] = nearer_of_each_pair(upper, lower)
   }
 
   depths
 }
 
+// The first half of the result is from `upper`, and the second from `lower`.
+inline fn nearer_of_each_pair(upper: Row, lower: Row) -> Row {
+  claim every k in 0..8 {
+    identical(result[k], at_most(upper[2 * k], upper[2 * k + 1]))
+      and identical(result[8 + k], at_most(lower[2 * k], lower[2 * k + 1]))
+  }
+
+  var nearer = [F32(0); 16]
+  for k in 0..16 {
+    even = if k < 8 { upper[2 * k % 16] } else { lower[2 * k % 16] }
+    odd = if k < 8 { upper[2 * k % 16 + 1] } else { lower[2 * k % 16 + 1] }
+    nearer[k] = at_most(even, odd)
+  }
+
+  nearer
+}
+
 // These two take one row of samples out of a vector, and give each pixel's column its own sample,
 // or its other one.
-inline fn own_columns(samples: Row, row: Int) -> Row {
+inline fn own_columns(samples: Row, row: Size) -> Row {
+  claim every k in 0..16 { identical(result[k], samples[row % 2 * 8 + own_sample(k)]) }
+
   var columns = [F32(0); 16]
   for k in 0..16 { columns[k] = samples[row % 2 * 8 + own_sample(k)] }
   columns
 }
 
-inline fn other_columns(samples: Row, row: Int) -> Row {
+inline fn other_columns(samples: Row, row: Size) -> Row {
+  claim every k in 0..16 { identical(result[k], samples[row % 2 * 8 + other_sample(k)]) }
+
   var columns = [F32(0); 16]
   for k in 0..16 { columns[k] = samples[row % 2 * 8 + other_sample(k)] }
   columns
@@ -173,6 +200,7 @@ simd fn paint_by_depth(
 ) {
   require pixels.size == tile.depths.size
   proved require are_reached(reached, tile, sprites)
+  proved require are_sample_depths(points.depths, tile, 16) and 0.0 <= tolerance < F32.infinity()
   claim tile.is_painted(old pixels, pixels, sprites, 16)
 
   // The light that the snow stops. Unlike the light that it lets through, a weighted sum of it is
@@ -186,7 +214,7 @@ simd fn paint_by_depth(
     invariant tile.is_painted(old pixels, pixels, sprites, y)
 
     var snow = enlarged(front, y)
-    weights = match_depths(y, tile.row(y), around(y, r => points.depths[r]), tolerance)
+    weights = match_depths(y, tile.row(y), points.depths, tolerance)
     for c in 0..3 {
       color = weigh(weights, around(y, r => back[r].color[c]))
       for k in 0..16 {
@@ -204,7 +232,13 @@ simd fn paint_by_depth(
 // above or below, and the diagonal one.
 type Around = [Row; 4]
 
-inline fn around(y: Int, samples: fn(Int) -> Row) -> Around {
+inline fn around(y: Lane16, samples: fn(Int) -> Row) -> Around {
+  claim every i in 0..4 {
+    every k in 0..16 {
+      identical(result[i][k], samples(vector_of(i, y))[lane_of(i, k, y)])
+    }
+  }
+
   own = samples(own_sample(y) / 2)
   other = samples(other_sample(y) / 2)
   [
@@ -218,33 +252,122 @@ inline fn around(y: Int, samples: fn(Int) -> Row) -> Around {
 // Returns the samples' weights, which add up to 1 for each pixel. A sample that's farther than the
 // pixel may hold snow that the pixel hides, so it gets none. Nor does one that's well in front of
 // the best match, since it lacks snow that the pixel shows.
-inline fn match_depths(y: Int, pixels: Row, samples: Around, tolerance: F32) -> Around {
+inline fn match_depths(y: Lane16, pixels: Row, depths: [Row; 4], tolerance: F32) -> Around {
+  proved require 0.0 <= tolerance < F32.infinity()
+  proved require every k in 0..16 { 0.0 <= sample_at(depths, 0, k, y) <= pixels[k] }
+
+  // No pixel uses a sample that's farther than itself, and none divides by a total weight of 0.
+  claim every i in 0..4 {
+    every k in 0..16 {
+      0.0 <= result[i][k] <= 300.0
+        and (result[i][k] == 0.0 or sample_at(depths, i, k, y) <= pixels[k])
+    }
+  }
+
+  samples = around(y, r => depths[r])
+  best = best_matches(pixels, samples)
+  var weights = [[F32(0); 16]; 4]
+  for i in 0..4 {
+    for k in 0..16 {
+      is_match = (samples[i][k] <= pixels[k]) & (samples[i][k] >= best[k] - tolerance)
+      weights[i][k] = if is_match { share_of(i, k, y) } else { 0.0 }
+    }
+  }
+
+  prove every i in 0..4 {
+    every k in 0..16 {
+      identical(
+        weights[i][k],
+        if samples[i][k] <= pixels[k] and samples[i][k] >= best[k] - tolerance {
+          share_of(i, k, y)
+        } else {
+          0.0
+        },
+      )
+    }
+  }
+
+  prove every i in 0..4 {
+    every k in 0..16 { 0.0 <= weights[i][k] <= 1.0 }
+  } by {
+    share_is_in_range(i, k, y)
+  }
+
+  prove every k in 0..16 {
+    any i in 0..4 { weights[i][k] >= 0.004 }
+  } by {
+    some_share_is_best(depths, best[k], k, y)
+    prove best[k] >= best[k] - tolerance
+  }
+
+  normalized(weights)
+}
+
+// Returns the farthest of each pixel's samples that isn't beyond it.
+inline fn best_matches(pixels: Row, samples: Around) -> Row {
+  proved require every k in 0..16 { samples[0][k] <= pixels[k] }
+  claim every k in 0..16 {
+    samples[0][k] <= result[k] <= pixels[k] and any i in 0..4 { result[k] == samples[i][k] }
+  }
+
   var best = copy samples[0]
   for i in 1..4 {
+    invariant every k in 0..16 {
+      samples[0][k] <= best[k] <= pixels[k] and any j in 0..4 { best[k] == samples[j][k] }
+    }
+
     for k in 0..16 {
       best[k] = if samples[i][k] <= pixels[k] { at_least(best[k], samples[i][k]) } else { best[k] }
     }
   }
 
-  var weights = [[F32(0); 16]; 4], scales = [F32(0); 16]
-  for i in 0..4 {
-    down = if i < 2 { 1.0 - other_shares[y] } else { other_shares[y] }
-    for k in 0..16 {
-      across = if i % 2 == 0 { 1.0 - other_shares[k] } else { other_shares[k] }
-      is_match = (samples[i][k] <= pixels[k]) & (samples[i][k] >= best[k] - tolerance)
-      weights[i][k] = if is_match { across * down } else { 0.0 }
+  best
+}
+
+// The share that sample i has in pixel (k, y), if all four match.
+inline fn share_of(i: Int, k: Lane16, y: Lane16) -> F32 {
+  across = if i % 2 == 0 { 1.0 - other_shares[k] } else { other_shares[k] }
+  down = if i < 2 { 1.0 - other_shares[y] } else { other_shares[y] }
+  across * down
+}
+
+inline fn normalized(weights: Around) -> Around {
+  proved require every k in 0..16 {
+    (every i in 0..4 { 0.0 <= weights[i][k] <= 1.0 }) and (any i in 0..4 { weights[i][k] >= 0.004 })
+  }
+
+  claim every i in 0..4 {
+    every k in 0..16 {
+      0.0 <= result[i][k] <= 300.0 and (result[i][k] == 0.0 or weights[i][k] > 0.0)
     }
   }
 
+  var scales = [F32(0); 16], scaled = [[F32(0); 16]; 4]
   for k in 0..16 {
-    scales[k] = 1.0 / (weights[0][k] + weights[1][k] + weights[2][k] + weights[3][k])
+    invariant every j in 0..k { 0.0 <= scales[j] <= 300.0 }
+
+    total = weights[0][k] + weights[1][k] + weights[2][k] + weights[3][k]
+    prove 0.0039 <= total <= 4.0
+    scales[k] = 1.0 / total
   }
 
   for i in 0..4 {
-    for k in 0..16 { weights[i][k] *= scales[k] }
+    for k in 0..16 { scaled[i][k] = weights[i][k] * scales[k] }
   }
 
-  weights
+  prove every i in 0..4 {
+    every k in 0..16 { identical(scaled[i][k], weights[i][k] * scales[k]) }
+  }
+
+  prove every i in 0..4 {
+    every k in 0..16 {
+      0.0 <= scaled[i][k] <= 300.0 and (scaled[i][k] == 0.0 or weights[i][k] > 0.0)
+    }
+  } by {
+    scaling_a_weight(weights[i][k], scales[k])
+  }
+
+  scaled
 }
 
 inline fn weigh(weights: Around, values: Around) -> Row {
