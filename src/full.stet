@@ -7,7 +7,7 @@ import ./layers {
   Fade, Layer, Points, Row, Snow, blend_clear, blend_fading, blends_fairly, can_follow,
   starts_fairly, is_fair, is_whited_out, least, no_snow, painted,
 }
-import ./sprites { Sprite, any_reaches, are_ordinary, at_most }
+import ./sprites { Sprite, any_reaches, any_tints, are_ordinary, at_most }
 import ./tiles { Tile, center }
 
 // How many sprites are faded before a strip first looks again for a run that needn't be. It doubles

@@ -4,6 +4,7 @@ part proofs/layers
 
 import masks { Lane16 }
 import ./hits { Hits }
+import ./rules { channel }
 import ./sprites {
   Sprite, any_reaches, any_tints, are_ordinary, inside, limited, at_least, at_most,
 }
@@ -462,6 +463,11 @@ pub inline fn painted(pixel: u32, snow: Snow, k: Lane16) -> u32 {
     result == pixel
   }
 
+  claim channel(result, 3) == channel(pixel, 3)
+  claim every c in 0..3 {
+    if snow.adds_none_of(c, k) { channel(result, c) <= channel(pixel, c) }
+  }
+
   low = mix(pixel, snow.light[k], snow.color[0][k])
   middle = mix(pixel >> 8, snow.light[k], snow.color[1][k])
   high = mix(pixel >> 16, snow.light[k], snow.color[2][k])
@@ -471,6 +477,7 @@ pub inline fn painted(pixel: u32, snow: Snow, k: Lane16) -> u32 {
 inline fn mix(behind: u32, light: F32, color: F32) -> u32 {
   claim result <= 255
   claim if light == 1.0 and color == 0.0 { result == behind & 255 }
+  claim if -1e4 <= light <= 1.001 and color == 0.0 { result <= behind & 255 }
 
   u32((F32(behind & 255).mul_add(light, color) + 0.5).to_int_clamped(0, 255))
 }

@@ -10,7 +10,7 @@ import ./hits { Hits }
 import ./layers {
   Fade, Layer, Points, Row, Snow, blend_clear, blend_fading, copy_layer, is_whited_out, no_snow,
 }
-import ./sprites { Sprite, any_reaches, are_ordinary, at_least, at_most, inside }
+import ./sprites { Sprite, any_reaches, any_tints, are_ordinary, at_least, at_most, inside }
 import ./tiles { Tile, center, centers_are_in_order }
 
 const sample_offsets: [F32; 8] = sample_offset_table()
@@ -53,6 +53,7 @@ pub simd fn draw(edit pixels: [u32], tile: Tile, hits: Hits, fade: Fade) {
 
   reached = if is_covered { [u16.max_value(); 16] } else { reached_pixels(tile, hits) }
   blend_clear(edit front, points, edit rest, clear_end, proof_only(fade))
+  prove is_front(front, tile, all)
   if rest.is_empty() or is_whited_out(front) {
     paint_smoothly(edit pixels, tile, front, reached, proof_only(all))
   } else {
@@ -66,6 +67,16 @@ pub simd fn draw(edit pixels: [u32], tile: Tile, hits: Hits, fade: Fade) {
 // A vector holds two rows of samples. Each has the tile's nearest depth, which is all that the
 // front layer needs.
 inline fn sample_points(tile: Tile) -> Points {
+  claim result.are_in_frame() and identical(result.depths, [[tile.near; 16]; 4])
+
+  proof centers_are_in_order(0, tile.left)
+  proof centers_are_in_order(0, tile.top)
+  prove every i in 0..8 { 0.0 <= sample_offsets[i] <= 15.0 } by { cases i }
+  prove every i in 0..8 {
+    0.0 <= tile.area.left + sample_offsets[i] <= 5e6
+      and 0.0 <= tile.area.top + sample_offsets[i] <= 5e6
+  }
+
   (area, zeros) = (tile.area, [F32(0); 16])
   var points = Points { xs: zeros, ys: [zeros; 4], depths: [[tile.near; 16]; 4] }
   for k in 0..16 { points.xs[k] = area.left + sample_offsets[k % 8] }
@@ -140,13 +151,27 @@ inline fn other_columns(samples: Row, row: Size) -> Row {
 }
 
 inline fn between(own: Row, other: Row, shares: Row) -> Row {
+  claim every k in 0..16 { identical(result[k], mixed_in(own[k], other[k], shares[k])) }
+
   var mixed = [F32(0); 16]
-  for k in 0..16 { mixed[k] = shares[k].mul_add(other[k] - own[k], own[k]) }
+  for k in 0..16 { mixed[k] = mixed_in(own[k], other[k], shares[k]) }
   mixed
 }
 
+inline fn mixed_in(own: F32, other: F32, share: F32) -> F32 { share.mul_add(other - own, own) }
+
 // Returns the snow on one row of pixels, interpolated bilinearly.
-inline fn enlarged(layer: Layer, y: Int) -> Snow {
+inline fn enlarged(layer: Layer, y: Lane16) -> Snow {
+  claim every c in 0..3 {
+    if lacks(layer, c) {
+      every k in 0..16 { result.color[c][k] == 0.0 }
+    }
+  }
+
+  claim if is_in_range(layer) {
+    every k in 0..16 { 0.0 <= result.light[k] <= 1.0002 }
+  }
+
   Snow {
     color: [
       bilinear(y, r => layer[r].color[0]),
@@ -157,8 +182,33 @@ inline fn enlarged(layer: Layer, y: Int) -> Snow {
   }
 }
 
-inline fn bilinear(y: Int, samples: fn(Int) -> Row) -> Row {
+inline fn bilinear(y: Lane16, samples: fn(Int) -> Row) -> Row {
+  spec all = [samples(0), samples(1), samples(2), samples(3)]
+  claim if are_up_to(all, 0.0) {
+    every k in 0..16 { result[k] == 0.0 }
+  }
+
+  claim if are_up_to(all, 1.0) {
+    every k in 0..16 { 0.0 <= result[k] <= 1.0002 }
+  }
+
   four = around(y, samples)
+  prove every i in 0..4 {
+    every k in 0..16 { identical(four[i][k], sample_at(all, i, k, y)) }
+  }
+
+  prove every k in 0..16 {
+    mixed = mixed_in(
+      mixed_in(four[0][k], four[1][k], other_shares[k]),
+      mixed_in(four[2][k], four[3][k], other_shares[k]),
+      other_shares[y],
+    )
+    (if are_up_to(all, 0.0) { mixed == 0.0 })
+      and (if are_up_to(all, 1.0) { 0.0 <= mixed <= 1.0002 })
+  } by {
+    mixing_four(four[0][k], four[1][k], four[2][k], four[3][k], k, y)
+  }
+
   between(
     between(four[0], four[1], other_shares),
     between(four[2], four[3], other_shares),
@@ -174,7 +224,7 @@ simd fn paint_smoothly(
   sprites: ProofOnly<List<Sprite>>,
 ) {
   require pixels.size == tile.depths.size
-  proved require are_reached(reached, tile, sprites)
+  proved require are_reached(reached, tile, sprites) and is_front(front, tile, sprites)
   claim tile.is_painted(old pixels, pixels, sprites, 16)
 
   var layer = [no_snow; 4]
@@ -182,7 +232,10 @@ simd fn paint_smoothly(
   for y in 0..16 {
     invariant tile.is_painted(old pixels, pixels, sprites, y)
 
-    tile.paint_row(edit pixels, y, enlarged(layer, y), reached[y])
+    snow = enlarged(layer, y)
+    proof front_is_untinted(front, tile, sprites, y)
+    prove is_untinted(snow, tile, sprites, y)
+    tile.paint_row(edit pixels, y, snow, reached[y])
   }
 }
 
@@ -199,7 +252,8 @@ simd fn paint_by_depth(
   sprites: ProofOnly<List<Sprite>>,
 ) {
   require pixels.size == tile.depths.size
-  proved require are_reached(reached, tile, sprites)
+  proved require are_reached(reached, tile, sprites) and is_front(front, tile, sprites)
+  proved require is_back(back, points.depths, sprites)
   proved require are_sample_depths(points.depths, tile, 16) and 0.0 <= tolerance < F32.infinity()
   claim tile.is_painted(old pixels, pixels, sprites, 16)
 
@@ -210,22 +264,74 @@ simd fn paint_by_depth(
     for k in 0..16 { covers[r][k] = 1.0 - back[r].light[k] }
   }
 
+  prove every r in 0..4 {
+    every k in 0..16 { identical(covers[r][k], 1.0 - back[r].light[k]) }
+  }
+
   for y in 0..16 {
     invariant tile.is_painted(old pixels, pixels, sprites, y)
 
-    var snow = enlarged(front, y)
+    in_front = enlarged(front, y)
     weights = match_depths(y, tile.row(y), points.depths, tolerance)
+    var snow = copy in_front
+    proof front_is_untinted(front, tile, sprites, y)
     for c in 0..3 {
-      color = weigh(weights, around(y, r => back[r].color[c]))
-      for k in 0..16 {
-        snow.color[c][k] = snow.light[k].mul_add(color[k], snow.color[c][k])
+      invariant every d in 0..3 {
+        every k in 0..16 {
+          if is_hidden(tile, sprites, d, k, y) { snow.color[d][k] == 0.0 }
+        }
       }
+
+      colors = around(y, r => back[r].color[c])
+      prove every k in 0..16 {
+        if is_hidden(tile, sprites, c, k, y) { is_weightless(weights, colors, k) }
+      } by {
+        back_is_untinted(back, points.depths, weights, colors, tile, sprites, c, k, y)
+      }
+
+      snow.color[c] = seen_through(in_front.light, weigh(weights, colors), snow.color[c])
     }
 
+    prove if are_ordinary(sprites) { are_up_to(covers, 1.0) }
     cover = weigh(weights, around(y, r => covers[r]))
-    for k in 0..16 { snow.light[k] *= 1.0 - cover[k] }
+    snow.light = dimmed(in_front.light, cover)
+    prove is_untinted(snow, tile, sprites, y)
     tile.paint_row(edit pixels, y, snow, reached[y])
   }
+}
+
+inline fn seen_through(light: Row, behind: Row, color: Row) -> Row {
+  claim every k in 0..16 {
+    if 0.0 <= light[k] <= 2.0 and behind[k] == 0.0 and color[k] == 0.0 { result[k] == 0.0 }
+  }
+
+  var seen = [F32(0); 16]
+  for k in 0..16 {
+    invariant every j in 0..k {
+      if 0.0 <= light[j] <= 2.0 and behind[j] == 0.0 and color[j] == 0.0 { seen[j] == 0.0 }
+    }
+
+    seen[k] = light[k].mul_add(behind[k], color[k])
+  }
+
+  seen
+}
+
+inline fn dimmed(light: Row, cover: Row) -> Row {
+  claim every k in 0..16 {
+    if 0.0 <= light[k] <= 1.0002 and 0.0 <= cover[k] <= 1300.0 { -1e4 <= result[k] <= 1.001 }
+  }
+
+  var left = [F32(0); 16]
+  for k in 0..16 {
+    invariant every j in 0..k {
+      if 0.0 <= light[j] <= 1.0002 and 0.0 <= cover[j] <= 1300.0 { -1e4 <= left[j] <= 1.001 }
+    }
+
+    left[k] = light[k] * (1.0 - cover[k])
+  }
+
+  left
 }
 
 // A value for each of the four samples around each pixel in a row: its own, the one across, the one
@@ -371,9 +477,17 @@ inline fn normalized(weights: Around) -> Around {
 }
 
 inline fn weigh(weights: Around, values: Around) -> Row {
+  claim every k in 0..16 { is_weighed(result[k], weights, values, k, 4) }
+
   var sum = [F32(0); 16]
   for i in 0..4 {
+    invariant every k in 0..16 { is_weighed(sum[k], weights, values, k, i) }
+
+    spec before = sum
     for k in 0..16 { sum[k] = weights[i][k].mul_add(values[i][k], sum[k]) }
+    prove every k in 0..16 { is_weighed(sum[k], weights, values, k, i + 1) } by {
+      weighing_one_more(before[k], weights, values, k, i)
+    }
   }
 
   sum

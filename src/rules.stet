@@ -31,11 +31,23 @@ pub spec fn reaches(puff: Puff, x: Int, y: Int, surface: F32) -> Bool {
     and across * across + down * down < 1.00002
 }
 
-// A pixel that no snow reaches is unchanged.
+pub spec fn channel(pixel: u32, c: Int) -> u32 {
+  require 0 <= c < 4
+
+  (pixel >> (8 * c)) & 255
+}
+
+// A pixel that no snow reaches is unchanged. Snow that's behind it never tints it: a channel only
+// gets brighter if a puff in front of the pixel has some of that channel. The top byte is kept.
 pub spec fn is_fair(before: u32, after: u32, puffs: [Puff], x: Int, y: Int, surface: F32) -> Bool {
   opaque
 
-  after == before or any puff in puffs { reaches(puff, x, y, surface) }
+  (after == before or any puff in puffs { reaches(puff, x, y, surface) })
+    and channel(after, 3) == channel(before, 3)
+    and every c in 0..3 {
+      channel(after, c) <= channel(before, c)
+        or any puff in puffs { puff.depth < surface and channel(puff.color, c) > 0 }
+    }
 }
 
 pub spec fn Scene.is_drawn_fairly(self, before: [u32], after: [u32]) -> Bool {

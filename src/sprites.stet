@@ -2,6 +2,7 @@
 import masks { Lane64 }
 import ./input { Puff }
 import ./order
+import ./rules { channel }
 
 pub data Sprite { x: F32, y: F32, per_radius: F32, depth: F32, opacity: F32, color: [F32; 3] }
 
@@ -54,7 +55,11 @@ pub spec fn may_become(
 ) -> Bool {
   opaque
 
-  after == before or any_reaches(sprites, x, y, surface)
+  (after == before or any_reaches(sprites, x, y, surface))
+    and channel(after, 3) == channel(before, 3)
+    and every c in 0..3 {
+      channel(after, c) <= channel(before, c) or any_tints(sprites, surface, c)
+    }
 }
 
 // Returns 1 - (distance / radius)^2 for a point at (dx, dy) from a disc's center, which is positive

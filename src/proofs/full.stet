@@ -94,6 +94,7 @@ spec fn is_snow_for(
   y: F32,
   surface: F32,
 ) -> Bool {
-  any_reaches(sprites, x, y, surface)
-    or (snow.light[k] == 1.0 and every c in 0..3 { snow.color[c][k] == 0.0 })
+  (any_reaches(sprites, x, y, surface)
+      or (snow.light[k] == 1.0 and every c in 0..3 { snow.color[c][k] == 0.0 }))
+    and every c in 0..3 { any_tints(sprites, surface, c) or snow.adds_none_of(c, k) }
 }

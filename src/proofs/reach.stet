@@ -157,5 +157,11 @@ proof fn fair_to_the_puffs(
     } by {
       sprite_reaches_as_its_puff(puff, x, row, surface)
     }
+
+    prove every puff in puffs {
+      every c in 0..3 {
+        if sprite_of(puff).color[c] > 0.0 { rules.channel(puff.color, c) > 0 }
+      }
+    }
   }
 }
