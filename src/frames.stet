@@ -41,6 +41,7 @@ pub fn draw(
   band_size = tiles.size * width
   var done = List.filled(band_count * tiles_across, TileWork { resolution: :full, puffs: 0 })
   parallel.each_index(band_count, i => {
+    // The bands above this one are finished, and the rest haven't been touched.
     invariant has_drawn_bands(i, old frame, frame, scene, fade, edge_threshold)
     invariant has_reported_bands(i, done, scene, edge_threshold)
 
@@ -69,7 +70,6 @@ simd fn draw_band(
   claim has_drawn_up_to(done.size, old pixels, pixels, band, cloud, fade, edge_threshold)
 
   for first in 0..done.size by sections.most_tiles {
-    invariant reports_up_to(min(first, done.size), done, band, edge_threshold)
     invariant has_drawn_up_to(first, old pixels, pixels, band, cloud, fade, edge_threshold)
 
     section = Section.of(cloud, band.area(first * tiles.size, sections.most_tiles * tiles.size))
@@ -171,9 +171,6 @@ inline fn draw_column(
         y,
       )
     }
-  } by {
-    prove tile.is_in_frame(x - left, y)
-      and tile.pixel(padded, x - left, y) == pixel_at(pixels, band.width, x, y)
   }
 
   work

@@ -20,8 +20,6 @@ pub simd fn draw(edit pixels: [u32], tile: Tile, hits: Hits, fade: Fade) {
   claim tile.is_painted(old pixels, pixels, hits.lineup.sprites, 16)
 
   for strip in 0..4 {
-    invariant has_drawn(old pixels, pixels, tile, hits, fade, 4 * strip)
-
     layer = snow_on_strip(tile, strip, hits, fade)
     for r in 0..4 {
       invariant has_drawn(old pixels, pixels, tile, hits, fade, 4 * strip + r)

@@ -66,7 +66,6 @@ pub inline fn Hits.any(self, end: Int, test: fn(Sprite) -> Bool) -> Bool {
   for taken in 0..sprites.size {
     // So the passes can't run out before the sprites do.
     invariant rest.index >= taken
-    invariant identical(rest.lineup, @lineup)
 
     if rest.index >= sprites.size { break }
     if test(sprites[rest.index]) { return true }

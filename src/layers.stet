@@ -73,10 +73,7 @@ proof fn moving_apart(fade: Fade, depth: F32, surface: F32, nearer: F32, farther
   require 0.0 <= nearer <= depth, surface <= farther, fade.strength(depth, surface) == 1.0
   claim fade.is_clear(nearer, farther)
 
-  prove surface - depth > 0.0
   prove surface - nearer >= surface - depth
-  prove farther - nearer >= surface - nearer
-  prove (surface - depth) * fade.per_distance >= 1.0
 
   wider_gap(surface - depth, farther - nearer, fade.per_distance)
 }
@@ -147,13 +144,6 @@ pub simd fn blend_clear(
     (sprite, _) => sprite.opacity,
     light => light,
   )
-  prove if can_follow(points, hits.lineup.sprites) {
-    every r in 0..4 {
-      every k in 0..16 {
-        if (old layer)[r].light[k] == 0.0 { layer[r].light[k] == 0.0 }
-      }
-    }
-  }
 
   blend(
     edit layer,
@@ -333,8 +323,6 @@ inline fn alpha_of(shape: F32, opacity: F32) -> F32 {
   }
 
   thickness = at_least(shape, 0.0)
-  prove if shape <= 1.0 { 0.0 <= thickness * thickness <= 1.0 }
-  prove if shape <= 0.0 { thickness * thickness == 0.0 }
   thickness * thickness * opacity
 }
 

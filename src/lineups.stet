@@ -28,10 +28,6 @@ pub fn Lineup.of(take sprites: List<Sprite>) -> Lineup {
 
   var depths = List.filled(sprites.size / 64 + 1, [F32.infinity(); 64]), most_opacity = F32(0)
   for i, sprite in sprites {
-    invariant every j in 0..64 * depths.size {
-      identical(depths[j / 64][j % 64], depth_at(sprites[..i], j))
-    }
-
     depths[i / 64][i % 64] = sprite.depth
     most_opacity = at_least(most_opacity, sprite.opacity)
   }

@@ -81,6 +81,8 @@ inline fn deal(
   for d in 0..digit_count {
     invariant total == piles(order, keys, pass, d).size
     invariant every e in 0..d { starts[e] == piles(order, keys, pass, e).size }
+
+    // The later digits still have their counts.
     invariant every e in d..digit_count { starts[e] == pile(order, keys, pass, e).size }
 
     (starts[d], total) = (total, total + starts[d])

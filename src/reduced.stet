@@ -53,7 +53,6 @@ pub simd fn draw(edit pixels: [u32], tile: Tile, hits: Hits, fade: Fade) {
 
   reached = if is_covered { [u16.max_value(); 16] } else { reached_pixels(tile, hits) }
   blend_clear(edit front, points, edit rest, clear_end, proof_only(fade))
-  prove is_front(front, tile, all)
   if rest.is_empty() or is_whited_out(front) {
     paint_smoothly(edit pixels, tile, front, reached, proof_only(all))
   } else {
@@ -69,9 +68,7 @@ pub simd fn draw(edit pixels: [u32], tile: Tile, hits: Hits, fade: Fade) {
 inline fn sample_points(tile: Tile) -> Points {
   claim result.are_in_frame() and identical(result.depths, [[tile.near; 16]; 4])
 
-  proof centers_are_in_order(0, tile.left)
-  proof centers_are_in_order(0, tile.top)
-  prove every i in 0..8 { 0.0 <= sample_offsets[i] <= 15.0 } by { cases i }
+  prove every i in 0..8 { 0.0 <= sample_offsets[i] <= 15.0 }
   prove every i in 0..8 {
     0.0 <= tile.area.left + sample_offsets[i] <= 5e6
       and 0.0 <= tile.area.top + sample_offsets[i] <= 5e6
@@ -94,8 +91,6 @@ inline fn sample_depths(tile: Tile) -> [Row; 4] {
 
   var depths = [[F32(0); 16]; 4]
   for r in 0..4 {
-    invariant are_sample_depths(depths, tile, 4 * r)
-
     rows = [tile.row(4 * r), tile.row(4 * r + 1), tile.row(4 * r + 2), tile.row(4 * r + 3)]
     var upper = [F32(0); 16], lower = [F32(0); 16]
     for k in 0..16 {
@@ -306,13 +301,7 @@ inline fn seen_through(light: Row, behind: Row, color: Row) -> Row {
   }
 
   var seen = [F32(0); 16]
-  for k in 0..16 {
-    invariant every j in 0..k {
-      if 0.0 <= light[j] <= 2.0 and behind[j] == 0.0 and color[j] == 0.0 { seen[j] == 0.0 }
-    }
-
-    seen[k] = light[k].mul_add(behind[k], color[k])
-  }
+  for k in 0..16 { seen[k] = light[k].mul_add(behind[k], color[k]) }
 
   seen
 }
@@ -323,13 +312,7 @@ inline fn dimmed(light: Row, cover: Row) -> Row {
   }
 
   var left = [F32(0); 16]
-  for k in 0..16 {
-    invariant every j in 0..k {
-      if 0.0 <= light[j] <= 1.0002 and 0.0 <= cover[j] <= 1300.0 { -1e4 <= left[j] <= 1.001 }
-    }
-
-    left[k] = light[k] * (1.0 - cover[k])
-  }
+  for k in 0..16 { left[k] = light[k] * (1.0 - cover[k]) }
 
   left
 }
@@ -418,10 +401,6 @@ inline fn best_matches(pixels: Row, samples: Around) -> Row {
 
   var best = copy samples[0]
   for i in 1..4 {
-    invariant every k in 0..16 {
-      samples[0][k] <= best[k] <= pixels[k] and any j in 0..4 { best[k] == samples[j][k] }
-    }
-
     for k in 0..16 {
       best[k] = if samples[i][k] <= pixels[k] { at_least(best[k], samples[i][k]) } else { best[k] }
     }
@@ -515,8 +494,6 @@ simd fn reached_pixels(tile: Tile, hits: Hits) -> Reached {
   xs = tile.xs()
   var reached = [u16(0); 16]
   for top in 0..16 by 4 {
-    invariant every y in 0..16 { is_row_reached(reached[y], tile, all, y) }
-
     var ys = [xs; 4], depths = [xs; 4], strip = [u16(0); 4]
     for r in 0..4 {
       (ys[r], depths[r]) = ([center(tile.top + top + r); 16], tile.row(top + r))
@@ -533,8 +510,6 @@ simd fn reached_pixels(tile: Tile, hits: Hits) -> Reached {
       invariant every r in 0..4 { is_row_reached(strip[r], tile, all, top + r) }
 
       for r in 0..4 {
-        invariant every q in 0..4 { is_row_reached(strip[q], tile, all, top + q) }
-
         row = masks.bitmask_x16(
           k => (inside(sprite.x - xs[k], sprite.y - ys[r][k], sprite.per_radius) > rim)
             & (sprite.depth < depths[r][k])

@@ -181,7 +181,6 @@ pub simd fn Cloud.touching(self, area: Area) -> List<Sprite> {
 
   var words = List.filled(@blocks.size, u64(0)), count = 0
   for i, block in @blocks {
-    invariant 0 <= count <= min(64 * i, @size)
     invariant every j in 0..i {
       every k in 0..64 {
         if has_bit(words[j], k) { 64 * j + k < @size }

@@ -175,8 +175,6 @@ proof fn widening_keeps_order(a: F32, b: F32) {
   claim 0.0 <= F64(a) <= F64(b)
 
   prove if b.is_finite() { F64(a) <= F64(b) }
-  prove if b == F32.infinity() { F64(b) == F64.infinity() }
-  prove not F64(a).is_nan()
 }
 
 proof fn range_is_widest(near: F32, far: F32, a: F32, b: F32, threshold: F32) {

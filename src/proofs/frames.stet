@@ -335,10 +335,7 @@ proof fn one_more_band(
   } by {
     (was, now) = (pixel_at(before, width, x, y), pixel_at(after, width, x, y))
     band_has_same_edges(scene.depths, scene.height, band, x - x % 16, edge_threshold else 0.0)
-    prove y - y % 16 == top and y % 16 == y - top
-    prove identical(depth_at(band.depths, width, x, y - top), depth_at(scene.depths, width, x, y))
     prove is_drawn_in_band(was, now, band, cloud, fade, edge_threshold, x, y - top)
-    prove full_in_frame(was, scene, fade, x, y) == full_in_band(was, band, cloud, fade, x, y - top)
   }
 }
 
@@ -394,11 +391,5 @@ proof fn one_more_report(
     )
   } by {
     band_has_same_edges(scene.depths, scene.height, band, 16 * column, edge_threshold else 0.0)
-  }
-
-  prove every row in 0..i {
-    every column in 0..across {
-      resolution_at(after, across, column, row) == resolution_at(before, across, column, row)
-    }
   }
 }

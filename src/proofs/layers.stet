@@ -89,7 +89,6 @@ proof fn shape_is_bounded(sprite: Sprite, x: F32, y: F32) {
   claim sprite.shape_at(x, y) <= 1.0
 
   (across, down) = ((sprite.x - x) * sprite.per_radius, (sprite.y - y) * sprite.per_radius)
-  prove -3e18 <= across <= 3e18 and -3e18 <= down <= 3e18
   prove -1e37 <= (-across).mul_add(across, 1.0) <= 1.0
 }
 
@@ -127,8 +126,6 @@ proof fn catching_light(alpha: F32, light: F32) {
   require 0.0 <= alpha <= 1.0, 0.0 <= light <= 1.0
   claim 0.0 <= alpha * light <= 1.0 and 0.0 <= light - alpha * light <= 1.0
   claim if alpha == 0.0 or light == 0.0 { alpha * light == 0.0 and light - alpha * light == light }
-
-  prove alpha * light <= light
 }
 
 proof fn adding_color(caught: F32, tint: F32, color: F32) {

@@ -107,8 +107,6 @@ proof fn next_digit_decides(keys: [u32], i: Int, j: Int, pass: Pass) {
       or (digit_of(keys, i, pass) == digit_of(keys, j, pass)
         and low_digits(keys, i, pass) <= low_digits(keys, j, pass)) {
     low_digits(keys, i, pass + 1) <= low_digits(keys, j, pass + 1)
-  } by {
-    cases pass
   }
 }
 

@@ -44,7 +44,6 @@ proof fn covering(sprite: Sprite, tile: Tile, k: Lane16, y: Lane16) {
   require sprite.is_ordinary(), covers(sprite, tile), tile.is_in_frame(k, y)
   claim sprite.shape_at(center(tile.left + k), center(tile.top + y)) > 0.0
 
-  centers_are_in_order(tile.left, tile.left + k)
   centers_are_in_order(tile.top, tile.top + y)
   (area, scale) = (tile.area, sprite.per_radius)
   between_the_ends(sprite.x, area.left, center(tile.left + k), area.right, scale)
@@ -66,7 +65,6 @@ proof fn between_the_ends(middle: F32, low: F32, point: F32, high: F32, scale: F
 
   prove middle - high <= middle - point <= middle - low
   prove -most <= middle - point <= most <= 1.1e9
-  prove (-most) * scale <= (middle - point) * scale <= most * scale
   prove (-most) * scale == -(most * scale)
 }
 
@@ -74,11 +72,4 @@ proof fn nearer_is_inside(across: F32, down: F32, most_across: F32, most_down: F
   require -most_across <= across <= most_across <= 3e18, -most_down <= down <= most_down <= 3e18
   require (-most_down).mul_add(most_down, (-most_across).mul_add(most_across, 1.0)) > rim
   claim (-down).mul_add(down, (-across).mul_add(across, 1.0)) > 0.0
-
-  first = (-most_across).mul_add(most_across, 1.0)
-  prove -1e37 <= first <= 1.0
-  prove first > 0.0
-  prove 0.0 <= most_across <= 1.001
-  prove 0.0 <= most_down <= 1.001
-  prove (-across).mul_add(across, 1.0) >= first - 1e-6
 }

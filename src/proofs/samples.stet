@@ -25,13 +25,7 @@ spec fn are_sample_depths(depths: [Row; 4], tile: Tile, rows: Int) -> Bool {
 }
 
 proof fn other_share_is_in_range(k: Lane16) {
-  claim if k == 0 or k == 15 {
-    other_shares[k] == 0.0
-  } else {
-    0.066 <= other_shares[k] <= 0.5
-  } by {
-    cases k
-  }
+  claim if k == 0 or k == 15 { other_shares[k] == 0.0 } else { 0.066 <= other_shares[k] <= 0.5 }
 }
 
 proof fn share_is_in_range(i: Int, k: Lane16, y: Lane16) {
@@ -210,9 +204,7 @@ spec fn is_weighed(sum: F32, weights: Around, values: Around, k: Lane16, count: 
 
 proof fn weighing_one_more(sum: F32, weights: Around, values: Around, k: Lane16, i: Int) {
   require 0 <= i < 4, is_weighed(sum, weights, values, k, i)
-  claim is_weighed(weights[i][k].mul_add(values[i][k], sum), weights, values, k, i + 1) by {
-    cases i
-  }
+  claim is_weighed(weights[i][k].mul_add(values[i][k], sum), weights, values, k, i + 1)
 }
 
 proof fn mixing_two(own: F32, other: F32, k: Lane16) {
