@@ -37,12 +37,19 @@ pub fn draw(
   options: Options = Options {},
 ) -> Work fails Problem {
   claim never panics
+
+  // Only bad input is refused, and then nothing is drawn.
   claim succeeds == input.is_acceptable(frame.size, depths, width, height, puffs, options)
   claim if fails { frame == old frame }
+
+  // A tile gets the full resolution just when its depths span more than the threshold. proved.stet
+  // says that it then matches `draw_full`.
   claim if succeeds {
     rules.reports_edges(result, depths, width, height, options.edge_threshold)
   }
 
+  // A pixel that no snow reaches is unchanged, and none gains a channel that only hidden snow has.
+  // That the snow in view does get drawn is only tested.
   claim if succeeds and rules.are_ordinary(puffs) {
     Scene { depths, width, height, puffs }.is_drawn_fairly(old frame, frame)
   }

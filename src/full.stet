@@ -4,7 +4,7 @@ part proofs/full
 import masks { Lane16 }
 import ./hits { Hits }
 import ./layers {
-  Fade, Layer, Points, Row, Snow, blend_clear, blend_fading, blends_fairly, can_follow,
+  Fade, Layer, Points, Row, Snow, blend_clear, blend_fading, blends_fairly, cannot_overflow,
   starts_fairly, is_fair, is_whited_out, least, no_snow, painted,
 }
 import ./sprites { Sprite, any_reaches, any_tints, are_ordinary, at_most }
@@ -38,26 +38,6 @@ pub spec fn drawn(pixel: u32, tile: Tile, hits: Hits, fade: Fade, k: Lane16, y: 
   }
 
   painted(pixel, snow_on_strip(tile, y / 4, hits, fade)[y % 4], k)
-}
-
-pub spec fn has_drawn(
-  before: [u32],
-  after: [u32],
-  tile: Tile,
-  hits: Hits,
-  fade: Fade,
-  rows: Int,
-) -> Bool {
-  tile.keeps_the_rest(before, after) and every y in 0..16 {
-    every k in 0..16 {
-      tile.pixel(after, k, y)
-        == if y < rows {
-          drawn(tile.pixel(before, k, y), tile, hits, fade, k, y)
-        } else {
-          tile.pixel(before, k, y)
-        }
-    }
-  }
 }
 
 // A strip is four rows of a tile.

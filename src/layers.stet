@@ -68,21 +68,6 @@ pub spec fn Fade.is_clear(self, depth: F32, surface: F32) -> Bool {
   depth < surface and @strength(depth, surface) == 1.0
 }
 
-// Rounding can't make snow fade as it moves away from a surface, or as the surface moves back.
-proof fn moving_apart(fade: Fade, depth: F32, surface: F32, nearer: F32, farther: F32) {
-  require 0.0 <= nearer <= depth, surface <= farther, fade.strength(depth, surface) == 1.0
-  claim fade.is_clear(nearer, farther)
-
-  prove surface - nearer >= surface - depth
-
-  wider_gap(surface - depth, farther - nearer, fade.per_distance)
-}
-
-proof fn wider_gap(gap: F32, wider: F32, scale: F32) {
-  require gap <= wider, scale >= 0.0, gap * scale >= 1.0
-  claim wider * scale >= 1.0
-}
-
 // Returns the end of the hits that show in full against any surface at `near` or beyond.
 pub inline fn Fade.clear_end(self, hits: Hits, near: F32) -> Int {
   claim 0 <= result <= hits.lineup.sprites.size
@@ -209,9 +194,9 @@ inline fn blend(
 ) {
   require end <= hits.lineup.sprites.size
   spec all = (old hits).lineup.sprites
-  spec is_covered = can_follow(points, all)
+  spec is_ordinary = cannot_overflow(points, all)
   proved require starts_fairly(target, points, all)
-  proved require if is_covered {
+  proved require if is_ordinary {
     every i in hits.index..end {
       every r in 0..4 {
         every k in 0..16 {
@@ -238,7 +223,7 @@ inline fn blend(
   for done in 0..sprites.size by batch_size {
     invariant identical(rest.lineup, hits.lineup) and hits.index <= last < end
     invariant blends_fairly(target, layer, points, all)
-    invariant if is_covered { are_shapes_of(sprites[last], shapes, points) }
+    invariant if is_ordinary { are_shapes_of(sprites[last], shapes, points) }
     invariant if done == 0 {
       identical(layer, target) and rest.index == hits.index
     } else {
@@ -249,7 +234,7 @@ inline fn blend(
     for taken in 0..batch_size {
       invariant identical(rest.lineup, hits.lineup) and hits.index <= last < end
       invariant blends_fairly(target, layer, points, all)
-      invariant if is_covered { are_shapes_of(sprites[last], shapes, points) }
+      invariant if is_ordinary { are_shapes_of(sprites[last], shapes, points) }
       invariant if done + taken == 0 { rest.index == hits.index } else { rest.index > hits.index }
 
       if rest.index >= sprites.size { break }
@@ -262,14 +247,14 @@ inline fn blend(
         }
       }
 
-      prove if is_covered { are_shapes_of(next, shapes, points) } by {
+      prove if is_ordinary { are_shapes_of(next, shapes, points) } by {
         shapes_are_bounded(next, shapes, points)
       }
 
-      prove if is_covered { are_alphas_for(layer, sprite, alphas, points) }
+      prove if is_ordinary { are_alphas_for(layer, sprite, alphas, points) }
       spec before = layer
       absorb(edit layer, sprite, alphas, settle)
-      prove if is_covered { blends_fairly(before, layer, points, all) } by {
+      prove if is_ordinary { blends_fairly(before, layer, points, all) } by {
         absorbing_is_fair(before, layer, all, last, alphas, points)
       }
 
@@ -280,10 +265,10 @@ inline fn blend(
 
   sprite = sprites[last]
   alphas = alphas_of(sprite, shapes, points, opacity_against)
-  prove if is_covered { are_alphas_for(layer, sprite, alphas, points) }
+  prove if is_ordinary { are_alphas_for(layer, sprite, alphas, points) }
   spec before = layer
   absorb(edit layer, sprite, alphas, settle)
-  prove if is_covered { blends_fairly(before, layer, points, all) } by {
+  prove if is_ordinary { blends_fairly(before, layer, points, all) } by {
     absorbing_is_fair(before, layer, all, last, alphas, points)
   }
 

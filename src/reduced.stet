@@ -295,6 +295,7 @@ simd fn paint_by_depth(
   }
 }
 
+// Adds the color from behind some snow, as much as its light lets through.
 inline fn seen_through(light: Row, behind: Row, color: Row) -> Row {
   claim every k in 0..16 {
     if 0.0 <= light[k] <= 2.0 and behind[k] == 0.0 and color[k] == 0.0 { result[k] == 0.0 }
@@ -302,7 +303,6 @@ inline fn seen_through(light: Row, behind: Row, color: Row) -> Row {
 
   var seen = [F32(0); 16]
   for k in 0..16 { seen[k] = light[k].mul_add(behind[k], color[k]) }
-
   seen
 }
 
@@ -313,7 +313,6 @@ inline fn dimmed(light: Row, cover: Row) -> Row {
 
   var left = [F32(0); 16]
   for k in 0..16 { left[k] = light[k] * (1.0 - cover[k]) }
-
   left
 }
 

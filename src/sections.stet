@@ -1,5 +1,7 @@
 // Finds the sprites that touch each tile. A band is searched once, for the span of tiles that each
 // sprite touches. After that, one vector tests 64 sprites against a tile, and none is copied again.
+part proofs/sections
+
 import masks
 import ./hits { Group, are_groups }
 import ./lineups { Lineup }
@@ -72,6 +74,7 @@ pub fn Section.new_groups(self) -> List<Group> {
   List.filled(@room(), hits.last_group)
 }
 
+// How many groups `find` may need.
 pub fn Section.room(self) -> Int { @spans.size + 1 }
 
 // How many sprites were found, and how many groups they take up, counting `last_group`.
@@ -105,37 +108,4 @@ pub simd fn Section.find(self, tile: u8, depth: F32, edit groups: [Group]) -> Fo
 
   groups[used] = hits.last_group
   Found { sprites: count, groups: used + 1 }
-}
-
-// What `find` lists, whatever was in the scratch space.
-pub spec fn Section.groups_for(self, tile: u8, depth: F32) -> [Group] {
-  opaque
-
-  claim result.size <= @room() and are_groups(result)
-
-  end = @lineup.count(it => it < depth)
-  bits = if end % 64 == 0 {
-    0
-  } else {
-    @spans[end / 64].holding(tile) & ((u64(1) << (end % 64)) - 1)
-  }
-
-  @whole_groups(tile, end / 64) + group_if_any(end - end % 64, bits) + [hits.last_group]
-}
-
-spec fn Section.whole_groups(self, tile: u8, count: Int) -> [Group] {
-  require 0 <= count <= @spans.size
-  claim result.size <= count and are_below(result, 64 * count)
-
-  if count == 0 { return [] }
-  @whole_groups(tile, count - 1) + group_if_any(64 * (count - 1), @spans[count - 1].holding(tile))
-}
-
-spec fn group_if_any(first: Size, bits: u64) -> [Group] {
-  if bits == 0 { [] } else { [Group { first, bits }] }
-}
-
-spec fn are_below(groups: [Group], end: Int) -> Bool {
-  (every group in groups { group.bits != 0 and group.first + 64 <= end })
-    and (every i in 1..groups.size { groups[i - 1].first + 64 <= groups[i].first })
 }

@@ -1,66 +1,12 @@
 // Puffs in the form that the inner loops use, and the search for those that touch an area.
+part proofs/sprites
+
 import masks { Lane64 }
 import ./input { Puff }
 import ./order
 import ./rules { channel }
 
 pub data Sprite { x: F32, y: F32, per_radius: F32, depth: F32, opacity: F32, color: [F32; 3] }
-
-// What the rest of the drawing relies on, of the sprites that it's given.
-pub spec fn are_in_order(sprites: [Sprite]) -> Bool {
-  (every sprite in sprites { 0.0 <= sprite.depth < F32.infinity() })
-    and every b in 0..sprites.size {
-      every a in 0..b { sprites[a].depth <= sprites[b].depth }
-    }
-}
-
-// With these limits, no step of blending can overflow. The prover can't follow an infinity through
-// mul_add, so what's proved about colors is only for such sprites.
-pub spec fn are_ordinary(sprites: [Sprite]) -> Bool {
-  every sprite in sprites { sprite.is_ordinary() }
-}
-
-pub spec fn Sprite.is_ordinary(self) -> Bool {
-  -1e9 <= @x <= 1e9
-    and -1e9 <= @y <= 1e9
-    and 0.0 <= @per_radius <= 2e9
-    and 0.0 <= @opacity <= 1.0
-    and every c in 0..3 { 0.0 <= @color[c] <= 255.0 }
-}
-
-pub spec fn Sprite.shape_at(self, x: F32, y: F32) -> F32 { inside(@x - x, @y - y, @per_radius) }
-
-// Whether some sprite is over a point, and in front of the surface there.
-pub spec fn any_reaches(sprites: [Sprite], x: F32, y: F32, surface: F32) -> Bool {
-  opaque
-
-  any sprite in sprites { sprite.depth < surface and sprite.shape_at(x, y) > 0.0 }
-}
-
-// Whether some sprite in front of a surface has any of channel c.
-pub spec fn any_tints(sprites: [Sprite], surface: F32, c: Int) -> Bool {
-  opaque
-
-  0 <= c < 3 and any sprite in sprites { sprite.depth < surface and sprite.color[c] > 0.0 }
-}
-
-// What the sprites may make of a pixel at (x, y).
-pub spec fn may_become(
-  before: u32,
-  after: u32,
-  sprites: [Sprite],
-  x: F32,
-  y: F32,
-  surface: F32,
-) -> Bool {
-  opaque
-
-  (after == before or any_reaches(sprites, x, y, surface))
-    and channel(after, 3) == channel(before, 3)
-    and every c in 0..3 {
-      channel(after, c) <= channel(before, c) or any_tints(sprites, surface, c)
-    }
-}
 
 // Returns 1 - (distance / radius)^2 for a point at (dx, dy) from a disc's center, which is positive
 // only inside the disc. Searching and blending both use it, so that they round alike.
@@ -134,24 +80,6 @@ inline fn Block.sprite(self, k: Lane64) -> Sprite {
   }
 }
 
-pub spec fn sprite_of(puff: Puff) -> Sprite {
-  Sprite {
-    x: puff.x,
-    y: puff.y,
-    per_radius: at_most(1.0 / puff.radius, F32.max_value()),
-    depth: puff.depth,
-    opacity: puff.opacity,
-    color: [F32(puff.color & 255), F32((puff.color >> 8) & 255), F32((puff.color >> 16) & 255)],
-  }
-}
-
-// Whether a sprite stands for one of the puffs that can be seen.
-pub spec fn Sprite.is_among(self, puffs: [Puff]) -> Bool {
-  any puff in puffs {
-    puff.radius > 0.0 and puff.opacity > 0.0 and identical(self, sprite_of(puff))
-  }
-}
-
 // Puffs in order from the nearest to the farthest. `sprites` is what the blocks hold.
 pub type Cloud {
   size: Size,
@@ -214,13 +142,6 @@ pub simd fn Cloud.touching(self, area: Area) -> List<Sprite> {
   }
 
   found
-}
-
-// Whether these are some of the cloud's sprites, in order, and none is beyond those from `next` on.
-spec fn Cloud.are_before(self, found: [Sprite], next: Int) -> Bool {
-  found.size <= next and are_in_order(found) and every sprite in found {
-    sprite.is_among(@puffs) and every i in max(next, 0)..@size { sprite.depth <= @sprites[i].depth }
-  }
 }
 
 // Returns a bit for each disc, which is set if the area's closest point is inside it.

@@ -9,7 +9,7 @@ spec fn is_split_fairly(
   points: Points,
   sprites: [Sprite],
 ) -> Bool {
-  if can_follow(points, sprites) {
+  if cannot_overflow(points, sprites) {
     is_fair(layer, points, sprites) and every r in 0..4 {
       every k in 0..16 {
         (first, light) = (start[r].light[k], layer[r].light[k])
@@ -58,7 +58,7 @@ proof fn setting_aside_is_fair(
   require has_set_aside(before, aside_before, after, aside, points, depth)
   claim is_split_fairly(start, after, aside, points, sprites)
 
-  prove if can_follow(points, sprites) {
+  prove if cannot_overflow(points, sprites) {
     every r in 0..4 {
       every k in 0..16 {
         (light, was) = (before[r].light[k], aside_before[r][k])
@@ -97,4 +97,24 @@ spec fn is_snow_for(
   (any_reaches(sprites, x, y, surface)
       or (snow.light[k] == 1.0 and every c in 0..3 { snow.color[c][k] == 0.0 }))
     and every c in 0..3 { any_tints(sprites, surface, c) or snow.adds_none_of(c, k) }
+}
+
+pub spec fn has_drawn(
+  before: [u32],
+  after: [u32],
+  tile: Tile,
+  hits: Hits,
+  fade: Fade,
+  rows: Int,
+) -> Bool {
+  tile.keeps_the_rest(before, after) and every y in 0..16 {
+    every k in 0..16 {
+      tile.pixel(after, k, y)
+        == if y < rows {
+          drawn(tile.pixel(before, k, y), tile, hits, fade, k, y)
+        } else {
+          tile.pixel(before, k, y)
+        }
+    }
+  }
 }

@@ -48,16 +48,17 @@ pub spec fn keeps_light(before: Layer, after: Layer, points: Points, sprites: [S
   }
 }
 
-pub spec fn can_follow(points: Points, sprites: [Sprite]) -> Bool {
+// The condition of every claim about blending.
+pub spec fn cannot_overflow(points: Points, sprites: [Sprite]) -> Bool {
   are_ordinary(sprites) and points.are_in_frame()
 }
 
 pub spec fn starts_fairly(layer: Layer, points: Points, sprites: [Sprite]) -> Bool {
-  if can_follow(points, sprites) { is_fair(layer, points, sprites) }
+  if cannot_overflow(points, sprites) { is_fair(layer, points, sprites) }
 }
 
 pub spec fn blends_fairly(before: Layer, after: Layer, points: Points, sprites: [Sprite]) -> Bool {
-  if can_follow(points, sprites) {
+  if cannot_overflow(points, sprites) {
     is_fair(after, points, sprites) and keeps_light(before, after, points, sprites)
   }
 }
@@ -142,7 +143,7 @@ proof fn absorbing_is_fair(
   alphas: [Row; 4],
   points: Points,
 ) {
-  require 0 <= i < sprites.size, can_follow(points, sprites), is_fair(before, points, sprites)
+  require 0 <= i < sprites.size, cannot_overflow(points, sprites), is_fair(before, points, sprites)
   require are_alphas_for(before, sprites[i], alphas, points),
     has_absorbed(before, after, sprites[i], alphas)
   claim is_fair(after, points, sprites) and keeps_light(before, after, points, sprites)
@@ -176,4 +177,19 @@ proof fn absorbing_is_fair(
   } by {
     adding_color(alphas[r][k] * before[r].light[k], sprite.color[c], before[r].color[c][k])
   }
+}
+
+// Rounding can't make snow fade as it moves away from a surface, or as the surface moves back.
+proof fn moving_apart(fade: Fade, depth: F32, surface: F32, nearer: F32, farther: F32) {
+  require 0.0 <= nearer <= depth, surface <= farther, fade.strength(depth, surface) == 1.0
+  claim fade.is_clear(nearer, farther)
+
+  prove surface - nearer >= surface - depth
+
+  wider_gap(surface - depth, farther - nearer, fade.per_distance)
+}
+
+proof fn wider_gap(gap: F32, wider: F32, scale: F32) {
+  require gap <= wider, scale >= 0.0, gap * scale >= 1.0
+  claim wider * scale >= 1.0
 }

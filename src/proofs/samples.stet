@@ -1,4 +1,8 @@
 // Why enlarging doesn't tint a pixel with snow that's behind it.
+//
+// A sample that's hidden from a pixel has a weight of 0, and that only cancels it if the other
+// factor is finite. So the ranges here are loose. The best match has a share of at least 0.004,
+// just under 1/15 squared, which keeps each weight under 300 and four of them under 1300.
 part of reduced
 
 // Where pixel (k, y) finds sample i of the four around it.

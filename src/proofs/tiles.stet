@@ -1,0 +1,102 @@
+// The terms in which a tile's pixels and depths are described, and lemmas about them.
+part of tiles
+
+pub spec fn Tile.pixel(self, pixels: [u32], k: Int, y: Int) -> u32 {
+  pixel_at(pixels, @stride, @start + k, y)
+}
+
+pub spec fn Tile.depth(self, k: Int, y: Int) -> F32 { depth_at(@depths, @stride, @start + k, y) }
+
+pub spec fn Tile.is_in_frame(self, k: Lane16, y: Lane16) -> Bool {
+  center(@left + k) <= @area.right and center(@top + y) <= @area.bottom
+}
+
+pub spec fn Tile.may_become(
+  self,
+  before: u32,
+  after: u32,
+  sprites: [Sprite],
+  k: Lane16,
+  y: Lane16,
+) -> Bool {
+  may_become(before, after, sprites, center(@left + k), center(@top + y), @depth(k, y))
+}
+
+// The first `rows` rows have been painted as the sprites allow, and nothing else has changed.
+pub spec fn Tile.is_painted(
+  self,
+  before: [u32],
+  after: [u32],
+  sprites: [Sprite],
+  rows: Int,
+) -> Bool {
+  @keeps_the_rest(before, after) and every y in 0..16 {
+    every k in 0..16 {
+      (was, now) = (@pixel(before, k, y), @pixel(after, k, y))
+      if y >= rows {
+        now == was
+      } else {
+        if are_ordinary(sprites) and @is_in_frame(k, y) { @may_become(was, now, sprites, k, y) }
+      }
+    }
+  }
+}
+
+// The pixels on either side of the tile are as they were.
+pub spec fn Tile.keeps_the_rest(self, before: [u32], after: [u32]) -> Bool {
+  every y in 0..16 {
+    every x in 0..@stride {
+      @start <= x < @start + 16 or pixel_at(after, @stride, x, y) == pixel_at(before, @stride, x, y)
+    }
+  }
+}
+
+pub spec fn Band.has_stored(
+  self,
+  before: [u32],
+  after: [u32],
+  left: Int,
+  items: [u32],
+  rows: Int,
+) -> Bool {
+  every y in 0..@height {
+    every x in 0..@width {
+      pixel_at(after, @width, x, y)
+        == if y < rows and left <= x < left + 16 {
+          pixel_at(items, 16, x - left, y)
+        } else {
+          pixel_at(before, @width, x, y)
+        }
+    }
+  }
+}
+
+pub proof fn centers_are_in_order(a: Int, b: Int) {
+  require 0 <= a <= b <= (1 << 22) + 16
+  claim 0.0 <= center(a) <= center(b) <= 4.5e6
+}
+
+pub proof fn Band.has_in_area(self, left: Side) {
+  claim every x in left..min(left + size, @width) { center(x) <= @area(left, size).right }
+  claim every y in 0..@height { center(@top + y) <= @area(left, size).bottom }
+}
+
+proof fn widening_keeps_order(a: F32, b: F32) {
+  require 0.0 <= a <= b
+  claim 0.0 <= F64(a) <= F64(b)
+
+  prove if b.is_finite() { F64(a) <= F64(b) }
+}
+
+proof fn range_is_widest(near: F32, far: F32, a: F32, b: F32, threshold: F32) {
+  require 0.0 <= near <= a <= far,
+    near <= b <= far,
+    0.0 <= threshold,
+    F64(b) - F64(a) > F64(threshold)
+  claim F64(far) - F64(near) > F64(threshold)
+
+  widening_keeps_order(near, a)
+  widening_keeps_order(b, far)
+  widening_keeps_order(threshold, threshold)
+  prove F64(far) - F64(a) > F64(threshold)
+}
