@@ -3,6 +3,7 @@ import sim
 import thicksnow { Options, Puff }
 import ./exact { expect_plain_answers }
 import ./model
+import ./rules { expect_no_tint }
 import ./scenes { Scene, wall }
 
 fn any_size() -> F32 {
@@ -32,6 +33,7 @@ test "the rules hold for any numbers that are accepted" (count: u8) {
   scene.options = Options { fade_distance: any_size(), edge_threshold: any_depth() }
   trace((scene.puffs, scene.options))
   expect_plain_answers(scene)
+  expect_no_tint(scene, scene.depths[Sim.below(90)])
   frame = scene.drawn()
   full = scene.drawn_full()
   expect model.worst_error(scene, full) <= 0.76

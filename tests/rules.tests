@@ -5,7 +5,7 @@ import ./scenes { Scene, any_scene, crowded_scene, wall }
 
 const fog = Puff { x: 8.0, y: 8.0, radius: 500.0, depth: 10.0, opacity: 0.9 }
 
-fn expect_no_tint(scene: Scene, limit: F32) {
+pub fn expect_no_tint(scene: Scene, limit: F32) {
   without = Scene { ..scene, puffs: scene.puffs.filter(puff => puff.depth < limit) }
   expect_same_up_to(limit, scene.depths, scene.drawn(), without.drawn())
   expect_same_up_to(limit, scene.depths, scene.drawn_full(), without.drawn_full())
