@@ -16,7 +16,8 @@
 4. Snow that's in view isn't lost: away from sharp edges, the cheap frame looks like the full one.
    The exception is a flake under about 4 pixels in radius, which may look rough or be missed.
 5. The work that's reported as saved was saved.
-6. A call that's refused leaves the frame as it was.
+6. A call is only refused for bad input, and then leaves the frame as it was.
+7. No call panics or hangs on input that it accepts.
 
 ## Other rules
 - A pixel's center is at (x + 0.5, y + 0.5). At a distance d from its center, a puff's opacity is

@@ -63,20 +63,42 @@ keeps the processor's multipliers busy, so only fewer or smaller puffs will make
 bench/unusual.stet times tiny and odd input.
 
 ## What's proved and what's tested
-Proved:
-- A call that's refused leaves the frame as it was. Which calls are refused is only tested.
-- A puff's fade is 0 against a surface that it's at or behind. Blending and enlarging are only tested.
-- `blends()` is between a quarter of `full_blends()` and all of it. The counts for each tile are only tested.
+The promises are claims in thicksnow.stet and proved.stet, and their terms are defined in
+src/rules.stet. The lemmas are in src/proofs/.
 
-Tested, on generated scenes and on the demo's at full size:
-- Snow behind a solid object never tints it, whatever the threshold.
-- A tile whose depth range exceeds the threshold matches `draw_full` exactly.
-- A pixel that no snow reaches is unchanged.
-- `draw` stays close to the full-resolution frame.
+Proved of `draw` and `draw_full`, for all input:
+- A call never panics or hangs, unless memory runs out.
+- A call is refused exactly when a size, an option, a puff or a depth is bad. It then leaves the frame
+  as it was.
+- `draw` reports a tile at full resolution exactly when its depths span more than the threshold, and
+  that tile's pixels then match `draw_full`'s exactly.
+- The puffs that skip the fade are clear of every surface that they're blended against, and no pixel
+  is enlarged from a sample that's farther than itself.
 
-The frame and the report are tested to match a plain version (tests/plain.stet) bit for bit: both
-calls on generated scenes, and `draw` at full size too. On small scenes, `draw_full` is also tested to
-be within one level of a model in F64 (tests/model.tests), and the report is tested against that.
+Proved too, if each puff's x and y are within ±1,000,000,000 and no radius is between 0 and
+0.000000001. Beyond that, blending can overflow to infinity, and these are only tested:
+- A pixel that no snow reaches is unchanged, and so is one that has all its snow behind it. The proof
+  allows a rim to be out by a hundred-thousandth of its radius.
+- Snow behind a pixel can't give it a color that the snow in front lacks: a channel only gets
+  brighter if a puff in front of the pixel has some of that channel.
+- A pixel's top byte is kept.
 
-Indexes and sums that the compiler can't show to be safe are checked at run time. A width or height
-outside 0 to 4,194,304 panics.
+Of the report, it's proved that `blends()` is between a quarter of `full_blends()` and all of it.
+
+Those proofs say where snow can't go, and code that drew no snow would pass them. These are only
+tested:
+- **Taking away the snow behind a pixel leaves it exactly the same.** That's more than is proved, as
+  when white snow is both in front and behind. It covers the shortcut that leaves out the whiteout
+  cutoff. The scenes have up to 500 puffs with the hidden ones the most opaque, extreme numbers, or
+  the demo's at full size.
+- **Snow in view is drawn, and looks right.** On small scenes, `draw_full` is within one level of a
+  model in F64 (tests/model.tests). `draw` is compared with that model for single puffs, for fog among
+  boxes and cables, and for puffs among rolling ground, where it's within 6 levels, and 1 on average.
+  At full size, it's compared with `draw_full`.
+- **Each tile's count of puffs,** and that a tile that's reported as reduced was drawn that way.
+- **The frame and the report match a plain version** (tests/plain.stet) bit for bit: both calls on
+  generated scenes, and `draw` at full size too.
+
+Two things are checked at run time, and panic. One is a width or height outside 0 to 4,194,304, as
+it's passed in. The other is a `Work` whose total of blends doesn't fit in an Int, which is the one
+`panic` that `stet add` reports.
