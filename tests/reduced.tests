@@ -44,6 +44,14 @@ test "snow fades into sloping ground as it does in the model" {
   expect model.worst_error(scene, scene.drawn()) <= 3.0
 }
 
+test "a cable that's a meter in front of a wall has no dark halo" {
+  fog = Puff { x: 8.0, y: 8.0, radius: 1e5, depth: 10.0, opacity: 0.9 }
+  var scene = wall(16, 16, 11.0, [fog])
+  column = each(2..14)
+  for row in 0..16 { scene.depths[16 * row + column] = 10.0 }
+  expect model.worst_error(scene, scene.drawn()) <= 0.76
+}
+
 test "even fog in front of everything matches the model, whatever the depths" (seed: u32) {
   var scene = any_scene(seed)
   for edit depth in scene.depths { depth += 30.0 }
