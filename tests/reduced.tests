@@ -83,9 +83,10 @@ fn depths_around(scene: Scene, x: Int, y: Int) -> List<F32> {
   depths
 }
 
-// The pixel shows all the fog that's well in front of `depth`, and none that's behind the pixel.
+// The pixel shows no less fog than a surface just in front of `depth` would, and none that's behind
+// the pixel. A sixteenth of the fade distance is worth up to 16 levels of one opaque puff.
 fn expect_fog_up_to(depth: F32, scene: Scene, frame: [u32], at: Int) {
-  least = model.color_against(scene, at, F64(depth) - F64(scene.options.fade_distance))[0]
+  least = model.color_against(scene, at, F64(depth) - F64(scene.options.fade_distance) / 16.0)[0]
   expect least - 0.76 <= model.channel(frame[at], 0) <= model.color_at(scene, at)[0] + 0.76
 }
 
@@ -111,6 +112,21 @@ test "a flat patch of 3 x 3 pixels in a tile keeps its own fog, whatever is besi
   for at in patch { scene.depths[at] = depth }
   frame = scene.drawn()
   for at in patch { expect_fog_up_to(depth, scene, frame, at) }
+}
+
+test "an object leaves no halo on a flat wall, however close to it the object is" (seed: u32) {
+  var rng = random.new(seed)
+  fade_distance = [F32(0.25), 1.0, 3.0][rng.below(3)]
+  depth = 20.0 - fade_distance * F32(1.2 * rng.float())
+  var scene = wall(16, 16, 20.0, [Puff { x: 8.0, y: 8.0, radius: 1e5, depth, opacity: 1.0 }])
+  scene.options = Options { fade_distance }
+
+  // The box leaves at least two pixels of wall on each side, so that none is in a sliver.
+  (left, top) = (2 + rng.below(12), 2 + rng.below(12))
+  (right, bottom) = (left + 1 + rng.below(14 - left), top + 1 + rng.below(14 - top))
+  box_depth = 20.0 - fade_distance * F32(1.2 * rng.float())
+  for y in top..bottom { scene.depths[16 * y + left..16 * y + right].fill(box_depth) }
+  expect model.worst_error(scene, scene.drawn()) <= 255.0 / 16.0 + 0.76
 }
 
 test "puffs among rolling ground look as they do in the model" (seed: u32) {
