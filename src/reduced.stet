@@ -33,6 +33,11 @@ fn other_share_table() -> Row {
   shares
 }
 
+// Two depths match if they're within this share of the fade distance, so a matching sample lacks at
+// most this share of a puff. More leaves a halo around an object that's close to its background.
+// Less leaves a pixel on a slope with only one sample, which makes small puffs look blocky.
+const matching_share: F32 = 1.0 / 16.0
+
 inline fn own_sample(pixel: Int) -> Int { pixel / 2 }
 
 inline fn other_sample(pixel: Int) -> Int { (pixel / 2 + 2 * (pixel % 2) - 1).clamp(0, 7) }
@@ -59,7 +64,8 @@ pub simd fn draw(edit pixels: [u32], tile: Tile, hits: Hits, fade: Fade) {
     var back = [no_snow; 4]
     points.depths = sample_depths(tile)
     blend_fading(edit back, points, edit rest, hits.lineup.sprites.size, fade)
-    paint_by_depth(edit pixels, tile, front, back, points, fade.distance, reached, proof_only(all))
+    tolerance = matching_share * fade.distance
+    paint_by_depth(edit pixels, tile, front, back, points, tolerance, reached, proof_only(all))
   }
 }
 

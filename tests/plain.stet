@@ -148,7 +148,7 @@ fn enlarge(samples: [Sample], column: Int, row: Int, depth: F32, options: Option
   }
 
   for i, it in four {
-    if best - options.fade_distance <= it.depth <= depth { weights[i] = shares[i] }
+    if best - options.fade_distance / 16.0 <= it.depth <= depth { weights[i] = shares[i] }
   }
 
   scale = 1.0 / (weights[0] + weights[1] + weights[2] + weights[3])
