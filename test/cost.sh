@@ -3,22 +3,26 @@
 # is counted by `stet eval --cost`, so the answer doesn't depend on the machine or its load.
 set -eu
 
-# Takes a call in tests/cost.stet without its last argument, and the number of scenes that it makes.
-compare() {
-  stet eval tests/cost.stet --cost "$1 each(Resolution.reduced, Resolution.full))" |
-    awk -v call="$1" -v scenes="$2" '
-      /panic|fails/ { print; bad = 1 }
-      / units of work/ {
-        work = $0
-        sub(/ units of work.*/, "", work)
-        sub(/.* /, "", work)
-        if (++seen % 2) { reduced = work + 0; name = $0; sub(/: [0-9]+ units.*/, "", name); next }
-        if (reduced >= work + 0) { print name ": " reduced " units against " work; bad = 1 }
-      }
-      END {
-        if (seen != 2 * scenes) { print call ") gave " seen + 0 " costs"; bad = 1 }
-        exit bad
-      }'
+seeds=1000
+
+calls() {
+  printf '%s\n' 'post(:reduced)' 'post(:full)'
+  for seed in $(seq $seeds); do
+    printf '%s\n' "any_tile($seed, :reduced)" "any_tile($seed, :full)"
+  done
 }
 
-compare 'post(' 1
+# Each call prints "CALL => ok", and then "cost: N units of work".
+calls | stet eval tests/cost.stet --cost | awk -v expected=$((2 + 2 * seeds)) '
+  / => / {
+    if ($NF != "ok") { print; bad = 1 }
+    if (seen % 2 == 0) call = $0
+  }
+  $1 == "cost:" {
+    if (++seen % 2) reduced = $2
+    else if (reduced >= $2) { print call ", but took " reduced " units against " $2; bad = 1 }
+  }
+  END {
+    if (seen != expected) { print "expected " expected " costs, and got " seen + 0; bad = 1 }
+    exit bad
+  }'

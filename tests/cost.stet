@@ -1,10 +1,37 @@
 // Scenes for test/cost.sh, which compares the work that `draw` and `draw_full` do on each.
+import random
 import thicksnow { Puff, Resolution }
 
 // A whiteout between a post and the wall behind it.
 pub fn post(resolution: Resolution) {
   depths = List.filled_by(256, i => if i % 16 < 4 { F32(10) } else { F32(13.5) })
   puffs = List.filled(1000, Puff { x: 8.0, y: 8.0, radius: 100.0, depth: 11.0, opacity: 0.5 })
+  draw_tile(depths, puffs, resolution)
+}
+
+// Flat or sloping ground with a few boxes on it, all within the default threshold. The snow is
+// anywhere from a haze to a whiteout, and starts in front of the surfaces or among them.
+pub fn any_tile(seed: Int, resolution: Resolution) {
+  var rng = random.new(seed)
+  (across, down) = (F32(rng.between(-1, 1)) / 16.0, F32(rng.between(-1, 1)) / 16.0)
+  var depths = List.filled_by(256, i => 12.0 + across * F32(i % 16) + down * F32(i / 16))
+  for _ in 0..rng.below(4) {
+    (left, top, depth) = (rng.below(16), rng.below(16), F32(10.0 + 4.0 * rng.float()))
+    (right, bottom) = (rng.between(left + 1, 16), rng.between(top + 1, 16))
+    for y in top..bottom { depths[16 * y + left..16 * y + right].fill(depth) }
+  }
+
+  nearest = 8.0 + 3.0 * rng.float()
+  most_opacity = [0.01, 0.1, 0.5, 1.0][rng.below(4)]
+  most_radius = [15.0, 50.0, 300.0][rng.below(3)]
+  puffs = List.filled_by(1000, _ => Puff {
+    x: F32(32.0 * rng.float() - 8.0),
+    y: F32(32.0 * rng.float() - 8.0),
+    radius: F32(most_radius * (0.5 + rng.float() / 2.0)),
+    depth: F32(nearest + 4.0 * rng.float()),
+    opacity: F32(most_opacity * rng.float()),
+  })
+
   draw_tile(depths, puffs, resolution)
 }
 
