@@ -7,10 +7,9 @@ part proofs/reduced, proofs/samples
 
 import masks { Lane16 }
 import ./hits { Hits }
-import ./layers {
-  Fade, Layer, Points, Row, Snow, blend_clear, blend_fading, copy_layer, is_whited_out, no_snow,
-}
+import ./layers { Fade, Layer, Points, Row, Snow, blend_clear, copy_layer, is_whited_out, no_snow }
 import ./sprites { Sprite, any_reaches, any_tints, are_ordinary, at_least, at_most, inside }
+import ./surfaces
 import ./tiles { Tile, center, centers_are_in_order }
 
 const sample_offsets: [F32; 8] = sample_offset_table()
@@ -63,7 +62,7 @@ pub simd fn draw(edit pixels: [u32], tile: Tile, hits: Hits, fade: Fade) {
   } else {
     var back = [no_snow; 4]
     points.depths = sample_depths(tile)
-    blend_fading(edit back, points, edit rest, hits.lineup.sprites.size, fade)
+    surfaces.blend_all(edit back, points, rest, fade)
     tolerance = matching_share * fade.distance
     paint_by_depth(edit pixels, tile, front, back, points, tolerance, reached, proof_only(all))
   }
@@ -514,16 +513,19 @@ simd fn reached_pixels(tile: Tile, hits: Hits) -> Reached {
     _ = hits.any(hits.lineup.sprites.size, sprite => {
       invariant every r in 0..4 { is_row_reached(strip[r], tile, all, top + r) }
 
+      // The sprites come nearest first, so a pixel that hides this one hides the rest too.
+      var waiting: u16 = 0
       for r in 0..4 {
-        row = masks.bitmask_x16(
-          k => (inside(sprite.x - xs[k], sprite.y - ys[r][k], sprite.per_radius) > rim)
-            & (sprite.depth < depths[r][k])
+        exposed = masks.bitmask_x16(k => sprite.depth < depths[r][k])
+        row = exposed & masks.bitmask_x16(
+          k => inside(sprite.x - xs[k], sprite.y - ys[r][k], sprite.per_radius) > rim
         )
         prove is_row_reached(row, tile, all, top + r)
         strip[r] |= row
+        waiting |= exposed & ~strip[r]
       }
 
-      strip[0] & strip[1] & strip[2] & strip[3] == u16.max_value()
+      waiting == 0
     })
 
     for r in 0..4 { reached[top + r] = strip[r] }
