@@ -3,7 +3,7 @@ part proofs/full
 
 import masks { Lane16 }
 import ./hits { Hits }
-import ./layers { Fade, Layer, Points, Snow, no_snow, painted }
+import ./layers { Fade, Layer, Points, Snow, no_snow, painted, usual_cutoff }
 import ./sprites { Sprite, any_reaches, any_tints, are_ordinary }
 import ./surfaces
 import ./tiles { Tile, center }
@@ -53,7 +53,7 @@ inline fn snow_on_strip(tile: Tile, strip: Int, hits: Hits, fade: Fade) -> Layer
   }
 
   var layer = [no_snow; 4]
-  surfaces.blend_all(edit layer, strip_points(tile, strip), hits, fade)
+  surfaces.blend_all(edit layer, strip_points(tile, strip), hits, usual_cutoff, fade)
   layer
 }
 

@@ -25,9 +25,15 @@ pub inline fn least(row: Row) -> F32 {
   at_most(a[0], a[1])
 }
 
-// A point that lets through less light than this counts as whited out, which changes its color by
-// under a quarter of a level. Blending stops once every point is.
-const least_light: F32 = 1.0 / 1024.0
+// A point that lets through no more light than this counts as whited out. Blending stops once every
+// point is.
+pub type Cutoff = F32 where it <= highest_cutoff
+
+// A point that no snow has reached must never be cut off.
+const highest_cutoff: F32 = 0.5
+
+// This changes a point's color by under a quarter of a level.
+pub const usual_cutoff: Cutoff = 1.0 / 1024.0
 
 const batch_doublings = 4
 
@@ -44,6 +50,19 @@ pub data Points { xs: Row, ys: [Row; 4], depths: [Row; 4] }
 
 // The snow at each of the Points.
 pub type Layer = [Snow; 4]
+
+// Returns the cutoff for a layer that's only seen through `front`. The less light the front lets
+// through, the sooner the layer behind it stops making a difference.
+pub inline fn cutoff_behind(front: Layer) -> Cutoff {
+  var cutoffs = [F32(0); 16]
+  for k in 0..16 {
+    upper = at_least(front[0].light[k], front[1].light[k])
+    lower = at_least(front[2].light[k], front[3].light[k])
+    cutoffs[k] = at_most(usual_cutoff / at_least(upper, lower), highest_cutoff)
+  }
+
+  least(cutoffs)
+}
 
 // Weakens snow as it nears the surface behind it.
 pub type Fade { pub readonly distance: F32, per_distance: F32 }
@@ -99,6 +118,7 @@ pub simd fn blend_clear(
   points: Points,
   edit hits: Hits,
   end: Int,
+  cutoff: Cutoff,
   fade: ProofOnly<Fade>,
 ) {
   require end <= hits.lineup.sprites.size
@@ -119,7 +139,7 @@ pub simd fn blend_clear(
   if is_whited_out(layer) { return }
 
   // Cutting off light takes time, so it's left out for as long as no point could need it.
-  limit = safe_light(hits.lineup.most_opacity)
+  limit = safe_light(hits.lineup.most_opacity, cutoff)
   blend(
     edit layer,
     points,
@@ -137,7 +157,7 @@ pub simd fn blend_clear(
     end,
     (so_far, _) => is_whited_out(so_far),
     (sprite, _) => sprite.opacity,
-    cut_off,
+    light => cut_off(light, cutoff),
   )
 }
 
@@ -148,6 +168,7 @@ pub simd fn blend_fading(
   points: Points,
   edit hits: Hits,
   count: Int,
+  cutoff: Cutoff,
   fade: Fade,
 ) {
   proved require starts_fairly(layer, points, hits.lineup.sprites)
@@ -164,17 +185,17 @@ pub simd fn blend_fading(
     hits.lineup.sprites.size,
     (so_far, done) => done >= count or is_whited_out(so_far),
     (sprite, surface) => sprite.opacity * fade.strength(sprite.depth, surface),
-    cut_off,
+    light => cut_off(light, cutoff),
   )
 }
 
-// Returns a level of light that's too high to fall to `least_light` between two tests. A batch may
-// be followed by one more sprite, and the margin is far more than rounding can take away.
-inline fn safe_light(most_opacity: F32) -> F32 {
+// Returns a level of light that's too high to fall to the cutoff between two tests. A batch may be
+// followed by one more sprite, and the margin is far more than rounding can take away.
+inline fn safe_light(most_opacity: F32, cutoff: Cutoff) -> F32 {
   kept = at_least(0.999 - most_opacity, 0.0)
   var kept_by_batch = kept
   for _ in 0..batch_doublings { kept_by_batch *= kept_by_batch }
-  least_light / (kept_by_batch * kept)
+  cutoff / (kept_by_batch * kept)
 }
 
 // Nearly all of a frame's time is spent here, and the limit is the processor's multipliers. One
@@ -376,8 +397,8 @@ inline fn add_color(edit layer: Layer, caught: [Row; 4], c: Int, tint: F32) {
 }
 
 // Each point is cut off by itself, so that its color can't depend on when the others stop.
-inline fn cut_off(light: F32) -> F32 {
-  if light > least_light { light } else { 0.0 }
+inline fn cut_off(light: F32, cutoff: Cutoff) -> F32 {
+  if light > cutoff { light } else { 0.0 }
 }
 
 // A local layer stays in registers only if it's filled a row at a time.

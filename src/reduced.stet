@@ -7,7 +7,10 @@ part proofs/reduced, proofs/samples
 
 import masks { Lane16 }
 import ./hits { Hits }
-import ./layers { Fade, Layer, Points, Row, Snow, blend_clear, copy_layer, is_whited_out, no_snow }
+import ./layers {
+  Fade, Layer, Points, Row, Snow, blend_clear, copy_layer, cutoff_behind, is_whited_out, no_snow,
+  usual_cutoff,
+}
 import ./sprites { Sprite, any_reaches, any_tints, are_ordinary, at_least, at_most, inside }
 import ./surfaces
 import ./tiles { Tile, center, centers_are_in_order }
@@ -56,14 +59,15 @@ pub simd fn draw(edit pixels: [u32], tile: Tile, hits: Hits, fade: Fade) {
   }
 
   reached = if is_covered { [u16.max_value(); 16] } else { reached_pixels(tile, hits) }
-  blend_clear(edit front, points, edit rest, clear_end, proof_only(fade))
+  blend_clear(edit front, points, edit rest, clear_end, usual_cutoff, proof_only(fade))
   if rest.is_empty() or is_whited_out(front) {
     paint_smoothly(edit pixels, tile, front, reached, proof_only(all))
   } else {
     var back = [no_snow; 4]
     points.depths = sample_depths(tile)
-    surfaces.blend_all(edit back, points, rest, fade)
+    surfaces.blend_all(edit back, points, rest, cutoff_behind(front), fade)
     tolerance = matching_share * fade.distance
+    prove 0.0 <= tolerance < F32.infinity()
     paint_by_depth(edit pixels, tile, front, back, points, tolerance, reached, proof_only(all))
   }
 }

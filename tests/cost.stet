@@ -9,6 +9,13 @@ pub fn post(resolution: Resolution) {
   draw_tile(depths, puffs, resolution)
 }
 
+// A haze near a wall, behind a veil that's just short of a whiteout.
+pub fn veil(resolution: Resolution) {
+  haze = Puff { x: 8.0, y: 8.0, radius: 1e4, depth: 19.5, opacity: 0.02 }
+  puffs = List.filled(1000, haze) + [Puff { ..haze, depth: 5.0, opacity: 0.998 }]
+  draw_tile(List.filled(256, F32(20)), puffs, resolution)
+}
+
 // Flat or sloping ground with a few boxes on it, all within the default threshold. The snow is
 // anywhere from a haze to a whiteout, and starts in front of the surfaces or among them.
 pub fn any_tile(seed: Int, resolution: Resolution) {

@@ -13,6 +13,8 @@ data Tile { left: Int, top: Int, width: Int, height: Int, depths: List<F32> }
 // and another for the rest.
 data Sample { depth: F32, front: Snow, back: Snow }
 
+const whiteout: F32 = 1.0 / 1024.0
+
 // With an `edge_threshold` under 0, this is draw_full.
 pub fn draw(
   edit frame: [u32],
@@ -60,7 +62,7 @@ fn draw_tile(edit frame: [u32], width: Int, tile: Tile, all: [Puff], options: Op
       depth = tile.depths[16 * row + column]
       edit pixel = frame[(tile.top + row) * width + tile.left + column]
       if is_full {
-        pixel = painted(pixel, blend(puffs, x, y, depth, options))
+        pixel = painted(pixel, blend(puffs, x, y, depth, whiteout, options))
       } else if puffs.any(puff => puff.depth < depth and inside(puff, x, y) > 1.0 / 65_536.0) {
         pixel = painted(pixel, enlarge(samples, column, row, depth, options))
       }
@@ -89,7 +91,7 @@ fn strength(puff: Puff, surface: F32, options: Options) -> F32 {
   min((surface - puff.depth) * (1.0 / options.fade_distance.abs()), 1.0)
 }
 
-fn blend(puffs: [Puff], x: F32, y: F32, depth: F32, options: Options) -> Snow {
+fn blend(puffs: [Puff], x: F32, y: F32, depth: F32, cutoff: F32, options: Options) -> Snow {
   var snow = Snow {}
   for puff in puffs {
     shape = max(inside(puff, x, y), 0.0)
@@ -99,7 +101,7 @@ fn blend(puffs: [Puff], x: F32, y: F32, depth: F32, options: Options) -> Snow {
     }
 
     snow.light -= caught
-    if snow.light <= 1.0 / 1024.0 { snow.light = 0.0 }
+    if snow.light <= cutoff { snow.light = 0.0 }
   }
 
   snow
@@ -108,16 +110,19 @@ fn blend(puffs: [Puff], x: F32, y: F32, depth: F32, options: Options) -> Snow {
 fn sample(tile: Tile, near: F32, puffs: [Puff], options: Options) -> List<Sample> {
   clear = puffs.filter(puff => strength(puff, near, options) == 1.0)
   fading = puffs.filter(puff => strength(puff, near, options) < 1.0)
+  xs = List.filled_by(8, column => center(tile.left) + F32(15 * column) / 7.0)
+  ys = List.filled_by(8, row => center(tile.top) + F32(15 * row) / 7.0)
+  fronts = List.filled_by(64, i => blend(clear, xs[i % 8], ys[i / 8], near, whiteout, options))
+  most_light = fronts.map(front => front.light).max() else panic("a tile has samples")
+  cutoff = min(whiteout / most_light, 0.5)
   List.filled_by(64, i => {
     (column, row) = (i % 8, i / 8)
-    x = center(tile.left) + F32(15 * column) / 7.0
-    y = center(tile.top) + F32(15 * row) / 7.0
     four = tile.depths[32 * row + 2 * column..]
     depth = min(min(four[0], four[1]), min(four[16], four[17]))
     Sample {
       depth,
-      front: blend(clear, x, y, depth, options),
-      back: blend(fading, x, y, depth, options),
+      front: fronts[i],
+      back: blend(fading, xs[column], ys[row], depth, cutoff, options),
     }
   })
 }

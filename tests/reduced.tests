@@ -59,6 +59,15 @@ test "even fog in front of everything matches the model, whatever the depths" (s
   expect model.worst_error(scene, scene.drawn()) <= 0.76
 }
 
+test "fog near a wall still shows through a veil that's almost opaque" (seed: u32) {
+  var rng = random.new(seed)
+  fog = Puff { x: 8.0, y: 8.0, radius: 1e5, depth: 5.0, opacity: 0.1 }
+  veil = Puff { ..fog, opacity: F32(1.0 - F64(0.5).pow(11.0 * rng.float())), color: 0 }
+  near_wall = List.filled_by(rng.below(200), _ => Puff { ..fog, depth: F32(19.0 + rng.float()) })
+  scene = wall(16, 4, 20.0, near_wall + [veil])
+  expect model.worst_error(scene, scene.drawn()) <= 0.76
+}
+
 // White fog on black, in sheets among the scene's surfaces. A pixel's level then says how deep into
 // the fog it sees.
 fn foggy_scene(seed: u32) -> Scene {

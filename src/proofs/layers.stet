@@ -115,7 +115,8 @@ spec fn has_absorbed(before: Layer, after: Layer, sprite: Sprite, alphas: [Row; 
     every k in 0..16 {
       caught = alphas[r][k] * before[r].light[k]
       left = before[r].light[k] - caught
-      (identical(after[r].light[k], left) or identical(after[r].light[k], cut_off(left)))
+      (identical(after[r].light[k], left)
+          or (not (left > highest_cutoff) and after[r].light[k] == 0.0))
         and every c in 0..3 {
           identical(after[r].color[c][k], caught.mul_add(sprite.color[c], before[r].color[c][k]))
         }
