@@ -46,6 +46,17 @@ test "an opaque puff behind a wall doesn't move the point where it's whited out"
   expect_no_tint(scene, 20.0)
 }
 
+// One near pixel puts the fog in the back layer, whose cutoff depends on the veil in the front one.
+test "nor does it behind a veil" {
+  // The veil is many faint puffs, since an opaque one would turn the shortcut off in both frames.
+  faint = Puff { ..fog, radius: 60.0, opacity: 0.06 }
+  veil = List.filled(each(12, 40, 75), Puff { ..faint, depth: 5.0, color: 0 })
+  puffs = List.filled(200, Puff { ..faint, depth: 18.0 })
+  var scene = wall(16, 16, 20.0, veil + puffs + [Puff { ..fog, depth: 20.0, opacity: 1.0 }])
+  scene.depths[0] = 17.0
+  expect_no_tint(scene, 20.0)
+}
+
 test "a cable stays black against the snow behind it, even in a reduced tile" {
   var scene = wall(16, 16, F32.infinity(), [fog])
   scene.options.edge_threshold = F32.infinity()
