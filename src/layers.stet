@@ -61,7 +61,8 @@ pub inline fn cutoff_behind(front: Layer) -> Cutoff {
     cutoffs[k] = at_most(usual_cutoff / at_least(upper, lower), highest_cutoff)
   }
 
-  least(cutoffs)
+  // Without this second limit, `stet add` reports an unproved guard on the result.
+  at_most(least(cutoffs), highest_cutoff)
 }
 
 // Weakens snow as it nears the surface behind it.
