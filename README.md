@@ -30,14 +30,26 @@ fn main() {
 
 | Name | What it is |
 |-|-|
-| `draw` | Blends the puffs into the frame, in place, and returns a `Work`. Bad input fails with a `Problem`. |
+| `draw` | Blends the puffs into the frame, in place, and returns a `Work`. Bad input fails with a `Problem`. One bad puff is enough, so leave out those behind the camera. |
 | `draw_full` | The same at full resolution everywhere. Use it for flakes under about 4 pixels in radius, which look rough in a reduced tile or fall between its samples. |
 | `frame` | One u32 for each pixel, row by row. The low three bytes are channels, in any order, and the top byte is kept. |
 | `depths` | Each pixel's distance from the camera: linear, 0 or more, and infinite for the sky if you like. |
-| `Puff` | A disc with a center and a radius in pixels, a depth, an opacity and a color. The order doesn't matter. |
+| `Puff` | A disc with a center and a radius in pixels, a depth, an opacity and a color. The order only matters between puffs at the same depth, where the earlier is in front. |
 | `Options.fade_distance` | How far from a surface a puff starts to fade. The default is 1. |
 | `Options.edge_threshold` | A tile whose depths span more than this is drawn at full resolution. The default is 4. |
 | `Work` | Each tile's resolution and number of puffs, with `blends()`, `full_blends()`, `saved()` and `tiles_at(:full)`. |
+
+### Choosing the threshold
+An edge or a slope that's under `edge_threshold` stays in a reduced tile. There, snow that's close to
+a surface can be missing from a line of pixels beside an object, from a gap that's one pixel wide, or
+from every other row of steep ground. Snow that's more than `fade_distance` in front of the whole tile
+isn't affected. If thick snow blows between your objects, or along the ground, lower the threshold.
+
+| `edge_threshold` | Blends saved in the demo | Worst pixel, in levels of 255 |
+|-|-|-|
+| infinite | 75% | 111 |
+| 4 | 55% | 15 |
+| 1 | 41% | 1 |
 
 ## The demo
 `stet build demo/main.stet -o tmp/demo && tmp/demo` draws a blizzard over a chair lift. It saves the
@@ -50,12 +62,12 @@ the cores that it's given.
 
 | Puffs | Blends saved | `draw` | `draw_full` | Mean difference, in levels of 255 |
 |-|-|-|-|-|
-| 6,000 | 55% | 6.5 ms | 12 ms | 0.03 |
+| 6,000 | 55% | 6.5 ms | 12 ms | 0.02 |
 | 30,000 | 58% | 22 ms | 48 ms | 0.01 |
 | 30,000, an eighth as wide | 57% | 5 ms | 6 ms | 0.11 |
 
 `saved()` counts blends, and not time. Finding a tile's puffs and enlarging it aren't free, so thin
-snow gains little.
+snow gains little. Small flakes and the rims of dense clouds may gain nothing.
 
 bench/load.stet draws 300 frames of that scene under 30,000 faint, drifting puffs of up to 250 pixels
 in radius. A frame takes 40 ms on one core and 11 ms on four. About 85% of that is blending, which
@@ -79,23 +91,24 @@ Proved too, if each puff's x and y are within ±1,000,000,000 and no radius is b
 0.000000001. Beyond that, blending can overflow to infinity, and these are only tested:
 - A pixel that no snow reaches is unchanged, and so is one that has all its snow behind it. The proof
   allows a rim to be out by a hundred-thousandth of its radius.
-- Snow behind a pixel can't give it a color that the snow in front lacks: a channel only gets
-  brighter if a puff in front of the pixel has some of that channel.
+- A pixel's channel only gets brighter if some puff that's nearer than the pixel has that channel.
+  The puff may be anywhere in the frame, so this says little about white snow.
 - A pixel's top byte is kept.
 
 Of the report, it's proved that `blends()` is between a quarter of `full_blends()` and all of it.
 
 Those proofs say where snow can't go, and code that drew no snow would pass them. These are only
 tested:
-- **Taking away the snow behind a pixel leaves it exactly the same.** That's more than is proved, as
-  when white snow is both in front and behind. It covers the shortcut that leaves out the whiteout
-  cutoff. The scenes have up to 500 puffs with the hidden ones the most opaque, extreme numbers, or
-  the demo's at full size.
+- **Hidden snow doesn't tint a pixel that also has snow in front of it.** In a blizzard, that's most
+  pixels. The tests take away the snow behind a pixel, and expect it to stay exactly the same. Their
+  scenes have up to 500 puffs with the hidden ones the most opaque, extreme numbers, or the demo's at
+  full size.
 - **Snow in view is drawn, and looks right.** On small scenes, `draw_full` is within one level of a
   model in F64 (tests/model.tests). `draw` is compared with that model for single puffs, for fog among
-  boxes and cables, and for puffs among rolling ground, where it's within 6 levels, and 1 on average.
-  At full size, it's compared with `draw_full`.
+  boxes and cables, and for large, faint puffs over gentle slopes, where it's within 6 levels, and 1
+  on average. At full size, it's compared with `draw_full`.
 - **Each tile's count of puffs,** and that a tile that's reported as reduced was drawn that way.
+- **Reducing a tile saves work,** on 1,000 generated tiles from a haze to a whiteout (test/cost.sh).
 - **The frame and the report match a plain version** (tests/plain.stet) bit for bit: both calls on
   generated scenes, and `draw` at full size too.
 
