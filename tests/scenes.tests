@@ -1,6 +1,6 @@
 // Generated scenes, which have the features that the rules are about.
 import random
-import thicksnow { Options, Puff }
+import thicksnow { Options, Puff, Work }
 
 pub data Scene {
   width: Int,
@@ -21,6 +21,11 @@ pub fn Scene.drawn_full(self) -> List<u32> {
   var frame = copy @pixels
   _ = thicksnow.draw_full(edit frame, @depths, @width, @height, @puffs, @options)
   frame
+}
+
+pub fn Scene.work(self) -> Work {
+  var frame = copy @pixels
+  thicksnow.draw(edit frame, @depths, @width, @height, @puffs, @options)
 }
 
 // A black wall that faces the camera.

@@ -1,16 +1,11 @@
-import thicksnow { Puff, Work }
+import thicksnow { Puff }
 import ./model
-import ./scenes { Scene, any_scene, wall }
-
-fn work_for(scene: Scene) -> Work {
-  var frame = copy scene.pixels
-  thicksnow.draw(edit frame, scene.depths, scene.width, scene.height, scene.puffs, scene.options)
-}
+import ./scenes { any_scene, wall }
 
 const fog = Puff { x: 8.0, y: 8.0, radius: 500.0, depth: 1.0, opacity: 0.1 }
 
 test "a frame with no edges saves three quarters" {
-  work = work_for(wall(48, 32, each(20.0, F32.infinity()), [fog, fog]))
+  work = wall(48, 32, each(20.0, F32.infinity()), [fog, fog]).work()
   expect work.tiles_across == 3 and work.tiles_at(:reduced) == 6
   expect work.blends() == 2 * 24 * 16 and work.full_blends() == 2 * 48 * 32
   expect work.saved() == 0.75
@@ -19,30 +14,30 @@ test "a frame with no edges saves three quarters" {
 test "a tile with an edge saves nothing" {
   var scene = wall(32, 16, 20.0, [fog])
   scene.depths[20] = 5.0
-  work = work_for(scene)
+  work = scene.work()
   expect work.tiles.map(tile => tile.resolution) == [:reduced, :full]
   expect work.saved() == 0.375
 }
 
 test "hidden snow and an empty frame cost nothing and save nothing" {
-  work = work_for(wall(each(0, 32), 16, 0.5, [fog]))
+  work = wall(each(0, 32), 16, 0.5, [fog]).work()
   expect work.blends() == 0 and work.saved() == 0.0
 }
 
 test "a range has to exceed the threshold, by however little" {
   var scene = wall(2, 1, 0.0, [])
   scene.depths[0] = scene.options.edge_threshold
-  expect work_for(scene).tiles[0].resolution == :reduced
+  expect scene.work().tiles[0].resolution == :reduced
 
   // In F32, this range rounds down to the threshold.
   scene.depths[0] = scene.options.edge_threshold.nextafter(9.0)
   scene.depths[1] = 0.75 * (scene.depths[0] - scene.options.edge_threshold)
-  expect work_for(scene).tiles[0].resolution == :full
+  expect scene.work().tiles[0].resolution == :full
 }
 
 test "the report agrees with the model and with a full-resolution call" (seed: u32) {
   scene = any_scene(seed)
-  work = work_for(scene)
+  work = scene.work()
   tiles = model.tiles(scene)
   expect work.tiles.size == tiles.size
   for i, tile in tiles {

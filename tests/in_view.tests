@@ -1,0 +1,48 @@
+// A pixel shows the snow that's in front of it, whatever the depths around it.
+import thicksnow { Puff }
+import ./model
+import ./scenes { Scene, wall }
+
+// A white puff that's so large that it's even all over the frame.
+fn sheet(depth: F32, opacity: F32) -> Puff {
+  Puff { x: 16.0, y: 16.0, radius: 1e5, depth, opacity }
+}
+
+// A black frame of 32 x 32 pixels. `depth_at` is given a column and a row.
+fn scenery(puffs: [Puff], depth_at: fn(Int, Int) -> F32) -> Scene {
+  Scene {
+    ..wall(32, 32, 0.0, puffs),
+    depths: List.filled_by(32 * 32, i => depth_at(i % 32, i / 32)),
+  }
+}
+
+// Slats in the even columns, and a wall 3.5 meters behind them.
+fn fence(puffs: [Puff]) -> Scene {
+  scenery(puffs, (x, _) => if x % 2 == 0 { 10.0 } else { 13.5 })
+}
+
+// A level of 0 is exact, and any other may be out by 2.
+fn expect_levels(scene: Scene, level_at: fn(Int, Int) -> Int) {
+  for at, pixel in scene.drawn() {
+    due = F64(level_at(at % 32, at / 32))
+    for which in 0..3 {
+      expect (model.channel(pixel, which) - due).abs() <= if due == 0.0 { 0.0 } else { 2.0 }
+    }
+  }
+}
+
+test "snow shows through every gap in a fine fence" {
+  scene = fence([sheet(11.5, 0.9)])
+  expect_levels(scene, (x, _) => if x % 2 == 0 { 0 } else { 230 })
+  expect scene.work().tiles_at(:reduced) == 4
+}
+
+test "a cable in front of a slope has no dark line along it" {
+  scene = scenery([sheet(11.5, 0.9)], (_, y) => if y == 9 { 10.0 } else { 13.5 - 0.02 * F32(y) })
+  expect_levels(scene, (_, y) => if y == 9 { 0 } else { 230 })
+}
+
+test "an object that's 5 cm from a wall has no halo in thick snow" {
+  scene = scenery(List.filled(40, sheet(19.95, 0.5)), (x, _) => if x == 5 { 19.95 } else { 20.0 })
+  expect_levels(scene, (x, _) => if x == 5 { 0 } else { 162 })
+}
