@@ -46,3 +46,14 @@ test "an object that's 5 cm from a wall has no halo in thick snow" {
   scene = scenery(List.filled(40, sheet(19.95, 0.5)), (x, _) => if x == 5 { 19.95 } else { 20.0 })
   expect_levels(scene, (x, _) => if x == 5 { 0 } else { 162 })
 }
+
+test "a whiteout that lies on steep ground has no stripes" {
+  scene = scenery(List.filled(40, sheet(17.75, 0.5)), (_, y) => 20.0 - F32(y) / 4.0)
+  expect_levels(scene, (_, y) => if y < 8 { 255 } else if y == 8 { 254 } else { 0 })
+}
+
+test "snow with a hard edge goes right up to where it meets a gentle slope" {
+  var scene = scenery([sheet(19.73, 0.9)], (_, y) => 20.0 - F32(y) / 32.0)
+  scene.options.fade_distance = 0.0
+  expect_levels(scene, (_, y) => if y <= 8 { 230 } else { 0 })
+}
