@@ -1,7 +1,9 @@
 // A pixel shows the snow that's in front of it, whatever the depths around it.
+import random
 import thicksnow { Puff }
+import ../demo/lift
 import ./model
-import ./scenes { Scene, wall }
+import ./scenes { Scene, rough_scene, wall }
 
 // A white puff that's so large that it's even all over the frame.
 fn sheet(depth: F32, opacity: F32) -> Puff {
@@ -56,4 +58,32 @@ test "snow with a hard edge goes right up to where it meets a gentle slope" {
   var scene = scenery([sheet(19.73, 0.9)], (_, y) => 20.0 - F32(y) / 32.0)
   scene.options.fade_distance = 0.0
   expect_levels(scene, (_, y) => if y <= 8 { 230 } else { 0 })
+}
+
+// The most that a channel from `draw` differs from `draw_full`'s.
+fn worst_difference(scene: Scene) -> Int { lift.difference(scene.drawn(), scene.drawn_full()).0 }
+
+test "even snow is within 2 levels of the full frame, whatever the depths and options" (seed: u32) {
+  var scene = rough_scene(seed), rng = random.new(seed + u64(1))
+  most_opacity = [0.01, 0.1, 0.5, 1.0][rng.below(4)]
+  scene.puffs = List.filled_by([1, 2, 40, 300][rng.below(4)], _ => Puff {
+    x: F32(rng.between(-100, 140)),
+    y: F32(rng.between(-100, 140)),
+    radius: [F32(1e5), 1e9][rng.below(2)],
+    depth: scene.any_snow_depth(edit rng),
+    opacity: F32(most_opacity * rng.float()),
+    color: u32.wrap(rng.next()),
+  })
+
+  expect worst_difference(scene) <= 2
+}
+
+test "one large puff is within 10 levels of it, whatever the depths and options" (seed: u32) {
+  var scene = rough_scene(seed), rng = random.new(seed + u64(1))
+  scene.pixels.fill(0)
+  for radius in [F32(16), F32(16.0 + 50.0 * rng.float())] {
+    (x, y) = (F32(60.0 * rng.float() - 10.0), F32(60.0 * rng.float() - 10.0))
+    scene.puffs = [Puff { x, y, radius, depth: scene.any_snow_depth(edit rng), opacity: 1.0 }]
+    expect worst_difference(scene) <= 10
+  }
 }

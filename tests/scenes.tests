@@ -76,6 +76,45 @@ pub fn crowded_scene(seed: u32) -> Scene {
   }
 }
 
+// Scenery with no snow yet, whose depths may change at every pixel: a slope, slats, a net or leaves.
+// The steps are anywhere from a millimeter to several meters, and some pixels may be sky.
+pub fn rough_scene(seed: u32) -> Scene {
+  var rng = random.new(seed)
+  (width, height) = pick(edit rng, [(16, 16), (32, 16), (rng.between(1, 40), rng.between(1, 40))])
+  var scene = wall(width, height, 20.0, [])
+  step = pick(edit rng, [0.0, 0.001, 0.05, 0.5, 3.5, 9.0])
+  slope = pick(edit rng, [0.0, 0.0, 0.001, 0.02, 0.12])
+  (across, down) = (slope * F64(rng.between(-1, 1)), slope * F64(rng.between(-1, 1)))
+  (pattern, spacing) = (rng.below(4), rng.between(2, 9))
+  for at in 0..width * height {
+    (x, y) = (at % width, at / width)
+    (is_post, is_rail) = (x % spacing == 1, y % spacing == 1)
+    nearness = match pattern {
+      0 => F64(Int(is_post))
+      1 => F64(Int(is_rail))
+      2 => F64(Int(is_post or is_rail))
+      else => rng.float()
+    }
+
+    scene.depths[at] = F32(20.0 + across * F64(x) + down * F64(y) - step * nearness)
+    scene.pixels[at] = u32.wrap(rng.next())
+  }
+
+  for _ in 0..pick(edit rng, [0, 0, 0, 5]) {
+    scene.depths[rng.below(width * height)] = F32.infinity()
+  }
+
+  scene.options = any_options(edit rng)
+  if rng.below(2) == 0 { scene.options.edge_threshold = F32.infinity() }
+  scene
+}
+
+// A depth that's at one of the scene's surfaces, fading into it or clear of it.
+pub fn Scene.any_snow_depth(self, edit rng: random.Rng) -> F32 {
+  surface = min(@depths[rng.below(@depths.size)], 30.0)
+  max(surface - F32(pick(edit rng, [0.0, 0.01, 0.3, 2.0, 15.0]) * rng.float()), 0.0)
+}
+
 fn any_options(edit rng: random.Rng) -> Options {
   Options {
     fade_distance: pick<F32>(edit rng, [0.0, 0.25, 1.0, 5.0]),
