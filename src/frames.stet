@@ -208,8 +208,8 @@ simd fn draw_tile(
   }
 
   resolution = resolution_for(tile, edge_threshold)
-  found = section.find(number, tile.far, edit groups)
-  hits = Hits.of(section.lineup, groups[..found.groups])
+  used = section.find(number, tile.far, edit groups)
+  hits = Hits.of(section.lineup, groups[..used])
   if not hits.is_empty() {
     match resolution {
       :full => full.draw(edit pixels, tile, hits, fade)
@@ -217,7 +217,7 @@ simd fn draw_tile(
     }
   }
 
-  TileWork { resolution, puffs: found.sprites }
+  TileWork { resolution, puffs: hits.count() }
 }
 
 fn resolution_for(tile: Tile, edge_threshold: F32?) -> Resolution {

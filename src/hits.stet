@@ -44,6 +44,34 @@ pub inline fn Hits.first(self) -> read Sprite {
   @lineup.sprites[@index]
 }
 
+// The one bit of `last_group` isn't counted.
+pub inline fn Hits.count(self) -> Size {
+  @bits.count_ones() + @groups[@at + 1..].sum(group => group.bits.count_ones()) - 1
+}
+
+// Returns the hits from index `start` on. It passes up to 64 sprites at a time.
+pub inline fn Hits.from(self, start: Int) -> Hits {
+  require start <= @lineup.sprites.size
+  claim result.index >= start and identical(result.lineup, @lineup)
+  claim result.count() <= @count()
+
+  var at = @at, bits = bits_from(start, @groups[@at].first, @bits)
+  while bits == 0 {
+    decreases @groups.size - at
+
+    at += 1
+    bits = bits_from(start, @groups[at].first, @groups[at].bits)
+  }
+
+  Hits { ..self, at, bits, index: @groups[at].first + masks.first_set_bit(bits) }
+}
+
+// Clears those of a group's bits that stand for sprites before index `start`.
+inline fn bits_from(start: Int, first: Size, bits: u64) -> u64 {
+  if start <= first { return bits }
+  if start - first >= 64 { 0 } else { bits & (u64.max_value() <<% (start - first)) }
+}
+
 // Drops the first sprite. Where a group runs out is too random to predict, so this has no branch.
 pub inline fn Hits.advance(edit self) {
   proved require not @is_empty()

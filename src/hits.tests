@@ -8,7 +8,7 @@ fn depths_of(hits: Hits, end: Int) -> List<F32> {
   depths
 }
 
-test "the queue gives every sprite in order, up to the end that's asked for" (
+test "the queue gives every sprite in order, up to or from the index that's asked for" (
   chosen: List<u8>,
   limit: u8,
 ) {
@@ -24,4 +24,10 @@ test "the queue gives every sprite in order, up to the end that's asked for" (
   hits = Hits.of(lineup, groups)
   expect depths_of(hits, sprites.size) == depths
   expect depths_of(hits, limit) == depths.filter(depth => depth < F32(limit))
+  expect hits.count() == depths.size
+
+  later = depths.filter(depth => depth >= F32(limit))
+  expect depths_of(hits.from(limit), sprites.size) == later
+  expect hits.from(limit).count() == later.size
+  expect hits.from(sprites.size).is_empty() and hits.from(sprites.size).count() == 0
 }

@@ -77,35 +77,31 @@ pub fn Section.new_groups(self) -> List<Group> {
 // How many groups `find` may need.
 pub fn Section.room(self) -> Int { @spans.size + 1 }
 
-// How many sprites were found, and how many groups they take up, counting `last_group`.
-pub data Found { sprites: Size, groups: Size }
-
 // Lists the sprites that touch a tile and are nearer than `depth`, at the start of `groups`.
-pub simd fn Section.find(self, tile: u8, depth: F32, edit groups: [Group]) -> Found {
+// Returns how many groups they take up, counting `last_group`.
+pub simd fn Section.find(self, tile: u8, depth: F32, edit groups: [Group]) -> Size {
   require groups.size == @room()
-  claim result.groups <= groups.size
-  claim are_groups(groups[..result.groups])
-  claim groups[..result.groups] == @groups_for(tile, depth)
+  claim result <= groups.size
+  claim are_groups(groups[..result])
+  claim groups[..result] == @groups_for(tile, depth)
 
   end = @lineup.count(it => it < depth)
-  var count = 0, used = 0
+  var used = 0
   for i, spans in @spans[..end / 64] {
-    invariant 0 <= used <= i and 0 <= count <= 64 * i
+    invariant 0 <= used <= i
     invariant groups[..used] == @whole_groups(tile, i)
 
     bits = spans.holding(tile)
     groups[used] = Group { first: 64 * i, bits }
     used += Int(bits != 0)
-    count += bits.count_ones()
   }
 
   if end % 64 != 0 {
     bits = @spans[end / 64].holding(tile) & ((u64(1) << (end % 64)) - 1)
     groups[used] = Group { first: end - end % 64, bits }
     used += Int(bits != 0)
-    count += bits.count_ones()
   }
 
   groups[used] = hits.last_group
-  Found { sprites: count, groups: used + 1 }
+  used + 1
 }

@@ -7,13 +7,14 @@ fn depths_found(puffs: [Puff], width: Int, tile: u8, limit: F32) -> List<F32> {
   area = Area { left: 10.0, top: 20.0, right: F32(9 + width), bottom: 35.0 }
   section = Section.of(Cloud.of(puffs), area)
   var groups = section.new_groups(), depths = List<F32>()
-  found = section.find(tile, limit, edit groups)
-  _ = Hits.of(section.lineup, groups[..found.groups]).any(section.lineup.sprites.size, sprite => {
+  used = section.find(tile, limit, edit groups)
+  found = Hits.of(section.lineup, groups[..used])
+  _ = found.any(section.lineup.sprites.size, sprite => {
     depths.push(sprite.depth)
     false
   })
 
-  expect found.sprites == depths.size
+  expect found.count() == depths.size
   depths
 }
 

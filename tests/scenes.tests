@@ -76,8 +76,8 @@ pub fn crowded_scene(seed: u32) -> Scene {
   }
 }
 
-// Scenery with no snow yet, whose depths may change at every pixel: a slope, slats, a net or leaves.
-// The steps are anywhere from a millimeter to several meters, and some pixels may be sky.
+// Scenery with no snow yet, whose depths may change at every pixel: a slope, slats, a net or
+// leaves. The steps are anywhere from a millimeter to several meters, and some pixels may be sky.
 pub fn rough_scene(seed: u32) -> Scene {
   var rng = random.new(seed)
   (width, height) = pick(edit rng, [(16, 16), (32, 16), (rng.between(1, 40), rng.between(1, 40))])
