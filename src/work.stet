@@ -1,13 +1,21 @@
 // What a call did, and what it saved.
 
-// A reduced tile blends each of its puffs at 8 x 8 samples, and a full one at 16 x 16 pixels.
+// A puff is blended at 8 x 8 samples of a tile, or at all of its 16 x 16 pixels.
 pub table Resolution | blends_per_puff: Int {
   reduced            | 64
   full               | 256
 }
 
-// `puffs` counts those that touch the tile and are nearer than its farthest pixel.
-pub data TileWork { resolution: Resolution, puffs: Size }
+// `puffs` counts those that touch the tile and are nearer than its farthest pixel. In a reduced
+// tile, `unreduced` of them were blended at every pixel all the same, and saved nothing. It's 0 in
+// a full tile.
+pub data TileWork { resolution: Resolution, puffs: Size, unreduced: Size = 0 }
+  where unreduced <= puffs
+
+fn TileWork.blends(self) -> i128 {
+  i128(@puffs - @unreduced) * @resolution.blends_per_puff
+    + i128(@unreduced) * Resolution.full.blends_per_puff
+}
 
 // The tiles are listed row by row from the top left.
 pub data Work { tiles_across: Size, tiles: List<TileWork> }
@@ -22,7 +30,7 @@ pub fn Work.tiles_at(self, resolution: Resolution) -> Int {
 pub fn Work.blends(self) -> Int {
   claim if @full_blends() returns full { result <= full <= 4 * result }
 
-  as_count(@tiles.sum(tile => i128(tile.puffs) * tile.resolution.blends_per_puff))
+  as_count(@tiles.sum(tile => tile.blends()))
 }
 
 // The blends that the same frame takes at full resolution everywhere.

@@ -1,4 +1,4 @@
-import thicksnow { Puff }
+import thicksnow { Puff, TileWork, Work }
 import ./model
 import ./scenes { any_scene, wall }
 
@@ -17,6 +17,13 @@ test "a tile with an edge saves nothing" {
   work = scene.work()
   expect work.tiles.map(tile => tile.resolution) == [:reduced, :full]
   expect work.saved() == 0.375
+}
+
+test "a puff that a reduced tile blended at every pixel counts as 256 blends" {
+  tile = TileWork { resolution: :reduced, puffs: 3, unreduced: 1 }
+  work = Work { tiles_across: 1, tiles: [tile] }
+  expect work.blends() == 2 * 64 + 256 and work.full_blends() == 3 * 256
+  expect work.saved() == 0.5
 }
 
 test "hidden snow and an empty frame cost nothing and save nothing" {
