@@ -210,14 +210,15 @@ simd fn draw_tile(
   resolution = resolution_for(tile, edge_threshold)
   used = section.find(number, tile.far, edit groups)
   hits = Hits.of(section.lineup, groups[..used])
+  var unreduced = 0
   if not hits.is_empty() {
     match resolution {
       :full => full.draw(edit pixels, tile, hits, fade)
-      :reduced => reduced.draw(edit pixels, tile, hits, fade)
+      :reduced => unreduced = reduced.draw(edit pixels, tile, hits, fade)
     }
   }
 
-  TileWork { resolution, puffs: hits.count() }
+  TileWork { resolution, puffs: hits.count(), unreduced }
 }
 
 fn resolution_for(tile: Tile, edge_threshold: F32?) -> Resolution {

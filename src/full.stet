@@ -34,27 +34,22 @@ pub spec fn drawn(pixel: u32, tile: Tile, hits: Hits, fade: Fade, k: Lane16, y: 
   painted(pixel, snow_on_strip(tile, y / 4, hits, fade)[y % 4], k)
 }
 
-// A strip is four rows of a tile.
 inline fn snow_on_strip(tile: Tile, strip: Int, hits: Hits, fade: Fade) -> Layer {
   require 0 <= strip < 4
-  claim every r in 0..4 {
-    every k in 0..16 {
-      if are_ordinary(hits.lineup.sprites) {
-        is_snow_for(
-          result[r],
-          k,
-          hits.lineup.sprites,
-          center(tile.left + k),
-          center(tile.top + 4 * strip + r),
-          tile.depth(k, 4 * strip + r),
-        )
-      }
-    }
-  }
+  claim is_strip(result, tile, strip, hits.lineup.sprites)
 
   var layer = [no_snow; 4]
-  surfaces.blend_all(edit layer, strip_points(tile, strip), hits, usual_cutoff, fade)
+  blend_strip(edit layer, tile, strip, hits, fade)
   layer
+}
+
+// Adds the hits behind the snow that a strip already has. A strip is four rows of a tile.
+pub inline fn blend_strip(edit layer: Layer, tile: Tile, strip: Int, hits: Hits, fade: Fade) {
+  require 0 <= strip < 4
+  proved require is_strip(layer, tile, strip, hits.lineup.sprites)
+  claim is_strip(layer, tile, strip, hits.lineup.sprites)
+
+  surfaces.blend_all(edit layer, strip_points(tile, strip), hits, usual_cutoff, fade)
 }
 
 inline fn strip_points(tile: Tile, strip: Int) -> Points {

@@ -51,20 +51,6 @@ pub data Points { xs: Row, ys: [Row; 4], depths: [Row; 4] }
 // The snow at each of the Points.
 pub type Layer = [Snow; 4]
 
-// Returns the cutoff for a layer that's only seen through `front`. The less light the front lets
-// through, the sooner the layer behind it stops making a difference.
-pub inline fn cutoff_behind(front: Layer) -> Cutoff {
-  var cutoffs = [F32(0); 16]
-  for k in 0..16 {
-    upper = at_least(front[0].light[k], front[1].light[k])
-    lower = at_least(front[2].light[k], front[3].light[k])
-    cutoffs[k] = at_most(usual_cutoff / at_least(upper, lower), highest_cutoff)
-  }
-
-  // Without this second limit, `stet add` reports an unproved guard on the result.
-  at_most(least(cutoffs), highest_cutoff)
-}
-
 // Weakens snow as it nears the surface behind it.
 pub type Fade { pub readonly distance: F32, per_distance: F32 }
   claim 0.0 <= @distance < F32.infinity() and not (@per_distance < 0.0)
@@ -472,7 +458,7 @@ pub inline fn painted(pixel: u32, snow: Snow, k: Lane16) -> u32 {
 inline fn mix(behind: u32, light: F32, color: F32) -> u32 {
   claim result <= 255
   claim if light == 1.0 and color == 0.0 { result == behind & 255 }
-  claim if -1e4 <= light <= 1.001 and color == 0.0 { result <= behind & 255 }
+  claim if 0.0 <= light <= 1.0 and color == 0.0 { result <= behind & 255 }
 
   u32((F32(behind & 255).mul_add(light, color) + 0.5).to_int_clamped(0, 255))
 }

@@ -162,6 +162,8 @@ pub fn Tile.is_edge(self, threshold: F32) -> Bool {
   F64(@far) - F64(@near) > F64(threshold)
 }
 
+pub inline fn Tile.is_flat(self) -> Bool { @near == @far }
+
 pub inline fn Tile.row_start(self, y: Lane16) -> Size {
   claim result + size <= @depths.size
 

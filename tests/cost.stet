@@ -1,24 +1,38 @@
-// Scenes for test/cost.sh, which compares the work that `draw` and `draw_full` do on each.
+// Scenes for test/cost.sh, which compares the work that `draw` and `draw_full` do on each. Each
+// function returns the saving that was reported.
 import random
 import thicksnow { Puff, Resolution }
 
 // A whiteout between a post and the wall behind it.
-pub fn post(resolution: Resolution) {
+pub fn post(resolution: Resolution) -> F64 {
   depths = List.filled_by(256, i => if i % 16 < 4 { F32(10) } else { F32(13.5) })
   puffs = List.filled(1000, Puff { x: 8.0, y: 8.0, radius: 100.0, depth: 11.0, opacity: 0.5 })
   draw_tile(depths, puffs, resolution)
 }
 
 // A haze near a wall, behind a veil that's just short of a whiteout.
-pub fn veil(resolution: Resolution) {
-  haze = Puff { x: 8.0, y: 8.0, radius: 1e4, depth: 19.5, opacity: 0.02 }
-  puffs = List.filled(1000, haze) + [Puff { ..haze, depth: 5.0, opacity: 0.998 }]
-  draw_tile(List.filled(256, F32(20)), puffs, resolution)
+pub fn veil(resolution: Resolution) -> F64 {
+  draw_tile(List.filled(256, F32(20)), veiled_haze(), resolution)
 }
+
+// The same on a slope, where the haze is blended at every pixel.
+pub fn veiled_slope(resolution: Resolution) -> F64 { draw_tile(slope(), veiled_haze(), resolution) }
+
+// One puff on a slope. It saves nothing, and there's little other work to hide an overhead.
+pub fn wisp(resolution: Resolution) -> F64 {
+  draw_tile(slope(), [Puff { x: 4.0, y: 4.0, radius: 9.0, depth: 19.5, opacity: 0.5 }], resolution)
+}
+
+fn veiled_haze() -> List<Puff> {
+  haze = Puff { x: 8.0, y: 8.0, radius: 1e4, depth: 19.5, opacity: 0.02 }
+  List.filled(1000, haze) + [Puff { ..haze, depth: 5.0, opacity: 0.998 }]
+}
+
+fn slope() -> List<F32> { List.filled_by(256, i => 20.0 + F32(i / 16) / 64.0) }
 
 // Flat or sloping ground with a few boxes on it, all within the default threshold. The snow is
 // anywhere from a haze to a whiteout, and starts in front of the surfaces or among them.
-pub fn any_tile(seed: Int, resolution: Resolution) {
+pub fn any_tile(seed: Int, resolution: Resolution) -> F64 {
   var rng = random.new(seed)
   (across, down) = (F32(rng.between(-1, 1)) / 16.0, F32(rng.between(-1, 1)) / 16.0)
   var depths = List.filled_by(256, i => 12.0 + across * F32(i % 16) + down * F32(i / 16))
@@ -42,7 +56,7 @@ pub fn any_tile(seed: Int, resolution: Resolution) {
   draw_tile(depths, puffs, resolution)
 }
 
-fn draw_tile(depths: [F32], puffs: [Puff], resolution: Resolution) {
+fn draw_tile(depths: [F32], puffs: [Puff], resolution: Resolution) -> F64 {
   var frame = List.filled(256, u32(0))
   work = match resolution {
     :reduced => thicksnow.draw(edit frame, depths, 16, 16, puffs)
@@ -50,4 +64,5 @@ fn draw_tile(depths: [F32], puffs: [Puff], resolution: Resolution) {
   }
 
   if work.tiles_at(resolution) != 1 { panic("the tile has the wrong resolution") }
+  work.saved()
 }

@@ -3,7 +3,7 @@ import random
 import thicksnow { Options, Puff }
 import ../demo/lift
 import ./plain
-import ./scenes { Scene, any_scene, crowded_scene, wall }
+import ./scenes { Scene, any_scene, crowded_scene, snowy_rough_scene, wall }
 
 pub fn expect_plain_answers(scene: Scene) {
   Scene { width, height, depths, puffs, options, .. } = scene
@@ -21,6 +21,8 @@ pub fn expect_plain_answers(scene: Scene) {
 test "generated scenes" (seed: u32) { expect_plain_answers(any_scene(seed)) }
 
 test "crowded scenes" (seed: u32) { expect_plain_answers(crowded_scene(seed)) }
+
+test "rough scenes" (seed: u32) { expect_plain_answers(snowy_rough_scene(seed)) }
 
 test "hundreds of puffs, from too faint to see to a whiteout" (seed: u32) {
   var scene = any_scene(seed), rng = random.new(seed)

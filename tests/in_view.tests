@@ -60,6 +60,38 @@ test "snow with a hard edge goes right up to where it meets a gentle slope" {
   expect_levels(scene, (_, y) => if y <= 8 { 230 } else { 0 })
 }
 
+test "snow that's clear of a fence saves three quarters" {
+  scene = fence([sheet(5.0, 0.8)])
+  expect_levels(scene, (_, _) => 204)
+  expect scene.work().saved() == 0.75
+}
+
+test "it still does with more snow behind the slats, which doesn't touch them" {
+  scene = fence([sheet(5.0, 0.8), sheet(11.5, 0.5)])
+  expect_levels(scene, (x, _) => if x % 2 == 0 { 204 } else { 230 })
+  (frame, without) = (scene.drawn(), fence([sheet(5.0, 0.8)]).drawn())
+  for at in 0..frame.size by 2 { expect frame[at] == without[at] }
+  expect scene.work().full_blends() == 2048 and scene.work().saved() == 0.375
+}
+
+test "snow that fades into a flat wall saves three quarters" {
+  scene = scenery([sheet(19.5, 0.8)], (_, _) => 20.0)
+  expect_levels(scene, (_, _) => 102)
+  expect scene.work().saved() == 0.75
+}
+
+test "flakes that white out every sample don't hide the snow between them" {
+  flakes = List.filled_by(64, i => Puff {
+    x: 0.5 + F32(15 * (i % 8)) / 7.0,
+    y: 0.5 + F32(15 * (i / 8)) / 7.0,
+    radius: 0.1,
+    depth: 5.0,
+    opacity: 1.0,
+  })
+
+  expect fence(flakes + [sheet(11.5, 0.8)]).drawn()[32 * 5 + 5] == 0xcc_cccc
+}
+
 // The most that a channel from `draw` differs from `draw_full`'s.
 fn worst_difference(scene: Scene) -> Int { lift.difference(scene.drawn(), scene.drawn_full()).0 }
 

@@ -11,26 +11,18 @@ fn spread(scene: Scene, puff: Puff, at: Int) -> F64 {
 }
 
 pub fn reaches(scene: Scene, puff: Puff, at: Int) -> Bool {
-  shows(scene, puff, at, scene.depths[at])
-}
-
-fn shows(scene: Scene, puff: Puff, at: Int, surface: F64) -> Bool {
-  puff.opacity > 0.0 and puff.depth < surface and spread(scene, puff, at) < 1.0
+  puff.opacity > 0.0 and puff.depth < scene.depths[at] and spread(scene, puff, at) < 1.0
 }
 
 pub fn channel(pixel: u32, which: Int) -> F64 { F64((pixel >> (8 * which)) & 255) }
 
 // Returns a pixel's three channels, unrounded.
-pub fn color_at(scene: Scene, at: Int) -> List<F64> { color_against(scene, at, scene.depths[at]) }
-
-// Returns what they would be if the scene were at another depth there.
-pub fn color_against(scene: Scene, at: Int, surface: F64) -> List<F64> {
+pub fn color_at(scene: Scene, at: Int) -> List<F64> {
   var color = List.filled_by(3, which => channel(scene.pixels[at], which))
-  puffs = scene.puffs
-    .filter(puff => shows(scene, puff, at, surface))
-    .sorted_by(puff => F64(puff.depth) + 0.0)
+  puffs =
+    scene.puffs.filter(puff => reaches(scene, puff, at)).sorted_by(puff => F64(puff.depth) + 0.0)
   for puff in reverse puffs {
-    gap = surface - F64(puff.depth)
+    gap = F64(scene.depths[at]) - F64(puff.depth)
     fade_distance = F64(scene.options.fade_distance)
     fade = if gap >= fade_distance { 1.0 } else { gap / fade_distance }
     alpha = F64(puff.opacity) * (1.0 - spread(scene, puff, at)).powi(2) * fade

@@ -9,10 +9,6 @@ data Snow { color: [F32; 3] = [0.0; 3], light: F32 = 1.0 }
 // A tile's first pixel, and how many of its columns and rows are in the frame.
 data Tile { left: Int, top: Int, width: Int, height: Int, depths: List<F32> }
 
-// A sample of a reduced tile, which has one layer for the puffs that are clear of the whole tile
-// and another for the rest.
-data Sample { depth: F32, front: Snow, back: Snow }
-
 const whiteout: F32 = 1.0 / 1024.0
 
 // With an `edge_threshold` under 0, this is draw_full.
@@ -55,21 +51,28 @@ fn draw_tile(edit frame: [u32], width: Int, tile: Tile, all: [Puff], options: Op
   range = if far == near { 0.0 } else { F64(far) - F64(near) }
   is_full = range > F64(options.edge_threshold)
   puffs = all.filter(puff => puff.depth < far and touches(puff, tile))
-  samples = if is_full { List<Sample>() } else { sample(tile, near, puffs, options) }
+
+  // A reduced tile samples the puffs that are clear of it, or all of them if its depths are equal.
+  count = if is_full {
+    0
+  } else {
+    puffs.count(puff => far == near or strength(puff, near, options) == 1.0)
+  }
+
+  (sampled, rest) = (puffs[..count], puffs[count..])
+  samples = sample(tile, near, sampled, options)
   for row in 0..tile.height {
     for column in 0..tile.width {
       (x, y) = (center(tile.left + column), center(tile.top + row))
-      depth = tile.depths[16 * row + column]
+      is_reached = sampled.any(puff => inside(puff, x, y) > 1.0 / 65_536.0)
+      front = if is_reached { enlarge(samples, column, row) } else { Snow {} }
       edit pixel = frame[(tile.top + row) * width + tile.left + column]
-      if is_full {
-        pixel = painted(pixel, blend(puffs, x, y, depth, whiteout, options))
-      } else if puffs.any(puff => puff.depth < depth and inside(puff, x, y) > 1.0 / 65_536.0) {
-        pixel = painted(pixel, enlarge(samples, column, row, depth, options))
-      }
+      pixel = painted(pixel, blend(front, rest, x, y, tile.depths[16 * row + column], options))
     }
   }
 
-  TileWork { resolution: if is_full { :full } else { :reduced }, puffs: puffs.size }
+  if is_full { return TileWork { resolution: :full, puffs: puffs.size } }
+  TileWork { resolution: :reduced, puffs: puffs.size, unreduced: rest.size }
 }
 
 fn center(pixel: Int) -> F32 { F32(pixel) + 0.5 }
@@ -91,9 +94,14 @@ fn strength(puff: Puff, surface: F32, options: Options) -> F32 {
   min((surface - puff.depth) * (1.0 / options.fade_distance.abs()), 1.0)
 }
 
-fn blend(puffs: [Puff], x: F32, y: F32, depth: F32, cutoff: F32, options: Options) -> Snow {
-  var snow = Snow {}
+// Adds the puffs behind the snow that's in `front`.
+fn blend(front: Snow, puffs: [Puff], x: F32, y: F32, depth: F32, options: Options) -> Snow {
+  var snow = front
   for puff in puffs {
+    if puff.depth >= depth { break }
+
+    // Enlarging can leave the light under the cutoff.
+    if snow.light <= whiteout { snow.light = 0.0 }
     shape = max(inside(puff, x, y), 0.0)
     caught = shape * shape * (puff.opacity * strength(puff, depth, options)) * snow.light
     for c in 0..3 {
@@ -101,30 +109,16 @@ fn blend(puffs: [Puff], x: F32, y: F32, depth: F32, cutoff: F32, options: Option
     }
 
     snow.light -= caught
-    if snow.light <= cutoff { snow.light = 0.0 }
+    if snow.light <= whiteout { snow.light = 0.0 }
   }
 
   snow
 }
 
-fn sample(tile: Tile, near: F32, puffs: [Puff], options: Options) -> List<Sample> {
-  clear = puffs.filter(puff => strength(puff, near, options) == 1.0)
-  fading = puffs.filter(puff => strength(puff, near, options) < 1.0)
+fn sample(tile: Tile, near: F32, puffs: [Puff], options: Options) -> List<Snow> {
   xs = List.filled_by(8, column => center(tile.left) + F32(15 * column) / 7.0)
   ys = List.filled_by(8, row => center(tile.top) + F32(15 * row) / 7.0)
-  fronts = List.filled_by(64, i => blend(clear, xs[i % 8], ys[i / 8], near, whiteout, options))
-  most_light = fronts.map(front => front.light).max() else panic("a tile has samples")
-  cutoff = min(whiteout / most_light, 0.5)
-  List.filled_by(64, i => {
-    (column, row) = (i % 8, i / 8)
-    four = tile.depths[32 * row + 2 * column..]
-    depth = min(min(four[0], four[1]), min(four[16], four[17]))
-    Sample {
-      depth,
-      front: fronts[i],
-      back: blend(fading, xs[column], ys[row], depth, cutoff, options),
-    }
-  })
+  List.filled_by(64, i => blend(Snow {}, puffs, xs[i % 8], ys[i / 8], near, options))
 }
 
 // Returns a pixel's own sample along one side, its other sample, and the other one's share.
@@ -137,48 +131,22 @@ fn neighbors(pixel: Int) -> (Int, Int, F32) {
   }
 }
 
-fn enlarge(samples: [Sample], column: Int, row: Int, depth: F32, options: Options) -> Snow {
+fn enlarge(samples: [Snow], column: Int, row: Int) -> Snow {
   (x0, x1, across) = neighbors(column)
   (y0, y1, down) = neighbors(row)
   four = [samples[8 * y0 + x0], samples[8 * y0 + x1], samples[8 * y1 + x0], samples[8 * y1 + x1]]
-  shares = [
-    (1.0 - across) * (1.0 - down),
-    across * (1.0 - down),
-    (1.0 - across) * down,
-    across * down,
-  ]
-  var best = four[0].depth, weights = [F32(0); 4]
-  for it in four {
-    if best < it.depth <= depth { best = it.depth }
-  }
-
-  for i, it in four {
-    if best - options.fade_distance / 16.0 <= it.depth <= depth { weights[i] = shares[i] }
-  }
-
-  scale = 1.0 / (weights[0] + weights[1] + weights[2] + weights[3])
-  for edit weight in weights { weight *= scale }
-
-  var snow = Snow { light: bilinear(four, across, down, it => it.front.light) }
+  var snow = Snow { light: bilinear(four, across, down, it => it.light) }
   for c in 0..3 {
-    front = bilinear(four, across, down, it => it.front.color[c])
-    snow.color[c] = snow.light.mul_add(weigh(four, weights, it => it.back.color[c]), front)
+    snow.color[c] = bilinear(four, across, down, it => it.color[c])
   }
 
-  snow.light *= 1.0 - weigh(four, weights, it => 1.0 - it.back.light)
   snow
 }
 
-fn bilinear(four: [Sample], across: F32, down: F32, value: fn(Sample) -> F32) -> F32 {
+fn bilinear(four: [Snow], across: F32, down: F32, value: fn(Snow) -> F32) -> F32 {
   own = across.mul_add(value(four[1]) - value(four[0]), value(four[0]))
   other = across.mul_add(value(four[3]) - value(four[2]), value(four[2]))
   down.mul_add(other - own, own)
-}
-
-fn weigh(four: [Sample], weights: [F32], value: fn(Sample) -> F32) -> F32 {
-  var sum = F32(0)
-  for i, it in four { sum = weights[i].mul_add(value(it), sum) }
-  sum
 }
 
 fn channel(pixel: u32, which: Int) -> F32 { F32((pixel >> (8 * which)) & 255) }

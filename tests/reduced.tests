@@ -80,47 +80,16 @@ fn foggy_scene(seed: u32) -> Scene {
   scene
 }
 
-// The depths of the 3 x 3 pixels around (x, y), or of as many as are in the frame.
-fn depths_around(scene: Scene, x: Int, y: Int) -> List<F32> {
-  var depths = List<F32>()
-  for row in max(y - 1, 0)..min(y + 2, scene.height) {
-    for column in max(x - 1, 0)..min(x + 2, scene.width) {
-      depths.push(scene.depths[row * scene.width + column])
-    }
-  }
-
-  depths
-}
-
-// The pixel shows no less fog than a surface just in front of `depth` would, and none that's behind
-// the pixel. A sixteenth of the fade distance is worth up to 16 levels of one opaque puff.
-fn expect_fog_up_to(depth: F32, scene: Scene, frame: [u32], at: Int) {
-  least = model.color_against(scene, at, F64(depth) - F64(scene.options.fade_distance) / 16.0)[0]
-  expect least - 0.76 <= model.channel(frame[at], 0) <= model.color_at(scene, at)[0] + 0.76
-}
-
-test "a pixel shows at least the fog that's in front of its nearest neighbor" (seed: u32) {
-  scene = foggy_scene(seed)
-  frame = scene.drawn()
-  for at in 0..frame.size {
-    nearest = depths_around(scene, at % scene.width, at / scene.width).min() else never
-    expect_fog_up_to(nearest, scene, frame, at)
-  }
-}
-
-test "a flat patch of 3 x 3 pixels in a tile keeps its own fog, whatever is beside it" (seed: u32) {
+test "a pixel shows just the fog that's in front of it, whatever is beside it" (seed: u32) {
   var scene = foggy_scene(seed), rng = random.new(seed)
+  expect model.worst_error(scene, scene.drawn()) <= 0.76
+
   scene.options.edge_threshold = F32.infinity()
-  if scene.width < 16 or scene.height < 16 { return }
   for _ in 0..rng.below(200) {
     scene.depths[rng.below(scene.depths.size)] = F32(rng.below(20))
   }
 
-  (left, top, depth) = (rng.below(14), rng.below(14), F32(rng.below(20)))
-  patch = List.filled_by(9, i => (top + i / 3) * scene.width + left + i % 3)
-  for at in patch { scene.depths[at] = depth }
-  frame = scene.drawn()
-  for at in patch { expect_fog_up_to(depth, scene, frame, at) }
+  expect model.worst_error(scene, scene.drawn()) <= 0.76
 }
 
 test "an object leaves no halo on a flat wall, however close to it the object is" (seed: u32) {
@@ -129,13 +98,11 @@ test "an object leaves no halo on a flat wall, however close to it the object is
   depth = 20.0 - fade_distance * F32(1.2 * rng.float())
   var scene = wall(16, 16, 20.0, [Puff { x: 8.0, y: 8.0, radius: 1e5, depth, opacity: 1.0 }])
   scene.options = Options { fade_distance }
-
-  // The box leaves at least two pixels of wall on each side, so that none is in a sliver.
-  (left, top) = (2 + rng.below(12), 2 + rng.below(12))
-  (right, bottom) = (left + 1 + rng.below(14 - left), top + 1 + rng.below(14 - top))
+  (left, top) = (rng.below(16), rng.below(16))
+  (right, bottom) = (rng.between(left + 1, 16), rng.between(top + 1, 16))
   box_depth = 20.0 - fade_distance * F32(1.2 * rng.float())
   for y in top..bottom { scene.depths[16 * y + left..16 * y + right].fill(box_depth) }
-  expect model.worst_error(scene, scene.drawn()) <= 255.0 / 16.0 + 0.76
+  expect model.worst_error(scene, scene.drawn()) <= 0.76
 }
 
 test "puffs among rolling ground look as they do in the model" (seed: u32) {

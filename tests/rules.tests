@@ -1,7 +1,7 @@
 // The three promises in SPEC.md, and that a refusal changes nothing.
 import thicksnow { Options, Puff }
 import ./model
-import ./scenes { Scene, any_scene, crowded_scene, wall }
+import ./scenes { Scene, any_scene, crowded_scene, snowy_rough_scene, wall }
 
 const fog = Puff { x: 8.0, y: 8.0, radius: 500.0, depth: 10.0, opacity: 0.9 }
 
@@ -19,6 +19,11 @@ fn expect_same_up_to(limit: F32, depths: [F32], frame: [u32], other: [u32]) {
 
 test "taking away the snow behind a pixel doesn't change it" (seed: u32, chosen: u16) {
   scene = any_scene(seed)
+  expect_no_tint(scene, scene.depths[chosen % scene.depths.size])
+}
+
+test "nor does it among slats, nets and leaves" (seed: u32, chosen: u16) {
+  scene = snowy_rough_scene(seed)
   expect_no_tint(scene, scene.depths[chosen % scene.depths.size])
 }
 
@@ -46,7 +51,7 @@ test "an opaque puff behind a wall doesn't move the point where it's whited out"
   expect_no_tint(scene, 20.0)
 }
 
-// One near pixel puts the fog in the back layer, whose cutoff depends on the veil in the front one.
+// One near pixel has the fog blended at every pixel, starting from the light that the veil leaves.
 test "nor does it behind a veil" {
   // The veil is many faint puffs, since an opaque one would turn the shortcut off in both frames.
   faint = Puff { ..fog, radius: 60.0, opacity: 0.06 }
@@ -54,6 +59,22 @@ test "nor does it behind a veil" {
   puffs = List.filled(200, Puff { ..faint, depth: 18.0 })
   var scene = wall(16, 16, 20.0, veil + puffs + [Puff { ..fog, depth: 20.0, opacity: 1.0 }])
   scene.depths[0] = 17.0
+  expect_no_tint(scene, 20.0)
+}
+
+// Between a sample that's whited out and one that isn't, a pixel's light can be under the cutoff.
+// Blending a hidden puff behind it mustn't cut it off.
+test "nor does it at the rim of a whiteout that's enlarged" {
+  veil = List.filled_by(each(20..40), i => Puff {
+    ..fog,
+    radius: 20.0,
+    opacity: 0.3,
+    color: u32(i * 99_991),
+  })
+
+  var scene = wall(16, 16, 20.0, veil + [Puff { ..fog, depth: 20.0 }])
+  scene.pixels.fill(0xff_ffff)
+  scene.depths[0] = 21.0
   expect_no_tint(scene, 20.0)
 }
 
@@ -70,9 +91,8 @@ test "a cable stays black against the snow behind it, even in a reduced tile" {
     line = if is_upright { at % 16 } else { at / 16 }
     if line == offset {
       expect pixel == 0
-    } else if (offset, line) != (1, 0) and (offset, line) != (14, 15) {
-      // The sky beside it has no dark halo, unless it's a sliver between the cable and the tile's
-      // border, where there's no sample of sky to use.
+    } else {
+      // The sky beside it has no dark halo.
       expect pixel & 255 >= 228
     }
   }
@@ -112,6 +132,7 @@ fn expect_unreached_unchanged(scene: Scene) {
 }
 
 test "a pixel that no snow reaches is unchanged" (seed: u32) {
+  expect_unreached_unchanged(snowy_rough_scene(seed))
   expect_unreached_unchanged(any_scene(seed))
 }
 

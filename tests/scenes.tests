@@ -109,6 +109,17 @@ pub fn rough_scene(seed: u32) -> Scene {
   scene
 }
 
+// The same scenery under puffs of all sizes, from a haze to a whiteout.
+pub fn snowy_rough_scene(seed: u32) -> Scene {
+  var scene = rough_scene(seed), rng = random.new(seed + u64(1))
+  scene.puffs = List.filled_by(pick(edit rng, [2, 8, 60]), _ => Puff {
+    ..any_puff(edit rng, scene.width, scene.height),
+    depth: scene.any_snow_depth(edit rng),
+  })
+
+  scene
+}
+
 // A depth that's at one of the scene's surfaces, fading into it or clear of it.
 pub fn Scene.any_snow_depth(self, edit rng: random.Rng) -> F32 {
   surface = min(@depths[rng.below(@depths.size)], 30.0)

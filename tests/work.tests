@@ -1,6 +1,6 @@
 import thicksnow { Puff, TileWork, Work }
 import ./model
-import ./scenes { any_scene, wall }
+import ./scenes { any_scene, snowy_rough_scene, wall }
 
 const fog = Puff { x: 8.0, y: 8.0, radius: 500.0, depth: 1.0, opacity: 0.1 }
 
@@ -40,6 +40,28 @@ test "a range has to exceed the threshold, by however little" {
   scene.depths[0] = scene.options.edge_threshold.nextafter(9.0)
   scene.depths[1] = 0.75 * (scene.depths[0] - scene.options.edge_threshold)
   expect scene.work().tiles[0].resolution == :full
+}
+
+test "snow that's clear of a reduced tile saves three quarters, and so does any in a flat one" (
+  seed: u32,
+) {
+  var scene = snowy_rough_scene(seed)
+  for edit puff in scene.puffs { (puff.radius, puff.opacity) = (1e5, 0.5) }
+  work = scene.work()
+  for i, tile in model.tiles(scene) {
+    depths = tile.map(at => F64(scene.depths[at]))
+    (near, far) = (depths.min() else never, depths.max() else never)
+    in_view = scene.puffs.filter(puff => F64(puff.depth) < far)
+    expect work.tiles[i].puffs == in_view.size
+
+    gaps = in_view.map(puff => near - F64(puff.depth))
+    fade_distance = F64(scene.options.fade_distance)
+    if near == far or work.tiles[i].resolution == :full {
+      expect work.tiles[i].unreduced == 0
+    } else {
+      expect work.tiles[i].unreduced == gaps.count(gap => gap <= 0.0 or gap < fade_distance)
+    }
+  }
 }
 
 test "the report agrees with the model and with a full-resolution call" (seed: u32) {

@@ -29,11 +29,15 @@ pub spec fn is_fair(layer: Layer, points: Points, sprites: [Sprite]) -> Bool {
   }
 }
 
-// Point k can't brighten channel c. Enlarging may round the light to a little over 1.
+pub spec fn Snow.is_in_range(self, k: Lane16) -> Bool {
+  0.0 <= @light[k] <= 1.0 and every c in 0..3 { 0.0 <= @color[c][k] <= 1e20 }
+}
+
+// Point k can't brighten channel c.
 pub spec fn Snow.adds_none_of(self, c: Int, k: Int) -> Bool {
   require 0 <= c < 3, 0 <= k < 16
 
-  @color[c][k] == 0.0 and -1e4 <= @light[k] <= 1.001
+  @color[c][k] == 0.0 and 0.0 <= @light[k] <= 1.0
 }
 
 // A point that's dark stays dark, and one that no sprite reaches keeps all of its light.

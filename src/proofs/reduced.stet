@@ -14,9 +14,7 @@ spec fn is_row_reached(bits: u16, tile: Tile, sprites: [Sprite], y: Lane16) -> B
 spec fn are_reached(reached: Reached, tile: Tile, sprites: [Sprite]) -> Bool {
   every y in 0..16 {
     every k in 0..16 {
-      if are_ordinary(sprites) and tile.is_in_frame(k, y) and has_bit(reached[y], k) {
-        is_reached(tile, sprites, k, y)
-      }
+      if are_ordinary(sprites) and has_bit(reached[y], k) { is_reached(tile, sprites, k, y) }
     }
   }
 }
@@ -30,7 +28,7 @@ proof fn one_clear_cover_is_enough(tile: Tile, clear: [Sprite], sprites: [Sprite
       is some(sprite) {
     prove every y in 0..16 {
       every k in 0..16 {
-        if are_ordinary(sprites) and tile.is_in_frame(k, y) {
+        if are_ordinary(sprites) {
           sprite.shape_at(center(tile.left + k), center(tile.top + y)) > 0.0
         }
       }
@@ -41,18 +39,23 @@ proof fn one_clear_cover_is_enough(tile: Tile, clear: [Sprite], sprites: [Sprite
 }
 
 proof fn covering(sprite: Sprite, tile: Tile, k: Lane16, y: Lane16) {
-  require sprite.is_ordinary(), covers(sprite, tile), tile.is_in_frame(k, y)
+  require sprite.is_ordinary(), covers(sprite, tile)
   claim sprite.shape_at(center(tile.left + k), center(tile.top + y)) > 0.0
 
+  (left, right) = (center(tile.left), center(tile.left + 15))
+  (top, bottom) = (center(tile.top), center(tile.top + 15))
+  scale = sprite.per_radius
+  centers_are_in_order(tile.left, tile.left + k)
+  centers_are_in_order(tile.left + k, tile.left + 15)
   centers_are_in_order(tile.top, tile.top + y)
-  (area, scale) = (tile.area, sprite.per_radius)
-  between_the_ends(sprite.x, area.left, center(tile.left + k), area.right, scale)
-  between_the_ends(sprite.y, area.top, center(tile.top + y), area.bottom, scale)
+  centers_are_in_order(tile.top + y, tile.top + 15)
+  between_the_ends(sprite.x, left, center(tile.left + k), right, scale)
+  between_the_ends(sprite.y, top, center(tile.top + y), bottom, scale)
   nearer_is_inside(
     (sprite.x - center(tile.left + k)) * scale,
     (sprite.y - center(tile.top + y)) * scale,
-    at_least(sprite.x - area.left, -(sprite.x - area.right)) * scale,
-    at_least(sprite.y - area.top, -(sprite.y - area.bottom)) * scale,
+    at_least(sprite.x - left, -(sprite.x - right)) * scale,
+    at_least(sprite.y - top, -(sprite.y - bottom)) * scale,
   )
 }
 
