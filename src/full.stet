@@ -3,7 +3,7 @@ part proofs/full
 
 import masks { Lane16 }
 import ./hits { Hits }
-import ./layers { Fade, Layer, Points, Snow, no_snow, painted, usual_cutoff }
+import ./layers { Fade, Layer, Points, Snow, no_snow, painted }
 import ./sprites { Sprite, any_reaches, any_tints, are_ordinary }
 import ./surfaces
 import ./tiles { Tile, center }
@@ -49,7 +49,7 @@ pub inline fn blend_strip(edit layer: Layer, tile: Tile, strip: Int, hits: Hits,
   proved require is_strip(layer, tile, strip, hits.lineup.sprites)
   claim is_strip(layer, tile, strip, hits.lineup.sprites)
 
-  surfaces.blend_all(edit layer, strip_points(tile, strip), hits, usual_cutoff, fade)
+  surfaces.blend_all(edit layer, strip_points(tile, strip), hits, fade)
 }
 
 inline fn strip_points(tile: Tile, strip: Int) -> Points {

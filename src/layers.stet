@@ -25,15 +25,9 @@ pub inline fn least(row: Row) -> F32 {
   at_most(a[0], a[1])
 }
 
-// A point that lets through no more light than this counts as whited out. Blending stops once every
-// point is.
-pub type Cutoff = F32 where it <= highest_cutoff
-
-// A point that no snow has reached must never be cut off.
-const highest_cutoff: F32 = 0.5
-
-// This changes a point's color by under a quarter of a level.
-pub const usual_cutoff: Cutoff = 1.0 / 1024.0
+// A point that lets through no more light than this counts as whited out, which changes its color
+// by under a quarter of a level. Blending stops once every point is.
+const cutoff: F32 = 1.0 / 1024.0
 
 const batch_doublings = 4
 
@@ -105,7 +99,6 @@ pub simd fn blend_clear(
   points: Points,
   edit hits: Hits,
   end: Int,
-  cutoff: Cutoff,
   fade: ProofOnly<Fade>,
 ) {
   require end <= hits.lineup.sprites.size
@@ -126,7 +119,7 @@ pub simd fn blend_clear(
   if is_whited_out(layer) { return }
 
   // Cutting off light takes time, so it's left out for as long as no point could need it.
-  limit = safe_light(hits.lineup.most_opacity, cutoff)
+  limit = safe_light(hits.lineup.most_opacity)
   blend(
     edit layer,
     points,
@@ -144,7 +137,7 @@ pub simd fn blend_clear(
     end,
     (so_far, _) => is_whited_out(so_far),
     (sprite, _) => sprite.opacity,
-    light => cut_off(light, cutoff),
+    cut_off,
   )
 }
 
@@ -155,7 +148,6 @@ pub simd fn blend_fading(
   points: Points,
   edit hits: Hits,
   count: Int,
-  cutoff: Cutoff,
   fade: Fade,
 ) {
   proved require starts_fairly(layer, points, hits.lineup.sprites)
@@ -172,13 +164,13 @@ pub simd fn blend_fading(
     hits.lineup.sprites.size,
     (so_far, done) => done >= count or is_whited_out(so_far),
     (sprite, surface) => sprite.opacity * fade.strength(sprite.depth, surface),
-    light => cut_off(light, cutoff),
+    cut_off,
   )
 }
 
 // Returns a level of light that's too high to fall to the cutoff between two tests. A batch may be
 // followed by one more sprite, and the margin is far more than rounding can take away.
-inline fn safe_light(most_opacity: F32, cutoff: Cutoff) -> F32 {
+inline fn safe_light(most_opacity: F32) -> F32 {
   kept = at_least(0.999 - most_opacity, 0.0)
   var kept_by_batch = kept
   for _ in 0..batch_doublings { kept_by_batch *= kept_by_batch }
@@ -384,7 +376,7 @@ inline fn add_color(edit layer: Layer, caught: [Row; 4], c: Int, tint: F32) {
 }
 
 // Each point is cut off by itself, so that its color can't depend on when the others stop.
-inline fn cut_off(light: F32, cutoff: Cutoff) -> F32 {
+inline fn cut_off(light: F32) -> F32 {
   if light > cutoff { light } else { 0.0 }
 }
 

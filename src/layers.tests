@@ -30,7 +30,7 @@ const every_bit = [
 fn blended(sprites: [Sprite], fade_distance: F32 = 2.0) -> Layer {
   lineup = Lineup.of(sprites)
   var layer = [no_snow; 4], hits = all_of(lineup)
-  blend_fading(edit layer, wall(), edit hits, sprites.size, usual_cutoff, Fade.over(fade_distance))
+  blend_fading(edit layer, wall(), edit hits, sprites.size, Fade.over(fade_distance))
   layer
 }
 
@@ -60,7 +60,7 @@ test "the clear sprites blend alike with and without fading" {
   lineup = Lineup.of(sprites)
   var layer = [no_snow; 4], hits = all_of(lineup)
   expect Fade.over(2.0).clear_end(hits, 10.0) == 33
-  blend_clear(edit layer, wall(), edit hits, 33, usual_cutoff, proof_only(Fade.over(2.0)))
+  blend_clear(edit layer, wall(), edit hits, 33, proof_only(Fade.over(2.0)))
   expect hits.index == 33
   expect layer == blended(sprites[..33])
 }
@@ -71,7 +71,7 @@ test "light is cut off at the same sprite, however fast it falls" {
   sprites = List.filled(each(16, 17, 32, 48, 128), sprite)
   lineup = Lineup.of(sprites)
   var layer = [no_snow; 4], hits = all_of(lineup)
-  blend_clear(edit layer, wall(), edit hits, sprites.size, usual_cutoff, proof_only(Fade.over(2.0)))
+  blend_clear(edit layer, wall(), edit hits, sprites.size, proof_only(Fade.over(2.0)))
   expect layer == blended(sprites)
 }
 

@@ -10,9 +10,7 @@ part proofs/reduced, proofs/samples
 import masks { Lane16 }
 import ./full
 import ./hits { Hits }
-import ./layers {
-  Fade, Layer, Points, Row, Snow, blend_clear, blend_fading, copy_layer, no_snow, usual_cutoff,
-}
+import ./layers { Fade, Layer, Points, Row, Snow, blend_clear, blend_fading, copy_layer, no_snow }
 import ./sprites { Sprite, any_reaches, any_tints, are_ordinary, at_least, inside }
 import ./tiles { Tile, center, centers_are_in_order }
 
@@ -92,16 +90,9 @@ inline fn sampled(tile: Tile, hits: Hits, fade: Fade) -> Layer {
 
   points = sample_points(tile)
   var layer = [no_snow; 4], rest = hits
-  blend_clear(
-    edit layer,
-    points,
-    edit rest,
-    fade.clear_end(hits, tile.near),
-    usual_cutoff,
-    proof_only(fade),
-  )
+  blend_clear(edit layer, points, edit rest, fade.clear_end(hits, tile.near), proof_only(fade))
   if tile.is_flat() {
-    blend_fading(edit layer, points, edit rest, hits.lineup.sprites.size, usual_cutoff, fade)
+    blend_fading(edit layer, points, edit rest, hits.lineup.sprites.size, fade)
   }
 
   layer

@@ -3,7 +3,7 @@ part proofs/surfaces
 
 import ./hits { Hits }
 import ./layers {
-  Cutoff, Fade, Layer, Points, Row, blend_clear, blend_fading, blends_fairly, cannot_overflow,
+  Fade, Layer, Points, Row, blend_clear, blend_fading, blends_fairly, cannot_overflow,
   starts_fairly, is_fair, is_whited_out, least,
 }
 import ./sprites { Sprite, at_most }
@@ -15,7 +15,7 @@ const first_fading_run = 32
 // Once the sprites have passed a point's surface, its light is set aside, so that it catches no
 // more of them. The sprites between a cable and the sky then need no fading, and the layer is
 // finished as soon as all of its points are passed or whited out.
-pub inline fn blend_all(edit layer: Layer, points: Points, hits: Hits, cutoff: Cutoff, fade: Fade) {
+pub inline fn blend_all(edit layer: Layer, points: Points, hits: Hits, fade: Fade) {
   spec all = hits.lineup.sprites
   proved require starts_fairly(layer, points, all)
   claim blends_fairly(old layer, layer, points, all)
@@ -41,10 +41,10 @@ pub inline fn blend_all(edit layer: Layer, points: Points, hits: Hits, cutoff: C
       rest.first().depth,
     )
     if is_whited_out(layer) { break }
-    blend_clear(edit layer, points, edit rest, fade.clear_end(rest, near), cutoff, proof_only(fade))
+    blend_clear(edit layer, points, edit rest, fade.clear_end(rest, near), proof_only(fade))
     prove is_split_fairly(old layer, layer, set_aside, points, all)
     if is_whited_out(layer) { break }
-    blend_fading(edit layer, points, edit rest, fading_run, cutoff, fade)
+    blend_fading(edit layer, points, edit rest, fading_run, fade)
     fading_run = 2 * min(fading_run, hits.lineup.sprites.size)
   }
 

@@ -119,8 +119,7 @@ spec fn has_absorbed(before: Layer, after: Layer, sprite: Sprite, alphas: [Row; 
     every k in 0..16 {
       caught = alphas[r][k] * before[r].light[k]
       left = before[r].light[k] - caught
-      (identical(after[r].light[k], left)
-          or (not (left > highest_cutoff) and after[r].light[k] == 0.0))
+      (identical(after[r].light[k], left) or (not (left > cutoff) and after[r].light[k] == 0.0))
         and every c in 0..3 {
           identical(after[r].color[c][k], caught.mul_add(sprite.color[c], before[r].color[c][k]))
         }
