@@ -45,8 +45,12 @@ pub inline fn Hits.first(self) -> read Sprite {
 }
 
 // The one bit of `last_group` isn't counted.
-pub inline fn Hits.count(self) -> Size {
-  @bits.count_ones() + @groups[@at + 1..].sum(group => group.bits.count_ones()) - 1
+pub inline fn Hits.count(self) -> Size { @bits.count_ones() + bits_after(@groups, @at) - 1 }
+
+inline fn bits_after(groups: [Group], at: Size) -> Int {
+  require at < groups.size
+
+  groups[at + 1..].sum(group => group.bits.count_ones())
 }
 
 // Returns the hits from index `start` on. It passes up to 64 sprites at a time.
@@ -57,6 +61,7 @@ pub inline fn Hits.from(self, start: Int) -> Hits {
 
   var at = @at, bits = bits_from(start, @groups[@at].first, @bits)
   while bits == 0 {
+    invariant bits.count_ones() + bits_after(@groups, at) <= @count() + 1
     decreases @groups.size - at
 
     at += 1
@@ -68,6 +73,10 @@ pub inline fn Hits.from(self, start: Int) -> Hits {
 
 // Clears those of a group's bits that stand for sprites before index `start`.
 inline fn bits_from(start: Int, first: Size, bits: u64) -> u64 {
+  claim result.count_ones() <= bits.count_ones()
+  claim if result != 0 { first + masks.first_set_bit(result) >= start }
+  claim if start <= first { result == bits }
+
   if start <= first { return bits }
   if start - first >= 64 { 0 } else { bits & (u64.max_value() <<% (start - first)) }
 }

@@ -240,10 +240,13 @@ simd fn paint_with_rest(
   claim tile.is_painted(old pixels, pixels, all, 16)
 
   for strip in 0..4 {
+    invariant tile.is_painted(old pixels, pixels, all, 4 * strip)
+
     var layer = [no_snow; 4]
     for r in 0..4 {
-      y = 4 * strip + r
-      layer[r] = only_at(reached[y], enlarged(front, y))
+      invariant full.is_strip(layer, tile, strip, all)
+
+      layer[r] = front_of_row(tile, front, reached, 4 * strip + r, proof_only(all))
     }
 
     full.blend_strip(edit layer, tile, strip, rest, fade)
@@ -255,15 +258,40 @@ simd fn paint_with_rest(
   }
 }
 
-// Clears the snow from the points whose bits aren't set in `chosen`.
-inline fn only_at(chosen: u16, snow: Snow) -> Snow {
-  var kept = no_snow
+// Returns the enlarged snow on row y, with none on the pixels that it doesn't reach.
+inline fn front_of_row(
+  tile: Tile,
+  front: Layer,
+  reached: Reached,
+  y: Lane16,
+  sprites: ProofOnly<List<Sprite>>,
+) -> Snow {
+  proved require are_reached(reached, tile, sprites) and is_front(front, tile, sprites)
+  claim if are_ordinary(sprites) {
+    every k in 0..16 { full.is_snow_for(result, tile, sprites, k, y) }
+  }
+
+  proof front_is_untinted(front, tile, sprites, y)
+  Snow { color, light } = enlarged(front, y)
+  Snow {
+    color: [
+      only_at(reached[y], color[0], 0.0),
+      only_at(reached[y], color[1], 0.0),
+      only_at(reached[y], color[2], 0.0),
+    ],
+    light: only_at(reached[y], light, 1.0),
+  }
+}
+
+// Keeps the lanes whose bits are set in `chosen`, and fills the others.
+inline fn only_at(chosen: u16, row: Row, filler: F32) -> Row {
+  claim every k in 0..16 {
+    identical(result[k], if has_bit(chosen, k) { row[k] } else { filler })
+  }
+
+  var kept = [F32(0); 16]
   for k in 0..16 {
-    is_chosen = chosen & (u16(1) << k) != 0
-    kept.light[k] = if is_chosen { snow.light[k] } else { 1.0 }
-    for c in 0..3 {
-      kept.color[c][k] = if is_chosen { snow.color[c][k] } else { 0.0 }
-    }
+    kept[k] = if chosen & (u16(1) << k) != 0 { row[k] } else { filler }
   }
 
   kept

@@ -76,7 +76,19 @@ proof fn mixing_two(own: F32, other: F32, k: Lane16) {
     }
   }
 
-  prove 0.0 <= other_shares[k] <= 0.5
+  mixing_by_up_to_half(own, other, other_shares[k])
+}
+
+proof fn mixing_by_up_to_half(own: F32, other: F32, share: F32) {
+  spec mixed = mixed_in(own, other, share)
+
+  require 0.0 <= share <= 0.5
+
+  claim if own == 0.0 and other == 0.0 { mixed == 0.0 }
+  claim if 0.0 <= own <= 1.0 and 0.0 <= other <= 1.0 { mixed <= 1.0 }
+  claim if 0.0 <= own <= 1e20 and 0.0 <= other <= 1e20 { 0.0 <= mixed <= 1e20 }
+
+  prove if 0.0 <= own <= 1e20 and 0.0 <= other <= 1e20 { -own <= other - own <= 1e20 }
 }
 
 proof fn mixing_four(a: F32, b: F32, c: F32, d: F32, k: Lane16, y: Lane16) {
