@@ -140,7 +140,6 @@ inline fn draw_column(
 
   left = column * tiles.size
   number = u8(column % sections.most_tiles)
-  proof band.has_in_area(left)
   if band.has_whole_tile(left) {
     tiles.prefetch(band.depths, band.width, left + 2 * tiles.size)
     tiles.prefetch(pixels, band.width, left + 2 * tiles.size)

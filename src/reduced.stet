@@ -104,15 +104,17 @@ inline fn sample_points(tile: Tile) -> Points {
 
   prove every i in 0..8 { 0.0 <= sample_offsets[i] <= 15.0 }
   prove every i in 0..8 {
-    0.0 <= tile.area.left + sample_offsets[i] <= 5e6
-      and 0.0 <= tile.area.top + sample_offsets[i] <= 5e6
+    0.0 <= center(tile.left) + sample_offsets[i] <= 5e6
+      and 0.0 <= center(tile.top) + sample_offsets[i] <= 5e6
   }
 
-  (area, zeros) = (tile.area, [F32(0); 16])
+  zeros = [F32(0); 16]
   var points = Points { xs: zeros, ys: [zeros; 4], depths: [[tile.near; 16]; 4] }
-  for k in 0..16 { points.xs[k] = area.left + sample_offsets[k % 8] }
+  for k in 0..16 { points.xs[k] = center(tile.left) + sample_offsets[k % 8] }
   for r in 0..4 {
-    for k in 0..16 { points.ys[r][k] = area.top + sample_offsets[2 * r + k / 8] }
+    for k in 0..16 {
+      points.ys[r][k] = center(tile.top) + sample_offsets[2 * r + k / 8]
+    }
   }
 
   points
@@ -225,7 +227,8 @@ simd fn paint_smoothly(
 }
 
 // Each pixel starts from the enlarged snow, and goes on through the rest as it would in a full
-// tile.
+// tile. One that hides all of the rest has its light set aside at once, before any cutoff. So it
+// comes out just as `paint_smoothly` would leave it.
 simd fn paint_with_rest(
   edit pixels: [u32],
   tile: Tile,

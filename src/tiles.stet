@@ -51,21 +51,17 @@ pub inline fn center(pixel: Int) -> F32 { F32(pixel) + 0.5 }
 
 pub fn Band.has_whole_tile(self, left: Side) -> Bool { @height == size and left + size <= @width }
 
-// A tile's first pixel is at (left, top) in the frame, and `area` is its part that's in the frame.
-// It lies in 16 rows of `stride` items, from column `start`. That goes both for `depths` and for
-// the pixels that go with it.
+// A tile's first pixel is at (left, top) in the frame. It lies in 16 rows of `stride` items, from
+// column `start`. That goes both for `depths` and for the pixels that go with it.
 pub type Tile {
   pub readonly left: Side,
   pub readonly top: Side,
-  pub readonly area: Area,
   pub readonly depths: [F32],
   pub readonly stride: Side,
   pub readonly start: Side,
   pub readonly near: F32,
   pub readonly far: F32,
 } where start + size <= stride and depths.size == size * stride
-  claim identical(@area.left, center(@left)) and identical(@area.top, center(@top))
-  claim 0.0 <= @area.right <= 4.5e6 and 0.0 <= @area.bottom <= 4.5e6
   claim 0.0 <= @near
   claim every y in 0..16 {
     every x in @start..@start + 16 { @near <= depth_at(@depths, @stride, x, y) <= @far }
@@ -81,7 +77,7 @@ pub inline fn Tile.of(band: Band, left: Side, depths: [F32], stride: Side, start
   require left < band.width and start + size <= stride and depths.size == size * stride
   proved require every depth in depths { 0.0 <= depth }
   claim result.left == left and result.top == band.top
-  claim identical(result.area, band.area(left, size)) and identical(result.depths, depths)
+  claim identical(result.depths, depths)
   claim result.stride == stride and result.start == start
 
   var nears = [F32.infinity(); 16], fars = [F32(0); 16]
@@ -118,18 +114,7 @@ pub inline fn Tile.of(band: Band, left: Side, depths: [F32], stride: Side, start
   }
 
   for k in 0..16 { fars[k] = -fars[k] }
-  proof centers_are_in_order(0, min(left + size, band.width) - 1)
-  proof centers_are_in_order(0, band.top + band.height - 1)
-  Tile {
-    left,
-    top: band.top,
-    area: band.area(left, size),
-    depths,
-    stride,
-    start,
-    near: least(nears),
-    far: -least(fars),
-  }
+  Tile { left, top: band.top, depths, stride, start, near: least(nears), far: -least(fars) }
 }
 
 pub fn Tile.is_edge(self, threshold: F32) -> Bool {

@@ -7,10 +7,6 @@ pub spec fn Tile.pixel(self, pixels: [u32], k: Int, y: Int) -> u32 {
 
 pub spec fn Tile.depth(self, k: Int, y: Int) -> F32 { depth_at(@depths, @stride, @start + k, y) }
 
-pub spec fn Tile.is_in_frame(self, k: Lane16, y: Lane16) -> Bool {
-  center(@left + k) <= @area.right and center(@top + y) <= @area.bottom
-}
-
 pub spec fn Tile.may_become(
   self,
   before: u32,
@@ -36,7 +32,7 @@ pub spec fn Tile.is_painted(
       if y >= rows {
         now == was
       } else {
-        if are_ordinary(sprites) and @is_in_frame(k, y) { @may_become(was, now, sprites, k, y) }
+        if are_ordinary(sprites) { @may_become(was, now, sprites, k, y) }
       }
     }
   }
@@ -74,11 +70,6 @@ pub spec fn Band.has_stored(
 pub proof fn centers_are_in_order(a: Int, b: Int) {
   require 0 <= a <= b <= (1 << 22) + 16
   claim 0.0 <= center(a) <= center(b) <= 4.5e6
-}
-
-pub proof fn Band.has_in_area(self, left: Side) {
-  claim every x in left..min(left + size, @width) { center(x) <= @area(left, size).right }
-  claim every y in 0..@height { center(@top + y) <= @area(left, size).bottom }
 }
 
 proof fn widening_keeps_order(a: F32, b: F32) {
