@@ -12,7 +12,7 @@ import ./full
 import ./hits { Hits }
 import ./layers { Fade, Layer, Points, Row, Snow, blend_clear, blend_fading, copy_layer, no_snow }
 import ./sprites { Sprite, any_reaches, any_tints, are_ordinary, at_least, inside }
-import ./tiles { Tile, center, centers_are_in_order }
+import ./tiles { Tile, center }
 
 const sample_offsets: [F32; 8] = sample_offset_table()
 

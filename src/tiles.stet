@@ -82,7 +82,6 @@ pub inline fn Tile.of(band: Band, left: Side, depths: [F32], stride: Side, start
 
   var nears = [F32.infinity(); 16], fars = [F32(0); 16]
   for y in 0..16 {
-    invariant every k in 0..16 { 0.0 <= nears[k] and 0.0 <= fars[k] }
     invariant every k in 0..16 {
       every v in 0..y {
         nears[k] <= depth_at(depths, stride, start + k, v) <= fars[k]

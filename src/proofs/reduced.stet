@@ -45,10 +45,6 @@ proof fn covering(sprite: Sprite, tile: Tile, k: Lane16, y: Lane16) {
   (left, right) = (center(tile.left), center(tile.left + 15))
   (top, bottom) = (center(tile.top), center(tile.top + 15))
   scale = sprite.per_radius
-  centers_are_in_order(tile.left, tile.left + k)
-  centers_are_in_order(tile.left + k, tile.left + 15)
-  centers_are_in_order(tile.top, tile.top + y)
-  centers_are_in_order(tile.top + y, tile.top + 15)
   between_the_ends(sprite.x, left, center(tile.left + k), right, scale)
   between_the_ends(sprite.y, top, center(tile.top + y), bottom, scale)
   nearer_is_inside(

@@ -67,11 +67,6 @@ pub spec fn Band.has_stored(
   }
 }
 
-pub proof fn centers_are_in_order(a: Int, b: Int) {
-  require 0 <= a <= b <= (1 << 22) + 16
-  claim 0.0 <= center(a) <= center(b) <= 4.5e6
-}
-
 proof fn widening_keeps_order(a: F32, b: F32) {
   require 0.0 <= a <= b
   claim 0.0 <= F64(a) <= F64(b)
