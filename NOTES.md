@@ -1,28 +1,11 @@
 # Notes
 
 ## Open questions about the spec
-- **Must a cable or chair edge be redrawn even if it's within the threshold of its background?** It's
-  taken that only the threshold decides, and its default is 4. So with thick snow between a cable and
-  a slope 3 meters behind it, a line of pixels beside the cable can lack all of that snow (0 levels
-  for 229). So can the gaps in a fence of one-pixel slats. Filling them from a farther sample would
-  break rule 1. A default of 1 would narrow this, and cut the demo's saving from 55% to 41%. Redrawing
-  every tile that has a step in depth would end it, at the cost of more full tiles.
-- **How close must the cheap frame be on steep ground?** It's taken that the threshold decides this
-  too. A sample has the depth of the nearest of its four pixels. At 0.2 meters a pixel, the worst pixel
-  is 31 levels out under a haze, and 232 under a whiteout that lies on the ground.
-- **Should `draw` keep small flakes?** It's taken that the puffs are large. A flake with a radius of
-  one pixel can come out at 17 levels for 255, or vanish, so it would flicker as it moves. The
-  alternative is to blend such flakes at full resolution.
-- **Is "the work saved" the blends that were really done?** It's taken as the blends that were called
-  for. Those skipped behind a whiteout count in both totals, which can be far above what either call
-  does. Counting the real ones would mean running the full path to learn where it stops.
-- **Should one bad puff refuse the frame?** It does, even for a puff that has only drifted behind the
-  camera. The alternative is to skip a negative depth, which would hide a caller's wrong sign.
-- **Is the depth threshold a distance, or a share of the depth?** It's taken as a distance: a tile's
-  farthest depth minus its nearest. So far ground that's seen at a low angle is redrawn too.
-- **How far does snow "reach"?** It's taken strictly: a puff reaches a pixel only if the pixel's center
-  is inside its disc and the puff is nearer than the scene there. Enlarging may not spread it further.
-- **How reduced is the buffer?** The title's quarter is taken as fixed: half the width and half the height.
+- **Must a tile that reports a small saving also take less time?** It's taken that only a tile that
+  reports none is held to a quarter more than a full one. At the sharp rim of a whiteout, enlarging
+  lets light into pixels where `draw_full` has stopped, and the snow behind is then blended there. A
+  tile that was built to show this reported 5% saved, and took 1.8 times the work. Stopping sooner
+  would lose snow that's in view.
 
 ## Rules that must always hold
 1. Snow behind a solid object never tints it. Take away every puff that's behind a pixel, and that
@@ -30,26 +13,37 @@
 2. A tile whose depth range exceeds the threshold is always drawn at full resolution, and matches a
    full-resolution frame exactly.
 3. A pixel that no snow reaches is unchanged.
-4. Snow that's in view isn't lost: away from sharp edges, the cheap frame looks like the full one.
-   The exceptions are a flake under about 4 pixels in radius, which may look rough or be missed, and
-   snow that's fading into a steep slope.
-5. The work that's reported as saved was saved. Like a full tile, a reduced one stops blending once
-   the rest of its snow can't be seen.
+4. Snow in view is never lost because of the depths of the pixels around it, with any options.
+   - Under even snow, however many puffs there are, each channel from `draw` is within 2 levels of
+     `draw_full`'s. Snow is even if every puff has a radius of 100,000 or more, and its center
+     within 200 pixels of the tile.
+   - Under one puff with a radius of 16 or more, each channel is within 10 levels.
+   - A flake under about 4 pixels in radius may look rough or be missed.
+5. The report never claims a saving that wasn't made. A puff counts as 256 blends in a tile where
+   it's blended at every pixel. Like a full tile, a reduced one stops blending once the rest of its
+   snow can't be seen.
 6. A call is only refused for bad input, and then leaves the frame as it was.
 7. No call panics or hangs on input that it accepts.
+8. Snow that's more than the fade distance in front of a whole reduced tile saves three quarters of
+   its blends, and so does all the snow in a tile whose depths are all equal.
+9. A reduced tile that reports no saving never takes over a quarter more work than a full one.
 
 ## Other rules
 - A pixel's center is at (x + 0.5, y + 0.5). At a distance d from its center, a puff's opacity is
   scaled by (1 - (d / radius)²)², and its fade near a surface is linear in depth.
 - A puff at exactly a surface's depth is hidden. Of two puffs at one depth, the earlier is in front.
 - Channels are blended as they're stored, with no gamma, and rounded once.
-- Snow that lets through less than 1/1024 of the light counts as opaque. The blends that are skipped
-  behind it, or behind a surface in part of a tile, still count in both of `Work`'s totals.
-- When a tile is enlarged, two depths match if they're within a sixteenth of `fade_distance`. So an
-  object that close to its background can take up to 16 levels of a puff from the pixels beside it.
+- Snow that lets through less than 1/1024 of the light counts as opaque.
+- The work saved counts the blends that were called for. Those that are skipped behind a whiteout, or
+  behind a surface in part of a tile, still count in both of `Work`'s totals.
+- The threshold alone decides whether a tile is reported at full resolution, even if it has no snow,
+  or if all of its snow was blended at every pixel. It's a distance: the tile's farthest depth minus
+  its nearest.
+- A puff is clear of a tile if it doesn't fade at all against the tile's nearest pixel. That's worked
+  out in F32, so one that's within rounding of `fade_distance` may go either way.
+- The reduction is fixed at a quarter: half the width and half the height.
 - A tile that hangs over the frame's edge counts as a whole tile's work.
-- A tile's resolution depends on its depths alone, and is reported even if it has no snow.
-- In a reduced tile, a pixel of background right beside an object may have no sample at its own
-  depth. That happens in a thin sliver, or where the background slopes away from the object. The pixel
-  then lacks the snow between it and the object, which is at most `edge_threshold` deep.
+- A puff reaches a pixel only if the pixel's center is inside its disc, and the puff is nearer than
+  the scene there. Enlarging doesn't spread snow to a pixel that none reaches.
+- One bad puff refuses the frame, even one that has only drifted behind the camera.
 - A puff with no radius or no opacity is accepted, and draws nothing.

@@ -3,7 +3,8 @@ Draws thousands of soft, translucent puffs over a finished scene, at as little a
 usual blending. It's for blowing snow, fog, smoke or dust that fills the view.
 
 The frame is drawn in tiles of 16 × 16 pixels. Most tiles blend their puffs into a buffer of 8 × 8
-samples, which is then enlarged by matching depths. A tile with a sharp edge, such as a cable against
+samples, which is then enlarged. Snow that's in among a tile's surfaces is blended at every pixel, so
+it shows through a fence and meets a slope cleanly. A tile with a sharp edge, such as a cable against
 the sky, is drawn at full resolution. Puffs fade out as they near a solid surface.
 
 ## Using it
@@ -37,19 +38,21 @@ fn main() {
 | `Puff` | A disc with a center and a radius in pixels, a depth, an opacity and a color. The order only matters between puffs at the same depth, where the earlier is in front. |
 | `Options.fade_distance` | How far from a surface a puff starts to fade. The default is 1. |
 | `Options.edge_threshold` | A tile whose depths span more than this is drawn at full resolution. The default is 4. |
-| `Work` | Each tile's resolution and number of puffs, with `blends()`, `full_blends()`, `saved()` and `tiles_at(:full)`. |
+| `Work` | Each tile's resolution and number of puffs, with `blends()`, `full_blends()`, `saved()` and `tiles_at(:full)`. A reduced tile's `unreduced` counts the puffs that it blended at every pixel. |
 
-### Choosing the threshold
-An edge or a slope that's under `edge_threshold` stays in a reduced tile. There, snow that's close to
-a surface can be missing from a line of pixels beside an object, from a gap that's one pixel wide, or
-from every other row of steep ground. Snow that's more than `fade_distance` in front of the whole tile
-isn't affected. If thick snow blows between your objects, or along the ground, lower the threshold.
+### What's saved
+In a reduced tile, a puff saves three quarters of its blends if it's more than `fade_distance` in
+front of the whole tile, or if the tile's depths are all equal. Any other puff saves nothing, and the
+report counts it in full.
+
+A pixel shows the snow that's in front of it at any `edge_threshold`. A lower one makes more tiles
+match `draw_full` exactly, and a higher one saves more.
 
 | `edge_threshold` | Blends saved in the demo | Worst pixel, in levels of 255 |
 |-|-|-|
-| infinite | 75% | 111 |
-| 4 | 55% | 15 |
-| 1 | 41% | 1 |
+| infinite | 67% | 1 |
+| 4 | 51% | 1 |
+| 1 | 39% | 1 |
 
 ## The demo
 `stet build demo/main.stet -o tmp/demo && tmp/demo` draws a blizzard over a chair lift. It saves the
@@ -62,15 +65,15 @@ the cores that it's given.
 
 | Puffs | Blends saved | `draw` | `draw_full` | Mean difference, in levels of 255 |
 |-|-|-|-|-|
-| 6,000 | 55% | 6.5 ms | 12 ms | 0.02 |
-| 30,000 | 58% | 22 ms | 48 ms | 0.01 |
-| 30,000, an eighth as wide | 57% | 5 ms | 6 ms | 0.11 |
+| 6,000 | 51% | 11 ms | 18 ms | 0.004 |
+| 30,000 | 54% | 38 ms | 74 ms | 0.001 |
+| 30,000, an eighth as wide | 50% | 8 ms | 9 ms | 0.1 |
 
 `saved()` counts blends, and not time. Finding a tile's puffs and enlarging it aren't free, so thin
-snow gains little. Small flakes and the rims of dense clouds may gain nothing.
+snow gains little. Small flakes and the rims of dense clouds may gain nothing, or take longer.
 
 bench/load.stet draws 300 frames of that scene under 30,000 faint, drifting puffs of up to 250 pixels
-in radius. A frame takes 40 ms on one core and 11 ms on four. About 85% of that is blending, which
+in radius. A frame takes 67 ms on one core and 23 ms on four. About 85% of that is blending, which
 keeps the processor's multipliers busy, so only fewer or smaller puffs will make it much faster.
 bench/unusual.stet times tiny and odd input.
 
@@ -84,8 +87,9 @@ Proved of `draw` and `draw_full`, for all input:
   as it was.
 - `draw` reports a tile at full resolution exactly when its depths span more than the threshold, and
   that tile's pixels then match `draw_full`'s exactly.
-- The puffs that skip the fade are clear of every surface that they're blended against, and no pixel
-  is enlarged from a sample that's farther than itself.
+- The puffs that skip the fade are clear of every surface that they're blended against.
+- Each puff that a reduced tile picks for its samples is in front of all its pixels, and fades by the
+  same amount against each. That every other puff is then blended at every pixel is only tested.
 
 Proved too, if each puff's x and y are within ±1,000,000,000 and no radius is between 0 and
 0.000000001. Beyond that, blending can overflow to infinity, and these are only tested:
@@ -105,13 +109,20 @@ tested:
   full size.
 - **Snow in view is drawn, and looks right.** On small scenes, `draw_full` is within one level of a
   model in F64 (tests/model.tests). `draw` is compared with that model for single puffs, for fog among
-  boxes and cables, and for large, faint puffs over gentle slopes, where it's within 6 levels, and 1
-  on average. At full size, it's compared with `draw_full`.
-- **Each tile's count of puffs,** and that a tile that's reported as reduced was drawn that way.
-- **Reducing a tile saves work,** on 1,000 generated tiles from a haze to a whiteout (test/cost.sh).
+  boxes and cables, and for many large, faint puffs over rolling ground. At full size, it's compared
+  with `draw_full`.
+- **The depths around a pixel don't cost it any snow.** Over generated slopes, slats, nets and leaves,
+  with any options, `draw` is within 2 levels of `draw_full` under even snow, and within 10 under one
+  puff with a radius of 16 or more (tests/in_view.tests).
+- **Each tile's counts of puffs,** and that those reported as reduced were drawn that way.
+- **The work follows the report,** on 1,000 generated tiles from a haze to a whiteout (test/cost.sh).
+  A tile that reports 75% saved takes less work than a full one, and one that reports none takes at
+  most a quarter more.
 - **The frame and the report match a plain version** (tests/plain.stet) bit for bit: both calls on
   generated scenes, and `draw` at full size too.
 
-Two things are checked at run time, and panic. One is a width or height outside 0 to 4,194,304, as
-it's passed in. The other is a `Work` whose total of blends doesn't fit in an Int, which is the one
-`panic` that `stet add` reports.
+Three things are checked at run time, and panic:
+- A width or height outside 0 to 4,194,304, as it's passed in.
+- A `TileWork` of your own that has more `unreduced` than `puffs`, as you make it.
+- A `Work` whose total of blends doesn't fit in an Int, which is the one `panic` that `stet add`
+  reports.

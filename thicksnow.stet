@@ -24,7 +24,7 @@ pub type Work = work.Work
 pub const tile_size = tiles.size
 
 // Blends the puffs into the frame at reduced resolution, apart from the tiles that have a sharp
-// edge.
+// edge. Snow that's in among a tile's surfaces is blended at every pixel, so that none is lost.
 //
 // `frame` and `depths` have width * height items, row by row from the top left. A pixel's low three
 // bytes are its channels, and its top byte is kept. The puffs may be in any order.

@@ -4,7 +4,7 @@
 # The work is counted by `stet eval --cost`, so it doesn't depend on the machine or its load.
 #
 # Enlarging a tile and finding its puffs' rims aren't free. So a tile with only a few puffs, some of
-# which are enlarged, can take more than this.
+# which are enlarged, can take more than this. So can one at the rim of a whiteout (NOTES.md).
 set -eu
 
 seeds=1000
