@@ -1,15 +1,11 @@
 # Notes
 
 ## Open questions about the spec
-- **Must a tile that reports a small saving also take less time?** It's taken that only a tile that
-  reports none is held to a quarter more than a full one. At the sharp rim of a whiteout, enlarging
-  lets light into pixels where `draw_full` has stopped, and the snow behind is then blended there. A
-  tile that was built to show this reported 5% saved, and took 1.8 times the work. Stopping sooner
-  would lose snow that's in view.
+None.
 
 ## Rules that must always hold
-1. Snow behind a solid object never tints it. Take away every puff that's behind a pixel, and that
-   pixel comes out the same.
+1. Snow behind a solid object never tints it. Take away every puff and flake that's behind a pixel,
+   and that pixel is exactly the same.
 2. A tile whose depth range exceeds the threshold is always drawn at full resolution, and matches a
    full-resolution frame exactly.
 3. A pixel that no snow reaches is unchanged.
@@ -18,7 +14,8 @@
      `draw_full`'s. Snow is even if every puff has a radius of 100,000 or more, and its center
      within 200 pixels of the tile.
    - Under one puff with a radius of 16 or more, each channel is within 10 levels.
-   - A flake under about 4 pixels in radius may look rough or be missed.
+   - Both bounds hold with any flakes added. With flakes alone, the two calls match exactly.
+   - A puff under about 4 pixels in radius may look rough or be missed.
 5. The report never claims a saving that wasn't made. A puff counts as 256 blends in a tile where
    it's blended at every pixel. Like a full tile, a reduced one stops blending once the rest of its
    snow can't be seen.
@@ -26,13 +23,24 @@
 7. No call panics or hangs on input that it accepts.
 8. Snow that's more than the fade distance in front of a whole reduced tile saves three quarters of
    its blends, and so does all the snow in a tile whose depths are all equal.
-9. A reduced tile that reports no saving never takes over a quarter more work than a full one.
+9. A reduced tile that reports no saving never takes over a quarter more work than a full one. One
+   that reports a small saving needn't take less time.
+10. A pixel that no flake reaches is exactly what it would be with no flakes.
+11. Flakes never cost the puffs their saving. They change neither a tile's resolution nor which of
+    its puffs are reduced, and their blends add equally to both of `Work`'s totals.
 
 ## Other rules
 - A pixel's center is at (x + 0.5, y + 0.5). At a distance d from its center, a puff's opacity is
   scaled by (1 - (d / radius)²)², and its fade near a surface is linear in depth.
-- A puff at exactly a surface's depth is hidden. Of two puffs at one depth, the earlier is in front.
-- Channels are blended as they're stored, with no gamma, and rounded once.
+- A flake's path runs from its center minus half its streak to its center plus half. Let r be its
+  radius, R the larger of r and 1.5, L the path's length, and d the distance from a pixel's center to
+  the path. It reaches the pixel if d < R and it's nearer than the scene there. Its opacity is then
+  scaled by (1 - (d / R)²)² × r² / (R × (R + L)), and it doesn't fade near a surface.
+- A puff or a flake at exactly a surface's depth is hidden. At one depth, a flake is in front of a
+  puff, and otherwise the earlier is in front.
+- Puffs and flakes are blended together in order of depth. Channels are blended as they're stored,
+  with no gamma, and rounded once.
+- Choosing by depth which puffs to enlarge is what the brief's "matching depths" means.
 - Snow that lets through less than 1/1024 of the light counts as opaque.
 - The work saved counts the blends that were called for. Those that are skipped behind a whiteout, or
   behind a surface in part of a tile, still count in both of `Work`'s totals.
@@ -42,8 +50,10 @@
 - A puff is clear of a tile if it doesn't fade at all against the tile's nearest pixel. That's worked
   out in F32, so one that's within rounding of `fade_distance` may go either way.
 - The reduction is fixed at a quarter: half the width and half the height.
-- A tile that hangs over the frame's edge counts as a whole tile's work.
+- A tile that hangs over the frame's edge counts as a whole tile's work for each puff. A flake counts
+  one blend at each of the frame's pixels that it reaches, even behind a whiteout.
 - A puff reaches a pixel only if the pixel's center is inside its disc, and the puff is nearer than
   the scene there. Enlarging doesn't spread snow to a pixel that none reaches.
-- One bad puff refuses the frame, even one that has only drifted behind the camera.
-- A puff with no radius or no opacity is accepted, and draws nothing.
+- One bad puff or flake refuses the frame, even one that has only drifted behind the camera. A flake
+  is bad for a puff's reasons, or if its streak isn't finite. Any other problem is reported first.
+- A puff or a flake with no radius or no opacity is accepted, and draws nothing.
