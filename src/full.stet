@@ -39,17 +39,25 @@ inline fn snow_on_strip(tile: Tile, strip: Int, hits: Hits, fade: Fade) -> Layer
   claim is_strip(result, tile, strip, hits.lineup.sprites)
 
   var layer = [no_snow; 4]
-  blend_strip(edit layer, tile, strip, hits, fade)
+  blend_strip(edit layer, tile, strip, hits, hits.lineup.sprites.size, fade)
   layer
 }
 
-// Adds the hits behind the snow that a strip already has. A strip is four rows of a tile.
-pub inline fn blend_strip(edit layer: Layer, tile: Tile, strip: Int, hits: Hits, fade: Fade) {
-  require 0 <= strip < 4
+// Adds the hits before index `end` behind the snow that a strip already has. A strip is four rows
+// of a tile.
+pub inline fn blend_strip(
+  edit layer: Layer,
+  tile: Tile,
+  strip: Int,
+  hits: Hits,
+  end: Int,
+  fade: Fade,
+) {
+  require 0 <= strip < 4 and end <= hits.lineup.sprites.size
   proved require is_strip(layer, tile, strip, hits.lineup.sprites)
   claim is_strip(layer, tile, strip, hits.lineup.sprites)
 
-  surfaces.blend_all(edit layer, strip_points(tile, strip), hits, fade)
+  surfaces.blend_all(edit layer, strip_points(tile, strip), hits, end, fade)
 }
 
 inline fn strip_points(tile: Tile, strip: Int) -> Points {

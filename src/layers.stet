@@ -147,13 +147,15 @@ pub simd fn blend_fading(
   edit layer: Layer,
   points: Points,
   edit hits: Hits,
+  end: Int,
   count: Int,
   fade: Fade,
 ) {
+  require end <= hits.lineup.sprites.size
   proved require starts_fairly(layer, points, hits.lineup.sprites)
   claim blends_fairly(old layer, layer, points, hits.lineup.sprites)
   claim identical(hits.lineup, (old hits).lineup) and hits.index >= (old hits).index
-  claim if count > 0 and not (old hits).is_empty() and not is_whited_out(old layer) {
+  claim if count > 0 and (old hits).index < end and not is_whited_out(old layer) {
     hits.index > (old hits).index
   }
 
@@ -161,7 +163,7 @@ pub simd fn blend_fading(
     edit layer,
     points,
     edit hits,
-    hits.lineup.sprites.size,
+    end,
     (so_far, done) => done >= count or is_whited_out(so_far),
     (sprite, surface) => sprite.opacity * fade.strength(sprite.depth, surface),
     cut_off,

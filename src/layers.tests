@@ -1,5 +1,6 @@
 import ./hits { Group, last_group }
 import ./lineups { Lineup }
+import ./surfaces
 
 // Point k of row r is at (k, r), in front of a wall at a depth of 10.
 fn wall() -> Points {
@@ -30,7 +31,7 @@ const every_bit = [
 fn blended(sprites: [Sprite], fade_distance: F32 = 2.0) -> Layer {
   lineup = Lineup.of(sprites)
   var layer = [no_snow; 4], hits = all_of(lineup)
-  blend_fading(edit layer, wall(), edit hits, sprites.size, Fade.over(fade_distance))
+  blend_fading(edit layer, wall(), edit hits, sprites.size, sprites.size, Fade.over(fade_distance))
   layer
 }
 
@@ -72,6 +73,22 @@ test "light is cut off at the same sprite, however fast it falls" {
   lineup = Lineup.of(sprites)
   var layer = [no_snow; 4], hits = all_of(lineup)
   blend_clear(edit layer, wall(), edit hits, sprites.size, proof_only(Fade.over(2.0)))
+  expect layer == blended(sprites)
+}
+
+test "blending can pause at any sprite, and still gives the same bits" (pause: u8) {
+  opacity: F32 = each(0.02, 0.3)
+  sprites =
+    List.filled_by(128, i => Sprite { ..white, x: F32(i % 16), depth: F32(i) / 10.0, opacity })
+  lineup = Lineup.of(sprites)
+  (hits, end) = (all_of(lineup), Int(pause) % 129)
+  var layer = [no_snow; 4]
+  surfaces.blend_all(edit layer, wall(), hits, end, Fade.over(2.0))
+  expect layer == blended(sprites[..end])
+  if end < 128 {
+    surfaces.blend_all(edit layer, wall(), hits.from(end), 128, Fade.over(2.0))
+  }
+
   expect layer == blended(sprites)
 }
 

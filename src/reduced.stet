@@ -10,7 +10,9 @@ part proofs/reduced, proofs/samples
 import masks { Lane16 }
 import ./full
 import ./hits { Hits }
-import ./layers { Fade, Layer, Points, Row, Snow, blend_clear, blend_fading, copy_layer, no_snow }
+import ./layers {
+  Fade, Layer, Points, Row, Snow, blend_clear, blend_fading, copy_layer, no_snow, starts_fairly,
+}
 import ./sprites { Sprite, any_reaches, any_tints, are_ordinary, at_least, inside }
 import ./tiles { Tile, center }
 
@@ -52,7 +54,8 @@ pub simd fn draw(edit pixels: [u32], tile: Tile, hits: Hits, fade: Fade) -> Size
     return rest.count()
   }
 
-  front = sampled(tile, hits, fade)
+  var front = [no_snow; 4]
+  blend_samples(edit front, tile, hits, end, fade)
   reached = reached_pixels(tile, hits, end)
   if rest.is_empty() {
     paint_smoothly(edit pixels, tile, front, reached, proof_only(all))
@@ -84,18 +87,19 @@ inline fn sampled_end(tile: Tile, hits: Hits, fade: Fade) -> Int {
   }
 }
 
-// Blends the hits before `sampled_end`.
-inline fn sampled(tile: Tile, hits: Hits, fade: Fade) -> Layer {
-  claim is_front(result, tile, hits.lineup.sprites)
+// Adds the hits before index `end` behind the snow that the samples already have. It leaves out any
+// from `sampled_end` on.
+inline fn blend_samples(edit layer: Layer, tile: Tile, hits: Hits, end: Int, fade: Fade) {
+  spec all = hits.lineup.sprites
+  require end <= hits.lineup.sprites.size
+  proved require starts_fairly(layer, sample_points(tile), all)
+  claim starts_fairly(layer, sample_points(tile), all) and is_front(layer, tile, all)
 
   points = sample_points(tile)
-  var layer = [no_snow; 4], rest = hits
-  blend_clear(edit layer, points, edit rest, fade.clear_end(hits, tile.near), proof_only(fade))
-  if tile.is_flat() {
-    blend_fading(edit layer, points, edit rest, hits.lineup.sprites.size, fade)
-  }
-
-  layer
+  var rest = hits
+  clear_end = min(fade.clear_end(hits, tile.near), end)
+  blend_clear(edit layer, points, edit rest, clear_end, proof_only(fade))
+  if tile.is_flat() { blend_fading(edit layer, points, edit rest, end, end, fade) }
 }
 
 // A vector holds two rows of samples. Each has the tile's nearest depth.
@@ -252,7 +256,7 @@ simd fn paint_with_rest(
       layer[r] = front_of_row(tile, front, reached, 4 * strip + r, proof_only(all))
     }
 
-    full.blend_strip(edit layer, tile, strip, rest, fade)
+    full.blend_strip(edit layer, tile, strip, rest, rest.lineup.sprites.size, fade)
     for r in 0..4 {
       invariant tile.is_painted(old pixels, pixels, all, 4 * strip + r)
 

@@ -12,11 +12,14 @@ import ./sprites { Sprite, at_most }
 // time, so that points with many surfaces don't spend their time looking.
 const first_fading_run = 32
 
+// Adds the hits before index `end` behind the snow that the layer already has.
+//
 // Once the sprites have passed a point's surface, its light is set aside, so that it catches no
 // more of them. The sprites between a cable and the sky then need no fading, and the layer is
 // finished as soon as all of its points are passed or whited out.
-pub inline fn blend_all(edit layer: Layer, points: Points, hits: Hits, fade: Fade) {
+pub inline fn blend_all(edit layer: Layer, points: Points, hits: Hits, end: Int, fade: Fade) {
   spec all = hits.lineup.sprites
+  require end <= hits.lineup.sprites.size
   proved require starts_fairly(layer, points, all)
   claim blends_fairly(old layer, layer, points, all)
 
@@ -27,7 +30,7 @@ pub inline fn blend_all(edit layer: Layer, points: Points, hits: Hits, fade: Fad
     invariant identical(rest.lineup, hits.lineup) and 0 < fading_run <= 1 << 57
     invariant is_split_fairly(old layer, layer, set_aside, points, all)
 
-    if rest.is_empty() { break }
+    if rest.index >= end { break }
     spec (lit, aside) = (layer, set_aside)
     near = set_light_aside(edit layer, edit set_aside, points, rest.first().depth)
     proof setting_aside_is_fair(
@@ -41,10 +44,11 @@ pub inline fn blend_all(edit layer: Layer, points: Points, hits: Hits, fade: Fad
       rest.first().depth,
     )
     if is_whited_out(layer) { break }
-    blend_clear(edit layer, points, edit rest, fade.clear_end(rest, near), proof_only(fade))
+    clear_end = min(fade.clear_end(rest, near), end)
+    blend_clear(edit layer, points, edit rest, clear_end, proof_only(fade))
     prove is_split_fairly(old layer, layer, set_aside, points, all)
     if is_whited_out(layer) { break }
-    blend_fading(edit layer, points, edit rest, fading_run, fade)
+    blend_fading(edit layer, points, edit rest, end, fading_run, fade)
     fading_run = 2 * min(fading_run, hits.lineup.sprites.size)
   }
 
