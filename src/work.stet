@@ -8,13 +8,22 @@ pub table Resolution | blends_per_puff: Int {
 
 // `puffs` counts those that touch the tile and are nearer than its farthest pixel. In a reduced
 // tile, `unreduced` of them were blended at every pixel all the same, and saved nothing. It's 0 in
-// a full tile.
-pub data TileWork { resolution: Resolution, puffs: Size, unreduced: Size = 0 }
-  where unreduced <= puffs
+// a full tile. `flake_blends` has one for each flake at each of the frame's pixels that it reaches.
+pub data TileWork {
+  resolution: Resolution,
+  puffs: Size,
+  unreduced: Size = 0,
+  flake_blends: Size = 0,
+} where unreduced <= puffs
 
 fn TileWork.blends(self) -> i128 {
   i128(@puffs - @unreduced) * @resolution.blends_per_puff
     + i128(@unreduced) * Resolution.full.blends_per_puff
+    + i128(@flake_blends)
+}
+
+fn TileWork.full_blends(self) -> i128 {
+  i128(@puffs) * Resolution.full.blends_per_puff + i128(@flake_blends)
 }
 
 // The tiles are listed row by row from the top left.
@@ -25,8 +34,8 @@ pub fn Work.tiles_at(self, resolution: Resolution) -> Int {
   @tiles.count(tile => tile.resolution == resolution)
 }
 
-// A blend is one puff at one sample or pixel. This count and the next both include the blends that
-// were skipped behind a whiteout or a surface.
+// A blend is one puff or flake at one sample or pixel. This count and the next both include the
+// blends behind a whiteout, and those of puffs that were skipped behind a surface.
 pub fn Work.blends(self) -> Int {
   claim if @full_blends() returns full { result <= full <= 4 * result }
 
@@ -34,9 +43,7 @@ pub fn Work.blends(self) -> Int {
 }
 
 // The blends that the same frame takes at full resolution everywhere.
-pub fn Work.full_blends(self) -> Int {
-  as_count(@tiles.sum(tile => i128(tile.puffs) * Resolution.full.blends_per_puff))
-}
+pub fn Work.full_blends(self) -> Int { as_count(@tiles.sum(tile => tile.full_blends())) }
 
 // A call would take years to do this many, but a caller can make up a Work.
 fn as_count(blends: i128) -> Int {

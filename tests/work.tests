@@ -26,6 +26,13 @@ test "a puff that a reduced tile blended at every pixel counts as 256 blends" {
   expect work.saved() == 0.5
 }
 
+test "flake blends add equally to both totals" {
+  tile = TileWork { resolution: :reduced, puffs: 1, flake_blends: 128 }
+  work = Work { tiles_across: 1, tiles: [tile] }
+  expect work.blends() == 64 + 128 and work.full_blends() == 256 + 128
+  expect work.saved() == 0.5
+}
+
 test "hidden snow and an empty frame cost nothing and save nothing" {
   work = wall(each(0, 32), 16, 0.5, [fog]).work()
   expect work.blends() == 0 and work.saved() == 0.0
