@@ -39,7 +39,7 @@ pub fn draw(
   claim never panics
 
   // Only bad input is refused, and then nothing is drawn.
-  claim succeeds == input.is_acceptable(frame.size, depths, width, height, puffs, options)
+  claim succeeds == input.is_acceptable(frame.size, depths, width, height, puffs, options, [])
   claim if fails { frame == old frame }
 
   // A tile gets the full resolution just when its depths span more than the threshold. proved.stet
@@ -76,7 +76,7 @@ pub fn draw_full(
   options: Options = Options {},
 ) -> Work fails Problem {
   claim never panics
-  claim succeeds == input.is_acceptable(frame.size, depths, width, height, puffs, options)
+  claim succeeds == input.is_acceptable(frame.size, depths, width, height, puffs, options, [])
   claim if fails { frame == old frame }
   claim if succeeds { rules.reports_edges(result, depths, width, height, none) }
   claim if succeeds and rules.are_ordinary(puffs) {

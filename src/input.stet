@@ -17,6 +17,27 @@ pub data Puff {
   color: u32 = 0xff_ffff,  // The low three bytes are channels, in the same order as the frame's.
 }
 
+// A sharp speck of snow, which is smeared along its path and always drawn pixel by pixel. It has a
+// puff's fields, and a streak.
+pub data Flake {
+  // The middle of its path.
+  x: F32,
+  y: F32,
+  radius: F32,  // One under 1.5 pixels is spread that wide, and is fainter for it.
+  depth: F32,
+  opacity: F32,
+  color: u32 = 0xff_ffff,
+  // How many pixels it moves across and down during the frame.
+  streak_x: F32 = 0.0,
+  streak_y: F32 = 0.0,
+}
+
+// A flake is checked and put in order as this puff would be.
+pub fn as_puff(flake: Flake) -> Puff {
+  Flake { x, y, radius, depth, opacity, color, .. } = flake
+  Puff { x, y, radius, depth, opacity, color }
+}
+
 // Both distances are in the unit of the scene's depths. The defaults suit meters.
 pub data Options {
   // A puff fades out over this distance as it nears the surface behind it. 0 gives a hard edge.
@@ -32,6 +53,7 @@ pub type Problem =
   | bad_edge_threshold
   | bad_puff(index: Int)
   | bad_depth(index: Int)
+  | bad_flake(index: Int)
 
 Problem is Shown {
   fn text(self) -> Text {
@@ -43,6 +65,8 @@ Problem is Shown {
       :bad_puff(index) => "puff {index} needs finite numbers, a radius and a depth of 0 or more, "
         + "and an opacity from 0 to 1"
       :bad_depth(index) => "depth {index} is negative or NaN"
+      :bad_flake(index) => "flake {index} needs finite numbers, a radius and a depth of 0 or more, "
+        + "and an opacity from 0 to 1"
     }
   }
 }
@@ -55,12 +79,14 @@ pub spec fn is_acceptable(
   height: Int,
   puffs: [Puff],
   options: Options,
+  flakes: [Flake],
 ) -> Bool {
   pixel_count == depths.size == width * height
     and 0.0 <= options.fade_distance < F32.infinity()
     and 0.0 <= options.edge_threshold
     and (every puff in puffs { puff.is_acceptable() })
     and (every depth in depths { 0.0 <= depth })
+    and (every flake in flakes { flake.is_acceptable() })
 }
 
 pub spec fn Puff.is_acceptable(self) -> Bool {
@@ -69,6 +95,12 @@ pub spec fn Puff.is_acceptable(self) -> Bool {
     and 0.0 <= @radius < F32.infinity()
     and 0.0 <= @depth < F32.infinity()
     and 0.0 <= @opacity <= 1.0
+}
+
+pub spec fn Flake.is_acceptable(self) -> Bool {
+  Puff { x: @x, y: @y, radius: @radius, depth: @depth, opacity: @opacity }.is_acceptable()
+    and -F32.infinity() < @streak_x < F32.infinity()
+    and -F32.infinity() < @streak_y < F32.infinity()
 }
 
 // Negative depths are refused because they usually mean that the camera looks down -z, and then all
@@ -80,10 +112,18 @@ pub fn check(
   height: Side,
   puffs: [Puff],
   options: Options,
+  flakes: [Flake] = [],
 ) fails Problem {
-  claim succeeds == is_acceptable(pixel_count, depths, width, height, puffs, options)
+  claim succeeds == is_acceptable(pixel_count, depths, width, height, puffs, options, flakes)
   claim if fails :bad_puff(index) { 0 <= index < puffs.size and not puffs[index].is_acceptable() }
   claim if fails :bad_depth(index) { 0 <= index < depths.size and not (0.0 <= depths[index]) }
+
+  // A flake is only named if nothing else is wrong.
+  claim if fails :bad_flake(index) {
+    0 <= index < flakes.size
+      and not flakes[index].is_acceptable()
+      and is_acceptable(pixel_count, depths, width, height, puffs, options, [])
+  }
 
   if pixel_count != width * height { fail :wrong_frame_size }
   if depths.size != width * height { fail :wrong_depths_size }
@@ -91,6 +131,7 @@ pub fn check(
   if not is_depth(options.edge_threshold) { fail :bad_edge_threshold }
   if puffs.find_where(puff => not puff.is_valid()) is some(index) { fail :bad_puff(index) }
   if find_bad_depth(depths) is some(index) { fail :bad_depth(index) }
+  if flakes.find_where(flake => not flake.is_valid()) is some(index) { fail :bad_flake(index) }
 }
 
 fn Puff.is_valid(self) -> Bool {
@@ -99,6 +140,10 @@ fn Puff.is_valid(self) -> Bool {
     and is_distance(@radius)
     and is_distance(@depth)
     and 0.0 <= @opacity <= 1.0
+}
+
+fn Flake.is_valid(self) -> Bool {
+  as_puff(self).is_valid() and @streak_x.is_finite() and @streak_y.is_finite()
 }
 
 // The sky's depth may be infinite.
