@@ -304,7 +304,7 @@ inline fn alphas_of(
   alphas
 }
 
-inline fn alpha_of(shape: F32, opacity: F32) -> F32 {
+pub inline fn alpha_of(shape: F32, opacity: F32) -> F32 {
   claim if shape <= 1.0 and 0.0 <= opacity <= 1.0 {
     0.0 <= result <= 1.0 and (result == 0.0 or (shape > 0.0 and opacity > 0.0))
   }

@@ -1,0 +1,114 @@
+// A flake's shape: the pixels that it reaches, and how opaque it is at each.
+//
+// Distances are in F64, where no flake's can overflow. They're compared as squares, with no root or
+// division, so that round numbers put a pixel exactly on the rim.
+import masks { Lane16 }
+import ./input { Flake }
+import ./layers { Row, alpha_of }
+import ./sprites { Area, at_least }
+import ./tiles { Tile, center }
+
+// A smaller flake is spread this wide, so that its light doesn't change as it drifts among pixels.
+const least_reach: F32 = 1.5
+
+// A flake in the form that drawing uses. Its axis points along its path, and isn't normalized. So
+// `half_length` and the root of `limit`, which is the flake's reach, are scaled by the axis's
+// length.
+pub type Streak {
+  pub readonly flake: Flake,
+  axis: (F64, F64),
+  half_length: F64,
+  limit: F64,
+  per_limit: F64,
+  opacity: F32,  // on its path
+}
+
+pub inline fn Streak.of(flake: Flake) -> Streak {
+  (across, down) = (F64(flake.streak_x), F64(flake.streak_y))
+  (radius, reach) = (F64(flake.radius), reach_of(flake))
+  length_squared = across * across + down * down
+
+  // Any axis will do for a flake that doesn't move.
+  (axis, axis_squared) = if length_squared > 0.0 {
+    ((across, down), length_squared)
+  } else {
+    ((1.0, 0.0), 1.0)
+  }
+
+  limit = reach * reach * axis_squared
+  thinning = radius / reach * (radius / (reach + length_squared.sqrt()))
+  Streak {
+    flake,
+    axis,
+    half_length: 0.5 * length_squared,
+    limit,
+    per_limit: 1.0 / limit,
+    opacity: flake.opacity * F32(thinning),
+  }
+}
+
+inline fn reach_of(flake: Flake) -> F64 { F64(at_least(flake.radius, least_reach)) }
+
+// Returns the square of a point's distance from the path, on the scale of `limit`.
+inline fn Streak.spread(self, x: F32, y: F32) -> F64 {
+  (dx, dy) = (F64(x) - F64(@flake.x), F64(y) - F64(@flake.y))
+  aside = dx * @axis.1 - dy * @axis.0
+  past_end = (dx * @axis.0 + dy * @axis.1).abs() - @half_length
+  beyond = if past_end > 0.0 { past_end } else { 0.0 }
+  aside * aside + beyond * beyond
+}
+
+// Returns the flake's opacity at each pixel in a row of a tile, and a bit for each that it reaches.
+pub inline fn Streak.on_row(self, tile: Tile, y: Lane16) -> (Row, u16) {
+  (xs, surfaces) = (tile.xs(), tile.row(y))
+  var spreads = [0.0; 16], alphas = [F32(0); 16]
+  for k in 0..16 { spreads[k] = @spread(xs[k], center(tile.top + y)) }
+  reached = masks.bitmask_x16(k => (spreads[k] < @limit) & (@flake.depth < surfaces[k]))
+  for k in 0..16 {
+    alpha = alpha_of(F32(1.0 - spreads[k] * @per_limit), @opacity)
+    alphas[k] = if reached & (u16(1) << k) != 0 { alpha } else { 0.0 }
+  }
+
+  (alphas, reached)
+}
+
+// Returns a rectangle around all that a flake reaches. Its sides may be infinite.
+pub inline fn bounds_of(flake: Flake) -> Area {
+  (left, right) = swept(flake.x, flake.streak_x, whole_path, reach_of(flake))
+  (top, bottom) = swept(flake.y, flake.streak_y, whole_path, reach_of(flake))
+  Area { left: F32(left), top: F32(top), right: F32(right), bottom: F32(bottom) }
+}
+
+// Returns the least and the most x that the flake may reach from y = `top` to y = `bottom`.
+pub inline fn Streak.xs_between(self, top: F32, bottom: F32) -> (F64, F64) {
+  part = part_between(@flake.y, @flake.streak_y, top, bottom, reach_of(@flake))
+  swept(@flake.x, @flake.streak_x, part, reach_of(@flake))
+}
+
+// Returns the least and the most y that it may reach from x = `left` to x = `right`.
+pub inline fn Streak.ys_between(self, left: F32, right: F32) -> (F64, F64) {
+  part = part_between(@flake.x, @flake.streak_x, left, right, reach_of(@flake))
+  swept(@flake.y, @flake.streak_y, part, reach_of(@flake))
+}
+
+// The two ends of a part of a path, in either order, as shares of the streak from its middle.
+type Part = (F64, F64)
+
+const whole_path: Part = (-0.5, 0.5)
+
+// The searches allow this many pixels for rounding, which leaves the last word to `on_row`.
+const margin = 0.25
+
+// These two work along either axis. This one returns the part that can reach from `low` to `high`.
+inline fn part_between(middle: F32, streak: F32, low: F32, high: F32, reach: F64) -> Part {
+  if streak == 0.0 { return whole_path }
+  from = (F64(low) - F64(middle) - (reach + margin)) / F64(streak)
+  to = (F64(high) - F64(middle) + (reach + margin)) / F64(streak)
+  (from.clamp(-0.5, 0.5), to.clamp(-0.5, 0.5))
+}
+
+// Returns the least and the most place that a part of a path can reach.
+inline fn swept(middle: F32, streak: F32, part: Part, reach: F64) -> (F64, F64) {
+  (from, to) = (F64(middle) + part.0 * F64(streak), F64(middle) + part.1 * F64(streak))
+  (min(from, to) - (reach + margin), max(from, to) + (reach + margin))
+}
