@@ -1,22 +1,29 @@
 // Finds the sprites that touch each tile. A band is searched once, for the span of tiles that each
 // sprite touches. After that, one vector tests 64 sprites against a tile, and none is copied again.
+// Flakes are found in the same way.
 part proofs/sections
 
 import masks
 import ./hits { Group, are_groups }
 import ./lineups { Lineup }
 import ./sprites { Area, Cloud, Discs, at_least, at_most, inside, limited }
-import ./tiles
+import ./streaks { Streak }
+import ./tiles { Extent, Tile, center }
 
 // A tile's number in its section has to fit in a byte, so a wider band has several sections.
 pub const most_tiles = 255
 
-// Each of 64 sprites touches the tiles from its `first` up to, but not including, its `end`.
+// Each of 64 sprites or flakes touches the tiles from its `first` up to, but not including, its
+// `end`.
 type Spans { first: [u8; 64], end: [u8; 64] }
 
-// The sprites that touch a row of tiles, nearest first.
-pub type Section { pub readonly lineup: Lineup, spans: List<Spans> }
-  where spans.size == (lineup.sprites.size + 63) / 64
+// The sprites that touch a row of tiles, and the flakes that may. Both are nearest first.
+pub type Section {
+  pub readonly lineup: Lineup,
+  spans: List<Spans>,
+  streaks: List<Streak>,
+  streak_spans: List<Spans>,
+} where spans.size == (lineup.sprites.size + 63) / 64
 
 // The area is one tile high, and up to `most_tiles` wide.
 pub fn Section.of(cloud: Cloud, area: Area) -> Section {
@@ -24,7 +31,9 @@ pub fn Section.of(cloud: Cloud, area: Area) -> Section {
 
   sprites = cloud.touching(area)
   spans = sprites.chunks(64).map(block => Spans.of(Discs.of(block), area))
-  Section { lineup: Lineup.of(sprites), spans }
+  streaks = cloud.flurry.near(area)
+  streak_spans = streaks.chunks(64).map(block => Spans.along(block, area))
+  Section { lineup: Lineup.of(sprites), spans, streaks, streak_spans }
 }
 
 // Finds both ends of each span by a binary search. That uses the very test that blending does,
@@ -57,6 +66,20 @@ simd fn Spans.of(discs: Discs, area: Area) -> Spans {
   for k in 0..64 {
     spans.first[k] = u8(((missed[k] + 1.0 - area.left) / side).to_int_clamped(0, most_tiles))
     spans.end[k] = u8(((reached[k] + side - area.left) / side).to_int_clamped(0, most_tiles))
+  }
+
+  spans
+}
+
+// A streak's span is only for the part of it that's in the area, so a long diagonal one isn't found
+// all over the rectangle around it. Any spans past the last streak's are empty.
+fn Spans.along(streaks: [Streak], area: Area) -> Spans {
+  side = F64(tiles.size)
+  var spans = Spans { first: [0; 64], end: [0; 64] }
+  for k, streak in streaks.first_items(64) {
+    (left, right) = streak.xs_between(area.top, area.bottom)
+    spans.first[k] = u8(((left + 1.0 - F64(area.left)) / side).to_int_clamped(0, most_tiles))
+    spans.end[k] = u8(((right + side - F64(area.left)) / side).to_int_clamped(0, most_tiles))
   }
 
   spans
@@ -104,4 +127,31 @@ pub simd fn Section.find(self, tile: u8, depth: F32, edit groups: [Group]) -> Si
 
   groups[used] = hits.last_group
   used + 1
+}
+
+// A flake that may reach a tile's rows from `top` up to, but not including, `bottom`. The section's
+// sprites before index `behind` are in front of it.
+pub data Crossing { streak: read Streak, top: Extent, bottom: Extent, behind: Size }
+
+// Lists the flakes that may reach a tile, nearest first. `number` is its place in the section.
+pub simd fn Section.crossings(self, number: u8, tile: Tile) -> List<Crossing> {
+  var found = List<Crossing>()
+  for i, spans in @streak_spans {
+    var word = spans.holding(number)
+    while word != 0 {
+      streak = @streaks[64 * i + masks.first_set_bit(word)]
+      if streak.flake.depth >= tile.far { return found }
+      (top, bottom) = streak.ys_between(center(tile.left), center(tile.left + tile.width - 1))
+      found.push(Crossing {
+        streak,
+        top: (top + 1.0 - F64(center(tile.top))).to_int_clamped(0, tile.height),
+        bottom: (bottom + 1.0 - F64(center(tile.top))).to_int_clamped(0, tile.height),
+        behind: @lineup.count(depth => depth < streak.flake.depth),
+      })
+
+      word = masks.clear_first_set_bit(word)
+    }
+  }
+
+  found
 }

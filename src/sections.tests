@@ -1,6 +1,7 @@
 import random
 import ./hits { Hits }
-import ./input { Puff }
+import ./input { Flake, Puff }
+import ./tiles { Band }
 
 // Returns the depths of the sprites that touch a tile, in a section that's `width` pixels wide.
 fn depths_found(puffs: [Puff], width: Int, tile: u8, limit: F32) -> List<F32> {
@@ -49,4 +50,49 @@ test "a disc whose rim is right on a tile's outermost pixel doesn't touch it" {
   puff = Puff { x, y: 25.0, radius: 4.0, depth: 6.0, opacity: 0.5 }
   expect depths_found([puff], 64, 1, 7.0).is_empty()
   expect depths_found([Puff { ..puff, x: x + inward }], 64, 1, 7.0) == [6.0]
+}
+
+// Returns a flake's depth, its rows and the sprites in front of it, for each that's found at a tile
+// of a wall that's 160 pixels square and at a depth of 10.
+fn flakes_found(
+  puffs: [Puff],
+  flakes: [Flake],
+  column: Int,
+  row: Int,
+) -> List<(F32, Int, Int, Int)> {
+  depths = List.filled(160 * 160, F32(10))
+  band = Band.of(depths, 160, 160, 16 * row)
+  section = Section.of(Cloud.of(puffs, flakes), band.area(0, 160))
+  tile = Tile.of(band, 16 * column, band.depths, 160, 16 * column)
+  section.crossings(u8(column), tile)
+    .map(it => (it.streak.flake.depth, Int(it.top), Int(it.bottom), Int(it.behind)))
+}
+
+const dot = Flake { x: 8.5, y: 8.5, radius: 1.0, depth: 5.0, opacity: 1.0 }
+
+test "flakes come nearest first, each in front of the puffs at its own depth" {
+  puffs = List.filled_by(9, i => Puff { x: 8.0, y: 8.0, radius: 9.0, depth: F32(i), opacity: 0.5 })
+  flakes = List.filled_by(130, i => Flake { ..dot, depth: F32(129 - i) / 16.0 })
+  expect flakes_found(puffs, flakes, 0, 0)
+    == List.filled_by(130, i => (F32(i) / 16.0, 7, 10, i.ceil_div(16)))
+}
+
+test "a flake with no size or no opacity is left out, and so is one behind the whole tile" {
+  flakes = [
+    Flake { ..dot, radius: 0.0 },
+    Flake { ..dot, opacity: 0.0 },
+    Flake { ..dot, depth: 10.0 },
+  ]
+  expect flakes_found([], flakes, 0, 0).is_empty()
+}
+
+test "a long diagonal streak is only found along its path" {
+  streak = Flake { ..dot, x: 80.0, y: 80.0, streak_x: 9000.0, streak_y: 9000.0 }
+  (column, row) = (each(0..10), each(0..10))
+  expect flakes_found([], [streak], column, row) == match column - row {
+    -1 => [(5.0, 0, 3, 0)]
+    0 => [(5.0, 0, 16, 0)]
+    1 => [(5.0, 13, 16, 0)]
+    else => []
+  }
 }

@@ -2,7 +2,8 @@
 part proofs/sprites
 
 import masks { Lane64 }
-import ./input { Puff }
+import ./flurries { Flurry }
+import ./input { Flake, Puff }
 import ./order
 import ./rules { channel }
 
@@ -80,10 +81,12 @@ inline fn Block.sprite(self, k: Lane64) -> Sprite {
   }
 }
 
-// Puffs in order from the nearest to the farthest. `sprites` is what the blocks hold.
+// Puffs in order from the nearest to the farthest, and the flakes among them. `sprites` is what the
+// blocks hold.
 pub type Cloud {
   size: Size,
   blocks: List<Block>,
+  pub readonly flurry: Flurry,
   sprites: ProofOnly<List<Sprite>>,
   pub readonly puffs: ProofOnly<List<Puff>>,
 } where blocks.size == (size + 63) / 64
@@ -92,14 +95,21 @@ pub type Cloud {
   claim every sprite in @sprites { sprite.is_among(@puffs) }
 
 // Leaves out the puffs that can't be seen. Puffs at the same depth keep their order.
-pub fn Cloud.of(puffs: [Puff]) -> Cloud {
+pub fn Cloud.of(puffs: [Puff], flakes: [Flake] = []) -> Cloud {
   proved require every puff in puffs { puff.is_acceptable() }
+  proved require every flake in flakes { flake.is_acceptable() }
   claim identical(result.puffs, puffs)
 
   indexes = order.nearest_first(puffs)
   blocks = List.filled_by(indexes.size.ceil_div(64), i => Block.of(puffs, indexes[64 * i..]))
   spec sprites = indexes.map(i => sprite_of(puffs[i]))
-  Cloud { size: indexes.size, blocks, sprites: proof_only(sprites), puffs: proof_only(puffs) }
+  Cloud {
+    size: indexes.size,
+    blocks,
+    flurry: Flurry.of(flakes),
+    sprites: proof_only(sprites),
+    puffs: proof_only(puffs),
+  }
 }
 
 // Returns the sprites that touch an area, nearest first.

@@ -11,6 +11,9 @@ import ./sprites { Area, Sprite, are_ordinary, at_least, at_most, may_become }
 // The side of a tile, in pixels. A row of a tile is one vector.
 pub const size = 16
 
+// A number of a tile's columns or rows.
+pub type Extent = Int where 0 <= it <= size
+
 // One row of tiles. The frame's last band may be short.
 pub type Band {
   pub readonly top: Side,
@@ -52,10 +55,13 @@ pub inline fn center(pixel: Int) -> F32 { F32(pixel) + 0.5 }
 pub fn Band.has_whole_tile(self, left: Side) -> Bool { @height == size and left + size <= @width }
 
 // A tile's first pixel is at (left, top) in the frame. It lies in 16 rows of `stride` items, from
-// column `start`. That goes both for `depths` and for the pixels that go with it.
+// column `start`. That goes both for `depths` and for the pixels that go with it. `width` and
+// `height` count its columns and rows that are in the frame.
 pub type Tile {
   pub readonly left: Side,
   pub readonly top: Side,
+  pub readonly width: Extent,
+  pub readonly height: Extent,
   pub readonly depths: [F32],
   pub readonly stride: Side,
   pub readonly start: Side,
@@ -113,7 +119,17 @@ pub inline fn Tile.of(band: Band, left: Side, depths: [F32], stride: Side, start
   }
 
   for k in 0..16 { fars[k] = -fars[k] }
-  Tile { left, top: band.top, depths, stride, start, near: least(nears), far: -least(fars) }
+  Tile {
+    left,
+    top: band.top,
+    width: min(size, band.width - left),
+    height: band.height,
+    depths,
+    stride,
+    start,
+    near: least(nears),
+    far: -least(fars),
+  }
 }
 
 pub fn Tile.is_edge(self, threshold: F32) -> Bool {
