@@ -7,10 +7,10 @@ pub fn edge_tiles_match(frame: [u32], scene: Scene, options: Options) -> ProofOn
     fails Problem {
   claim if succeeds { result }
 
-  Scene { depths, width, height, puffs } = scene
+  Scene { depths, width, height, puffs, flakes } = scene
   var cheap = copy frame, full = copy frame
-  _ = thicksnow.draw(edit cheap, depths, width, height, puffs, options)
-  _ = thicksnow.draw_full(edit full, depths, width, height, puffs, options)
+  _ = thicksnow.draw(edit cheap, depths, width, height, puffs, options, flakes)
+  _ = thicksnow.draw_full(edit full, depths, width, height, puffs, options, flakes)
   proof_only(
     every y in 0..height {
       every x in 0..width {

@@ -14,6 +14,7 @@ import ./src/work
 
 pub type Side = input.Side
 pub type Puff = input.Puff
+pub type Flake = input.Flake
 pub type Options = input.Options
 pub type Problem = input.Problem
 pub type Resolution = work.Resolution
@@ -25,9 +26,10 @@ pub const tile_size = tiles.size
 
 // Blends the puffs into the frame at reduced resolution, apart from the tiles that have a sharp
 // edge. Snow that's in among a tile's surfaces is blended at every pixel, so that none is lost.
+// So are the flakes, which go in among the puffs in order of depth.
 //
 // `frame` and `depths` have width * height items, row by row from the top left. A pixel's low three
-// bytes are its channels, and its top byte is kept. The puffs may be in any order.
+// bytes are its channels, and its top byte is kept. The puffs and flakes may be in any order.
 pub fn draw(
   edit frame: [u32],
   depths: [F32],
@@ -35,11 +37,12 @@ pub fn draw(
   height: Side,
   puffs: [Puff],
   options: Options = Options {},
+  flakes: [Flake] = [],
 ) -> Work fails Problem {
   claim never panics
 
   // Only bad input is refused, and then nothing is drawn.
-  claim succeeds == input.is_acceptable(frame.size, depths, width, height, puffs, options, [])
+  claim succeeds == input.is_acceptable(frame.size, depths, width, height, puffs, options, flakes)
   claim if fails { frame == old frame }
 
   // A tile gets the full resolution just when its depths span more than the threshold. proved.stet
@@ -51,16 +54,17 @@ pub fn draw(
   // A pixel that no snow reaches is unchanged, and none gains a channel that only hidden snow has.
   // That the snow in view does get drawn is only tested.
   claim if succeeds and rules.are_ordinary(puffs) {
-    Scene { depths, width, height, puffs }.is_drawn_fairly(old frame, frame)
+    Scene { depths, width, height, puffs, flakes }.is_drawn_fairly(old frame, frame)
   }
 
-  input.check(frame.size, depths, width, height, puffs, options)
+  input.check(frame.size, depths, width, height, puffs, options, flakes)
   frames.draw(
     edit frame,
     depths,
     width,
     height,
     puffs,
+    flakes,
     Fade.over(options.fade_distance),
     options.edge_threshold,
   )
@@ -74,15 +78,25 @@ pub fn draw_full(
   height: Side,
   puffs: [Puff],
   options: Options = Options {},
+  flakes: [Flake] = [],
 ) -> Work fails Problem {
   claim never panics
-  claim succeeds == input.is_acceptable(frame.size, depths, width, height, puffs, options, [])
+  claim succeeds == input.is_acceptable(frame.size, depths, width, height, puffs, options, flakes)
   claim if fails { frame == old frame }
   claim if succeeds { rules.reports_edges(result, depths, width, height, none) }
   claim if succeeds and rules.are_ordinary(puffs) {
-    Scene { depths, width, height, puffs }.is_drawn_fairly(old frame, frame)
+    Scene { depths, width, height, puffs, flakes }.is_drawn_fairly(old frame, frame)
   }
 
-  input.check(frame.size, depths, width, height, puffs, options)
-  frames.draw(edit frame, depths, width, height, puffs, Fade.over(options.fade_distance), none)
+  input.check(frame.size, depths, width, height, puffs, options, flakes)
+  frames.draw(
+    edit frame,
+    depths,
+    width,
+    height,
+    puffs,
+    flakes,
+    Fade.over(options.fade_distance),
+    none,
+  )
 }

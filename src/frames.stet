@@ -5,8 +5,9 @@ import masks { Lane16 }
 import parallel
 import ./full
 import ./hits { Group, Hits }
-import ./input { Puff, Side }
+import ./input { Flake, Puff, Side }
 import ./layers { Fade }
+import ./mingled
 import ./reduced
 import ./rules { Scene, depth_at, is_edge_tile, pixel_at, resolution_at, resolution_due }
 import ./sections { Section }
@@ -21,11 +22,12 @@ pub fn draw(
   width: Side,
   height: Side,
   puffs: [Puff],
+  flakes: [Flake],
   fade: Fade,
   edge_threshold: F32?,
 ) -> Work {
   require frame.size == depths.size == width * height
-  spec scene = Scene { depths, width, height, puffs }
+  spec scene = Scene { depths, width, height, puffs, flakes }
   proved require scene.is_acceptable() and is_threshold(edge_threshold)
   claim rules.reports_edges(result, depths, width, height, edge_threshold)
   claim every y in 0..height {
@@ -35,7 +37,7 @@ pub fn draw(
   }
 
   if frame.is_empty() { return Work { tiles_across: 0, tiles: [] } }
-  cloud = Cloud.of(puffs)
+  cloud = Cloud.of(puffs, flakes)
   tiles_across = width.ceil_div(tiles.size)
   band_count = height.ceil_div(tiles.size)
   band_size = tiles.size * width
@@ -209,6 +211,11 @@ simd fn draw_tile(
   resolution = resolution_for(tile, edge_threshold)
   used = section.find(number, tile.far, edit groups)
   hits = Hits.of(section.lineup, groups[..used])
+  crossings = section.crossings(number, tile)
+  if not crossings.is_empty() {
+    return mingled.draw(edit pixels, tile, hits, crossings, resolution, fade)
+  }
+
   var unreduced = 0
   if not hits.is_empty() {
     match resolution {

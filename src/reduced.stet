@@ -67,7 +67,7 @@ pub simd fn draw(edit pixels: [u32], tile: Tile, hits: Hits, fade: Fade) -> Size
 }
 
 // Returns the end of the sprites that are blended at the samples.
-inline fn sampled_end(tile: Tile, hits: Hits, fade: Fade) -> Int {
+pub inline fn sampled_end(tile: Tile, hits: Hits, fade: Fade) -> Int {
   claim 0 <= result <= hits.lineup.sprites.size
 
   // Each is in front of every pixel, and is as strong there as it is at a sample. So enlarging them
@@ -89,7 +89,7 @@ inline fn sampled_end(tile: Tile, hits: Hits, fade: Fade) -> Int {
 
 // Adds the hits before index `end` behind the snow that the samples already have. It leaves out any
 // from `sampled_end` on.
-inline fn blend_samples(edit layer: Layer, tile: Tile, hits: Hits, end: Int, fade: Fade) {
+pub inline fn blend_samples(edit layer: Layer, tile: Tile, hits: Hits, end: Int, fade: Fade) {
   spec all = hits.lineup.sprites
   require end <= hits.lineup.sprites.size
   proved require starts_fairly(layer, sample_points(tile), all)
@@ -266,7 +266,7 @@ simd fn paint_with_rest(
 }
 
 // Returns the enlarged snow on row y, with none on the pixels that it doesn't reach.
-inline fn front_of_row(
+pub inline fn front_of_row(
   tile: Tile,
   front: Layer,
   reached: Reached,
@@ -336,11 +336,11 @@ inline fn covers(sprite: Sprite, tile: Tile) -> Bool {
 }
 
 // A bit for each pixel of a tile.
-type Reached = [u16; 16]
+pub type Reached = [u16; 16]
 
 // Enlarging smears a puff up to two pixels past its rim, so a pixel only gets the enlarged snow if
 // one of the hits before index `end` really reaches it.
-simd fn reached_pixels(tile: Tile, hits: Hits, end: Int) -> Reached {
+pub simd fn reached_pixels(tile: Tile, hits: Hits, end: Int) -> Reached {
   spec all = hits.lineup.sprites
   require 0 <= end <= hits.lineup.sprites.size
   proved require every sprite in all[..end] { sprite.depth < tile.near }

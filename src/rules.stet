@@ -1,14 +1,15 @@
 // The terms that the package's promises are made in. Nothing here is ever run, and it calls none of
 // the code that it judges.
-import ./input { Puff, Side }
+import ./input { Flake, Puff, Side }
 import ./work { Resolution, TileWork, Work }
 
 // What a call is given, apart from the frame and the options.
-pub data Scene { depths: [F32], width: Side, height: Side, puffs: [Puff] }
+pub data Scene { depths: [F32], width: Side, height: Side, puffs: [Puff], flakes: [Flake] }
 
 pub spec fn Scene.is_acceptable(self) -> Bool {
   @depths.size == @width * @height
     and (every puff in @puffs { puff.is_acceptable() })
+    and (every flake in @flakes { flake.is_acceptable() })
     and (every depth in @depths { 0.0 <= depth })
 }
 

@@ -77,8 +77,12 @@ inline fn Block.sprite(self, k: Lane64) -> Sprite {
     per_radius: @discs.per_radius[k],
     depth,
     opacity,
-    color: [F32(color & 255), F32((color >> 8) & 255), F32((color >> 16) & 255)],
+    color: channels_of(color),
   }
+}
+
+pub inline fn channels_of(color: u32) -> [F32; 3] {
+  [F32(color & 255), F32((color >> 8) & 255), F32((color >> 16) & 255)]
 }
 
 // Puffs in order from the nearest to the farthest, and the flakes among them. `sprites` is what the

@@ -1,6 +1,6 @@
 // Generated scenes, which have the features that the rules are about.
 import random
-import thicksnow { Options, Puff, Work }
+import thicksnow { Flake, Options, Puff, Work }
 
 pub data Scene {
   width: Int,
@@ -8,24 +8,25 @@ pub data Scene {
   pixels: List<u32>,
   depths: List<F32>,
   puffs: List<Puff>,
+  flakes: List<Flake> = [],
   options: Options = Options {},
 }
 
 pub fn Scene.drawn(self) -> List<u32> {
   var frame = copy @pixels
-  _ = thicksnow.draw(edit frame, @depths, @width, @height, @puffs, @options)
+  _ = thicksnow.draw(edit frame, @depths, @width, @height, @puffs, @options, @flakes)
   frame
 }
 
 pub fn Scene.drawn_full(self) -> List<u32> {
   var frame = copy @pixels
-  _ = thicksnow.draw_full(edit frame, @depths, @width, @height, @puffs, @options)
+  _ = thicksnow.draw_full(edit frame, @depths, @width, @height, @puffs, @options, @flakes)
   frame
 }
 
 pub fn Scene.work(self) -> Work {
   var frame = copy @pixels
-  thicksnow.draw(edit frame, @depths, @width, @height, @puffs, @options)
+  thicksnow.draw(edit frame, @depths, @width, @height, @puffs, @options, @flakes)
 }
 
 // A black wall that faces the camera.

@@ -1,0 +1,153 @@
+// Flakes in among the puffs, on frames that are small enough to work out by hand.
+import thicksnow { Flake, Options, Puff }
+import ./model
+import ./scenes { Scene, wall }
+
+const red: u32 = 0xff_0000
+const green: u32 = 0x00_ff00
+const blue: u32 = 0x00_00ff
+
+const dot = Flake { x: 8.5, y: 8.5, radius: 1.5, depth: 5.0, opacity: 0.8 }
+
+fn sheet(color: u32, depth: F32) -> Puff {
+  Puff { x: 16.0, y: 16.0, radius: 1e5, depth, opacity: 0.5, color }
+}
+
+// A black frame of 32 x 32 pixels, at a depth of 20.
+fn scene_of(puffs: [Puff], flakes: [Flake]) -> Scene {
+  Scene { ..wall(32, 32, 20.0, puffs), flakes }
+}
+
+// The levels are red, green and blue. One of 0 is exact, and any other may be out by 1.
+fn expect_color(frame: [u32], x: Int, y: Int, levels: [Int; 3]) {
+  for i, level in levels {
+    error = model.channel(frame[32 * y + x], 2 - i) - F64(level)
+    expect error.abs() <= if level == 0 { 0.0 } else { 1.0 }
+  }
+}
+
+fn expect_grays(frame: [u32], level_at: fn(Int, Int) -> Int) {
+  for y in 0..32 {
+    for x in 0..32 { expect_color(frame, x, y, [level_at(x, y); 3]) }
+  }
+}
+
+fn flake_blends(scene: Scene) -> List<Int> {
+  scene.work().tiles.map(tile => Int(tile.flake_blends))
+}
+
+fn is_under_dot(x: Int, y: Int) -> Bool { 7 <= x <= 9 and 7 <= y <= 9 }
+
+fn dot_level(x: Int, y: Int) -> Int {
+  if is_under_dot(x, y) { [204, 63, 3][(x - 8).abs() + (y - 8).abs()] } else { 0 }
+}
+
+test "a dot is drawn pixel by pixel in a reduced tile" {
+  scene = scene_of([], [dot])
+  expect_grays(scene.drawn(), dot_level)
+  work = scene.work()
+  expect work.tiles_at(:reduced) == 4 and flake_blends(scene) == [9, 0, 0, 0]
+  expect work.blends() == 9 and work.full_blends() == 9 and work.saved() == 0.0
+}
+
+test "a flake that's smaller than a pixel shows in each of the four tiles that it's between" {
+  scene = scene_of([], [Flake { x: 16.0, y: 16.0, radius: 0.5, depth: 5.0, opacity: 0.9 }])
+  expect_grays(scene.drawn(), (x, y) => if 15 <= x <= 16 and 15 <= y <= 16 { 15 } else { 0 })
+  expect flake_blends(scene) == [1, 1, 1, 1]
+}
+
+test "a streak spreads a flake's light along its path" {
+  flake = Flake { ..dot, x: 16.5, opacity: 1.0, streak_x: 6.0 }
+  scene = scene_of([], [flake])
+  frame = scene.drawn()
+  for x in 0..32 {
+    expect_color(frame, x, 8, [if 13 <= x <= 19 { 51 } else if 12 <= x <= 20 { 16 } else { 0 }; 3])
+  }
+
+  expect flake_blends(scene) == [12, 15, 0, 0]
+
+  rising = Flake { ..flake, y: 16.5, radius: 3.0, streak_x: 12.0, streak_y: -16.0 }
+  diagonal = scene_of([], [rising]).drawn()
+  for (x, y) in [(22, 8), (16, 16), (10, 24)] { expect_color(diagonal, x, y, [33; 3]) }
+  for (x, y) in [(10, 8), (22, 24)] { expect_color(diagonal, x, y, [0; 3]) }
+}
+
+test "a dot goes between two sheets, which are both still reduced" {
+  sheets = [sheet(red, 4.0), sheet(blue, 6.0)]
+  scene = scene_of(sheets, [dot])
+  (frame, without) = (scene.drawn(), scene_of(sheets, []).drawn())
+  expect_color(frame, 8, 8, [229, 102, 115])
+  expect_color(frame, 9, 8, [159, 31, 79])
+  for at, pixel in frame {
+    if is_under_dot(at % 32, at / 32) { continue }
+    expect_color(frame, at % 32, at / 32, [127, 0, 64])
+    expect pixel == without[at]
+  }
+
+  expect scene.work().blends() == 521 and scene.work().full_blends() == 2057
+}
+
+test "at one depth, a flake is in front of a puff, and of a later flake" {
+  tied = scene_of([sheet(red, 4.0), sheet(blue, 6.0)], [Flake { ..dot, depth: 4.0 }])
+  expect_color(tied.drawn(), 8, 8, [229, 204, 217])
+
+  opaque = Flake { ..dot, opacity: 1.0 }
+  frame = scene_of([], [Flake { ..opaque, color: red }, Flake { ..opaque, color: green }]).drawn()
+  expect_color(frame, 8, 8, [255, 0, 0])
+  expect_color(frame, 9, 8, [79, 54, 0])
+}
+
+test "a post hides a dot at its own depth, and doesn't fade one that's just in front" {
+  var scene = scene_of([], [dot])
+  for y in 0..32 { scene.depths[32 * y + 8] = 5.0 }
+  expect_grays(scene.drawn(), (x, y) => if x == 8 { 0 } else { dot_level(x, y) })
+  expect scene.work().tiles[0].resolution == :full and flake_blends(scene)[0] == 6
+
+  for y in 0..32 { scene.depths[32 * y + 8] = 5.01 }
+  expect scene.drawn() == scene_of([], [dot]).drawn()
+}
+
+test "a dot shows through a fence, behind snow that's enlarged and snow that isn't" {
+  var scene = scene_of([sheet(red, 5.0), sheet(blue, 11.0)], [Flake { ..dot, x: 9.5, depth: 12.0 }])
+  for at in 0..32 * 32 {
+    scene.depths[at] = if at % 2 == 0 { 10.0 } else { 13.5 }
+  }
+
+  (frame, alone) = (scene.drawn(), Scene { ..scene, puffs: [sheet(red, 5.0)], flakes: [] }.drawn())
+  expect_color(frame, 9, 8, [178, 51, 115])
+  expect_color(frame, 9, 7, [143, 16, 79])
+  for at in 0..32 * 32 by 2 {
+    expect_color(frame, at % 32, at / 32, [127, 0, 0])
+    expect frame[at] == alone[at]
+  }
+
+  work = scene.work()
+  expect work.tiles_at(:reduced) == 4 and work.blends() == 1283 and work.full_blends() == 2051
+}
+
+test "a bad flake is refused, after any bad puff, and the frame is left as it was" {
+  flakes = [dot, Flake { ..dot, streak_x: F32.infinity() }]
+  bad_puffs = [Puff { ..sheet(red, 4.0), opacity: 2.0 }]
+  (depths, options) = (List.filled(32 * 32, F32(20)), Options {})
+  var frame = List.filled(32 * 32, u32(0))
+  expect thicksnow.draw(edit frame, depths, 32, 32, [], flakes: flakes) fails :bad_flake(1)
+  expect thicksnow.draw_full(edit frame, depths, 32, 32, [], flakes: flakes) fails :bad_flake(1)
+  expect thicksnow.draw(edit frame, depths, 32, 32, bad_puffs, options, flakes) fails :bad_puff(0)
+  expect thicksnow.draw_full(
+    edit frame,
+    depths,
+    32,
+    32,
+    bad_puffs,
+    options,
+    flakes,
+  ) fails :bad_puff(0)
+  expect frame.all(pixel => pixel == 0)
+}
+
+test "a flake's blends count behind a whiteout, but not past the frame's edge" {
+  whiteout = List.filled(40, sheet(red, each(4.0, 19.5)))
+  scene = Scene { ..wall(9, 9, 20.0, whiteout), flakes: [Flake { ..dot, depth: 19.9 }] }
+  expect flake_blends(scene) == [4]
+  expect scene.drawn() == Scene { ..scene, flakes: [] }.drawn()
+}
