@@ -1,20 +1,20 @@
 // The package gives the same frames and reports as plain.stet, bit for bit.
 import random
-import thicksnow { Options, Puff }
+import thicksnow { Flake, Options, Puff }
 import ../demo/lift
 import ./plain
-import ./scenes { Scene, any_scene, crowded_scene, snowy_rough_scene, wall }
+import ./scenes { Scene, any_scene, crowded_scene, flaky_scene, snowy_rough_scene, wall }
 
 pub fn expect_plain_answers(scene: Scene) {
-  Scene { width, height, depths, puffs, options, .. } = scene
+  Scene { width, height, depths, puffs, flakes, options, .. } = scene
   var frame = copy scene.pixels, expected = copy scene.pixels
-  expect thicksnow.draw(edit frame, depths, width, height, puffs, options)
-    == plain.draw(edit expected, depths, width, height, puffs, options)
+  expect thicksnow.draw(edit frame, depths, width, height, puffs, options, flakes)
+    == plain.draw(edit expected, depths, width, height, puffs, options, flakes)
   expect frame == expected
 
   everywhere = Options { ..options, edge_threshold: -1.0 }
-  expect thicksnow.draw_full(edit frame, depths, width, height, puffs, options)
-    == plain.draw(edit expected, depths, width, height, puffs, everywhere)
+  expect thicksnow.draw_full(edit frame, depths, width, height, puffs, options, flakes)
+    == plain.draw(edit expected, depths, width, height, puffs, everywhere, flakes)
   expect frame == expected
 }
 
@@ -23,6 +23,8 @@ test "generated scenes" (seed: u32) { expect_plain_answers(any_scene(seed)) }
 test "crowded scenes" (seed: u32) { expect_plain_answers(crowded_scene(seed)) }
 
 test "rough scenes" (seed: u32) { expect_plain_answers(snowy_rough_scene(seed)) }
+
+test "scenes with flakes" (seed: u32) { expect_plain_answers(flaky_scene(seed)) }
 
 test "hundreds of puffs, from too faint to see to a whiteout" (seed: u32) {
   var scene = any_scene(seed), rng = random.new(seed)
@@ -68,6 +70,20 @@ test "a frame that's thousands of pixels wide" {
   })
 
   expect_plain_answers(wall(width, 2, 18.5, puffs))
+}
+
+test "flakes where a wide frame's sections meet" {
+  flakes = List.filled_by(70, i => Flake {
+    x: 4080.0 + 1.3 * F32(i - 35),
+    y: F32(i % 3),
+    radius: 2.0,
+    depth: F32(i % 20),
+    opacity: 0.8,
+    streak_x: F32(i * i % 50),
+    streak_y: F32(i % 5),
+  })
+
+  expect_plain_answers(Scene { ..wall(4120, 1, 18.5, []), flakes })
 }
 
 test "the demo's scene, made small" {

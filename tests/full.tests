@@ -1,6 +1,6 @@
 import thicksnow { Puff }
 import ./model
-import ./scenes { any_scene, wall }
+import ./scenes { any_scene, flaky_scene, wall }
 
 // Rounding costs half a level, and stopping at a whiteout a quarter.
 const tolerance = 0.76
@@ -10,6 +10,11 @@ test "the full-resolution frame matches the model" (seed: u32) {
   frame = scene.drawn_full()
   expect model.worst_error(scene, frame) <= tolerance
   for at, pixel in frame { expect pixel >> 24 == scene.pixels[at] >> 24 }
+}
+
+test "so does one with flakes" (seed: u32) {
+  scene = flaky_scene(seed)
+  expect model.worst_error(scene, scene.drawn_full()) <= tolerance
 }
 
 test "hundreds of faint puffs add up as they do in the model" {

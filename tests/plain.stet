@@ -1,7 +1,7 @@
 // The plain version of the package: one point at a time, with no searching and no shortcuts. It
 // rounds just as the package does, so the two have to agree on every bit. It calls nothing of the
 // package's, and takes only input that the package accepts.
-import thicksnow { Options, Puff, TileWork, Work }
+import thicksnow { Flake, Options, Puff, TileWork, Work }
 
 // A point's color is `color` plus `light` times the color behind the snow.
 data Snow { color: [F32; 3] = [0.0; 3], light: F32 = 1.0 }
@@ -19,11 +19,15 @@ pub fn draw(
   height: Int,
   puffs: [Puff],
   options: Options,
+  flakes: [Flake] = [],
 ) -> Work {
   if frame.is_empty() { return Work { tiles_across: 0, tiles: [] } }
   in_order = puffs
     .filter(puff => puff.radius > 0.0 and puff.opacity > 0.0)
     .sorted_by(puff => F64(puff.depth) + 0.0)
+  flakes_in_order = flakes
+    .filter(flake => flake.radius > 0.0 and flake.opacity > 0.0)
+    .sorted_by(flake => F64(flake.depth) + 0.0)
   var work = Work { tiles_across: width.ceil_div(16), tiles: [] }
   for top in 0..height by 16 {
     for left in 0..width by 16 {
@@ -38,14 +42,21 @@ pub fn draw(
         ),
       }
 
-      work.tiles.push(draw_tile(edit frame, width, tile, in_order, options))
+      work.tiles.push(draw_tile(edit frame, width, tile, in_order, flakes_in_order, options))
     }
   }
 
   work
 }
 
-fn draw_tile(edit frame: [u32], width: Int, tile: Tile, all: [Puff], options: Options) -> TileWork {
+fn draw_tile(
+  edit frame: [u32],
+  width: Int,
+  tile: Tile,
+  all: [Puff],
+  flakes: [Flake],
+  options: Options,
+) -> TileWork {
   near = tile.depths.min() else panic("a tile has depths")
   far = tile.depths.max() else panic("a tile has depths")
   range = if far == near { 0.0 } else { F64(far) - F64(near) }
@@ -61,18 +72,82 @@ fn draw_tile(edit frame: [u32], width: Int, tile: Tile, all: [Puff], options: Op
 
   (sampled, rest) = (puffs[..count], puffs[count..])
   samples = sample(tile, near, sampled, options)
+  var flake_blends = 0
   for row in 0..tile.height {
     for column in 0..tile.width {
       (x, y) = (center(tile.left + column), center(tile.top + row))
+      depth = tile.depths[16 * row + column]
       is_reached = sampled.any(puff => inside(puff, x, y) > 1.0 / 65_536.0)
       front = if is_reached { enlarge(samples, column, row) } else { Snow {} }
+
+      // The flakes are laid over the puffs, each in the color that it has through the nearer ones.
+      var cover = Snow {}
+      for flake in flakes {
+        if flake.depth >= depth { break }
+        alpha = opacity_at(flake, x, y) else continue
+        nearer = sampled.count(puff => puff.depth < flake.depth)
+        veil = if is_reached and nearer < count {
+          enlarge(sample(tile, near, sampled[..nearer], options), column, row)
+        } else {
+          blend(front, rest.filter(puff => puff.depth < flake.depth), x, y, depth, options)
+        }
+
+        cover = with_flake(cover, alpha, flake.color, veil)
+        flake_blends += 1
+      }
+
       edit pixel = frame[(tile.top + row) * width + tile.left + column]
-      pixel = painted(pixel, blend(front, rest, x, y, tile.depths[16 * row + column], options))
+      pixel = painted(pixel, over(cover, blend(front, rest, x, y, depth, options)))
     }
   }
 
-  if is_full { return TileWork { resolution: :full, puffs: puffs.size } }
-  TileWork { resolution: :reduced, puffs: puffs.size, unreduced: rest.size }
+  if is_full {
+    return TileWork { resolution: :full, puffs: puffs.size, flake_blends }
+  }
+
+  TileWork { resolution: :reduced, puffs: puffs.size, unreduced: rest.size, flake_blends }
+}
+
+// Returns none if the flake doesn't reach the point.
+fn opacity_at(flake: Flake, x: F32, y: F32) -> F32? {
+  (dx, dy) = (F64(x) - F64(flake.x), F64(y) - F64(flake.y))
+  (across, down) = (F64(flake.streak_x), F64(flake.streak_y))
+  (radius, reach) = (F64(flake.radius), max(F64(flake.radius), 1.5))
+  length_squared = across * across + down * down
+
+  // The square of the distance from the path is `spread / scale`.
+  aside = dx * down - dy * across
+  beyond = max((dx * across + dy * down).abs() - length_squared / 2.0, 0.0)
+  (spread, scale) = if length_squared == 0.0 {
+    (dx * dx + dy * dy, 1.0)
+  } else {
+    (aside * aside + beyond * beyond, length_squared)
+  }
+
+  limit = reach * reach * scale
+  if spread >= limit { return none }
+  shape = max(F32(1.0 - spread * (1.0 / limit)), 0.0)
+  shape * shape * (flake.opacity * F32(radius / reach * (radius / (reach + length_squared.sqrt()))))
+}
+
+fn with_flake(cover: Snow, alpha: F32, color: u32, veil: Snow) -> Snow {
+  caught = alpha * cover.light
+  var snow = Snow { light: cover.light - caught }
+  for c in 0..3 {
+    seen = veil.light.mul_add(channel(color, c), veil.color[c])
+    snow.color[c] = caught.mul_add(seen, cover.color[c])
+  }
+
+  snow
+}
+
+fn over(front: Snow, behind: Snow) -> Snow {
+  var snow = Snow { light: front.light * behind.light }
+  for c in 0..3 {
+    snow.color[c] = front.light.mul_add(behind.color[c], front.color[c])
+  }
+
+  snow
 }
 
 fn center(pixel: Int) -> F32 { F32(pixel) + 0.5 }

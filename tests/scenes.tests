@@ -121,6 +121,40 @@ pub fn snowy_rough_scene(seed: u32) -> Scene {
   scene
 }
 
+// Any of those kinds of scene, with flakes.
+pub fn flaky_scene(seed: u32) -> Scene {
+  scene = match seed % 5 {
+    0 => crowded_scene(seed)
+    1 | 2 => any_scene(seed)
+    else => snowy_rough_scene(seed)
+  }
+
+  scene.with_flakes(seed)
+}
+
+// Adds flakes, from specks to blots and from still ones to streaks of 10,000 pixels. Their depths
+// are among the puffs' and the surfaces', and often tie with them.
+pub fn Scene.with_flakes(self, seed: u32) -> Scene {
+  var rng = random.new(seed + u64(2))
+  flakes = List.filled_by(pick(edit rng, [1, 4, 12]), _ => {
+    Puff { x, y, depth, opacity, color, .. } = any_puff(edit rng, @width, @height)
+    tied = if @puffs.is_empty() { depth } else { @puffs[rng.below(@puffs.size)].depth }
+    speed = pick<F32>(edit rng, [0.0, 1.0, 1.0, F32(5.0 * rng.float()), 850.0])
+    Flake {
+      x: x + pick<F32>(edit rng, [0.0, F32(rng.float())]),
+      y,
+      radius: pick<F32>(edit rng, [0.0, 0.3, 1.5, 2.0, 5.0, F32(9.0 * rng.float())]),
+      depth: pick(edit rng, [depth, tied, @any_snow_depth(edit rng)]),
+      opacity,
+      color,
+      streak_x: speed * F32(rng.between(-8, 8)),
+      streak_y: speed * F32(rng.between(-8, 8)),
+    }
+  })
+
+  Scene { ..self, flakes }
+}
+
 // A depth that's at one of the scene's surfaces, fading into it or clear of it.
 pub fn Scene.any_snow_depth(self, edit rng: random.Rng) -> F32 {
   surface = min(@depths[rng.below(@depths.size)], 30.0)
