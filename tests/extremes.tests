@@ -1,9 +1,9 @@
 // Numbers at the ends of what an F32 can hold, which a projection gives for a puff at the camera.
 import sim
-import thicksnow { Options, Puff }
+import thicksnow { Flake, Options, Puff }
 import ./exact { expect_plain_answers }
 import ./model
-import ./rules { expect_no_tint }
+import ./rules { expect_no_tint, expect_no_trace_of_flakes }
 import ./scenes { Scene, wall }
 
 fn any_size() -> F32 {
@@ -49,6 +49,31 @@ test "the rules hold for any numbers that are accepted" (count: u8) {
       expect model.channel(frame[at], 2) >= 128.0
     }
   }
+}
+
+test "so do the rules for flakes" (count: u8) {
+  flakes = List.filled_by(1 + count % 4, _ => Flake {
+    x: any_place(),
+    y: any_place(),
+    radius: any_size(),
+    depth: any_size(),
+    opacity: sim.one_of<F32>([1e-45, 0.5, 1.0]),
+    streak_x: any_place(),
+    streak_y: any_place(),
+  })
+
+  haze = Puff { x: 9.0, y: 2.0, radius: 30.0, depth: any_size(), opacity: 0.5 }
+  var scene = Scene { ..wall(18, 5, any_depth(), [haze]), flakes }
+  scene.pixels.fill(0x80_4020)
+  scene.depths[Sim.below(90)] = any_depth()
+  trace((scene.flakes, haze))
+  expect_no_tint(scene, scene.depths[Sim.below(90)])
+  expect scene.drawn().all(pixel => model.channel(pixel, 2) >= 128.0)
+
+  // Rounding may misplace a longer streak.
+  scene.flakes.retain(flake => F64(flake.streak_x).hypot(F64(flake.streak_y)) <= 10_000.0)
+  expect model.worst_error(scene, scene.drawn_full()) <= 0.76
+  expect_no_trace_of_flakes(scene)
 }
 
 test "the smallest puff shows on the pixel that it's centered on" {

@@ -80,8 +80,8 @@ test "snow that fades into a flat wall saves three quarters" {
   expect scene.work().saved() == 0.75
 }
 
-test "flakes that white out every sample don't hide the snow between them" {
-  flakes = List.filled_by(64, i => Puff {
+test "tiny puffs that white out every sample don't hide the snow between them" {
+  specks = List.filled_by(64, i => Puff {
     x: 0.5 + F32(15 * (i % 8)) / 7.0,
     y: 0.5 + F32(15 * (i / 8)) / 7.0,
     radius: 0.1,
@@ -89,7 +89,7 @@ test "flakes that white out every sample don't hide the snow between them" {
     opacity: 1.0,
   })
 
-  expect fence(flakes + [sheet(11.5, 0.8)]).drawn()[32 * 5 + 5] == 0xcc_cccc
+  expect fence(specks + [sheet(11.5, 0.8)]).drawn()[32 * 5 + 5] == 0xcc_cccc
 }
 
 // The most that a channel from `draw` differs from `draw_full`'s.
@@ -108,6 +108,7 @@ test "even snow is within 2 levels of the full frame, whatever the depths and op
   })
 
   expect worst_difference(scene) <= 2
+  expect worst_difference(scene.with_flakes(seed)) <= 2
 }
 
 test "one large puff is within 10 levels of it, whatever the depths and options" (seed: u32) {
@@ -117,5 +118,6 @@ test "one large puff is within 10 levels of it, whatever the depths and options"
     (x, y) = (F32(60.0 * rng.float() - 10.0), F32(60.0 * rng.float() - 10.0))
     scene.puffs = [Puff { x, y, radius, depth: scene.any_snow_depth(edit rng), opacity: 1.0 }]
     expect worst_difference(scene) <= 10
+    expect worst_difference(scene.with_flakes(seed)) <= 10
   }
 }

@@ -1,12 +1,17 @@
 // The three promises in SPEC.md, and that a refusal changes nothing.
 import thicksnow { Options, Puff }
 import ./model
-import ./scenes { Scene, any_scene, crowded_scene, snowy_rough_scene, wall }
+import ./scenes { Scene, any_scene, crowded_scene, flaky_scene, snowy_rough_scene, wall }
 
 const fog = Puff { x: 8.0, y: 8.0, radius: 500.0, depth: 10.0, opacity: 0.9 }
 
 pub fn expect_no_tint(scene: Scene, limit: F32) {
-  without = Scene { ..scene, puffs: scene.puffs.filter(puff => puff.depth < limit) }
+  without = Scene {
+    ..scene,
+    puffs: scene.puffs.filter(puff => puff.depth < limit),
+    flakes: scene.flakes.filter(flake => flake.depth < limit),
+  }
+
   expect_same_up_to(limit, scene.depths, scene.drawn(), without.drawn())
   expect_same_up_to(limit, scene.depths, scene.drawn_full(), without.drawn_full())
 }
@@ -24,6 +29,11 @@ test "taking away the snow behind a pixel doesn't change it" (seed: u32, chosen:
 
 test "nor does it among slats, nets and leaves" (seed: u32, chosen: u16) {
   scene = snowy_rough_scene(seed)
+  expect_no_tint(scene, scene.depths[chosen % scene.depths.size])
+}
+
+test "nor does it with flakes among the puffs" (seed: u32, chosen: u16) {
+  scene = flaky_scene(seed)
   expect_no_tint(scene, scene.depths[chosen % scene.depths.size])
 }
 
@@ -114,6 +124,13 @@ test "it does so among hundreds of puffs too" (seed: u32) {
   expect_exact_edges(crowded_scene(seed))
 }
 
+test "and with flakes" (seed: u32) { expect_exact_edges(flaky_scene(seed)) }
+
+test "with flakes alone, every tile matches" (seed: u32) {
+  scene = Scene { ..flaky_scene(seed), puffs: [] }
+  expect scene.drawn() == scene.drawn_full()
+}
+
 test "one pixel anywhere in a tile is enough to put it over the threshold" {
   var scene = wall(16, 16, 20.0, [Puff { ..fog, radius: 6.0 }])
   expect scene.drawn() != scene.drawn_full()
@@ -155,6 +172,20 @@ test "a pixel right on a puff's rim is unchanged" {
   for at, pixel in scene.drawn() {
     if not model.reaches(scene, scene.puffs[0], at) { expect pixel == 0 }
   }
+}
+
+pub fn expect_no_trace_of_flakes(scene: Scene) {
+  without = Scene { ..scene, flakes: [] }
+  pairs = [(scene.drawn(), without.drawn()), (scene.drawn_full(), without.drawn_full())]
+  for (frame, other) in pairs {
+    for at, pixel in frame {
+      expect pixel == other[at] or scene.flakes.any(flake => model.flake_reaches(scene, flake, at))
+    }
+  }
+}
+
+test "a pixel that no flake reaches is what it would be with no flakes" (seed: u32) {
+  expect_no_trace_of_flakes(flaky_scene(seed))
 }
 
 test "a refused call changes nothing" {

@@ -1,6 +1,7 @@
+import arrays
 import thicksnow { Puff, TileWork, Work }
 import ./model
-import ./scenes { any_scene, snowy_rough_scene, wall }
+import ./scenes { Scene, any_scene, flaky_scene, snowy_rough_scene, wall }
 
 const fog = Puff { x: 8.0, y: 8.0, radius: 500.0, depth: 1.0, opacity: 0.1 }
 
@@ -85,4 +86,23 @@ test "the report agrees with the model and with a full-resolution call" (seed: u
   var frame = copy scene.pixels
   full = thicksnow.draw_full(edit frame, scene.depths, scene.width, scene.height, scene.puffs)
   expect full.blends() == work.full_blends() and full.saved() == 0.0
+}
+
+test "flakes change nothing in the report but their own blends" (seed: u32) {
+  scene = flaky_scene(seed)
+  expect scene.work().tiles.map(tile => TileWork { ..tile, flake_blends: 0 })
+    == Scene { ..scene, flakes: [] }.work().tiles
+}
+
+// The model's own rounding can put a pixel that's exactly on a rim to either side of it.
+test "a tile has one flake blend for each flake at each pixel that it reaches" (seed: u32) {
+  scene = flaky_scene(seed)
+  work = scene.work()
+  for i, tile in model.tiles(scene) {
+    [least, most] = arrays.map([-1e-9, 1e-9], slack => {
+      tile.sum(at => scene.flakes.count(flake => model.flake_reaches(scene, flake, at, slack)))
+    })
+
+    expect least <= work.tiles[i].flake_blends <= most
+  }
 }
