@@ -1,25 +1,36 @@
 // Times 300 frames in a row of the chair lift at 1920 x 1080, under 30,000 puffs that drift.
 //
-// It prints a checksum of every frame and report, so that two builds can be compared. An argument
-// scales the puffs' opacity.
+// It prints a checksum of every frame and report, so that two builds can be compared. A number as
+// an argument scales the puffs' opacity, --flakes adds 30,000 flakes, and --full times draw_full.
 import random
-import thicksnow { Puff, Work }
+import thicksnow { Flake, Puff, Work }
 import ../demo/lift { Scene }
 
 const frame_count = 300
 const puff_count = 30_000
+const flake_count = 30_000
 
-// The puffs wrap around this many pixels outside the frame.
+// The puffs and flakes wrap around this many pixels outside the frame.
 const margin: F32 = 100.0
 
 // A puff, and how far it moves in a frame.
 data Drifter { puff: Puff, across: F32, down: F32, away: F32 }
 
 fn main() {
-  thickness = Env.args().first().map(arg => arg.to_float() else panic("expected a number")) else 1.0
+  var thickness = 1.0, has_flakes = false, is_full = false
+  for arg in Env.args() {
+    match arg {
+      "--flakes" => has_flakes = true
+      "--full" => is_full = true
+      else => thickness = arg.to_float() else panic("expected a number, --flakes or --full")
+    }
+  }
+
   scene = lift.scene(1920, 1080)
   var rng = random.new(5)
   var drifters = List.filled_by(puff_count, _ => any_drifter(edit rng, scene, thickness))
+  var flakes =
+    List.filled_by(if has_flakes { flake_count } else { 0 }, _ => any_flake(edit rng, scene))
   var frame = copy scene.pixels, puffs = List<Puff>(), times = List<Duration>(), checksum: u64 = 0
   for _ in 0..frame_count {
     puffs.clear()
@@ -28,9 +39,26 @@ fn main() {
       puffs.push(drifter.puff)
     }
 
+    for edit flake in flakes {
+      flake.x = wrapped(flake.x + flake.streak_x, F32(scene.width))
+      flake.y = wrapped(flake.y + flake.streak_y, F32(scene.height))
+    }
+
     frame.copy_from(scene.pixels)
     start = Clock.monotonic()
-    work = thicksnow.draw(edit frame, scene.depths, scene.width, scene.height, puffs)
+    work = if is_full {
+      thicksnow.draw_full(
+        edit frame,
+        scene.depths,
+        scene.width,
+        scene.height,
+        puffs,
+        flakes: flakes,
+      )
+    } else {
+      thicksnow.draw(edit frame, scene.depths, scene.width, scene.height, puffs, flakes: flakes)
+    }
+
     times.push(Clock.monotonic() - start)
     checksum = checksum *% 31 +% checksum_of(frame, work)
   }
@@ -67,6 +95,22 @@ fn any_drifter(edit rng: random.Rng, scene: Scene, thickness: F64) -> Drifter {
     across: between(edit rng, 1.0, 4.0),
     down: between(edit rng, -0.2, 0.4),
     away: between(edit rng, -0.003, 0.003),
+  }
+}
+
+// Flakes start where puffs do, at the same depths, and blow every way.
+fn any_flake(edit rng: random.Rng, scene: Scene) -> Flake {
+  Puff { x, y, depth, color, .. } = any_drifter(edit rng, scene, 1.0).puff
+  (length, heading) = (between(edit rng, 0.0, 40.0), between(edit rng, 0.0, 360.0).to_radians())
+  Flake {
+    x,
+    y,
+    radius: between(edit rng, 0.3, 3.0),
+    depth,
+    opacity: between(edit rng, 0.5, 1.0),
+    color,
+    streak_x: length * heading.cos(),
+    streak_y: length * heading.sin(),
   }
 }
 

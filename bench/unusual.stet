@@ -12,7 +12,7 @@ fn main() {
   time("200 puffs", scene, 200, 100.0, 0.5)
   time("opaque puffs", scene, 30_000, 250.0, 1.0)
   time("puffs that fill the frame", scene, 3000, 5000.0, 0.01)
-  time("300,000 flakes", scene, 300_000, 4.0, 0.8)
+  time("300,000 tiny puffs", scene, 300_000, 4.0, 0.8)
   time("a depth for every pixel", leaves(1920, 1080), 10_000, 250.0, 0.05)
   time("500,000 x 2", wall(500_000, 2), 30_000, 250.0, 0.1)
   time("2 x 100,000", wall(2, 100_000), 30_000, 250.0, 0.1)
