@@ -92,6 +92,15 @@ pub inline fn Fade.clear_end(self, hits: Hits, near: F32) -> Int {
   hits.lineup.count(depth => @strength(depth, near) == 1.0)
 }
 
+// The same, but no later than index `end`. A pause at a flake is mostly in the clear, and then
+// needs no search.
+pub inline fn Fade.clear_end_before(self, hits: Hits, end: Int, near: F32) -> Int {
+  require 0 <= end <= hits.lineup.sprites.size
+
+  if end > 0 and @strength(hits.lineup.sprites[end - 1].depth, near) == 1.0 { return end }
+  min(@clear_end(hits, near), end)
+}
+
 // Takes the hits before index `end`, and adds them behind the snow that the layer already has. A
 // whiteout may leave some in the queue.
 pub simd fn blend_clear(

@@ -97,7 +97,7 @@ pub inline fn blend_samples(edit layer: Layer, tile: Tile, hits: Hits, end: Int,
 
   points = sample_points(tile)
   var rest = hits
-  clear_end = min(fade.clear_end(hits, tile.near), end)
+  clear_end = fade.clear_end_before(hits, end, tile.near)
   blend_clear(edit layer, points, edit rest, clear_end, proof_only(fade))
   if tile.is_flat() { blend_fading(edit layer, points, edit rest, end, end, fade) }
 }

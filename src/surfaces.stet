@@ -44,7 +44,7 @@ pub inline fn blend_all(edit layer: Layer, points: Points, hits: Hits, end: Int,
       rest.first().depth,
     )
     if is_whited_out(layer) { break }
-    clear_end = min(fade.clear_end(rest, near), end)
+    clear_end = fade.clear_end_before(rest, end, near)
     blend_clear(edit layer, points, edit rest, clear_end, proof_only(fade))
     prove is_split_fairly(old layer, layer, set_aside, points, all)
     if is_whited_out(layer) { break }
