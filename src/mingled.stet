@@ -15,6 +15,10 @@ import ./streaks { Streak }
 import ./tiles { Tile }
 import ./work { Resolution, TileWork }
 
+// Less light than this can't be seen. Under a heap of flakes, it would go on falling to numbers so
+// small that the processor is slow with them.
+const darkness: F32 = 1e-9
+
 // Snow on each of a tile's rows, and the flake blends that went into it.
 data Cover { rows: [Snow; 16] = [no_snow; 16], blends: Size = 0 }
 
@@ -129,7 +133,11 @@ inline fn Cover.add(edit self, streak: Streak, tile: Tile, y: Lane16, veil: Snow
   edit snow = @rows[y]
   var caught = [F32(0); 16]
   for k in 0..16 { caught[k] = alphas[k] * snow.light[k] }
-  for k in 0..16 { snow.light[k] -= caught[k] }
+  for k in 0..16 {
+    light = snow.light[k] - caught[k]
+    snow.light[k] = if light > darkness { light } else { 0.0 }
+  }
+
   for c in 0..3 {
     for k in 0..16 {
       seen = veil.light[k].mul_add(tints[c], veil.color[c][k])

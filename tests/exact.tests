@@ -72,6 +72,20 @@ test "a frame that's thousands of pixels wide" {
   expect_plain_answers(wall(width, 2, 18.5, puffs))
 }
 
+test "a heap of flakes, in among a haze" {
+  puffs = List.filled_by(20, i => Puff { x: 3.0, y: 2.0, radius: 9.0, depth: F32(i), opacity: 0.1 })
+  flakes = List.filled_by(200, i => Flake {
+    x: F32(i % 5),
+    y: F32(i % 3),
+    radius: 3.0,
+    depth: F32(i % 23),
+    opacity: 0.9,
+    color: u32.wrap(i * 0x9e_37_79),
+  })
+
+  expect_plain_answers(Scene { ..wall(6, 4, 19.5, puffs), flakes })
+}
+
 test "flakes where a wide frame's sections meet" {
   flakes = List.filled_by(70, i => Flake {
     x: 4080.0 + 1.3 * F32(i - 35),

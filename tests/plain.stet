@@ -133,6 +133,7 @@ fn opacity_at(flake: Flake, x: F32, y: F32) -> F32? {
 fn with_flake(cover: Snow, alpha: F32, color: u32, veil: Snow) -> Snow {
   caught = alpha * cover.light
   var snow = Snow { light: cover.light - caught }
+  if snow.light <= 1e-9 { snow.light = 0.0 }
   for c in 0..3 {
     seen = veil.light.mul_add(channel(color, c), veil.color[c])
     snow.color[c] = caught.mul_add(seen, cover.color[c])
