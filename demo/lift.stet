@@ -1,6 +1,6 @@
 // A stand-in for the simulator: a chair lift in a blizzard, seen from the operator's hut.
 import random
-import thicksnow { Puff }
+import thicksnow { Flake, Puff }
 
 pub data Scene { width: Int, height: Int, pixels: List<u32>, depths: List<F32> }
 
@@ -9,6 +9,7 @@ data Place { x: F64, y: F64, z: F64 }
 
 const eye_height = 5.0
 const steel: u32 = 0x23_28_30
+pub const chair_red: u32 = 0xc0_28_20
 
 pub fn scene(width: Int, height: Int) -> Scene {
   var view = Scene { width, height, pixels: [], depths: [] }
@@ -57,6 +58,25 @@ pub fn blizzard(view: Scene, count: Int) -> List<Puff> {
   }
 
   puffs
+}
+
+// Flakes in a crosswind from the left, both in front of the chairs and behind them.
+pub fn flakes(view: Scene, count: Int) -> List<Flake> {
+  var rng = random.new(13)
+  List.filled_by(count, _ => {
+    z = 4.0 + 36.0 * rng.float()
+    scale = view.scale(z)
+    Flake {
+      x: F32(F64(view.width) * rng.float()),
+      y: F32(F64(view.height) * rng.float()),
+      radius: F32((0.015 + 0.02 * rng.float()) * scale),
+      depth: F32(z),
+      opacity: 1.0,
+      // The wind blows them about 15 cm in a frame.
+      streak_x: F32((0.15 + 0.02 * rng.normal()) * scale),
+      streak_y: F32((0.04 + 0.012 * rng.normal()) * scale),
+    }
+  })
 }
 
 fn Scene.horizon(self) -> F64 { 0.55 * F64(@height) }
@@ -116,7 +136,7 @@ fn Scene.add_chair(edit self, grip: Place) {
 
   for y in [top.y - 1.1, top.y - 1.35, top.y - 1.65] {
     slat = Place { x: top.x - 0.82, y, z: top.z - 0.1 }
-    @add_rod(slat, Place { ..slat, x: top.x + 0.82 }, 0.18, 0xc0_28_20)
+    @add_rod(slat, Place { ..slat, x: top.x + 0.82 }, 0.18, chair_red)
   }
 }
 

@@ -4,14 +4,15 @@ import io
 import thicksnow { Work, tile_size }
 import ./lift
 
-fn main() { run(1920, 1080, 6000) }
+fn main() { run(1920, 1080, 6000, 8000) }
 
-fn run(width: Int, height: Int, puff_count: Int) {
+fn run(width: Int, height: Int, puff_count: Int, flake_count: Int) {
   scene = lift.scene(width, height)
   puffs = lift.blizzard(scene, puff_count)
+  flakes = lift.flakes(scene, flake_count)
 
   var frame = copy scene.pixels
-  work = thicksnow.draw(edit frame, scene.depths, width, height, puffs)
+  work = thicksnow.draw(edit frame, scene.depths, width, height, puffs, flakes: flakes)
 
   Console.print("{work.tiles_at(:full)} of {work.tiles.size} tiles were drawn at full resolution")
   Console.print(
