@@ -7,7 +7,7 @@
 import masks { Lane16 }
 import ./full
 import ./hits { Hits }
-import ./layers { Fade, Layer, Snow, no_snow }
+import ./layers { Fade, Layer, Snow, is_whited_out, no_snow }
 import ./reduced
 import ./sections { Crossing }
 import ./sprites { channels_of }
@@ -61,10 +61,11 @@ inline fn snow_on_tile(
   if is_sampled {
     reached = reduced.reached_pixels(tile, hits, end)
 
-    // A flake that has sampled puffs behind it is veiled by the samples so far, enlarged.
+    // Each flake is veiled by the samples so far, enlarged. Once they can't change any more,
+    // they're enlarged just once for the rest.
     for crossing in crossings {
       later = rest.from(crossing.behind)
-      if later.index >= end { break }
+      if later.index >= end or is_whited_out(front) { break }
       if rest.index < crossing.behind {
         reduced.blend_samples(edit front, tile, rest, crossing.behind, fade)
       }
