@@ -8,6 +8,7 @@
 set -eu
 
 seeds=1000
+flaky_seeds=300
 
 calls() {
   for name in post veil veiled_slope wisp; do
@@ -16,10 +17,13 @@ calls() {
   for seed in $(seq $seeds); do
     printf '%s\n' "any_tile($seed, :reduced)" "any_tile($seed, :full)"
   done
+  for seed in $(seq $flaky_seeds); do
+    printf '%s\n' "any_tile($seed, :reduced, 10)" "any_tile($seed, :full, 10)"
+  done
 }
 
 # Each call prints "CALL => SAVING", and then "cost: N units of work".
-calls | stet eval tests/cost.stet --cost | awk -v expected=$((8 + 2 * seeds)) '
+calls | stet eval tests/cost.stet --cost | awk -v expected=$((8 + 2 * seeds + 2 * flaky_seeds)) '
   / => / {
     if ($0 !~ /\) => 0(\.[0-9]+)?$/) { print; bad = 1 }
     if (seen % 2 == 0) { call = $0; allowed = 1 + 0.25 * (1 - $NF / 0.75) }

@@ -1,5 +1,5 @@
 // Checks the rules on the demo's scene at its real size, on real threads.
-import thicksnow { Options, Puff }
+import thicksnow { Flake, Options, Puff }
 import ../demo/lift { Scene }
 import ../tests/plain
 
@@ -12,13 +12,19 @@ fn main() {
     puffs = lift.blizzard(scene, 6000)
     check_against_plain(scene, lift.blizzard(scene, 30_000))
     check_against_full(scene, puffs)
+    flakes = lift.flakes(scene, 8000)
+    check_against_full(scene, puffs, flakes)
     for edge_threshold in [F32(4), F32.infinity()] {
       check_hidden_snow(scene, puffs, Options { edge_threshold })
+      check_hidden_snow(scene, puffs, Options { edge_threshold }, flakes)
     }
 
     check_unreached(scene, puffs[..200])
   }
 
+  // The plain version is slow with flakes, so it gets a smaller frame.
+  small = lift.scene(641, 361)
+  check_against_plain(small, lift.blizzard(small, 3000), lift.flakes(small, 3000))
   check_widest()
 }
 
@@ -26,17 +32,22 @@ fn check(holds: Bool, rule: Str) {
   if not holds { fail Broken { rule } }
 }
 
-fn drawn(scene: Scene, puffs: [Puff], options: Options = Options {}) -> List<u32> {
+fn drawn(
+  scene: Scene,
+  puffs: [Puff],
+  options: Options = Options {},
+  flakes: [Flake] = [],
+) -> List<u32> {
   var frame = copy scene.pixels
-  _ = thicksnow.draw(edit frame, scene.depths, scene.width, scene.height, puffs, options)
+  _ = thicksnow.draw(edit frame, scene.depths, scene.width, scene.height, puffs, options, flakes)
   frame
 }
 
-fn check_against_plain(scene: Scene, puffs: [Puff]) {
+fn check_against_plain(scene: Scene, puffs: [Puff], flakes: [Flake] = []) {
   Scene { width, height, depths, .. } = scene
   var frame = copy scene.pixels, expected = copy scene.pixels
-  work = thicksnow.draw(edit frame, depths, width, height, puffs)
-  expected_work = plain.draw(edit expected, depths, width, height, puffs, Options {})
+  work = thicksnow.draw(edit frame, depths, width, height, puffs, flakes: flakes)
+  expected_work = plain.draw(edit expected, depths, width, height, puffs, Options {}, flakes)
   check(frame == expected and work == expected_work, "the answers are the plain version's")
 }
 
@@ -51,14 +62,25 @@ fn check_widest() {
     opacity: 0.3,
   })
 
+  flakes = puffs.map(puff => Flake {
+    x: puff.x,
+    y: puff.y,
+    radius: puff.radius / 20.0,
+    depth: puff.depth,
+    opacity: 1.0,
+    streak_x: puff.radius,
+    streak_y: 3.0,
+  })
+
   (pixels, depths) = (List.filled(width, u32(0)), List.filled(width, F32(9.5)))
   check_against_plain(Scene { width, height: 1, pixels, depths }, puffs)
+  check_against_plain(Scene { width, height: 1, pixels, depths }, puffs, flakes)
 }
 
-fn check_against_full(scene: Scene, puffs: [Puff]) {
+fn check_against_full(scene: Scene, puffs: [Puff], flakes: [Flake] = []) {
   var frame = copy scene.pixels, full = copy scene.pixels
-  work = thicksnow.draw(edit frame, scene.depths, scene.width, scene.height, puffs)
-  _ = thicksnow.draw_full(edit full, scene.depths, scene.width, scene.height, puffs)
+  work = thicksnow.draw(edit frame, scene.depths, scene.width, scene.height, puffs, flakes: flakes)
+  _ = thicksnow.draw_full(edit full, scene.depths, scene.width, scene.height, puffs, flakes: flakes)
 
   var nears = List.filled(work.tiles.size, F32.infinity())
   var fars = List.filled(work.tiles.size, F32(0))
@@ -81,10 +103,11 @@ fn check_against_full(scene: Scene, puffs: [Puff]) {
   check(work.saved() >= if scene.width == 1920 { 0.48 } else { 0.39 }, "much of the work is saved")
 }
 
-fn check_hidden_snow(scene: Scene, puffs: [Puff], options: Options) {
-  frame = drawn(scene, puffs, options)
+fn check_hidden_snow(scene: Scene, puffs: [Puff], options: Options, flakes: [Flake] = []) {
+  frame = drawn(scene, puffs, options, flakes)
   for limit in [F32(10), 15.0, 24.0, 40.0] {
-    without = drawn(scene, puffs.filter(puff => puff.depth < limit), options)
+    nearer = flakes.filter(flake => flake.depth < limit)
+    without = drawn(scene, puffs.filter(puff => puff.depth < limit), options, nearer)
     for at, depth in scene.depths {
       check(depth > limit or frame[at] == without[at], "hidden snow tints nothing")
     }

@@ -1,7 +1,7 @@
 // Scenes for test/cost.sh, which compares the work that `draw` and `draw_full` do on each. Each
 // function returns the saving that was reported.
 import random
-import thicksnow { Puff, Resolution }
+import thicksnow { Flake, Puff, Resolution }
 
 // A whiteout between a post and the wall behind it.
 pub fn post(resolution: Resolution) -> F64 {
@@ -32,7 +32,7 @@ fn slope() -> List<F32> { List.filled_by(256, i => 20.0 + F32(i / 16) / 64.0) }
 
 // Flat or sloping ground with a few boxes on it, all within the default threshold. The snow is
 // anywhere from a haze to a whiteout, and starts in front of the surfaces or among them.
-pub fn any_tile(seed: Int, resolution: Resolution) -> F64 {
+pub fn any_tile(seed: Int, resolution: Resolution, flake_count: Int = 0) -> F64 {
   var rng = random.new(seed)
   (across, down) = (F32(rng.between(-1, 1)) / 16.0, F32(rng.between(-1, 1)) / 16.0)
   var depths = List.filled_by(256, i => 12.0 + across * F32(i % 16) + down * F32(i / 16))
@@ -53,14 +53,24 @@ pub fn any_tile(seed: Int, resolution: Resolution) -> F64 {
     opacity: F32(most_opacity * rng.float()),
   })
 
-  draw_tile(depths, puffs, resolution)
+  flakes = List.filled_by(flake_count, _ => Flake {
+    x: F32(16.0 * rng.float()),
+    y: F32(16.0 * rng.float()),
+    radius: F32(3.0 * rng.float()),
+    depth: F32(nearest + 4.0 * rng.float()),
+    opacity: 0.8,
+    streak_x: F32(rng.between(-28, 28)),
+    streak_y: F32(rng.between(-28, 28)),
+  })
+
+  draw_tile(depths, puffs, resolution, flakes)
 }
 
-fn draw_tile(depths: [F32], puffs: [Puff], resolution: Resolution) -> F64 {
+fn draw_tile(depths: [F32], puffs: [Puff], resolution: Resolution, flakes: [Flake] = []) -> F64 {
   var frame = List.filled(256, u32(0))
   work = match resolution {
-    :reduced => thicksnow.draw(edit frame, depths, 16, 16, puffs)
-    :full => thicksnow.draw_full(edit frame, depths, 16, 16, puffs)
+    :reduced => thicksnow.draw(edit frame, depths, 16, 16, puffs, flakes: flakes)
+    :full => thicksnow.draw_full(edit frame, depths, 16, 16, puffs, flakes: flakes)
   }
 
   if work.tiles_at(resolution) != 1 { panic("the tile has the wrong resolution") }

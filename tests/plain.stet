@@ -54,7 +54,7 @@ fn draw_tile(
   width: Int,
   tile: Tile,
   all: [Puff],
-  flakes: [Flake],
+  all_flakes: [Flake],
   options: Options,
 ) -> TileWork {
   near = tile.depths.min() else panic("a tile has depths")
@@ -62,6 +62,7 @@ fn draw_tile(
   range = if far == near { 0.0 } else { F64(far) - F64(near) }
   is_full = range > F64(options.edge_threshold)
   puffs = all.filter(puff => puff.depth < far and touches(puff, tile))
+  flakes = all_flakes.filter(flake => not is_far_off(flake, tile))
 
   // A reduced tile samples the puffs that are clear of it, or all of them if its depths are equal.
   count = if is_full {
@@ -163,6 +164,12 @@ fn touches(puff: Puff, tile: Tile) -> Bool {
   x = puff.x.clamp(center(tile.left), center(tile.left + tile.width - 1))
   y = puff.y.clamp(center(tile.top), center(tile.top + tile.height - 1))
   inside(puff, x, y) > 0.0
+}
+
+// This only keeps a large frame from taking minutes, and errs far on the safe side.
+fn is_far_off(flake: Flake, tile: Tile) -> Bool {
+  distance = (F64(flake.x) - F64(tile.left)).hypot(F64(flake.y) - F64(tile.top))
+  distance > F64(flake.streak_x).hypot(F64(flake.streak_y)) + 2.0 * F64(flake.radius) + 32.0
 }
 
 fn strength(puff: Puff, surface: F32, options: Options) -> F32 {
