@@ -51,8 +51,8 @@ pub fn draw(
     rules.reports_edges(result, depths, width, height, options.edge_threshold)
   }
 
-  // A pixel that no snow reaches is unchanged, and none gains a channel that only hidden snow has.
-  // That the snow in view does get drawn is only tested.
+  // A pixel that no puff or flake reaches is unchanged, and none gains a channel that only hidden
+  // snow has. That the snow in view does get drawn is only tested.
   claim if succeeds and rules.are_ordinary(puffs) {
     Scene { depths, width, height, puffs, flakes }.is_drawn_fairly(old frame, frame)
   }

@@ -30,20 +30,30 @@ inline fn Bounds.overlapping(self, area: Area) -> u64 {
   })
 }
 
-// Flakes from the nearest to the farthest.
-pub type Flurry { flakes: List<Flake>, bounds: List<Bounds> }
+// Flakes from the nearest to the farthest. `given` is the list that they came from.
+pub type Flurry {
+  flakes: List<Flake>,
+  bounds: List<Bounds>,
+  pub readonly given: ProofOnly<List<Flake>>,
+}
+  claim every flake in @flakes {
+    flake.is_drawable() and any other in @given { identical(other, flake) }
+  }
 
 // Leaves out the flakes that can't be seen. Flakes at the same depth keep their order.
 pub fn Flurry.of(flakes: [Flake]) -> Flurry {
   proved require every flake in flakes { flake.is_acceptable() }
+  claim identical(result.given, flakes)
 
   in_order = order.nearest_first(flakes.map(as_puff)).map(i => flakes[i])
   bounds = in_order.chunks(64).map(block => Bounds.of(block))
-  Flurry { flakes: in_order, bounds }
+  Flurry { flakes: in_order, bounds, given: proof_only(flakes) }
 }
 
 // Returns the flakes whose rectangles overlap an area, nearest first.
 pub simd fn Flurry.near(self, area: Area) -> List<Streak> {
+  claim every streak in result { streak.is_among(@given) }
+
   var found = List<Streak>()
   for i, bounds in @bounds {
     var word = bounds.overlapping(area)

@@ -10,7 +10,7 @@ import ./layers { Fade }
 import ./mingled
 import ./reduced
 import ./rules { Scene, depth_at, is_edge_tile, pixel_at, resolution_at, resolution_due }
-import ./sections { Section }
+import ./sections { Crossing, Section, are_crossings }
 import ./sprites { Area, Cloud, Sprite, sprite_of }
 import ./tiles { Band, Tile, center }
 import ./work { Resolution, TileWork, Work }
@@ -92,6 +92,7 @@ simd fn draw_band(
             pixel_at(pixels, band.width, x, y),
             band,
             cloud.puffs,
+            cloud.flurry.given,
             x,
             y,
           )
@@ -103,6 +104,7 @@ simd fn draw_band(
           section.lineup.sprites,
           band,
           cloud.puffs,
+          cloud.flurry.given,
           x,
           y,
         )
@@ -135,7 +137,7 @@ inline fn draw_column(
       } else {
         (result.resolution == :reduced
             or after == full_in_column(before, band, section, fade, column, x % 16, y))
-          and may_become_in_band(before, after, section.lineup.sprites, band, x, y)
+          and may_become_in_band(before, after, section.lineup.sprites, section.flakes, band, x, y)
       }
     }
   }
@@ -167,6 +169,7 @@ inline fn draw_column(
         pixel_at(old pixels, band.width, x, y),
         pixel_at(pixels, band.width, x, y),
         section.lineup.sprites,
+        section.flakes,
         band,
         x,
         y,
@@ -191,7 +194,7 @@ simd fn draw_tile(
   proved require is_threshold(edge_threshold)
   claim result.resolution
     == resolution_due(tile.depths, tile.stride, 16, tile.start, 0, edge_threshold)
-  claim tile.is_painted(old pixels, pixels, section.lineup.sprites, 16)
+  claim mingled.is_painted(old pixels, pixels, tile, section.lineup.sprites, section.flakes)
   claim if result.resolution == :full {
     every y in 0..16 {
       every x in tile.start..tile.start + 16 {
@@ -213,7 +216,7 @@ simd fn draw_tile(
   hits = Hits.of(section.lineup, groups[..used])
   crossings = section.crossings(number, tile)
   if not crossings.is_empty() {
-    return mingled.draw(edit pixels, tile, hits, crossings, resolution, fade)
+    return mingled.draw(edit pixels, tile, hits, crossings, resolution, fade, section.flakes)
   }
 
   var unreduced = 0
@@ -224,6 +227,13 @@ simd fn draw_tile(
     }
   }
 
+  proof mingled.flakes_only_allow_more(
+    old pixels,
+    pixels,
+    tile,
+    section.lineup.sprites,
+    section.flakes,
+  )
   TileWork { resolution, puffs: hits.count(), unreduced }
 }
 

@@ -53,7 +53,7 @@ pub inline fn blend_strip(
   end: Int,
   fade: Fade,
 ) {
-  require 0 <= strip < 4 and end <= hits.lineup.sprites.size
+  require 0 <= strip < 4 and 0 <= end <= hits.lineup.sprites.size
   proved require is_strip(layer, tile, strip, hits.lineup.sprites)
   claim is_strip(layer, tile, strip, hits.lineup.sprites)
 

@@ -103,6 +103,10 @@ pub spec fn Flake.is_acceptable(self) -> Bool {
     and -F32.infinity() < @streak_y < F32.infinity()
 }
 
+pub spec fn Flake.is_drawable(self) -> Bool {
+  @is_acceptable() and @radius > 0.0 and @opacity > 0.0
+}
+
 // Negative depths are refused because they usually mean that the camera looks down -z, and then all
 // the snow that should be hidden would show.
 pub fn check(

@@ -96,8 +96,25 @@ pub inline fn Fade.clear_end(self, hits: Hits, near: F32) -> Int {
 // needs no search.
 pub inline fn Fade.clear_end_before(self, hits: Hits, end: Int, near: F32) -> Int {
   require 0 <= end <= hits.lineup.sprites.size
+  claim 0 <= result <= end
+  claim every sprite in hits.lineup.sprites[..result] {
+    every surface: F32 {
+      if surface >= near { @is_clear(sprite.depth, surface) }
+    }
+  }
 
-  if end > 0 and @strength(hits.lineup.sprites[end - 1].depth, near) == 1.0 { return end }
+  if end > 0 and @strength(hits.lineup.sprites[end - 1].depth, near) == 1.0 {
+    prove every sprite in hits.lineup.sprites[..end] {
+      every surface: F32 {
+        if surface >= near { @is_clear(sprite.depth, surface) }
+      }
+    } by {
+      moving_apart(self, hits.lineup.sprites[end - 1].depth, near, sprite.depth, surface)
+    }
+
+    return end
+  }
+
   min(@clear_end(hits, near), end)
 }
 

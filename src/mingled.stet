@@ -4,15 +4,22 @@
 // That gives the same colors as blending them all in order of depth, so long as each flake takes on
 // the color that it has through the puffs in front of it. So the puffs' blending pauses at each
 // flake, and the snow so far, its veil, is read off at the flake's pixels.
+part proofs/mingled
+
 import masks { Lane16 }
 import ./full
 import ./hits { Hits }
-import ./layers { Fade, Layer, Snow, is_whited_out, no_snow }
+import ./input { Flake }
+import ./layers {
+  Fade, Layer, Row, Snow, adding_color, catching_light, is_whited_out, no_snow, painted,
+  starts_fairly,
+}
 import ./reduced
-import ./sections { Crossing }
-import ./sprites { channels_of }
+import ./rules { any_flake_reaches, any_flake_tints, channel }
+import ./sections { Crossing, are_crossings }
+import ./sprites { Sprite, any_reaches, any_tints, are_ordinary, channels_of }
 import ./streaks { Streak }
-import ./tiles { Tile }
+import ./tiles { Tile, center }
 import ./work { Resolution, TileWork }
 
 // Less light than this can't be seen. Under a heap of flakes, it would go on falling to numbers so
@@ -29,8 +36,20 @@ pub simd fn draw(
   crossings: [Crossing],
   resolution: Resolution,
   fade: Fade,
+  flakes: ProofOnly<List<Flake>>,
 ) -> TileWork {
+  spec all = hits.lineup.sprites
   require pixels.size == tile.depths.size
+  proved require are_crossings(crossings, all, flakes)
+  claim result.resolution == resolution and is_painted(old pixels, pixels, tile, all, flakes)
+  claim if resolution == :full {
+    every y in 0..16 {
+      every k in 0..16 {
+        tile.pixel(pixels, k, y)
+          == drawn(tile.pixel(old pixels, k, y), tile, hits, crossings, fade, flakes, k, y)
+      }
+    }
+  }
 
   (end, unreduced) = match resolution {
     :full => (0, 0)
@@ -40,8 +59,14 @@ pub simd fn draw(
     }
   }
 
-  cover = snow_on_tile(tile, hits, end, crossings, fade)
-  for y in 0..16 { tile.paint_row(edit pixels, y, cover.rows[y]) }
+  cover = snow_on_tile(tile, hits, end, crossings, fade, flakes)
+  for y in 0..16 {
+    invariant has_painted(old pixels, pixels, tile, cover, y)
+
+    tile.paint_row(edit pixels, y, cover.rows[y])
+  }
+
+  proof painting_is_fair(old pixels, pixels, tile, cover, all, flakes)
   TileWork { resolution, puffs: hits.count(), unreduced, flake_blends: cover.blends }
 }
 
@@ -52,10 +77,15 @@ inline fn snow_on_tile(
   end: Int,
   crossings: [Crossing],
   fade: Fade,
+  flakes: ProofOnly<List<Flake>>,
 ) -> Cover {
-  require 0 <= end <= hits.lineup.sprites.size
-
   spec all = hits.lineup.sprites
+  require 0 <= end <= hits.lineup.sprites.size
+  proved require are_crossings(crossings, all, flakes)
+  proved require every sprite in all[..end] { sprite.depth < tile.near }
+  claim is_cover(result, tile, all, flakes)
+
+  proof no_snow_is_fair(tile, all, flakes)
   var cover = Cover {}, front = [no_snow; 4], reached = [u16(0); 16], rest = hits, done = 0
   is_sampled = hits.index < end
   if is_sampled {
@@ -63,7 +93,12 @@ inline fn snow_on_tile(
 
     // Each flake is veiled by the samples so far, enlarged. Once they can't change any more,
     // they're enlarged just once for the rest.
-    for crossing in crossings {
+    for i, crossing in crossings {
+      invariant done == i and cover.blends <= 256 * done and is_cover(cover, tile, all, flakes)
+      invariant identical(rest.lineup, hits.lineup)
+      invariant starts_fairly(front, reduced.sample_points(tile), all)
+      invariant reduced.is_front(front, tile, all)
+
       later = rest.from(crossing.behind)
       if later.index >= end or is_whited_out(front) { break }
       if rest.index < crossing.behind {
@@ -71,8 +106,10 @@ inline fn snow_on_tile(
       }
 
       for y in crossing.top..crossing.bottom {
+        invariant cover.blends <= 256 * done + 16 * y and is_cover(cover, tile, all, flakes)
+
         veil = reduced.front_of_row(tile, front, reached, y, proof_only(all))
-        cover.add(crossing.streak, tile, y, veil)
+        cover.add(crossing.streak, tile, y, veil, proof_only(all), flakes)
       }
 
       (rest, done) = (later, done + 1)
@@ -82,14 +119,28 @@ inline fn snow_on_tile(
   }
 
   for strip in 0..4 {
+    invariant cover.blends <= 256 * done + 64 * strip * (crossings.size - done)
+    invariant is_cover(cover, tile, all, flakes)
+
     var layer = [no_snow; 4]
     if is_sampled {
       for r in 0..4 {
+        invariant full.is_strip(layer, tile, strip, all)
+
         layer[r] = reduced.front_of_row(tile, front, reached, 4 * strip + r, proof_only(all))
       }
     }
 
-    finish_strip(edit cover, edit layer, tile, strip, rest.from(end), crossings[done..], fade)
+    finish_strip(
+      edit cover,
+      edit layer,
+      tile,
+      strip,
+      rest.from(end),
+      crossings[done..],
+      fade,
+      flakes,
+    )
   }
 
   cover
@@ -105,11 +156,21 @@ simd fn finish_strip(
   hits: Hits,
   crossings: [Crossing],
   fade: Fade,
+  flakes: ProofOnly<List<Flake>>,
 ) {
+  spec all = hits.lineup.sprites
   require 0 <= strip < 4
+  proved require are_crossings(crossings, all, flakes) and full.is_strip(layer, tile, strip, all)
+  proved require is_cover(cover, tile, all, flakes)
+    and cover.blends + 64 * crossings.size <= 1 << 56
+  claim is_cover(cover, tile, all, flakes)
+    and cover.blends <= (old cover).blends + 64 * crossings.size
 
   var rest = hits
-  for crossing in crossings {
+  for i, crossing in crossings {
+    invariant cover.blends <= (old cover).blends + 64 * i and is_cover(cover, tile, all, flakes)
+    invariant identical(rest.lineup, hits.lineup) and full.is_strip(layer, tile, strip, all)
+
     (top, bottom) = (max(crossing.top, 4 * strip), min(crossing.bottom, 4 * strip + 4))
     if top >= bottom { continue }
     if rest.index < crossing.behind {
@@ -117,21 +178,49 @@ simd fn finish_strip(
       rest = rest.from(crossing.behind)
     }
 
-    for y in top..bottom { cover.add(crossing.streak, tile, y, layer[y % 4]) }
+    for y in top..bottom {
+      invariant cover.blends <= (old cover).blends + 64 * i + 16 * (y - top)
+      invariant is_cover(cover, tile, all, flakes)
+
+      cover.add(crossing.streak, tile, y, layer[y % 4], proof_only(all), flakes)
+    }
   }
 
   full.blend_strip(edit layer, tile, strip, rest, hits.lineup.sprites.size, fade)
   for r in 0..4 {
-    cover.rows[4 * strip + r] = over(cover.rows[4 * strip + r], layer[r])
+    invariant is_cover(cover, tile, all, flakes)
+
+    y = 4 * strip + r
+    snow = over(cover.rows[y], layer[r])
+    proof laying_over_is_fair(snow, cover.rows[y], layer[r], tile, all, flakes, y)
+    cover.rows[y] = snow
   }
 }
 
 // Adds a flake behind the others on row y.
-inline fn Cover.add(edit self, streak: Streak, tile: Tile, y: Lane16, veil: Snow) {
+inline fn Cover.add(
+  edit self,
+  streak: Streak,
+  tile: Tile,
+  y: Lane16,
+  veil: Snow,
+  sprites: ProofOnly<List<Sprite>>,
+  flakes: ProofOnly<List<Flake>>,
+) {
+  proved require streak.is_among(flakes) and is_veil(veil, tile, sprites, y)
+  proved require is_cover(self, tile, sprites, flakes) and @blends + 16 <= 1 << 56
+  claim is_cover(self, tile, sprites, flakes) and @blends <= old @blends + 16
+
   (alphas, reached) = streak.on_row(tile, y)
-  @blends += (u32(reached) & ((u32(1) << tile.width) - 1)).count_ones()
-  tints = channels_of(streak.flake.color)
-  edit snow = @rows[y]
+  @blends += (reached & u16((1 << tile.width) - 1)).count_ones()
+  spec before = @rows[y]
+  absorb(edit @rows[y], alphas, channels_of(streak.flake.color), veil)
+  proof adding_is_fair(before, @rows[y], alphas, veil, streak, tile, sprites, flakes, y)
+}
+
+inline fn absorb(edit snow: Snow, alphas: Row, tints: [F32; 3], veil: Snow) {
+  claim has_added(old snow, snow, alphas, tints, veil)
+
   var caught = [F32(0); 16]
   for k in 0..16 { caught[k] = alphas[k] * snow.light[k] }
   for k in 0..16 {
@@ -149,6 +238,8 @@ inline fn Cover.add(edit self, streak: Streak, tile: Tile, y: Lane16, veil: Snow
 
 // Where there's no snow in front, this is exactly the snow behind.
 inline fn over(front: Snow, behind: Snow) -> Snow {
+  claim is_over(result, front, behind)
+
   var snow = no_snow
   for c in 0..3 {
     for k in 0..16 {

@@ -91,7 +91,7 @@ pub inline fn sampled_end(tile: Tile, hits: Hits, fade: Fade) -> Int {
 // from `sampled_end` on.
 pub inline fn blend_samples(edit layer: Layer, tile: Tile, hits: Hits, end: Int, fade: Fade) {
   spec all = hits.lineup.sprites
-  require end <= hits.lineup.sprites.size
+  require 0 <= end <= hits.lineup.sprites.size
   proved require starts_fairly(layer, sample_points(tile), all)
   claim starts_fairly(layer, sample_points(tile), all) and is_front(layer, tile, all)
 
@@ -103,7 +103,7 @@ pub inline fn blend_samples(edit layer: Layer, tile: Tile, hits: Hits, end: Int,
 }
 
 // A vector holds two rows of samples. Each has the tile's nearest depth.
-inline fn sample_points(tile: Tile) -> Points {
+pub inline fn sample_points(tile: Tile) -> Points {
   claim result.are_in_frame() and identical(result.depths, [[tile.near; 16]; 4])
 
   prove every i in 0..8 { 0.0 <= sample_offsets[i] <= 15.0 }

@@ -32,6 +32,51 @@ pub spec fn reaches(puff: Puff, x: Int, y: Int, surface: F32) -> Bool {
     and across * across + down * down < 1.00002
 }
 
+// Whether a flake is in front of a surface, and the center of pixel (x, y) is nearer to its path
+// than its radius, or than 1.5. Both sides of that test are squared, and scaled by the axis's
+// length.
+pub spec fn flake_reaches(flake: Flake, x: Int, y: Int, surface: F32) -> Bool {
+  opaque
+
+  (dx, dy) = (F64(F32(x) + 0.5) - F64(flake.x), F64(F32(y) + 0.5) - F64(flake.y))
+  (across, down) = axis_of(flake)
+  aside = dx * down - dy * across
+  past_end = (dx * across + dy * down).abs() - 0.5 * length_squared(flake)
+  beyond = if past_end > 0.0 { past_end } else { 0.0 }
+  flake.radius > 0.0
+    and flake.opacity > 0.0
+    and flake.depth < surface
+    and aside * aside + beyond * beyond < limit_of(flake)
+}
+
+pub spec fn length_squared(flake: Flake) -> F64 {
+  F64(flake.streak_x) * F64(flake.streak_x) + F64(flake.streak_y) * F64(flake.streak_y)
+}
+
+pub spec fn axis_of(flake: Flake) -> (F64, F64) {
+  if length_squared(flake) > 0.0 { (F64(flake.streak_x), F64(flake.streak_y)) } else { (1.0, 0.0) }
+}
+
+pub spec fn limit_of(flake: Flake) -> F64 {
+  reach = F64(if flake.radius > 1.5 { flake.radius } else { 1.5 })
+  reach * reach * if length_squared(flake) > 0.0 { length_squared(flake) } else { 1.0 }
+}
+
+pub spec fn any_flake_reaches(flakes: [Flake], x: Int, y: Int, surface: F32) -> Bool {
+  opaque
+
+  any flake in flakes { flake_reaches(flake, x, y, surface) }
+}
+
+// Whether a flake that reaches the pixel has any of channel c.
+pub spec fn any_flake_tints(flakes: [Flake], x: Int, y: Int, surface: F32, c: Int) -> Bool {
+  opaque
+
+  0 <= c < 3 and any flake in flakes {
+    flake_reaches(flake, x, y, surface) and channel(flake.color, c) > 0
+  }
+}
+
 pub spec fn channel(pixel: u32, c: Int) -> u32 {
   require 0 <= c < 4
 
@@ -39,14 +84,26 @@ pub spec fn channel(pixel: u32, c: Int) -> u32 {
 }
 
 // A pixel that no snow reaches is unchanged. Snow that's behind it never tints it: a channel only
-// gets brighter if a puff in front of the pixel has some of that channel. The top byte is kept.
-pub spec fn is_fair(before: u32, after: u32, puffs: [Puff], x: Int, y: Int, surface: F32) -> Bool {
+// gets brighter if a puff in front of the pixel has some of that channel, or a flake that reaches
+// it does. The top byte is kept.
+pub spec fn is_fair(
+  before: u32,
+  after: u32,
+  puffs: [Puff],
+  flakes: [Flake],
+  x: Int,
+  y: Int,
+  surface: F32,
+) -> Bool {
   opaque
 
-  (after == before or any puff in puffs { reaches(puff, x, y, surface) })
+  (after == before
+      or (any puff in puffs { reaches(puff, x, y, surface) })
+      or any_flake_reaches(flakes, x, y, surface))
     and channel(after, 3) == channel(before, 3)
     and every c in 0..3 {
       channel(after, c) <= channel(before, c)
+        or any_flake_tints(flakes, x, y, surface, c)
         or any puff in puffs { puff.depth < surface and channel(puff.color, c) > 0 }
     }
 }
@@ -58,6 +115,7 @@ pub spec fn Scene.is_drawn_fairly(self, before: [u32], after: [u32]) -> Bool {
         pixel_at(before, @width, x, y),
         pixel_at(after, @width, x, y),
         @puffs,
+        @flakes,
         x,
         y,
         depth_at(@depths, @width, x, y),

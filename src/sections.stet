@@ -5,8 +5,9 @@ part proofs/sections
 
 import masks
 import ./hits { Group, are_groups }
+import ./input { Flake }
 import ./lineups { Lineup }
-import ./sprites { Area, Cloud, Discs, at_least, at_most, inside, limited }
+import ./sprites { Area, Cloud, Discs, Sprite, at_least, at_most, inside, limited }
 import ./streaks { Streak }
 import ./tiles { Extent, Tile, center }
 
@@ -23,17 +24,20 @@ pub type Section {
   spans: List<Spans>,
   streaks: List<Streak>,
   streak_spans: List<Spans>,
+  pub readonly flakes: ProofOnly<List<Flake>>,
 } where spans.size == (lineup.sprites.size + 63) / 64
+  claim every streak in @streaks { streak.is_among(@flakes) }
 
 // The area is one tile high, and up to `most_tiles` wide.
 pub fn Section.of(cloud: Cloud, area: Area) -> Section {
   claim every sprite in result.lineup.sprites { sprite.is_among(cloud.puffs) }
+  claim identical(result.flakes, cloud.flurry.given)
 
   sprites = cloud.touching(area)
   spans = sprites.chunks(64).map(block => Spans.of(Discs.of(block), area))
   streaks = cloud.flurry.near(area)
   streak_spans = streaks.chunks(64).map(block => Spans.along(block, area))
-  Section { lineup: Lineup.of(sprites), spans, streaks, streak_spans }
+  Section { lineup: Lineup.of(sprites), spans, streaks, streak_spans, flakes: cloud.flurry.given }
 }
 
 // Finds both ends of each span by a binary search. That uses the very test that blending does,
@@ -133,14 +137,23 @@ pub simd fn Section.find(self, tile: u8, depth: F32, edit groups: [Group]) -> Si
 // sprites before index `behind` are in front of it.
 pub data Crossing { streak: read Streak, top: Extent, bottom: Extent, behind: Size }
 
+pub spec fn are_crossings(crossings: [Crossing], sprites: [Sprite], flakes: [Flake]) -> Bool {
+  every crossing in crossings {
+    crossing.streak.is_among(flakes) and crossing.behind <= sprites.size
+  }
+}
+
 // Lists the flakes that may reach a tile, nearest first. `number` is its place in the section.
 pub simd fn Section.crossings(self, number: u8, tile: Tile) -> List<Crossing> {
+  claim are_crossings(result, @lineup.sprites, @flakes)
+
   var found = List<Crossing>()
   for i, spans in @streak_spans {
     var word = spans.holding(number)
     while word != 0 {
-      streak = @streaks[64 * i + masks.first_set_bit(word)]
-      if streak.flake.depth >= tile.far { return found }
+      at = 64 * i + masks.first_set_bit(word)
+      if at >= @streaks.size or @streaks[at].flake.depth >= tile.far { return found }
+      streak = @streaks[at]
       (top, bottom) = streak.ys_between(center(tile.left), center(tile.left + tile.width - 1))
       found.push(Crossing {
         streak,

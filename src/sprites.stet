@@ -102,7 +102,7 @@ pub type Cloud {
 pub fn Cloud.of(puffs: [Puff], flakes: [Flake] = []) -> Cloud {
   proved require every puff in puffs { puff.is_acceptable() }
   proved require every flake in flakes { flake.is_acceptable() }
-  claim identical(result.puffs, puffs)
+  claim identical(result.puffs, puffs) and identical(result.flurry.given, flakes)
 
   indexes = order.nearest_first(puffs)
   blocks = List.filled_by(indexes.size.ceil_div(64), i => Block.of(puffs, indexes[64 * i..]))

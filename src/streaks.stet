@@ -5,6 +5,7 @@
 import masks { Lane16 }
 import ./input { Flake }
 import ./layers { Row, alpha_of }
+import ./rules
 import ./sprites { Area, at_least }
 import ./tiles { Tile, center }
 
@@ -22,8 +23,27 @@ pub type Streak {
   per_limit: F64,
   opacity: F32,  // on its path
 }
+  claim @flake.is_drawable() and 0.0 <= @opacity <= 1.0 and identical(@per_limit, 1.0 / @limit)
+  claim identical(@axis, rules.axis_of(@flake)) and identical(@limit, rules.limit_of(@flake))
+  claim identical(@half_length, 0.5 * rules.length_squared(@flake))
+
+pub spec fn Streak.is_among(self, flakes: [Flake]) -> Bool {
+  any flake in flakes { identical(flake, @flake) }
+}
+
+// The flake only has any opacity at the pixels that it reaches.
+pub spec fn Streak.are_alphas(self, alphas: Row, tile: Tile, y: Lane16) -> Bool {
+  every k in 0..16 {
+    0.0 <= alphas[k] <= 1.0
+      and (alphas[k] == 0.0
+        or rules.flake_reaches(@flake, tile.left + k, tile.top + y, tile.depth(k, y)))
+  }
+}
 
 pub inline fn Streak.of(flake: Flake) -> Streak {
+  proved require flake.is_drawable()
+  claim identical(result.flake, flake)
+
   (across, down) = (F64(flake.streak_x), F64(flake.streak_y))
   (radius, reach) = (F64(flake.radius), reach_of(flake))
   length_squared = across * across + down * down
@@ -51,6 +71,8 @@ inline fn reach_of(flake: Flake) -> F64 { F64(at_least(flake.radius, least_reach
 
 // Returns the square of a point's distance from the path, on the scale of `limit`.
 inline fn Streak.spread(self, x: F32, y: F32) -> F64 {
+  claim not (result < 0.0)
+
   (dx, dy) = (F64(x) - F64(@flake.x), F64(y) - F64(@flake.y))
   aside = dx * @axis.1 - dy * @axis.0
   past_end = (dx * @axis.0 + dy * @axis.1).abs() - @half_length
@@ -58,15 +80,30 @@ inline fn Streak.spread(self, x: F32, y: F32) -> F64 {
   aside * aside + beyond * beyond
 }
 
+inline fn Streak.alpha_at(self, spread: F64) -> F32 {
+  claim if 0.0 <= spread < @limit { 0.0 <= result <= 1.0 }
+
+  alpha_of(F32(1.0 - spread * @per_limit), @opacity)
+}
+
 // Returns the flake's opacity at each pixel in a row of a tile, and a bit for each that it reaches.
 pub inline fn Streak.on_row(self, tile: Tile, y: Lane16) -> (Row, u16) {
+  claim @are_alphas(result.0, tile, y)
+
   (xs, surfaces) = (tile.xs(), tile.row(y))
   var spreads = [0.0; 16], alphas = [F32(0); 16]
   for k in 0..16 { spreads[k] = @spread(xs[k], center(tile.top + y)) }
   reached = masks.bitmask_x16(k => (spreads[k] < @limit) & (@flake.depth < surfaces[k]))
   for k in 0..16 {
-    alpha = alpha_of(F32(1.0 - spreads[k] * @per_limit), @opacity)
+    alpha = @alpha_at(spreads[k])
     alphas[k] = if reached & (u16(1) << k) != 0 { alpha } else { 0.0 }
+  }
+
+  prove every k in 0..16 {
+    if has_bit(reached, k) {
+      0.0 <= spreads[k] < @limit
+        and rules.flake_reaches(@flake, tile.left + k, tile.top + y, tile.depth(k, y))
+    }
   }
 
   (alphas, reached)

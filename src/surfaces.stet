@@ -19,7 +19,7 @@ const first_fading_run = 32
 // finished as soon as all of its points are passed or whited out.
 pub inline fn blend_all(edit layer: Layer, points: Points, hits: Hits, end: Int, fade: Fade) {
   spec all = hits.lineup.sprites
-  require end <= hits.lineup.sprites.size
+  require 0 <= end <= hits.lineup.sprites.size
   proved require starts_fairly(layer, points, all)
   claim blends_fairly(old layer, layer, points, all)
 

@@ -73,11 +73,18 @@ spec fn full_in_tile(
   fade: Fade,
   k: Lane16,
   y: Lane16,
-) -> u32 {
+) -> u32? {
   opaque
 
   hits = Hits.of(section.lineup, section.groups_for(number, tile.far))
-  if hits.is_empty() { pixel } else { full.drawn(pixel, tile, hits, fade, k, y) }
+  crossings = try crossings_of(section, number, tile)
+  if not crossings.is_empty() {
+    mingled.drawn(pixel, tile, hits, crossings, fade, section.flakes, k, y)
+  } else if hits.is_empty() {
+    pixel
+  } else {
+    full.drawn(pixel, tile, hits, fade, k, y)
+  }
 }
 
 spec fn full_in_column(
@@ -88,7 +95,7 @@ spec fn full_in_column(
   column: Int,
   k: Lane16,
   y: Lane16,
-) -> u32 {
+) -> u32? {
   opaque
 
   require 0 <= 16 * column < band.width
@@ -128,16 +135,25 @@ pub spec fn full_in_frame(pixel: u32, scene: Scene, fade: Fade, x: Int, y: Int) 
   require 0 <= x < scene.width, 0 <= y < scene.height, scene.is_acceptable()
 
   band = Band.of(scene.depths, scene.width, scene.height, y - y % 16)
-  full_in_band(pixel, band, try cloud_of(scene.puffs), fade, x, y % 16)
+  full_in_band(pixel, band, try cloud_of(scene.puffs, scene.flakes), fade, x, y % 16)
 }
 
 // To a proof, these are none if memory runs out.
 fn section_of(cloud: Cloud, area: Area) -> Section? { Section.of(cloud, area) }
 
-fn cloud_of(puffs: [Puff]) -> Cloud? {
-  proved require every puff in puffs { puff.is_acceptable() }
+fn crossings_of(section: Section, number: u8, tile: Tile) -> List<Crossing>? {
+  claim if result is some(crossings) {
+    are_crossings(crossings, section.lineup.sprites, section.flakes)
+  }
 
-  Cloud.of(puffs)
+  section.crossings(number, tile)
+}
+
+fn cloud_of(puffs: [Puff], flakes: [Flake]) -> Cloud? {
+  proved require every puff in puffs { puff.is_acceptable() }
+  proved require every flake in flakes { flake.is_acceptable() }
+
+  Cloud.of(puffs, flakes)
 }
 
 spec fn is_drawn_in_band(
@@ -156,7 +172,7 @@ spec fn is_drawn_in_band(
 
   resolution = resolution_due(band.depths, band.width, band.height, x - x % 16, 0, edge_threshold)
   (resolution == :reduced or after == full_in_band(before, band, cloud, fade, x, y))
-    and is_fair_in_band(before, after, band, cloud.puffs, x, y)
+    and is_fair_in_band(before, after, band, cloud.puffs, cloud.flurry.given, x, y)
 }
 
 pub spec fn is_drawn(
@@ -197,7 +213,9 @@ spec fn is_drawn_in_frame(
   surface = depth_at(scene.depths, scene.width, x, y)
   (scene.resolution(x, y, edge_threshold) == :reduced
       or full_in_frame(before, scene, fade, x, y) == after)
-    and if are_covered(scene.puffs) { rules.is_fair(before, after, scene.puffs, x, y, surface) }
+    and if are_covered(scene.puffs) {
+      rules.is_fair(before, after, scene.puffs, scene.flakes, x, y, surface)
+    }
 }
 
 spec fn is_fair_in_band(
@@ -205,12 +223,13 @@ spec fn is_fair_in_band(
   after: u32,
   band: Band,
   puffs: [Puff],
+  flakes: [Flake],
   x: Int,
   y: Int,
 ) -> Bool {
   surface = depth_at(band.depths, band.width, x, y)
   if are_covered(puffs) {
-    rules.is_fair(before, after, puffs, x, band.top + y, surface)
+    rules.is_fair(before, after, puffs, flakes, x, band.top + y, surface)
   }
 }
 
@@ -300,7 +319,9 @@ proof fn one_more_band(
   spec (width, top) = (scene.width, 16 * i)
 
   require scene.is_acceptable(), width > 0, top < scene.height
-  require identical(cloud_of(scene.puffs), some(cloud)), identical(cloud.puffs, scene.puffs)
+  require identical(cloud_of(scene.puffs, scene.flakes), some(cloud)),
+    identical(cloud.puffs, scene.puffs)
+  require identical(cloud.flurry.given, scene.flakes)
   require before.size == after.size == scene.depths.size
 
   spec band = Band.of(scene.depths, width, scene.height, top)

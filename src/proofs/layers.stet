@@ -127,13 +127,13 @@ spec fn has_absorbed(before: Layer, after: Layer, sprite: Sprite, alphas: [Row; 
   }
 }
 
-proof fn catching_light(alpha: F32, light: F32) {
+pub proof fn catching_light(alpha: F32, light: F32) {
   require 0.0 <= alpha <= 1.0, 0.0 <= light <= 1.0
   claim 0.0 <= alpha * light <= 1.0 and 0.0 <= light - alpha * light <= 1.0
   claim if alpha == 0.0 or light == 0.0 { alpha * light == 0.0 and light - alpha * light == light }
 }
 
-proof fn adding_color(caught: F32, tint: F32, color: F32) {
+pub proof fn adding_color(caught: F32, tint: F32, color: F32) {
   require 0.0 <= caught <= 1.0, 0.0 <= tint <= 255.0, 0.0 <= color <= 1e20
   claim 0.0 <= caught.mul_add(tint, color) <= 1e20
   claim if color == 0.0 and (caught == 0.0 or tint == 0.0) { caught.mul_add(tint, color) == 0.0 }

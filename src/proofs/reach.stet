@@ -86,6 +86,7 @@ spec fn may_become_in_band(
   before: u32,
   after: u32,
   all: [Sprite],
+  flakes: [Flake],
   band: Band,
   x: Int,
   y: Lane16,
@@ -93,12 +94,13 @@ spec fn may_become_in_band(
   require 0 <= x < band.width
 
   if sprites.are_ordinary(all) {
-    sprites.may_become(
+    mingled.may_become(
       before,
       after,
       all,
-      center(x),
-      center(band.top + y),
+      flakes,
+      x,
+      band.top + y,
       depth_at(band.depths, band.width, x, y),
     )
   }
@@ -110,12 +112,13 @@ proof fn fair_to_the_puffs(
   all: [Sprite],
   band: Band,
   puffs: [Puff],
+  flakes: [Flake],
   x: Int,
   y: Lane16,
 ) {
-  require 0 <= x < band.width, may_become_in_band(before, after, all, band, x, y)
+  require 0 <= x < band.width, may_become_in_band(before, after, all, flakes, band, x, y)
   require every sprite in all { sprite.is_among(puffs) }
-  claim is_fair_in_band(before, after, band, puffs, x, y)
+  claim is_fair_in_band(before, after, band, puffs, flakes, x, y)
 
   if are_covered(puffs) {
     sprites_are_ordinary(all, puffs)

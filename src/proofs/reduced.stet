@@ -11,7 +11,7 @@ spec fn is_row_reached(bits: u16, tile: Tile, sprites: [Sprite], y: Lane16) -> B
   }
 }
 
-spec fn are_reached(reached: Reached, tile: Tile, sprites: [Sprite]) -> Bool {
+pub spec fn are_reached(reached: Reached, tile: Tile, sprites: [Sprite]) -> Bool {
   every y in 0..16 {
     every k in 0..16 {
       if are_ordinary(sprites) and has_bit(reached[y], k) { is_reached(tile, sprites, k, y) }

@@ -38,7 +38,7 @@ spec fn lacks(layer: Layer, c: Int) -> Bool {
 }
 
 // The front layer only has colors from in front of the whole tile.
-spec fn is_front(front: Layer, tile: Tile, sprites: [Sprite]) -> Bool {
+pub spec fn is_front(front: Layer, tile: Tile, sprites: [Sprite]) -> Bool {
   if are_ordinary(sprites) {
     is_in_range(front) and every c in 0..3 { lacks(front, c) or any_tints(sprites, tile.near, c) }
   }
