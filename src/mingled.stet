@@ -10,10 +10,7 @@ import masks { Lane16 }
 import ./full
 import ./hits { Hits }
 import ./input { Flake }
-import ./layers {
-  Fade, Layer, Row, Snow, adding_color, catching_light, is_whited_out, no_snow, painted,
-  starts_fairly,
-}
+import ./layers { Fade, Layer, Row, Snow, catching_light, is_whited_out, no_snow, painted }
 import ./reduced
 import ./rules { any_flake_reaches, any_flake_tints, channel }
 import ./sections { Crossing, are_crossings }
@@ -96,7 +93,6 @@ inline fn snow_on_tile(
     for i, crossing in crossings {
       invariant done == i and cover.blends <= 256 * done and is_cover(cover, tile, all, flakes)
       invariant identical(rest.lineup, hits.lineup)
-      invariant starts_fairly(front, reduced.sample_points(tile), all)
       invariant reduced.is_front(front, tile, all)
 
       later = rest.from(crossing.behind)
@@ -106,8 +102,6 @@ inline fn snow_on_tile(
       }
 
       for y in crossing.top..crossing.bottom {
-        invariant cover.blends <= 256 * done + 16 * y and is_cover(cover, tile, all, flakes)
-
         veil = reduced.front_of_row(tile, front, reached, y, proof_only(all))
         cover.add(crossing.streak, tile, y, veil, proof_only(all), flakes)
       }
@@ -120,13 +114,10 @@ inline fn snow_on_tile(
 
   for strip in 0..4 {
     invariant cover.blends <= 256 * done + 64 * strip * (crossings.size - done)
-    invariant is_cover(cover, tile, all, flakes)
 
     var layer = [no_snow; 4]
     if is_sampled {
       for r in 0..4 {
-        invariant full.is_strip(layer, tile, strip, all)
-
         layer[r] = reduced.front_of_row(tile, front, reached, 4 * strip + r, proof_only(all))
       }
     }
@@ -179,17 +170,12 @@ simd fn finish_strip(
     }
 
     for y in top..bottom {
-      invariant cover.blends <= (old cover).blends + 64 * i + 16 * (y - top)
-      invariant is_cover(cover, tile, all, flakes)
-
       cover.add(crossing.streak, tile, y, layer[y % 4], proof_only(all), flakes)
     }
   }
 
   full.blend_strip(edit layer, tile, strip, rest, hits.lineup.sprites.size, fade)
   for r in 0..4 {
-    invariant is_cover(cover, tile, all, flakes)
-
     y = 4 * strip + r
     snow = over(cover.rows[y], layer[r])
     proof laying_over_is_fair(snow, cover.rows[y], layer[r], tile, all, flakes, y)

@@ -103,7 +103,7 @@ pub inline fn blend_samples(edit layer: Layer, tile: Tile, hits: Hits, end: Int,
 }
 
 // A vector holds two rows of samples. Each has the tile's nearest depth.
-pub inline fn sample_points(tile: Tile) -> Points {
+inline fn sample_points(tile: Tile) -> Points {
   claim result.are_in_frame() and identical(result.depths, [[tile.near; 16]; 4])
 
   prove every i in 0..8 { 0.0 <= sample_offsets[i] <= 15.0 }

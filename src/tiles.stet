@@ -111,7 +111,6 @@ pub inline fn Tile.of(band: Band, left: Side, depths: [F32], stride: Side, start
     }
 
     row = depths[y * stride + start..][..16]
-    prove every k in 0..16 { identical(row[k], depth_at(depths, stride, start + k, y)) }
     for k in 0..16 {
       nears[k] = at_most(nears[k], row[k])
       fars[k] = at_least(fars[k], row[k])

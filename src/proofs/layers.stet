@@ -133,7 +133,7 @@ pub proof fn catching_light(alpha: F32, light: F32) {
   claim if alpha == 0.0 or light == 0.0 { alpha * light == 0.0 and light - alpha * light == light }
 }
 
-pub proof fn adding_color(caught: F32, tint: F32, color: F32) {
+proof fn adding_color(caught: F32, tint: F32, color: F32) {
   require 0.0 <= caught <= 1.0, 0.0 <= tint <= 255.0, 0.0 <= color <= 1e20
   claim 0.0 <= caught.mul_add(tint, color) <= 1e20
   claim if color == 0.0 and (caught == 0.0 or tint == 0.0) { caught.mul_add(tint, color) == 0.0 }

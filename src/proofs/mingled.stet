@@ -164,8 +164,6 @@ proof fn adding_no_color(caught: F32, light: F32, tint: F32, veiling: F32, color
   claim if color == 0.0 and (caught == 0.0 or (tint == 0.0 and veiling == 0.0)) {
     caught.mul_add(light.mul_add(tint, veiling), color) == 0.0
   }
-
-  adding_color(light, tint, veiling)
 }
 
 spec fn is_over(snow: Snow, front: Snow, behind: Snow) -> Bool {
@@ -220,12 +218,6 @@ proof fn painting_is_fair(
 ) {
   require has_painted(before, after, tile, cover, 16), is_cover(cover, tile, sprites, flakes)
   claim is_painted(before, after, tile, sprites, flakes)
-
-  if are_ordinary(sprites) {
-    prove every y in 0..16 {
-      every k in 0..16 { is_snow_for(cover.rows[y], tile, sprites, flakes, k, y) }
-    }
-  }
 }
 
 // What this path makes of a pixel at full resolution, which doesn't depend on any other pixel's
