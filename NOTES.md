@@ -41,7 +41,7 @@ None.
 - Puffs and flakes are blended together in order of depth. Channels are blended as they're stored,
   with no gamma, and rounded once.
 - Choosing by depth which puffs to enlarge is what the brief's "matching depths" means.
-- Snow that lets through less than 1/1024 of the light counts as opaque.
+- Puffs that let through less than 1/1024 of the light count as opaque. For flakes, it's a billionth.
 - The work saved counts the blends that were called for. Those that are skipped behind a whiteout, or
   behind a surface in part of a tile, still count in both of `Work`'s totals.
 - The threshold alone decides whether a tile is reported at full resolution, even if it has no snow,

@@ -1,6 +1,7 @@
 # thicksnow
 Draws thousands of soft, translucent puffs over a finished scene, at as little as a quarter of the
-usual blending. It's for blowing snow, fog, smoke or dust that fills the view.
+usual blending. It's for blowing snow, fog, smoke or dust that fills the view. Sharp, wind-blown
+flakes can go in among the puffs.
 
 The frame is drawn in tiles of 16 × 16 pixels. Most tiles blend their puffs into a buffer of 8 × 8
 samples, which is then enlarged. Snow that's in among a tile's surfaces is blended at every pixel, so
@@ -11,7 +12,7 @@ the sky, is drawn at full resolution. Puffs fade out as they near a solid surfac
 Add it to your program with `stet add PATH/TO/thicksnow local/thicksnow`.
 
 ```stet
-import local/thicksnow { Options, Puff }
+import local/thicksnow { Flake, Options, Puff }
 
 fn main() {
   // A blue sky, with a black cable across it that's 5 meters away.
@@ -22,7 +23,13 @@ fn main() {
   depths[100 * width..102 * width].fill(5.0)
 
   puffs = [Puff { x: 320.0, y: 120.0, radius: 90.0, depth: 12.0, opacity: 0.6 }]
-  work = thicksnow.draw(edit frame, depths, width, height, puffs, Options { fade_distance: 0.5 })
+
+  // A flake that's blown down and to the right, behind the cable and in front of the puff.
+  flake = Flake { x: 320.0, y: 101.0, radius: 2.0, depth: 8.0, opacity: 1.0 }
+  flakes = [Flake { ..flake, streak_x: 12.0, streak_y: 9.0 }]
+
+  options = Options { fade_distance: 0.5 }
+  work = thicksnow.draw(edit frame, depths, width, height, puffs, options, flakes)
 
   Console.print("the cable is still {frame[100 * width + 320].hex(6)}")
   Console.print("{(100.0 * work.saved()).to_fixed(0)}% of the blends were saved")
@@ -31,32 +38,46 @@ fn main() {
 
 | Name | What it is |
 |-|-|
-| `draw` | Blends the puffs into the frame, in place, and returns a `Work`. Bad input fails with a `Problem`. One bad puff is enough, so leave out those behind the camera. |
-| `draw_full` | The same at full resolution everywhere. Use it for flakes under about 4 pixels in radius, which look rough in a reduced tile or fall between its samples. |
+| `draw` | Blends the puffs and any flakes into the frame, in place, and returns a `Work`. Bad input fails with a `Problem`. One bad puff or flake is enough, so leave out those behind the camera. |
+| `draw_full` | The same at full resolution everywhere. |
 | `frame` | One u32 for each pixel, row by row. The low three bytes are channels, in any order, and the top byte is kept. |
 | `depths` | Each pixel's distance from the camera: linear, 0 or more, and infinite for the sky if you like. |
-| `Puff` | A disc with a center and a radius in pixels, a depth, an opacity and a color. The order only matters between puffs at the same depth, where the earlier is in front. |
+| `Puff` | A disc with a center and a radius in pixels, a depth, an opacity and a color. The order only matters between puffs at the same depth, where the earlier is in front. Puffs under about 4 pixels in radius look rough in a reduced tile, or fall between its samples, so use flakes for those. |
+| `Flake` | The same fields, and a streak: `streak_x` and `streak_y` are how many pixels it moves across and down during the frame, by default none. |
 | `Options.fade_distance` | How far from a surface a puff starts to fade. The default is 1. |
 | `Options.edge_threshold` | A tile whose depths span more than this is drawn at full resolution. The default is 4. |
-| `Work` | Each tile's resolution and number of puffs, with `blends()`, `full_blends()`, `saved()` and `tiles_at(:full)`. A reduced tile's `unreduced` counts the puffs that it blended at every pixel. |
+| `Work` | Each tile's resolution and number of puffs, with `blends()`, `full_blends()`, `saved()` and `tiles_at(:full)`. A reduced tile's `unreduced` counts the puffs that it blended at every pixel. `flake_blends` has one for each flake at each pixel that it reaches. |
+
+### Flakes
+Both calls take the flakes last. To keep the default options, write `flakes: flakes`.
+
+A flake is smeared along its streak, with its center in the middle. One under 1.5 pixels in radius is
+spread that wide. Both make it fainter, so its total light hardly changes with its place or speed,
+and it doesn't blink as it drifts. Flakes are always drawn pixel by pixel, and don't fade near a
+surface. They're blended with the puffs in order of depth. At the same depth, a flake is in front of
+a puff, and of a later flake.
+
+Rounding may misplace a streak that's over 10,000 pixels long, though never onto a pixel that hides
+it.
 
 ### What's saved
 In a reduced tile, a puff saves three quarters of its blends if it's more than `fade_distance` in
 front of the whole tile, or if the tile's depths are all equal. Any other puff saves nothing, and the
-report counts it in full.
+report counts it in full. Flakes don't change which puffs save, and their own blends add equally to
+both totals.
 
 A pixel shows the snow that's in front of it at any `edge_threshold`. A lower one makes more tiles
 match `draw_full` exactly, and a higher one saves more.
 
-| `edge_threshold` | Blends saved in the demo | Worst pixel, in levels of 255 |
+| `edge_threshold` | Blends saved on the demo's puffs | Worst pixel, in levels of 255 |
 |-|-|-|
 | infinite | 67% | 1 |
 | 4 | 51% | 1 |
 | 1 | 39% | 1 |
 
 ## The demo
-`stet build demo/main.stet -o tmp/demo && tmp/demo` draws a blizzard over a chair lift. It saves the
-frame as snow.bmp, and marks the full-resolution tiles in tiles.bmp.
+`stet build demo/main.stet -o tmp/demo && tmp/demo` draws a blizzard over a chair lift, with flakes
+in a crosswind. It saves the frame as snow.bmp, and marks the full-resolution tiles in tiles.bmp.
 
 ## Speed
 bench/main.stet times the demo's scene at 1920 × 1080, where 17% of the tiles need full resolution.
@@ -70,33 +91,40 @@ the cores that it's given.
 | 30,000, an eighth as wide | 50% | 8 ms | 9 ms | 0.1 |
 
 `saved()` counts blends, and not time. Finding a tile's puffs and enlarging it aren't free, so thin
-snow gains little. Small flakes and the rims of dense clouds may gain nothing, or take longer.
+snow gains little. Small puffs, the rims of dense clouds and a few puffs with many flakes among them
+may gain nothing, or take longer.
 
 bench/load.stet draws 300 frames of that scene under 30,000 faint, drifting puffs of up to 250 pixels
 in radius. A frame takes 67 ms on one core and 23 ms on four. About 85% of that is blending, which
 keeps the processor's multipliers busy, so only fewer or smaller puffs will make it much faster.
-bench/unusual.stet times tiny and odd input.
+
+With `--flakes`, it adds 30,000 flakes with streaks of up to 40 pixels, and takes about a third as
+long again. `draw_full`, which `--full` times, then takes about 1.8 times as long as `draw`. A streak
+costs by its length, and a diagonal one about twice as much as a level one. bench/unusual.stet times
+those, and tiny and odd input.
 
 ## What's proved and what's tested
 The promises are claims in thicksnow.stet and proved.stet, and their terms are defined in
 src/rules.stet. The lemmas are in src/proofs/.
 
-Proved of `draw` and `draw_full`, for all input:
+Proved of `draw` and `draw_full`, for all input, with or without flakes:
 - A call never panics or hangs, unless memory runs out.
-- A call is refused exactly when a size, an option, a puff or a depth is bad. It then leaves the frame
-  as it was.
+- A call is refused exactly when a size, an option, a puff, a depth or a flake is bad. It then leaves
+  the frame as it was.
 - `draw` reports a tile at full resolution exactly when its depths span more than the threshold, and
   that tile's pixels then match `draw_full`'s exactly.
 - The puffs that skip the fade are clear of every surface that they're blended against.
 - Each puff that a reduced tile picks for its samples is in front of all its pixels, and fades by the
   same amount against each. That every other puff is then blended at every pixel is only tested.
 
-Proved too, if each puff's x and y are within ±1,000,000,000 and no radius is between 0 and
+Proved too, if each puff's x and y are within ±1,000,000,000 and no puff's radius is between 0 and
 0.000000001. Beyond that, blending can overflow to infinity, and these are only tested:
-- A pixel that no snow reaches is unchanged, and so is one that has all its snow behind it. The proof
-  allows a rim to be out by a hundred-thousandth of its radius.
-- A pixel's channel only gets brighter if some puff that's nearer than the pixel has that channel.
-  The puff may be anywhere in the frame, so this says little about white snow.
+- A pixel that no puff or flake reaches is unchanged, and so is one that has all its snow behind it.
+  The proof allows a puff's rim to be out by a hundred-thousandth of its radius. For a flake's rim it
+  uses the same F64 formula as the code, and that this gives the right shape is only tested.
+- A pixel's channel only gets brighter if a flake that reaches it has that channel, or some puff
+  that's nearer than the pixel does. The puff may be anywhere in the frame, so this says little about
+  white snow.
 - A pixel's top byte is kept.
 
 Of the report, it's proved that `blends()` is between a quarter of `full_blends()` and all of it.
@@ -105,21 +133,24 @@ Those proofs say where snow can't go, and code that drew no snow would pass them
 tested:
 - **Hidden snow doesn't tint a pixel that also has snow in front of it.** In a blizzard, that's most
   pixels. The tests take away the snow behind a pixel, and expect it to stay exactly the same. Their
-  scenes have up to 500 puffs with the hidden ones the most opaque, extreme numbers, or the demo's at
-  full size.
+  scenes have up to 500 puffs with the hidden ones the most opaque, flakes among the puffs, extreme
+  numbers, or the demo's at full size.
+- **A pixel that no flake reaches is exactly what it would be with no flakes.** With flakes alone,
+  the two calls match exactly.
+- **Flakes never cost the puffs their saving.** They change nothing in the report but `flake_blends`.
 - **Snow in view is drawn, and looks right.** On small scenes, `draw_full` is within one level of a
-  model in F64 (tests/model.tests). `draw` is compared with that model for single puffs, for fog among
-  boxes and cables, and for many large, faint puffs over rolling ground. At full size, it's compared
-  with `draw_full`.
+  model in F64 (tests/model.tests), with or without flakes. `draw` is compared with that model for
+  single puffs, for fog among boxes and cables, and for many large, faint puffs over rolling ground.
+  At full size, it's compared with `draw_full`.
 - **The depths around a pixel don't cost it any snow.** Over generated slopes, slats, nets and leaves,
   with any options, `draw` is within 2 levels of `draw_full` under even snow, and within 10 under one
-  puff with a radius of 16 or more (tests/in_view.tests).
-- **Each tile's counts of puffs,** and that those reported as reduced were drawn that way.
-- **The work follows the report,** on 1,000 generated tiles from a haze to a whiteout (test/cost.sh).
-  A tile that reports 75% saved takes less work than a full one, and one that reports none takes at
-  most a quarter more.
+  puff with a radius of 16 or more (tests/in_view.tests). Both hold with flakes added.
+- **Each tile's counts of puffs and flake blends,** and that those reported as reduced were drawn that way.
+- **The work follows the report,** on 1,000 generated tiles from a haze to a whiteout, and 300 with
+  flakes (test/cost.sh). A tile that reports 75% saved takes less work than a full one, and one that
+  reports none takes at most a quarter more.
 - **The frame and the report match a plain version** (tests/plain.stet) bit for bit: both calls on
-  generated scenes, and `draw` at full size too.
+  generated scenes, and `draw` at full size too. With flakes, that size is 641 × 361.
 
 Three things are checked at run time, and panic:
 - A width or height outside 0 to 4,194,304, as it's passed in.
