@@ -145,7 +145,8 @@ tested:
 - **The depths around a pixel don't cost it any snow.** Over generated slopes, slats, nets and leaves,
   with any options, `draw` is within 2 levels of `draw_full` under even snow, and within 10 under one
   puff with a radius of 16 or more (tests/in_view.tests). Both hold with flakes added.
-- **Each tile's counts of puffs and flake blends,** and that those reported as reduced were drawn that way.
+- **Each tile's counts of puffs and flake blends,** and that the puffs reported as reduced were drawn
+  that way.
 - **The work follows the report,** on 1,000 generated tiles from a haze to a whiteout, and 300 with
   flakes (test/cost.sh). A tile that reports 75% saved takes less work than a full one, and one that
   reports none takes at most a quarter more.

@@ -1,4 +1,3 @@
-import arrays
 import thicksnow { Puff, TileWork, Work }
 import ./model
 import ./scenes { Scene, any_scene, flaky_scene, snowy_rough_scene, wall }
@@ -94,15 +93,16 @@ test "flakes change nothing in the report but their own blends" (seed: u32) {
     == Scene { ..scene, flakes: [] }.work().tiles
 }
 
+fn flake_blends(scene: Scene, tile: [Int], slack: F64) -> Int {
+  tile.sum(at => scene.flakes.count(flake => model.flake_reaches(scene, flake, at, slack)))
+}
+
 // The model's own rounding can put a pixel that's exactly on a rim to either side of it.
 test "a tile has one flake blend for each flake at each pixel that it reaches" (seed: u32) {
   scene = flaky_scene(seed)
   work = scene.work()
   for i, tile in model.tiles(scene) {
-    [least, most] = arrays.map([-1e-9, 1e-9], slack => {
-      tile.sum(at => scene.flakes.count(flake => model.flake_reaches(scene, flake, at, slack)))
-    })
-
+    (least, most) = (flake_blends(scene, tile, -1e-9), flake_blends(scene, tile, 1e-9))
     expect least <= work.tiles[i].flake_blends <= most
   }
 }
