@@ -1,7 +1,10 @@
 # Notes
 
 ## Open questions about the spec
-None.
+Should a small puff change a pixel that hides it? "Keep small puffs sharp" asks that a tile which a
+small puff reaches match `draw_full` exactly. But if the puff is behind a post in that tile, the
+larger puffs in front of the post would go from enlarged to exact as it drifted by, against rule 1.
+The ticket doesn't name that rule, so it's kept, and rule 12 has an exception for just those pixels.
 
 ## Rules that must always hold
 1. Snow behind a solid object never tints it. Take away every puff and flake that's behind a pixel,
@@ -15,19 +18,27 @@ None.
      within 200 pixels of the tile.
    - Under one puff with a radius of 16 or more, each channel is within 10 levels.
    - Both bounds hold with any flakes added. With flakes alone, the two calls match exactly.
-   - A puff under about 4 pixels in radius may look rough or be missed.
+   - A puff under about 4 pixels in radius may look rough or be missed, unless it's small (rule 12).
 5. The report never claims a saving that wasn't made. A puff counts as 256 blends in a tile where
    it's blended at every pixel. Like a full tile, a reduced one stops blending once the rest of its
    snow can't be seen.
 6. A call is only refused for bad input, and then leaves the frame as it was.
 7. No call panics or hangs on input that it accepts.
 8. Snow that's more than the fade distance in front of a whole reduced tile saves three quarters of
-   its blends, and so does all the snow in a tile whose depths are all equal.
+   its blends, and so does all the snow in a reduced tile whose depths are all equal.
 9. A reduced tile that reports no saving never takes over a quarter more work than a full one. One
    that reports a small saving needn't take less time.
 10. A pixel that no flake reaches is exactly what it would be with no flakes.
 11. Flakes never cost the puffs their saving. They change neither a tile's resolution nor which of
     its puffs are reduced, and their blends add equally to both of `Work`'s totals.
+12. A puff is small if its radius is less than the sharp radius, and a flake never is. A small puff
+    is blended at every pixel that it reaches, and is never enlarged there.
+    - A tile in which one reaches any pixel is reported as full, saves nothing, and matches
+      `draw_full` exactly.
+    - The exception is a pixel that hides every small puff that reaches its tile. By rule 1, it's
+      exactly what it would be with a sharp radius of 0.
+13. A tile that no small puff reaches has exactly the pixels and counts that it has with a sharp
+    radius of 0.
 
 ## Other rules
 - A pixel's center is at (x + 0.5, y + 0.5). At a distance d from its center, a puff's opacity is
@@ -44,9 +55,13 @@ None.
 - Puffs that let through less than 1/1024 of the light count as opaque. For flakes, it's a billionth.
 - The work saved counts the blends that were called for. Those that are skipped behind a whiteout, or
   behind a surface in part of a tile, still count in both of `Work`'s totals.
-- The threshold alone decides whether a tile is reported at full resolution, even if it has no snow,
-  or if all of its snow was blended at every pixel. It's a distance: the tile's farthest depth minus
-  its nearest.
+- Only the threshold and the small puffs decide whether a tile is reported at full resolution, even
+  if it has no snow, or if all of its snow was blended at every pixel. The threshold is a distance:
+  the tile's farthest depth minus its nearest.
+- A small puff makes a tile full even behind a whiteout. One whose rim is within rounding of a
+  pixel's center may go either way.
+- Both calls refuse a sharp radius that's negative or NaN. That's reported after a bad threshold, and
+  before a bad puff.
 - A puff is clear of a tile if it doesn't fade at all against the tile's nearest pixel. That's worked
   out in F32, so one that's within rounding of `fade_distance` may go either way.
 - The reduction is fixed at a quarter: half the width and half the height.
