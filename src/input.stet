@@ -38,12 +38,15 @@ pub fn as_puff(flake: Flake) -> Puff {
   Puff { x, y, radius, depth, opacity, color }
 }
 
-// Both distances are in the unit of the scene's depths. The defaults suit meters.
+// The first two are in the unit of the scene's depths. The defaults suit meters.
 pub data Options {
   // A puff fades out over this distance as it nears the surface behind it. 0 gives a hard edge.
   fade_distance: F32 = 1.0,
   // A tile is drawn at full resolution if its depths span more than this. It may be infinite.
   edge_threshold: F32 = 4.0,
+  // A puff is small if its radius is less than this many pixels, and a tile that a small puff
+  // reaches is drawn at full resolution. It may be infinite.
+  sharp_radius: F32 = 0.0,
 }
 
 pub type Problem =
@@ -51,6 +54,7 @@ pub type Problem =
   | wrong_depths_size
   | bad_fade_distance
   | bad_edge_threshold
+  | bad_sharp_radius
   | bad_puff(index: Int)
   | bad_depth(index: Int)
   | bad_flake(index: Int)
@@ -62,6 +66,7 @@ Problem is Shown {
       :wrong_depths_size => "there aren't width * height depths"
       :bad_fade_distance => "fade_distance has to be finite, and 0 or more"
       :bad_edge_threshold => "edge_threshold has to be 0 or more"
+      :bad_sharp_radius => "sharp_radius has to be 0 or more"
       :bad_puff(index) => "puff {index} needs finite numbers, a radius and a depth of 0 or more, "
         + "and an opacity from 0 to 1"
       :bad_depth(index) => "depth {index} is negative or NaN"
@@ -84,6 +89,7 @@ pub spec fn is_acceptable(
   pixel_count == depths.size == width * height
     and 0.0 <= options.fade_distance < F32.infinity()
     and 0.0 <= options.edge_threshold
+    and 0.0 <= options.sharp_radius
     and (every puff in puffs { puff.is_acceptable() })
     and (every depth in depths { 0.0 <= depth })
     and (every flake in flakes { flake.is_acceptable() })
@@ -133,6 +139,7 @@ pub fn check(
   if depths.size != width * height { fail :wrong_depths_size }
   if not is_distance(options.fade_distance) { fail :bad_fade_distance }
   if not is_depth(options.edge_threshold) { fail :bad_edge_threshold }
+  if not (options.sharp_radius >= 0.0) { fail :bad_sharp_radius }
   if puffs.find_where(puff => not puff.is_valid()) is some(index) { fail :bad_puff(index) }
   if find_bad_depth(depths) is some(index) { fail :bad_depth(index) }
   if flakes.find_where(flake => not flake.is_valid()) is some(index) { fail :bad_flake(index) }

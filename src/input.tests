@@ -15,6 +15,7 @@ test "the extremes of good input are accepted" {
   check_flake(Flake { x: -1e30, y: 1e30, radius: 0.0, depth: 0.0, opacity: each(0.0, 1.0) })
   check_flake(Flake { ..flake, streak_x: -F32.max_value(), streak_y: F32.max_value() })
   check_options(Options { fade_distance: 0.0, edge_threshold: each(0.0, F32.infinity()) })
+  check_options(Options { sharp_radius: each(0.0, -0.0, F32.infinity()) })
 }
 
 expect check(3, [1.0, 1.0], 2, 1, [], Options {}) fails :wrong_frame_size
@@ -25,6 +26,7 @@ test "a bad option is named" {
   expect check_options(Options { fade_distance: bad }) fails :bad_fade_distance
   expect check_options(Options { fade_distance: F32.infinity() }) fails :bad_fade_distance
   expect check_options(Options { edge_threshold: bad }) fails :bad_edge_threshold
+  expect check_options(Options { sharp_radius: bad }) fails :bad_sharp_radius
 }
 
 test "a bad puff is named" {
