@@ -133,6 +133,24 @@ pub simd fn Section.find(self, tile: u8, depth: F32, edit groups: [Group]) -> Si
   used + 1
 }
 
+// Returns the depth of the nearest sprite that reaches one of a tile's pixels. Touching the tile
+// isn't enough, since a sprite may fall between its pixels, or be hidden at each one that it's
+// over.
+pub simd fn Section.nearest_reaching(self, number: u8, tile: Tile) -> F32? {
+  sprites = @lineup.sprites
+  for i, spans in @spans {
+    var word = spans.holding(number)
+    while word != 0 {
+      at = 64 * i + masks.first_set_bit(word)
+      if at >= sprites.size or sprites[at].depth >= tile.far { return none }
+      if tile.is_reached_by(sprites[at]) { return sprites[at].depth }
+      word = masks.clear_first_set_bit(word)
+    }
+  }
+
+  none
+}
+
 // A flake that may reach a tile's rows from `top` up to, but not including, `bottom`. The section's
 // sprites before index `behind` are in front of it.
 pub data Crossing { streak: read Streak, top: Extent, bottom: Extent, behind: Size }

@@ -52,6 +52,43 @@ test "a disc whose rim is right on a tile's outermost pixel doesn't touch it" {
   expect depths_found([Puff { ..puff, x: x + inward }], 64, 1, 7.0) == [6.0]
 }
 
+// Searches the first tile of a wall at a depth of 10, which has a post at 4 in its first 6 columns.
+fn nearest_at_post(puffs: [Puff], side: Int = 16) -> F32? {
+  band = Band.of(
+    List.filled_by(side * side, i => if i % side < 6 { F32(4) } else { 10.0 }),
+    side,
+    side,
+    0,
+  )
+  depths = band.load(band.depths, 0)
+  Section.of(Cloud.of(puffs), band.area(0, side))
+    .nearest_reaching(0, Tile.of(band, 0, depths, 16, 0))
+}
+
+const speck = Puff { x: 8.5, y: 8.5, radius: 0.6, depth: 7.0, opacity: 0.5 }
+
+test "a sprite that's over just one pixel reaches the tile, unless it's hidden there" {
+  (x, y) = (each(0..16), each(0..16))
+  puff = Puff { ..speck, x: F32(x) + 0.5, y: F32(y) + 0.5, depth: each(3.0, 4.0, 10.0) }
+  is_hidden = puff.depth >= if x < 6 { 4.0 } else { 10.0 }
+  expect nearest_at_post([puff]) == if is_hidden { none } else { some(puff.depth) }
+}
+
+test "the nearest is found behind any number that are hidden or fall between the pixels" {
+  miss = each(Puff { ..speck, x: 3.5, depth: 5.0 }, Puff { ..speck, x: 8.0, y: 8.0, depth: 1.0 })
+  misses = List.filled(each(1, 63, 64, 200), miss)
+  expect nearest_at_post(misses) is none
+  expect nearest_at_post([Puff { ..speck, depth: 8.0 }, speck] + misses) == 7.0
+}
+
+test "a pixel past the frame's edge isn't reached" {
+  // Its disc overlaps the last column or row, between two of its pixels.
+  (x, y): (F32, F32) = each((10.2, 8.0), (8.0, 10.2))
+  puff = Puff { ..speck, x, y, radius: 0.8 }
+  expect nearest_at_post([puff], 10) is none
+  expect nearest_at_post([puff], 11) == 7.0
+}
+
 // Returns a flake's depth, its rows and the sprites in front of it, for each that's found at a tile
 // of a wall that's 160 pixels square and at a depth of 10.
 fn flakes_found(

@@ -6,7 +6,7 @@ import masks { Lane16 }
 import ./input { Side }
 import ./layers { Row, Snow, least, paint, painted }
 import ./rules { depth_at, is_edge_tile, pixel_at }
-import ./sprites { Area, Sprite, are_ordinary, at_least, at_most, may_become }
+import ./sprites { Area, Sprite, are_ordinary, at_least, at_most, inside, may_become }
 
 // The side of a tile, in pixels. A row of a tile is one vector.
 pub const size = 16
@@ -185,6 +185,23 @@ pub inline fn Tile.xs(self) -> Row {
   var xs = [F32(0); 16]
   for k in 0..16 { xs[k] = center(@left + k) }
   xs
+}
+
+// Whether one of the tile's pixels that are in the frame is inside a sprite's disc, and beyond it.
+pub inline fn Tile.is_reached_by(self, sprite: Sprite) -> Bool {
+  (xs, in_frame) = (@xs(), u16((1 << @width) - 1))
+  for y in 0..@height {
+    dy = sprite.y - center(@top + y)
+    if inside(0.0, dy, sprite.per_radius) <= 0.0 { continue }
+    surfaces = @row(y)
+    reached = masks.bitmask_x16(k => {
+      (inside(sprite.x - xs[k], dy, sprite.per_radius) > 0.0) & (sprite.depth < surfaces[k])
+    })
+
+    if reached & in_frame != 0 { return true }
+  }
+
+  false
 }
 
 // Lays snow over those pixels of row y whose bits are set in `chosen`.
