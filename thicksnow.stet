@@ -25,8 +25,8 @@ pub type Work = work.Work
 pub const tile_size = tiles.size
 
 // Blends the puffs into the frame at reduced resolution, apart from the tiles that have a sharp
-// edge. Snow that's in among a tile's surfaces is blended at every pixel, so that none is lost.
-// So are the flakes, which go in among the puffs in order of depth.
+// edge or a small puff. Snow that's in among a tile's surfaces is blended at every pixel, so that
+// none is lost. So are the flakes, which go in among the puffs in order of depth.
 //
 // `frame` and `depths` have width * height items, row by row from the top left. A pixel's low three
 // bytes are its channels, and its top byte is kept. The puffs and flakes may be in any order.
@@ -67,10 +67,11 @@ pub fn draw(
     flakes,
     Fade.over(options.fade_distance),
     options.edge_threshold,
+    options.sharp_radius,
   )
 }
 
-// Does the same at full resolution everywhere, whatever `options.edge_threshold` is.
+// Does the same at full resolution everywhere, whatever the threshold and the sharp radius are.
 pub fn draw_full(
   edit frame: [u32],
   depths: [F32],
@@ -98,5 +99,6 @@ pub fn draw_full(
     flakes,
     Fade.over(options.fade_distance),
     none,
+    0.0,
   )
 }

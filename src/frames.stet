@@ -25,6 +25,7 @@ pub fn draw(
   flakes: [Flake],
   fade: Fade,
   edge_threshold: F32?,
+  sharp_radius: F32,
 ) -> Work {
   require frame.size == depths.size == width * height
   spec scene = Scene { depths, width, height, puffs, flakes }
@@ -38,6 +39,7 @@ pub fn draw(
 
   if frame.is_empty() { return Work { tiles_across: 0, tiles: [] } }
   cloud = Cloud.of(puffs, flakes)
+  small_cloud = small_cloud_of(puffs, sharp_radius)
   tiles_across = width.ceil_div(tiles.size)
   band_count = height.ceil_div(tiles.size)
   band_size = tiles.size * width
@@ -50,7 +52,15 @@ pub fn draw(
     spec (before, done_before) = (frame, done)
     band = Band.of(depths, width, height, i * tiles.size)
     edit pixels = frame.chunk_up_to(i, band_size)
-    draw_band(edit pixels, edit done.chunk(i, tiles_across), band, cloud, fade, edge_threshold)
+    draw_band(
+      edit pixels,
+      edit done.chunk(i, tiles_across),
+      band,
+      cloud,
+      small_cloud,
+      fade,
+      edge_threshold,
+    )
     proof one_more_band(i, old frame, before, frame, scene, cloud, fade, edge_threshold)
     proof one_more_report(i, done_before, done, scene, edge_threshold)
   })
@@ -58,11 +68,22 @@ pub fn draw(
   Work { tiles_across, tiles: done }
 }
 
+// The small puffs get a second cloud, which only chooses the tiles' resolutions. So a frame that
+// has none pays nothing for them.
+fn small_cloud_of(puffs: [Puff], sharp_radius: F32) -> Cloud? {
+  proved require every puff in puffs { puff.is_acceptable() }
+
+  if sharp_radius == 0.0 { return none }
+  small = puffs.filter(puff => puff.radius < sharp_radius)
+  if small.is_empty() { none } else { Cloud.of(small) }
+}
+
 simd fn draw_band(
   edit pixels: [u32],
   edit done: [TileWork],
   band: Band,
   cloud: Cloud,
+  small_cloud: Cloud?,
   fade: Fade,
   edge_threshold: F32?,
 ) {
@@ -74,7 +95,9 @@ simd fn draw_band(
   for first in 0..done.size by sections.most_tiles {
     invariant has_drawn_up_to(first, old pixels, pixels, band, cloud, fade, edge_threshold)
 
-    section = Section.of(cloud, band.area(first * tiles.size, sections.most_tiles * tiles.size))
+    area = band.area(first * tiles.size, sections.most_tiles * tiles.size)
+    section = Section.of(cloud, area)
+    small_section = small_cloud.map(small => Section.of(small, area))
     var groups = section.new_groups()
     for column in first..min(first + sections.most_tiles, done.size) {
       invariant reports_up_to(column, done, band, edge_threshold)
@@ -83,8 +106,16 @@ simd fn draw_band(
       prove column - column % sections.most_tiles == first
 
       spec before = pixels
-      done[column] =
-        draw_column(edit pixels, band, column, section, edit groups, fade, edge_threshold)
+      done[column] = draw_column(
+        edit pixels,
+        band,
+        column,
+        section,
+        small_section,
+        edit groups,
+        fade,
+        edge_threshold,
+      )
       prove every y in 0..band.height {
         every x in 16 * column..min(16 * column + 16, band.width) {
           is_fair_in_band(
@@ -119,6 +150,7 @@ inline fn draw_column(
   band: Band,
   column: Size,
   section: Section,
+  small_section: Section?,
   edit groups: [Group],
   fade: Fade,
   edge_threshold: F32?,
@@ -148,7 +180,16 @@ inline fn draw_column(
     tiles.prefetch(band.depths, band.width, left + 2 * tiles.size)
     tiles.prefetch(pixels, band.width, left + 2 * tiles.size)
     tile = Tile.of(band, left, band.depths, band.width, left)
-    return draw_tile(edit pixels, tile, section, number, edit groups, fade, edge_threshold)
+    return draw_tile(
+      edit pixels,
+      tile,
+      section,
+      small_section,
+      number,
+      edit groups,
+      fade,
+      edge_threshold,
+    )
   }
 
   depths = band.load(band.depths, left)
@@ -161,7 +202,8 @@ inline fn draw_column(
   }
 
   tile = Tile.of(band, left, depths, tiles.size, 0)
-  work = draw_tile(edit padded, tile, section, number, edit groups, fade, edge_threshold)
+  work =
+    draw_tile(edit padded, tile, section, small_section, number, edit groups, fade, edge_threshold)
   band.store(edit pixels, left, padded)
   prove every y in 0..band.height {
     every x in left..min(left + 16, band.width) {
@@ -185,6 +227,7 @@ simd fn draw_tile(
   edit pixels: [u32],
   tile: Tile,
   section: Section,
+  small_section: Section?,
   number: u8,
   edit groups: [Group],
   fade: Fade,
@@ -211,12 +254,57 @@ simd fn draw_tile(
     }
   }
 
-  resolution = resolution_for(tile, edge_threshold)
+  var resolution = resolution_for(tile, edge_threshold)
   used = section.find(number, tile.far, edit groups)
   hits = Hits.of(section.lineup, groups[..used])
   crossings = section.crossings(number, tile)
+  if resolution == :reduced and small_section?.nearest_reaching(number, tile) is some(depth) {
+    // If no pixel hides the small puff, or no puff would be enlarged, there's nothing to keep.
+    if tile.near <= depth and hits.index < reduced.sampled_end(tile, hits, fade) {
+      return draw_full_beyond(edit pixels, tile, hits, crossings, depth, fade, section.flakes)
+    }
+
+    resolution = :full
+  }
+
+  draw_snow(edit pixels, tile, hits, crossings, resolution, fade, section.flakes)
+}
+
+// Draws a tile whose nearest small puff is at `depth`. Hidden snow mustn't change a pixel, even by
+// changing its resolution. So the pixels that hide that puff are drawn as in a reduced tile.
+simd fn draw_full_beyond(
+  edit pixels: [u32],
+  tile: Tile,
+  hits: Hits,
+  crossings: [Crossing],
+  depth: F32,
+  fade: Fade,
+  flakes: ProofOnly<List<Flake>>,
+) -> TileWork {
+  require pixels.size == tile.depths.size
+
+  bare = tile.save(pixels)
+  _ = draw_snow(edit pixels, tile, hits, crossings, :reduced, fade, flakes)
+  enlarged = tile.save(pixels)
+  tile.restore(edit pixels, bare, tile.far)
+  work = draw_snow(edit pixels, tile, hits, crossings, :full, fade, flakes)
+  tile.restore(edit pixels, enlarged, depth)
+  work
+}
+
+inline fn draw_snow(
+  edit pixels: [u32],
+  tile: Tile,
+  hits: Hits,
+  crossings: [Crossing],
+  resolution: Resolution,
+  fade: Fade,
+  flakes: ProofOnly<List<Flake>>,
+) -> TileWork {
+  require pixels.size == tile.depths.size
+
   if not crossings.is_empty() {
-    return mingled.draw(edit pixels, tile, hits, crossings, resolution, fade, section.flakes)
+    return mingled.draw(edit pixels, tile, hits, crossings, resolution, fade, flakes)
   }
 
   var unreduced = 0
@@ -227,13 +315,7 @@ simd fn draw_tile(
     }
   }
 
-  proof mingled.flakes_only_allow_more(
-    old pixels,
-    pixels,
-    tile,
-    section.lineup.sprites,
-    section.flakes,
-  )
+  proof mingled.flakes_only_allow_more(old pixels, pixels, tile, hits.lineup.sprites, flakes)
   TileWork { resolution, puffs: hits.count(), unreduced }
 }
 

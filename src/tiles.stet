@@ -231,6 +231,31 @@ pub inline fn Tile.paint_row(
   paint(edit pixels[@row_start(y)..][..16], snow, chosen)
 }
 
+// Returns the tile's pixels, row by row.
+pub fn Tile.save(self, pixels: [u32]) -> [u32; 256] {
+  require pixels.size == @depths.size
+
+  var saved = [u32(0); 256]
+  for y in 0..16 {
+    saved[16 * y..][..16].copy_from(pixels[@row_start(y)..][..16])
+  }
+
+  saved
+}
+
+// Puts back the saved pixels whose surfaces aren't beyond `depth`.
+pub simd fn Tile.restore(self, edit pixels: [u32], saved: [u32; 256], depth: F32) {
+  require pixels.size == @depths.size
+
+  for y in 0..16 {
+    surfaces = @row(y)
+    edit row = pixels[@row_start(y)..][..16]
+    for k in 0..16 {
+      row[k] = if surfaces[k] <= depth { saved[16 * y + k] } else { row[k] }
+    }
+  }
+}
+
 // Starts fetching a tile from memory. Its 16 rows are too far apart for the processor to foresee.
 pub inline fn prefetch<T: Plain>(band: [T], width: Side, left: Size) {
   for y in 0..16 { band.prefetch(y * width + left) }

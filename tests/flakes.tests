@@ -19,14 +19,14 @@ fn scene_of(puffs: [Puff], flakes: [Flake]) -> Scene {
 }
 
 // The levels are red, green and blue. One of 0 is exact, and any other may be out by 1.
-fn expect_color(frame: [u32], x: Int, y: Int, levels: [Int; 3]) {
+pub fn expect_color(frame: [u32], x: Int, y: Int, levels: [Int; 3]) {
   for i, level in levels {
     error = model.channel(frame[32 * y + x], 2 - i) - F64(level)
     expect error.abs() <= if level == 0 { 0.0 } else { 1.0 }
   }
 }
 
-fn expect_grays(frame: [u32], level_at: fn(Int, Int) -> Int) {
+pub fn expect_grays(frame: [u32], level_at: fn(Int, Int) -> Int) {
   for y in 0..32 {
     for x in 0..32 { expect_color(frame, x, y, [level_at(x, y); 3]) }
   }

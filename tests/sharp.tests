@@ -1,7 +1,138 @@
 // Small puffs, on frames that are small enough to work out by hand.
-import thicksnow { Options, Problem, Puff }
+import thicksnow { Flake, Options, Problem, Puff, Resolution }
+import ./flakes { expect_color, expect_grays }
+import ./rules { expect_no_tint }
+import ./scenes { Scene, wall }
 
 const speck = Puff { x: 8.5, y: 8.5, radius: 2.0, depth: 5.0, opacity: 0.8 }
+const sheet = Puff { x: 16.0, y: 16.0, radius: 1e5, depth: 4.0, opacity: 0.5, color: 0xff_0000 }
+
+// A black frame of 32 x 32 pixels, at a depth of 20.
+fn scene_of(puffs: [Puff], sharp_radius: F32 = 8.0) -> Scene {
+  Scene { ..wall(32, 32, 20.0, puffs), options: Options { sharp_radius } }
+}
+
+fn resolutions(scene: Scene) -> List<Resolution> { scene.work().tiles.map(tile => tile.resolution) }
+
+fn totals(scene: Scene) -> (Int, Int) { (scene.work().blends(), scene.work().full_blends()) }
+
+fn is_in_first_tile(at: Int) -> Bool { at % 32 < 16 and at / 32 < 16 }
+
+test "a speck is drawn pixel by pixel, and its tile saves nothing" {
+  scene = scene_of([speck])
+  expect_grays(scene.drawn(), (x, y) => {
+    if 7 <= x <= 9 and 7 <= y <= 9 { [204, 115, 51][(x - 8).abs() + (y - 8).abs()] } else { 0 }
+  })
+
+  expect resolutions(scene) == [:full, :reduced, :reduced, :reduced] and totals(scene) == (256, 256)
+  expect_color(scene_of([speck], 0.0).drawn(), 8, 8, [84; 3])
+}
+
+test "all the snow in its tile is drawn in full, and the other tiles are as they were" {
+  scene = scene_of([speck, sheet], each(8.0, 2.01, F32(2).nextafter(3.0)))
+  (frame, full) = (scene.drawn(), scene.drawn_full())
+  blurred = wall(32, 32, 20.0, scene.puffs).drawn()
+  expect_color(frame, 8, 8, [229, 102, 102])
+  expect_color(frame, 9, 8, [185, 57, 57])
+  for at, pixel in frame {
+    expect pixel == if is_in_first_tile(at) { full[at] } else { blurred[at] }
+  }
+
+  expect resolutions(scene) == [:full, :reduced, :reduced, :reduced]
+  expect totals(scene) == (704, 1280)
+}
+
+test "a puff isn't small at the sharp radius itself, or by default" {
+  by_default = wall(32, 32, 20.0, [speck, sheet])
+  scene = Scene {
+    ..by_default,
+    options: each(Options { sharp_radius: 2.0 }, Options { sharp_radius: 0.0 }, Options {}),
+  }
+
+  expect scene.work().tiles_at(:reduced) == 4 and scene.work().blends() == 320
+  expect scene.drawn() == by_default.drawn()
+  expect_color(scene.drawn(), 8, 8, [169, 42, 42])
+}
+
+test "with an infinite sharp radius, every puff is small" {
+  scene = scene_of([sheet], F32.infinity())
+  expect scene.work().tiles_at(:full) == 4 and totals(scene) == (1024, 1024)
+}
+
+test "a speck has to be over a pixel's center to make its tile full" {
+  expect resolutions(scene_of([Puff { ..speck, x: 14.25 }]))
+    == [:full, :reduced, :reduced, :reduced]
+
+  across = scene_of([Puff { ..speck, x: 14.75 }])
+  expect resolutions(across) == [:full, :full, :reduced, :reduced]
+  expect_color(across.drawn(), 16, 8, [11; 3])
+
+  middle = scene_of([Puff { ..speck, x: 16.0, y: 16.0 }])
+  expect middle.work().tiles_at(:full) == 4
+  expect_color(middle.drawn(), 15, 15, [156; 3])
+
+  expect scene_of([Puff { ..speck, x: 8.0, y: 8.0, radius: 0.7 }]).work().tiles_at(:full) == 0
+}
+
+test "a speck fades near a surface" {
+  scene = scene_of([Puff { ..speck, depth: 19.5 }])
+  expect resolutions(scene)[0] == :full
+  expect_color(scene.drawn(), 8, 8, [102; 3])
+  expect_color(scene.drawn(), 9, 8, [57; 3])
+}
+
+test "a speck that can't be seen costs nothing" {
+  unseen = each(
+    Puff { ..speck, opacity: 0.0 },
+    Puff { ..speck, radius: 0.0 },
+    Puff { ..speck, depth: 20.0 },
+  )
+
+  scene = scene_of([unseen, sheet])
+  expect scene.work().tiles_at(:reduced) == 4 and scene.work().blends() == 256
+  expect scene.drawn() == scene_of([sheet]).drawn()
+}
+
+test "a flake is never a small puff" {
+  flake = Flake { x: 8.5, y: 8.5, radius: 2.0, depth: 5.0, opacity: 0.8 }
+  scene = Scene { ..scene_of([sheet]), flakes: [flake] }
+  expect scene.work().tiles_at(:reduced) == 4 and totals(scene) == (265, 1033)
+}
+
+test "a speck behind a whiteout still makes its tile full" {
+  expect resolutions(scene_of([speck, Puff { ..sheet, opacity: 1.0 }]))[0] == :full
+}
+
+// A post at a depth of 17 in the first 8 columns, behind a puff that enlarging doesn't get exactly.
+fn post_scene(small: Puff, sharp_radius: F32 = 8.0) -> Scene {
+  var scene = scene_of([Puff { ..speck, radius: 8.0 }, small], sharp_radius)
+  for y in 0..32 { scene.depths[32 * y..][..8].fill(17.0) }
+  scene
+}
+
+test "a speck that's hidden at every pixel that it's over leaves its tile reduced" {
+  hidden = Puff { ..speck, x: 4.5, depth: each(17.0, 18.0) }
+  expect post_scene(hidden).work() == post_scene(hidden, 0.0).work()
+  expect post_scene(hidden).drawn() == post_scene(hidden, 0.0).drawn()
+}
+
+test "a speck that shows beside a post is sharp, and doesn't change the post" {
+  small = Puff { ..speck, x: each(8.5, 12.5), depth: each(17.0, 18.0) }
+  scene = post_scene(small)
+  (frame, full, blurred) = (scene.drawn(), scene.drawn_full(), post_scene(small, 0.0).drawn())
+  expect_no_tint(scene, 17.0)
+  expect frame[32 * 8 + 7] != full[32 * 8 + 7]
+  for at, pixel in frame {
+    expect pixel == if is_in_first_tile(at) and at % 32 >= 8 { full[at] } else { blurred[at] }
+  }
+
+  expect resolutions(scene) == [:full, :reduced, :reduced, :reduced] and totals(scene) == (512, 512)
+}
+
+test "one that's in front of the post makes the whole tile match the full-resolution frame" {
+  scene = post_scene(Puff { ..speck, x: 12.5, depth: 16.99 })
+  expect scene.drawn() == scene.drawn_full()
+}
 
 fn expect_refused(puffs: [Puff], options: Options, problem: Problem) {
   depths = List.filled(32 * 32, F32(20))
