@@ -3,7 +3,9 @@ import random
 import thicksnow { Flake, Options, Puff }
 import ../demo/lift
 import ./plain
-import ./scenes { Scene, any_scene, crowded_scene, flaky_scene, snowy_rough_scene, wall }
+import ./scenes {
+  Scene, any_scene, crowded_scene, flaky_scene, sharp_scene, snowy_rough_scene, wall,
+}
 
 pub fn expect_plain_answers(scene: Scene) {
   Scene { width, height, depths, puffs, flakes, options, .. } = scene
@@ -25,6 +27,8 @@ test "crowded scenes" (seed: u32) { expect_plain_answers(crowded_scene(seed)) }
 test "rough scenes" (seed: u32) { expect_plain_answers(snowy_rough_scene(seed)) }
 
 test "scenes with flakes" (seed: u32) { expect_plain_answers(flaky_scene(seed)) }
+
+test "scenes with a sharp radius" (seed: u32) { expect_plain_answers(sharp_scene(seed)) }
 
 test "hundreds of puffs, from too faint to see to a whiteout" (seed: u32) {
   var scene = any_scene(seed), rng = random.new(seed)
@@ -98,6 +102,21 @@ test "flakes where a wide frame's sections meet" {
   })
 
   expect_plain_answers(Scene { ..wall(4120, 1, 18.5, []), flakes })
+}
+
+test "small puffs where a wide frame's sections meet" {
+  puffs = List.filled_by(9, i => Puff {
+    x: 4080.0 + 11.3 * F32(i - 4),
+    y: F32(i % 2),
+    radius: F32(1 + 7 * i % 9),
+    depth: F32(3 * i),
+    opacity: 0.8,
+  })
+
+  expect_plain_answers(Scene {
+    ..wall(4120, 1, 18.5, puffs),
+    options: Options { sharp_radius: 5.0 },
+  })
 }
 
 test "the demo's scene, made small" {

@@ -31,6 +31,7 @@ test "the rules hold for any numbers that are accepted" (count: u8) {
   scene.pixels.fill(0x80_4020)
   scene.depths[Sim.below(90)] = any_depth()
   scene.options = Options { fade_distance: any_size(), edge_threshold: any_depth() }
+  if Sim.below(2) == 0 { scene.options.sharp_radius = any_depth() }
   trace((scene.puffs, scene.options))
   expect_plain_answers(scene)
   expect_no_tint(scene, scene.depths[Sim.below(90)])

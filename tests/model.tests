@@ -14,6 +14,14 @@ pub fn reaches(scene: Scene, puff: Puff, at: Int) -> Bool {
   puff.opacity > 0.0 and puff.depth < scene.depths[at] and spread(scene, puff, at) < 1.0
 }
 
+// `slack` moves the rim out by a share of the radius, or in if it's negative.
+pub fn small_puff_reaches(scene: Scene, puff: Puff, at: Int, slack: F64) -> Bool {
+  puff.radius < scene.options.sharp_radius
+    and puff.opacity > 0.0
+    and puff.depth < scene.depths[at]
+    and spread(scene, puff, at) < (1.0 + slack).powi(2)
+}
+
 fn reach(flake: Flake) -> F64 { max(F64(flake.radius), 1.5) }
 
 fn length(flake: Flake) -> F64 { F64(flake.streak_x).hypot(F64(flake.streak_y)) }

@@ -60,24 +60,29 @@ fn draw_tile(
   near = tile.depths.min() else panic("a tile has depths")
   far = tile.depths.max() else panic("a tile has depths")
   range = if far == near { 0.0 } else { F64(far) - F64(near) }
-  is_full = range > F64(options.edge_threshold)
+  is_edge = range > F64(options.edge_threshold)
   puffs = all.filter(puff => puff.depth < far and touches(puff, tile))
   flakes = all_flakes.filter(flake => not is_far_off(flake, tile))
 
+  small = puffs.filter(puff => puff.radius < options.sharp_radius and reaches(puff, tile))
+
   // A reduced tile samples the puffs that are clear of it, or all of them if its depths are equal.
-  count = if is_full {
+  count = if is_edge {
     0
   } else {
     puffs.count(puff => far == near or strength(puff, near, options) == 1.0)
   }
 
-  (sampled, rest) = (puffs[..count], puffs[count..])
-  samples = sample(tile, near, sampled, options)
+  samples = sample(tile, near, puffs[..count], options)
   var flake_blends = 0
   for row in 0..tile.height {
     for column in 0..tile.width {
       (x, y) = (center(tile.left + column), center(tile.top + row))
       depth = tile.depths[16 * row + column]
+
+      // A small puff makes its whole tile sharp, apart from the pixels that hide it.
+      split = if small.any(puff => puff.depth < depth) { 0 } else { count }
+      (sampled, rest) = (puffs[..split], puffs[split..])
       is_reached = sampled.any(puff => inside(puff, x, y) > 1.0 / 65_536.0)
       front = if is_reached { enlarge(samples, column, row) } else { Snow {} }
 
@@ -102,11 +107,11 @@ fn draw_tile(
     }
   }
 
-  if is_full {
+  if is_edge or not small.is_empty() {
     return TileWork { resolution: :full, puffs: puffs.size, flake_blends }
   }
 
-  TileWork { resolution: :reduced, puffs: puffs.size, unreduced: rest.size, flake_blends }
+  TileWork { resolution: :reduced, puffs: puffs.size, unreduced: puffs.size - count, flake_blends }
 }
 
 // Returns none if the flake doesn't reach the point.
@@ -164,6 +169,17 @@ fn touches(puff: Puff, tile: Tile) -> Bool {
   x = puff.x.clamp(center(tile.left), center(tile.left + tile.width - 1))
   y = puff.y.clamp(center(tile.top), center(tile.top + tile.height - 1))
   inside(puff, x, y) > 0.0
+}
+
+fn reaches(puff: Puff, tile: Tile) -> Bool {
+  for row in 0..tile.height {
+    for column in 0..tile.width {
+      is_over = inside(puff, center(tile.left + column), center(tile.top + row)) > 0.0
+      if is_over and puff.depth < tile.depths[16 * row + column] { return true }
+    }
+  }
+
+  false
 }
 
 // This only keeps a large frame from taking minutes, and errs far on the safe side.

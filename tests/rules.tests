@@ -1,7 +1,10 @@
-// The three promises in SPEC.md, and that a refusal changes nothing.
+// The three promises in SPEC.md, those for flakes and small puffs, and that a refusal changes
+// nothing.
 import thicksnow { Options, Puff }
 import ./model
-import ./scenes { Scene, any_scene, crowded_scene, flaky_scene, snowy_rough_scene, wall }
+import ./scenes {
+  Scene, any_scene, crowded_scene, flaky_scene, sharp_scene, snowy_rough_scene, wall,
+}
 
 const fog = Puff { x: 8.0, y: 8.0, radius: 500.0, depth: 10.0, opacity: 0.9 }
 
@@ -35,6 +38,12 @@ test "nor does it among slats, nets and leaves" (seed: u32, chosen: u16) {
 test "nor does it with flakes among the puffs" (seed: u32, chosen: u16) {
   scene = flaky_scene(seed)
   expect_no_tint(scene, scene.depths[chosen % scene.depths.size])
+}
+
+test "nor does it with a sharp radius" (seed: u32, chosen: u16) {
+  scene = sharp_scene(seed)
+  expect_no_tint(scene, scene.depths[chosen % scene.depths.size])
+  expect_no_tint(scene, scene.depths.min() else never)
 }
 
 test "nor does it among hundreds of puffs, if the hidden ones are the most opaque" (
@@ -126,6 +135,8 @@ test "it does so among hundreds of puffs too" (seed: u32) {
 
 test "and with flakes" (seed: u32) { expect_exact_edges(flaky_scene(seed)) }
 
+test "and with a sharp radius" (seed: u32) { expect_exact_edges(sharp_scene(seed)) }
+
 test "with flakes alone, every tile matches" (seed: u32) {
   scene = Scene { ..flaky_scene(seed), puffs: [] }
   expect scene.drawn() == scene.drawn_full()
@@ -151,6 +162,7 @@ fn expect_unreached_unchanged(scene: Scene) {
 test "a pixel that no snow reaches is unchanged" (seed: u32) {
   expect_unreached_unchanged(snowy_rough_scene(seed))
   expect_unreached_unchanged(any_scene(seed))
+  expect_unreached_unchanged(Scene { ..sharp_scene(seed), flakes: [] })
 }
 
 test "so is a pixel that hundreds of puffs just miss" (seed: u32, chosen: u16) {
@@ -186,6 +198,43 @@ pub fn expect_no_trace_of_flakes(scene: Scene) {
 
 test "a pixel that no flake reaches is what it would be with no flakes" (seed: u32) {
   expect_no_trace_of_flakes(flaky_scene(seed))
+}
+
+test "so it is with a sharp radius" (seed: u32) { expect_no_trace_of_flakes(sharp_scene(seed)) }
+
+fn small_puffs_reaching(scene: Scene, tile: [Int], slack: F64) -> List<Puff> {
+  scene.puffs.filter(puff => tile.any(at => model.small_puff_reaches(scene, puff, at, slack)))
+}
+
+test "a tile that a small puff reaches is full, and exact at each pixel that's beyond that puff" (
+  seed: u32,
+) {
+  scene = sharp_scene(seed)
+  (frame, full, work) = (scene.drawn(), scene.drawn_full(), scene.work())
+  for i, tile in model.tiles(scene) {
+    nearest = small_puffs_reaching(scene, tile, -1e-5).map(puff => puff.depth).min() else continue
+    expect work.tiles[i].resolution == :full and work.tiles[i].unreduced == 0
+    expect tile.all(at => scene.depths[at] <= nearest or frame[at] == full[at])
+  }
+}
+
+test "the sharp radius changes no other tile, no pixel that hides its puffs, and no full frame" (
+  seed: u32,
+) {
+  scene = sharp_scene(seed)
+  without = Scene { ..scene, options: Options { ..scene.options, sharp_radius: 0.0 } }
+  (frame, work) = (scene.drawn(), scene.work())
+  (other, other_work) = (without.drawn(), without.work())
+  for i, tile in model.tiles(scene) {
+    small = small_puffs_reaching(scene, tile, 1e-5)
+    if small.is_empty() { expect work.tiles[i] == other_work.tiles[i] }
+    for at in tile {
+      expect frame[at] == other[at] or small.any(puff => puff.depth < scene.depths[at])
+    }
+  }
+
+  expect work.full_blends() == other_work.full_blends()
+  expect scene.drawn_full() == without.drawn_full()
 }
 
 test "a refused call changes nothing" {

@@ -155,6 +155,41 @@ pub fn Scene.with_flakes(self, seed: u32) -> Scene {
   Scene { ..self, flakes }
 }
 
+// Rough scenery behind puffs that enlarging doesn't get exactly, with small puffs among its
+// surfaces.
+fn plume_scene(seed: u32) -> Scene {
+  var scene = rough_scene(seed), rng = random.new(seed + u64(1))
+  scene.options = Options { ..scene.options, edge_threshold: F32.infinity(), sharp_radius: 8.0 }
+  scene.puffs = List.filled_by(12, i => Puff {
+    ..any_puff(edit rng, scene.width, scene.height),
+    radius: F32(if i < 8 { 8.0 + 8.0 * rng.float() } else { 8.0 * rng.float() }),
+    depth: if i < 8 { F32(i) } else { min(scene.depths[rng.below(scene.depths.size)], 30.0) },
+  })
+
+  scene.with_flakes(seed)
+}
+
+// Any kind of scene, with a sharp radius and a few more puffs that may be under it. They're among
+// the surfaces, so some pixels often hide them.
+pub fn sharp_scene(seed: u32) -> Scene {
+  var rng = random.new(seed + u64(3))
+  is_plume = rng.below(2) == 0
+  var scene = if is_plume { plume_scene(seed) } else { flaky_scene(seed) }
+  if rng.below(2) == 0 { scene.flakes.clear() }
+  if is_plume { return scene }
+  if rng.below(2) == 0 { scene.options.edge_threshold = F32.infinity() }
+  scene.options.sharp_radius = pick<F32>(edit rng, [0.6, 2.0, 2.5, 8.0, 13.0, F32.infinity()])
+  for _ in 0..rng.below(4) {
+    scene.puffs.push(Puff {
+      ..any_puff(edit rng, scene.width, scene.height),
+      radius: F32(8.0 * rng.float()),
+      depth: pick(edit rng, [scene.any_snow_depth(edit rng), min(scene.depths[0], 30.0)]),
+    })
+  }
+
+  scene
+}
+
 // A depth that's at one of the scene's surfaces, fading into it or clear of it.
 pub fn Scene.any_snow_depth(self, edit rng: random.Rng) -> F32 {
   surface = min(@depths[rng.below(@depths.size)], 30.0)

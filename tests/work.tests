@@ -1,6 +1,6 @@
 import thicksnow { Puff, TileWork, Work }
 import ./model
-import ./scenes { Scene, any_scene, flaky_scene, snowy_rough_scene, wall }
+import ./scenes { Scene, any_scene, flaky_scene, sharp_scene, snowy_rough_scene, wall }
 
 const fog = Puff { x: 8.0, y: 8.0, radius: 500.0, depth: 1.0, opacity: 0.1 }
 
@@ -88,9 +88,10 @@ test "the report agrees with the model and with a full-resolution call" (seed: u
 }
 
 test "flakes change nothing in the report but their own blends" (seed: u32) {
-  scene = flaky_scene(seed)
-  expect scene.work().tiles.map(tile => TileWork { ..tile, flake_blends: 0 })
-    == Scene { ..scene, flakes: [] }.work().tiles
+  for scene in [flaky_scene(seed), sharp_scene(seed)] {
+    expect scene.work().tiles.map(tile => TileWork { ..tile, flake_blends: 0 })
+      == Scene { ..scene, flakes: [] }.work().tiles
+  }
 }
 
 fn flake_blends(scene: Scene, tile: [Int], slack: F64) -> Int {
