@@ -20,6 +20,17 @@ fn main() {
     }
 
     check_unreached(scene, puffs[..200])
+
+    // Every tenth puff is shrunk, and most of those are then small.
+    mixed = List.filled_by(puffs.size, i => {
+      Puff { ..puffs[i], radius: puffs[i].radius / if i % 10 == 0 { 16.0 } else { 1.0 } }
+    })
+
+    for edge_threshold in [F32(4), F32.infinity()] {
+      sharp = Options { edge_threshold, sharp_radius: 8.0 }
+      check_against_plain(scene, mixed, options: sharp)
+      check_hidden_snow(scene, mixed, sharp, flakes)
+    }
   }
 
   // The plain version is slow with flakes, so it gets a smaller frame.
@@ -43,11 +54,16 @@ fn drawn(
   frame
 }
 
-fn check_against_plain(scene: Scene, puffs: [Puff], flakes: [Flake] = []) {
+fn check_against_plain(
+  scene: Scene,
+  puffs: [Puff],
+  flakes: [Flake] = [],
+  options: Options = Options {},
+) {
   Scene { width, height, depths, .. } = scene
   var frame = copy scene.pixels, expected = copy scene.pixels
-  work = thicksnow.draw(edit frame, depths, width, height, puffs, flakes: flakes)
-  expected_work = plain.draw(edit expected, depths, width, height, puffs, Options {}, flakes)
+  work = thicksnow.draw(edit frame, depths, width, height, puffs, options, flakes)
+  expected_work = plain.draw(edit expected, depths, width, height, puffs, options, flakes)
   check(frame == expected and work == expected_work, "the answers are the plain version's")
 }
 
@@ -75,6 +91,9 @@ fn check_widest() {
   (pixels, depths) = (List.filled(width, u32(0)), List.filled(width, F32(9.5)))
   check_against_plain(Scene { width, height: 1, pixels, depths }, puffs)
   check_against_plain(Scene { width, height: 1, pixels, depths }, puffs, flakes)
+  check_against_plain(Scene { width, height: 1, pixels, depths }, puffs, flakes, Options {
+    sharp_radius: 20.0,
+  })
 }
 
 fn check_against_full(scene: Scene, puffs: [Puff], flakes: [Flake] = []) {
