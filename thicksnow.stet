@@ -99,6 +99,6 @@ pub fn draw_full(
     flakes,
     Fade.over(options.fade_distance),
     none,
-    0.0,
+    options.sharp_radius,
   )
 }

@@ -38,8 +38,7 @@ pub fn draw(
   }
 
   if frame.is_empty() { return Work { tiles_across: 0, tiles: [] } }
-  cloud = Cloud.of(puffs, flakes)
-  small_cloud = small_cloud_of(puffs, sharp_radius)
+  cloud = Cloud.of(puffs, flakes, sharp_radius)
   tiles_across = width.ceil_div(tiles.size)
   band_count = height.ceil_div(tiles.size)
   band_size = tiles.size * width
@@ -52,15 +51,7 @@ pub fn draw(
     spec (before, done_before) = (frame, done)
     band = Band.of(depths, width, height, i * tiles.size)
     edit pixels = frame.chunk_up_to(i, band_size)
-    draw_band(
-      edit pixels,
-      edit done.chunk(i, tiles_across),
-      band,
-      cloud,
-      small_cloud,
-      fade,
-      edge_threshold,
-    )
+    draw_band(edit pixels, edit done.chunk(i, tiles_across), band, cloud, fade, edge_threshold)
     proof one_more_band(i, old frame, before, frame, scene, cloud, fade, edge_threshold)
     proof one_more_report(i, done_before, done, scene, edge_threshold)
   })
@@ -68,22 +59,11 @@ pub fn draw(
   Work { tiles_across, tiles: done }
 }
 
-// The small puffs get a second cloud, which only chooses the tiles' resolutions. So a frame that
-// has none pays nothing for them.
-fn small_cloud_of(puffs: [Puff], sharp_radius: F32) -> Cloud? {
-  proved require every puff in puffs { puff.is_acceptable() }
-
-  if sharp_radius == 0.0 { return none }
-  small = puffs.filter(puff => puff.radius < sharp_radius)
-  if small.is_empty() { none } else { Cloud.of(small) }
-}
-
 simd fn draw_band(
   edit pixels: [u32],
   edit done: [TileWork],
   band: Band,
   cloud: Cloud,
-  small_cloud: Cloud?,
   fade: Fade,
   edge_threshold: F32?,
 ) {
@@ -95,9 +75,7 @@ simd fn draw_band(
   for first in 0..done.size by sections.most_tiles {
     invariant has_drawn_up_to(first, old pixels, pixels, band, cloud, fade, edge_threshold)
 
-    area = band.area(first * tiles.size, sections.most_tiles * tiles.size)
-    section = Section.of(cloud, area)
-    small_section = small_cloud.map(small => Section.of(small, area))
+    section = Section.of(cloud, band.area(first * tiles.size, sections.most_tiles * tiles.size))
     var groups = section.new_groups()
     for column in first..min(first + sections.most_tiles, done.size) {
       invariant reports_up_to(column, done, band, edge_threshold)
@@ -106,16 +84,8 @@ simd fn draw_band(
       prove column - column % sections.most_tiles == first
 
       spec before = pixels
-      done[column] = draw_column(
-        edit pixels,
-        band,
-        column,
-        section,
-        small_section,
-        edit groups,
-        fade,
-        edge_threshold,
-      )
+      done[column] =
+        draw_column(edit pixels, band, column, section, edit groups, fade, edge_threshold)
       prove every y in 0..band.height {
         every x in 16 * column..min(16 * column + 16, band.width) {
           is_fair_in_band(
@@ -150,7 +120,6 @@ inline fn draw_column(
   band: Band,
   column: Size,
   section: Section,
-  small_section: Section?,
   edit groups: [Group],
   fade: Fade,
   edge_threshold: F32?,
@@ -180,16 +149,7 @@ inline fn draw_column(
     tiles.prefetch(band.depths, band.width, left + 2 * tiles.size)
     tiles.prefetch(pixels, band.width, left + 2 * tiles.size)
     tile = Tile.of(band, left, band.depths, band.width, left)
-    return draw_tile(
-      edit pixels,
-      tile,
-      section,
-      small_section,
-      number,
-      edit groups,
-      fade,
-      edge_threshold,
-    )
+    return draw_tile(edit pixels, tile, section, number, edit groups, fade, edge_threshold)
   }
 
   depths = band.load(band.depths, left)
@@ -202,8 +162,7 @@ inline fn draw_column(
   }
 
   tile = Tile.of(band, left, depths, tiles.size, 0)
-  work =
-    draw_tile(edit padded, tile, section, small_section, number, edit groups, fade, edge_threshold)
+  work = draw_tile(edit padded, tile, section, number, edit groups, fade, edge_threshold)
   band.store(edit pixels, left, padded)
   prove every y in 0..band.height {
     every x in left..min(left + 16, band.width) {
@@ -223,11 +182,10 @@ inline fn draw_column(
 }
 
 // `number` is the tile's place in its section.
-simd fn draw_tile(
+inline fn draw_tile(
   edit pixels: [u32],
   tile: Tile,
   section: Section,
-  small_section: Section?,
   number: u8,
   edit groups: [Group],
   fade: Fade,
@@ -258,7 +216,7 @@ simd fn draw_tile(
   used = section.find(number, tile.far, edit groups)
   hits = Hits.of(section.lineup, groups[..used])
   crossings = section.crossings(number, tile)
-  if resolution == :reduced and small_section?.nearest_reaching(number, tile) is some(depth) {
+  if resolution == :reduced and section.nearest_small(number, tile) is some(depth) {
     // If no pixel hides the small puff, or no puff would be enlarged, there's nothing to keep.
     if tile.near <= depth and hits.index < reduced.sampled_end(tile, hits, fade) {
       return draw_full_beyond(edit pixels, tile, hits, crossings, depth, fade, section.flakes)

@@ -19,13 +19,15 @@ pub const most_tiles = 255
 type Spans { first: [u8; 64], end: [u8; 64] }
 
 // The sprites that touch a row of tiles, and the flakes that may. Both are nearest first.
+// `small` has a bit for each sprite, or is empty if none is small.
 pub type Section {
   pub readonly lineup: Lineup,
   spans: List<Spans>,
+  small: List<u64>,
   streaks: List<Streak>,
   streak_spans: List<Spans>,
   pub readonly flakes: ProofOnly<List<Flake>>,
-} where spans.size == (lineup.sprites.size + 63) / 64
+} where spans.size == (lineup.sprites.size + 63) / 64 and small.size <= spans.size
   claim every streak in @streaks { streak.is_among(@flakes) }
 
 // The area is one tile high, and up to `most_tiles` wide.
@@ -33,11 +35,20 @@ pub fn Section.of(cloud: Cloud, area: Area) -> Section {
   claim every sprite in result.lineup.sprites { sprite.is_among(cloud.puffs) }
   claim identical(result.flakes, cloud.flurry.given)
 
-  sprites = cloud.touching(area)
+  (sprites, small_indexes) = cloud.touching(area)
   spans = sprites.chunks(64).map(block => Spans.of(Discs.of(block), area))
+  var small = List.filled(if small_indexes.is_empty() { 0 } else { spans.size }, u64(0))
+  for at in small_indexes { small[at / 64] |= u64(1) << (at % 64) }
   streaks = cloud.flurry.near(area)
   streak_spans = streaks.chunks(64).map(block => Spans.along(block, area))
-  Section { lineup: Lineup.of(sprites), spans, streaks, streak_spans, flakes: cloud.flurry.given }
+  Section {
+    lineup: Lineup.of(sprites),
+    spans,
+    small,
+    streaks,
+    streak_spans,
+    flakes: cloud.flurry.given,
+  }
 }
 
 // Finds both ends of each span by a binary search. That uses the very test that blending does,
@@ -133,16 +144,16 @@ pub simd fn Section.find(self, tile: u8, depth: F32, edit groups: [Group]) -> Si
   used + 1
 }
 
-// Returns the depth of the nearest sprite that reaches one of a tile's pixels. Touching the tile
-// isn't enough, since a sprite may fall between its pixels, or be hidden at each one that it's
+// Returns the depth of the nearest small sprite that reaches one of a tile's pixels. Touching the
+// tile isn't enough, since a sprite may fall between its pixels, or be hidden at each one that it's
 // over.
-pub simd fn Section.nearest_reaching(self, number: u8, tile: Tile) -> F32? {
+pub simd fn Section.nearest_small(self, number: u8, tile: Tile) -> F32? {
   sprites = @lineup.sprites
-  for i, spans in @spans {
-    var word = spans.holding(number)
+  for i, small in @small {
+    var word = @spans[i].holding(number) & small
     while word != 0 {
       at = 64 * i + masks.first_set_bit(word)
-      if at >= sprites.size or sprites[at].depth >= tile.far { return none }
+      if sprites[at].depth >= tile.far { return none }
       if tile.is_reached_by(sprites[at]) { return sprites[at].depth }
       word = masks.clear_first_set_bit(word)
     }

@@ -61,8 +61,8 @@ fn nearest_at_post(puffs: [Puff], side: Int = 16) -> F32? {
     0,
   )
   depths = band.load(band.depths, 0)
-  Section.of(Cloud.of(puffs), band.area(0, side))
-    .nearest_reaching(0, Tile.of(band, 0, depths, 16, 0))
+  Section.of(Cloud.of(puffs, sharp_radius: 1.0), band.area(0, side))
+    .nearest_small(0, Tile.of(band, 0, depths, 16, 0))
 }
 
 const speck = Puff { x: 8.5, y: 8.5, radius: 0.6, depth: 7.0, opacity: 0.5 }
@@ -74,8 +74,12 @@ test "a sprite that's over just one pixel reaches the tile, unless it's hidden t
   expect nearest_at_post([puff]) == if is_hidden { none } else { some(puff.depth) }
 }
 
-test "the nearest is found behind any number that are hidden or fall between the pixels" {
-  miss = each(Puff { ..speck, x: 3.5, depth: 5.0 }, Puff { ..speck, x: 8.0, y: 8.0, depth: 1.0 })
+test "the nearest is found behind any number that are large, hidden or between the pixels" {
+  miss = each(
+    Puff { ..speck, radius: 1.0, depth: 1.0 },
+    Puff { ..speck, x: 3.5, depth: 5.0 },
+    Puff { ..speck, x: 8.0, y: 8.0, depth: 1.0 },
+  )
   misses = List.filled(each(1, 63, 64, 200), miss)
   expect nearest_at_post(misses) is none
   expect nearest_at_post([Puff { ..speck, depth: 8.0 }, speck] + misses) == 7.0

@@ -36,13 +36,13 @@ pub inline fn Discs.of(sprites: [Sprite]) -> Discs {
   discs
 }
 
-// 64 puffs, which take no more room here than the caller gave them.
-type Block { discs: Discs, looks: [Look; 64] }
+// 64 puffs, which take about the room that the caller gave them. `small` has a bit for each.
+type Block { discs: Discs, looks: [Look; 64], small: u64 }
 
 data Look { depth: F32, opacity: F32, color: u32 }
 
 // Holds the puffs at the first 64 of the indexes.
-fn Block.of(puffs: [Puff], indexes: [Size]) -> Block {
+fn Block.of(puffs: [Puff], indexes: [Size], sharp_radius: F32) -> Block {
   proved require every i in indexes { i < puffs.size }
   claim every k in 0..min(64, indexes.size) {
     identical(result.sprite(k), sprite_of(puffs[indexes[k]]))
@@ -52,6 +52,7 @@ fn Block.of(puffs: [Puff], indexes: [Size]) -> Block {
   var block = Block {
     discs: Discs { x: zeros, y: zeros, per_radius: zeros },
     looks: [Look { depth: 0.0, opacity: 0.0, color: 0 }; 64],
+    small: 0,
   }
 
   var radii = [F32(1); 64]
@@ -66,6 +67,7 @@ fn Block.of(puffs: [Puff], indexes: [Size]) -> Block {
     block.discs.per_radius[k] = at_most(1.0 / radii[k], F32.max_value())
   }
 
+  block.small = masks.bitmask_x64(k => radii[k] < sharp_radius)
   block
 }
 
@@ -99,13 +101,14 @@ pub type Cloud {
   claim every sprite in @sprites { sprite.is_among(@puffs) }
 
 // Leaves out the puffs that can't be seen. Puffs at the same depth keep their order.
-pub fn Cloud.of(puffs: [Puff], flakes: [Flake] = []) -> Cloud {
+pub fn Cloud.of(puffs: [Puff], flakes: [Flake] = [], sharp_radius: F32 = 0.0) -> Cloud {
   proved require every puff in puffs { puff.is_acceptable() }
   proved require every flake in flakes { flake.is_acceptable() }
   claim identical(result.puffs, puffs) and identical(result.flurry.given, flakes)
 
   indexes = order.nearest_first(puffs)
-  blocks = List.filled_by(indexes.size.ceil_div(64), i => Block.of(puffs, indexes[64 * i..]))
+  blocks =
+    List.filled_by(indexes.size.ceil_div(64), i => Block.of(puffs, indexes[64 * i..], sharp_radius))
   spec sprites = indexes.map(i => sprite_of(puffs[i]))
   Cloud {
     size: indexes.size,
@@ -116,10 +119,11 @@ pub fn Cloud.of(puffs: [Puff], flakes: [Flake] = []) -> Cloud {
   }
 }
 
-// Returns the sprites that touch an area, nearest first.
-pub simd fn Cloud.touching(self, area: Area) -> List<Sprite> {
-  claim are_in_order(result)
-  claim every sprite in result { sprite.is_among(@puffs) }
+// Returns the sprites that touch an area, nearest first, and the indexes of the small ones in that
+// list.
+pub simd fn Cloud.touching(self, area: Area) -> (List<Sprite>, List<Size>) {
+  claim are_in_order(result.0)
+  claim every sprite in result.0 { sprite.is_among(@puffs) }
 
   var words = List.filled(@blocks.size, u64(0)), count = 0
   for i, block in @blocks {
@@ -134,12 +138,14 @@ pub simd fn Cloud.touching(self, area: Area) -> List<Sprite> {
     count += words[i].count_ones()
   }
 
-  var found = List<Sprite>()
+  var found = List<Sprite>(), small = List<Size>()
   found.reserve(count)
   spec var next = 0
   for i, block in @blocks {
     invariant 0 <= next <= 64 * i and @are_before(found, next)
 
+    // Asking once for the block keeps the test out of most blocks' loops.
+    has_small = words[i] & block.small != 0
     var word = words[i]
     while word != 0 {
       invariant 0 <= next <= 64 * i + 64 and @are_before(found, next)
@@ -150,12 +156,13 @@ pub simd fn Cloud.touching(self, area: Area) -> List<Sprite> {
       k = masks.first_set_bit(word)
       prove identical(block.sprite(k), @sprites[64 * i + k])
       found.push(block.sprite(k))
+      if has_small and block.small & (u64(1) << k) != 0 { small.push(found.size - 1) }
       spec next = 64 * i + k + 1
       word = masks.clear_first_set_bit(word)
     }
   }
 
-  found
+  (found, small)
 }
 
 // Returns a bit for each disc, which is set if the area's closest point is inside it.

@@ -2,13 +2,23 @@ import random
 
 const area = Area { left: 10.0, top: 20.0, right: 25.0, bottom: 35.0 }
 
-fn found_in(cloud: Cloud) -> List<Sprite> { cloud.touching(area) }
+fn found_in(cloud: Cloud) -> List<Sprite> { cloud.touching(area).0 }
 
 fn puff_at(x: F32, depth: F32) -> Puff { Puff { x, y: 25.0, radius: 4.0, depth, opacity: 0.5 } }
 
 test "sprites come nearest first, and a tie keeps the caller's order" {
   puffs = [puff_at(11.0, 7.0), puff_at(12.0, 0.0), puff_at(13.0, -0.0), puff_at(14.0, 0.5)]
   expect found_in(Cloud.of(puffs)).map(sprite => sprite.x) == [12.0, 13.0, 14.0, 11.0]
+}
+
+test "the small ones are picked out, among those that touch the area" {
+  puffs = List.filled_by(150, i => Puff {
+    ..puff_at(if i % 2 == 0 { 11.0 } else { 90.0 }, F32(150 - i)),
+    radius: F32(1 + i % 3),
+  })
+
+  (found, small) = Cloud.of(puffs, sharp_radius: 2.0).touching(area)
+  expect small.map(at => found[at].depth) == List.filled_by(25, i => F32(6 + 6 * i))
 }
 
 test "a puff with no size or no opacity is left out" {
