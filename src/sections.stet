@@ -148,13 +148,15 @@ pub simd fn Section.find(self, tile: u8, depth: F32, edit groups: [Group]) -> Si
 // tile isn't enough, since a sprite may fall between its pixels, or be hidden at each one that it's
 // over.
 pub simd fn Section.nearest_small(self, number: u8, tile: Tile) -> F32? {
+  if @small.is_empty() { return none }
   sprites = @lineup.sprites
+  var open = tile.in_frame()
   for i, small in @small {
     var word = @spans[i].holding(number) & small
     while word != 0 {
       at = 64 * i + masks.first_set_bit(word)
       if sprites[at].depth >= tile.far { return none }
-      if tile.is_reached_by(sprites[at]) { return sprites[at].depth }
+      if tile.is_reached_by(sprites[at], edit open) { return sprites[at].depth }
       word = masks.clear_first_set_bit(word)
     }
   }

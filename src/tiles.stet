@@ -187,18 +187,30 @@ pub inline fn Tile.xs(self) -> Row {
   xs
 }
 
-// Whether one of the tile's pixels that are in the frame is inside a sprite's disc, and beyond it.
-pub inline fn Tile.is_reached_by(self, sprite: Sprite) -> Bool {
-  (xs, in_frame) = (@xs(), u16((1 << @width) - 1))
-  for y in 0..@height {
-    dy = sprite.y - center(@top + y)
-    if inside(0.0, dy, sprite.per_radius) <= 0.0 { continue }
-    surfaces = @row(y)
-    reached = masks.bitmask_x16(k => {
-      (inside(sprite.x - xs[k], dy, sprite.per_radius) > 0.0) & (sprite.depth < surfaces[k])
-    })
+// A bit for each of the tile's pixels that's in the frame.
+pub inline fn Tile.in_frame(self) -> [u16; 16] {
+  var bits = [u16(0); 16]
+  bits[..@height].fill(u16((1 << @width) - 1))
+  bits
+}
 
-    if reached & in_frame != 0 { return true }
+// Whether one of the `open` pixels is inside a sprite's disc, and beyond it. Pixels that turn out
+// to hide the sprite are closed, since they hide every farther one too.
+pub inline fn Tile.is_reached_by(self, sprite: Sprite, edit open: [u16; 16]) -> Bool {
+  xs = @xs()
+  columns = masks.bitmask_x16(k => inside(sprite.x - xs[k], 0.0, sprite.per_radius) > 0.0)
+  var rows = u64(masks.bitmask_x16(y => columns & open[y] != 0))
+  while rows != 0 {
+    invariant rows < 1 << 16
+
+    y = masks.first_set_bit(rows)
+    rows = masks.clear_first_set_bit(rows)
+    dy = sprite.y - center(@top + y)
+    over = masks.bitmask_x16(k => inside(sprite.x - xs[k], dy, sprite.per_radius) > 0.0)
+    if over & open[y] == 0 { continue }
+    surfaces = @row(y)
+    open[y] &= masks.bitmask_x16(k => sprite.depth < surfaces[k])
+    if over & open[y] != 0 { return true }
   }
 
   false

@@ -12,7 +12,7 @@ seeds=1000
 flaky_seeds=300
 
 calls() {
-  for name in post veil veiled_slope wisp; do
+  for name in post veil veiled_slope wisp plume_behind_post plume_behind_rail plume_by_corner; do
     printf '%s\n' "$name(:reduced)" "$name(:full)"
   done
   for seed in $(seq $seeds); do
@@ -24,7 +24,7 @@ calls() {
 }
 
 # Each call prints "CALL => SAVING", and then "cost: N units of work".
-calls | stet eval tests/cost.stet --cost | awk -v expected=$((8 + 2 * seeds + 2 * flaky_seeds)) '
+calls | stet eval tests/cost.stet --cost | awk -v expected=$((14 + 2 * seeds + 2 * flaky_seeds)) '
   / => / {
     if ($0 !~ /\) => 0(\.[0-9]+)?$/) { print; bad = 1 }
     if (seen % 2 == 0) { call = $0; allowed = 1 + 0.25 * (1 - $NF / 0.75) }

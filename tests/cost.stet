@@ -1,7 +1,7 @@
 // Scenes for test/cost.sh, which compares the work that `draw` and `draw_full` do on each. Each
 // function returns the saving that was reported.
 import random
-import thicksnow { Flake, Puff, Resolution }
+import thicksnow { Flake, Options, Puff, Resolution }
 
 // A whiteout between a post and the wall behind it.
 pub fn post(resolution: Resolution) -> F64 {
@@ -21,6 +21,26 @@ pub fn veiled_slope(resolution: Resolution) -> F64 { draw_tile(slope(), veiled_h
 // One puff on a slope. It saves nothing, and there's little other work to hide an overhead.
 pub fn wisp(resolution: Resolution) -> F64 {
   draw_tile(slope(), [Puff { x: 4.0, y: 4.0, radius: 9.0, depth: 19.5, opacity: 0.5 }], resolution)
+}
+
+// Small puffs that are all hidden, so each has to be tried before the tile can be reduced. The wall
+// behind them shows beside a post, under a rail, or in one corner.
+pub fn plume_behind_post(resolution: Resolution) -> F64 {
+  hidden_plume(resolution, (x, _) => x == 15)
+}
+
+pub fn plume_behind_rail(resolution: Resolution) -> F64 {
+  hidden_plume(resolution, (_, y) => y == 15)
+}
+
+pub fn plume_by_corner(resolution: Resolution) -> F64 {
+  hidden_plume(resolution, (x, y) => x == 0 and y >= 12)
+}
+
+fn hidden_plume(resolution: Resolution, is_wall: fn(Int, Int) -> Bool) -> F64 {
+  depths = List.filled_by(256, i => if is_wall(i % 16, i / 16) { F32(13.5) } else { F32(10) })
+  puffs = List.filled(1000, Puff { x: 7.0, y: 7.0, radius: 7.9, depth: 12.0, opacity: 0.5 })
+  draw_tile(depths, puffs, resolution, options: Options { sharp_radius: 8.0 })
 }
 
 fn veiled_haze() -> List<Puff> {
@@ -66,11 +86,17 @@ pub fn any_tile(seed: Int, resolution: Resolution, flake_count: Int = 0) -> F64 
   draw_tile(depths, puffs, resolution, flakes)
 }
 
-fn draw_tile(depths: [F32], puffs: [Puff], resolution: Resolution, flakes: [Flake] = []) -> F64 {
+fn draw_tile(
+  depths: [F32],
+  puffs: [Puff],
+  resolution: Resolution,
+  flakes: [Flake] = [],
+  options: Options = Options {},
+) -> F64 {
   var frame = List.filled(256, u32(0))
   work = match resolution {
-    :reduced => thicksnow.draw(edit frame, depths, 16, 16, puffs, flakes: flakes)
-    :full => thicksnow.draw_full(edit frame, depths, 16, 16, puffs, flakes: flakes)
+    :reduced => thicksnow.draw(edit frame, depths, 16, 16, puffs, options, flakes)
+    :full => thicksnow.draw_full(edit frame, depths, 16, 16, puffs, options, flakes)
   }
 
   if work.tiles_at(resolution) != 1 { panic("the tile has the wrong resolution") }
