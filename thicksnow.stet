@@ -39,23 +39,20 @@ pub fn draw(
   options: Options = Options {},
   flakes: [Flake] = [],
 ) -> Work fails Problem {
+  spec scene = Scene { depths, width, height, puffs, flakes, sharp_radius: options.sharp_radius }
   claim never panics
 
   // Only bad input is refused, and then nothing is drawn.
   claim succeeds == input.is_acceptable(frame.size, depths, width, height, puffs, options, flakes)
   claim if fails { frame == old frame }
 
-  // A tile gets the full resolution just when its depths span more than the threshold. proved.stet
-  // says that it then matches `draw_full`.
-  claim if succeeds {
-    rules.reports_edges(result, depths, width, height, options.edge_threshold)
-  }
+  // A tile gets the full resolution if its depths span more than the threshold, and otherwise only
+  // if a small puff reaches it. proved.stet says that it then matches `draw_full`.
+  claim if succeeds { scene.reports_every_tile(result, options.edge_threshold) }
 
   // A pixel that no puff or flake reaches is unchanged, and none gains a channel that only hidden
   // snow has. That the snow in view does get drawn is only tested.
-  claim if succeeds and rules.are_ordinary(puffs) {
-    Scene { depths, width, height, puffs, flakes }.is_drawn_fairly(old frame, frame)
-  }
+  claim if succeeds and rules.are_ordinary(puffs) { scene.is_drawn_fairly(old frame, frame) }
 
   input.check(frame.size, depths, width, height, puffs, options, flakes)
   frames.draw(
@@ -81,13 +78,12 @@ pub fn draw_full(
   options: Options = Options {},
   flakes: [Flake] = [],
 ) -> Work fails Problem {
+  spec scene = Scene { depths, width, height, puffs, flakes, sharp_radius: options.sharp_radius }
   claim never panics
   claim succeeds == input.is_acceptable(frame.size, depths, width, height, puffs, options, flakes)
   claim if fails { frame == old frame }
-  claim if succeeds { rules.reports_edges(result, depths, width, height, none) }
-  claim if succeeds and rules.are_ordinary(puffs) {
-    Scene { depths, width, height, puffs, flakes }.is_drawn_fairly(old frame, frame)
-  }
+  claim if succeeds { scene.reports_every_tile(result, none) }
+  claim if succeeds and rules.are_ordinary(puffs) { scene.is_drawn_fairly(old frame, frame) }
 
   input.check(frame.size, depths, width, height, puffs, options, flakes)
   frames.draw(

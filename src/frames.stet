@@ -28,12 +28,12 @@ pub fn draw(
   sharp_radius: F32,
 ) -> Work {
   require frame.size == depths.size == width * height
-  spec scene = Scene { depths, width, height, puffs, flakes }
+  spec scene = Scene { depths, width, height, puffs, flakes, sharp_radius }
   proved require scene.is_acceptable() and is_threshold(edge_threshold)
-  claim rules.reports_edges(result, depths, width, height, edge_threshold)
+  claim scene.reports_every_tile(result, edge_threshold)
   claim every y in 0..height {
     every x in 0..width {
-      is_drawn(old frame, frame, scene, fade, edge_threshold, x, y)
+      is_drawn(old frame, frame, result.tiles, scene, fade, edge_threshold, x, y)
     }
   }
 
@@ -45,15 +45,26 @@ pub fn draw(
   var done = List.filled(band_count * tiles_across, TileWork { resolution: :full, puffs: 0 })
   parallel.each_index(band_count, i => {
     // The bands above this one are finished, and the rest haven't been touched.
-    invariant has_drawn_bands(i, old frame, frame, scene, fade, edge_threshold)
+    invariant has_drawn_bands(i, old frame, frame, done, scene, fade, edge_threshold)
     invariant has_reported_bands(i, done, scene, edge_threshold)
 
     spec (before, done_before) = (frame, done)
     band = Band.of(depths, width, height, i * tiles.size)
     edit pixels = frame.chunk_up_to(i, band_size)
     draw_band(edit pixels, edit done.chunk(i, tiles_across), band, cloud, fade, edge_threshold)
-    proof one_more_band(i, old frame, before, frame, scene, cloud, fade, edge_threshold)
-    proof one_more_report(i, done_before, done, scene, edge_threshold)
+    proof one_more_band(
+      i,
+      old frame,
+      before,
+      frame,
+      done_before,
+      done,
+      scene,
+      cloud,
+      fade,
+      edge_threshold,
+    )
+    proof one_more_report(i, done_before, done, scene, cloud, edge_threshold)
   })
 
   Work { tiles_across, tiles: done }
@@ -69,17 +80,17 @@ simd fn draw_band(
 ) {
   require pixels.size == band.depths.size and done.size == (band.width + 15) / 16
   proved require is_threshold(edge_threshold)
-  claim reports_up_to(done.size, done, band, edge_threshold)
-  claim has_drawn_up_to(done.size, old pixels, pixels, band, cloud, fade, edge_threshold)
+  claim reports_up_to(done.size, done, band, cloud, edge_threshold)
+  claim has_drawn_up_to(done.size, old pixels, pixels, done, band, cloud, fade, edge_threshold)
 
   for first in 0..done.size by sections.most_tiles {
-    invariant has_drawn_up_to(first, old pixels, pixels, band, cloud, fade, edge_threshold)
+    invariant has_drawn_up_to(first, old pixels, pixels, done, band, cloud, fade, edge_threshold)
 
     section = Section.of(cloud, band.area(first * tiles.size, sections.most_tiles * tiles.size))
     var groups = section.new_groups()
     for column in first..min(first + sections.most_tiles, done.size) {
-      invariant reports_up_to(column, done, band, edge_threshold)
-      invariant has_drawn_up_to(column, old pixels, pixels, band, cloud, fade, edge_threshold)
+      invariant reports_up_to(column, done, band, cloud, edge_threshold)
+      invariant has_drawn_up_to(column, old pixels, pixels, done, band, cloud, fade, edge_threshold)
 
       prove column - column % sections.most_tiles == first
 
@@ -127,8 +138,7 @@ inline fn draw_column(
   require pixels.size == band.depths.size and column * tiles.size < band.width
   require groups.size == section.room()
   proved require is_threshold(edge_threshold)
-  claim result.resolution
-    == resolution_due(band.depths, band.width, band.height, 16 * column, 0, edge_threshold)
+  claim is_reported_in_band(result.resolution, band, section.small_puffs, column, edge_threshold)
   claim every y in 0..band.height {
     every x in 0..band.width {
       before = pixel_at(old pixels, band.width, x, y)
@@ -136,7 +146,7 @@ inline fn draw_column(
       if x / 16 != column {
         after == before
       } else {
-        (result.resolution == :reduced
+        (not is_exact_in_band(result.resolution, band, section.small_puffs, edge_threshold, x, y)
             or after == full_in_column(before, band, section, fade, column, x % 16, y))
           and may_become_in_band(before, after, section.lineup.sprites, section.flakes, band, x, y)
       }
@@ -149,6 +159,7 @@ inline fn draw_column(
     tiles.prefetch(band.depths, band.width, left + 2 * tiles.size)
     tiles.prefetch(pixels, band.width, left + 2 * tiles.size)
     tile = Tile.of(band, left, band.depths, band.width, left)
+    proof same_puffs_reach(tile, band, section.small_puffs)
     return draw_tile(edit pixels, tile, section, number, edit groups, fade, edge_threshold)
   }
 
@@ -162,6 +173,7 @@ inline fn draw_column(
   }
 
   tile = Tile.of(band, left, depths, tiles.size, 0)
+  proof same_puffs_reach(tile, band, section.small_puffs)
   work = draw_tile(edit padded, tile, section, number, edit groups, fade, edge_threshold)
   band.store(edit pixels, left, padded)
   prove every y in 0..band.height {
@@ -193,8 +205,9 @@ inline fn draw_tile(
 ) -> TileWork {
   require pixels.size == tile.depths.size and groups.size == section.room()
   proved require is_threshold(edge_threshold)
-  claim result.resolution
-    == resolution_due(tile.depths, tile.stride, 16, tile.start, 0, edge_threshold)
+  spec due = resolution_due(tile.depths, tile.stride, 16, tile.start, 0, edge_threshold)
+  claim result.resolution == due
+    or (result.resolution == :full and tile.has_puff_from(section.small_puffs, 0.0))
   claim mingled.is_painted(old pixels, pixels, tile, section.lineup.sprites, section.flakes)
   claim if result.resolution == :full {
     every y in 0..16 {
@@ -208,6 +221,8 @@ inline fn draw_tile(
           x - tile.start,
           y,
         )
+          or (due == :reduced
+            and tile.has_puff_from(section.small_puffs, depth_at(tile.depths, tile.stride, x, y)))
       }
     }
   }
@@ -240,6 +255,16 @@ simd fn draw_full_beyond(
   flakes: ProofOnly<List<Flake>>,
 ) -> TileWork {
   require pixels.size == tile.depths.size
+  proved require are_crossings(crossings, hits.lineup.sprites, flakes)
+  claim result.resolution == :full
+  claim mingled.is_painted(old pixels, pixels, tile, hits.lineup.sprites, flakes)
+  claim every y in 0..16 {
+    every k in 0..16 {
+      tile.depth(k, y) <= depth
+        or tile.pixel(pixels, k, y)
+          == full_snow(tile.pixel(old pixels, k, y), tile, hits, crossings, fade, flakes, k, y)
+    }
+  }
 
   bare = tile.save(pixels)
   _ = draw_snow(edit pixels, tile, hits, crossings, :reduced, fade, flakes)
@@ -260,6 +285,17 @@ inline fn draw_snow(
   flakes: ProofOnly<List<Flake>>,
 ) -> TileWork {
   require pixels.size == tile.depths.size
+  proved require are_crossings(crossings, hits.lineup.sprites, flakes)
+  claim result.resolution == resolution
+  claim mingled.is_painted(old pixels, pixels, tile, hits.lineup.sprites, flakes)
+  claim if resolution == :full {
+    every y in 0..16 {
+      every k in 0..16 {
+        tile.pixel(pixels, k, y)
+          == full_snow(tile.pixel(old pixels, k, y), tile, hits, crossings, fade, flakes, k, y)
+      }
+    }
+  }
 
   if not crossings.is_empty() {
     return mingled.draw(edit pixels, tile, hits, crossings, resolution, fade, flakes)

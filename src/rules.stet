@@ -3,8 +3,15 @@
 import ./input { Flake, Puff, Side }
 import ./work { Resolution, TileWork, Work }
 
-// What a call is given, apart from the frame and the options.
-pub data Scene { depths: [F32], width: Side, height: Side, puffs: [Puff], flakes: [Flake] }
+// What a call is given, apart from the frame and the other options.
+pub data Scene {
+  depths: [F32],
+  width: Side,
+  height: Side,
+  puffs: [Puff],
+  flakes: [Flake],
+  sharp_radius: F32,
+}
 
 pub spec fn Scene.is_acceptable(self) -> Bool {
   @depths.size == @width * @height
@@ -124,9 +131,36 @@ pub spec fn Scene.is_drawn_fairly(self, before: [u32], after: [u32]) -> Bool {
   }
 }
 
-// The resolution that's due to the tile that has pixel (x, y).
+// The resolution that the depths call for, in the tile that has pixel (x, y).
 pub spec fn Scene.resolution(self, x: Int, y: Int, threshold: F32?) -> Resolution {
   resolution_due(@depths, @width, @height, x - x % 16, y - y % 16, threshold)
+}
+
+// Whether a small puff that's no nearer than `depth` reaches the tile whose first pixel is at
+// (left, top). Where it reaches is only judged if the puffs are ordinary.
+pub spec fn Scene.has_small_puff(self, left: Int, top: Int, depth: F32) -> Bool {
+  opaque
+
+  any puff in @puffs {
+    puff.radius < @sharp_radius
+      and depth <= puff.depth
+      and if are_ordinary(@puffs) {
+        any y in top..min(top + 16, @height) {
+          any x in left..min(left + 16, @width) {
+            reaches(puff, x, y, depth_at(@depths, @width, x, y))
+          }
+        }
+      }
+  }
+}
+
+// Whether pixel (x, y) has to match the full-resolution frame. It does in a tile that's over the
+// threshold. It does in any other that's reported as full, unless it hides a small puff of that
+// tile's.
+pub spec fn Scene.is_due_exactly(self, tiles: [TileWork], x: Int, y: Int, threshold: F32?) -> Bool {
+  @resolution(x, y, threshold) == :full
+    or (resolution_at(tiles, @width.ceil_div(16), x / 16, y / 16) == :full
+      and not @has_small_puff(x - x % 16, y - y % 16, depth_at(@depths, @width, x, y)))
 }
 
 // Frames and parts of frames are stored row by row.
@@ -185,19 +219,22 @@ pub spec fn resolution_at(tiles: [TileWork], across: Int, column: Int, row: Int)
   tiles.get(row * across + column)?.resolution
 }
 
-// The report lists every tile, with the resolution that it's due.
-pub spec fn reports_edges(
-  work: Work,
-  depths: [F32],
-  width: Int,
-  height: Int,
+// A tile is reported with the resolution that its depths call for, or as full for a small puff.
+pub spec fn Scene.reports_tile(
+  self,
+  tiles: [TileWork],
+  column: Int,
+  row: Int,
   threshold: F32?,
 ) -> Bool {
-  (across, down) = if height == 0 { (0, 0) } else { (width.ceil_div(16), height.ceil_div(16)) }
+  reported = resolution_at(tiles, @width.ceil_div(16), column, row)
+  reported == resolution_due(@depths, @width, @height, 16 * column, 16 * row, threshold)
+    or (reported == :full and @has_small_puff(16 * column, 16 * row, 0.0))
+}
+
+pub spec fn Scene.reports_every_tile(self, work: Work, threshold: F32?) -> Bool {
+  (across, down) = if @height == 0 { (0, 0) } else { (@width.ceil_div(16), @height.ceil_div(16)) }
   work.tiles_across == across and work.tiles.size == across * down and every row in 0..down {
-    every column in 0..across {
-      resolution_at(work.tiles, across, column, row)
-        == resolution_due(depths, width, height, 16 * column, 16 * row, threshold)
-    }
+    every column in 0..across { @reports_tile(work.tiles, column, row, threshold) }
   }
 }

@@ -5,7 +5,7 @@ part proofs/sections
 
 import masks
 import ./hits { Group, are_groups }
-import ./input { Flake }
+import ./input { Flake, Puff }
 import ./lineups { Lineup }
 import ./sprites { Area, Cloud, Discs, Sprite, at_least, at_most, inside, limited }
 import ./streaks { Streak }
@@ -27,18 +27,26 @@ pub type Section {
   streaks: List<Streak>,
   streak_spans: List<Spans>,
   pub readonly flakes: ProofOnly<List<Flake>>,
+  pub readonly small_puffs: ProofOnly<List<Puff>>,
 } where spans.size == (lineup.sprites.size + 63) / 64 and small.size <= spans.size
   claim every streak in @streaks { streak.is_among(@flakes) }
+  claim are_marks(@small, @lineup.sprites, @small_puffs)
 
 // The area is one tile high, and up to `most_tiles` wide.
 pub fn Section.of(cloud: Cloud, area: Area) -> Section {
   claim every sprite in result.lineup.sprites { sprite.is_among(cloud.puffs) }
   claim identical(result.flakes, cloud.flurry.given)
+  claim identical(result.small_puffs, cloud.small_puffs)
 
   (sprites, small_indexes) = cloud.touching(area)
   spans = sprites.chunks(64).map(block => Spans.of(Discs.of(block), area))
   var small = List.filled(if small_indexes.is_empty() { 0 } else { spans.size }, u64(0))
-  for at in small_indexes { small[at / 64] |= u64(1) << (at % 64) }
+  for at in small_indexes {
+    invariant are_marks(small, sprites, cloud.small_puffs)
+
+    small[at / 64] |= u64(1) << (at % 64)
+  }
+
   streaks = cloud.flurry.near(area)
   streak_spans = streaks.chunks(64).map(block => Spans.along(block, area))
   Section {
@@ -48,6 +56,7 @@ pub fn Section.of(cloud: Cloud, area: Area) -> Section {
     streaks,
     streak_spans,
     flakes: cloud.flurry.given,
+    small_puffs: cloud.small_puffs,
   }
 }
 
@@ -148,12 +157,21 @@ pub simd fn Section.find(self, tile: u8, depth: F32, edit groups: [Group]) -> Si
 // tile isn't enough, since a sprite may fall between its pixels, or be hidden at each one that it's
 // over.
 pub simd fn Section.nearest_small(self, number: u8, tile: Tile) -> F32? {
+  claim if result is some(depth) { 0.0 <= depth and tile.has_puff_from(@small_puffs, depth) }
+
   if @small.is_empty() { return none }
   sprites = @lineup.sprites
   var open = tile.in_frame()
   for i, small in @small {
+    invariant tile.are_in_frame(open)
+
     var word = @spans[i].holding(number) & small
     while word != 0 {
+      invariant tile.are_in_frame(open)
+      invariant every k in 0..64 {
+        if has_bit(word, k) { has_bit(small, k) }
+      }
+
       at = 64 * i + masks.first_set_bit(word)
       if sprites[at].depth >= tile.far { return none }
       if tile.is_reached_by(sprites[at], edit open) { return sprites[at].depth }

@@ -46,6 +46,7 @@ fn Block.of(puffs: [Puff], indexes: [Size], sharp_radius: F32) -> Block {
   proved require every i in indexes { i < puffs.size }
   claim every k in 0..min(64, indexes.size) {
     identical(result.sprite(k), sprite_of(puffs[indexes[k]]))
+      and has_bit(result.small, k) == (puffs[indexes[k]].radius < sharp_radius)
   }
 
   zeros = [F32(0); 64]
@@ -95,27 +96,34 @@ pub type Cloud {
   pub readonly flurry: Flurry,
   sprites: ProofOnly<List<Sprite>>,
   pub readonly puffs: ProofOnly<List<Puff>>,
+  pub readonly small_puffs: ProofOnly<List<Puff>>,
 } where blocks.size == (size + 63) / 64
   claim @sprites.size == @size and are_in_order(@sprites)
   claim every i in 0..@size { identical(@blocks[i / 64].sprite(i % 64), @sprites[i]) }
   claim every sprite in @sprites { sprite.is_among(@puffs) }
+  claim every i in 0..@size {
+    if has_bit(@blocks[i / 64].small, i % 64) { @sprites[i].is_among(@small_puffs) }
+  }
 
 // Leaves out the puffs that can't be seen. Puffs at the same depth keep their order.
 pub fn Cloud.of(puffs: [Puff], flakes: [Flake] = [], sharp_radius: F32 = 0.0) -> Cloud {
   proved require every puff in puffs { puff.is_acceptable() }
   proved require every flake in flakes { flake.is_acceptable() }
   claim identical(result.puffs, puffs) and identical(result.flurry.given, flakes)
+  claim are_small(result.small_puffs, puffs, sharp_radius)
 
   indexes = order.nearest_first(puffs)
   blocks =
     List.filled_by(indexes.size.ceil_div(64), i => Block.of(puffs, indexes[64 * i..], sharp_radius))
   spec sprites = indexes.map(i => sprite_of(puffs[i]))
+  spec small_puffs = puffs.filter(puff => puff.radius < sharp_radius)
   Cloud {
     size: indexes.size,
     blocks,
     flurry: Flurry.of(flakes),
     sprites: proof_only(sprites),
     puffs: proof_only(puffs),
+    small_puffs: proof_only(small_puffs),
   }
 }
 
@@ -124,6 +132,7 @@ pub fn Cloud.of(puffs: [Puff], flakes: [Flake] = [], sharp_radius: F32 = 0.0) ->
 pub simd fn Cloud.touching(self, area: Area) -> (List<Sprite>, List<Size>) {
   claim are_in_order(result.0)
   claim every sprite in result.0 { sprite.is_among(@puffs) }
+  claim @are_small_at(result.0, result.1)
 
   var words = List.filled(@blocks.size, u64(0)), count = 0
   for i, block in @blocks {
@@ -143,12 +152,14 @@ pub simd fn Cloud.touching(self, area: Area) -> (List<Sprite>, List<Size>) {
   spec var next = 0
   for i, block in @blocks {
     invariant 0 <= next <= 64 * i and @are_before(found, next)
+    invariant @are_small_at(found, small)
 
     // Asking once for the block keeps the test out of most blocks' loops.
     has_small = words[i] & block.small != 0
     var word = words[i]
     while word != 0 {
       invariant 0 <= next <= 64 * i + 64 and @are_before(found, next)
+      invariant @are_small_at(found, small)
       invariant every k in 0..64 {
         if has_bit(word, k) { next <= 64 * i + k < @size }
       }

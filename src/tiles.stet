@@ -3,10 +3,10 @@
 part proofs/tiles
 
 import masks { Lane16 }
-import ./input { Side }
+import ./input { Puff, Side }
 import ./layers { Row, Snow, least, paint, painted }
 import ./rules { depth_at, is_edge_tile, pixel_at }
-import ./sprites { Area, Sprite, are_ordinary, at_least, at_most, inside, may_become }
+import ./sprites { Area, Sprite, are_ordinary, at_least, at_most, inside, may_become, sprite_of }
 
 // The side of a tile, in pixels. A row of a tile is one vector.
 pub const size = 16
@@ -83,6 +83,7 @@ pub inline fn Tile.of(band: Band, left: Side, depths: [F32], stride: Side, start
   require left < band.width and start + size <= stride and depths.size == size * stride
   proved require every depth in depths { 0.0 <= depth }
   claim result.left == left and result.top == band.top
+  claim result.width == min(size, band.width - left) and result.height == band.height
   claim identical(result.depths, depths)
   claim result.stride == stride and result.start == start
 
@@ -189,6 +190,8 @@ pub inline fn Tile.xs(self) -> Row {
 
 // A bit for each of the tile's pixels that's in the frame.
 pub inline fn Tile.in_frame(self) -> [u16; 16] {
+  claim @are_in_frame(result)
+
   var bits = [u16(0); 16]
   bits[..@height].fill(u16((1 << @width) - 1))
   bits
@@ -197,11 +200,15 @@ pub inline fn Tile.in_frame(self) -> [u16; 16] {
 // Whether one of the `open` pixels is inside a sprite's disc, and beyond it. Pixels that turn out
 // to hide the sprite are closed, since they hide every farther one too.
 pub inline fn Tile.is_reached_by(self, sprite: Sprite, edit open: [u16; 16]) -> Bool {
+  proved require @are_in_frame(open)
+  claim @are_in_frame(open)
+  claim if result { @is_under(sprite) }
+
   xs = @xs()
   columns = masks.bitmask_x16(k => inside(sprite.x - xs[k], 0.0, sprite.per_radius) > 0.0)
   var rows = u64(masks.bitmask_x16(y => columns & open[y] != 0))
   while rows != 0 {
-    invariant rows < 1 << 16
+    invariant rows < 1 << 16 and @are_in_frame(open)
 
     y = masks.first_set_bit(rows)
     rows = masks.clear_first_set_bit(rows)
@@ -246,6 +253,9 @@ pub inline fn Tile.paint_row(
 // Returns the tile's pixels, row by row.
 pub fn Tile.save(self, pixels: [u32]) -> [u32; 256] {
   require pixels.size == @depths.size
+  claim every y in 0..16 {
+    every k in 0..16 { result[16 * y + k] == @pixel(pixels, k, y) }
+  }
 
   var saved = [u32(0); 256]
   for y in 0..16 {
@@ -258,8 +268,11 @@ pub fn Tile.save(self, pixels: [u32]) -> [u32; 256] {
 // Puts back the saved pixels whose surfaces aren't beyond `depth`.
 pub simd fn Tile.restore(self, edit pixels: [u32], saved: [u32; 256], depth: F32) {
   require pixels.size == @depths.size
+  claim @has_restored(old pixels, pixels, saved, depth, 16)
 
   for y in 0..16 {
+    invariant @has_restored(old pixels, pixels, saved, depth, y)
+
     surfaces = @row(y)
     edit row = pixels[@row_start(y)..][..16]
     for k in 0..16 {

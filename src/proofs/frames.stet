@@ -3,10 +3,40 @@ part of frames
 
 spec fn is_threshold(edge_threshold: F32?) -> Bool { 0.0 <= (edge_threshold else 0.0) }
 
-spec fn reports_up_to(end: Int, done: [TileWork], band: Band, edge_threshold: F32?) -> Bool {
+spec fn is_reported_in_band(
+  reported: Resolution,
+  band: Band,
+  small: [Puff],
+  column: Int,
+  edge_threshold: F32?,
+) -> Bool {
+  reported == resolution_due(band.depths, band.width, band.height, 16 * column, 0, edge_threshold)
+    or (reported == :full and band.has_puff_from(16 * column, small, 0.0))
+}
+
+spec fn is_exact_in_band(
+  reported: Resolution,
+  band: Band,
+  small: [Puff],
+  edge_threshold: F32?,
+  x: Int,
+  y: Int,
+) -> Bool {
+  left = x - x % 16
+  resolution_due(band.depths, band.width, band.height, left, 0, edge_threshold) == :full
+    or (reported == :full
+      and not band.has_puff_from(left, small, depth_at(band.depths, band.width, x, y)))
+}
+
+spec fn reports_up_to(
+  end: Int,
+  done: [TileWork],
+  band: Band,
+  cloud: Cloud,
+  edge_threshold: F32?,
+) -> Bool {
   end <= done.size and every column in 0..end {
-    done[column].resolution
-      == resolution_due(band.depths, band.width, band.height, 16 * column, 0, edge_threshold)
+    is_reported_in_band(done[column].resolution, band, cloud.small_puffs, column, edge_threshold)
   }
 }
 
@@ -78,8 +108,25 @@ spec fn full_in_tile(
 
   hits = Hits.of(section.lineup, section.groups_for(number, tile.far))
   crossings = try crossings_of(section, number, tile)
+  full_snow(pixel, tile, hits, crossings, fade, section.flakes, k, y)
+}
+
+spec fn full_snow(
+  pixel: u32,
+  tile: Tile,
+  hits: Hits,
+  crossings: [Crossing],
+  fade: Fade,
+  flakes: ProofOnly<List<Flake>>,
+  k: Lane16,
+  y: Lane16,
+) -> u32? {
+  opaque
+
+  require are_crossings(crossings, hits.lineup.sprites, flakes)
+
   if not crossings.is_empty() {
-    mingled.drawn(pixel, tile, hits, crossings, fade, section.flakes, k, y)
+    mingled.drawn(pixel, tile, hits, crossings, fade, flakes, k, y)
   } else if hits.is_empty() {
     pixel
   } else {
@@ -135,7 +182,14 @@ pub spec fn full_in_frame(pixel: u32, scene: Scene, fade: Fade, x: Int, y: Int) 
   require 0 <= x < scene.width, 0 <= y < scene.height, scene.is_acceptable()
 
   band = Band.of(scene.depths, scene.width, scene.height, y - y % 16)
-  full_in_band(pixel, band, try cloud_of(scene.puffs, scene.flakes), fade, x, y % 16)
+  full_in_band(
+    pixel,
+    band,
+    try cloud_of(scene.puffs, scene.flakes, scene.sharp_radius),
+    fade,
+    x,
+    y % 16,
+  )
 }
 
 // To a proof, these are none if memory runs out.
@@ -149,16 +203,17 @@ fn crossings_of(section: Section, number: u8, tile: Tile) -> List<Crossing>? {
   section.crossings(number, tile)
 }
 
-fn cloud_of(puffs: [Puff], flakes: [Flake]) -> Cloud? {
+fn cloud_of(puffs: [Puff], flakes: [Flake], sharp_radius: F32) -> Cloud? {
   proved require every puff in puffs { puff.is_acceptable() }
   proved require every flake in flakes { flake.is_acceptable() }
 
-  Cloud.of(puffs, flakes)
+  Cloud.of(puffs, flakes, sharp_radius)
 }
 
 spec fn is_drawn_in_band(
   before: u32,
   after: u32,
+  reported: Resolution,
   band: Band,
   cloud: Cloud,
   fade: Fade,
@@ -170,14 +225,15 @@ spec fn is_drawn_in_band(
 
   require 0 <= x < band.width
 
-  resolution = resolution_due(band.depths, band.width, band.height, x - x % 16, 0, edge_threshold)
-  (resolution == :reduced or after == full_in_band(before, band, cloud, fade, x, y))
+  is_exact = is_exact_in_band(reported, band, cloud.small_puffs, edge_threshold, x, y)
+  (not is_exact or after == full_in_band(before, band, cloud, fade, x, y))
     and is_fair_in_band(before, after, band, cloud.puffs, cloud.flurry.given, x, y)
 }
 
 pub spec fn is_drawn(
   before: [u32],
   after: [u32],
+  done: [TileWork],
   scene: Scene,
   fade: Fade,
   edge_threshold: F32?,
@@ -189,9 +245,9 @@ pub spec fn is_drawn(
   is_drawn_in_frame(
     pixel_at(before, scene.width, x, y),
     pixel_at(after, scene.width, x, y),
+    scene.is_due_exactly(done, x, y, edge_threshold),
     scene,
     fade,
-    edge_threshold,
     x,
     y,
   )
@@ -200,9 +256,9 @@ pub spec fn is_drawn(
 spec fn is_drawn_in_frame(
   before: u32,
   after: u32,
+  is_exact: Bool,
   scene: Scene,
   fade: Fade,
-  edge_threshold: F32?,
   x: Int,
   y: Int,
 ) -> Bool {
@@ -211,8 +267,7 @@ spec fn is_drawn_in_frame(
   require 0 <= x < scene.width, 0 <= y < scene.height, scene.is_acceptable()
 
   surface = depth_at(scene.depths, scene.width, x, y)
-  (scene.resolution(x, y, edge_threshold) == :reduced
-      or full_in_frame(before, scene, fade, x, y) == after)
+  (not is_exact or full_in_frame(before, scene, fade, x, y) == after)
     and if are_covered(scene.puffs) {
       rules.is_fair(before, after, scene.puffs, scene.flakes, x, y, surface)
     }
@@ -237,6 +292,7 @@ spec fn has_drawn_up_to(
   end: Int,
   before: [u32],
   after: [u32],
+  done: [TileWork],
   band: Band,
   cloud: Cloud,
   fade: Fade,
@@ -246,7 +302,18 @@ spec fn has_drawn_up_to(
     every x in 0..band.width {
       (was, now) = (pixel_at(before, band.width, x, y), pixel_at(after, band.width, x, y))
       if x < 16 * end {
-        is_drawn_in_band(was, now, band, cloud, fade, edge_threshold, x, y)
+        x / 16 < done.size
+          and is_drawn_in_band(
+            was,
+            now,
+            done[x / 16].resolution,
+            band,
+            cloud,
+            fade,
+            edge_threshold,
+            x,
+            y,
+          )
       } else {
         now == was
       }
@@ -289,6 +356,7 @@ spec fn has_drawn_bands(
   count: Int,
   before: [u32],
   after: [u32],
+  done: [TileWork],
   scene: Scene,
   fade: Fade,
   edge_threshold: F32?,
@@ -298,7 +366,7 @@ spec fn has_drawn_bands(
   every y in 0..scene.height {
     every x in 0..scene.width {
       if y < 16 * count {
-        is_drawn(before, after, scene, fade, edge_threshold, x, y)
+        is_drawn(before, after, done, scene, fade, edge_threshold, x, y)
       } else {
         pixel_at(after, scene.width, x, y) == pixel_at(before, scene.width, x, y)
       }
@@ -311,27 +379,34 @@ proof fn one_more_band(
   start: [u32],
   before: [u32],
   after: [u32],
+  done_before: [TileWork],
+  done: [TileWork],
   scene: Scene,
   cloud: Cloud,
   fade: Fade,
   edge_threshold: F32?,
 ) {
-  spec (width, top) = (scene.width, 16 * i)
+  spec (width, top, across) = (scene.width, 16 * i, scene.width.ceil_div(16))
 
   require scene.is_acceptable(), width > 0, top < scene.height
-  require identical(cloud_of(scene.puffs, scene.flakes), some(cloud)),
+  require identical(cloud_of(scene.puffs, scene.flakes, scene.sharp_radius), some(cloud)),
     identical(cloud.puffs, scene.puffs)
   require identical(cloud.flurry.given, scene.flakes)
+  require sprites.are_small(cloud.small_puffs, scene.puffs, scene.sharp_radius)
   require before.size == after.size == scene.depths.size
+  require (i + 1) * across <= done_before.size == done.size
+  require every at in 0..i * across { done[at] == done_before[at] }
 
   spec band = Band.of(scene.depths, width, scene.height, top)
   spec (first, end) = (top * width, (top + band.height) * width)
+  spec band_done = done[i * across..(i + 1) * across]
 
-  require has_drawn_bands(i, start, before, scene, fade, edge_threshold)
+  require has_drawn_bands(i, start, before, done_before, scene, fade, edge_threshold)
   require has_drawn_up_to(
     (width + 15) / 16,
     before[first..end],
     after[first..end],
+    band_done,
     band,
     cloud,
     fade,
@@ -339,8 +414,9 @@ proof fn one_more_band(
   )
   require every at in 0..before.size { first <= at < end or after[at] == before[at] }
 
-  claim has_drawn_bands(i + 1, start, after, scene, fade, edge_threshold)
+  claim has_drawn_bands(i + 1, start, after, done, scene, fade, edge_threshold)
 
+  report_is_replaced(done_before, done, across, i)
   band_is_replaced(
     before,
     after,
@@ -352,11 +428,30 @@ proof fn one_more_band(
     band.height,
   )
   prove every y in top..top + band.height {
-    every x in 0..width { is_drawn(before, after, scene, fade, edge_threshold, x, y) }
+    every x in 0..width {
+      is_drawn(before, after, done, scene, fade, edge_threshold, x, y)
+    }
   } by {
     (was, now) = (pixel_at(before, width, x, y), pixel_at(after, width, x, y))
     band_has_same_edges(scene.depths, scene.height, band, x - x % 16, edge_threshold else 0.0)
-    prove is_drawn_in_band(was, now, band, cloud, fade, edge_threshold, x, y - top)
+    small_puff_is_in_scene(
+      scene,
+      band,
+      cloud.small_puffs,
+      x - x % 16,
+      depth_at(scene.depths, width, x, y),
+    )
+    prove is_drawn_in_band(
+      was,
+      now,
+      band_done[x / 16].resolution,
+      band,
+      cloud,
+      fade,
+      edge_threshold,
+      x,
+      y - top,
+    )
   }
 }
 
@@ -366,17 +461,9 @@ spec fn has_reported_bands(
   scene: Scene,
   edge_threshold: F32?,
 ) -> Bool {
-  across = scene.width.ceil_div(16)
   every row in 0..count {
-    every column in 0..across {
-      resolution_at(done, across, column, row) == resolution_due(
-        scene.depths,
-        scene.width,
-        scene.height,
-        16 * column,
-        16 * row,
-        edge_threshold,
-      )
+    every column in 0..scene.width.ceil_div(16) {
+      scene.reports_tile(done, column, row, edge_threshold)
     }
   }
 }
@@ -386,31 +473,41 @@ proof fn one_more_report(
   before: [TileWork],
   after: [TileWork],
   scene: Scene,
+  cloud: Cloud,
   edge_threshold: F32?,
 ) {
   spec across = scene.width.ceil_div(16)
 
   require scene.is_acceptable(), scene.width > 0, 16 * i < scene.height
+  require sprites.are_small(cloud.small_puffs, scene.puffs, scene.sharp_radius)
   require (i + 1) * across <= before.size == after.size
 
   spec band = Band.of(scene.depths, scene.width, scene.height, 16 * i)
 
   require has_reported_bands(i, before, scene, edge_threshold)
-  require reports_up_to(across, after[i * across..(i + 1) * across], band, edge_threshold)
+  require reports_up_to(across, after[i * across..(i + 1) * across], band, cloud, edge_threshold)
   require every at in 0..i * across { after[at] == before[at] }
 
   claim has_reported_bands(i + 1, after, scene, edge_threshold)
 
-  prove every column in 0..across {
-    resolution_at(after, across, column, i) == resolution_due(
-      scene.depths,
-      scene.width,
-      scene.height,
-      16 * column,
-      16 * i,
-      edge_threshold,
-    )
-  } by {
+  report_is_replaced(before, after, across, i)
+  prove every column in 0..across { scene.reports_tile(after, column, i, edge_threshold) } by {
     band_has_same_edges(scene.depths, scene.height, band, 16 * column, edge_threshold else 0.0)
+    small_puff_is_in_scene(scene, band, cloud.small_puffs, 16 * column, 0.0)
+  }
+}
+
+proof fn report_is_replaced(before: [TileWork], after: [TileWork], across: Size, i: Size) {
+  require (i + 1) * across <= before.size == after.size
+  require every at in 0..i * across { after[at] == before[at] }
+  claim every row in 0..i {
+    every column in 0..across {
+      resolution_at(after, across, column, row) == resolution_at(before, across, column, row)
+    }
+  }
+
+  claim every column in 0..across {
+    resolution_at(after, across, column, i)
+      == after[i * across..(i + 1) * across][column].resolution
   }
 }

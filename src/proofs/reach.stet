@@ -141,3 +141,60 @@ proof fn fair_to_the_puffs(
     }
   }
 }
+
+proof fn same_puffs_reach(tile: Tile, band: Band, puffs: [Puff]) {
+  require tile.top == band.top,
+    tile.height == band.height,
+    tile.width == min(16, band.width - tile.left)
+  require every y in 0..tile.height {
+    every k in 0..tile.width {
+      identical(tile.depth(k, y), depth_at(band.depths, band.width, tile.left + k, y))
+    }
+  }
+
+  claim every depth: F32 {
+    if tile.has_puff_from(puffs, depth) { band.has_puff_from(tile.left, puffs, depth) }
+  }
+}
+
+proof fn small_puff_is_in_scene(scene: Scene, band: Band, small: [Puff], left: Size, depth: F32) {
+  require scene.is_acceptable(), sprites.are_small(small, scene.puffs, scene.sharp_radius)
+  require band.width == scene.width, band.height == min(16, scene.height - band.top)
+  require every y in 0..band.height {
+    every x in 0..band.width {
+      identical(
+        depth_at(band.depths, band.width, x, y),
+        depth_at(scene.depths, band.width, x, band.top + y),
+      )
+    }
+  }
+
+  claim if band.has_puff_from(left, small, depth) { scene.has_small_puff(left, band.top, depth) }
+
+  if rules.are_ordinary(scene.puffs) {
+    prove every puff in small {
+      puff.is_acceptable()
+        and if puff.radius > 0.0 { puff.radius >= 1e-9 and sprite_of(puff).is_ordinary() }
+    }
+
+    prove every puff in small {
+      every y in 0..band.height {
+        every x in 0..band.width {
+          if puff.radius > 0.0
+              and puff.opacity > 0.0
+              and puff.depth < depth_at(band.depths, band.width, x, y)
+              and sprite_of(puff).shape_at(center(x), center(band.top + y)) > 0.0 {
+            rules.reaches(
+              puff,
+              x,
+              band.top + y,
+              depth_at(scene.depths, scene.width, x, band.top + y),
+            )
+          }
+        }
+      }
+    } by {
+      sprite_reaches_as_its_puff(puff, x, band.top + y, depth_at(band.depths, band.width, x, y))
+    }
+  }
+}

@@ -25,6 +25,17 @@ spec fn Section.whole_groups(self, tile: u8, count: Int) -> [Group] {
   @whole_groups(tile, count - 1) + group_if_any(64 * (count - 1), @spans[count - 1].holding(tile))
 }
 
+// Each bit that's set stands for a sprite that's one of the puffs.
+spec fn are_marks(marks: [u64], sprites: [Sprite], puffs: [Puff]) -> Bool {
+  every i in 0..marks.size {
+    every k in 0..64 {
+      if has_bit(marks[i], k) {
+        64 * i + k < sprites.size and sprites[64 * i + k].is_among(puffs)
+      }
+    }
+  }
+}
+
 spec fn group_if_any(first: Size, bits: u64) -> [Group] {
   if bits == 0 { [] } else { [Group { first, bits }] }
 }

@@ -34,6 +34,16 @@ spec fn Cloud.are_before(self, found: [Sprite], next: Int) -> Bool {
   }
 }
 
+pub spec fn are_small(small: [Puff], puffs: [Puff], sharp_radius: F32) -> Bool {
+  every puff in small {
+    puff.radius < sharp_radius and any other in puffs { identical(other, puff) }
+  }
+}
+
+spec fn Cloud.are_small_at(self, found: [Sprite], indexes: [Size]) -> Bool {
+  every at in indexes { at < found.size and found[at].is_among(@small_puffs) }
+}
+
 // With these limits, no step of blending can overflow. The prover can't follow an infinity through
 // mul_add, so what's proved about colors is only for such sprites.
 pub spec fn are_ordinary(sprites: [Sprite]) -> Bool {

@@ -47,6 +47,60 @@ pub spec fn Tile.keeps_the_rest(self, before: [u32], after: [u32]) -> Bool {
   }
 }
 
+pub spec fn Tile.has_restored(
+  self,
+  before: [u32],
+  after: [u32],
+  saved: [u32; 256],
+  depth: F32,
+  rows: Int,
+) -> Bool {
+  @keeps_the_rest(before, after) and every y in 0..16 {
+    every k in 0..16 {
+      @pixel(after, k, y)
+        == if y < rows and @depth(k, y) <= depth { saved[16 * y + k] } else { @pixel(before, k, y) }
+    }
+  }
+}
+
+pub spec fn Tile.are_in_frame(self, bits: [u16; 16]) -> Bool {
+  every y in 0..16 {
+    every k in 0..16 {
+      if has_bit(bits[y], k) { k < @width and y < @height }
+    }
+  }
+}
+
+// Whether a sprite reaches one of the tile's pixels.
+pub spec fn Tile.is_under(self, sprite: Sprite) -> Bool {
+  any y in 0..@height {
+    any k in 0..@width {
+      sprite.depth < @depth(k, y) and sprite.shape_at(center(@left + k), center(@top + y)) > 0.0
+    }
+  }
+}
+
+// Whether the tile is reached by one of the puffs that's no nearer than `depth`.
+pub spec fn Tile.has_puff_from(self, puffs: [Puff], depth: F32) -> Bool {
+  any puff in puffs {
+    puff.radius > 0.0 and puff.opacity > 0.0 and depth <= puff.depth and @is_under(sprite_of(puff))
+  }
+}
+
+// The same for the band's tile that starts at `left`.
+pub spec fn Band.has_puff_from(self, left: Int, puffs: [Puff], depth: F32) -> Bool {
+  opaque
+
+  any puff in puffs {
+    puff.radius > 0.0 and puff.opacity > 0.0 and depth <= puff.depth and any y in 0..@height {
+      any x in max(left, 0)..min(left + 16, @width) {
+        puff.depth < depth_at(@depths, @width, x, y)
+          and sprite_of(puff).shape_at(center(x), center(@top + y)) > 0.0
+      }
+    }
+  }
+}
+
 pub spec fn Band.has_stored(
   self,
   before: [u32],
