@@ -46,6 +46,8 @@ pub fn draw(
   parallel.each_index(band_count, i => {
     // The bands above this one are finished, and the rest haven't been touched.
     invariant has_drawn_bands(i, old frame, frame, done, scene, fade, edge_threshold)
+
+    // Their tiles are in the report.
     invariant has_reported_bands(i, done, scene, edge_threshold)
 
     spec (before, done_before) = (frame, done)

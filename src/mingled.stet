@@ -82,7 +82,6 @@ inline fn snow_on_tile(
   proved require every sprite in all[..end] { sprite.depth < tile.near }
   claim is_cover(result, tile, all, flakes)
 
-  proof no_snow_is_fair(tile, all, flakes)
   var cover = Cover {}, front = [no_snow; 4], reached = [u16(0); 16], rest = hits, done = 0
   is_sampled = hits.index < end
   if is_sampled {
@@ -93,7 +92,6 @@ inline fn snow_on_tile(
     for i, crossing in crossings {
       invariant done == i and cover.blends <= 256 * done and is_cover(cover, tile, all, flakes)
       invariant identical(rest.lineup, hits.lineup)
-      invariant reduced.is_front(front, tile, all)
 
       later = rest.from(crossing.behind)
       if later.index >= end or is_whited_out(front) { break }

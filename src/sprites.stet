@@ -152,7 +152,6 @@ pub simd fn Cloud.touching(self, area: Area) -> (List<Sprite>, List<Size>) {
   spec var next = 0
   for i, block in @blocks {
     invariant 0 <= next <= 64 * i and @are_before(found, next)
-    invariant @are_small_at(found, small)
 
     // Asking once for the block keeps the test out of most blocks' loops.
     has_small = words[i] & block.small != 0

@@ -490,7 +490,6 @@ proof fn one_more_report(
 
   claim has_reported_bands(i + 1, after, scene, edge_threshold)
 
-  report_is_replaced(before, after, across, i)
   prove every column in 0..across { scene.reports_tile(after, column, i, edge_threshold) } by {
     band_has_same_edges(scene.depths, scene.height, band, 16 * column, edge_threshold else 0.0)
     small_puff_is_in_scene(scene, band, cloud.small_puffs, 16 * column, 0.0)

@@ -93,10 +93,6 @@ spec fn is_veil(veil: Snow, tile: Tile, sprites: [Sprite], y: Lane16) -> Bool {
   }
 }
 
-proof fn no_snow_is_fair(tile: Tile, sprites: [Sprite], flakes: [Flake]) {
-  claim is_cover(Cover {}, tile, sprites, flakes)
-}
-
 spec fn has_added(before: Snow, after: Snow, alphas: Row, tints: [F32; 3], veil: Snow) -> Bool {
   every k in 0..16 {
     caught = alphas[k] * before.light[k]
