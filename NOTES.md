@@ -1,10 +1,14 @@
 # Notes
 
 ## Open questions about the spec
-Should a small puff change a pixel that hides it? "Keep small puffs sharp" asks that a tile which a
-small puff reaches match `draw_full` exactly. But if the puff is behind a post in that tile, the
-larger puffs in front of the post would go from enlarged to exact as it drifted by, against rule 1.
-The ticket doesn't name that rule, so it's kept, and rule 12 has an exception for just those pixels.
+- Should a small puff change a pixel that hides it? "Keep small puffs sharp" asks that a tile which a
+  small puff reaches match `draw_full` exactly. But if the puff is behind a post in that tile, the
+  larger puffs in front of the post would go from enlarged to exact as it drifted by, against rule 1.
+  The ticket doesn't name that rule, so it's kept, and rule 12 has an exception for just those pixels.
+- Does the search for a tile's small puffs count as its work in rule 9? It's taken not to, since it
+  comes before the resolution is chosen, and a tile that it makes full pays for it too. It stays
+  within the quarter anyway, unless a whiteout stops the blending early. With 1,000 hidden small puffs
+  behind one, `draw` counts up to 3.5 times the work of `draw_full`, and takes about a third longer.
 
 ## Rules that must always hold
 1. Snow behind a solid object never tints it. Take away every puff and flake that's behind a pixel,

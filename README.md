@@ -6,7 +6,8 @@ flakes can go in among the puffs.
 The frame is drawn in tiles of 16 × 16 pixels. Most tiles blend their puffs into a buffer of 8 × 8
 samples, which is then enlarged. Snow that's in among a tile's surfaces is blended at every pixel, so
 it shows through a fence and meets a slope cleanly. A tile with a sharp edge, such as a cable against
-the sky, is drawn at full resolution. Puffs fade out as they near a solid surface.
+the sky, is drawn at full resolution, and so is one with a small puff if you ask. Puffs fade out as
+they near a solid surface.
 
 ## Using it
 Add it to your program with `stet add PATH/TO/thicksnow local/thicksnow`.
@@ -42,10 +43,11 @@ fn main() {
 | `draw_full` | The same at full resolution everywhere. |
 | `frame` | One u32 for each pixel, row by row. The low three bytes are channels, in any order, and the top byte is kept. |
 | `depths` | Each pixel's distance from the camera: linear, 0 or more, and infinite for the sky if you like. |
-| `Puff` | A disc with a center and a radius in pixels, a depth, an opacity and a color. The order only matters between puffs at the same depth, where the earlier is in front. Puffs under about 4 pixels in radius look rough in a reduced tile, or fall between its samples, so use flakes for those. |
+| `Puff` | A disc with a center and a radius in pixels, a depth, an opacity and a color. The order only matters between puffs at the same depth, where the earlier is in front. Puffs under about 4 pixels in radius look rough in a reduced tile, or fall between its samples, so set `sharp_radius` if you have any ([Small puffs](#small-puffs)). |
 | `Flake` | The same fields, and a streak: `streak_x` and `streak_y` are how many pixels it moves across and down during the frame, by default none. |
 | `Options.fade_distance` | How far from a surface a puff starts to fade. The default is 1. |
 | `Options.edge_threshold` | A tile whose depths span more than this is drawn at full resolution. The default is 4. |
+| `Options.sharp_radius` | A puff with a radius under this many pixels is small, and a tile that it reaches is drawn at full resolution. It may be infinite. The default is 0, so no puff is small. `draw_full` only checks that it's 0 or more. |
 | `Work` | Each tile's resolution and number of puffs, with `blends()`, `full_blends()`, `saved()` and `tiles_at(:full)`. A reduced tile's `unreduced` counts the puffs that it blended at every pixel. `flake_blends` has one for each flake at each pixel that it reaches. |
 
 ### Flakes
@@ -59,6 +61,27 @@ a puff, and of a later flake.
 
 Rounding may misplace a streak that's over 10,000 pixels long, though never onto a pixel that hides
 it.
+
+### Small puffs
+Distant puffs, such as a snow gun's plume, shimmer in a reduced tile as they drift. With
+`Options { sharp_radius: 8.0 }`, each puff with a radius under 8 is blended at every pixel that it
+reaches, and is never enlarged there. A tile in which one reaches any pixel is reported as full, saves
+nothing, and matches `draw_full` exactly. Other tiles are just as they'd be without the option. A
+flake never counts as a small puff.
+
+There's one exception, since hidden snow never changes a pixel. If a post hides all of a tile's small
+puffs, and they show beside it, the post's own pixels stay as they'd be without the option. The same
+goes for any pixel that's no farther than they are. Such a tile is drawn both ways, which takes up to
+about twice as long as `draw_full` does.
+
+A sharp radius of 8 costs nothing on the demo's puffs, since the smallest has a radius of 26. On
+30,000 of them that are an eighth as wide, it gives up most of the saving, and `draw` takes about as
+long as `draw_full`, or a tenth longer.
+
+| Puffs | Under 8 in radius | Blends saved, at a sharp radius of 0 and of 8 | Worst pixel, at 0 and at 8 |
+|-|-|-|-|
+| The demo's 6,000 | none | 51% and 51% | 1 and 1 |
+| 30,000, an eighth as wide | 9,105 | 50% and 13% | 8 and 2 |
 
 ### What's saved
 In a reduced tile, a puff saves three quarters of its blends if it's more than `fade_distance` in
@@ -111,8 +134,10 @@ Proved of `draw` and `draw_full`, for all input, with or without flakes:
 - A call never panics or hangs, unless memory runs out.
 - A call is refused exactly when a size, an option, a puff, a depth or a flake is bad. It then leaves
   the frame as it was.
-- `draw` reports a tile at full resolution exactly when its depths span more than the threshold, and
-  that tile's pixels then match `draw_full`'s exactly.
+- `draw` reports a tile at full resolution if its depths span more than the threshold, and that
+  tile's pixels then match `draw_full`'s exactly, given the same options.
+- It reports no other tile as full unless some puff is small. Such a tile matches `draw_full` too, at
+  each pixel that hides no small puff.
 - The puffs that skip the fade are clear of every surface that they're blended against.
 - Each puff that a reduced tile picks for its samples is in front of all its pixels, and fades by the
   same amount against each. That every other puff is then blended at every pixel is only tested.
@@ -126,6 +151,8 @@ Proved too, if each puff's x and y are within ±1,000,000,000 and no puff's radi
   that's nearer than the pixel does. The puff may be anywhere in the frame, so this says little about
   white snow.
 - A pixel's top byte is kept.
+- A tile within the threshold is only reported as full if a small puff reaches it, with the same
+  allowance for the rim. A pixel there can only differ from `draw_full`'s if it hides such a puff.
 
 Of the report, it's proved that `blends()` is between a quarter of `full_blends()` and all of it.
 
@@ -133,8 +160,11 @@ Those proofs say where snow can't go, and code that drew no snow would pass them
 tested:
 - **Hidden snow doesn't tint a pixel that also has snow in front of it.** In a blizzard, that's most
   pixels. The tests take away the snow behind a pixel, and expect it to stay exactly the same. Their
-  scenes have up to 500 puffs with the hidden ones the most opaque, flakes among the puffs, extreme
-  numbers, or the demo's at full size.
+  scenes have up to 500 puffs with the hidden ones the most opaque, flakes among the puffs, small
+  puffs among the surfaces, extreme numbers, or the demo's at full size.
+- **A tile that a small puff reaches is reported as full,** and each pixel that's beyond that puff
+  matches `draw_full`. So a small puff is never enlarged at a pixel that it reaches.
+- **The sharp radius changes no other tile's pixels or counts,** and nothing that `draw_full` draws.
 - **A pixel that no flake reaches is exactly what it would be with no flakes.** With flakes alone,
   the two calls match exactly.
 - **Flakes never cost the puffs their saving.** They change nothing in the report but `flake_blends`.
@@ -148,8 +178,9 @@ tested:
 - **Each tile's counts of puffs and flake blends,** and that the puffs reported as reduced were drawn
   that way.
 - **The work follows the report,** on 1,000 generated tiles from a haze to a whiteout, and 300 with
-  flakes (test/cost.sh). A tile that reports 75% saved takes less work than a full one, and one that
-  reports none takes at most a quarter more.
+  flakes (test/cost.sh). A reduced tile that reports 75% saved takes less work than a full one, and one
+  that reports none takes at most a quarter more. That's also tested on three tiles that hide 1,000
+  small puffs. Searching so many behind a whiteout takes more (NOTES.md).
 - **The frame and the report match a plain version** (tests/plain.stet) bit for bit: both calls on
   generated scenes, and `draw` at full size too. With flakes, that size is 641 × 361.
 

@@ -86,6 +86,9 @@ pub fn draw_full(
   claim if succeeds and rules.are_ordinary(puffs) { scene.is_drawn_fairly(old frame, frame) }
 
   input.check(frame.size, depths, width, height, puffs, options, flakes)
+
+  // With no threshold, the sharp radius changes nothing. It's passed so that both calls build the
+  // same cloud, which proved.stet relies on.
   frames.draw(
     edit frame,
     depths,

@@ -105,7 +105,8 @@ pub type Cloud {
     if has_bit(@blocks[i / 64].small, i % 64) { @sprites[i].is_among(@small_puffs) }
   }
 
-// Leaves out the puffs that can't be seen. Puffs at the same depth keep their order.
+// Leaves out the puffs that can't be seen, and marks those under the sharp radius as small. Puffs
+// at the same depth keep their order.
 pub fn Cloud.of(puffs: [Puff], flakes: [Flake] = [], sharp_radius: F32 = 0.0) -> Cloud {
   proved require every puff in puffs { puff.is_acceptable() }
   proved require every flake in flakes { flake.is_acceptable() }
