@@ -3,7 +3,7 @@ import thicksnow { Flake, Options, Puff }
 import ../demo/lift { Scene }
 import ../tests/plain
 
-data Broken { rule: Text }
+pub data Broken { rule: Text }
 
 fn main() {
   // The second size leaves partial tiles on two sides.
@@ -20,17 +20,6 @@ fn main() {
     }
 
     check_unreached(scene, puffs[..200])
-
-    // Every tenth puff is shrunk, and most of those are then small.
-    mixed = List.filled_by(puffs.size, i => {
-      Puff { ..puffs[i], radius: puffs[i].radius / if i % 10 == 0 { 16.0 } else { 1.0 } }
-    })
-
-    for edge_threshold in [F32(4), F32.infinity()] {
-      sharp = Options { edge_threshold, sharp_radius: 8.0 }
-      check_against_plain(scene, mixed, options: sharp)
-      check_hidden_snow(scene, mixed, sharp, flakes)
-    }
   }
 
   // The plain version is slow with flakes, so it gets a smaller frame.
@@ -54,7 +43,7 @@ fn drawn(
   frame
 }
 
-fn check_against_plain(
+pub fn check_against_plain(
   scene: Scene,
   puffs: [Puff],
   flakes: [Flake] = [],
@@ -122,7 +111,7 @@ fn check_against_full(scene: Scene, puffs: [Puff], flakes: [Flake] = []) {
   check(work.saved() >= if scene.width == 1920 { 0.48 } else { 0.39 }, "much of the work is saved")
 }
 
-fn check_hidden_snow(scene: Scene, puffs: [Puff], options: Options, flakes: [Flake] = []) {
+pub fn check_hidden_snow(scene: Scene, puffs: [Puff], options: Options, flakes: [Flake] = []) {
   frame = drawn(scene, puffs, options, flakes)
   for limit in [F32(10), 15.0, 24.0, 40.0] {
     nearer = flakes.filter(flake => flake.depth < limit)
