@@ -131,39 +131,39 @@ The promises are claims in thicksnow.stet and proved.stet, and their terms are d
 src/rules.stet. The lemmas are in src/proofs/.
 
 Proved of `draw` and `draw_full`, for all input, with or without flakes:
-- A call never panics or hangs, unless memory runs out.
-- A call is refused exactly when a size, an option, a puff, a depth or a flake is bad. It then leaves
-  the frame as it was.
-- `draw` reports a tile at full resolution if its depths span more than the threshold, and that
-  tile's pixels then match `draw_full`'s exactly, given the same options.
-- It reports no other tile as full unless some puff is small. Such a tile matches `draw_full` too, at
-  each pixel that hides no small puff.
-- The puffs that skip the fade are clear of every surface that they're blended against.
-- Each puff that a reduced tile picks for its samples is in front of all its pixels, and fades by the
-  same amount against each. That every other puff is then blended at every pixel is only tested.
+- A call never panics or hangs, unless memory runs out or the width or height is outside 0 to
+  4,194,304.
+- A call is refused exactly when a list's size, an option, a puff, a depth or a flake is bad. It then
+  leaves the frame as it was.
+- `draw` reports a tile as full if its depths span more than the threshold. That tile's pixels then
+  match `draw_full`'s exactly, given the same options.
+- If no puff is small, `draw` reports no other tile as full.
+- A puff is only picked for enlarging if it's in front of the whole tile, and fades by the same amount
+  at each of its pixels. The fade is only skipped where it would change nothing.
 
-Proved too, if each puff's x and y are within ±1,000,000,000 and no puff's radius is between 0 and
-0.000000001. Beyond that, blending can overflow to infinity, and these are only tested:
+The next four are proved if every puff's x and y are within ±1,000,000,000, and its radius is 0 or at
+least 0.000000001. If any puff is outside those limits, they're only tested.
 - A pixel that no puff or flake reaches is unchanged, and so is one that has all its snow behind it.
-  The proof allows a puff's rim to be out by a hundred-thousandth of its radius. For a flake's rim it
-  uses the same F64 formula as the code, and that this gives the right shape is only tested.
+  A puff's rim may be out by a hundred-thousandth of its radius.
 - A pixel's channel only gets brighter if a flake that reaches it has that channel, or some puff
   that's nearer than the pixel does. The puff may be anywhere in the frame, so this says little about
   white snow.
 - A pixel's top byte is kept.
-- A tile within the threshold is only reported as full if a small puff reaches it, with the same
-  allowance for the rim. A pixel there can only differ from `draw_full`'s if it hides such a puff.
+- A tile within the threshold is only reported as full if a small puff reaches it. It then matches
+  `draw_full` at each pixel that's farther away than all the small puffs that reach the tile. Nearer
+  pixels may differ, even where no small puff overlaps them, as on sloping ground.
 
 Of the report, it's proved that `blends()` is between a quarter of `full_blends()` and all of it.
 
-Those proofs say where snow can't go, and code that drew no snow would pass them. These are only
-tested:
+Those proofs say where snow can't go, and code that drew no snow would pass them. They also take the
+code's own formulas for the fade and for a flake's shape on trust. These are only tested:
 - **Hidden snow doesn't tint a pixel that also has snow in front of it.** In a blizzard, that's most
   pixels. The tests take away the snow behind a pixel, and expect it to stay exactly the same. Their
   scenes have up to 500 puffs with the hidden ones the most opaque, flakes among the puffs, small
   puffs among the surfaces, extreme numbers, or the demo's at full size.
-- **A tile that a small puff reaches is reported as full,** and each pixel that's beyond that puff
-  matches `draw_full`. So a small puff is never enlarged at a pixel that it reaches.
+- **A tile that a small puff reaches is reported as full,** and matches `draw_full` at each pixel
+  that's farther away than that puff. So a small puff is never enlarged at a pixel that it reaches.
+- **Puffs fade over `fade_distance`, and flakes have the right shape,** as NOTES.md gives them.
 - **The sharp radius changes no other tile's pixels or counts,** and nothing that `draw_full` draws.
 - **A pixel that no flake reaches is exactly what it would be with no flakes.** With flakes alone,
   the two calls match exactly.
@@ -175,8 +175,9 @@ tested:
 - **The depths around a pixel don't cost it any snow.** Over generated slopes, slats, nets and leaves,
   with any options, `draw` is within 2 levels of `draw_full` under even snow, and within 10 under one
   puff with a radius of 16 or more (tests/in_view.tests). Both hold with flakes added.
-- **Each tile's counts of puffs and flake blends,** and that the puffs reported as reduced were drawn
-  that way.
+- **Each tile's counts of puffs and flake blends are right.** The puffs that are reported as reduced
+  were enlarged, and all the others were blended at every pixel.
+- **Which problem is reported,** if the input has several.
 - **The work follows the report,** on 1,000 generated tiles from a haze to a whiteout, and 300 with
   flakes (test/cost.sh). A reduced tile that reports 75% saved takes less work than a full one, and one
   that reports none takes at most a quarter more. That's also tested on three tiles that hide 1,000
