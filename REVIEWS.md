@@ -53,3 +53,50 @@ All of it went through a separate program that added the package with `stet add`
   whiteout. Both calls took 7 ms, so it shouldn't hurt a user.
 - Changing one option or field at a time on the demo's scene, and comparing frames and times.
 - README.md's example, the demo and bench/main.stet. The savings and differences are as it says.
+
+## 2027-01-09, a second review, at 2e7c96b
+No new bug was found. The code hasn't changed since the review above, so its bug and its three
+questions are still open.
+
+### Two more inputs for the slow frames above
+Both are on `lift.scene(1920, 1080)`, with four cores. Whoever fixes that bug should try them too.
+- **Fog with the largest radius.** An infinite radius is refused, so a caller may well use
+  `F32.max_value()`. Take 100 such puffs at (960, 540), with depth 5 and opacity 0.01. `draw` takes
+  90 ms, and so it does at a radius of 1e38. At 1e6 or 1e37, it takes under 5 ms.
+- **Faded flakes.** `lift.flakes(scene, 30_000)` takes 7 ms, and 31 ms with every opacity at 1e-38.
+
+### For the owner to decide
+4. **Should a puff that drifts behind the camera cost the frame all of its snow?** Take the demo's
+   6,000 puffs, and bring each 0.1 nearer after every frame, as a headwind would. The first 71 frames
+   are drawn. The next is refused with `bad_puff(1765)`, because 7 puffs now have a negative depth. A
+   caller that passes the failure up, as README.md's example does, then stops. README.md says to leave
+   such puffs out, but a caller who forgets won't find out until the wind turns.
+5. **Does the package have to be fast in a browser?** With the demo's 6,000 puffs at 1920 × 1080,
+   `draw` took 23 ms on one native core, 0.9 s as Wasm and 6.8 s as JavaScript, both under Node 22.
+   Building with `--wasm-features relaxed-simd,fused-mul-add` brought Wasm down to 80 ms. It took
+   0.45 s under `stet run`, where `stet build` gave 7 ms. The pixels were the same every time.
+   README.md only gives native times, and doesn't mention that flag.
+6. **May a small, fast flake vanish?** Put a white, opaque flake of radius 0.5 on a gray of 180. When
+   it's still, it adds about 20 levels in all. With a streak of 20 it adds from 0 to 21, depending on
+   its place, and with one of 40 it adds none. No pixel loses more than half a level, which is just
+   the rounding in NOTES.md. But README.md says that a flake's total light hardly changes with its
+   place or speed, and that it doesn't blink. At a radius of 2, that holds for streaks of up to 40.
+
+### What was tried
+All of it went through callers that aren't committed.
+- **Older versions.** 20,000 generated scenes were compared with the package before the sharp radius
+  (1e99718), and those with no flakes also with the one before flakes (6f7e9fe). Every tile that kept
+  its resolution had the same pixels and counts. With the default options, frames take no longer.
+- **Other builds.** 300 generated scenes and the demo's had the same checksums with AVX-512, AVX2,
+  `--dev`, `stet run`, Wasm and JavaScript, and on one, three and four cores.
+- **A caller's side.** README.md's example was released under `must only panic explicitly`, and
+  `stet prove deps` passed there. 32 views drawn in parallel matched the same views drawn in turn. A
+  frame that's a slice of a longer list left its neighbors alone. Memory stayed level over 300 frames
+  of bench/load.stet.
+- **Rule 4 where rounding is worst.** A puff of radius 16 was within 5 levels at the far end of the
+  widest frame. Up to a million even puffs, each with an opacity near 3e-8, matched `draw_full`.
+- **Known answers.** Up to 30,000 gray puffs left a frame of the same gray unchanged. A million faint
+  ones on one tile moved it by up to 6 levels, which no real scene should meet. A diagonal streak
+  reached the same number of pixels at lengths from 1,000 to 1e30.
+- **`draw` against `draw_full` in time,** on whiteouts, dense plumes, large flakes, slopes and fences.
+  Tiles that are drawn both ways took up to 1.8 times as long, and other frames up to 1.1 times.
