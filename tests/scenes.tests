@@ -29,6 +29,11 @@ pub fn Scene.work(self) -> Work {
   thicksnow.draw(edit frame, @depths, @width, @height, @puffs, @options, @flakes)
 }
 
+pub fn Scene.work_full(self) -> Work {
+  var frame = copy @pixels
+  thicksnow.draw_full(edit frame, @depths, @width, @height, @puffs, @options, @flakes)
+}
+
 // A black wall that faces the camera.
 pub fn wall(width: Int, height: Int, depth: F32, puffs: [Puff]) -> Scene {
   count = width * height

@@ -6,15 +6,18 @@ import ./scenes { Scene, wall }
 
 const speck = Puff { x: 8.5, y: 8.5, radius: 2.0, depth: 5.0, opacity: 0.8 }
 const sheet = Puff { x: 16.0, y: 16.0, radius: 1e5, depth: 4.0, opacity: 0.5, color: 0xff_0000 }
+pub const haze = Puff { x: 16.0, y: 16.0, radius: 1e5, depth: 4.0, opacity: 0.02 }
 
 // A black frame of 32 x 32 pixels, at a depth of 20.
-fn scene_of(puffs: [Puff], sharp_radius: F32 = 8.0) -> Scene {
+pub fn scene_of(puffs: [Puff], sharp_radius: F32 = 8.0) -> Scene {
   Scene { ..wall(32, 32, 20.0, puffs), options: Options { sharp_radius } }
 }
 
-fn resolutions(scene: Scene) -> List<Resolution> { scene.work().tiles.map(tile => tile.resolution) }
+pub fn resolutions(scene: Scene) -> List<Resolution> {
+  scene.work().tiles.map(tile => tile.resolution)
+}
 
-fn totals(scene: Scene) -> (Int, Int) { (scene.work().blends(), scene.work().full_blends()) }
+pub fn totals(scene: Scene) -> (Int, Int) { (scene.work().blends(), scene.work().full_blends()) }
 
 fn is_in_first_tile(at: Int) -> Bool { at % 32 < 16 and at / 32 < 16 }
 
