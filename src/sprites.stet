@@ -101,6 +101,7 @@ pub type Cloud {
   claim @sprites.size == @size and are_in_order(@sprites)
   claim every i in 0..@size { identical(@blocks[i / 64].sprite(i % 64), @sprites[i]) }
   claim every sprite in @sprites { sprite.is_among(@puffs) }
+  claim every sprite in @sprites { sprite.is_quick_to_blend() }
   claim every i in 0..@size {
     if has_bit(@blocks[i / 64].small, i % 64) { @sprites[i].is_among(@small_puffs) }
   }

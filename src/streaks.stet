@@ -26,6 +26,8 @@ pub type Streak {
   claim @flake.is_drawable() and 0.0 <= @opacity <= 1.0 and identical(@per_limit, 1.0 / @limit)
   claim identical(@axis, rules.axis_of(@flake)) and identical(@limit, rules.limit_of(@flake))
   claim identical(@half_length, 0.5 * rules.length_squared(@flake))
+  // Blending a fainter one would lead to subnormal numbers, which a processor is slow with.
+  claim @opacity == 0.0 or @opacity >= 1e-12
 
 pub spec fn Streak.is_among(self, flakes: [Flake]) -> Bool {
   any flake in flakes { identical(flake, @flake) }

@@ -19,6 +19,11 @@ pub spec fn Sprite.is_among(self, puffs: [Puff]) -> Bool {
   }
 }
 
+// A processor is up to 40 times slower with subnormal numbers, which are those under 1.2e-38. These
+// are the two numbers of a sprite's that every blend multiplies by, and they leave room for the
+// other factors: its shape and the light, or its distance from a point.
+spec fn Sprite.is_quick_to_blend(self) -> Bool { @opacity >= 1e-12 and @per_radius >= 1e-30 }
+
 // What the rest of the drawing relies on, of the sprites that it's given.
 pub spec fn are_in_order(sprites: [Sprite]) -> Bool {
   (every sprite in sprites { 0.0 <= sprite.depth < F32.infinity() })
