@@ -43,6 +43,7 @@
       exactly what it would be with a sharp radius of 0.
 13. A tile that no small puff reaches has exactly the pixels and counts that it has with a sharp
     radius of 0.
+14. Snow that has faded or shrunk to nothing takes no longer to draw than it did when it showed.
 
 ## Other rules
 - A pixel's center is at (x + 0.5, y + 0.5). At a distance d from its center, a puff's opacity is
@@ -75,4 +76,7 @@
   the scene there. Enlarging doesn't spread snow to a pixel that none reaches.
 - One bad puff or flake refuses the frame, even one that has only drifted behind the camera. A flake
   is bad for a puff's reasons, or if its streak isn't finite. Any other problem is reported first.
-- A puff or a flake with no radius or no opacity is accepted, and draws nothing.
+- A puff or a flake with no radius, or with an opacity under 1e-12, is accepted. It draws nothing,
+  counts no blends and makes no tile full. A negative opacity is refused, however small it is.
+- A flake that its radius and streak thin to an opacity under 1e-12 adds no light, but still counts
+  its blends.

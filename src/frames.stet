@@ -5,7 +5,7 @@ import masks { Lane16 }
 import parallel
 import ./full
 import ./hits { Group, Hits }
-import ./input { Flake, Puff, Side }
+import ./input { Flake, Puff, Side, least_opacity }
 import ./layers { Fade }
 import ./mingled
 import ./reduced

@@ -5,6 +5,10 @@ import parallel
 // beyond this limit.
 pub type Side = Int where 0 <= it <= 1 << 22
 
+// An opacity under this counts as 0. Such snow can't be seen, and as it went on fading it would
+// lead to subnormal numbers, which a processor is slow with.
+pub const least_opacity: F32 = 1e-12
+
 // A disc of snow that faces the camera. It's thickest at its center, and thins to nothing at its
 // rim.
 pub data Puff {
@@ -13,7 +17,7 @@ pub data Puff {
   y: F32,
   radius: F32,             // in pixels
   depth: F32,              // the distance from the camera, in the unit of the scene's depths
-  opacity: F32,            // at the center, from 0 to 1
+  opacity: F32,            // at the center, from 0 to 1. Under 1e-12, it counts as 0.
   color: u32 = 0xff_ffff,  // The low three bytes are channels, in the same order as the frame's.
 }
 
@@ -110,7 +114,7 @@ pub spec fn Flake.is_acceptable(self) -> Bool {
 }
 
 pub spec fn Flake.is_drawable(self) -> Bool {
-  @is_acceptable() and @radius > 0.0 and @opacity > 0.0
+  @is_acceptable() and @radius > 0.0 and @opacity >= least_opacity
 }
 
 // Negative depths are refused because they usually mean that the camera looks down -z, and then all

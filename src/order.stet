@@ -1,7 +1,7 @@
 // Puts puffs in order of depth without moving them.
 part proofs/order
 
-import ./input { Puff }
+import ./input { Puff, least_opacity }
 
 // A depth has 31 bits, which are sorted in three passes.
 const digit_bits = 11
@@ -16,11 +16,11 @@ const few = 400
 pub fn nearest_first(puffs: [Puff]) -> List<Size> {
   proved require every puff in puffs { puff.is_acceptable() }
   claim every i in result {
-    i < puffs.size and puffs[i].radius > 0.0 and puffs[i].opacity > 0.0
+    i < puffs.size and puffs[i].radius > 0.0 and puffs[i].opacity >= least_opacity
   }
 
   claim every i, puff in puffs {
-    if puff.radius > 0.0 and puff.opacity > 0.0 { result.has(i) }
+    if puff.radius > 0.0 and puff.opacity >= least_opacity { result.has(i) }
   }
 
   claim every b in 0..result.size {
@@ -30,7 +30,7 @@ pub fn nearest_first(puffs: [Puff]) -> List<Size> {
   var order = List<Size>()
   order.reserve(puffs.size)
   for i, puff in puffs {
-    if puff.radius > 0.0 and puff.opacity > 0.0 { order.push(i) }
+    if puff.radius > 0.0 and puff.opacity >= least_opacity { order.push(i) }
   }
 
   // The bits of a float that isn't negative sort as its value does. abs turns -0 into 0.

@@ -17,6 +17,6 @@ test "puffs are in the order that a plain stable sort gives" (seed: u32) {
   expect nearest_first(puffs)
     == List
       .filled_by(count, i => Size(i))
-      .filter(i => puffs[i].radius > 0.0 and puffs[i].opacity > 0.0)
+      .filter(i => puffs[i].radius > 0.0 and puffs[i].opacity >= 1e-12)
       .sorted_by(i => F64(puffs[i].depth) + 0.0)
 }

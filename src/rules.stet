@@ -34,7 +34,7 @@ pub spec fn reaches(puff: Puff, x: Int, y: Int, surface: F32) -> Bool {
   across = (F64(puff.x) - F64(F32(x) + 0.5)) / F64(puff.radius)
   down = (F64(puff.y) - F64(F32(y) + 0.5)) / F64(puff.radius)
   puff.radius > 0.0
-    and puff.opacity > 0.0
+    and puff.opacity >= 1e-12
     and puff.depth < surface
     and across * across + down * down < 1.00002
 }
@@ -51,7 +51,7 @@ pub spec fn flake_reaches(flake: Flake, x: Int, y: Int, surface: F32) -> Bool {
   past_end = (dx * across + dy * down).abs() - 0.5 * length_squared(flake)
   beyond = if past_end > 0.0 { past_end } else { 0.0 }
   flake.radius > 0.0
-    and flake.opacity > 0.0
+    and flake.opacity >= 1e-12
     and flake.depth < surface
     and aside * aside + beyond * beyond < limit_of(flake)
 }

@@ -3,7 +3,7 @@ part proofs/sprites
 
 import masks { Lane64 }
 import ./flurries { Flurry }
-import ./input { Flake, Puff }
+import ./input { Flake, Puff, least_opacity }
 import ./order
 import ./rules { channel }
 

@@ -3,7 +3,7 @@
 // Distances are in F64, where no flake's can overflow. They're compared as squares, with no root or
 // division, so that round numbers put a pixel exactly on the rim.
 import masks { Lane16 }
-import ./input { Flake }
+import ./input { Flake, least_opacity }
 import ./layers { Row, alpha_of }
 import ./rules
 import ./sprites { Area, at_least }
@@ -59,13 +59,17 @@ pub inline fn Streak.of(flake: Flake) -> Streak {
 
   limit = reach * reach * axis_squared
   thinning = radius / reach * (radius / (reach + length_squared.sqrt()))
+
+  // A flake that's thinned to nothing adds no light, but still counts its blends. The floor only
+  // keeps this step itself clear of subnormal numbers.
+  opacity = flake.opacity * F32(max(thinning, 1e-20))
   Streak {
     flake,
     axis,
     half_length: 0.5 * length_squared,
     limit,
     per_limit: 1.0 / limit,
-    opacity: flake.opacity * F32(thinning),
+    opacity: if opacity < least_opacity { 0.0 } else { opacity },
   }
 }
 

@@ -24,7 +24,7 @@ test "the rules hold for any numbers that are accepted" (count: u8) {
     y: any_place(),
     radius: any_size(),
     depth: any_size(),
-    opacity: sim.one_of<F32>([1e-45, 0.5, 1.0]),
+    opacity: sim.one_of<F32>([1e-45, 1e-12, 0.5, 1.0]),
   })
 
   var scene = wall(18, 5, any_depth(), puffs)
@@ -58,7 +58,7 @@ test "so do the rules for flakes" (count: u8) {
     y: any_place(),
     radius: any_size(),
     depth: any_size(),
-    opacity: sim.one_of<F32>([1e-45, 0.5, 1.0]),
+    opacity: sim.one_of<F32>([1e-45, 1e-12, 0.5, 1.0]),
     streak_x: any_place(),
     streak_y: any_place(),
   })

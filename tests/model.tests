@@ -11,13 +11,13 @@ fn spread(scene: Scene, puff: Puff, at: Int) -> F64 {
 }
 
 pub fn reaches(scene: Scene, puff: Puff, at: Int) -> Bool {
-  puff.opacity > 0.0 and puff.depth < scene.depths[at] and spread(scene, puff, at) < 1.0
+  puff.opacity >= 1e-12 and puff.depth < scene.depths[at] and spread(scene, puff, at) < 1.0
 }
 
 // `slack` moves the rim out by a share of the radius, or in if it's negative.
 pub fn small_puff_reaches(scene: Scene, puff: Puff, at: Int, slack: F64) -> Bool {
   puff.radius < scene.options.sharp_radius
-    and puff.opacity > 0.0
+    and puff.opacity >= 1e-12
     and puff.depth < scene.depths[at]
     and spread(scene, puff, at) < (1.0 + slack).powi(2)
 }
@@ -44,7 +44,7 @@ fn remoteness(scene: Scene, flake: Flake, at: Int) -> F64 {
 // `slack` moves the rim out by a share of the reach, or in if it's negative.
 pub fn flake_reaches(scene: Scene, flake: Flake, at: Int, slack: F64 = 0.0) -> Bool {
   flake.radius > 0.0
-    and flake.opacity > 0.0
+    and flake.opacity >= 1e-12
     and flake.depth < scene.depths[at]
     and remoteness(scene, flake, at) < 1.0 + slack
 }

@@ -23,10 +23,10 @@ pub fn draw(
 ) -> Work {
   if frame.is_empty() { return Work { tiles_across: 0, tiles: [] } }
   in_order = puffs
-    .filter(puff => puff.radius > 0.0 and puff.opacity > 0.0)
+    .filter(puff => puff.radius > 0.0 and puff.opacity >= 1e-12)
     .sorted_by(puff => F64(puff.depth) + 0.0)
   flakes_in_order = flakes
-    .filter(flake => flake.radius > 0.0 and flake.opacity > 0.0)
+    .filter(flake => flake.radius > 0.0 and flake.opacity >= 1e-12)
     .sorted_by(flake => F64(flake.depth) + 0.0)
   var work = Work { tiles_across: width.ceil_div(16), tiles: [] }
   for top in 0..height by 16 {

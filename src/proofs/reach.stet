@@ -20,7 +20,7 @@ proof fn sprite_reaches_as_its_puff(puff: Puff, x: Side, y: Int, surface: F32) {
   require puff.is_acceptable(),
     sprite_of(puff).is_ordinary(),
     puff.radius >= 1e-9,
-    puff.opacity > 0.0
+    puff.opacity >= least_opacity
   require puff.depth < surface, sprite_of(puff).shape_at(center(x), center(y)) > 0.0
   claim rules.reaches(puff, x, y, surface)
 
@@ -125,7 +125,7 @@ proof fn fair_to_the_puffs(
     (row, surface) = (band.top + y, depth_at(band.depths, band.width, x, y))
     prove every puff in puffs {
       if puff.radius > 0.0
-          and puff.opacity > 0.0
+          and puff.opacity >= least_opacity
           and puff.depth < surface
           and sprite_of(puff).shape_at(center(x), center(row)) > 0.0 {
         rules.reaches(puff, x, row, surface)
@@ -181,7 +181,7 @@ proof fn small_puff_is_in_scene(scene: Scene, band: Band, small: [Puff], left: S
       every y in 0..band.height {
         every x in 0..band.width {
           if puff.radius > 0.0
-              and puff.opacity > 0.0
+              and puff.opacity >= least_opacity
               and puff.depth < depth_at(band.depths, band.width, x, y)
               and sprite_of(puff).shape_at(center(x), center(band.top + y)) > 0.0 {
             rules.reaches(

@@ -15,7 +15,7 @@ pub spec fn sprite_of(puff: Puff) -> Sprite {
 // Whether a sprite stands for one of the puffs that can be seen.
 pub spec fn Sprite.is_among(self, puffs: [Puff]) -> Bool {
   any puff in puffs {
-    puff.radius > 0.0 and puff.opacity > 0.0 and identical(self, sprite_of(puff))
+    puff.radius > 0.0 and puff.opacity >= least_opacity and identical(self, sprite_of(puff))
   }
 }
 
