@@ -41,6 +41,12 @@ type Block { discs: Discs, looks: [Look; 64], small: u64 }
 
 data Look { depth: F32, opacity: F32, color: u32 }
 
+// A wider puff would lead to subnormal numbers, so it's shrunk toward the frame's corner. That's by
+// a power of two, which rounds nothing, and leaves the puff so wide that the frame is still a mere
+// point to it. So it reaches the same pixels, and is as thick there.
+const widest: F32 = 1e29
+const shrinking: F32 = 4_294_967_296.0
+
 // Holds the puffs at the first 64 of the indexes.
 fn Block.of(puffs: [Puff], indexes: [Size], sharp_radius: F32) -> Block {
   proved require every i in indexes { i < puffs.size }
@@ -63,9 +69,14 @@ fn Block.of(puffs: [Puff], indexes: [Size], sharp_radius: F32) -> Block {
     block.looks[k] = Look { depth, opacity, color }
   }
 
-  // An infinite one would make a NaN at the center of the very smallest puffs.
   for k in 0..64 {
+    // An infinite one would make a NaN at the center of the very smallest puffs.
     block.discs.per_radius[k] = at_most(1.0 / radii[k], F32.max_value())
+    if radii[k] > widest {
+      block.discs.x[k] /= shrinking
+      block.discs.y[k] /= shrinking
+      block.discs.per_radius[k] *= shrinking
+    }
   }
 
   block.small = masks.bitmask_x64(k => radii[k] < sharp_radius)
@@ -118,6 +129,10 @@ pub fn Cloud.of(puffs: [Puff], flakes: [Flake] = [], sharp_radius: F32 = 0.0) ->
   blocks =
     List.filled_by(indexes.size.ceil_div(64), i => Block.of(puffs, indexes[64 * i..], sharp_radius))
   spec sprites = indexes.map(i => sprite_of(puffs[i]))
+  prove every i in indexes { sprite_of(puffs[i]).is_quick_to_blend() } by {
+    no_puff_is_too_wide(puffs[i])
+  }
+
   spec small_puffs = puffs.filter(puff => puff.radius < sharp_radius)
   Cloud {
     size: indexes.size,

@@ -61,6 +61,18 @@ test "snow among leaves, where every pixel has its own depth" (seed: u32) {
   expect_plain_answers(scene)
 }
 
+test "the widest puffs, with their rims or their centers anywhere" (seed: u32) {
+  var scene = any_scene(seed), rng = random.new(seed)
+  for edit puff in scene.puffs {
+    puff.radius = F32(F64(F32.max_value()) * F64(0.5).pow(40.0 * rng.float().powi(3)))
+    shares = [0.0, 1e-30, 1e-15, 0.6, 0.8, 0.9999999, 1.0, -1.0, rng.float()]
+    puff.x += puff.radius * F32(shares[rng.below(shares.size)])
+    puff.y += puff.radius * F32(shares[rng.below(shares.size)])
+  }
+
+  expect_plain_answers(scene)
+}
+
 test "a frame that's thousands of pixels wide" {
   width = each(2031, 2033, 4080, 4100)
   var rng = random.new(width)

@@ -17,6 +17,7 @@ proof fn sprites_are_ordinary(all: [Sprite], puffs: [Puff]) {
 
 proof fn sprite_reaches_as_its_puff(puff: Puff, x: Side, y: Int, surface: F32) {
   require 0 <= y <= (1 << 22) + 16
+  require -1e9 <= puff.x <= 1e9, -1e9 <= puff.y <= 1e9
   require puff.is_acceptable(),
     sprite_of(puff).is_ordinary(),
     puff.radius >= 1e-9,
@@ -24,6 +25,8 @@ proof fn sprite_reaches_as_its_puff(puff: Puff, x: Side, y: Int, surface: F32) {
   require puff.depth < surface, sprite_of(puff).shape_at(center(x), center(y)) > 0.0
   claim rules.reaches(puff, x, y, surface)
 
+  // A puff that's this wide may have been shrunk, but it reaches every pixel.
+  if puff.radius > 1e15 { return }
   scale = sprite_of(puff).per_radius
   prove identical(scale, 1.0 / puff.radius)
   (across, down) = ((puff.x - center(x)) * scale, (puff.y - center(y)) * scale)

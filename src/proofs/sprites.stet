@@ -2,10 +2,12 @@
 part of sprites
 
 pub spec fn sprite_of(puff: Puff) -> Sprite {
+  per_radius = at_most(1.0 / puff.radius, F32.max_value())
+  is_shrunk = puff.radius > widest
   Sprite {
-    x: puff.x,
-    y: puff.y,
-    per_radius: at_most(1.0 / puff.radius, F32.max_value()),
+    x: if is_shrunk { puff.x / shrinking } else { puff.x },
+    y: if is_shrunk { puff.y / shrinking } else { puff.y },
+    per_radius: if is_shrunk { per_radius * shrinking } else { per_radius },
     depth: puff.depth,
     opacity: puff.opacity,
     color: [F32(puff.color & 255), F32((puff.color >> 8) & 255), F32((puff.color >> 16) & 255)],
@@ -23,6 +25,17 @@ pub spec fn Sprite.is_among(self, puffs: [Puff]) -> Bool {
 // are the two numbers of a sprite's that every blend multiplies by, and they leave room for the
 // other factors: its shape and the light, or its distance from a point.
 spec fn Sprite.is_quick_to_blend(self) -> Bool { @opacity >= 1e-12 and @per_radius >= 1e-30 }
+
+proof fn no_puff_is_too_wide(puff: Puff) {
+  require 0.0 < puff.radius <= F32.max_value()
+  claim sprite_of(puff).per_radius >= 1e-30
+
+  if puff.radius > widest {
+    prove 1.0 / puff.radius >= 2e-39
+  } else {
+    prove 1.0 / puff.radius >= 1e-30
+  }
+}
 
 // What the rest of the drawing relies on, of the sprites that it's given.
 pub spec fn are_in_order(sprites: [Sprite]) -> Bool {
