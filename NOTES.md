@@ -43,7 +43,8 @@
       exactly what it would be with a sharp radius of 0.
 13. A tile that no small puff reaches has exactly the pixels and counts that it has with a sharp
     radius of 0.
-14. Snow that has faded or shrunk to nothing takes no longer to draw than it did when it showed.
+14. Snow that has faded or shrunk to nothing takes no longer to draw than it did when it showed. A
+    fade distance over a billion is outside this rule, and may slow a frame.
 
 ## Other rules
 - A pixel's center is at (x + 0.5, y + 0.5). At a distance d from its center, a puff's opacity is

@@ -45,7 +45,7 @@ fn main() {
 | `depths` | Each pixel's distance from the camera: linear, 0 or more, and infinite for the sky if you like. |
 | `Puff` | A disc with a center and a radius in pixels, a depth, an opacity and a color. The order only matters between puffs at the same depth, where the earlier is in front. Puffs under about 4 pixels in radius look rough in a reduced tile, or fall between its samples, so set `sharp_radius` if you have any ([Small puffs](#small-puffs)). |
 | `Flake` | The same fields, and a streak: `streak_x` and `streak_y` are how many pixels it moves across and down during the frame, by default none. |
-| `Options.fade_distance` | How far from a surface a puff starts to fade. The default is 1. |
+| `Options.fade_distance` | How far from a surface a puff starts to fade. The default is 1. Keep it to a billion or less ([Faded snow](#faded-snow)). |
 | `Options.edge_threshold` | A tile whose depths span more than this is drawn at full resolution. The default is 4. |
 | `Options.sharp_radius` | A puff with a radius under this many pixels is small, and a tile that it reaches is drawn at full resolution. It may be infinite. The default is 0, so no puff is small. `draw_full` only checks that it's 0 or more. |
 | `Work` | Each tile's resolution and number of puffs, with `blends()`, `full_blends()`, `saved()` and `tiles_at(:full)`. A reduced tile's `unreduced` counts the puffs that it blended at every pixel. `flake_blends` has one for each flake at each pixel that it reaches. |
@@ -82,6 +82,16 @@ long as `draw_full`, or a tenth longer.
 |-|-|-|-|
 | The demo's 6,000 | none | 51% and 51% | 1 and 1 |
 | 30,000, an eighth as wide | 9,105 | 50% and 13% | 8 and 2 |
+
+### Faded snow
+An opacity under 1e-12 counts as 0. Such a puff or flake is accepted, draws nothing, counts no blends
+and makes no tile full. So you can let a gust die away without removing its puffs. Snow that shrinks
+to nothing doesn't slow a frame either, and nor does fog with the largest finite radius.
+
+A `fade_distance` over a billion can. It's drawn correctly, but it may fade the puffs to numbers so
+small that the processor is slow with them. At 3e38, a frame may take 100 times as long on an Intel
+processor. With depths in an unusual unit, the limit is a billion times the usual gap between a puff
+and the surface behind it.
 
 ### What's saved
 In a reduced tile, a puff saves three quarters of its blends if it's more than `fade_distance` in

@@ -45,6 +45,7 @@ pub fn as_puff(flake: Flake) -> Puff {
 // The first two are in the unit of the scene's depths. The defaults suit meters.
 pub data Options {
   // A puff fades out over this distance as it nears the surface behind it. 0 gives a hard edge.
+  // One over a billion may slow a frame.
   fade_distance: F32 = 1.0,
   // A tile is drawn at full resolution if its depths span more than this. It may be infinite.
   edge_threshold: F32 = 4.0,

@@ -1,7 +1,7 @@
 // Times both calls on the demo's scene under snow that has faded or shrunk to nothing, and under
 // the widest fog. Those can lead to subnormal numbers, which a processor is slow with. Only a clock
 // shows that, since the steps are the same.
-import thicksnow { Flake, Puff, Resolution }
+import thicksnow { Flake, Options, Puff, Resolution }
 import ../demo/lift { Scene }
 
 // Snow that's no slower keeps up in at least half of the rounds, however busy the machine is. So it
@@ -12,7 +12,7 @@ const most_rounds = 40
 // How much longer a call may take, and still have kept up.
 const noise = 1.1
 
-data Snow { puffs: List<Puff> = [], flakes: List<Flake> = [] }
+data Snow { puffs: List<Puff> = [], flakes: List<Flake> = [], options: Options = Options {} }
 
 fn main() -> u8 {
   scene = lift.scene(1920, 1080)
@@ -34,6 +34,11 @@ fn main() -> u8 {
   for radius in [F32(1e38), F32.max_value()] {
     if is_slower(scene, fog(radius), fog(1e6)) { slow.push("fog with a radius of {radius}") }
   }
+
+  // This is the limit in README.md.
+  longest = Snow { ..gust(puffs, 1e-12), options: Options { fade_distance: 1e9 } }
+  long = Snow { ..gust(puffs, 0.01), options: Options { fade_distance: 1000.0 } }
+  if is_slower(scene, longest, long) { slow.push("a fade distance of a billion") }
 
   for name in slow { Log.line("too slow: {name}") }
   if slow.is_empty() { 0 } else { 1 }
@@ -63,11 +68,12 @@ fn keeps_up(scene: Scene, snow: Snow, usual: Snow, resolution: Resolution) -> Bo
 
 fn seconds(scene: Scene, snow: Snow, resolution: Resolution) -> F64 {
   Scene { width, height, depths, .. } = scene
+  Snow { puffs, flakes, options } = snow
   var frame = copy scene.pixels
   start = Clock.monotonic()
   _ = match resolution {
-    :reduced => thicksnow.draw(edit frame, depths, width, height, snow.puffs, flakes: snow.flakes)
-    :full => thicksnow.draw_full(edit frame, depths, width, height, snow.puffs, flakes: snow.flakes)
+    :reduced => thicksnow.draw(edit frame, depths, width, height, puffs, options, flakes)
+    :full => thicksnow.draw_full(edit frame, depths, width, height, puffs, options, flakes)
   }
 
   (Clock.monotonic() - start).float_seconds()
