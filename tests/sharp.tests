@@ -137,6 +137,55 @@ test "one that's in front of the post makes the whole tile match the full-resolu
   expect scene.drawn() == scene.drawn_full()
 }
 
+// It's between four pixels' centers, and right over one of the samples of a reduced tile.
+const mote = Puff { x: 6.93, y: 6.93, radius: 0.5, depth: 5.0, opacity: 0.8 }
+
+test "a mote that reaches no pixel changes none, and is still counted" {
+  scene = scene_of([haze, Puff { ..mote, depth: each(5.0, 3.0, 19.5) }])
+  expect_color(scene.drawn(), 6, 6, [5; 3])
+  expect scene.drawn() == scene_of([haze]).drawn()
+  expect scene.work().tiles_at(:reduced) == 4 and totals(scene) == (320, 1280)
+}
+
+test "nor does it change one in a tile that has a flake" {
+  flake = Flake { x: 10.5, y: 10.5, radius: 1.5, depth: 4.5, opacity: 0.8 }
+  scene = Scene { ..scene_of([haze, mote]), flakes: [flake] }
+  expect scene.drawn() == Scene { ..scene, puffs: [haze] }.drawn()
+  expect_color(scene.drawn(), 10, 10, [205; 3])
+  expect totals(scene) == (329, 1289)
+}
+
+test "a mote that isn't small is still enlarged, and one that's on a pixel is sharp" {
+  expect_color(scene_of([haze, mote], each(0.0, 0.5)).drawn(), 6, 6, [133; 3])
+
+  scene = scene_of([haze, Puff { ..mote, x: 6.5, y: 6.5 }])
+  expect_color(scene.drawn(), 6, 6, [205; 3])
+  expect resolutions(scene)[0] == :full and totals(scene) == (704, 1280)
+}
+
+test "a small puff that reaches one tile doesn't change the next, which it only touches" {
+  scene = scene_of([haze, Puff { x: 15.8, y: 7.0, radius: 0.85, depth: 5.0, opacity: 1.0 }])
+  (frame, alone) = (scene.drawn(), scene_of([haze]).drawn())
+  expect_color(frame, 15, 6, [75; 3])
+  expect_color(frame, 16, 6, [5; 3])
+  for at, pixel in frame { expect is_in_first_tile(at) or pixel == alone[at] }
+  expect resolutions(scene) == [:full, :reduced, :reduced, :reduced]
+  expect totals(scene) == (768, 1536)
+}
+
+test "a mote doesn't change a post that hides the small puff that makes their tile full" {
+  var scene = scene_of([haze, mote, Puff { ..speck, y: 12.5, depth: 11.5 }])
+  for at in 0..32 * 32 {
+    scene.depths[at] = if at % 32 is 6 | 7 { 10.0 } else { 13.0 }
+  }
+
+  (frame, alone) = (scene.drawn(), Scene { ..scene, puffs: [haze] }.drawn())
+  expect_color(frame, 9, 12, [118; 3])
+  expect_color(frame, 6, 6, [5; 3])
+  for at, pixel in frame { expect scene.depths[at] == 13.0 or pixel == alone[at] }
+  expect resolutions(scene)[0] == :full and totals(scene) == (960, 1536)
+}
+
 fn expect_refused(puffs: [Puff], options: Options, problem: Problem) {
   depths = List.filled(32 * 32, F32(20))
   var frame = List.filled(32 * 32, u32(0)), problems = List<Problem>()
