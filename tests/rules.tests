@@ -3,7 +3,7 @@
 import thicksnow { Options, Puff }
 import ./model
 import ./scenes {
-  Scene, any_scene, crowded_scene, flaky_scene, sharp_scene, snowy_rough_scene, wall,
+  Scene, any_scene, crowded_scene, flaky_scene, mote_scene, sharp_scene, snowy_rough_scene, wall,
 }
 
 const fog = Puff { x: 8.0, y: 8.0, radius: 500.0, depth: 10.0, opacity: 0.9 }
@@ -218,23 +218,50 @@ test "a tile that a small puff reaches is full, and exact at each pixel that's b
   }
 }
 
-test "the sharp radius changes no other tile, no pixel that hides its puffs, and no full frame" (
-  seed: u32,
-) {
-  scene = sharp_scene(seed)
-  without = Scene { ..scene, options: Options { ..scene.options, sharp_radius: 0.0 } }
-  (frame, work) = (scene.drawn(), scene.work())
-  (other, other_work) = (without.drawn(), without.work())
-  for i, tile in model.tiles(scene) {
+fn without_small_puffs(scene: Scene, kept: [Puff] = []) -> Scene {
+  Scene {
+    ..scene,
+    puffs: scene.puffs.filter(puff => puff.radius >= scene.options.sharp_radius or kept.has(puff)),
+  }
+}
+
+test "a small puff changes no pixel in a tile where it reaches none" (seed: u32, chosen: u8) {
+  scene = mote_scene(seed)
+  tiles = model.tiles(scene)
+  tile = tiles[chosen % tiles.size]
+  without = without_small_puffs(scene, small_puffs_reaching(scene, tile, 1e-5))
+  pairs = [(scene.drawn(), without.drawn()), (scene.drawn_full(), without.drawn_full())]
+  for (frame, other) in pairs { expect tile.all(at => frame[at] == other[at]) }
+}
+
+fn expect_no_trace_of_small_puffs(scene: Scene) {
+  (frame, other) = (scene.drawn(), without_small_puffs(scene).drawn())
+  for tile in model.tiles(scene) {
     small = small_puffs_reaching(scene, tile, 1e-5)
-    if small.is_empty() { expect work.tiles[i] == other_work.tiles[i] }
     for at in tile {
       expect frame[at] == other[at] or small.any(puff => puff.depth < scene.depths[at])
     }
   }
+}
 
-  expect work.full_blends() == other_work.full_blends()
-  expect scene.drawn_full() == without.drawn_full()
+test "a pixel that hides all of its tile's small puffs is what it would be with none" (seed: u32) {
+  expect_no_trace_of_small_puffs(sharp_scene(seed))
+  expect_no_trace_of_small_puffs(mote_scene(seed))
+}
+
+test "the sharp radius changes no other tile's report, and no full frame" (seed: u32) {
+  for scene in [sharp_scene(seed), mote_scene(seed)] {
+    without = Scene { ..scene, options: Options { ..scene.options, sharp_radius: 0.0 } }
+    (work, other_work) = (scene.work(), without.work())
+    for i, tile in model.tiles(scene) {
+      if small_puffs_reaching(scene, tile, 1e-5).is_empty() {
+        expect work.tiles[i] == other_work.tiles[i]
+      }
+    }
+
+    expect work.full_blends() == other_work.full_blends()
+    expect scene.drawn_full() == without.drawn_full()
+  }
 }
 
 test "a refused call changes nothing" {

@@ -195,6 +195,31 @@ pub fn sharp_scene(seed: u32) -> Scene {
   scene
 }
 
+// The same with fog, and with motes: puffs that only just miss every pixel's center. They're between
+// the pixels or past the frame's edge.
+pub fn mote_scene(seed: u32) -> Scene {
+  var scene = sharp_scene(seed), rng = random.new(seed + u64(4))
+  for _ in 0..pick(edit rng, [3, 30, 100]) {
+    x = F32(F64(scene.width + 4) * rng.float() - 2.0)
+    y = F32(F64(scene.height + 4) * rng.float() - 2.0)
+    gap = gap_to_pixel(x, scene.width).hypot(gap_to_pixel(y, scene.height))
+    scene.puffs.push(Puff {
+      ..any_puff(edit rng, scene.width, scene.height),
+      x,
+      y,
+      radius: min(0.99 * gap, 0.99 * scene.options.sharp_radius),
+      depth: scene.any_snow_depth(edit rng),
+    })
+  }
+
+  scene.puffs.push(Puff { x: 0.0, y: 0.0, radius: 1e5, depth: F32(rng.below(8)), opacity: 0.1 })
+  scene
+}
+
+fn gap_to_pixel(place: F32, side: Int) -> F32 {
+  place - (place.floor() + 0.5).clamp(0.5, F32(side) - 0.5)
+}
+
 // A depth that's at one of the scene's surfaces, fading into it or clear of it.
 pub fn Scene.any_snow_depth(self, edit rng: random.Rng) -> F32 {
   surface = min(@depths[rng.below(@depths.size)], 30.0)
