@@ -40,9 +40,10 @@
     - A tile in which one reaches any pixel is reported as full, saves nothing, and matches
       `draw_full` exactly.
     - The exception is a pixel that hides every small puff that reaches its tile. By rule 1, it's
-      exactly what it would be with a sharp radius of 0.
-13. A tile that no small puff reaches has exactly the pixels and counts that it has with a sharp
-    radius of 0.
+      exactly what it would be with the small puffs taken away.
+13. A small puff never changes a pixel in a tile where it reaches none. So a tile that no small puff
+    reaches has exactly the pixels that it would have with them taken away. Its resolution and
+    counts are those that it has with a sharp radius of 0.
 14. Snow that has faded or shrunk to nothing takes no longer to draw than it did when it showed. A
     fade distance over a billion is outside this rule, and may slow a frame.
 
@@ -60,7 +61,8 @@
 - Choosing by depth which puffs to enlarge is what the brief's "matching depths" means.
 - Puffs that let through less than 1/1024 of the light count as opaque. For flakes, it's a billionth.
 - The work saved counts the blends that were called for. Those that are skipped behind a whiteout, or
-  behind a surface in part of a tile, still count in both of `Work`'s totals.
+  behind a surface in part of a tile, still count in both of `Work`'s totals. So do those of a small
+  puff that touches a tile but reaches none of its pixels.
 - Only the threshold and the small puffs decide whether a tile is reported at full resolution, even
   if it has no snow, or if all of its snow was blended at every pixel. The threshold is a distance:
   the tile's farthest depth minus its nearest.

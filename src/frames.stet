@@ -4,7 +4,7 @@ part proofs/frames, proofs/reach
 import masks { Lane16 }
 import parallel
 import ./full
-import ./hits { Group, Hits }
+import ./hits { Group, Hits, are_groups }
 import ./input { Flake, Puff, Side, least_opacity }
 import ./layers { Fade }
 import ./mingled
@@ -231,12 +231,28 @@ inline fn draw_tile(
 
   var resolution = resolution_for(tile, edge_threshold)
   used = section.find(number, tile.far, edit groups)
-  hits = Hits.of(section.lineup, groups[..used])
+  found = groups[..used]
+  hits = Hits.of(section.lineup, found)
   crossings = section.crossings(number, tile)
-  if resolution == :reduced and section.nearest_small(number, tile) is some(depth) {
+  if resolution == :reduced and section.has_small(found) {
+    depth = section.nearest_small(number, tile) else {
+      large = section.without_small(found)
+      return draw_large(edit pixels, tile, hits, large, crossings, fade, section.flakes)
+    }
+
     // If no pixel hides the small puff, or no puff would be enlarged, there's nothing to keep.
     if tile.near <= depth and hits.index < reduced.sampled_end(tile, hits, fade) {
-      return draw_full_beyond(edit pixels, tile, hits, crossings, depth, fade, section.flakes)
+      large = section.without_small(found)
+      return draw_full_beyond(
+        edit pixels,
+        tile,
+        hits,
+        large,
+        crossings,
+        depth,
+        fade,
+        section.flakes,
+      )
     }
 
     resolution = :full
@@ -245,19 +261,42 @@ inline fn draw_tile(
   draw_snow(edit pixels, tile, hits, crossings, resolution, fade, section.flakes)
 }
 
+// Draws a reduced tile with just its `large` hits, since a sample could catch a small one that's
+// over none of the pixels. The report still counts them all.
+simd fn draw_large(
+  edit pixels: [u32],
+  tile: Tile,
+  hits: Hits,
+  large: [Group],
+  crossings: [Crossing],
+  fade: Fade,
+  flakes: ProofOnly<List<Flake>>,
+) -> TileWork {
+  require pixels.size == tile.depths.size
+  proved require are_groups(large) and are_crossings(crossings, hits.lineup.sprites, flakes)
+  claim result.resolution == :reduced
+  claim mingled.is_painted(old pixels, pixels, tile, hits.lineup.sprites, flakes)
+
+  work =
+    draw_snow(edit pixels, tile, Hits.of(hits.lineup, large), crossings, :reduced, fade, flakes)
+  unreduced = hits.from(reduced.sampled_end(tile, hits, fade)).count()
+  TileWork { ..work, puffs: hits.count(), unreduced }
+}
+
 // Draws a tile whose nearest small puff is at `depth`. Hidden snow mustn't change a pixel, even by
 // changing its resolution. So the pixels that hide that puff are drawn as in a reduced tile.
 simd fn draw_full_beyond(
   edit pixels: [u32],
   tile: Tile,
   hits: Hits,
+  large: [Group],
   crossings: [Crossing],
   depth: F32,
   fade: Fade,
   flakes: ProofOnly<List<Flake>>,
 ) -> TileWork {
   require pixels.size == tile.depths.size
-  proved require are_crossings(crossings, hits.lineup.sprites, flakes)
+  proved require are_groups(large) and are_crossings(crossings, hits.lineup.sprites, flakes)
   claim result.resolution == :full
   claim mingled.is_painted(old pixels, pixels, tile, hits.lineup.sprites, flakes)
   claim every y in 0..16 {
@@ -269,7 +308,7 @@ simd fn draw_full_beyond(
   }
 
   bare = tile.save(pixels)
-  _ = draw_snow(edit pixels, tile, hits, crossings, :reduced, fade, flakes)
+  _ = draw_large(edit pixels, tile, hits, large, crossings, fade, flakes)
   enlarged = tile.save(pixels)
   tile.restore(edit pixels, bare, tile.far)
   work = draw_snow(edit pixels, tile, hits, crossings, :full, fade, flakes)

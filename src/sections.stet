@@ -153,6 +153,34 @@ pub simd fn Section.find(self, tile: u8, depth: F32, edit groups: [Group]) -> Si
   used + 1
 }
 
+// Whether any of the sprites that `find` listed is small.
+pub inline fn Section.has_small(self, groups: [Group]) -> Bool {
+  not @small.is_empty() and groups.any(group => @small_in(group) != 0)
+}
+
+// Returns the groups that `find` listed, less their small sprites.
+pub fn Section.without_small(self, groups: [Group]) -> List<Group> {
+  proved require are_groups(groups)
+  claim are_groups(result)
+
+  var large = List<Group>()
+  large.reserve(groups.size)
+  for i, group in groups[..groups.size - 1] {
+    invariant are_below(large, groups[i].first)
+
+    bits = group.bits & ~@small_in(group)
+    if bits != 0 { large.push(Group { ..group, bits }) }
+  }
+
+  large.push(hits.last_group)
+  large
+}
+
+// `last_group` is past the end of the marks, and has none.
+inline fn Section.small_in(self, group: Group) -> u64 {
+  group.bits & (@small.get(group.first / 64) else 0)
+}
+
 // Returns the depth of the nearest small sprite that reaches one of a tile's pixels. Touching the
 // tile isn't enough, since a sprite may fall between its pixels, or be hidden at each one that it's
 // over.

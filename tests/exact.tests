@@ -4,7 +4,7 @@ import thicksnow { Flake, Options, Puff }
 import ../demo/lift
 import ./plain
 import ./scenes {
-  Scene, any_scene, crowded_scene, flaky_scene, sharp_scene, snowy_rough_scene, wall,
+  Scene, any_scene, crowded_scene, flaky_scene, mote_scene, sharp_scene, snowy_rough_scene, wall,
 }
 
 pub fn expect_plain_answers(scene: Scene) {
@@ -29,6 +29,8 @@ test "rough scenes" (seed: u32) { expect_plain_answers(snowy_rough_scene(seed)) 
 test "scenes with flakes" (seed: u32) { expect_plain_answers(flaky_scene(seed)) }
 
 test "scenes with a sharp radius" (seed: u32) { expect_plain_answers(sharp_scene(seed)) }
+
+test "scenes with motes" (seed: u32) { expect_plain_answers(mote_scene(seed)) }
 
 test "hundreds of puffs, from too faint to see to a whiteout" (seed: u32) {
   var scene = any_scene(seed), rng = random.new(seed)

@@ -65,24 +65,20 @@ fn draw_tile(
   flakes = all_flakes.filter(flake => not is_far_off(flake, tile))
 
   small = puffs.filter(puff => puff.radius < options.sharp_radius and reaches(puff, tile))
-
-  // A reduced tile samples the puffs that are clear of it, or all of them if its depths are equal.
-  count = if is_edge {
-    0
-  } else {
-    puffs.count(puff => far == near or strength(puff, near, options) == 1.0)
-  }
-
-  samples = sample(tile, near, puffs[..count], options)
+  large = puffs.filter(puff => puff.radius >= options.sharp_radius)
+  count = if is_edge { 0 } else { count_clear(large, near, far, options) }
+  samples = sample(tile, near, large[..count], options)
   var flake_blends = 0
   for row in 0..tile.height {
     for column in 0..tile.width {
       (x, y) = (center(tile.left + column), center(tile.top + row))
       depth = tile.depths[16 * row + column]
 
-      // A small puff makes its whole tile sharp, apart from the pixels that hide it.
-      split = if small.any(puff => puff.depth < depth) { 0 } else { count }
-      (sampled, rest) = (puffs[..split], puffs[split..])
+      // A small puff makes its whole tile sharp, apart from the pixels that hide it. Any other
+      // pixel is drawn as if there were no small puffs.
+      is_sharp = is_edge or small.any(puff => puff.depth < depth)
+      sampled = large[..if is_sharp { 0 } else { count }]
+      rest = if is_sharp { puffs[..] } else { large[count..] }
       is_reached = sampled.any(puff => inside(puff, x, y) > 1.0 / 65_536.0)
       front = if is_reached { enlarge(samples, column, row) } else { Snow {} }
 
@@ -111,7 +107,13 @@ fn draw_tile(
     return TileWork { resolution: :full, puffs: puffs.size, flake_blends }
   }
 
-  TileWork { resolution: :reduced, puffs: puffs.size, unreduced: puffs.size - count, flake_blends }
+  unreduced = puffs.size - count_clear(puffs, near, far, options)
+  TileWork { resolution: :reduced, puffs: puffs.size, unreduced, flake_blends }
+}
+
+// A reduced tile samples the puffs that are clear of it, or all of them if its depths are equal.
+fn count_clear(puffs: [Puff], near: F32, far: F32, options: Options) -> Int {
+  puffs.count(puff => far == near or strength(puff, near, options) == 1.0)
 }
 
 // Returns none if the flake doesn't reach the point.

@@ -41,9 +41,10 @@ test "nor does it with flakes among the puffs" (seed: u32, chosen: u16) {
 }
 
 test "nor does it with a sharp radius" (seed: u32, chosen: u16) {
-  scene = sharp_scene(seed)
-  expect_no_tint(scene, scene.depths[chosen % scene.depths.size])
-  expect_no_tint(scene, scene.depths.min() else never)
+  for scene in [sharp_scene(seed), mote_scene(seed)] {
+    expect_no_tint(scene, scene.depths[chosen % scene.depths.size])
+    expect_no_tint(scene, scene.depths.min() else never)
+  }
 }
 
 test "nor does it among hundreds of puffs, if the hidden ones are the most opaque" (

@@ -195,8 +195,8 @@ pub fn sharp_scene(seed: u32) -> Scene {
   scene
 }
 
-// The same with fog, and with motes: puffs that only just miss every pixel's center. They're between
-// the pixels or past the frame's edge.
+// The same with fog, and with motes: puffs that only just miss every pixel's center. They're
+// between the pixels or past the frame's edge.
 pub fn mote_scene(seed: u32) -> Scene {
   var scene = sharp_scene(seed), rng = random.new(seed + u64(4))
   for _ in 0..pick(edit rng, [3, 30, 100]) {
