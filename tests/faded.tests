@@ -1,4 +1,4 @@
-// Snow that has faded or shrunk to nothing, and the widest fog. test/faded.stet times them.
+// Snow that has faded or shrunk to nothing, and the widest fog. test/faded.sh times them.
 import thicksnow { Flake, Puff }
 import ./flakes { expect_grays }
 import ./scenes { Scene }

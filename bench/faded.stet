@@ -1,6 +1,6 @@
 // Times both calls on the demo's scene under snow that has faded or shrunk to nothing, and under
 // the widest fog. Those can lead to subnormal numbers, which a processor is slow with. Only a clock
-// shows that, since the steps are the same.
+// shows that, since the steps are the same. test/faded.sh runs this, and it fails if any is slower.
 import thicksnow { Flake, Options, Puff, Resolution }
 import ../demo/lift { Scene }
 
