@@ -54,10 +54,27 @@ fn main() {
 Both calls take the flakes last. To keep the default options, write `flakes: flakes`.
 
 A flake is smeared along its streak, with its center in the middle. One under 1.5 pixels in radius is
-spread that wide. Both make it fainter, so its total light hardly changes with its place or speed,
-and it doesn't blink as it drifts. Flakes are always drawn pixel by pixel, and don't fade near a
-surface. They're blended with the puffs in order of depth. At the same depth, a flake is in front of
-a puff, and of a later flake.
+spread that wide. Both make it fainter, so that the same light is spread over more pixels. Flakes are
+always drawn pixel by pixel, and don't fade near a surface. They're blended with the puffs in order
+of depth. At the same depth, a flake is in front of a puff, and of a later flake.
+
+Each pixel is rounded to a whole level, so a faint, fast flake can blink or vanish. On its path, a
+flake changes a pixel by this many levels:
+
+    contrast × opacity × radius² / (reach × (reach + length))
+
+The contrast is how many levels its color is from what's behind it. The reach is its radius or 1.5,
+whichever is larger, and the length is its streak's. At 5 levels or more its light holds: the total
+stays within a quarter of the right amount, whatever its place and speed. Near 1 level it flickers,
+and under half a level it vanishes. To keep a fast flake visible, give it a larger radius, more
+opacity or a shorter streak, until it comes to 5.
+
+| An opaque white flake, on a gray of 180 | Levels on its path | Levels that it adds in all |
+|-|-|-|
+| Radius 0.5, still | 8 | about 20 |
+| Radius 0.5, with a streak of 20 | 0.6 | 0 to about 30, by its place and heading |
+| Radius 0.5, with a streak of 40 | 0.3 | none |
+| Radius 1.5, with a streak of 20 | 5 | about 180, as when it's still |
 
 Rounding may misplace a streak that's over 10,000 pixels long, though never onto a pixel that hides
 it.
@@ -174,6 +191,7 @@ code's own formulas for the fade and for a flake's shape on trust. These are onl
 - **A tile that a small puff reaches is reported as full,** and matches `draw_full` at each pixel
   that's farther away than that puff. So a small puff is never enlarged at a pixel that it reaches.
 - **Puffs fade over `fade_distance`, and flakes have the right shape,** as NOTES.md gives them.
+- **A flake's total light holds to within a quarter,** if it changes its path by 5 levels or more.
 - **The sharp radius changes no other tile's pixels or counts,** and nothing that `draw_full` draws.
 - **A pixel that no flake reaches is exactly what it would be with no flakes.** With flakes alone,
   the two calls match exactly.

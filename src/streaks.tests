@@ -48,7 +48,7 @@ fn any_flake(edit rng: random.Rng, most_streak: F64) -> Flake {
   }
 }
 
-test "a flake's total light hardly changes with its place or speed" (seed: u32) {
+test "before rounding, a flake's total light hardly changes with its place or speed" (seed: u32) {
   var rng = random.new(seed)
   flake = any_flake(edit rng, 8.0)
   light = on_tile(flake).0.sum(row => row.sum(alpha => F64(alpha)))

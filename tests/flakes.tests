@@ -1,4 +1,5 @@
 // Flakes in among the puffs, on frames that are small enough to work out by hand.
+import random
 import thicksnow { Flake, Options, Puff }
 import ./model
 import ./scenes { Scene, wall }
@@ -70,6 +71,47 @@ test "a streak spreads a flake's light along its path" {
   diagonal = scene_of([], [rising]).drawn()
   for (x, y) in [(22, 8), (16, 16), (10, 24)] { expect_color(diagonal, x, y, [33; 3]) }
   for (x, y) in [(10, 8), (22, 24)] { expect_color(diagonal, x, y, [0; 3]) }
+}
+
+// Returns how many levels a flake adds in all to a gray of 180, which is a contrast of 75.
+fn light_on_gray(flake: Flake) -> F64 {
+  var scene = Scene { ..wall(64, 64, 20.0, []), flakes: [flake] }
+  scene.pixels.fill(0xb4_b4b4)
+  scene.drawn().sum(pixel => model.channel(pixel, 0) - 180.0)
+}
+
+test "a faint, fast flake is rounded away, and a wider one isn't" {
+  faint = Flake { ..dot, x: 32.5, y: 32.5, radius: 0.5, opacity: 1.0 }
+  expect light_on_gray(faint) == 20.0
+  expect light_on_gray(Flake { ..faint, streak_x: 20.0 }) == 21.0
+  expect light_on_gray(Flake { ..faint, y: 32.0, streak_x: 20.0 }) == 0.0
+  expect light_on_gray(Flake { ..faint, streak_x: 40.0 }) == 0.0
+  expect light_on_gray(Flake { ..faint, radius: 1.5, streak_x: each(0.0, 20.0) })
+    .is_near(180.0, 20.0)
+}
+
+test "a flake's light holds if it changes its path by 5 levels or more" (seed: u32) {
+  var rng = random.new(seed)
+  radius = 0.4 + 2.6 * rng.float()
+  reach = max(radius, 1.5)
+
+  // Any streak and opacity that come to 5 levels or more. The opacity is often near the least.
+  length = (75.0 * radius * radius / (5.0 * reach) - reach) * rng.float()
+  least = 5.0 * reach * (reach + length) / (75.0 * radius * radius)
+  opacity = least + (1.0 - least) * rng.float().powi(4)
+  heading = [0.0, 45.0, 360.0 * rng.float()][rng.below(3)].to_radians()
+  light = light_on_gray(Flake {
+    x: F32(32.0 + rng.float()),
+    y: F32(32.0 + rng.float()),
+    radius: F32(radius),
+    depth: 5.0,
+    opacity: F32(opacity),
+    streak_x: F32(length * heading.cos()),
+    streak_y: F32(length * heading.sin()),
+  })
+
+  // A disc with a flake's profile has π / 3 times the square of its radius.
+  expect (light / (75.0 * opacity * 1.047 * radius * radius)).is_near(1.0, 0.25)
 }
 
 test "a dot goes between two sheets, which are both still reduced" {
