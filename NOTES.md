@@ -23,6 +23,7 @@
    - Under one puff with a radius of 16 or more, each channel is within 10 levels.
    - Both bounds hold with any flakes added. With flakes alone, the two calls match exactly.
    - A puff under about 4 pixels in radius may look rough or be missed, unless it's small (rule 12).
+     The rim of a heap of larger ones may look rough too, unless they're small.
 5. The report never claims a saving that wasn't made. A puff counts as 256 blends in a tile where
    it's blended at every pixel. Like a full tile, a reduced one stops blending once the rest of its
    snow can't be seen.

@@ -43,7 +43,7 @@ fn main() {
 | `draw_full` | The same at full resolution everywhere. |
 | `frame` | One u32 for each pixel, row by row. The low three bytes are channels, in any order, and the top byte is kept. |
 | `depths` | Each pixel's distance from the camera: linear, 0 or more, and infinite for the sky if you like. |
-| `Puff` | A disc with a center and a radius in pixels, a depth, an opacity and a color. The order only matters between puffs at the same depth, where the earlier is in front. Puffs under about 4 pixels in radius look rough in a reduced tile, or fall between its samples, so set `sharp_radius` if you have any ([Small puffs](#small-puffs)). |
+| `Puff` | A disc with a center and a radius in pixels, a depth, an opacity and a color. The order only matters between puffs at the same depth, where the earlier is in front. Puffs under about 4 pixels in radius look rough in a reduced tile, or fall between its samples, so set `sharp_radius` if you have any ([Small puffs](#small-puffs)). The rim of a heap of larger ones is rough too ([Heaps of puffs](#heaps-of-puffs)). |
 | `Flake` | The same fields, and a streak: `streak_x` and `streak_y` are how many pixels it moves across and down during the frame, by default none. |
 | `Options.fade_distance` | How far from a surface a puff starts to fade. The default is 1. Keep it to a billion or less ([Faded snow](#faded-snow)). |
 | `Options.edge_threshold` | A tile whose depths span more than this is drawn at full resolution. The default is 4. |
@@ -99,6 +99,17 @@ long as `draw_full`, or a tenth longer.
 |-|-|-|-|
 | The demo's 6,000 | none | 51% and 51% | 1 and 1 |
 | 30,000, an eighth as wide | 9,105 | 50% and 13% | 8 and 2 |
+
+### Heaps of puffs
+One puff with a radius of 16 or more is within 10 levels of `draw_full`, but a heap of them needn't
+be. Many puffs in one place, as at a snow gun's nozzle, add up to a steep rim, which looks rough in a
+reduced tile. A `sharp_radius` above their radius cures it, and gives up the saving in their tiles.
+
+| White puffs in one place, on black | Worst pixel | With a sharp radius above theirs |
+|-|-|-|
+| 40 with a radius of 16 and an opacity of 0.5 | 39 levels out | exact |
+| 200 with a radius of 16, opaque | 111 | exact |
+| 40 with a radius of 64 and an opacity of 0.5 | 5 | exact |
 
 ### Faded snow
 An opacity under 1e-12 counts as 0. Such a puff or flake is accepted, draws nothing, counts no blends

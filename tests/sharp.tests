@@ -1,5 +1,6 @@
 // Small puffs, on frames that are small enough to work out by hand.
 import thicksnow { Flake, Options, Problem, Puff, Resolution }
+import ../demo/lift
 import ./flakes { expect_color, expect_grays }
 import ./rules { expect_no_tint }
 import ./scenes { Scene, wall }
@@ -184,6 +185,18 @@ test "a mote doesn't change a post that hides the small puff that makes their ti
   expect_color(frame, 6, 6, [5; 3])
   for at, pixel in frame { expect scene.depths[at] == 13.0 or pixel == alone[at] }
   expect resolutions(scene)[0] == :full and totals(scene) == (960, 1536)
+}
+
+test "a heap of larger puffs has a rough rim, unless the sharp radius is above theirs" {
+  (count, radius, opacity, worst): (Int, F32, F32, Int) =
+    each((40, 16.0, 0.5, 39), (200, 16.0, 1.0, 111), (40, 64.0, 0.5, 5))
+  puff = Puff { x: 128.0, y: 128.0, radius, depth: 5.0, opacity }
+  var scene = wall(256, 256, 20.0, List.filled(count, puff))
+  full = scene.drawn_full()
+  expect lift.difference(scene.drawn(), full).0 == worst
+
+  scene.options.sharp_radius = radius + 1.0
+  expect scene.drawn() == full
 }
 
 fn expect_refused(puffs: [Puff], options: Options, problem: Problem) {
