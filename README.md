@@ -141,9 +141,24 @@ match `draw_full` exactly, and a higher one saves more.
 in a crosswind. It saves the frame as snow.bmp, and marks the full-resolution tiles in tiles.bmp.
 
 ## Speed
-bench/main.stet times the demo's scene at 1920 × 1080, where 17% of the tiles need full resolution.
-These times are for one core with AVX-512, and AVX2 takes about twice as long. The package uses all
-the cores that it's given.
+The build matters most. This is how long `draw` takes on the demo's 6,000 puffs at 1920 × 1080, on a
+machine with four cores and AVX-512. The pixels are the same in each.
+
+| Build | How to get it | Time |
+|-|-|-|
+| Optimized native | `stet build` or `stet release` | 3 ms |
+| Development | `stet run` | 190 ms |
+| JavaScript | `--lib js`, or a page's own code | 3 s or more |
+| Wasm, by default | `--lib wasm` | about 1 s |
+| Wasm, with newer instructions | `--lib wasm --wasm-features relaxed-simd,fused-mul-add` | 50 to 80 ms |
+
+So time and ship an optimized native build. For a browser, the last row is the fastest: put your call
+in an `export fn`, and build its file with those flags. An engine that lacks those instructions
+refuses the whole module. The last three rows were timed in Node 22.
+
+Every other time on this page is for an optimized native build. bench/main.stet times the demo's
+scene at 1920 × 1080, where 17% of the tiles need full resolution. The times below are for one core
+with AVX-512, and AVX2 takes about twice as long. The package uses all the cores that it's given.
 
 | Puffs | Blends saved | `draw` | `draw_full` | Mean difference, in levels of 255 |
 |-|-|-|-|-|
