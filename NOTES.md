@@ -1,18 +1,14 @@
 # Notes
 
 ## Open questions about the spec
-- Should a small puff change a pixel that hides it? "Keep small puffs sharp" asks that a tile which a
-  small puff reaches match `draw_full` exactly. But if the puff is behind a post in that tile, the
-  larger puffs in front of the post would go from enlarged to exact as it drifted by, against rule 1.
-  The ticket doesn't name that rule, so it's kept, and rule 12 has an exception for just those pixels.
-- Does the search for a tile's small puffs count as its work in rule 9? It's taken not to, since it
-  comes before the resolution is chosen, and a tile that it makes full pays for it too. It stays
-  within the quarter anyway, unless a whiteout stops the blending early. With 1,000 hidden small puffs
-  behind one, `draw` counts up to 3.5 times the work of `draw_full`, and takes about a third longer.
+- When has snow "faded to nothing" in rule 14? It's taken to be under an opacity of 1e-12. Faint snow
+  above that still has to add up, so it takes as long as any thin snow. That's longer than a whiteout
+  of the same puffs, which stops blending early.
 
 ## Rules that must always hold
 1. Snow behind a solid object never tints it. Take away every puff and flake that's behind a pixel,
-   and that pixel is exactly the same.
+   and that pixel is exactly the same. That holds in a tile that's reported as full, and on sloping
+   ground too.
 2. A tile whose depth range exceeds the threshold is always drawn at full resolution, and matches a
    full-resolution frame exactly.
 3. A pixel that no snow reaches is unchanged.
@@ -32,7 +28,8 @@
 8. Snow that's more than the fade distance in front of a whole reduced tile saves three quarters of
    its blends, and so does all the snow in a reduced tile whose depths are all equal.
 9. A reduced tile that reports no saving never takes over a quarter more work than a full one. One
-   that reports a small saving needn't take less time.
+   that reports a small saving needn't take less time. The search for small puffs doesn't count as a
+   tile's work.
 10. A pixel that no flake reaches is exactly what it would be with no flakes.
 11. Flakes never cost the puffs their saving. They change neither a tile's resolution nor which of
     its puffs are reduced, and their blends add equally to both of `Work`'s totals.

@@ -235,7 +235,8 @@ code's own formulas for the fade and for a flake's shape on trust. These are onl
 - **The work follows the report,** on 1,000 generated tiles from a haze to a whiteout, and 300 with
   flakes (test/cost.sh). A reduced tile that reports 75% saved takes less work than a full one, and one
   that reports none takes at most a quarter more. That's also tested on three tiles that hide 1,000
-  small puffs. Searching so many behind a whiteout takes more (NOTES.md).
+  small puffs. The search for small puffs doesn't count as a tile's work, and with so many behind a
+  whiteout, `draw` takes about a third longer than `draw_full`.
 - **The frame and the report match a plain version** (tests/plain.stet) bit for bit: both calls on
   generated scenes, and `draw` at full size too. With flakes, that size is 641 × 361.
 

@@ -100,3 +100,7 @@ All of it went through callers that aren't committed.
   reached the same number of pixels at lengths from 1,000 to 1e30.
 - **`draw` against `draw_full` in time,** on whiteouts, dense plumes, large flakes, slopes and fences.
   Tiles that are drawn both ways took up to 1.8 times as long, and other frames up to 1.1 times.
+
+## Since then
+The ticket "Faded snow slows the frame, and tiny puffs still flash in fog" dealt with the bug and
+settled all six questions. NOTES.md and README.md have the answers.

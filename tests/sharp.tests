@@ -133,6 +133,16 @@ test "a speck that shows beside a post is sharp, and doesn't change the post" {
   expect resolutions(scene) == [:full, :reduced, :reduced, :reduced] and totals(scene) == (512, 512)
 }
 
+test "nor does it change the sloping ground that hides it, though its tile is reported as full" {
+  larger = Puff { ..speck, y: 12.5, radius: 8.0 }
+  var scene = scene_of([Puff { ..speck, y: 2.5, depth: 19.0 }, larger])
+  for at in 0..32 * 32 { scene.depths[at] = 20.0 - F32(at / 32) / 8.0 }
+  expect resolutions(scene)[0] == :full
+  expect_no_tint(scene, 19.0)
+  expect_color(scene.drawn(), 7, 12, [185; 3])
+  expect_color(scene.drawn_full(), 7, 12, [198; 3])
+}
+
 test "one that's in front of the post makes the whole tile match the full-resolution frame" {
   scene = post_scene(Puff { ..speck, x: 12.5, depth: 16.99 })
   expect scene.drawn() == scene.drawn_full()
