@@ -53,10 +53,10 @@ fn main() {
 ### Flakes
 Both calls take the flakes last. To keep the default options, write `flakes: flakes`.
 
-A flake is smeared along its streak, with its center in the middle. One under 1.5 pixels in radius is
-spread that wide. Both make it fainter, so that the same light is spread over more pixels. Flakes are
-always drawn pixel by pixel, and don't fade near a surface. They're blended with the puffs in order
-of depth. At the same depth, a flake is in front of a puff, and of a later flake.
+A flake is smeared along its streak, with its center in the middle. One under 1.5 pixels in radius
+is spread that wide. Both make it fainter, so that the same light is spread over more pixels. Flakes
+are always drawn pixel by pixel, and don't fade near a surface. They're blended with the puffs in
+order of depth. At the same depth, a flake is in front of a puff, and of a later flake.
 
 Each pixel is rounded to a whole level, so a faint, fast flake can blink or vanish. On its path, a
 flake changes a pixel by this many levels:
@@ -83,13 +83,17 @@ it.
 Distant puffs, such as a snow gun's plume, shimmer in a reduced tile as they drift. With
 `Options { sharp_radius: 8.0 }`, each puff with a radius under 8 is blended at every pixel that it
 reaches, and is never enlarged there. A tile in which one reaches any pixel is reported as full, saves
-nothing, and matches `draw_full` exactly. Other tiles are just as they'd be without the option. A
-flake never counts as a small puff.
+nothing, and matches `draw_full` exactly. A flake never counts as a small puff.
 
-There's one exception, since hidden snow never changes a pixel. If a post hides all of a tile's small
-puffs, and they show beside it, the post's own pixels stay as they'd be without the option. The same
-goes for any pixel that's no farther than they are. Such a tile is drawn both ways, which takes up to
-about twice as long as `draw_full` does.
+A small puff never changes a pixel in a tile where it reaches none, as when it falls between the
+pixels' centers. So other tiles have the pixels that they'd have with the small puffs taken away,
+and the report that they'd have without the option.
+
+There's one exception to the exact match, since hidden snow never changes a pixel. If a post hides
+all of a tile's small puffs, and they show beside it, the post's own pixels stay as they'd be with
+the small puffs taken away. The same goes for any pixel that's no farther than they are, as on
+sloping ground. Such a tile is still reported as full. It's drawn both ways, which takes up to about
+twice as long as `draw_full` does.
 
 A sharp radius of 8 costs nothing on the demo's puffs, since the smallest has a radius of 26. On
 30,000 of them that are an eighth as wide, it gives up most of the saving, and `draw` takes about as
@@ -102,8 +106,9 @@ long as `draw_full`, or a tenth longer.
 
 ### Heaps of puffs
 One puff with a radius of 16 or more is within 10 levels of `draw_full`, but a heap of them needn't
-be. Many puffs in one place, as at a snow gun's nozzle, add up to a steep rim, which looks rough in a
-reduced tile. A `sharp_radius` above their radius cures it, and gives up the saving in their tiles.
+be. Many puffs in one place, as at a snow gun's nozzle, add up to a steep rim, which looks rough in
+a reduced tile. A `sharp_radius` above their radius cures it, and gives up the saving in their
+tiles.
 
 | White puffs in one place, on black | Worst pixel | With a sharp radius above theirs |
 |-|-|-|
@@ -112,14 +117,15 @@ reduced tile. A `sharp_radius` above their radius cures it, and gives up the sav
 | 40 with a radius of 64 and an opacity of 0.5 | 5 | exact |
 
 ### Faded snow
-An opacity under 1e-12 counts as 0. Such a puff or flake is accepted, draws nothing, counts no blends
-and makes no tile full. So you can let a gust die away without removing its puffs. Snow that shrinks
-to nothing doesn't slow a frame either, and nor does fog with the largest finite radius.
+An opacity under 1e-12 counts as 0. Such a puff or flake is accepted, draws nothing, counts no
+blends and makes no tile full. So you can let a gust die away without removing its puffs. Until
+then, they take as long as any thin snow. Snow that shrinks to nothing doesn't slow a frame either,
+and nor does fog with the largest finite radius.
 
-A `fade_distance` over a billion can. It's drawn correctly, but it may fade the puffs to numbers so
-small that the processor is slow with them. At 3e38, a frame may take 100 times as long on an Intel
-processor. With depths in an unusual unit, the limit is a billion times the usual gap between a puff
-and the surface behind it.
+A `fade_distance` over a billion can slow one. It's drawn correctly, but it may fade the puffs to
+numbers so small that the processor is slow with them. At 3e38, a frame may take 100 times as long on
+an Intel processor. With depths in an unusual unit, the limit is a billion times the usual gap between
+a puff and the surface behind it.
 
 ### What's saved
 In a reduced tile, a puff saves three quarters of its blends if it's more than `fade_distance` in
@@ -148,12 +154,12 @@ machine with four cores and AVX-512. The pixels are the same in each.
 |-|-|-|
 | Optimized native | `stet build` or `stet release` | 3 ms |
 | Development | `stet run` | 190 ms |
-| JavaScript | `--lib js`, or a page's own code | 3 s or more |
+| JavaScript | `--lib js`, or a page's own code | 3 to 7 s |
 | Wasm, by default | `--lib wasm` | about 1 s |
 | Wasm, with newer instructions | `--lib wasm --wasm-features relaxed-simd,fused-mul-add` | 50 to 80 ms |
 
-So time and ship an optimized native build. For a browser, the last row is the fastest: put your call
-in an `export fn`, and build its file with those flags. An engine that lacks those instructions
+So time and ship an optimized native build. For a browser, the last row is the fastest: put your
+call in an `export fn`, and build its file with those flags. An engine that lacks those instructions
 refuses the whole module. The last three rows were timed in Node 22.
 
 Every other time on this page is for an optimized native build. bench/main.stet times the demo's
@@ -193,11 +199,15 @@ Proved of `draw` and `draw_full`, for all input, with or without flakes:
 - If no puff is small, `draw` reports no other tile as full.
 - A puff is only picked for enlarging if it's in front of the whole tile, and fades by the same amount
   at each of its pixels. The fade is only skipped where it would change nothing.
+- Once the snow is made ready for blending, no puff or flake has an opacity between 0 and 1e-12, and
+  no puff has a radius over about 1e30, since a wider one is scaled down. That this keeps a frame
+  quick, and that the scaling changes no pixel, are only tested.
 
 The next four are proved if every puff's x and y are within ±1,000,000,000, and its radius is 0 or at
 least 0.000000001. If any puff is outside those limits, they're only tested.
 - A pixel that no puff or flake reaches is unchanged, and so is one that has all its snow behind it.
-  A puff's rim may be out by a hundred-thousandth of its radius.
+  A puff's rim may be out by a hundred-thousandth of its radius. Snow with an opacity under 1e-12
+  reaches no pixel.
 - A pixel's channel only gets brighter if a flake that reaches it has that channel, or some puff
   that's nearer than the pixel does. The puff may be anywhere in the frame, so this says little about
   white snow.
@@ -218,7 +228,12 @@ code's own formulas for the fade and for a flake's shape on trust. These are onl
   that's farther away than that puff. So a small puff is never enlarged at a pixel that it reaches.
 - **Puffs fade over `fade_distance`, and flakes have the right shape,** as NOTES.md gives them.
 - **A flake's total light holds to within a quarter,** if it changes its path by 5 levels or more.
-- **The sharp radius changes no other tile's pixels or counts,** and nothing that `draw_full` draws.
+- **A small puff never changes a pixel in a tile where it reaches none.** A pixel that hides all of
+  its tile's small puffs is exactly what it would be with none.
+- **The sharp radius changes no other tile's counts,** and nothing that `draw_full` draws.
+- **Snow with an opacity under 1e-12 counts no blends,** and leaves the other snow's pixels alone.
+- **Faded or shrunk snow, and the widest fog, take no longer to draw.** test/faded.sh times both
+  calls on the demo's scene.
 - **A pixel that no flake reaches is exactly what it would be with no flakes.** With flakes alone,
   the two calls match exactly.
 - **Flakes never cost the puffs their saving.** They change nothing in the report but `flake_blends`.
@@ -230,7 +245,8 @@ code's own formulas for the fade and for a flake's shape on trust. These are onl
   with any options, `draw` is within 2 levels of `draw_full` under even snow, and within 10 under one
   puff with a radius of 16 or more (tests/in_view.tests). Both hold with flakes added.
 - **Each tile's counts of puffs and flake blends are right.** The puffs that are reported as reduced
-  were enlarged, and all the others were blended at every pixel.
+  were enlarged, and all the others were blended at every pixel. A small puff that touches a reduced
+  tile is counted like any other, though it's left out there.
 - **Which problem is reported,** if the input has several.
 - **The work follows the report,** on 1,000 generated tiles from a haze to a whiteout, and 300 with
   flakes (test/cost.sh). A reduced tile that reports 75% saved takes less work than a full one, and one
