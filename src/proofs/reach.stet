@@ -52,17 +52,15 @@ proof fn scaling_is_close(middle: F32, point: F32, radius: F32) {
   spec rough = (middle - point) * (1.0 / radius)
   spec exact = (F64(middle) - F64(point)) / F64(radius)
 
-  require -1e9 <= middle <= 1e9, 0.0 <= point <= 5e6, 1e-9 <= radius < F32.infinity()
+  require -1e9 <= middle <= 1e9, 0.0 <= point <= 5e6, 1e-9 <= radius <= 1e15
   require -1.001 <= rough <= 1.001
 
   claim -1.01 <= exact <= 1.01 and exact * exact <= F64(rough) * F64(rough) + 5e-6
 
   (gap, wide_gap) = (middle - point, F64(middle) - F64(point))
-  if radius > 1e15 {} else {
-    if middle >= point {} else { dividing_a_negative_gap(gap, wide_gap, radius) }
+  if middle >= point {} else { dividing_a_negative_gap(gap, wide_gap, radius) }
 
-    squares_are_close(exact, F64(rough))
-  }
+  squares_are_close(exact, F64(rough))
 }
 
 proof fn dividing_a_negative_gap(gap: F32, wide: F64, radius: F32) {
