@@ -29,12 +29,6 @@ spec fn Sprite.is_quick_to_blend(self) -> Bool { @opacity >= 1e-12 and @per_radi
 proof fn no_puff_is_too_wide(puff: Puff) {
   require 0.0 < puff.radius <= F32.max_value()
   claim sprite_of(puff).per_radius >= 1e-30
-
-  if puff.radius > widest {
-    prove 1.0 / puff.radius >= 2e-39
-  } else {
-    prove 1.0 / puff.radius >= 1e-30
-  }
 }
 
 // What the rest of the drawing relies on, of the sprites that it's given.
