@@ -5,7 +5,7 @@
 #
 # Enlarging a tile and finding its puffs' rims aren't free. So a tile with only a few puffs, some of
 # which are enlarged, can take more than this. So can one at the rim of a whiteout, or one with many
-# flakes among a few enlarged puffs (rule 9 in NOTES.md).
+# flakes among a few enlarged puffs (rule 8 in NOTES.md).
 set -eu
 
 seeds=1000
