@@ -2,22 +2,9 @@
 import random
 import thicksnow { Flake, Options, Puff }
 import ../demo/lift
-import ./plain
+import ./checks { expect_plain_answers }
 import ./scenes {
   Scene, any_scene, crowded_scene, flaky_scene, mote_scene, sharp_scene, snowy_rough_scene, wall,
-}
-
-pub fn expect_plain_answers(scene: Scene) {
-  Scene { width, height, depths, puffs, flakes, options, .. } = scene
-  var frame = copy scene.pixels, expected = copy scene.pixels
-  expect thicksnow.draw(edit frame, depths, width, height, puffs, options, flakes)
-    == plain.draw(edit expected, depths, width, height, puffs, options, flakes)
-  expect frame == expected
-
-  everywhere = Options { ..options, edge_threshold: -1.0 }
-  expect thicksnow.draw_full(edit frame, depths, width, height, puffs, options, flakes)
-    == plain.draw(edit expected, depths, width, height, puffs, everywhere, flakes)
-  expect frame == expected
 }
 
 test "generated scenes" (seed: u32) { expect_plain_answers(any_scene(seed)) }

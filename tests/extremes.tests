@@ -1,9 +1,8 @@
 // Numbers at the ends of what an F32 can hold, which a projection gives for a puff at the camera.
 import sim
 import thicksnow { Flake, Options, Puff }
-import ./exact { expect_plain_answers }
+import ./checks { expect_no_tint, expect_no_trace_of_flakes, expect_plain_answers }
 import ./model
-import ./rules { expect_no_tint, expect_no_trace_of_flakes }
 import ./scenes { Scene, wall }
 
 fn any_size() -> F32 {

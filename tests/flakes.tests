@@ -1,6 +1,7 @@
 // Flakes in among the puffs, on frames that are small enough to work out by hand.
 import random
-import thicksnow { Flake, Options, Puff }
+import thicksnow { Flake, Puff }
+import ./checks { expect_refused }
 import ./model
 import ./scenes { Scene, wall }
 
@@ -169,22 +170,8 @@ test "a dot shows through a fence, behind snow that's enlarged and snow that isn
 
 test "a bad flake is refused, after any bad puff, and the frame is left as it was" {
   flakes = [dot, Flake { ..dot, streak_x: F32.infinity() }]
-  bad_puffs = [Puff { ..sheet(red, 4.0), opacity: 2.0 }]
-  (depths, options) = (List.filled(32 * 32, F32(20)), Options {})
-  var frame = List.filled(32 * 32, u32(0))
-  expect thicksnow.draw(edit frame, depths, 32, 32, [], flakes: flakes) fails :bad_flake(1)
-  expect thicksnow.draw_full(edit frame, depths, 32, 32, [], flakes: flakes) fails :bad_flake(1)
-  expect thicksnow.draw(edit frame, depths, 32, 32, bad_puffs, options, flakes) fails :bad_puff(0)
-  expect thicksnow.draw_full(
-    edit frame,
-    depths,
-    32,
-    32,
-    bad_puffs,
-    options,
-    flakes,
-  ) fails :bad_puff(0)
-  expect frame.all(pixel => pixel == 0)
+  expect_refused(scene_of([], flakes), :bad_flake(1))
+  expect_refused(scene_of([Puff { ..sheet(red, 4.0), opacity: 2.0 }], flakes), :bad_puff(0))
 }
 
 test "a flake's blends count behind a whiteout, but not past the frame's edge" {

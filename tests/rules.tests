@@ -1,29 +1,13 @@
 // The three promises in SPEC.md, those for flakes and small puffs, and that a refusal changes
 // nothing.
 import thicksnow { Options, Puff }
+import ./checks { expect_no_tint, expect_no_trace_of_flakes, expect_refused }
 import ./model
 import ./scenes {
   Scene, any_scene, crowded_scene, flaky_scene, mote_scene, sharp_scene, snowy_rough_scene, wall,
 }
 
 const fog = Puff { x: 8.0, y: 8.0, radius: 500.0, depth: 10.0, opacity: 0.9 }
-
-pub fn expect_no_tint(scene: Scene, limit: F32) {
-  without = Scene {
-    ..scene,
-    puffs: scene.puffs.filter(puff => puff.depth < limit),
-    flakes: scene.flakes.filter(flake => flake.depth < limit),
-  }
-
-  expect_same_up_to(limit, scene.depths, scene.drawn(), without.drawn())
-  expect_same_up_to(limit, scene.depths, scene.drawn_full(), without.drawn_full())
-}
-
-fn expect_same_up_to(limit: F32, depths: [F32], frame: [u32], other: [u32]) {
-  for at, depth in depths {
-    if depth <= limit { expect frame[at] == other[at] }
-  }
-}
 
 test "taking away the snow behind a pixel doesn't change it" (seed: u32, chosen: u16) {
   scene = any_scene(seed)
@@ -187,16 +171,6 @@ test "a pixel right on a puff's rim is unchanged" {
   }
 }
 
-pub fn expect_no_trace_of_flakes(scene: Scene) {
-  without = Scene { ..scene, flakes: [] }
-  pairs = [(scene.drawn(), without.drawn()), (scene.drawn_full(), without.drawn_full())]
-  for (frame, other) in pairs {
-    for at, pixel in frame {
-      expect pixel == other[at] or scene.flakes.any(flake => model.flake_reaches(scene, flake, at))
-    }
-  }
-}
-
 test "a pixel that no flake reaches is what it would be with no flakes" (seed: u32) {
   expect_no_trace_of_flakes(flaky_scene(seed))
 }
@@ -266,9 +240,8 @@ test "the sharp radius changes no other tile's report, and no full frame" (seed:
 }
 
 test "a refused call changes nothing" {
-  var frame = List.filled(40 * 40, u32(7)), depths = List.filled(40 * 40, F32(20))
-  depths[40 * 40 - 1] = F32.nan()
-  expect thicksnow.draw(edit frame, depths, 40, 40, [fog]) fails :bad_depth(1599)
-  expect thicksnow.draw_full(edit frame, depths, 40, 40, [fog]) fails :bad_depth(1599)
-  expect frame.all(pixel => pixel == 7)
+  var scene = wall(40, 40, 20.0, [fog])
+  scene.pixels.fill(7)
+  scene.depths[40 * 40 - 1] = F32.nan()
+  expect_refused(scene, :bad_depth(1599))
 }
