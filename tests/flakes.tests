@@ -1,42 +1,12 @@
 // Flakes in among the puffs, on frames that are small enough to work out by hand.
 import random
-import thicksnow { Flake, Puff }
+import thicksnow { Flake }
+import ./by_hand { blue, expect_color, expect_grays, flake_blends, green, red, scene_of, sheet }
 import ./checks { expect_refused }
 import ./model
 import ./scenes { Scene, wall }
 
-const red: u32 = 0xff_0000
-const green: u32 = 0x00_ff00
-const blue: u32 = 0x00_00ff
-
 const dot = Flake { x: 8.5, y: 8.5, radius: 1.5, depth: 5.0, opacity: 0.8 }
-
-fn sheet(color: u32, depth: F32) -> Puff {
-  Puff { x: 16.0, y: 16.0, radius: 1e5, depth, opacity: 0.5, color }
-}
-
-// A black frame of 32 x 32 pixels, at a depth of 20.
-fn scene_of(puffs: [Puff], flakes: [Flake]) -> Scene {
-  Scene { ..wall(32, 32, 20.0, puffs), flakes }
-}
-
-// The levels are red, green and blue. One of 0 is exact, and any other may be out by 1.
-pub fn expect_color(frame: [u32], x: Int, y: Int, levels: [Int; 3]) {
-  for i, level in levels {
-    error = model.channel(frame[32 * y + x], 2 - i) - F64(level)
-    expect error.abs() <= if level == 0 { 0.0 } else { 1.0 }
-  }
-}
-
-pub fn expect_grays(frame: [u32], level_at: fn(Int, Int) -> Int) {
-  for y in 0..32 {
-    for x in 0..32 { expect_color(frame, x, y, [level_at(x, y); 3]) }
-  }
-}
-
-fn flake_blends(scene: Scene) -> List<Int> {
-  scene.work().tiles.map(tile => Int(tile.flake_blends))
-}
 
 fn is_under_dot(x: Int, y: Int) -> Bool { 7 <= x <= 9 and 7 <= y <= 9 }
 
@@ -45,7 +15,7 @@ fn dot_level(x: Int, y: Int) -> Int {
 }
 
 test "a dot is drawn pixel by pixel in a reduced tile" {
-  scene = scene_of([], [dot])
+  scene = scene_of([], flakes: [dot])
   expect_grays(scene.drawn(), dot_level)
   work = scene.work()
   expect work.tiles_at(:reduced) == 4 and flake_blends(scene) == [9, 0, 0, 0]
@@ -53,14 +23,15 @@ test "a dot is drawn pixel by pixel in a reduced tile" {
 }
 
 test "a flake that's smaller than a pixel shows in each of the four tiles that it's between" {
-  scene = scene_of([], [Flake { x: 16.0, y: 16.0, radius: 0.5, depth: 5.0, opacity: 0.9 }])
+  flake = Flake { x: 16.0, y: 16.0, radius: 0.5, depth: 5.0, opacity: 0.9 }
+  scene = scene_of([], flakes: [flake])
   expect_grays(scene.drawn(), (x, y) => if 15 <= x <= 16 and 15 <= y <= 16 { 15 } else { 0 })
   expect flake_blends(scene) == [1, 1, 1, 1]
 }
 
 test "a streak spreads a flake's light along its path" {
   flake = Flake { ..dot, x: 16.5, opacity: 1.0, streak_x: 6.0 }
-  scene = scene_of([], [flake])
+  scene = scene_of([], flakes: [flake])
   frame = scene.drawn()
   for x in 0..32 {
     expect_color(frame, x, 8, [if 13 <= x <= 19 { 51 } else if 12 <= x <= 20 { 16 } else { 0 }; 3])
@@ -69,7 +40,7 @@ test "a streak spreads a flake's light along its path" {
   expect flake_blends(scene) == [12, 15, 0, 0]
 
   rising = Flake { ..flake, y: 16.5, radius: 3.0, streak_x: 12.0, streak_y: -16.0 }
-  diagonal = scene_of([], [rising]).drawn()
+  diagonal = scene_of([], flakes: [rising]).drawn()
   for (x, y) in [(22, 8), (16, 16), (10, 24)] { expect_color(diagonal, x, y, [33; 3]) }
   for (x, y) in [(10, 8), (22, 24)] { expect_color(diagonal, x, y, [0; 3]) }
 }
@@ -116,9 +87,9 @@ test "a flake's light holds if it changes its path by 5 levels or more" (seed: u
 }
 
 test "a dot goes between two sheets, which are both still reduced" {
-  sheets = [sheet(red, 4.0), sheet(blue, 6.0)]
-  scene = scene_of(sheets, [dot])
-  (frame, without) = (scene.drawn(), scene_of(sheets, []).drawn())
+  sheets = [sheet(4.0, 0.5, red), sheet(6.0, 0.5, blue)]
+  scene = scene_of(sheets, flakes: [dot])
+  (frame, without) = (scene.drawn(), scene_of(sheets).drawn())
   expect_color(frame, 8, 8, [229, 102, 115])
   expect_color(frame, 9, 8, [159, 31, 79])
   for at, pixel in frame {
@@ -131,32 +102,32 @@ test "a dot goes between two sheets, which are both still reduced" {
 }
 
 test "at one depth, a flake is in front of a puff, and of a later flake" {
-  tied = scene_of([sheet(red, 4.0), sheet(blue, 6.0)], [Flake { ..dot, depth: 4.0 }])
+  sheets = [sheet(4.0, 0.5, red), sheet(6.0, 0.5, blue)]
+  tied = scene_of(sheets, flakes: [Flake { ..dot, depth: 4.0 }])
   expect_color(tied.drawn(), 8, 8, [229, 204, 217])
 
   opaque = Flake { ..dot, opacity: 1.0 }
-  frame = scene_of([], [Flake { ..opaque, color: red }, Flake { ..opaque, color: green }]).drawn()
+  flakes = [Flake { ..opaque, color: red }, Flake { ..opaque, color: green }]
+  frame = scene_of([], flakes: flakes).drawn()
   expect_color(frame, 8, 8, [255, 0, 0])
   expect_color(frame, 9, 8, [79, 54, 0])
 }
 
 test "a post hides a dot at its own depth, and doesn't fade one that's just in front" {
-  var scene = scene_of([], [dot])
+  var scene = scene_of([], flakes: [dot])
   for y in 0..32 { scene.depths[32 * y + 8] = 5.0 }
   expect_grays(scene.drawn(), (x, y) => if x == 8 { 0 } else { dot_level(x, y) })
   expect scene.work().tiles[0].resolution == :full and flake_blends(scene)[0] == 6
 
   for y in 0..32 { scene.depths[32 * y + 8] = 5.01 }
-  expect scene.drawn() == scene_of([], [dot]).drawn()
+  expect scene.drawn() == scene_of([], flakes: [dot]).drawn()
 }
 
 test "a dot shows through a fence, behind snow that's enlarged and snow that isn't" {
-  var scene = scene_of([sheet(red, 5.0), sheet(blue, 11.0)], [Flake { ..dot, x: 9.5, depth: 12.0 }])
-  for at in 0..32 * 32 {
-    scene.depths[at] = if at % 2 == 0 { 10.0 } else { 13.5 }
-  }
-
-  (frame, alone) = (scene.drawn(), Scene { ..scene, puffs: [sheet(red, 5.0)], flakes: [] }.drawn())
+  (near, far) = (sheet(5.0, 0.5, red), sheet(11.0, 0.5, blue))
+  scene = scene_of([near, far], flakes: [Flake { ..dot, x: 9.5, depth: 12.0 }])
+    .with_depths((x, _) => if x % 2 == 0 { 10.0 } else { 13.5 })
+  (frame, alone) = (scene.drawn(), Scene { ..scene, puffs: [near], flakes: [] }.drawn())
   expect_color(frame, 9, 8, [178, 51, 115])
   expect_color(frame, 9, 7, [143, 16, 79])
   for at in 0..32 * 32 by 2 {
@@ -170,12 +141,12 @@ test "a dot shows through a fence, behind snow that's enlarged and snow that isn
 
 test "a bad flake is refused, after any bad puff, and the frame is left as it was" {
   flakes = [dot, Flake { ..dot, streak_x: F32.infinity() }]
-  expect_refused(scene_of([], flakes), :bad_flake(1))
-  expect_refused(scene_of([Puff { ..sheet(red, 4.0), opacity: 2.0 }], flakes), :bad_puff(0))
+  expect_refused(scene_of([], flakes: flakes), :bad_flake(1))
+  expect_refused(scene_of([sheet(4.0, 2.0, red)], flakes: flakes), :bad_puff(0))
 }
 
 test "a flake's blends count behind a whiteout, but not past the frame's edge" {
-  whiteout = List.filled(40, sheet(red, each(4.0, 19.5)))
+  whiteout = List.filled(40, sheet(each(4.0, 19.5), 0.5, red))
   scene = Scene { ..wall(9, 9, 20.0, whiteout), flakes: [Flake { ..dot, depth: 19.9 }] }
   expect flake_blends(scene) == [4]
   expect scene.drawn() == Scene { ..scene, flakes: [] }.drawn()

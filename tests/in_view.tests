@@ -2,81 +2,67 @@
 import random
 import thicksnow { Puff }
 import ../demo/lift
-import ./model
-import ./scenes { Scene, rough_scene, wall }
+import ./by_hand { expect_grays, scene_of, sheet }
+import ./scenes { Scene, rough_scene }
 
-// A white puff that's so large that it's even all over the frame.
-fn sheet(depth: F32, opacity: F32) -> Puff {
-  Puff { x: 16.0, y: 16.0, radius: 1e5, depth, opacity }
-}
-
-// A black frame of 32 x 32 pixels. `depth_at` is given a column and a row.
-fn scenery(puffs: [Puff], depth_at: fn(Int, Int) -> F32) -> Scene {
-  Scene {
-    ..wall(32, 32, 0.0, puffs),
-    depths: List.filled_by(32 * 32, i => depth_at(i % 32, i / 32)),
-  }
-}
+// Even snow from `draw` may be out by this many levels.
+const tolerance = 2
 
 // Slats in the even columns, and a wall 3.5 meters behind them.
 fn fence(puffs: [Puff]) -> Scene {
-  scenery(puffs, (x, _) => if x % 2 == 0 { 10.0 } else { 13.5 })
-}
-
-// A level of 0 is exact, and any other may be out by 2.
-fn expect_levels(scene: Scene, level_at: fn(Int, Int) -> Int) {
-  for at, pixel in scene.drawn() {
-    due = F64(level_at(at % 32, at / 32))
-    for which in 0..3 {
-      expect (model.channel(pixel, which) - due).abs() <= if due == 0.0 { 0.0 } else { 2.0 }
-    }
-  }
+  scene_of(puffs).with_depths((x, _) => if x % 2 == 0 { 10.0 } else { 13.5 })
 }
 
 test "snow shows through every gap in a fine fence" {
   scene = fence([sheet(11.5, 0.9)])
-  expect_levels(scene, (x, _) => if x % 2 == 0 { 0 } else { 230 })
+  expect_grays(scene.drawn(), (x, _) => if x % 2 == 0 { 0 } else { 230 }, tolerance)
   expect scene.work().tiles_at(:reduced) == 4
 }
 
 test "a cable in front of a slope has no dark line along it" {
-  scene = scenery([sheet(11.5, 0.9)], (_, y) => if y == 9 { 10.0 } else { 13.5 - 0.02 * F32(y) })
-  expect_levels(scene, (_, y) => if y == 9 { 0 } else { 230 })
+  scene = scene_of([sheet(11.5, 0.9)])
+    .with_depths((_, y) => if y == 9 { 10.0 } else { 13.5 - 0.02 * F32(y) })
+  expect_grays(scene.drawn(), (_, y) => if y == 9 { 0 } else { 230 }, tolerance)
 }
 
 test "an object that's 5 cm from a wall has no halo in thick snow" {
-  scene = scenery(List.filled(40, sheet(19.95, 0.5)), (x, _) => if x == 5 { 19.95 } else { 20.0 })
-  expect_levels(scene, (x, _) => if x == 5 { 0 } else { 162 })
+  scene = scene_of(List.filled(40, sheet(19.95, 0.5)))
+    .with_depths((x, _) => if x == 5 { 19.95 } else { 20.0 })
+  expect_grays(scene.drawn(), (x, _) => if x == 5 { 0 } else { 162 }, tolerance)
 }
 
 test "a whiteout that lies on steep ground has no stripes" {
-  scene = scenery(List.filled(40, sheet(17.75, 0.5)), (_, y) => 20.0 - F32(y) / 4.0)
-  expect_levels(scene, (_, y) => if y < 8 { 255 } else if y == 8 { 254 } else { 0 })
+  scene = scene_of(List.filled(40, sheet(17.75, 0.5))).with_depths((_, y) => 20.0 - F32(y) / 4.0)
+  expect_grays(
+    scene.drawn(),
+    (_, y) => if y < 8 { 255 } else if y == 8 { 254 } else { 0 },
+    tolerance,
+  )
 }
 
 test "snow with a hard edge goes right up to where it meets a gentle slope" {
-  var scene = scenery([sheet(19.73, 0.9)], (_, y) => 20.0 - F32(y) / 32.0)
+  var scene = scene_of([sheet(19.73, 0.9)]).with_depths((_, y) => 20.0 - F32(y) / 32.0)
   scene.options.fade_distance = 0.0
-  expect_levels(scene, (_, y) => if y <= 8 { 230 } else { 0 })
+  expect_grays(scene.drawn(), (_, y) => if y <= 8 { 230 } else { 0 }, tolerance)
 }
 
 test "snow that's clear of a fence saves three quarters" {
   scene = fence([sheet(5.0, 0.8)])
-  expect_levels(scene, (_, _) => 204)
+  expect_grays(scene.drawn(), (_, _) => 204, tolerance)
   expect scene.work().saved() == 0.75
 }
 
 test "it still does with more snow behind the slats, which doesn't touch them" {
   scene = fence([sheet(5.0, 0.8), sheet(11.5, 0.5)])
-  expect_levels(scene, (x, _) => if x % 2 == 0 { 204 } else { 230 })
+  expect_grays(scene.drawn(), (x, _) => if x % 2 == 0 { 204 } else { 230 }, tolerance)
   (frame, without) = (scene.drawn(), fence([sheet(5.0, 0.8)]).drawn())
   for at in 0..frame.size by 2 { expect frame[at] == without[at] }
   expect scene.work().full_blends() == 2048 and scene.work().saved() == 0.375
 }
 
 test "snow that fades into a flat wall saves three quarters" {
-  scene = scenery([sheet(19.5, 0.8)], (_, _) => 20.0)
-  expect_levels(scene, (_, _) => 102)
+  scene = scene_of([sheet(19.5, 0.8)])
+  expect_grays(scene.drawn(), (_, _) => 102, tolerance)
   expect scene.work().saved() == 0.75
 }
 

@@ -34,6 +34,11 @@ pub fn Scene.work_full(self) -> Work {
   thicksnow.draw_full(edit frame, @depths, @width, @height, @puffs, @options, @flakes)
 }
 
+// `depth_at` is given a column and a row.
+pub fn Scene.with_depths(self, depth_at: fn(Int, Int) -> F32) -> Scene {
+  Scene { ..self, depths: List.filled_by(@depths.size, i => depth_at(i % @width, i / @width)) }
+}
+
 // A black wall that faces the camera.
 pub fn wall(width: Int, height: Int, depth: F32, puffs: [Puff]) -> Scene {
   count = width * height

@@ -94,7 +94,7 @@ test "flakes change nothing in the report but their own blends" (seed: u32) {
   }
 }
 
-fn flake_blends(scene: Scene, tile: [Int], slack: F64) -> Int {
+fn modeled_flake_blends(scene: Scene, tile: [Int], slack: F64) -> Int {
   tile.sum(at => scene.flakes.count(flake => model.flake_reaches(scene, flake, at, slack)))
 }
 
@@ -103,7 +103,8 @@ test "a tile has one flake blend for each flake at each pixel that it reaches" (
   scene = flaky_scene(seed)
   work = scene.work()
   for i, tile in model.tiles(scene) {
-    (least, most) = (flake_blends(scene, tile, -1e-9), flake_blends(scene, tile, 1e-9))
+    least = modeled_flake_blends(scene, tile, -1e-9)
+    most = modeled_flake_blends(scene, tile, 1e-9)
     expect least <= work.tiles[i].flake_blends <= most
   }
 }
