@@ -1,9 +1,7 @@
 // Checks the rules on the demo's scene at its real size, on real threads.
 import thicksnow { Flake, Options, Puff }
 import ../demo/lift { Scene }
-import ../tests/plain
-
-pub data Broken { rule: Text }
+import ../tests/script_checks { check, check_against_plain, check_hidden_snow, drawn }
 
 fn main() {
   // The second size leaves partial tiles on two sides.
@@ -26,34 +24,6 @@ fn main() {
   small = lift.scene(641, 361)
   check_against_plain(small, lift.blizzard(small, 3000), lift.flakes(small, 3000))
   check_widest()
-}
-
-fn check(holds: Bool, rule: Str) {
-  if not holds { fail Broken { rule } }
-}
-
-fn drawn(
-  scene: Scene,
-  puffs: [Puff],
-  options: Options = Options {},
-  flakes: [Flake] = [],
-) -> List<u32> {
-  var frame = copy scene.pixels
-  _ = thicksnow.draw(edit frame, scene.depths, scene.width, scene.height, puffs, options, flakes)
-  frame
-}
-
-pub fn check_against_plain(
-  scene: Scene,
-  puffs: [Puff],
-  flakes: [Flake] = [],
-  options: Options = Options {},
-) {
-  Scene { width, height, depths, .. } = scene
-  var frame = copy scene.pixels, expected = copy scene.pixels
-  work = thicksnow.draw(edit frame, depths, width, height, puffs, options, flakes)
-  expected_work = plain.draw(edit expected, depths, width, height, puffs, options, flakes)
-  check(frame == expected and work == expected_work, "the answers are the plain version's")
 }
 
 // At the far end of the widest frame, positions have no bits to spare.
@@ -109,17 +79,6 @@ fn check_against_full(scene: Scene, puffs: [Puff], flakes: [Flake] = []) {
 
   // A smaller frame has more edges and steeper ground in each tile.
   check(work.saved() >= if scene.width == 1920 { 0.48 } else { 0.39 }, "much of the work is saved")
-}
-
-pub fn check_hidden_snow(scene: Scene, puffs: [Puff], options: Options, flakes: [Flake] = []) {
-  frame = drawn(scene, puffs, options, flakes)
-  for limit in [F32(10), 15.0, 24.0, 40.0] {
-    nearer = flakes.filter(flake => flake.depth < limit)
-    without = drawn(scene, puffs.filter(puff => puff.depth < limit), options, nearer)
-    for at, depth in scene.depths {
-      check(depth > limit or frame[at] == without[at], "hidden snow tints nothing")
-    }
-  }
 }
 
 fn check_unreached(scene: Scene, puffs: [Puff]) {

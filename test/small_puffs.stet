@@ -1,7 +1,7 @@
 // Checks the rules with a sharp radius on the demo's scene at its real size, on real threads.
 import thicksnow { Options, Puff }
 import ../demo/lift
-import ./full_size { check_against_plain, check_hidden_snow }
+import ../tests/script_checks { check_against_plain, check_hidden_snow }
 
 fn main() {
   for (width, height) in [(1920, 1080), (1001, 563)] {
