@@ -74,7 +74,7 @@ test "a sprite that's over just one pixel reaches the tile, unless it's hidden t
   expect nearest_at_post([puff]) == if is_hidden { none } else { some(puff.depth) }
 }
 
-test "the nearest is found behind any number that are large, hidden or between the pixels" {
+test "the nearest small puff is found behind any that are large, hidden or between the pixels" {
   miss = each(
     Puff { ..speck, radius: 1.0, depth: 1.0 },
     Puff { ..speck, x: 3.5, depth: 5.0 },

@@ -11,7 +11,7 @@ test "sprites come nearest first, and a tie keeps the caller's order" {
   expect found_in(Cloud.of(puffs)).map(sprite => sprite.x) == [12.0, 13.0, 14.0, 11.0]
 }
 
-test "the small ones are picked out, among those that touch the area" {
+test "the small sprites are picked out, among those that touch the area" {
   puffs = List.filled_by(150, i => Puff {
     ..puff_at(if i % 2 == 0 { 11.0 } else { 90.0 }, F32(150 - i)),
     radius: F32(1 + i % 3),

@@ -7,19 +7,31 @@ import ./scenes {
   Scene, any_scene, crowded_scene, flaky_scene, mote_scene, sharp_scene, snowy_rough_scene, wall,
 }
 
-test "generated scenes" (seed: u32) { expect_plain_answers(any_scene(seed)) }
+test "generated scenes match the plain version" (seed: u32) {
+  expect_plain_answers(any_scene(seed))
+}
 
-test "crowded scenes" (seed: u32) { expect_plain_answers(crowded_scene(seed)) }
+test "crowded scenes match the plain version" (seed: u32) {
+  expect_plain_answers(crowded_scene(seed))
+}
 
-test "rough scenes" (seed: u32) { expect_plain_answers(snowy_rough_scene(seed)) }
+test "rough scenes match the plain version" (seed: u32) {
+  expect_plain_answers(snowy_rough_scene(seed))
+}
 
-test "scenes with flakes" (seed: u32) { expect_plain_answers(flaky_scene(seed)) }
+test "scenes with flakes match the plain version" (seed: u32) {
+  expect_plain_answers(flaky_scene(seed))
+}
 
-test "scenes with a sharp radius" (seed: u32) { expect_plain_answers(sharp_scene(seed)) }
+test "scenes with a sharp radius match the plain version" (seed: u32) {
+  expect_plain_answers(sharp_scene(seed))
+}
 
-test "scenes with motes" (seed: u32) { expect_plain_answers(mote_scene(seed)) }
+test "scenes with motes match the plain version" (seed: u32) {
+  expect_plain_answers(mote_scene(seed))
+}
 
-test "hundreds of puffs, from too faint to see to a whiteout" (seed: u32) {
+test "hundreds of puffs match the plain version, from too faint to see to a whiteout" (seed: u32) {
   var scene = any_scene(seed), rng = random.new(seed)
   most_opacity = [0.01, 0.1, 0.2, 0.4, 1.0][rng.below(5)]
   scene.puffs = List.filled_by(rng.between(60, 300), _ => Puff {
@@ -34,7 +46,9 @@ test "hundreds of puffs, from too faint to see to a whiteout" (seed: u32) {
   expect_plain_answers(scene)
 }
 
-test "snow among leaves, where every pixel has its own depth" (seed: u32) {
+test "snow matches the plain version among leaves, where every pixel has its own depth" (
+  seed: u32,
+) {
   var rng = random.new(seed)
   puffs = List.filled_by(rng.between(30, 400), _ => Puff {
     x: F32(rng.below(16)),
@@ -50,7 +64,7 @@ test "snow among leaves, where every pixel has its own depth" (seed: u32) {
   expect_plain_answers(scene)
 }
 
-test "the widest puffs, with their rims or their centers anywhere" (seed: u32) {
+test "the widest puffs match the plain version, with their rims or centers anywhere" (seed: u32) {
   var scene = any_scene(seed), rng = random.new(seed)
   for edit puff in scene.puffs {
     puff.radius = F32(F64(F32.max_value()) * F64(0.5).pow(40.0 * rng.float().powi(3)))
@@ -62,7 +76,7 @@ test "the widest puffs, with their rims or their centers anywhere" (seed: u32) {
   expect_plain_answers(scene)
 }
 
-test "a frame that's thousands of pixels wide" {
+test "a frame that's thousands of pixels wide matches the plain version" {
   width = each(2031, 2033, 4080, 4100)
   var rng = random.new(width)
   puffs = List.filled_by(150, _ => Puff {
@@ -77,7 +91,7 @@ test "a frame that's thousands of pixels wide" {
   expect_plain_answers(wall(width, 2, 18.5, puffs))
 }
 
-test "a heap of flakes, in among a haze" {
+test "a heap of flakes in among a haze matches the plain version" {
   puffs = List.filled_by(20, i => Puff { x: 3.0, y: 2.0, radius: 9.0, depth: F32(i), opacity: 0.1 })
   flakes = List.filled_by(200, i => Flake {
     x: F32(i % 5),
@@ -91,7 +105,7 @@ test "a heap of flakes, in among a haze" {
   expect_plain_answers(Scene { ..wall(6, 4, 19.5, puffs), flakes })
 }
 
-test "flakes where a wide frame's sections meet" {
+test "flakes match the plain version where a wide frame's sections meet" {
   flakes = List.filled_by(70, i => Flake {
     x: 4080.0 + 1.3 * F32(i - 35),
     y: F32(i % 3),
@@ -105,7 +119,7 @@ test "flakes where a wide frame's sections meet" {
   expect_plain_answers(Scene { ..wall(4120, 1, 18.5, []), flakes })
 }
 
-test "small puffs where a wide frame's sections meet" {
+test "small puffs match the plain version where a wide frame's sections meet" {
   puffs = List.filled_by(9, i => Puff {
     x: 4080.0 + 11.3 * F32(i - 4),
     y: F32(i % 2),
@@ -120,7 +134,7 @@ test "small puffs where a wide frame's sections meet" {
   })
 }
 
-test "the demo's scene, made small" {
+test "the demo's scene, made small, matches the plain version" {
   view = lift.scene(120, 68)
   lift.Scene { width, height, pixels, depths } = view
   expect_plain_answers(Scene { width, height, pixels, depths, puffs: lift.blizzard(view, 1500) })

@@ -51,7 +51,7 @@ test "the rules hold for any numbers that are accepted" (count: u8) {
   }
 }
 
-test "so do the rules for flakes" (count: u8) {
+test "the rules for flakes hold for any numbers that are accepted" (count: u8) {
   flakes = List.filled_by(1 + count % 4, _ => Flake {
     x: any_place(),
     y: any_place(),

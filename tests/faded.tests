@@ -23,7 +23,7 @@ test "a puff or a flake with an opacity under 1e-12 counts for nothing" {
   expect totals(scene) == (256, 1024)
 }
 
-test "from 1e-12 up, it counts like any other" {
+test "a puff or a flake with an opacity of 1e-12 or more counts like any other" {
   opacity: F32 = each(1e-12, 1e-11)
   expect resolutions(with_puff(opacity))[0] == :full and totals(with_puff(opacity)) == (704, 1280)
   expect totals(with_flake(opacity)) == (265, 1033)

@@ -12,7 +12,7 @@ test "the full-resolution frame matches the model" (seed: u32) {
   for at, pixel in frame { expect pixel >> 24 == scene.pixels[at] >> 24 }
 }
 
-test "so does one with flakes" (seed: u32) {
+test "a full-resolution frame with flakes matches the model" (seed: u32) {
   scene = flaky_scene(seed)
   expect model.worst_error(scene, scene.drawn_full()) <= tolerance
 }

@@ -52,7 +52,7 @@ test "snow that's clear of a fence saves three quarters" {
   expect scene.work().saved() == 0.75
 }
 
-test "it still does with more snow behind the slats, which doesn't touch them" {
+test "snow behind a fence's slats doesn't touch them, or cost the snow in front its saving" {
   scene = fence([sheet(5.0, 0.8), sheet(11.5, 0.5)])
   expect_grays(scene.drawn(), (x, _) => if x % 2 == 0 { 204 } else { 230 }, tolerance)
   (frame, without) = (scene.drawn(), fence([sheet(5.0, 0.8)]).drawn())
@@ -97,7 +97,9 @@ test "even snow is within 2 levels of the full frame, whatever the depths and op
   expect worst_difference(scene.with_flakes(seed)) <= 2
 }
 
-test "one large puff is within 10 levels of it, whatever the depths and options" (seed: u32) {
+test "one large puff is within 10 levels of the full frame, with any depths and options" (
+  seed: u32,
+) {
   var scene = rough_scene(seed), rng = random.new(seed + u64(1))
   scene.pixels.fill(0)
   for radius in [F32(16), F32(16.0 + 50.0 * rng.float())] {

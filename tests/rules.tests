@@ -14,24 +14,24 @@ test "taking away the snow behind a pixel doesn't change it" (seed: u32, chosen:
   expect_no_tint(scene, scene.depths[chosen % scene.depths.size])
 }
 
-test "nor does it among slats, nets and leaves" (seed: u32, chosen: u16) {
+test "hidden snow changes no pixel among slats, nets and leaves" (seed: u32, chosen: u16) {
   scene = snowy_rough_scene(seed)
   expect_no_tint(scene, scene.depths[chosen % scene.depths.size])
 }
 
-test "nor does it with flakes among the puffs" (seed: u32, chosen: u16) {
+test "hidden snow changes no pixel with flakes among the puffs" (seed: u32, chosen: u16) {
   scene = flaky_scene(seed)
   expect_no_tint(scene, scene.depths[chosen % scene.depths.size])
 }
 
-test "nor does it with a sharp radius" (seed: u32, chosen: u16) {
+test "hidden snow changes no pixel with a sharp radius" (seed: u32, chosen: u16) {
   for scene in [sharp_scene(seed), mote_scene(seed)] {
     expect_no_tint(scene, scene.depths[chosen % scene.depths.size])
     expect_no_tint(scene, scene.depths.min() else never)
   }
 }
 
-test "nor does it among hundreds of puffs, if the hidden ones are the most opaque" (
+test "hidden puffs change no pixel, even if they're the most opaque of hundreds" (
   seed: u32,
   chosen: u16,
 ) {
@@ -56,7 +56,7 @@ test "an opaque puff behind a wall doesn't move the point where it's whited out"
 }
 
 // One near pixel has the fog blended at every pixel, starting from the light that the veil leaves.
-test "nor does it behind a veil" {
+test "an opaque puff behind a wall doesn't move the whiteout of fog that's behind a veil" {
   // The veil is many faint puffs, since an opaque one would turn the shortcut off in both frames.
   faint = Puff { ..fog, radius: 60.0, opacity: 0.06 }
   veil = List.filled(each(12, 40, 75), Puff { ..faint, depth: 5.0, color: 0 })
@@ -68,7 +68,7 @@ test "nor does it behind a veil" {
 
 // Between a sample that's whited out and one that isn't, a pixel's light can be under the cutoff.
 // Blending a hidden puff behind it mustn't cut it off.
-test "nor does it at the rim of a whiteout that's enlarged" {
+test "a puff behind a wall doesn't change the rim of a whiteout that's enlarged" {
   veil = List.filled_by(each(20..40), i => Puff {
     ..fog,
     radius: 20.0,
@@ -114,15 +114,19 @@ test "a tile over the threshold matches the full-resolution frame exactly" (seed
   expect_exact_edges(any_scene(seed))
 }
 
-test "it does so among hundreds of puffs too" (seed: u32) {
+test "a tile over the threshold is exact among hundreds of puffs" (seed: u32) {
   expect_exact_edges(crowded_scene(seed))
 }
 
-test "and with flakes" (seed: u32) { expect_exact_edges(flaky_scene(seed)) }
+test "a tile over the threshold is exact with flakes" (seed: u32) {
+  expect_exact_edges(flaky_scene(seed))
+}
 
-test "and with a sharp radius" (seed: u32) { expect_exact_edges(sharp_scene(seed)) }
+test "a tile over the threshold is exact with a sharp radius" (seed: u32) {
+  expect_exact_edges(sharp_scene(seed))
+}
 
-test "with flakes alone, every tile matches" (seed: u32) {
+test "with flakes alone, every tile matches the full-resolution frame" (seed: u32) {
   scene = Scene { ..flaky_scene(seed), puffs: [] }
   expect scene.drawn() == scene.drawn_full()
 }
@@ -150,7 +154,7 @@ test "a pixel that no snow reaches is unchanged" (seed: u32) {
   expect_unreached_unchanged(Scene { ..sharp_scene(seed), flakes: [] })
 }
 
-test "so is a pixel that hundreds of puffs just miss" (seed: u32, chosen: u16) {
+test "a pixel that hundreds of puffs just miss is unchanged" (seed: u32, chosen: u16) {
   var scene = crowded_scene(seed)
   at = chosen % scene.depths.size
   (x, y) = (F32(at % scene.width) + 0.5, F32(at / scene.width) + 0.5)
@@ -175,7 +179,9 @@ test "a pixel that no flake reaches is what it would be with no flakes" (seed: u
   expect_no_trace_of_flakes(flaky_scene(seed))
 }
 
-test "so it is with a sharp radius" (seed: u32) { expect_no_trace_of_flakes(sharp_scene(seed)) }
+test "with a sharp radius, flakes leave no trace on a pixel that none reaches" (seed: u32) {
+  expect_no_trace_of_flakes(sharp_scene(seed))
+}
 
 fn small_puffs_reaching(scene: Scene, tile: [Int], slack: F64) -> List<Puff> {
   scene.puffs.filter(puff => tile.any(at => model.small_puff_reaches(scene, puff, at, slack)))
@@ -224,7 +230,9 @@ test "a pixel that hides all of its tile's small puffs is what it would be with 
   expect_no_trace_of_small_puffs(mote_scene(seed))
 }
 
-test "the sharp radius changes no other tile's report, and no full frame" (seed: u32) {
+test "the sharp radius changes no full frame, and only the counts of tiles it makes full" (
+  seed: u32,
+) {
   for scene in [sharp_scene(seed), mote_scene(seed)] {
     without = Scene { ..scene, options: Options { ..scene.options, sharp_radius: 0.0 } }
     (work, other_work) = (scene.work(), without.work())

@@ -22,7 +22,7 @@ test "a speck is drawn pixel by pixel, and its tile saves nothing" {
   expect_color(scene_of([speck], Options { sharp_radius: 0.0 }).drawn(), 8, 8, [84; 3])
 }
 
-test "all the snow in its tile is drawn in full, and the other tiles are as they were" {
+test "all the snow in a speck's tile is drawn in full, and the other tiles are as they were" {
   sharp_radius: F32 = each(8.0, 2.01, F32(2).nextafter(3.0))
   scene = scene_of([speck, red_sheet], Options { sharp_radius })
   (frame, full) = (scene.drawn(), scene.drawn_full())
@@ -124,7 +124,7 @@ test "a speck that shows beside a post is sharp, and doesn't change the post" {
   expect resolutions(scene) == [:full, :reduced, :reduced, :reduced] and totals(scene) == (512, 512)
 }
 
-test "nor does it change the sloping ground that hides it, though its tile is reported as full" {
+test "a speck doesn't change a slope that hides it, though its tile is reported as full" {
   larger = Puff { ..speck, y: 12.5, radius: 8.0 }
   scene = scene_of([Puff { ..speck, y: 2.5, depth: 19.0 }, larger], sharp)
     .with_depths((_, y) => 20.0 - F32(y) / 8.0)
@@ -134,7 +134,7 @@ test "nor does it change the sloping ground that hides it, though its tile is re
   expect_color(scene.drawn_full(), 7, 12, [198; 3])
 }
 
-test "one that's in front of the post makes the whole tile match the full-resolution frame" {
+test "a speck in front of a post makes the whole tile match the full-resolution frame" {
   scene = post_scene(Puff { ..speck, x: 12.5, depth: 16.99 })
   expect scene.drawn() == scene.drawn_full()
 }
@@ -149,7 +149,7 @@ test "a mote that reaches no pixel changes none, and is still counted" {
   expect scene.work().tiles_at(:reduced) == 4 and totals(scene) == (320, 1280)
 }
 
-test "nor does it change one in a tile that has a flake" {
+test "a mote that reaches no pixel changes none in a tile that has a flake" {
   flake = Flake { x: 10.5, y: 10.5, radius: 1.5, depth: 4.5, opacity: 0.8 }
   scene = scene_of([haze, mote], sharp, [flake])
   expect scene.drawn() == Scene { ..scene, puffs: [haze] }.drawn()
