@@ -7,7 +7,6 @@ must terminate
 
 import ./src/frames
 import ./src/input
-import ./src/layers { Fade }
 import ./src/rules { Scene }
 import ./src/tiles
 import ./src/work
@@ -39,7 +38,7 @@ pub fn draw(
   options: Options = Options {},
   flakes: [Flake] = [],
 ) -> Work fails Problem {
-  spec scene = Scene { depths, width, height, puffs, flakes, sharp_radius: options.sharp_radius }
+  spec scene = Scene { depths, width, height, puffs, options, flakes }
   claim never panics
 
   // Only bad input is refused, and then nothing is drawn.
@@ -48,24 +47,14 @@ pub fn draw(
 
   // A tile gets the full resolution if its depths span more than the threshold, and otherwise only
   // if a small puff reaches it. proved.stet says that it then matches `draw_full`.
-  claim if succeeds { scene.reports_every_tile(result, options.edge_threshold) }
+  claim if succeeds { scene.reports_every_tile(result, :adaptive) }
 
   // A pixel that no puff or flake reaches is unchanged, and none gains a channel that only hidden
   // snow has. That the snow in view does get drawn is only tested.
   claim if succeeds and rules.are_ordinary(puffs) { scene.is_drawn_fairly(old frame, frame) }
 
   input.check(frame.size, depths, width, height, puffs, options, flakes)
-  frames.draw(
-    edit frame,
-    depths,
-    width,
-    height,
-    puffs,
-    flakes,
-    Fade.over(options.fade_distance),
-    options.edge_threshold,
-    options.sharp_radius,
-  )
+  frames.draw(edit frame, depths, width, height, puffs, options, flakes, :adaptive)
 }
 
 // Does the same at full resolution everywhere, whatever the threshold and the sharp radius are.
@@ -78,26 +67,13 @@ pub fn draw_full(
   options: Options = Options {},
   flakes: [Flake] = [],
 ) -> Work fails Problem {
-  spec scene = Scene { depths, width, height, puffs, flakes, sharp_radius: options.sharp_radius }
+  spec scene = Scene { depths, width, height, puffs, options, flakes }
   claim never panics
   claim succeeds == input.is_acceptable(frame.size, depths, width, height, puffs, options, flakes)
   claim if fails { frame == old frame }
-  claim if succeeds { scene.reports_every_tile(result, none) }
+  claim if succeeds { scene.reports_every_tile(result, :always_full) }
   claim if succeeds and rules.are_ordinary(puffs) { scene.is_drawn_fairly(old frame, frame) }
 
   input.check(frame.size, depths, width, height, puffs, options, flakes)
-
-  // With no threshold, the sharp radius changes nothing. It's passed so that both calls build the
-  // same cloud, which proved.stet relies on.
-  frames.draw(
-    edit frame,
-    depths,
-    width,
-    height,
-    puffs,
-    flakes,
-    Fade.over(options.fade_distance),
-    none,
-    options.sharp_radius,
-  )
+  frames.draw(edit frame, depths, width, height, puffs, options, flakes, :always_full)
 }

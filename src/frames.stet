@@ -5,7 +5,7 @@ import masks { Lane16 }
 import parallel
 import ./full
 import ./hits { Group, Hits, are_groups }
-import ./input { Flake, Puff, Side, least_opacity }
+import ./input { Flake, Mode, Options, Puff, Side, least_opacity }
 import ./layers { Fade }
 import ./mingled
 import ./reduced
@@ -15,58 +15,43 @@ import ./sprites { Area, Cloud, Sprite, sprite_of }
 import ./tiles { Band, Tile, center }
 import ./work { Resolution, TileWork, Work }
 
-// With no threshold, every tile gets the full resolution.
 pub fn draw(
   edit frame: [u32],
   depths: [F32],
   width: Side,
   height: Side,
   puffs: [Puff],
+  options: Options,
   flakes: [Flake],
-  fade: Fade,
-  edge_threshold: F32?,
-  sharp_radius: F32,
+  mode: Mode,
 ) -> Work {
   require frame.size == depths.size == width * height
-  spec scene = Scene { depths, width, height, puffs, flakes, sharp_radius }
-  proved require scene.is_acceptable() and is_threshold(edge_threshold)
-  claim scene.reports_every_tile(result, edge_threshold)
+  spec scene = Scene { depths, width, height, puffs, options, flakes }
+  proved require scene.is_acceptable()
+  claim scene.reports_every_tile(result, mode)
   claim every y in 0..height {
-    every x in 0..width {
-      is_drawn(old frame, frame, result.tiles, scene, fade, edge_threshold, x, y)
-    }
+    every x in 0..width { is_drawn(old frame, frame, result.tiles, scene, mode, x, y) }
   }
 
   if frame.is_empty() { return Work { tiles_across: 0, tiles: [] } }
-  cloud = Cloud.of(puffs, flakes, sharp_radius)
+  cloud = Cloud.of(puffs, flakes, options.sharp_radius)
   tiles_across = width.ceil_div(tiles.size)
   band_count = height.ceil_div(tiles.size)
   band_size = tiles.size * width
   var done = List.filled(band_count * tiles_across, TileWork { resolution: :full, puffs: 0 })
   parallel.each_index(band_count, i => {
     // The bands above this one are finished, and the rest haven't been touched.
-    invariant has_drawn_bands(i, old frame, frame, done, scene, fade, edge_threshold)
+    invariant has_drawn_bands(i, old frame, frame, done, scene, mode)
 
     // Their tiles are in the report.
-    invariant has_reported_bands(i, done, scene, edge_threshold)
+    invariant has_reported_bands(i, done, scene, mode)
 
     spec (before, done_before) = (frame, done)
     band = Band.of(depths, width, height, i * tiles.size)
     edit pixels = frame.chunk_up_to(i, band_size)
-    draw_band(edit pixels, edit done.chunk(i, tiles_across), band, cloud, fade, edge_threshold)
-    proof one_more_band(
-      i,
-      old frame,
-      before,
-      frame,
-      done_before,
-      done,
-      scene,
-      cloud,
-      fade,
-      edge_threshold,
-    )
-    proof one_more_report(i, done_before, done, scene, cloud, edge_threshold)
+    draw_band(edit pixels, edit done.chunk(i, tiles_across), band, cloud, options, mode)
+    proof one_more_band(i, old frame, before, frame, done_before, done, scene, cloud, mode)
+    proof one_more_report(i, done_before, done, scene, cloud, mode)
   })
 
   Work { tiles_across, tiles: done }
@@ -77,28 +62,27 @@ simd fn draw_band(
   edit done: [TileWork],
   band: Band,
   cloud: Cloud,
-  fade: Fade,
-  edge_threshold: F32?,
+  options: Options,
+  mode: Mode,
 ) {
   require pixels.size == band.depths.size and done.size == (band.width + 15) / 16
-  proved require is_threshold(edge_threshold)
-  claim reports_up_to(done.size, done, band, cloud, edge_threshold)
-  claim has_drawn_up_to(done.size, old pixels, pixels, done, band, cloud, fade, edge_threshold)
+  proved require options.is_acceptable()
+  claim reports_up_to(done.size, done, band, cloud, options, mode)
+  claim has_drawn_up_to(done.size, old pixels, pixels, done, band, cloud, options, mode)
 
   for first in 0..done.size by sections.most_tiles {
-    invariant has_drawn_up_to(first, old pixels, pixels, done, band, cloud, fade, edge_threshold)
+    invariant has_drawn_up_to(first, old pixels, pixels, done, band, cloud, options, mode)
 
     section = Section.of(cloud, band.area(first * tiles.size, sections.most_tiles * tiles.size))
     var groups = section.new_groups()
     for column in first..min(first + sections.most_tiles, done.size) {
-      invariant reports_up_to(column, done, band, cloud, edge_threshold)
-      invariant has_drawn_up_to(column, old pixels, pixels, done, band, cloud, fade, edge_threshold)
+      invariant reports_up_to(column, done, band, cloud, options, mode)
+      invariant has_drawn_up_to(column, old pixels, pixels, done, band, cloud, options, mode)
 
       prove column - column % sections.most_tiles == first
 
       spec before = pixels
-      done[column] =
-        draw_column(edit pixels, band, column, section, edit groups, fade, edge_threshold)
+      done[column] = draw_column(edit pixels, band, column, section, edit groups, options, mode)
       prove every y in 0..band.height {
         every x in 16 * column..min(16 * column + 16, band.width) {
           is_fair_in_band(
@@ -134,13 +118,14 @@ inline fn draw_column(
   column: Size,
   section: Section,
   edit groups: [Group],
-  fade: Fade,
-  edge_threshold: F32?,
+  options: Options,
+  mode: Mode,
 ) -> TileWork {
   require pixels.size == band.depths.size and column * tiles.size < band.width
   require groups.size == section.room()
-  proved require is_threshold(edge_threshold)
-  claim is_reported_in_band(result.resolution, band, section.small_puffs, column, edge_threshold)
+  proved require options.is_acceptable()
+  spec fade = Fade.over(options.fade_distance)
+  claim is_reported_in_band(result.resolution, band, section.small_puffs, column, options, mode)
   claim every y in 0..band.height {
     every x in 0..band.width {
       before = pixel_at(old pixels, band.width, x, y)
@@ -148,7 +133,7 @@ inline fn draw_column(
       if x / 16 != column {
         after == before
       } else {
-        (not is_exact_in_band(result.resolution, band, section.small_puffs, edge_threshold, x, y)
+        (not is_exact_in_band(result.resolution, band, section.small_puffs, options, mode, x, y)
             or after == full_in_column(before, band, section, fade, column, x % 16, y))
           and may_become_in_band(before, after, section.lineup.sprites, section.flakes, band, x, y)
       }
@@ -162,11 +147,11 @@ inline fn draw_column(
     tiles.prefetch(pixels, band.width, left + 2 * tiles.size)
     tile = Tile.of(band, left, band.depths, band.width, left)
     proof same_puffs_reach(tile, band, section.small_puffs)
-    return draw_tile(edit pixels, tile, section, number, edit groups, fade, edge_threshold)
+    return draw_tile(edit pixels, tile, section, number, edit groups, options, mode)
   }
 
   depths = band.load(band.depths, left)
-  proof padding_adds_no_edge(band, left, depths, edge_threshold else 0.0)
+  proof padding_adds_no_edge(band, left, depths, options.edge_threshold)
   var padded = band.load(pixels, left)
   prove every y in 0..band.height {
     every x in left..min(left + 16, band.width) {
@@ -176,7 +161,7 @@ inline fn draw_column(
 
   tile = Tile.of(band, left, depths, tiles.size, 0)
   proof same_puffs_reach(tile, band, section.small_puffs)
-  work = draw_tile(edit padded, tile, section, number, edit groups, fade, edge_threshold)
+  work = draw_tile(edit padded, tile, section, number, edit groups, options, mode)
   band.store(edit pixels, left, padded)
   prove every y in 0..band.height {
     every x in left..min(left + 16, band.width) {
@@ -202,12 +187,12 @@ inline fn draw_tile(
   section: Section,
   number: u8,
   edit groups: [Group],
-  fade: Fade,
-  edge_threshold: F32?,
+  options: Options,
+  mode: Mode,
 ) -> TileWork {
   require pixels.size == tile.depths.size and groups.size == section.room()
-  proved require is_threshold(edge_threshold)
-  spec due = resolution_due(tile.depths, tile.stride, 16, tile.start, 0, edge_threshold)
+  proved require options.is_acceptable()
+  spec due = resolution_due(tile.depths, tile.stride, 16, tile.start, 0, options, mode)
   claim result.resolution == due
     or (result.resolution == :full and tile.has_puff_from(section.small_puffs, 0.0))
   claim mingled.is_painted(old pixels, pixels, tile, section.lineup.sprites, section.flakes)
@@ -219,7 +204,7 @@ inline fn draw_tile(
           tile,
           section,
           number,
-          fade,
+          Fade.over(options.fade_distance),
           x - tile.start,
           y,
         )
@@ -229,7 +214,8 @@ inline fn draw_tile(
     }
   }
 
-  var resolution = resolution_for(tile, edge_threshold)
+  fade = Fade.over(options.fade_distance)
+  var resolution = resolution_for(tile, options, mode)
   used = section.find(number, tile.far, edit groups)
   found = groups[..used]
   hits = Hits.of(section.lineup, found)
@@ -354,9 +340,8 @@ inline fn draw_snow(
   TileWork { resolution, puffs: hits.count(), unreduced }
 }
 
-fn resolution_for(tile: Tile, edge_threshold: F32?) -> Resolution {
-  proved require is_threshold(edge_threshold)
+fn resolution_for(tile: Tile, options: Options, mode: Mode) -> Resolution {
+  proved require options.is_acceptable()
 
-  threshold = edge_threshold else return :full
-  if tile.is_edge(threshold) { :full } else { :reduced }
+  if mode == :always_full or tile.is_edge(options.edge_threshold) { :full } else { :reduced }
 }

@@ -54,6 +54,9 @@ pub data Options {
   sharp_radius: F32 = 0.0,
 }
 
+// Whether a call is `draw`, which reduces the tiles that it can, or `draw_full`.
+pub type Mode = adaptive | always_full
+
 pub type Problem =
   | wrong_frame_size
   | wrong_depths_size
@@ -92,12 +95,14 @@ pub spec fn is_acceptable(
   flakes: [Flake],
 ) -> Bool {
   pixel_count == depths.size == width * height
-    and 0.0 <= options.fade_distance < F32.infinity()
-    and 0.0 <= options.edge_threshold
-    and 0.0 <= options.sharp_radius
+    and options.is_acceptable()
     and (every puff in puffs { puff.is_acceptable() })
     and (every depth in depths { 0.0 <= depth })
     and (every flake in flakes { flake.is_acceptable() })
+}
+
+pub spec fn Options.is_acceptable(self) -> Bool {
+  0.0 <= @fade_distance < F32.infinity() and 0.0 <= @edge_threshold and 0.0 <= @sharp_radius
 }
 
 pub spec fn Puff.is_acceptable(self) -> Bool {
@@ -143,8 +148,8 @@ pub fn check(
   if pixel_count != width * height { fail :wrong_frame_size }
   if depths.size != width * height { fail :wrong_depths_size }
   if not is_distance(options.fade_distance) { fail :bad_fade_distance }
-  if not is_depth(options.edge_threshold) { fail :bad_edge_threshold }
-  if not (options.sharp_radius >= 0.0) { fail :bad_sharp_radius }
+  if not is_zero_or_more(options.edge_threshold) { fail :bad_edge_threshold }
+  if not is_zero_or_more(options.sharp_radius) { fail :bad_sharp_radius }
   if puffs.find_where(puff => not puff.is_valid()) is some(index) { fail :bad_puff(index) }
   if find_bad_depth(depths) is some(index) { fail :bad_depth(index) }
   if flakes.find_where(flake => not flake.is_valid()) is some(index) { fail :bad_flake(index) }
@@ -162,10 +167,10 @@ fn Flake.is_valid(self) -> Bool {
   as_puff(self).is_valid() and @streak_x.is_finite() and @streak_y.is_finite()
 }
 
-// The sky's depth may be infinite.
-fn is_depth(value: F32) -> Bool { value >= 0.0 }
+// Infinity passes, as the sky's depth, the threshold and the sharp radius may be. NaN doesn't.
+fn is_zero_or_more(value: F32) -> Bool { value >= 0.0 }
 
-fn is_distance(value: F32) -> Bool { value >= 0.0 and value.is_finite() }
+fn is_distance(value: F32) -> Bool { is_zero_or_more(value) and value.is_finite() }
 
 // A frame has millions of depths, so they're first screened in large pieces, on all cores.
 fn find_bad_depth(depths: [F32]) -> Int? {
@@ -173,7 +178,7 @@ fn find_bad_depth(depths: [F32]) -> Int? {
   claim if result is some(index) { 0 <= index < depths.size and not (0.0 <= depths[index]) }
 
   if parallel.map(depths.chunks(1 << 16).list(), are_depths).all(is_good => is_good) { return none }
-  depths.find_where(depth => not is_depth(depth))
+  depths.find_where(depth => not is_zero_or_more(depth))
 }
 
 simd fn are_depths(values: [F32]) -> Bool {
@@ -181,7 +186,7 @@ simd fn are_depths(values: [F32]) -> Bool {
 
   var bad: u32 = 0
   for value in values {
-    bad |= if is_depth(value) { 0 } else { 1 }
+    bad |= if is_zero_or_more(value) { 0 } else { 1 }
   }
 
   bad == 0

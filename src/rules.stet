@@ -1,20 +1,21 @@
 // The terms that the package's promises are made in. Nothing here is ever run, and it calls none of
 // the code that it judges.
-import ./input { Flake, Puff, Side }
+import ./input { Flake, Mode, Options, Puff, Side }
 import ./work { Resolution, TileWork, Work }
 
-// What a call is given, apart from the frame and the other options.
+// What a call is given, apart from the frame.
 pub data Scene {
   depths: [F32],
   width: Side,
   height: Side,
   puffs: [Puff],
+  options: Options,
   flakes: [Flake],
-  sharp_radius: F32,
 }
 
 pub spec fn Scene.is_acceptable(self) -> Bool {
   @depths.size == @width * @height
+    and @options.is_acceptable()
     and (every puff in @puffs { puff.is_acceptable() })
     and (every flake in @flakes { flake.is_acceptable() })
     and (every depth in @depths { 0.0 <= depth })
@@ -132,8 +133,8 @@ pub spec fn Scene.is_drawn_fairly(self, before: [u32], after: [u32]) -> Bool {
 }
 
 // The resolution that the depths call for, in the tile that has pixel (x, y).
-pub spec fn Scene.resolution(self, x: Int, y: Int, threshold: F32?) -> Resolution {
-  resolution_due(@depths, @width, @height, x - x % 16, y - y % 16, threshold)
+pub spec fn Scene.resolution(self, x: Int, y: Int, mode: Mode) -> Resolution {
+  resolution_due(@depths, @width, @height, x - x % 16, y - y % 16, @options, mode)
 }
 
 // Whether a small puff that's no nearer than `depth` reaches the tile whose first pixel is at
@@ -142,7 +143,7 @@ pub spec fn Scene.has_small_puff(self, left: Int, top: Int, depth: F32) -> Bool 
   opaque
 
   any puff in @puffs {
-    puff.radius < @sharp_radius
+    puff.radius < @options.sharp_radius
       and depth <= puff.depth
       and if are_ordinary(@puffs) {
         any y in top..min(top + 16, @height) {
@@ -157,8 +158,8 @@ pub spec fn Scene.has_small_puff(self, left: Int, top: Int, depth: F32) -> Bool 
 // Whether pixel (x, y) has to match the full-resolution frame. It does in a tile that's over the
 // threshold. It does in any other that's reported as full, unless it hides a small puff of that
 // tile's.
-pub spec fn Scene.is_due_exactly(self, tiles: [TileWork], x: Int, y: Int, threshold: F32?) -> Bool {
-  @resolution(x, y, threshold) == :full
+pub spec fn Scene.is_due_exactly(self, tiles: [TileWork], x: Int, y: Int, mode: Mode) -> Bool {
+  @resolution(x, y, mode) == :full
     or (resolution_at(tiles, @width.ceil_div(16), x / 16, y / 16) == :full
       and not @has_small_puff(x - x % 16, y - y % 16, depth_at(@depths, @width, x, y)))
 }
@@ -200,17 +201,21 @@ pub spec fn is_edge_tile(
   }
 }
 
-// With no threshold, every tile is due the full resolution.
 pub spec fn resolution_due(
   depths: [F32],
   width: Int,
   height: Int,
   left: Int,
   top: Int,
-  threshold: F32?,
+  options: Options,
+  mode: Mode,
 ) -> Resolution {
-  limit = threshold else return :full
-  if is_edge_tile(depths, width, height, left, top, limit) { :full } else { :reduced }
+  if mode == :always_full { return :full }
+  if is_edge_tile(depths, width, height, left, top, options.edge_threshold) {
+    :full
+  } else {
+    :reduced
+  }
 }
 
 pub spec fn resolution_at(tiles: [TileWork], across: Int, column: Int, row: Int) -> Resolution? {
@@ -220,21 +225,15 @@ pub spec fn resolution_at(tiles: [TileWork], across: Int, column: Int, row: Int)
 }
 
 // A tile is reported with the resolution that its depths call for, or as full for a small puff.
-pub spec fn Scene.reports_tile(
-  self,
-  tiles: [TileWork],
-  column: Int,
-  row: Int,
-  threshold: F32?,
-) -> Bool {
+pub spec fn Scene.reports_tile(self, tiles: [TileWork], column: Int, row: Int, mode: Mode) -> Bool {
   reported = resolution_at(tiles, @width.ceil_div(16), column, row)
-  reported == resolution_due(@depths, @width, @height, 16 * column, 16 * row, threshold)
+  reported == resolution_due(@depths, @width, @height, 16 * column, 16 * row, @options, mode)
     or (reported == :full and @has_small_puff(16 * column, 16 * row, 0.0))
 }
 
-pub spec fn Scene.reports_every_tile(self, work: Work, threshold: F32?) -> Bool {
+pub spec fn Scene.reports_every_tile(self, work: Work, mode: Mode) -> Bool {
   (across, down) = if @height == 0 { (0, 0) } else { (@width.ceil_div(16), @height.ceil_div(16)) }
   work.tiles_across == across and work.tiles.size == across * down and every row in 0..down {
-    every column in 0..across { @reports_tile(work.tiles, column, row, threshold) }
+    every column in 0..across { @reports_tile(work.tiles, column, row, mode) }
   }
 }

@@ -1,16 +1,15 @@
 // Carries what's proved of one tile up to its band, and from there to the frame.
 part of frames
 
-spec fn is_threshold(edge_threshold: F32?) -> Bool { 0.0 <= (edge_threshold else 0.0) }
-
 spec fn is_reported_in_band(
   reported: Resolution,
   band: Band,
   small: [Puff],
   column: Int,
-  edge_threshold: F32?,
+  options: Options,
+  mode: Mode,
 ) -> Bool {
-  reported == resolution_due(band.depths, band.width, band.height, 16 * column, 0, edge_threshold)
+  reported == resolution_due(band.depths, band.width, band.height, 16 * column, 0, options, mode)
     or (reported == :full and band.has_puff_from(16 * column, small, 0.0))
 }
 
@@ -18,12 +17,13 @@ spec fn is_exact_in_band(
   reported: Resolution,
   band: Band,
   small: [Puff],
-  edge_threshold: F32?,
+  options: Options,
+  mode: Mode,
   x: Int,
   y: Int,
 ) -> Bool {
   left = x - x % 16
-  resolution_due(band.depths, band.width, band.height, left, 0, edge_threshold) == :full
+  resolution_due(band.depths, band.width, band.height, left, 0, options, mode) == :full
     or (reported == :full
       and not band.has_puff_from(left, small, depth_at(band.depths, band.width, x, y)))
 }
@@ -33,10 +33,11 @@ spec fn reports_up_to(
   done: [TileWork],
   band: Band,
   cloud: Cloud,
-  edge_threshold: F32?,
+  options: Options,
+  mode: Mode,
 ) -> Bool {
   end <= done.size and every column in 0..end {
-    is_reported_in_band(done[column].resolution, band, cloud.small_puffs, column, edge_threshold)
+    is_reported_in_band(done[column].resolution, band, cloud.small_puffs, column, options, mode)
   }
 }
 
@@ -94,7 +95,7 @@ proof fn band_has_same_edges(depths: [F32], height: Int, band: Band, left: Int, 
 }
 
 // These say what the full path makes of a pixel. They only follow the code's steps. What matters is
-// that none of them is given the threshold, or any other pixel's color.
+// that none of them reads the mode, the threshold or any other pixel's color.
 spec fn full_in_tile(
   pixel: u32,
   tile: Tile,
@@ -176,7 +177,7 @@ spec fn full_in_band(pixel: u32, band: Band, cloud: Cloud, fade: Fade, x: Int, y
   full_in_column(pixel, band, section, fade, column, x % 16, y)
 }
 
-pub spec fn full_in_frame(pixel: u32, scene: Scene, fade: Fade, x: Int, y: Int) -> u32? {
+pub spec fn full_in_frame(pixel: u32, scene: Scene, x: Int, y: Int) -> u32? {
   opaque
 
   require 0 <= x < scene.width, 0 <= y < scene.height, scene.is_acceptable()
@@ -185,8 +186,8 @@ pub spec fn full_in_frame(pixel: u32, scene: Scene, fade: Fade, x: Int, y: Int) 
   full_in_band(
     pixel,
     band,
-    try cloud_of(scene.puffs, scene.flakes, scene.sharp_radius),
-    fade,
+    try cloud_of(scene.puffs, scene.flakes, scene.options.sharp_radius),
+    Fade.over(scene.options.fade_distance),
     x,
     y % 16,
   )
@@ -216,16 +217,17 @@ spec fn is_drawn_in_band(
   reported: Resolution,
   band: Band,
   cloud: Cloud,
-  fade: Fade,
-  edge_threshold: F32?,
+  options: Options,
+  mode: Mode,
   x: Int,
   y: Lane16,
 ) -> Bool {
   opaque
 
-  require 0 <= x < band.width
+  require 0 <= x < band.width, options.is_acceptable()
 
-  is_exact = is_exact_in_band(reported, band, cloud.small_puffs, edge_threshold, x, y)
+  fade = Fade.over(options.fade_distance)
+  is_exact = is_exact_in_band(reported, band, cloud.small_puffs, options, mode, x, y)
   (not is_exact or after == full_in_band(before, band, cloud, fade, x, y))
     and is_fair_in_band(before, after, band, cloud.puffs, cloud.flurry.given, x, y)
 }
@@ -235,8 +237,7 @@ pub spec fn is_drawn(
   after: [u32],
   done: [TileWork],
   scene: Scene,
-  fade: Fade,
-  edge_threshold: F32?,
+  mode: Mode,
   x: Int,
   y: Int,
 ) -> Bool {
@@ -245,9 +246,8 @@ pub spec fn is_drawn(
   is_drawn_in_frame(
     pixel_at(before, scene.width, x, y),
     pixel_at(after, scene.width, x, y),
-    scene.is_due_exactly(done, x, y, edge_threshold),
+    scene.is_due_exactly(done, x, y, mode),
     scene,
-    fade,
     x,
     y,
   )
@@ -258,7 +258,6 @@ spec fn is_drawn_in_frame(
   after: u32,
   is_exact: Bool,
   scene: Scene,
-  fade: Fade,
   x: Int,
   y: Int,
 ) -> Bool {
@@ -267,7 +266,7 @@ spec fn is_drawn_in_frame(
   require 0 <= x < scene.width, 0 <= y < scene.height, scene.is_acceptable()
 
   surface = depth_at(scene.depths, scene.width, x, y)
-  (not is_exact or full_in_frame(before, scene, fade, x, y) == after)
+  (not is_exact or full_in_frame(before, scene, x, y) == after)
     and if are_covered(scene.puffs) {
       rules.is_fair(before, after, scene.puffs, scene.flakes, x, y, surface)
     }
@@ -295,25 +294,17 @@ spec fn has_drawn_up_to(
   done: [TileWork],
   band: Band,
   cloud: Cloud,
-  fade: Fade,
-  edge_threshold: F32?,
+  options: Options,
+  mode: Mode,
 ) -> Bool {
+  require options.is_acceptable()
+
   every y in 0..band.height {
     every x in 0..band.width {
       (was, now) = (pixel_at(before, band.width, x, y), pixel_at(after, band.width, x, y))
       if x < 16 * end {
         x / 16 < done.size
-          and is_drawn_in_band(
-            was,
-            now,
-            done[x / 16].resolution,
-            band,
-            cloud,
-            fade,
-            edge_threshold,
-            x,
-            y,
-          )
+          and is_drawn_in_band(was, now, done[x / 16].resolution, band, cloud, options, mode, x, y)
       } else {
         now == was
       }
@@ -358,15 +349,14 @@ spec fn has_drawn_bands(
   after: [u32],
   done: [TileWork],
   scene: Scene,
-  fade: Fade,
-  edge_threshold: F32?,
+  mode: Mode,
 ) -> Bool {
   require scene.is_acceptable()
 
   every y in 0..scene.height {
     every x in 0..scene.width {
       if y < 16 * count {
-        is_drawn(before, after, done, scene, fade, edge_threshold, x, y)
+        is_drawn(before, after, done, scene, mode, x, y)
       } else {
         pixel_at(after, scene.width, x, y) == pixel_at(before, scene.width, x, y)
       }
@@ -383,16 +373,15 @@ proof fn one_more_band(
   done: [TileWork],
   scene: Scene,
   cloud: Cloud,
-  fade: Fade,
-  edge_threshold: F32?,
+  mode: Mode,
 ) {
   spec (width, top, across) = (scene.width, 16 * i, scene.width.ceil_div(16))
 
   require scene.is_acceptable(), width > 0, top < scene.height
-  require identical(cloud_of(scene.puffs, scene.flakes, scene.sharp_radius), some(cloud)),
+  require identical(cloud_of(scene.puffs, scene.flakes, scene.options.sharp_radius), some(cloud)),
     identical(cloud.puffs, scene.puffs)
   require identical(cloud.flurry.given, scene.flakes)
-  require sprites.are_small(cloud.small_puffs, scene.puffs, scene.sharp_radius)
+  require sprites.are_small(cloud.small_puffs, scene.puffs, scene.options.sharp_radius)
   require before.size == after.size == scene.depths.size
   require (i + 1) * across <= done_before.size == done.size
   require every at in 0..i * across { done[at] == done_before[at] }
@@ -401,7 +390,7 @@ proof fn one_more_band(
   spec (first, end) = (top * width, (top + band.height) * width)
   spec band_done = done[i * across..(i + 1) * across]
 
-  require has_drawn_bands(i, start, before, done_before, scene, fade, edge_threshold)
+  require has_drawn_bands(i, start, before, done_before, scene, mode)
   require has_drawn_up_to(
     (width + 15) / 16,
     before[first..end],
@@ -409,12 +398,12 @@ proof fn one_more_band(
     band_done,
     band,
     cloud,
-    fade,
-    edge_threshold,
+    scene.options,
+    mode,
   )
   require every at in 0..before.size { first <= at < end or after[at] == before[at] }
 
-  claim has_drawn_bands(i + 1, start, after, done, scene, fade, edge_threshold)
+  claim has_drawn_bands(i + 1, start, after, done, scene, mode)
 
   report_is_replaced(done_before, done, across, i)
   band_is_replaced(
@@ -428,12 +417,10 @@ proof fn one_more_band(
     band.height,
   )
   prove every y in top..top + band.height {
-    every x in 0..width {
-      is_drawn(before, after, done, scene, fade, edge_threshold, x, y)
-    }
+    every x in 0..width { is_drawn(before, after, done, scene, mode, x, y) }
   } by {
     (was, now) = (pixel_at(before, width, x, y), pixel_at(after, width, x, y))
-    band_has_same_edges(scene.depths, scene.height, band, x - x % 16, edge_threshold else 0.0)
+    band_has_same_edges(scene.depths, scene.height, band, x - x % 16, scene.options.edge_threshold)
     small_puff_is_in_scene(
       scene,
       band,
@@ -447,24 +434,17 @@ proof fn one_more_band(
       band_done[x / 16].resolution,
       band,
       cloud,
-      fade,
-      edge_threshold,
+      scene.options,
+      mode,
       x,
       y - top,
     )
   }
 }
 
-spec fn has_reported_bands(
-  count: Int,
-  done: [TileWork],
-  scene: Scene,
-  edge_threshold: F32?,
-) -> Bool {
+spec fn has_reported_bands(count: Int, done: [TileWork], scene: Scene, mode: Mode) -> Bool {
   every row in 0..count {
-    every column in 0..scene.width.ceil_div(16) {
-      scene.reports_tile(done, column, row, edge_threshold)
-    }
+    every column in 0..scene.width.ceil_div(16) { scene.reports_tile(done, column, row, mode) }
   }
 }
 
@@ -474,24 +454,31 @@ proof fn one_more_report(
   after: [TileWork],
   scene: Scene,
   cloud: Cloud,
-  edge_threshold: F32?,
+  mode: Mode,
 ) {
   spec across = scene.width.ceil_div(16)
 
   require scene.is_acceptable(), scene.width > 0, 16 * i < scene.height
-  require sprites.are_small(cloud.small_puffs, scene.puffs, scene.sharp_radius)
+  require sprites.are_small(cloud.small_puffs, scene.puffs, scene.options.sharp_radius)
   require (i + 1) * across <= before.size == after.size
 
   spec band = Band.of(scene.depths, scene.width, scene.height, 16 * i)
 
-  require has_reported_bands(i, before, scene, edge_threshold)
-  require reports_up_to(across, after[i * across..(i + 1) * across], band, cloud, edge_threshold)
+  require has_reported_bands(i, before, scene, mode)
+  require reports_up_to(
+    across,
+    after[i * across..(i + 1) * across],
+    band,
+    cloud,
+    scene.options,
+    mode,
+  )
   require every at in 0..i * across { after[at] == before[at] }
 
-  claim has_reported_bands(i + 1, after, scene, edge_threshold)
+  claim has_reported_bands(i + 1, after, scene, mode)
 
-  prove every column in 0..across { scene.reports_tile(after, column, i, edge_threshold) } by {
-    band_has_same_edges(scene.depths, scene.height, band, 16 * column, edge_threshold else 0.0)
+  prove every column in 0..across { scene.reports_tile(after, column, i, mode) } by {
+    band_has_same_edges(scene.depths, scene.height, band, 16 * column, scene.options.edge_threshold)
     small_puff_is_in_scene(scene, band, cloud.small_puffs, 16 * column, 0.0)
   }
 }

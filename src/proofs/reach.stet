@@ -159,7 +159,7 @@ proof fn same_puffs_reach(tile: Tile, band: Band, puffs: [Puff]) {
 }
 
 proof fn small_puff_is_in_scene(scene: Scene, band: Band, small: [Puff], left: Size, depth: F32) {
-  require scene.is_acceptable(), sprites.are_small(small, scene.puffs, scene.sharp_radius)
+  require scene.is_acceptable(), sprites.are_small(small, scene.puffs, scene.options.sharp_radius)
   require band.width == scene.width, band.height == min(16, scene.height - band.top)
   require every y in 0..band.height {
     every x in 0..band.width {
