@@ -94,47 +94,8 @@ proof fn band_has_same_edges(depths: [F32], height: Int, band: Band, left: Int, 
   }
 }
 
-// These say what the full path makes of a pixel. They only follow the code's steps. What matters is
-// that none of them reads the mode, the threshold or any other pixel's color.
-spec fn full_in_tile(
-  pixel: u32,
-  tile: Tile,
-  section: Section,
-  number: u8,
-  fade: Fade,
-  k: Lane16,
-  y: Lane16,
-) -> u32? {
-  opaque
-
-  hits = Hits.of(section.lineup, section.groups_for(number, tile.far))
-  crossings = try crossings_of(section, number, tile)
-  full_snow(pixel, tile, hits, crossings, fade, section.flakes, k, y)
-}
-
-spec fn full_snow(
-  pixel: u32,
-  tile: Tile,
-  hits: Hits,
-  crossings: [Crossing],
-  fade: Fade,
-  flakes: ProofOnly<List<Flake>>,
-  k: Lane16,
-  y: Lane16,
-) -> u32? {
-  opaque
-
-  require are_crossings(crossings, hits.lineup.sprites, flakes)
-
-  if not crossings.is_empty() {
-    mingled.drawn(pixel, tile, hits, crossings, fade, flakes, k, y)
-  } else if hits.is_empty() {
-    pixel
-  } else {
-    full.drawn(pixel, tile, hits, fade, k, y)
-  }
-}
-
+// These carry `full_in_tile` up to the frame. Like it, none of them reads the mode, the threshold
+// or any other pixel's color.
 spec fn full_in_column(
   pixel: u32,
   band: Band,
@@ -195,14 +156,6 @@ pub spec fn full_in_frame(pixel: u32, scene: Scene, x: Int, y: Int) -> u32? {
 
 // To a proof, these are none if memory runs out.
 fn section_of(cloud: Cloud, area: Area) -> Section? { Section.of(cloud, area) }
-
-fn crossings_of(section: Section, number: u8, tile: Tile) -> List<Crossing>? {
-  claim if result is some(crossings) {
-    are_crossings(crossings, section.lineup.sprites, section.flakes)
-  }
-
-  section.crossings(number, tile)
-}
 
 fn cloud_of(puffs: [Puff], flakes: [Flake], sharp_radius: F32) -> Cloud? {
   proved require every puff in puffs { puff.is_acceptable() }
