@@ -13,6 +13,19 @@ import ./sections { Crossing, Section, are_crossings }
 import ./tiles { Tile }
 import ./work { Resolution, TileWork }
 
+// The ways in which a tile can be drawn.
+type Plan =
+  // Every puff is blended at every pixel.
+  | full
+  // The puffs that can be are blended at the samples, and enlarged.
+  | reduced
+  // The same, less the small puffs, which touch the tile but reach none of its pixels. A sample
+  // could catch one all the same.
+  | without_small
+  // The pixels beyond the nearest small puff are drawn in full, and those that hide it are drawn
+  // without the small puffs. Hidden snow mustn't change a pixel, even by changing its resolution.
+  | both_ways(small_depth: F32)
+
 // `number` is the tile's place in its section.
 pub inline fn draw_tile(
   edit pixels: [u32],
@@ -48,41 +61,49 @@ pub inline fn draw_tile(
   }
 
   fade = Fade.over(options.fade_distance)
-  var resolution = resolution_for(tile, options, mode)
   used = section.find(number, tile.far, edit groups)
   found = groups[..used]
   hits = Hits.of(section.lineup, found)
   crossings = section.crossings(number, tile)
-  if resolution == :reduced and section.has_small(found) {
-    depth = section.nearest_small(number, tile) else {
+  flakes = section.flakes
+  match Plan.of(tile, section, number, found, options, mode) {
+    :full => draw_snow(edit pixels, tile, hits, crossings, :full, fade, flakes)
+    :reduced => draw_snow(edit pixels, tile, hits, crossings, :reduced, fade, flakes)
+    :without_small => {
       large = section.without_small(found)
-      return draw_large(edit pixels, tile, hits, large, crossings, fade, section.flakes)
+      draw_without_small(edit pixels, tile, hits, large, crossings, fade, flakes)
     }
-
-    // If no pixel hides the small puff, or no puff would be enlarged, there's nothing to keep.
-    if tile.near <= depth and hits.index < reduced.sampled_end(tile, hits, fade) {
+    :both_ways(small_depth) => {
       large = section.without_small(found)
-      return draw_full_beyond(
-        edit pixels,
-        tile,
-        hits,
-        large,
-        crossings,
-        depth,
-        fade,
-        section.flakes,
-      )
+      draw_both_ways(edit pixels, tile, hits, large, crossings, small_depth, fade, flakes)
     }
-
-    resolution = :full
   }
-
-  draw_snow(edit pixels, tile, hits, crossings, resolution, fade, section.flakes)
 }
 
-// Draws a reduced tile with just its `large` hits, since a sample could catch a small one that's
-// over none of the pixels. The report still counts them all.
-simd fn draw_large(
+// `found` lists the section's sprites that touch the tile.
+inline fn Plan.of(
+  tile: Tile,
+  section: Section,
+  number: u8,
+  found: [Group],
+  options: Options,
+  mode: Mode,
+) -> Plan {
+  proved require are_groups(found) and options.is_acceptable()
+
+  if mode == :always_full or tile.is_edge(options.edge_threshold) { return :full }
+  if not section.has_small(found) { return :reduced }
+  small_depth = section.nearest_small(number, tile) else return :without_small
+
+  // Drawing it twice makes no difference if no pixel hides that puff, or no puff would be enlarged.
+  if small_depth < tile.near { return :full }
+  hits = Hits.of(section.lineup, found)
+  end = reduced.sampled_end(tile, hits, Fade.over(options.fade_distance))
+  if hits.index < end { :both_ways(small_depth) } else { :full }
+}
+
+// Draws just the `large` hits. The report still counts them all.
+simd fn draw_without_small(
   edit pixels: [u32],
   tile: Tile,
   hits: Hits,
@@ -102,9 +123,8 @@ simd fn draw_large(
   TileWork { ..work, puffs: hits.count(), unreduced }
 }
 
-// Draws a tile whose nearest small puff is at `depth`. Hidden snow mustn't change a pixel, even by
-// changing its resolution. So the pixels that hide that puff are drawn as in a reduced tile.
-simd fn draw_full_beyond(
+// Leaves the full resolution on the pixels that are beyond `depth`.
+simd fn draw_both_ways(
   edit pixels: [u32],
   tile: Tile,
   hits: Hits,
@@ -127,11 +147,11 @@ simd fn draw_full_beyond(
   }
 
   bare = tile.save(pixels)
-  _ = draw_large(edit pixels, tile, hits, large, crossings, fade, flakes)
+  _ = draw_without_small(edit pixels, tile, hits, large, crossings, fade, flakes)
   enlarged = tile.save(pixels)
-  tile.restore(edit pixels, bare, tile.far)
+  tile.restore(edit pixels, bare)
   work = draw_snow(edit pixels, tile, hits, crossings, :full, fade, flakes)
-  tile.restore(edit pixels, enlarged, depth)
+  tile.restore_up_to(edit pixels, enlarged, depth)
   work
 }
 
@@ -171,10 +191,4 @@ inline fn draw_snow(
 
   proof mingled.flakes_only_allow_more(old pixels, pixels, tile, hits.lineup.sprites, flakes)
   TileWork { resolution, puffs: hits.count(), unreduced }
-}
-
-fn resolution_for(tile: Tile, options: Options, mode: Mode) -> Resolution {
-  proved require options.is_acceptable()
-
-  if mode == :always_full or tile.is_edge(options.edge_threshold) { :full } else { :reduced }
 }

@@ -265,8 +265,17 @@ pub fn Tile.save(self, pixels: [u32]) -> [u32; 256] {
   saved
 }
 
+// Puts back all of the saved pixels.
+pub fn Tile.restore(self, edit pixels: [u32], saved: [u32; 256]) {
+  require pixels.size == @depths.size
+  claim @has_restored(old pixels, pixels, saved, @far, 16)
+
+  // No surface is beyond the farthest.
+  @restore_up_to(edit pixels, saved, @far)
+}
+
 // Puts back the saved pixels whose surfaces aren't beyond `depth`.
-pub simd fn Tile.restore(self, edit pixels: [u32], saved: [u32; 256], depth: F32) {
+pub simd fn Tile.restore_up_to(self, edit pixels: [u32], saved: [u32; 256], depth: F32) {
   require pixels.size == @depths.size
   claim @has_restored(old pixels, pixels, saved, depth, 16)
 
