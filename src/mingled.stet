@@ -11,7 +11,7 @@ import ./full
 import ./hits { Hits }
 import ./input { Flake }
 import ./layers { Fade, Layer, Row, Snow, catching_light, is_whited_out, no_snow, painted }
-import ./reduced
+import ./reduced { Reached }
 import ./rules { any_flake_reaches, any_flake_tints, channel }
 import ./sections { Crossing, are_crossings }
 import ./sprites { Sprite, any_reaches, any_tints, are_ordinary, channels_of }
@@ -48,15 +48,14 @@ pub simd fn draw(
     }
   }
 
-  (end, unreduced) = match resolution {
-    :full => (0, 0)
-    :reduced => {
-      sampled_end = reduced.sampled_end(tile, hits, fade)
-      (sampled_end, hits.from(sampled_end).count())
-    }
+  end = if resolution == :full { 0 } else { reduced.sampled_end(tile, hits, fade) }
+  unreduced = if resolution == :full { 0 } else { hits.from(end).count() }
+  cover = if resolution == :reduced and hits.index < end {
+    reduced_cover(tile, hits, end, crossings, fade, flakes)
+  } else {
+    full_cover(tile, hits, crossings, fade, flakes)
   }
 
-  cover = snow_on_tile(tile, hits, end, crossings, fade, flakes)
   for y in 0..16 {
     invariant has_painted(old pixels, pixels, tile, cover, y)
 
@@ -67,8 +66,30 @@ pub simd fn draw(
   TileWork { resolution, puffs: hits.count(), unreduced, flake_blends: cover.blends }
 }
 
-// The hits before index `end` are blended at the samples, and the rest at every pixel.
-inline fn snow_on_tile(
+inline fn full_cover(
+  tile: Tile,
+  hits: Hits,
+  crossings: [Crossing],
+  fade: Fade,
+  flakes: ProofOnly<List<Flake>>,
+) -> Cover {
+  spec all = hits.lineup.sprites
+  proved require are_crossings(crossings, all, flakes)
+  claim is_cover(result, tile, all, flakes)
+
+  var cover = Cover {}
+  for strip in 0..4 {
+    invariant cover.blends <= 64 * strip * crossings.size
+
+    var layer = [no_snow; 4]
+    finish_strip(edit cover, edit layer, tile, strip, hits, crossings, fade, flakes)
+  }
+
+  cover
+}
+
+// Each strip starts from the enlarged samples, and goes on as it would in a full tile.
+inline fn reduced_cover(
   tile: Tile,
   hits: Hits,
   end: Int,
@@ -82,42 +103,15 @@ inline fn snow_on_tile(
   proved require every sprite in all[..end] { sprite.depth < tile.near }
   claim is_cover(result, tile, all, flakes)
 
-  var cover = Cover {}, front = [no_snow; 4], reached = [u16(0); 16], rest = hits, done = 0
-  is_sampled = hits.index < end
-  if is_sampled {
-    reached = reduced.reached_pixels(tile, hits, end)
-
-    // Each flake is veiled by the samples so far, enlarged. Once they can't change any more,
-    // they're enlarged just once for the rest.
-    for i, crossing in crossings {
-      invariant done == i and cover.blends <= 256 * done and is_cover(cover, tile, all, flakes)
-      invariant identical(rest.lineup, hits.lineup)
-
-      later = rest.from(crossing.behind)
-      if later.index >= end or is_whited_out(front) { break }
-      if rest.index < crossing.behind {
-        reduced.blend_samples(edit front, tile, rest, crossing.behind, fade)
-      }
-
-      for y in crossing.top..crossing.bottom {
-        veil = reduced.front_of_row(tile, front, reached, y, proof_only(all))
-        cover.add(crossing.streak, tile, y, veil, proof_only(all), flakes)
-      }
-
-      (rest, done) = (later, done + 1)
-    }
-
-    reduced.blend_samples(edit front, tile, rest, end, fade)
-  }
-
+  reached = reduced.reached_pixels(tile, hits, end)
+  var cover = Cover {}
+  (front, done) = blend_front(edit cover, tile, hits, end, reached, crossings, fade, flakes)
   for strip in 0..4 {
     invariant cover.blends <= 256 * done + 64 * strip * (crossings.size - done)
 
     var layer = [no_snow; 4]
-    if is_sampled {
-      for r in 0..4 {
-        layer[r] = reduced.front_of_row(tile, front, reached, 4 * strip + r, proof_only(all))
-      }
+    for r in 0..4 {
+      layer[r] = reduced.front_of_row(tile, front, reached, 4 * strip + r, proof_only(all))
     }
 
     finish_strip(
@@ -125,7 +119,7 @@ inline fn snow_on_tile(
       edit layer,
       tile,
       strip,
-      rest.from(end),
+      hits.from(end),
       crossings[done..],
       fade,
       flakes,
@@ -133,6 +127,50 @@ inline fn snow_on_tile(
   }
 
   cover
+}
+
+// Blends the hits before index `end` at the samples, and adds the flakes that are among them to the
+// cover. Returns the samples, and how many of the crossings it added.
+inline fn blend_front(
+  edit cover: Cover,
+  tile: Tile,
+  hits: Hits,
+  end: Int,
+  reached: Reached,
+  crossings: [Crossing],
+  fade: Fade,
+  flakes: ProofOnly<List<Flake>>,
+) -> (Layer, Size) {
+  spec all = hits.lineup.sprites
+  require 0 <= end <= hits.lineup.sprites.size
+  proved require are_crossings(crossings, all, flakes) and reduced.are_reached(reached, tile, all)
+  proved require is_cover(cover, tile, all, flakes) and cover.blends == 0
+  claim reduced.is_front(result.0, tile, all) and result.1 <= crossings.size
+  claim is_cover(cover, tile, all, flakes) and cover.blends <= 256 * result.1
+
+  // Each flake is veiled by the samples so far, enlarged. Once they can't change any more, the
+  // other flakes are left to the strips, which enlarge them just once.
+  var front = [no_snow; 4], rest = hits, done = 0
+  for i, crossing in crossings {
+    invariant done == i and cover.blends <= 256 * done and is_cover(cover, tile, all, flakes)
+    invariant identical(rest.lineup, hits.lineup)
+
+    later = rest.from(crossing.behind)
+    if later.index >= end or is_whited_out(front) { break }
+    if rest.index < crossing.behind {
+      reduced.blend_samples(edit front, tile, rest, crossing.behind, fade)
+    }
+
+    for y in crossing.top..crossing.bottom {
+      veil = reduced.front_of_row(tile, front, reached, y, proof_only(all))
+      cover.add(crossing.streak, tile, y, veil, proof_only(all), flakes)
+    }
+
+    (rest, done) = (later, done + 1)
+  }
+
+  reduced.blend_samples(edit front, tile, rest, end, fade)
+  (front, done)
 }
 
 // Blends the hits behind the snow in `layer`, adds the flakes that are among them to the cover, and

@@ -232,11 +232,12 @@ pub spec fn drawn(
 
   require are_crossings(crossings, hits.lineup.sprites, flakes)
 
-  cover = try full_cover(tile, hits, crossings, fade, proof_only(flakes))
+  cover = try cover_of(tile, hits, crossings, fade, proof_only(flakes))
   painted(pixel, cover.rows[y], k)
 }
 
-fn full_cover(
+// To a proof, this is none if memory runs out.
+fn cover_of(
   tile: Tile,
   hits: Hits,
   crossings: [Crossing],
@@ -245,5 +246,5 @@ fn full_cover(
 ) -> Cover? {
   proved require are_crossings(crossings, hits.lineup.sprites, flakes)
 
-  snow_on_tile(tile, hits, 0, crossings, fade, flakes)
+  full_cover(tile, hits, crossings, fade, flakes)
 }
