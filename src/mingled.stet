@@ -11,13 +11,12 @@ import ./full
 import ./hits { Hits }
 import ./input { Flake }
 import ./layers { Fade, Layer, Row, Snow, catching_light, is_whited_out, no_snow, painted }
-import ./reduced { Reached }
+import ./reduced { Reached, Split }
 import ./rules { any_flake_reaches, any_flake_tints, channel }
 import ./sections { Crossing, are_crossings }
 import ./sprites { Sprite, any_reaches, any_tints, are_ordinary, channels_of }
 import ./streaks { Streak }
 import ./tiles { Tile, center }
-import ./work { Resolution, TileWork }
 
 // Less light than this can't be seen. Under a heap of flakes, it would go on falling to numbers so
 // small that the processor is slow with them.
@@ -26,44 +25,60 @@ const darkness: F32 = 1e-9
 // Snow on each of a tile's rows, and the flake blends that went into it.
 data Cover { rows: [Snow; 16] = [no_snow; 16], blends: Size = 0 }
 
-pub simd fn draw(
+// These two return how many flake blends they did.
+pub simd fn draw_full(
   edit pixels: [u32],
   tile: Tile,
   hits: Hits,
   crossings: [Crossing],
-  resolution: Resolution,
   fade: Fade,
   flakes: ProofOnly<List<Flake>>,
-) -> TileWork {
+) -> Size {
   spec all = hits.lineup.sprites
   require pixels.size == tile.depths.size
   proved require are_crossings(crossings, all, flakes)
-  claim result.resolution == resolution and is_painted(old pixels, pixels, tile, all, flakes)
-  claim if resolution == :full {
-    every y in 0..16 {
-      every k in 0..16 {
-        tile.pixel(pixels, k, y)
-          == drawn(tile.pixel(old pixels, k, y), tile, hits, crossings, fade, flakes, k, y)
-      }
+  claim is_painted(old pixels, pixels, tile, all, flakes)
+  claim every y in 0..16 {
+    every k in 0..16 {
+      tile.pixel(pixels, k, y)
+        == drawn(tile.pixel(old pixels, k, y), tile, hits, crossings, fade, flakes, k, y)
     }
   }
 
-  end = if resolution == :full { 0 } else { reduced.sampled_end(tile, hits, fade) }
-  unreduced = if resolution == :full { 0 } else { hits.from(end).count() }
-  cover = if resolution == :reduced and hits.index < end {
-    reduced_cover(tile, hits, end, crossings, fade, flakes)
-  } else {
-    full_cover(tile, hits, crossings, fade, flakes)
-  }
+  cover = full_cover(tile, hits, crossings, fade, flakes)
+  cover.paint(edit pixels, tile)
+  proof painting_is_fair(old pixels, pixels, tile, cover, all, flakes)
+  cover.blends
+}
+
+pub simd fn draw_reduced(
+  edit pixels: [u32],
+  tile: Tile,
+  split: Split,
+  crossings: [Crossing],
+  fade: Fade,
+  flakes: ProofOnly<List<Flake>>,
+) -> Size {
+  spec all = split.hits.lineup.sprites
+  require pixels.size == tile.depths.size
+  proved require are_crossings(crossings, all, flakes) and split.is_for(tile)
+  claim is_painted(old pixels, pixels, tile, all, flakes)
+
+  cover = reduced_cover(tile, split, crossings, fade, flakes)
+  cover.paint(edit pixels, tile)
+  proof painting_is_fair(old pixels, pixels, tile, cover, all, flakes)
+  cover.blends
+}
+
+inline fn Cover.paint(self, edit pixels: [u32], tile: Tile) {
+  require pixels.size == tile.depths.size
+  claim has_painted(old pixels, pixels, tile, self, 16)
 
   for y in 0..16 {
-    invariant has_painted(old pixels, pixels, tile, cover, y)
+    invariant has_painted(old pixels, pixels, tile, self, y)
 
-    tile.paint_row(edit pixels, y, cover.rows[y])
+    tile.paint_row(edit pixels, y, @rows[y])
   }
-
-  proof painting_is_fair(old pixels, pixels, tile, cover, all, flakes)
-  TileWork { resolution, puffs: hits.count(), unreduced, flake_blends: cover.blends }
 }
 
 inline fn full_cover(
@@ -91,21 +106,18 @@ inline fn full_cover(
 // Each strip starts from the enlarged samples, and goes on as it would in a full tile.
 inline fn reduced_cover(
   tile: Tile,
-  hits: Hits,
-  end: Int,
+  split: Split,
   crossings: [Crossing],
   fade: Fade,
   flakes: ProofOnly<List<Flake>>,
 ) -> Cover {
-  spec all = hits.lineup.sprites
-  require 0 <= end <= hits.lineup.sprites.size
-  proved require are_crossings(crossings, all, flakes)
-  proved require every sprite in all[..end] { sprite.depth < tile.near }
+  spec all = split.hits.lineup.sprites
+  proved require are_crossings(crossings, all, flakes) and split.is_for(tile)
   claim is_cover(result, tile, all, flakes)
 
-  reached = reduced.reached_pixels(tile, hits, end)
+  reached = reduced.reached_pixels(tile, split.hits, split.end)
   var cover = Cover {}
-  (front, done) = blend_front(edit cover, tile, hits, end, reached, crossings, fade, flakes)
+  (front, done) = blend_front(edit cover, tile, split, reached, crossings, fade, flakes)
   for strip in 0..4 {
     invariant cover.blends <= 256 * done + 64 * strip * (crossings.size - done)
 
@@ -114,35 +126,24 @@ inline fn reduced_cover(
       layer[r] = reduced.front_of_row(tile, front, reached, 4 * strip + r, proof_only(all))
     }
 
-    finish_strip(
-      edit cover,
-      edit layer,
-      tile,
-      strip,
-      hits.from(end),
-      crossings[done..],
-      fade,
-      flakes,
-    )
+    finish_strip(edit cover, edit layer, tile, strip, split.rest, crossings[done..], fade, flakes)
   }
 
   cover
 }
 
-// Blends the hits before index `end` at the samples, and adds the flakes that are among them to the
-// cover. Returns the samples, and how many of the crossings it added.
+// Blends the sampled hits, and adds the flakes that are among them to the cover. Returns the
+// samples, and how many of the crossings it added.
 inline fn blend_front(
   edit cover: Cover,
   tile: Tile,
-  hits: Hits,
-  end: Int,
+  split: Split,
   reached: Reached,
   crossings: [Crossing],
   fade: Fade,
   flakes: ProofOnly<List<Flake>>,
 ) -> (Layer, Size) {
-  spec all = hits.lineup.sprites
-  require 0 <= end <= hits.lineup.sprites.size
+  spec all = split.hits.lineup.sprites
   proved require are_crossings(crossings, all, flakes) and reduced.are_reached(reached, tile, all)
   proved require is_cover(cover, tile, all, flakes) and cover.blends == 0
   claim reduced.is_front(result.0, tile, all) and result.1 <= crossings.size
@@ -150,13 +151,13 @@ inline fn blend_front(
 
   // Each flake is veiled by the samples so far, enlarged. Once they can't change any more, the
   // other flakes are left to the strips, which enlarge them just once.
-  var front = [no_snow; 4], rest = hits, done = 0
+  var front = [no_snow; 4], rest = split.hits, done = 0
   for i, crossing in crossings {
     invariant done == i and cover.blends <= 256 * done and is_cover(cover, tile, all, flakes)
-    invariant identical(rest.lineup, hits.lineup)
+    invariant identical(rest.lineup, split.hits.lineup)
 
     later = rest.from(crossing.behind)
-    if later.index >= end or is_whited_out(front) { break }
+    if later.index >= split.end or is_whited_out(front) { break }
     if rest.index < crossing.behind {
       reduced.blend_samples(edit front, tile, rest, crossing.behind, fade)
     }
@@ -169,7 +170,7 @@ inline fn blend_front(
     (rest, done) = (later, done + 1)
   }
 
-  reduced.blend_samples(edit front, tile, rest, end, fade)
+  reduced.blend_samples(edit front, tile, rest, split.end, fade)
   (front, done)
 }
 

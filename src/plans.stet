@@ -7,21 +7,21 @@ import ./hits { Group, Hits, are_groups }
 import ./input { Flake, Mode, Options }
 import ./layers { Fade }
 import ./mingled
-import ./reduced
+import ./reduced { Split }
 import ./rules { depth_at, pixel_at, resolution_due }
 import ./sections { Crossing, Section, are_crossings }
 import ./tiles { Tile }
-import ./work { Resolution, TileWork }
+import ./work { TileWork }
 
 // The ways in which a tile can be drawn.
 type Plan =
   // Every puff is blended at every pixel.
   | full
   // The puffs that can be are blended at the samples, and enlarged.
-  | reduced
+  | reduced(Split)
   // The same, less the small puffs, which touch the tile but reach none of its pixels. A sample
-  // could catch one all the same.
-  | without_small
+  // could catch one all the same. The split still has them, since the report counts them.
+  | without_small(Split)
   // The pixels beyond the nearest small puff are drawn in full, and those that hide it are drawn
   // without the small puffs. Hidden snow mustn't change a pixel, even by changing its resolution.
   | both_ways(small_depth: F32)
@@ -65,17 +65,21 @@ pub inline fn draw_tile(
   found = groups[..used]
   hits = Hits.of(section.lineup, found)
   crossings = section.crossings(number, tile)
-  flakes = section.flakes
-  match Plan.of(tile, section, number, found, options, mode) {
-    :full => draw_snow(edit pixels, tile, hits, crossings, :full, fade, flakes)
-    :reduced => draw_snow(edit pixels, tile, hits, crossings, :reduced, fade, flakes)
-    :without_small => {
-      large = section.without_small(found)
-      draw_without_small(edit pixels, tile, hits, large, crossings, fade, flakes)
-    }
-    :both_ways(small_depth) => {
-      large = section.without_small(found)
-      draw_both_ways(edit pixels, tile, hits, large, crossings, small_depth, fade, flakes)
+  plan = Plan.of(tile, section, number, found, options, mode)
+  flake_blends = match plan {
+    :full => draw_full(edit pixels, tile, hits, crossings, fade, section.flakes)
+    :reduced(split) => draw_reduced(edit pixels, tile, split, crossings, fade, section.flakes)
+    :without_small(_) => draw_without_small(edit pixels, tile, section, found, crossings, fade)
+    :both_ways(depth) => draw_both_ways(edit pixels, tile, section, found, crossings, depth, fade)
+  }
+
+  match plan {
+    :full | :both_ways(_) => TileWork { resolution: :full, puffs: hits.count(), flake_blends }
+    :reduced(split) | :without_small(split) => TileWork {
+      resolution: :reduced,
+      puffs: split.hits.count(),
+      unreduced: split.rest.count(),
+      flake_blends,
     }
   }
 }
@@ -92,103 +96,116 @@ inline fn Plan.of(
   proved require are_groups(found) and options.is_acceptable()
 
   if mode == :always_full or tile.is_edge(options.edge_threshold) { return :full }
-  if not section.has_small(found) { return :reduced }
-  small_depth = section.nearest_small(number, tile) else return :without_small
+  (hits, fade) = (Hits.of(section.lineup, found), Fade.over(options.fade_distance))
+  if not section.has_small(found) { return :reduced(Split.of(tile, hits, fade)) }
+  depth = section.nearest_small(number, tile) else return :without_small(Split.of(tile, hits, fade))
 
-  // Drawing it twice makes no difference if no pixel hides that puff, or no puff would be enlarged.
-  if small_depth < tile.near { return :full }
-  hits = Hits.of(section.lineup, found)
-  end = reduced.sampled_end(tile, hits, Fade.over(options.fade_distance))
-  if hits.index < end { :both_ways(small_depth) } else { :full }
+  // The two ways only differ if some pixel hides that puff, and some puff would be enlarged.
+  ways_differ = tile.near <= depth and Split.of(tile, hits, fade).has_sampled()
+  if ways_differ { :both_ways(depth) } else { :full }
 }
 
-// Draws just the `large` hits. The report still counts them all.
-simd fn draw_without_small(
+// Each of these four draws a tile by one plan, and returns its flake blends.
+inline fn draw_full(
   edit pixels: [u32],
   tile: Tile,
   hits: Hits,
-  large: [Group],
   crossings: [Crossing],
   fade: Fade,
   flakes: ProofOnly<List<Flake>>,
-) -> TileWork {
+) -> Size {
   require pixels.size == tile.depths.size
-  proved require are_groups(large) and are_crossings(crossings, hits.lineup.sprites, flakes)
-  claim result.resolution == :reduced
-  claim mingled.is_painted(old pixels, pixels, tile, hits.lineup.sprites, flakes)
-
-  work =
-    draw_snow(edit pixels, tile, Hits.of(hits.lineup, large), crossings, :reduced, fade, flakes)
-  unreduced = hits.from(reduced.sampled_end(tile, hits, fade)).count()
-  TileWork { ..work, puffs: hits.count(), unreduced }
-}
-
-// Leaves the full resolution on the pixels that are beyond `depth`.
-simd fn draw_both_ways(
-  edit pixels: [u32],
-  tile: Tile,
-  hits: Hits,
-  large: [Group],
-  crossings: [Crossing],
-  depth: F32,
-  fade: Fade,
-  flakes: ProofOnly<List<Flake>>,
-) -> TileWork {
-  require pixels.size == tile.depths.size
-  proved require are_groups(large) and are_crossings(crossings, hits.lineup.sprites, flakes)
-  claim result.resolution == :full
+  proved require are_crossings(crossings, hits.lineup.sprites, flakes)
   claim mingled.is_painted(old pixels, pixels, tile, hits.lineup.sprites, flakes)
   claim every y in 0..16 {
     every k in 0..16 {
-      tile.depth(k, y) <= depth
-        or tile.pixel(pixels, k, y)
-          == full_snow(tile.pixel(old pixels, k, y), tile, hits, crossings, fade, flakes, k, y)
-    }
-  }
-
-  bare = tile.save(pixels)
-  _ = draw_without_small(edit pixels, tile, hits, large, crossings, fade, flakes)
-  enlarged = tile.save(pixels)
-  tile.restore(edit pixels, bare)
-  work = draw_snow(edit pixels, tile, hits, crossings, :full, fade, flakes)
-  tile.restore_up_to(edit pixels, enlarged, depth)
-  work
-}
-
-inline fn draw_snow(
-  edit pixels: [u32],
-  tile: Tile,
-  hits: Hits,
-  crossings: [Crossing],
-  resolution: Resolution,
-  fade: Fade,
-  flakes: ProofOnly<List<Flake>>,
-) -> TileWork {
-  require pixels.size == tile.depths.size
-  proved require are_crossings(crossings, hits.lineup.sprites, flakes)
-  claim result.resolution == resolution
-  claim mingled.is_painted(old pixels, pixels, tile, hits.lineup.sprites, flakes)
-  claim if resolution == :full {
-    every y in 0..16 {
-      every k in 0..16 {
-        tile.pixel(pixels, k, y)
-          == full_snow(tile.pixel(old pixels, k, y), tile, hits, crossings, fade, flakes, k, y)
-      }
+      tile.pixel(pixels, k, y)
+        == full_snow(tile.pixel(old pixels, k, y), tile, hits, crossings, fade, flakes, k, y)
     }
   }
 
   if not crossings.is_empty() {
-    return mingled.draw(edit pixels, tile, hits, crossings, resolution, fade, flakes)
+    return mingled.draw_full(edit pixels, tile, hits, crossings, fade, flakes)
   }
 
-  var unreduced = 0
-  if not hits.is_empty() {
-    match resolution {
-      :full => full.draw(edit pixels, tile, hits, fade)
-      :reduced => unreduced = reduced.draw(edit pixels, tile, hits, fade)
+  if not hits.is_empty() { full.draw(edit pixels, tile, hits, fade) }
+  proof mingled.flakes_only_allow_more(old pixels, pixels, tile, hits.lineup.sprites, flakes)
+  0
+}
+
+inline fn draw_reduced(
+  edit pixels: [u32],
+  tile: Tile,
+  split: Split,
+  crossings: [Crossing],
+  fade: Fade,
+  flakes: ProofOnly<List<Flake>>,
+) -> Size {
+  spec all = split.hits.lineup.sprites
+  require pixels.size == tile.depths.size
+  proved require are_crossings(crossings, all, flakes) and split.is_for(tile)
+  claim mingled.is_painted(old pixels, pixels, tile, all, flakes)
+
+  if not split.has_sampled() {
+    return draw_full(edit pixels, tile, split.hits, crossings, fade, flakes)
+  }
+
+  if not crossings.is_empty() {
+    return mingled.draw_reduced(edit pixels, tile, split, crossings, fade, flakes)
+  }
+
+  reduced.draw(edit pixels, tile, split, fade)
+  proof mingled.flakes_only_allow_more(old pixels, pixels, tile, all, flakes)
+  0
+}
+
+simd fn draw_without_small(
+  edit pixels: [u32],
+  tile: Tile,
+  section: Section,
+  found: [Group],
+  crossings: [Crossing],
+  fade: Fade,
+) -> Size {
+  spec all = section.lineup.sprites
+  require pixels.size == tile.depths.size
+  proved require are_groups(found) and are_crossings(crossings, all, section.flakes)
+  claim mingled.is_painted(old pixels, pixels, tile, all, section.flakes)
+
+  large = section.without_small(found)
+  split = Split.of(tile, Hits.of(section.lineup, large), fade)
+  draw_reduced(edit pixels, tile, split, crossings, fade, section.flakes)
+}
+
+simd fn draw_both_ways(
+  edit pixels: [u32],
+  tile: Tile,
+  section: Section,
+  found: [Group],
+  crossings: [Crossing],
+  small_depth: F32,
+  fade: Fade,
+) -> Size {
+  spec all = section.lineup.sprites
+  spec flakes = section.flakes
+  require pixels.size == tile.depths.size
+  proved require are_groups(found) and are_crossings(crossings, all, flakes)
+  claim mingled.is_painted(old pixels, pixels, tile, all, flakes)
+  claim every y in 0..16 {
+    every k in 0..16 {
+      (was, hits) = (tile.pixel(old pixels, k, y), Hits.of(section.lineup, found))
+      tile.depth(k, y) <= small_depth
+        or tile.pixel(pixels, k, y) == full_snow(was, tile, hits, crossings, fade, flakes, k, y)
     }
   }
 
-  proof mingled.flakes_only_allow_more(old pixels, pixels, tile, hits.lineup.sprites, flakes)
-  TileWork { resolution, puffs: hits.count(), unreduced }
+  bare = tile.save(pixels)
+  _ = draw_without_small(edit pixels, tile, section, found, crossings, fade)
+  enlarged = tile.save(pixels)
+  tile.restore(edit pixels, bare)
+
+  hits = Hits.of(section.lineup, found)
+  flake_blends = draw_full(edit pixels, tile, hits, crossings, fade, section.flakes)
+  tile.restore_up_to(edit pixels, enlarged, small_depth)
+  flake_blends
 }

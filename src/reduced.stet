@@ -40,34 +40,41 @@ inline fn own_sample(pixel: Int) -> Int { pixel / 2 }
 
 inline fn other_sample(pixel: Int) -> Int { (pixel / 2 + 2 * (pixel % 2) - 1).clamp(0, 7) }
 
-// Returns how many of the hits had to be blended at every pixel.
-pub simd fn draw(edit pixels: [u32], tile: Tile, hits: Hits, fade: Fade) -> Size {
-  require pixels.size == tile.depths.size
-  claim tile.is_painted(old pixels, pixels, hits.lineup.sprites, 16)
-  claim result <= hits.count()
+// A reduced tile's hits. Those before index `end` are blended at the samples, and the `rest` at
+// every pixel.
+pub type Split { pub readonly hits: Hits, pub readonly end: Int, pub readonly rest: Hits }
+  where 0 <= end <= hits.lineup.sprites.size
+  claim identical(@rest.lineup, @hits.lineup) and @rest.count() <= @hits.count()
 
-  spec all = hits.lineup.sprites
+pub inline fn Split.of(tile: Tile, hits: Hits, fade: Fade) -> Split {
+  claim identical(result.hits, hits) and result.is_for(tile)
+
+  // A tile with no puffs is spared both searches.
+  if hits.is_empty() { return Split { hits, end: 0, rest: hits } }
   end = sampled_end(tile, hits, fade)
-  rest = hits.from(end)
-  if hits.index >= end {
-    full.draw(edit pixels, tile, hits, fade)
-    return rest.count()
-  }
+  Split { hits, end, rest: hits.from(end) }
+}
+
+pub inline fn Split.has_sampled(self) -> Bool { @hits.index < @end }
+
+pub simd fn draw(edit pixels: [u32], tile: Tile, split: Split, fade: Fade) {
+  spec all = split.hits.lineup.sprites
+  require pixels.size == tile.depths.size
+  proved require split.is_for(tile)
+  claim tile.is_painted(old pixels, pixels, all, 16)
 
   var front = [no_snow; 4]
-  blend_samples(edit front, tile, hits, end, fade)
-  reached = reached_pixels(tile, hits, end)
-  if rest.is_empty() {
+  blend_samples(edit front, tile, split.hits, split.end, fade)
+  reached = reached_pixels(tile, split.hits, split.end)
+  if split.rest.is_empty() {
     paint_smoothly(edit pixels, tile, front, reached, proof_only(all))
   } else {
-    paint_with_rest(edit pixels, tile, front, reached, rest, fade)
+    paint_with_rest(edit pixels, tile, front, reached, split.rest, fade)
   }
-
-  rest.count()
 }
 
 // Returns the end of the sprites that are blended at the samples.
-pub inline fn sampled_end(tile: Tile, hits: Hits, fade: Fade) -> Int {
+inline fn sampled_end(tile: Tile, hits: Hits, fade: Fade) -> Int {
   claim 0 <= result <= hits.lineup.sprites.size
 
   // Each is in front of every pixel, and is as strong there as it is at a sample. So enlarging them

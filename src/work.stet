@@ -7,8 +7,10 @@ pub table Resolution | blends_per_puff: Int {
 }
 
 // `puffs` counts those that touch the tile and are nearer than its farthest pixel. In a reduced
-// tile, `unreduced` of them were blended at every pixel all the same, and saved nothing. It's 0 in
-// a full tile. `flake_blends` has one for each flake at each of the frame's pixels that it reaches.
+// tile, `unreduced` of them are among its surfaces or fading into them unevenly, so they save
+// nothing. Those are blended at every pixel, apart from any small ones, which a reduced tile counts
+// but leaves out. `unreduced` is 0 in a full tile. `flake_blends` has one for each flake at each of
+// the frame's pixels that it reaches.
 pub data TileWork {
   resolution: Resolution,
   puffs: Size,

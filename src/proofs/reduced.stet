@@ -1,6 +1,11 @@
 // Why enlarging doesn't spread snow to a pixel that it doesn't reach.
 part of reduced
 
+// The sprites that are blended at the samples are in front of the whole tile.
+pub spec fn Split.is_for(self, tile: Tile) -> Bool {
+  every sprite in @hits.lineup.sprites[..@end] { sprite.depth < tile.near }
+}
+
 spec fn is_reached(tile: Tile, sprites: [Sprite], k: Lane16, y: Lane16) -> Bool {
   any_reaches(sprites, center(tile.left + k), center(tile.top + y), tile.depth(k, y))
 }
