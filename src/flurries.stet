@@ -40,7 +40,7 @@ pub type Flurry {
     flake.is_drawable() and any other in @given { identical(other, flake) }
   }
 
-// Leaves out the flakes that can't be seen. Flakes at the same depth keep their order.
+// Leaves out the flakes that aren't drawable. Flakes at the same depth keep their order.
 pub fn Flurry.of(flakes: [Flake]) -> Flurry {
   proved require every flake in flakes { flake.is_acceptable() }
   claim identical(result.given, flakes)

@@ -4,7 +4,7 @@ part proofs/frames, proofs/reach
 import masks { Lane16 }
 import parallel
 import ./hits { Group }
-import ./input { Flake, Mode, Options, Puff, Side, least_opacity }
+import ./input { Flake, Mode, Options, Puff, Side }
 import ./layers { Fade }
 import ./mingled
 import ./plans { full_in_tile }

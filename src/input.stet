@@ -119,6 +119,11 @@ pub spec fn Flake.is_acceptable(self) -> Bool {
     and -F32.infinity() < @streak_y < F32.infinity()
 }
 
+// Snow that's accepted but isn't drawable is left out, and counts for nothing.
+pub spec fn Puff.is_drawable(self) -> Bool {
+  @is_acceptable() and @radius > 0.0 and @opacity >= least_opacity
+}
+
 pub spec fn Flake.is_drawable(self) -> Bool {
   @is_acceptable() and @radius > 0.0 and @opacity >= least_opacity
 }

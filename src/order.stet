@@ -12,15 +12,12 @@ type Pass = Int where 0 <= it < 3
 // Below this many puffs, counting every digit costs more than it saves.
 const few = 400
 
-// Returns the indexes of the puffs that can be seen, nearest first. Ties keep their order.
+// Returns the indexes of the drawable puffs, nearest first. Ties keep their order.
 pub fn nearest_first(puffs: [Puff]) -> List<Size> {
   proved require every puff in puffs { puff.is_acceptable() }
-  claim every i in result {
-    i < puffs.size and puffs[i].radius > 0.0 and puffs[i].opacity >= least_opacity
-  }
-
+  claim every i in result { i < puffs.size and puffs[i].is_drawable() }
   claim every i, puff in puffs {
-    if puff.radius > 0.0 and puff.opacity >= least_opacity { result.has(i) }
+    if puff.is_drawable() { result.has(i) }
   }
 
   claim every b in 0..result.size {

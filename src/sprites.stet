@@ -3,7 +3,7 @@ part proofs/sprites
 
 import masks { Lane64 }
 import ./flurries { Flurry }
-import ./input { Flake, Puff, least_opacity }
+import ./input { Flake, Puff }
 import ./order
 import ./rules { channel }
 
@@ -117,7 +117,7 @@ pub type Cloud {
     if has_bit(@blocks[i / 64].small, i % 64) { @sprites[i].is_among(@small_puffs) }
   }
 
-// Leaves out the puffs that can't be seen, and marks those under the sharp radius as small. Puffs
+// Leaves out the puffs that aren't drawable, and marks those under the sharp radius as small. Puffs
 // at the same depth keep their order.
 pub fn Cloud.of(puffs: [Puff], flakes: [Flake] = [], sharp_radius: F32 = 0.0) -> Cloud {
   proved require every puff in puffs { puff.is_acceptable() }

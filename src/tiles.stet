@@ -3,7 +3,7 @@
 part proofs/tiles
 
 import masks { Lane16 }
-import ./input { Puff, Side, least_opacity }
+import ./input { Puff, Side }
 import ./layers { Row, Snow, least, paint, painted }
 import ./rules { depth_at, is_edge_tile, pixel_at }
 import ./sprites { Area, Sprite, are_ordinary, at_least, at_most, inside, may_become, sprite_of }

@@ -18,10 +18,7 @@ proof fn sprites_are_ordinary(all: [Sprite], puffs: [Puff]) {
 proof fn sprite_reaches_as_its_puff(puff: Puff, x: Side, y: Int, surface: F32) {
   require 0 <= y <= (1 << 22) + 16
   require -1e9 <= puff.x <= 1e9, -1e9 <= puff.y <= 1e9
-  require puff.is_acceptable(),
-    sprite_of(puff).is_ordinary(),
-    puff.radius >= 1e-9,
-    puff.opacity >= least_opacity
+  require puff.is_drawable(), sprite_of(puff).is_ordinary(), puff.radius >= 1e-9
   require puff.depth < surface, sprite_of(puff).shape_at(center(x), center(y)) > 0.0
   claim rules.reaches(puff, x, y, surface)
 
@@ -125,8 +122,7 @@ proof fn fair_to_the_puffs(
     sprites_are_ordinary(all, puffs)
     (row, surface) = (band.top + y, depth_at(band.depths, band.width, x, y))
     prove every puff in puffs {
-      if puff.radius > 0.0
-          and puff.opacity >= least_opacity
+      if puff.is_drawable()
           and puff.depth < surface
           and sprite_of(puff).shape_at(center(x), center(row)) > 0.0 {
         rules.reaches(puff, x, row, surface)
@@ -181,8 +177,7 @@ proof fn small_puff_is_in_scene(scene: Scene, band: Band, small: [Puff], left: S
     prove every puff in small {
       every y in 0..band.height {
         every x in 0..band.width {
-          if puff.radius > 0.0
-              and puff.opacity >= least_opacity
+          if puff.is_drawable()
               and puff.depth < depth_at(band.depths, band.width, x, y)
               and sprite_of(puff).shape_at(center(x), center(band.top + y)) > 0.0 {
             rules.reaches(

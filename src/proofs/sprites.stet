@@ -14,11 +14,9 @@ pub spec fn sprite_of(puff: Puff) -> Sprite {
   }
 }
 
-// Whether a sprite stands for one of the puffs that can be seen.
+// Whether a sprite stands for one of the drawable puffs.
 pub spec fn Sprite.is_among(self, puffs: [Puff]) -> Bool {
-  any puff in puffs {
-    puff.radius > 0.0 and puff.opacity >= least_opacity and identical(self, sprite_of(puff))
-  }
+  any puff in puffs { puff.is_drawable() and identical(self, sprite_of(puff)) }
 }
 
 // A processor is up to 40 times slower with subnormal numbers, which are those under 1.2e-38. These

@@ -83,10 +83,7 @@ pub spec fn Tile.is_under(self, sprite: Sprite) -> Bool {
 // Whether the tile is reached by one of the puffs that's no nearer than `depth`.
 pub spec fn Tile.has_puff_from(self, puffs: [Puff], depth: F32) -> Bool {
   any puff in puffs {
-    puff.radius > 0.0
-      and puff.opacity >= least_opacity
-      and depth <= puff.depth
-      and @is_under(sprite_of(puff))
+    puff.is_drawable() and depth <= puff.depth and @is_under(sprite_of(puff))
   }
 }
 
@@ -95,15 +92,16 @@ pub spec fn Band.has_puff_from(self, left: Int, puffs: [Puff], depth: F32) -> Bo
   opaque
 
   any puff in puffs {
-    puff.radius > 0.0
-      and puff.opacity >= least_opacity
-      and depth <= puff.depth
-      and any y in 0..@height {
-        any x in max(left, 0)..min(left + 16, @width) {
-          puff.depth < depth_at(@depths, @width, x, y)
-            and sprite_of(puff).shape_at(center(x), center(@top + y)) > 0.0
-        }
-      }
+    puff.is_drawable() and depth <= puff.depth and @is_under(left, sprite_of(puff))
+  }
+}
+
+spec fn Band.is_under(self, left: Int, sprite: Sprite) -> Bool {
+  any y in 0..@height {
+    any x in max(left, 0)..min(left + 16, @width) {
+      sprite.depth < depth_at(@depths, @width, x, y)
+        and sprite.shape_at(center(x), center(@top + y)) > 0.0
+    }
   }
 }
 
