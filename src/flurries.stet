@@ -3,7 +3,7 @@ import masks
 import ./input { Flake, as_puff }
 import ./order
 import ./sprites { Area }
-import ./streaks { Streak, bounds_of }
+import ./ready_flakes { ReadyFlake, bounds_of }
 
 // The rectangles around 64 flakes, laid out so that one vector tests many of them.
 data Bounds { left: [F32; 64], top: [F32; 64], right: [F32; 64], bottom: [F32; 64] }
@@ -51,15 +51,15 @@ pub fn Flurry.of(flakes: [Flake]) -> Flurry {
 }
 
 // Returns the flakes whose rectangles overlap an area, nearest first.
-pub simd fn Flurry.near(self, area: Area) -> List<Streak> {
-  claim every streak in result { streak.is_among(@given) }
+pub simd fn Flurry.near(self, area: Area) -> List<ReadyFlake> {
+  claim every flake in result { flake.is_among(@given) }
 
-  var found = List<Streak>()
+  var found = List<ReadyFlake>()
   for i, bounds in @bounds {
     var word = bounds.overlapping(area)
     while word != 0 {
       at = 64 * i + masks.first_set_bit(word)
-      if at < @flakes.size { found.push(Streak.of(@flakes[at])) }
+      if at < @flakes.size { found.push(ReadyFlake.of(@flakes[at])) }
       word = masks.clear_first_set_bit(word)
     }
   }

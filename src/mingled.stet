@@ -15,7 +15,7 @@ import ./reduced { Reached, Split }
 import ./rules { any_flake_reaches, any_flake_tints, channel }
 import ./sections { Crossing, are_crossings }
 import ./sprites { Sprite, any_reaches, any_tints, are_ordinary, channels_of }
-import ./streaks { Streak }
+import ./ready_flakes { ReadyFlake }
 import ./tiles { Tile, center }
 
 // Less light than this can't be seen. Under a heap of flakes, it would go on falling to numbers so
@@ -164,7 +164,7 @@ inline fn blend_front(
 
     for y in crossing.top..crossing.bottom {
       veil = reduced.front_of_row(tile, front, reached, y, proof_only(all))
-      cover.add(crossing.streak, tile, y, veil, proof_only(all), flakes)
+      cover.add(crossing.flake, tile, y, veil, proof_only(all), flakes)
     }
 
     (rest, done) = (later, done + 1)
@@ -207,7 +207,7 @@ simd fn finish_strip(
     }
 
     for y in top..bottom {
-      cover.add(crossing.streak, tile, y, layer[y % 4], proof_only(all), flakes)
+      cover.add(crossing.flake, tile, y, layer[y % 4], proof_only(all), flakes)
     }
   }
 
@@ -223,22 +223,22 @@ simd fn finish_strip(
 // Adds a flake behind the others on row y.
 inline fn Cover.add(
   edit self,
-  streak: Streak,
+  flake: ReadyFlake,
   tile: Tile,
   y: Lane16,
   veil: Snow,
   sprites: ProofOnly<List<Sprite>>,
   flakes: ProofOnly<List<Flake>>,
 ) {
-  proved require streak.is_among(flakes) and is_veil(veil, tile, sprites, y)
+  proved require flake.is_among(flakes) and is_veil(veil, tile, sprites, y)
   proved require is_cover(self, tile, sprites, flakes) and @blends + 16 <= 1 << 56
   claim is_cover(self, tile, sprites, flakes) and @blends <= old @blends + 16
 
-  (alphas, reached) = streak.on_row(tile, y)
+  (alphas, reached) = flake.on_row(tile, y)
   @blends += (reached & u16((1 << tile.width) - 1)).count_ones()
   spec before = @rows[y]
-  absorb(edit @rows[y], alphas, channels_of(streak.flake.color), veil)
-  proof adding_is_fair(before, @rows[y], alphas, veil, streak, tile, sprites, flakes, y)
+  absorb(edit @rows[y], alphas, channels_of(flake.given.color), veil)
+  proof adding_is_fair(before, @rows[y], alphas, veil, flake, tile, sprites, flakes, y)
 }
 
 inline fn absorb(edit snow: Snow, alphas: Row, tints: [F32; 3], veil: Snow) {

@@ -8,7 +8,7 @@ import ./hits { Group, are_groups }
 import ./input { Flake, Puff }
 import ./lineups { Lineup }
 import ./sprites { Area, Cloud, Discs, Sprite, at_least, at_most, inside, limited }
-import ./streaks { Streak }
+import ./ready_flakes { ReadyFlake }
 import ./tiles { Extent, Tile, center }
 
 // A tile's number in its section has to fit in a byte, so a wider band has several sections.
@@ -24,12 +24,12 @@ pub type Section {
   pub readonly lineup: Lineup,
   spans: List<Spans>,
   small: List<u64>,
-  streaks: List<Streak>,
-  streak_spans: List<Spans>,
+  ready_flakes: List<ReadyFlake>,
+  flake_spans: List<Spans>,
   pub readonly flakes: ProofOnly<List<Flake>>,
   pub readonly small_puffs: ProofOnly<List<Puff>>,
 } where spans.size == (lineup.sprites.size + 63) / 64 and small.size <= spans.size
-  claim every streak in @streaks { streak.is_among(@flakes) }
+  claim every flake in @ready_flakes { flake.is_among(@flakes) }
   claim are_marks(@small, @lineup.sprites, @small_puffs)
 
 // The area is one tile high, and up to `most_tiles` wide.
@@ -47,14 +47,14 @@ pub fn Section.of(cloud: Cloud, area: Area) -> Section {
     small[at / 64] |= u64(1) << (at % 64)
   }
 
-  streaks = cloud.flurry.near(area)
-  streak_spans = streaks.chunks(64).map(block => Spans.along(block, area))
+  ready_flakes = cloud.flurry.near(area)
+  flake_spans = ready_flakes.chunks(64).map(block => Spans.along(block, area))
   Section {
     lineup: Lineup.of(sprites),
     spans,
     small,
-    streaks,
-    streak_spans,
+    ready_flakes,
+    flake_spans,
     flakes: cloud.flurry.given,
     small_puffs: cloud.small_puffs,
   }
@@ -95,13 +95,13 @@ simd fn Spans.of(discs: Discs, area: Area) -> Spans {
   spans
 }
 
-// A streak's span is only for the part of it that's in the area, so a long diagonal one isn't found
-// all over the rectangle around it. Any spans past the last streak's are empty.
-fn Spans.along(streaks: [Streak], area: Area) -> Spans {
+// A flake's span is only for the part of it that's in the area, so a long diagonal streak isn't
+// found all over the rectangle around it. Any spans past the last flake's are empty.
+fn Spans.along(flakes: [ReadyFlake], area: Area) -> Spans {
   side = F64(tiles.size)
   var spans = Spans { first: [0; 64], end: [0; 64] }
-  for k, streak in streaks.first_items(64) {
-    (left, right) = streak.xs_between(area.top, area.bottom)
+  for k, flake in flakes.first_items(64) {
+    (left, right) = flake.xs_between(area.top, area.bottom)
     spans.first[k] = u8(((left + 1.0 - F64(area.left)) / side).to_int_clamped(0, most_tiles))
     spans.end[k] = u8(((right + side - F64(area.left)) / side).to_int_clamped(0, most_tiles))
   }
@@ -212,11 +212,11 @@ pub simd fn Section.nearest_small(self, number: u8, tile: Tile) -> F32? {
 
 // A flake that may reach a tile's rows from `top` up to, but not including, `bottom`. The section's
 // sprites before index `behind` are in front of it.
-pub data Crossing { streak: read Streak, top: Extent, bottom: Extent, behind: Size }
+pub data Crossing { flake: read ReadyFlake, top: Extent, bottom: Extent, behind: Size }
 
 pub spec fn are_crossings(crossings: [Crossing], sprites: [Sprite], flakes: [Flake]) -> Bool {
   every crossing in crossings {
-    crossing.streak.is_among(flakes) and crossing.behind <= sprites.size
+    crossing.flake.is_among(flakes) and crossing.behind <= sprites.size
   }
 }
 
@@ -225,18 +225,18 @@ pub simd fn Section.crossings(self, number: u8, tile: Tile) -> List<Crossing> {
   claim are_crossings(result, @lineup.sprites, @flakes)
 
   var found = List<Crossing>()
-  for i, spans in @streak_spans {
+  for i, spans in @flake_spans {
     var word = spans.holding(number)
     while word != 0 {
       at = 64 * i + masks.first_set_bit(word)
-      if at >= @streaks.size or @streaks[at].flake.depth >= tile.far { return found }
-      streak = @streaks[at]
-      (top, bottom) = streak.ys_between(center(tile.left), center(tile.left + tile.width - 1))
+      if at >= @ready_flakes.size or @ready_flakes[at].given.depth >= tile.far { return found }
+      flake = @ready_flakes[at]
+      (top, bottom) = flake.ys_between(center(tile.left), center(tile.left + tile.width - 1))
       found.push(Crossing {
-        streak,
+        flake,
         top: (top + 1.0 - F64(center(tile.top))).to_int_clamped(0, tile.height),
         bottom: (bottom + 1.0 - F64(center(tile.top))).to_int_clamped(0, tile.height),
-        behind: @lineup.count(depth => depth < streak.flake.depth),
+        behind: @lineup.count(depth => depth < flake.given.depth),
       })
 
       word = masks.clear_first_set_bit(word)

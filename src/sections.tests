@@ -106,7 +106,7 @@ fn flakes_found(
   section = Section.of(Cloud.of(puffs, flakes), band.area(0, 160))
   tile = Tile.of(band, 16 * column, band.depths, 160, 16 * column)
   section.crossings(u8(column), tile)
-    .map(it => (it.streak.flake.depth, Int(it.top), Int(it.bottom), Int(it.behind)))
+    .map(it => (it.flake.given.depth, Int(it.top), Int(it.bottom), Int(it.behind)))
 }
 
 const dot = Flake { x: 8.5, y: 8.5, radius: 1.0, depth: 5.0, opacity: 1.0 }

@@ -109,22 +109,22 @@ proof fn adding_is_fair(
   after: Snow,
   alphas: Row,
   veil: Snow,
-  streak: Streak,
+  flake: ReadyFlake,
   tile: Tile,
   sprites: [Sprite],
   flakes: [Flake],
   y: Lane16,
 ) {
-  spec tints = channels_of(streak.flake.color)
+  spec tints = channels_of(flake.given.color)
 
   require is_row(before, tile, sprites, flakes, y), is_veil(veil, tile, sprites, y)
-  require streak.is_among(flakes), streak.are_alphas(alphas, tile, y)
+  require flake.is_among(flakes), flake.are_alphas(alphas, tile, y)
   require has_added(before, after, alphas, tints, veil)
 
   claim is_row(after, tile, sprites, flakes, y)
 
   prove every c in 0..3 {
-    0.0 <= tints[c] <= 255.0 and (tints[c] == 0.0 or channel(streak.flake.color, c) > 0)
+    0.0 <= tints[c] <= 255.0 and (tints[c] == 0.0 or channel(flake.given.color, c) > 0)
   }
 
   if are_ordinary(sprites) {

@@ -9,7 +9,7 @@ fn on_tile(flake: Flake) -> (List<Row>, List<(Int, Int)>) {
   tile = Tile.of(Band.of(depths, 16, 16, 0), 0, depths, 16, 0)
   var rows = List<Row>(), pixels = List<(Int, Int)>()
   for y in 0..16 {
-    (alphas, reached) = Streak.of(flake).on_row(tile, y)
+    (alphas, reached) = ReadyFlake.of(flake).on_row(tile, y)
     rows.push(alphas)
     for x in 0..16 {
       if (reached >> x) & 1 == 1 { pixels.push((x, y)) } else { expect alphas[x] == 0.0 }
@@ -63,13 +63,13 @@ test "the searches leave out no pixel that's reached, and little else" (seed: u3
   bounds = bounds_of(flake)
   for (column, row) in on_tile(flake).1 {
     (x, y) = (center(column), center(row))
-    (left, right) = Streak.of(flake).xs_between(y, y)
-    (top, bottom) = Streak.of(flake).ys_between(x, x)
+    (left, right) = ReadyFlake.of(flake).xs_between(y, y)
+    (top, bottom) = ReadyFlake.of(flake).ys_between(x, x)
     expect left < F64(x) < right and top < F64(y) < bottom
     expect bounds.left <= x <= bounds.right and bounds.top <= y <= bounds.bottom
   }
 
   (left, right) =
-    Streak.of(Flake { ..flake, streak_x: 900.0, streak_y: 900.0 }).xs_between(0.5, 15.5)
+    ReadyFlake.of(Flake { ..flake, streak_x: 900.0, streak_y: 900.0 }).xs_between(0.5, 15.5)
   expect right - left < 29.0
 }

@@ -1,4 +1,4 @@
-// A flake's shape: the pixels that it reaches, and how opaque it is at each.
+// A flake that's ready to draw: the pixels that it reaches, and how opaque it is at each.
 //
 // Distances are in F64, where no flake's can overflow. They're compared as squares, with no root or
 // division, so that round numbers put a pixel exactly on the rim.
@@ -15,36 +15,36 @@ const least_reach: F32 = 1.5
 // A flake in the form that drawing uses. Its axis points along its path, and isn't normalized. So
 // `half_length` and the root of `limit`, which is the flake's reach, are scaled by the axis's
 // length.
-pub type Streak {
-  pub readonly flake: Flake,
+pub type ReadyFlake {
+  pub readonly given: Flake,
   axis: (F64, F64),
   half_length: F64,
   limit: F64,
   per_limit: F64,
   opacity: F32,  // on its path
 }
-  claim @flake.is_drawable() and 0.0 <= @opacity <= 1.0 and identical(@per_limit, 1.0 / @limit)
-  claim identical(@axis, rules.axis_of(@flake)) and identical(@limit, rules.limit_of(@flake))
-  claim identical(@half_length, 0.5 * rules.length_squared(@flake))
+  claim @given.is_drawable() and 0.0 <= @opacity <= 1.0 and identical(@per_limit, 1.0 / @limit)
+  claim identical(@axis, rules.axis_of(@given)) and identical(@limit, rules.limit_of(@given))
+  claim identical(@half_length, 0.5 * rules.length_squared(@given))
   // Blending a fainter one would lead to subnormal numbers, which a processor is slow with.
   claim @opacity == 0.0 or @opacity >= 1e-12
 
-pub spec fn Streak.is_among(self, flakes: [Flake]) -> Bool {
-  any flake in flakes { identical(flake, @flake) }
+pub spec fn ReadyFlake.is_among(self, flakes: [Flake]) -> Bool {
+  any flake in flakes { identical(flake, @given) }
 }
 
 // The flake only has any opacity at the pixels that it reaches.
-pub spec fn Streak.are_alphas(self, alphas: Row, tile: Tile, y: Lane16) -> Bool {
+pub spec fn ReadyFlake.are_alphas(self, alphas: Row, tile: Tile, y: Lane16) -> Bool {
   every k in 0..16 {
     0.0 <= alphas[k] <= 1.0
       and (alphas[k] == 0.0
-        or rules.flake_reaches(@flake, tile.left + k, tile.top + y, tile.depth(k, y)))
+        or rules.flake_reaches(@given, tile.left + k, tile.top + y, tile.depth(k, y)))
   }
 }
 
-pub inline fn Streak.of(flake: Flake) -> Streak {
+pub inline fn ReadyFlake.of(flake: Flake) -> ReadyFlake {
   proved require flake.is_drawable()
-  claim identical(result.flake, flake)
+  claim identical(result.given, flake)
 
   (across, down) = (F64(flake.streak_x), F64(flake.streak_y))
   (radius, reach) = (F64(flake.radius), reach_of(flake))
@@ -63,8 +63,8 @@ pub inline fn Streak.of(flake: Flake) -> Streak {
   // A flake that's thinned to nothing adds no light, but still counts its blends. The floor only
   // keeps this step itself clear of subnormal numbers.
   opacity = flake.opacity * F32(max(thinning, 1e-20))
-  Streak {
-    flake,
+  ReadyFlake {
+    given: flake,
     axis,
     half_length: 0.5 * length_squared,
     limit,
@@ -76,30 +76,30 @@ pub inline fn Streak.of(flake: Flake) -> Streak {
 inline fn reach_of(flake: Flake) -> F64 { F64(at_least(flake.radius, least_reach)) }
 
 // Returns the square of a point's distance from the path, on the scale of `limit`.
-inline fn Streak.spread(self, x: F32, y: F32) -> F64 {
+inline fn ReadyFlake.spread(self, x: F32, y: F32) -> F64 {
   claim not (result < 0.0)
 
-  (dx, dy) = (F64(x) - F64(@flake.x), F64(y) - F64(@flake.y))
+  (dx, dy) = (F64(x) - F64(@given.x), F64(y) - F64(@given.y))
   aside = dx * @axis.1 - dy * @axis.0
   past_end = (dx * @axis.0 + dy * @axis.1).abs() - @half_length
   beyond = if past_end > 0.0 { past_end } else { 0.0 }
   aside * aside + beyond * beyond
 }
 
-inline fn Streak.alpha_at(self, spread: F64) -> F32 {
+inline fn ReadyFlake.alpha_at(self, spread: F64) -> F32 {
   claim if 0.0 <= spread < @limit { 0.0 <= result <= 1.0 }
 
   alpha_of(F32(1.0 - spread * @per_limit), @opacity)
 }
 
 // Returns the flake's opacity at each pixel in a row of a tile, and a bit for each that it reaches.
-pub inline fn Streak.on_row(self, tile: Tile, y: Lane16) -> (Row, u16) {
+pub inline fn ReadyFlake.on_row(self, tile: Tile, y: Lane16) -> (Row, u16) {
   claim @are_alphas(result.0, tile, y)
 
   (xs, surfaces) = (tile.xs(), tile.row(y))
   var spreads = [0.0; 16], alphas = [F32(0); 16]
   for k in 0..16 { spreads[k] = @spread(xs[k], center(tile.top + y)) }
-  reached = masks.bitmask_x16(k => (spreads[k] < @limit) & (@flake.depth < surfaces[k]))
+  reached = masks.bitmask_x16(k => (spreads[k] < @limit) & (@given.depth < surfaces[k]))
   for k in 0..16 {
     alpha = @alpha_at(spreads[k])
     alphas[k] = if reached & (u16(1) << k) != 0 { alpha } else { 0.0 }
@@ -108,7 +108,7 @@ pub inline fn Streak.on_row(self, tile: Tile, y: Lane16) -> (Row, u16) {
   prove every k in 0..16 {
     if has_bit(reached, k) {
       0.0 <= spreads[k] < @limit
-        and rules.flake_reaches(@flake, tile.left + k, tile.top + y, tile.depth(k, y))
+        and rules.flake_reaches(@given, tile.left + k, tile.top + y, tile.depth(k, y))
     }
   }
 
@@ -123,15 +123,15 @@ pub inline fn bounds_of(flake: Flake) -> Area {
 }
 
 // Returns the least and the most x that the flake may reach from y = `top` to y = `bottom`.
-pub inline fn Streak.xs_between(self, top: F32, bottom: F32) -> (F64, F64) {
-  part = part_between(@flake.y, @flake.streak_y, top, bottom, reach_of(@flake))
-  swept(@flake.x, @flake.streak_x, part, reach_of(@flake))
+pub inline fn ReadyFlake.xs_between(self, top: F32, bottom: F32) -> (F64, F64) {
+  part = part_between(@given.y, @given.streak_y, top, bottom, reach_of(@given))
+  swept(@given.x, @given.streak_x, part, reach_of(@given))
 }
 
 // Returns the least and the most y that it may reach from x = `left` to x = `right`.
-pub inline fn Streak.ys_between(self, left: F32, right: F32) -> (F64, F64) {
-  part = part_between(@flake.x, @flake.streak_x, left, right, reach_of(@flake))
-  swept(@flake.y, @flake.streak_y, part, reach_of(@flake))
+pub inline fn ReadyFlake.ys_between(self, left: F32, right: F32) -> (F64, F64) {
+  part = part_between(@given.x, @given.streak_x, left, right, reach_of(@given))
+  swept(@given.y, @given.streak_y, part, reach_of(@given))
 }
 
 // The two ends of a part of a path, in either order, as shares of the streak from its middle.
