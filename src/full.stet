@@ -11,7 +11,7 @@ import ./tiles { Tile, center }
 pub simd fn draw(edit pixels: [u32], tile: Tile, hits: Hits, fade: Fade) {
   require pixels.size == tile.depths.size
   claim has_drawn(old pixels, pixels, tile, hits, fade, 16)
-  claim tile.is_painted(old pixels, pixels, hits.lineup.sprites, 16)
+  claim tile.is_painted_by_puffs(old pixels, pixels, hits.lineup.sprites, 16)
 
   for strip in 0..4 {
     layer = snow_on_strip(tile, strip, hits, fade)
@@ -28,7 +28,7 @@ pub spec fn drawn(pixel: u32, tile: Tile, hits: Hits, fade: Fade, k: Lane16, y: 
   opaque
 
   claim if are_ordinary(hits.lineup.sprites) {
-    tile.may_become(pixel, result, hits.lineup.sprites, k, y)
+    tile.may_become_under_puffs(pixel, result, hits.lineup.sprites, k, y)
   }
 
   painted(pixel, snow_on_strip(tile, y / 4, hits, fade)[y % 4], k)

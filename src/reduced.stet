@@ -61,7 +61,7 @@ pub simd fn draw(edit pixels: [u32], tile: Tile, split: Split, fade: Fade) {
   spec all = split.hits.lineup.sprites
   require pixels.size == tile.depths.size
   proved require split.is_for(tile)
-  claim tile.is_painted(old pixels, pixels, all, 16)
+  claim tile.is_painted_by_puffs(old pixels, pixels, all, 16)
 
   var front = [no_snow; 4]
   blend_samples(edit front, tile, split.hits, split.end, fade)
@@ -223,12 +223,12 @@ simd fn paint_smoothly(
 ) {
   require pixels.size == tile.depths.size
   proved require are_reached(reached, tile, sprites) and is_front(front, tile, sprites)
-  claim tile.is_painted(old pixels, pixels, sprites, 16)
+  claim tile.is_painted_by_puffs(old pixels, pixels, sprites, 16)
 
   var layer = [no_snow; 4]
   copy_layer(front, edit layer)
   for y in 0..16 {
-    invariant tile.is_painted(old pixels, pixels, sprites, y)
+    invariant tile.is_painted_by_puffs(old pixels, pixels, sprites, y)
 
     snow = enlarged(layer, y)
     proof front_is_untinted(front, tile, sprites, y)
@@ -251,10 +251,10 @@ simd fn paint_with_rest(
   spec all = rest.lineup.sprites
   require pixels.size == tile.depths.size
   proved require are_reached(reached, tile, all) and is_front(front, tile, all)
-  claim tile.is_painted(old pixels, pixels, all, 16)
+  claim tile.is_painted_by_puffs(old pixels, pixels, all, 16)
 
   for strip in 0..4 {
-    invariant tile.is_painted(old pixels, pixels, all, 4 * strip)
+    invariant tile.is_painted_by_puffs(old pixels, pixels, all, 4 * strip)
 
     var layer = [no_snow; 4]
     for r in 0..4 {
@@ -265,7 +265,7 @@ simd fn paint_with_rest(
 
     full.blend_strip(edit layer, tile, strip, rest, rest.lineup.sprites.size, fade)
     for r in 0..4 {
-      invariant tile.is_painted(old pixels, pixels, all, 4 * strip + r)
+      invariant tile.is_painted_by_puffs(old pixels, pixels, all, 4 * strip + r)
 
       tile.paint_row(edit pixels, 4 * strip + r, layer[r])
     }
@@ -282,7 +282,7 @@ pub inline fn front_of_row(
 ) -> Snow {
   proved require are_reached(reached, tile, sprites) and is_front(front, tile, sprites)
   claim if are_ordinary(sprites) {
-    every k in 0..16 { full.is_snow_for(result, tile, sprites, k, y) }
+    every k in 0..16 { full.is_puff_snow_for(result, tile, sprites, k, y) }
   }
 
   proof front_is_untinted(front, tile, sprites, y)

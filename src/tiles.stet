@@ -6,7 +6,9 @@ import masks { Lane16 }
 import ./input { Puff, Side }
 import ./layers { Row, Snow, least, paint, painted }
 import ./rules { depth_at, is_edge_tile, pixel_at }
-import ./sprites { Area, Sprite, are_ordinary, at_least, at_most, inside, may_become, sprite_of }
+import ./sprites {
+  Area, Sprite, are_ordinary, at_least, at_most, inside, may_become_under_puffs, sprite_of,
+}
 
 // The side of a tile, in pixels. A row of a tile is one vector.
 pub const size = 16

@@ -5,12 +5,12 @@ part of full
 pub spec fn is_strip(layer: Layer, tile: Tile, strip: Int, sprites: [Sprite]) -> Bool {
   if are_ordinary(sprites) {
     every r in 0..4 {
-      every k in 0..16 { is_snow_for(layer[r], tile, sprites, k, 4 * strip + r) }
+      every k in 0..16 { is_puff_snow_for(layer[r], tile, sprites, k, 4 * strip + r) }
     }
   }
 }
 
-pub spec fn is_snow_for(snow: Snow, tile: Tile, sprites: [Sprite], k: Lane16, y: Int) -> Bool {
+pub spec fn is_puff_snow_for(snow: Snow, tile: Tile, sprites: [Sprite], k: Lane16, y: Int) -> Bool {
   surface = tile.depth(k, y)
   snow.is_in_range(k)
     and (any_reaches(sprites, center(tile.left + k), center(tile.top + y), surface)

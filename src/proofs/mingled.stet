@@ -49,7 +49,7 @@ pub proof fn flakes_only_allow_more(
   sprites: [Sprite],
   flakes: [Flake],
 ) {
-  require tile.is_painted(before, after, sprites, 16)
+  require tile.is_painted_by_puffs(before, after, sprites, 16)
   claim is_painted(before, after, tile, sprites, flakes)
 }
 
@@ -89,7 +89,7 @@ spec fn is_cover(cover: Cover, tile: Tile, sprites: [Sprite], flakes: [Flake]) -
 // A veil is a row of the sprites' snow alone.
 spec fn is_veil(veil: Snow, tile: Tile, sprites: [Sprite], y: Lane16) -> Bool {
   if are_ordinary(sprites) {
-    every k in 0..16 { full.is_snow_for(veil, tile, sprites, k, y) }
+    every k in 0..16 { full.is_puff_snow_for(veil, tile, sprites, k, y) }
   }
 }
 

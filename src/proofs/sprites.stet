@@ -84,8 +84,8 @@ pub spec fn any_tints(sprites: [Sprite], surface: F32, c: Int) -> Bool {
   0 <= c < 3 and any sprite in sprites { sprite.depth < surface and sprite.color[c] > 0.0 }
 }
 
-// What the sprites may make of a pixel at (x, y).
-pub spec fn may_become(
+// What the sprites may make of a pixel at (x, y). `mingled.may_become` allows for flakes too.
+pub spec fn may_become_under_puffs(
   before: u32,
   after: u32,
   sprites: [Sprite],

@@ -7,7 +7,7 @@ pub spec fn Tile.pixel(self, pixels: [u32], k: Int, y: Int) -> u32 {
 
 pub spec fn Tile.depth(self, k: Int, y: Int) -> F32 { depth_at(@depths, @stride, @start + k, y) }
 
-pub spec fn Tile.may_become(
+pub spec fn Tile.may_become_under_puffs(
   self,
   before: u32,
   after: u32,
@@ -15,11 +15,11 @@ pub spec fn Tile.may_become(
   k: Lane16,
   y: Lane16,
 ) -> Bool {
-  may_become(before, after, sprites, center(@left + k), center(@top + y), @depth(k, y))
+  may_become_under_puffs(before, after, sprites, center(@left + k), center(@top + y), @depth(k, y))
 }
 
 // The first `rows` rows have been painted as the sprites allow, and nothing else has changed.
-pub spec fn Tile.is_painted(
+pub spec fn Tile.is_painted_by_puffs(
   self,
   before: [u32],
   after: [u32],
@@ -32,7 +32,7 @@ pub spec fn Tile.is_painted(
       if y >= rows {
         now == was
       } else {
-        if are_ordinary(sprites) { @may_become(was, now, sprites, k, y) }
+        if are_ordinary(sprites) { @may_become_under_puffs(was, now, sprites, k, y) }
       }
     }
   }
