@@ -61,7 +61,7 @@ pub simd fn draw_reduced(
 ) -> Size {
   spec all = split.hits.lineup.sprites
   require pixels.size == tile.depths.size
-  proved require are_crossings(crossings, all, flakes) and split.is_for(tile)
+  proved require are_crossings(crossings, all, flakes) and split.is_for(tile, fade)
   claim is_painted(old pixels, pixels, tile, all, flakes)
 
   cover = reduced_cover(tile, split, crossings, fade, flakes)
@@ -112,7 +112,7 @@ inline fn reduced_cover(
   flakes: ProofOnly<List<Flake>>,
 ) -> Cover {
   spec all = split.hits.lineup.sprites
-  proved require are_crossings(crossings, all, flakes) and split.is_for(tile)
+  proved require are_crossings(crossings, all, flakes) and split.is_for(tile, fade)
   claim is_cover(result, tile, all, flakes)
 
   reached = reduced.reached_pixels(tile, split.hits, split.end)

@@ -143,7 +143,7 @@ inline fn draw_reduced(
 ) -> Size {
   spec all = split.hits.lineup.sprites
   require pixels.size == tile.depths.size
-  proved require are_crossings(crossings, all, flakes) and split.is_for(tile)
+  proved require are_crossings(crossings, all, flakes) and split.is_for(tile, fade)
   claim mingled.is_painted(old pixels, pixels, tile, all, flakes)
 
   if not split.has_sampled() {

@@ -47,7 +47,7 @@ pub type Split { pub readonly hits: Hits, pub readonly end: Int, pub readonly re
   claim identical(@rest.lineup, @hits.lineup) and @rest.count() <= @hits.count()
 
 pub inline fn Split.of(tile: Tile, hits: Hits, fade: Fade) -> Split {
-  claim identical(result.hits, hits) and result.is_for(tile)
+  claim identical(result.hits, hits) and result.is_for(tile, fade)
 
   // A tile with no puffs is spared both searches.
   if hits.is_empty() { return Split { hits, end: 0, rest: hits } }
@@ -60,7 +60,7 @@ pub inline fn Split.has_sampled(self) -> Bool { @hits.index < @end }
 pub simd fn draw(edit pixels: [u32], tile: Tile, split: Split, fade: Fade) {
   spec all = split.hits.lineup.sprites
   require pixels.size == tile.depths.size
-  proved require split.is_for(tile)
+  proved require split.is_for(tile, fade)
   claim tile.is_painted_by_puffs(old pixels, pixels, all, 16)
 
   var front = [no_snow; 4]
@@ -76,16 +76,7 @@ pub simd fn draw(edit pixels: [u32], tile: Tile, split: Split, fade: Fade) {
 // Returns the end of the sprites that are blended at the samples.
 inline fn sampled_end(tile: Tile, hits: Hits, fade: Fade) -> Int {
   claim 0 <= result <= hits.lineup.sprites.size
-
-  // Each is in front of every pixel, and is as strong there as it is at a sample. So enlarging them
-  // can't hide snow from a pixel, or show it snow that's behind it.
-  claim every sprite in hits.lineup.sprites[..result] {
-    sprite.depth < tile.near and every y in 0..16 {
-      every k in 0..16 {
-        fade.strength(sprite.depth, tile.depth(k, y)) == fade.strength(sprite.depth, tile.near)
-      }
-    }
-  }
+  claim every sprite in hits.lineup.sprites[..result] { can_be_sampled(sprite, tile, fade) }
 
   if tile.is_flat() {
     hits.lineup.count(depth => depth < tile.near)

@@ -1,9 +1,18 @@
 // Why enlarging doesn't spread snow to a pixel that it doesn't reach.
 part of reduced
 
-// The sprites that are blended at the samples are in front of the whole tile.
-pub spec fn Split.is_for(self, tile: Tile) -> Bool {
-  every sprite in @hits.lineup.sprites[..@end] { sprite.depth < tile.near }
+// The sprite is in front of every pixel, and is as strong there as it is at a sample. So enlarging
+// it can't hide snow from a pixel, or show it snow that's behind it.
+spec fn can_be_sampled(sprite: Sprite, tile: Tile, fade: Fade) -> Bool {
+  sprite.depth < tile.near and every y in 0..16 {
+    every k in 0..16 {
+      fade.strength(sprite.depth, tile.depth(k, y)) == fade.strength(sprite.depth, tile.near)
+    }
+  }
+}
+
+pub spec fn Split.is_for(self, tile: Tile, fade: Fade) -> Bool {
+  every sprite in @hits.lineup.sprites[..@end] { can_be_sampled(sprite, tile, fade) }
 }
 
 spec fn is_reached(tile: Tile, sprites: [Sprite], k: Lane16, y: Lane16) -> Bool {
