@@ -74,11 +74,7 @@ inline fn Cover.paint(self, edit pixels: [u32], tile: Tile) {
   require pixels.size == tile.depths.size
   claim has_painted(old pixels, pixels, tile, self, 16)
 
-  for y in 0..16 {
-    invariant has_painted(old pixels, pixels, tile, self, y)
-
-    tile.paint_row(edit pixels, y, @rows[y])
-  }
+  for y in 0..16 { tile.paint_row(edit pixels, y, @rows[y]) }
 }
 
 inline fn full_cover(
