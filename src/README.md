@@ -18,7 +18,7 @@ order of depth, nearest first.
 3. **One tile.** The section finds the snow for each `Tile` (tiles.stet). `Hits` is a queue that
    picks the tile's sprites out of the lineup. A `Crossing` is a flake, with the rows that it may
    reach and its place among those sprites.
-4. **The plan.** plans.stet chooses one of four ways to draw the tile, and works out its `TileWork`
+4. **The plan.** plans.stet chooses one of five ways to draw the tile, and works out its `TileWork`
    (work.stet). For a reduced tile, a `Split` says which hits are sampled.
 5. **Blending.** full.stet blends the hits at every pixel, and reduced.stet blends them at 8 × 8
    samples and enlarges those. mingled.stet does either with flakes among the hits. They all fill a

@@ -17,6 +17,8 @@ import ./work { TileWork }
 type Plan =
   // Every puff is blended at every pixel.
   | full
+  // The tile is reported as reduced, but it has no puffs to enlarge. It may have flakes.
+  | no_puffs
   // The puffs that can be are blended at the samples, and enlarged.
   | reduced(Split)
   // The same, less the small puffs, which touch the tile but reach none of its pixels. A sample
@@ -67,7 +69,7 @@ pub inline fn draw_tile(
   crossings = section.crossings(number, tile)
   plan = Plan.of(tile, section, number, found, options, mode)
   flake_blends = match plan {
-    :full => draw_full(edit pixels, tile, hits, crossings, fade, section.flakes)
+    :full | :no_puffs => draw_full(edit pixels, tile, hits, crossings, fade, section.flakes)
     :reduced(split) => draw_reduced(edit pixels, tile, split, crossings, fade, section.flakes)
     :without_small(_) => draw_without_small(edit pixels, tile, section, found, crossings, fade)
     :both_ways(depth) => draw_both_ways(edit pixels, tile, section, found, crossings, depth, fade)
@@ -81,6 +83,7 @@ pub inline fn draw_tile(
       unreduced: split.rest.count(),
       flake_blends,
     }
+    :no_puffs => TileWork { resolution: :reduced, puffs: 0, flake_blends }
   }
 }
 
@@ -97,6 +100,7 @@ inline fn Plan.of(
 
   if mode == :always_full or tile.is_edge(options.edge_threshold) { return :full }
   (hits, fade) = (Hits.of(section.lineup, found), Fade.over(options.fade_distance))
+  if hits.is_empty() { return :no_puffs }
   if not section.has_small(found) { return :reduced(Split.of(tile, hits, fade)) }
   depth = section.nearest_small(number, tile) else return :without_small(Split.of(tile, hits, fade))
 
@@ -105,7 +109,7 @@ inline fn Plan.of(
   if ways_differ { :both_ways(depth) } else { :full }
 }
 
-// Each of these four draws a tile by one plan, and returns its flake blends.
+// These four carry out the plans, and return the flake blends that they did.
 inline fn draw_full(
   edit pixels: [u32],
   tile: Tile,

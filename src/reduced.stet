@@ -49,8 +49,6 @@ pub type Split { pub readonly hits: Hits, pub readonly end: Int, pub readonly re
 pub inline fn Split.of(tile: Tile, hits: Hits, fade: Fade) -> Split {
   claim identical(result.hits, hits) and result.is_for(tile, fade)
 
-  // A tile with no puffs is spared both searches.
-  if hits.is_empty() { return Split { hits, end: 0, rest: hits } }
   end = sampled_end(tile, hits, fade)
   Split { hits, end, rest: hits.from(end) }
 }
